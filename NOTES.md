@@ -1,0 +1,21 @@
+# Notes
+
+## Open questions
+- **Is a record alive if its frame could still name it, but nothing points at it?** SPEC.md says
+  that a record is scanned "only if something reachable points at it", so here it isn't. A function
+  that will use a record again has to keep a link to it in a live slot.
+- **How far is "well below its size"?** Here it's less than a quarter.
+- **May a task run while its memory is lent out?** Here it may, but a call that would have to move
+  its stack is refused, and so is returning from the frame that holds the lent record.
+
+## Rules that must always hold
+1. Nothing that a task can still reach is freed or changed by a collection.
+2. A dead slot or a dead record in a stack keeps nothing alive, so a collection frees every heap
+   object that can't be reached.
+3. Every link into a moved stack keeps its frame and offset, whether it's in a frame or in a waiting
+   queue. A number is never mistaken for a link.
+4. A stack shrinks only when it's using less than a quarter of its block, and after a collection no
+   stack is left like that, unless it's lent out or already the smallest size.
+5. A stack never moves while any of its memory is lent out.
+6. No link ever leads to memory that has been freed or reused. A call that would need one is
+   refused, and a refused call changes nothing.
