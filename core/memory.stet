@@ -1,0 +1,126 @@
+// The memory that stacks and heap objects live in. It's a table of spans, each of which is cut into
+// cells of one size, and can be given back separately.
+//
+// A *record* is a header word followed by fields. Heap objects and the records inside stacks have
+// the same form, so one tracer handles both.
+
+import ./bits
+
+// The size of a span, unless it's for a single large cell.
+pub const span_words = 8192
+
+// The largest stack or heap object. An address has 32 bits for an offset, and a block's size is a
+// power of two.
+pub const max_words = 1 << 31
+
+// A span's number in the high half, and a word's offset in the low half. This is what a link holds.
+pub type Address = distinct u64
+
+pub fn Address.new(span: Int, offset: Int) -> Address {
+  require 0 <= span < 1 << 32, 0 <= offset < 1 << 32
+  claim result.span() == span and result.offset() == offset
+
+  Address((u64(span) << 32) | u64(offset))
+}
+
+pub fn Address.span(self) -> Int { Int(u64(self) >> 32) }
+pub fn Address.offset(self) -> Int { Int(u64(self) & 0xffff_ffff) }
+pub fn Address.plus(self, words: Int) -> Address { Address(u64(self) + u64(words)) }
+
+// What's known about 64 words, with a bit for each. The bitmaps are side by side because they're
+// used together.
+pub data Flags {
+  links: u64 = 0,    // The word is a link, and not a number.
+  headers: u64 = 0,  // The word is a record's header.
+  // If the first word is a record's field, this is how far back its header is. So a link into the
+  // middle of a long record leads to the header without a search.
+  distance_to_header: Int = 0,
+}
+
+pub data Span {
+  words: List<u64> = [],
+  flags: List<Flags> = [],
+  cell_words: Int = 0,
+  cells_in_use: Int = 0,
+}
+
+pub type Memory {
+  pub spans: List<Span> = [],
+  released: List<Int> = [],  // The numbers of spans that have been given back.
+  pub readonly reserved_words: Int = 0,
+}
+
+// Adds a span with room for at least one cell, and returns its number.
+pub fn Memory.add_span(edit self, size: Int, cell_words: Int) -> Int {
+  require 0 < cell_words <= size
+
+  span = Span {
+    words: List.filled(size, u64(0)),
+    flags: List.filled(size.ceil_div(64), Flags {}),
+    cell_words,
+  }
+
+  @reserved_words += size
+  number = @released.pop() else {
+    @spans.push(span)
+    return @spans.size - 1
+  }
+
+  @spans[number] = span
+  number
+}
+
+pub fn Memory.release_span(edit self, number: Int) {
+  require @spans[number].cells_in_use == 0
+
+  @reserved_words -= @spans[number].words.size
+  @spans[number] = Span {}
+  @released.push(number)
+}
+
+// A word together with its flag.
+pub data Word { bits: u64, is_link: Bool }
+
+pub fn Span.load(self, at: Int) -> Word {
+  Word { bits: @words[at], is_link: (@flags[at >> 6].links & bits.only(at & 63)) != 0 }
+}
+
+pub fn Span.store(edit self, at: Int, word: Word) {
+  @words[at] = word.bits
+  edit flags = @flags[at >> 6]
+  flags.links = (flags.links & ~bits.only(at & 63)) | (u64(word.is_link) << (at & 63))
+}
+
+// Fills a range with the number 0, and forgets any records that were there.
+pub fn Span.clear(edit self, from: Int, to: Int) {
+  @words[from..to].fill(0)
+  bits.each_group(from, to, (group, mask) => {
+    edit flags = @flags[group]
+    flags.links &= ~mask
+    flags.headers &= ~mask
+  })
+}
+
+// A record's first word. For a record in a stack, `frame` is its frame's offset from the stack's
+// base, which stays the same when the stack moves.
+pub data Header { fields: Int, frame: Int = 0 }
+
+pub fn Span.put_header(edit self, at: Int, header: Header) {
+  @words[at] = (u64(u32(header.frame)) << 32) | u64(u32(header.fields))
+  @flags[at >> 6].headers |= bits.only(at & 63)
+  for group in (at >> 6) + 1..=(at + header.fields) >> 6 {
+    @flags[group].distance_to_header = 64 * group - at
+  }
+}
+
+pub fn Span.header(self, at: Int) -> Header {
+  Header { fields: Int(@words[at] & 0xffff_ffff), frame: Int(@words[at] >> 32) }
+}
+
+// Returns the offset of the header of the record that has a field at this offset.
+pub fn Span.header_before(self, field: Int) -> Int {
+  flags = @flags[field >> 6]
+  headers = flags.headers & bits.between(0, field & 63)
+  first = field & ~63
+  if headers == 0 { first - flags.distance_to_header } else { first + 63 - headers.leading_zeros() }
+}
