@@ -32,6 +32,7 @@ pub fn Address.plus(self, words: Int) -> Address { Address(u64(self) + u64(words
 pub data Flags {
   links: u64 = 0,    // The word is a link, and not a number.
   headers: u64 = 0,  // The word is a record's header.
+  marks: u64 = 0,    // The word is the header of a record that this collection has reached.
   // If the first word is a record's field, this is how far back its header is. So a link into the
   // middle of a long record leads to the header without a search.
   distance_to_header: Int = 0,
@@ -49,6 +50,8 @@ pub type Memory {
   released: List<Int> = [],  // The numbers of spans that have been given back.
   pub readonly reserved_words: Int = 0,
 }
+
+pub fn Memory.new() -> Memory { Memory {} }
 
 // Adds a span with room for at least one cell, and returns its number.
 pub fn Memory.add_span(edit self, size: Int, cell_words: Int) -> Int {
@@ -117,10 +120,20 @@ pub fn Span.header(self, at: Int) -> Header {
   Header { fields: Int(@words[at] & 0xffff_ffff), frame: Int(@words[at] >> 32) }
 }
 
+pub fn Span.is_header(self, at: Int) -> Bool { (@flags[at >> 6].headers & bits.only(at & 63)) != 0 }
+
 // Returns the offset of the header of the record that has a field at this offset.
 pub fn Span.header_before(self, field: Int) -> Int {
   flags = @flags[field >> 6]
   headers = flags.headers & bits.between(0, field & 63)
   first = field & ~63
   if headers == 0 { first - flags.distance_to_header } else { first + 63 - headers.leading_zeros() }
+}
+
+// Marks the record whose header is at this offset, and returns false if it was already marked.
+pub fn Span.mark(edit self, at: Int) -> Bool {
+  edit flags = @flags[at >> 6]
+  is_new = (flags.marks & bits.only(at & 63)) == 0
+  flags.marks |= bits.only(at & 63)
+  is_new
 }

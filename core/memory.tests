@@ -1,5 +1,5 @@
 fn span_of(size: Int) -> Span {
-  var memory = Memory {}
+  var memory = Memory.new()
   number = memory.add_span(size, size)
   memory.spans[number]
 }
@@ -38,7 +38,7 @@ test "each field leads to its own record's header" {
 }
 
 test "a released span's words are given back, and its number is reused" {
-  var memory = Memory {}
+  var memory = Memory.new()
   first = memory.add_span(100, 10)
   _ = memory.add_span(50, 10)
   memory.release_span(first)
