@@ -1,0 +1,56 @@
+// Decides how large a stack's block should be.
+
+import ./memory { max_words }
+
+pub const min_block_words = 64
+
+pub type BlockWords = Int where min_block_words <= it <= max_words
+pub type UsedWords = Int where 0 <= it <= max_words
+
+// Returns the block that a stack needs in order to hold this many words.
+pub fn grown(size: BlockWords, needed: UsedWords) -> BlockWords {
+  require size.is_power_of_two()
+  claim never panics
+  claim result.is_power_of_two() and result >= needed and result >= size
+  claim result == size or result < 2 * needed
+
+  var words: Int = size
+  while words < needed {
+    decreases max_words - words
+
+    words *= 2
+  }
+
+  words
+}
+
+// Returns the block that a stack should have after a collection. It goes all the way in one move,
+// so a task that has gone to sleep is small after the first collection.
+pub fn shrunk(size: BlockWords, used: UsedWords, is_lent: Bool) -> BlockWords {
+  require size.is_power_of_two()
+  claim never panics
+  claim result.is_power_of_two() and result <= size
+  claim (result < size) == (4 * used < size and size > min_block_words and not is_lent)
+
+  // Unless it's lent out, it ends up small.
+  claim is_lent or result == min_block_words or result <= 4 * used
+
+  // Its frames still fit, and they can double before it has to grow again.
+  claim result == size or result > 2 * used
+
+  if is_lent { return size }
+  var words: Int = size
+  while words > min_block_words and 4 * used < words {
+    decreases words
+
+    words /= 2
+  }
+
+  words
+}
+
+// A stack whose use is steady doesn't move back and forth.
+pub proof fn growth_is_not_undone(size: BlockWords, used: UsedWords) {
+  require size.is_power_of_two() and used > size
+  claim shrunk(grown(size, used), used, false) == grown(size, used)
+}
