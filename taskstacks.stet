@@ -2,3 +2,241 @@
 // can die, and moves oversized stacks into smaller blocks.
 
 pub module
+
+import ./core/blocks { Blocks }
+import ./core/heap as objects
+import ./core/layouts { Layouts }
+import ./core/memory { Address, Memory, Word, max_words }
+import ./core/pool { Key, Pool }
+import ./core/refusal
+import ./core/sizing
+import ./core/stack { Stack }
+
+pub type Layout = layouts.Layout
+pub type Refusal = refusal.Refusal
+
+// These handles, and Links, are only for use with the Runtime that they came from.
+pub type Function { shape: Int }
+pub type Task { key: Key }
+
+// The address of a field, in a heap object or in a record in a stack.
+//
+// A Link that you hold is like a pointer in a register, which the collector can't see. It goes
+// stale at the next collection, and a link into a stack also goes stale when its task calls or
+// returns. That's so whether or not anything moved, so a mistake shows up in the first test. To
+// keep a link for longer, store it in a live slot or a field, and read it again.
+pub type Link { address: Address, owner: Int, stamp: Int }
+
+// Any slot or field can hold either. They all start as the number 0.
+pub type Value = number(u64) | link(Link)
+
+Function is Equal
+Task is Equal
+Link is Equal
+
+// A link's owner is the index of the task whose stack it points into, or else this.
+const in_heap = -1
+
+// A Link into the stack is good while its stamp matches this one.
+type TaskState { stack: Stack, stamp: Int }
+
+pub type Runtime {
+  memory: Memory = Memory.new(),
+  heap: objects.Heap = objects.Heap.new(),
+  blocks: Blocks = Blocks.new(),
+  layouts: Layouts = Layouts.new(),
+  tasks: Pool<TaskState> = Pool.new(),
+  last_stamp: Int = 0,
+  heap_stamp: Int = 0,
+}
+
+pub fn Runtime.new() -> Runtime { Runtime {} }
+
+// ---- Tasks and frames ----
+
+pub fn Runtime.declare(edit self, layout: Layout) -> Function fails Refusal {
+  Function { shape: @layouts.add(layout) }
+}
+
+// Makes a task with no frames, and a stack of the smallest size.
+pub fn Runtime.spawn(edit self) -> Task {
+  state = TaskState { stack: Stack.new(edit @memory, edit @blocks), stamp: @new_stamp() }
+  Task { key: @tasks.add(state) }
+}
+
+// Ends a task, even if it still has frames, and frees its stack.
+pub fn Runtime.finish(edit self, task: Task) fails Refusal {
+  base = @state(task).stack.base
+  @blocks.release(edit @memory, base)
+  @tasks.remove(task.key)
+}
+
+// Pushes a frame, with the arguments in its first slots. If the frame doesn't fit, the stack moves
+// to a larger block.
+pub fn Runtime.call(edit self, task: Task, function: Function, arguments: [Value] = [])
+    fails Refusal {
+  before = @state(task).stack
+  shape = @layouts.shapes[function.shape]
+  needed = before.used + shape.words
+  if needed > max_words { fail Refusal.bad_size }
+  if arguments.size > shape.slots { fail Refusal.no_such_slot }
+  for argument in arguments { @check_usable_by(task.key.index, argument) }
+
+  edit state = @tasks.get(task.key) else fail Refusal.no_such_task
+  if needed > before.size {
+    _ = state.stack.move(edit @memory, edit @blocks, sizing.grown(before.size, needed))
+  }
+
+  state.stack.push(edit @memory, shape)
+  @last_stamp += 1
+  state.stamp = @last_stamp
+
+  move = stack.Move { from: before.base, to: state.stack.base, used: before.used }
+  edit span = @memory.spans[move.to.span()]
+  for index, argument in arguments {
+    var word = word_of(argument)
+    if word.is_link { word.bits = move.correct(word.bits) }
+    span.store(move.to.offset() + before.used + 1 + index, word)
+  }
+}
+
+// Pops the top frame. It hands the result back in a form that isn't stale, for the caller to store.
+pub fn Runtime.leave(edit self, task: Task, value: Value = :number(0)) -> ignorable Value
+    fails Refusal {
+  frame = @top_frame(task)
+  @check_usable_by(task.key.index, value)
+  if value is :link(link) and link.owner != in_heap and link.address > frame.start {
+    fail Refusal.would_dangle
+  }
+
+  stamp = @new_stamp()
+  edit state = @tasks.get(task.key) else fail Refusal.no_such_task
+  state.stack.pop(@memory)
+  state.stamp = stamp
+  if value is :link(link) and link.owner != in_heap { :link(Link { ..link, stamp }) } else { value }
+}
+
+// Says which of its function's safepoints the top frame is at, and so which slots are live.
+pub fn Runtime.reach(edit self, task: Task, safepoint: Int) fails Refusal {
+  shape = @layouts.shapes[@top_frame(task).shape]
+  if not 0 <= safepoint < shape.site_count { fail Refusal.no_such_safepoint }
+  state = @tasks.get(task.key) else fail Refusal.no_such_task
+  state.stack.set_site(edit @memory, shape.first_site + safepoint)
+}
+
+pub fn Runtime.slot(self, task: Task, index: Int) -> Value fails Refusal {
+  @load(@slot_address(task, index), task.key.index)
+}
+
+pub fn Runtime.set_slot(edit self, task: Task, index: Int, value: Value) fails Refusal {
+  address = @slot_address(task, index)
+  @check_usable_by(task.key.index, value)
+  @memory.spans[address.span()].store(address.offset(), word_of(value))
+}
+
+// Returns a link to the first field of one of the top frame's records.
+pub fn Runtime.record(self, task: Task, index: Int) -> Link fails Refusal {
+  frame = @top_frame(task)
+  record = @layouts.shapes[frame.shape].records.get(index) else fail Refusal.no_such_record
+  @link_to(frame.start.plus(record.header + 1), task.key.index)
+}
+
+// ---- Objects and links ----
+
+// Makes a heap object, and returns a link to its first field. This never starts a collection.
+pub fn Runtime.allocate(edit self, fields: Int) -> Link fails Refusal {
+  if not 0 < fields < max_words { fail Refusal.bad_size }
+  @link_to(@heap.allocate(edit @memory, fields), in_heap)
+}
+
+// Returns a link to a later field of the same record. It keeps the whole record alive.
+pub fn Runtime.field(self, link: Link, index: Int) -> Link fails Refusal {
+  @check_fresh(link)
+  span = @memory.spans[link.address.span()]
+  header = span.header_before(link.address.offset())
+  if not 0 <= index <= header + span.header(header).fields - link.address.offset() {
+    fail Refusal.no_such_field
+  }
+
+  Link { ..link, address: link.address.plus(index) }
+}
+
+// Reads the field that's `index` words after the one that the link points at.
+pub fn Runtime.read(self, link: Link, index: Int) -> Value fails Refusal {
+  @load(@field(link, index).address, link.owner)
+}
+
+// A link to a stack can only be stored in the frame that it points at, or in a newer one.
+pub fn Runtime.write(edit self, link: Link, index: Int, value: Value) fails Refusal {
+  address = @field(link, index).address
+  @check_usable_by(link.owner, value)
+  edit span = @memory.spans[address.span()]
+  if value is :link(target)
+      and target.owner != in_heap
+      and target.address > address
+      and span.frame_of(target.address.offset()) != span.frame_of(address.offset()) {
+    fail Refusal.would_dangle
+  }
+
+  span.store(address.offset(), word_of(value))
+}
+
+// ---- Helpers ----
+
+fn Runtime.new_stamp(edit self) -> Int {
+  @last_stamp += 1
+  @last_stamp
+}
+
+fn Runtime.state(self, task: Task) -> read TaskState {
+  @tasks.get(task.key) else fail Refusal.no_such_task
+}
+
+type Frame { start: Address, shape: Int }
+
+fn Runtime.top_frame(self, task: Task) -> Frame {
+  frames = @state(task).stack
+  if frames.used == 0 { fail Refusal.no_frame }
+  Frame { start: frames.base.plus(frames.top_frame), shape: frames.top_shape(@memory, @layouts) }
+}
+
+fn Runtime.slot_address(self, task: Task, index: Int) -> Address {
+  frame = @top_frame(task)
+  if not 0 <= index < @layouts.shapes[frame.shape].slots { fail Refusal.no_such_slot }
+  frame.start.plus(1 + index)
+}
+
+fn Runtime.stamp_of(self, owner: Int) -> Int? {
+  if owner == in_heap { @heap_stamp } else { @tasks.at(owner)?.stamp }
+}
+
+fn Runtime.link_to(self, address: Address, owner: Int) -> Link {
+  Link { address, owner, stamp: @stamp_of(owner) else panic("a stack's task hasn't finished") }
+}
+
+fn Runtime.check_fresh(self, link: Link) {
+  if @stamp_of(link.owner) != link.stamp { fail Refusal.stale_link }
+}
+
+// Checks that a value can be kept in this owner's memory.
+fn Runtime.check_usable_by(self, owner: Int, value: Value) {
+  :link(link) = value else return
+  @check_fresh(link)
+  if link.owner != in_heap and link.owner != owner { fail Refusal.would_dangle }
+}
+
+fn word_of(value: Value) -> Word {
+  match value {
+    :number(bits) => Word { bits, is_link: false }
+    :link(link) => Word { bits: u64(link.address), is_link: true }
+  }
+}
+
+// A stack's words point only at the heap or at that same stack, so a link that stays in a stack's
+// span has the same owner as the word that holds it.
+fn Runtime.load(self, address: Address, owner: Int) -> Value {
+  word = @memory.spans[address.span()].load(address.offset())
+  if not word.is_link { return :number(word.bits) }
+  target = Address(word.bits)
+  :link(@link_to(target, if target.span() == address.span() { owner } else { in_heap }))
+}

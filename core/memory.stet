@@ -137,3 +137,6 @@ pub fn Span.mark(edit self, at: Int) -> Bool {
   flags.marks |= bits.only(at & 63)
   is_new
 }
+
+// Returns the offset from its stack's base of the frame that has a field at this offset.
+pub fn Span.frame_of(self, field: Int) -> Int { @header(@header_before(field)).frame }

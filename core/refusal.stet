@@ -1,12 +1,17 @@
 // Why a call was refused. A refused call changes nothing.
-pub type Refusal = bad_size | no_safepoints | no_such_slot
+pub table Refusal   | message: Str {
+  bad_size          | "a size is too small, or more than 2^31 words"
+  no_safepoints     | "a function needs at least one safepoint"
+  no_such_task      | "the task has finished"
+  no_frame          | "the task isn't in any function"
+  no_such_slot      | "the frame has no such slot"
+  no_such_record    | "the frame has no such record"
+  no_such_field     | "the record has no such field"
+  no_such_safepoint | "the function has no such safepoint"
+  stale_link        | "the link was read before a collection, or before its task's latest call or return"
+  would_dangle      | "a link to a stack can't leave its task, or be kept where it would outlive its frame"
+}
 
 pub Refusal is Shown {
-  fn text(self) -> Text {
-    match self {
-      :bad_size => "a size is too small, or more than 2^31 words"
-      :no_safepoints => "a function needs at least one safepoint"
-      :no_such_slot => "the frame has no such slot"
-    }
-  }
+  fn text(self) -> Text { @message }
 }

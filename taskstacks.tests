@@ -1,0 +1,92 @@
+// A function with two slots, which are both live, and two records of three fields. Its frame is 11
+// words.
+fn Runtime.declare_usual(edit self) -> Function {
+  @declare(Layout { slots: 2, records: [3, 3], safepoints: [[0, 1], [1], []] })
+}
+
+// Starts a task in that function.
+fn Runtime.start(edit self) -> Task {
+  task = @spawn()
+  @call(task, @declare_usual())
+  task
+}
+
+fn link_in(value: Value) -> Link {
+  :link(link) = value else panic("expected a link")
+  link
+}
+
+test "a callee writes through its argument, even if the call moved the stack" {
+  var runtime = Runtime.new()
+  task = runtime.start()
+  callee = runtime.declare(Layout { slots: each(1, 500), safepoints: [[0]] })
+  runtime.call(task, callee, [:link(runtime.field(runtime.record(task, 1), 1))])
+  runtime.write(link_in(runtime.slot(task, 0)), 1, :number(42))
+  returned = runtime.leave(task, runtime.slot(task, 0))
+  expect runtime.read(runtime.record(task, 1), 2) == :number(42)
+  expect returned == :link(runtime.field(runtime.record(task, 1), 1))
+}
+
+test "a link reaches only its own record" {
+  var runtime = Runtime.new()
+  task = runtime.start()
+  link = if each(true, false) { runtime.record(task, 0) } else { runtime.allocate(3) }
+  middle = runtime.field(link, 1)
+  expect runtime.read(middle, 1) == :number(0)
+  index = each(-1, 2, Int.max_value(), Int.min_value())
+  expect runtime.read(middle, index) fails :no_such_field
+  expect runtime.write(middle, index, :number(1)) fails :no_such_field
+}
+
+test "a link to a stack can't be kept anywhere that could outlive its frame" {
+  var runtime = Runtime.new()
+  task = runtime.start()
+  other = runtime.start()
+  function = runtime.declare_usual()
+  runtime.call(task, function, [:link(runtime.record(task, 0))])
+  local = Value.link(runtime.record(task, 1))
+  expect runtime.write(runtime.allocate(1), 0, local) fails :would_dangle
+  expect runtime.write(link_in(runtime.slot(task, 0)), 0, local) fails :would_dangle
+  expect runtime.write(runtime.record(other, 0), 0, local) fails :would_dangle
+  expect runtime.set_slot(other, 0, local) fails :would_dangle
+  expect runtime.call(other, function, [local]) fails :would_dangle
+  expect runtime.leave(task, local) fails :would_dangle
+  expect runtime.write(runtime.record(task, 0), 0, local) succeeds
+}
+
+test "a link to a stack goes stale when its task calls, returns or finishes" {
+  var runtime = Runtime.new()
+  task = runtime.start()
+  other = runtime.start()
+  link = runtime.record(task, 0)
+  unaffected = [runtime.record(other, 0), runtime.allocate(1)]
+  match each(0..3) {
+    0 => runtime.call(task, runtime.declare_usual())
+    1 => runtime.leave(task)
+    else => {
+      runtime.finish(task)
+      _ = runtime.start()
+    }
+  }
+
+  expect runtime.read(link, 0) fails :stale_link
+  for good in unaffected { expect runtime.read(good, 0) succeeds }
+}
+
+test "what doesn't exist is refused" {
+  var runtime = Runtime.new()
+  task = runtime.start()
+  function = runtime.declare_usual()
+  expect runtime.slot(task, each(-1, 2)) fails :no_such_slot
+  expect runtime.record(task, each(-1, 2)) fails :no_such_record
+  expect runtime.reach(task, each(-1, 3)) fails :no_such_safepoint
+  expect runtime.allocate(each(0, max_words)) fails :bad_size
+  expect runtime.call(task, function, [:number(1), :number(2), :number(3)]) fails :no_such_slot
+  huge = runtime.declare(Layout { records: [max_words - 2], safepoints: [[]] })
+  expect runtime.call(task, huge) fails :bad_size
+
+  runtime.leave(task)
+  expect runtime.leave(task) fails :no_frame
+  runtime.finish(task)
+  expect runtime.call(task, function) fails :no_such_task
+}
