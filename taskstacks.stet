@@ -6,11 +6,12 @@ pub module
 import ./core/blocks { Blocks }
 import ./core/heap as objects
 import ./core/layouts { Layouts }
-import ./core/memory { Address, Memory, Word, max_words }
+import ./core/memory { Address, Memory, Word, dead_link, max_words }
 import ./core/pool { Key, Pool }
 import ./core/refusal
 import ./core/sizing
 import ./core/stack { Stack }
+import ./core/tracer { Tracer }
 
 pub type Layout = layouts.Layout
 pub type Refusal = refusal.Refusal
@@ -181,6 +182,47 @@ pub fn Runtime.write(edit self, link: Link, index: Int, value: Value) fails Refu
   span.store(address.offset(), word_of(value))
 }
 
+// ---- Collecting ----
+
+// What one collection did.
+pub data Report { freed_objects: Int, dead_records: Int }
+
+// Frees each heap object that can't be reached from a live slot. Every Link goes stale.
+pub fn Runtime.collect(edit self) -> ignorable Report {
+  stamp = @new_stamp()
+  objects_before = @heap.objects
+  var marker = Tracer.new(), dead_records = 0
+  @tasks.each((edit state) => {
+    dead_records += marker.trace_stack(edit @memory, @layouts, state.stack)
+    state.stamp = stamp
+  })
+
+  marker.trace_heap(edit @memory)
+  @heap.sweep(edit @memory)
+  @heap_stamp = stamp
+  @blocks.release_empty_spans(edit @memory)
+  Report { freed_objects: objects_before - @heap.objects, dead_records }
+}
+
+// A word is 8 bytes.
+pub data Usage {
+  tasks: Int,
+  stack_words: Int,  // The total size of the tasks' blocks.
+  heap_objects: Int,
+  heap_words: Int,      // This includes each object's header and padding.
+  reserved_words: Int,  // Both of those, and the free cells in the spans that hold them.
+}
+
+pub fn Runtime.usage(self) -> Usage {
+  Usage {
+    tasks: @tasks.count(),
+    stack_words: @blocks.words,
+    heap_objects: @heap.objects,
+    heap_words: @heap.words,
+    reserved_words: @memory.reserved_words,
+  }
+}
+
 // ---- Helpers ----
 
 fn Runtime.new_stamp(edit self) -> Int {
@@ -238,5 +280,6 @@ fn Runtime.load(self, address: Address, owner: Int) -> Value {
   word = @memory.spans[address.span()].load(address.offset())
   if not word.is_link { return :number(word.bits) }
   target = Address(word.bits)
+  if target == dead_link { fail Refusal.dead_link }
   :link(@link_to(target, if target.span() == address.span() { owner } else { in_heap }))
 }

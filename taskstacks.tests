@@ -90,3 +90,78 @@ test "what doesn't exist is refused" {
   runtime.finish(task)
   expect runtime.call(task, function) fails :no_such_task
 }
+
+// Makes a heap object with a number in its first field, and a spare second field.
+fn Runtime.boxed(edit self, number: u64) -> Value {
+  object = @allocate(2)
+  @write(object, 0, :number(number))
+  :link(object)
+}
+
+test "only the slots that are live at a frame's safepoint keep objects alive" {
+  var runtime = Runtime.new()
+  task = runtime.start()
+  runtime.set_slot(task, 0, runtime.boxed(10))
+  runtime.set_slot(task, 1, runtime.boxed(11))
+  expect runtime.collect().freed_objects == 0
+
+  runtime.reach(task, 1)
+  runtime.call(task, runtime.declare_usual())
+  expect runtime.collect().freed_objects == 1
+  runtime.leave(task)
+  expect runtime.slot(task, 0) fails :dead_link
+  expect runtime.read(link_in(runtime.slot(task, 1)), 0) == :number(11)
+}
+
+test "a dead record keeps nothing alive, even if dead records point at each other" {
+  var runtime = Runtime.new()
+  task = runtime.start()
+  (first, second) = (runtime.record(task, 0), runtime.record(task, 1))
+  runtime.write(first, 0, :link(second))
+  runtime.write(second, 0, :link(first))
+  runtime.write(second, 1, runtime.boxed(7))
+  runtime.set_slot(task, 0, :link(runtime.field(first, 2)))
+  expect runtime.collect() is Report { freed_objects: 0, dead_records: 0, .. }
+
+  runtime.reach(task, 1)
+  expect runtime.collect() is Report { freed_objects: 1, dead_records: 2, .. }
+  expect runtime.read(runtime.record(task, 1), 1) fails :dead_link
+  runtime.write(runtime.record(task, 1), 1, :number(8))
+  expect runtime.read(runtime.record(task, 1), 1) == :number(8)
+}
+
+test "a callee's link keeps its caller's record alive, until it returns" {
+  var runtime = Runtime.new()
+  task = runtime.start()
+  runtime.write(runtime.record(task, 0), 0, runtime.boxed(7))
+  runtime.call(task, runtime.declare_usual(), [:link(runtime.record(task, 0))])
+  expect runtime.collect() is Report { freed_objects: 0, dead_records: 3, .. }
+  runtime.leave(task)
+  expect runtime.collect() is Report { freed_objects: 1, dead_records: 2, .. }
+}
+
+test "a number that equals an address keeps nothing alive" {
+  var runtime = Runtime.new()
+  task = runtime.start()
+  object = runtime.allocate(1)
+  runtime.set_slot(task, 0, :link(object))
+  runtime.set_slot(task, 0, :number(u64(object.address)))
+  expect runtime.collect().freed_objects == 1
+  expect runtime.slot(task, 0) == :number(u64(object.address))
+  expect runtime.read(object, 0) fails :stale_link
+}
+
+test "a link to the end of a large object keeps all of it, and a finished task keeps nothing" {
+  var runtime = Runtime.new()
+  task = runtime.start()
+  large = runtime.allocate(10_000)
+  runtime.write(large, 0, runtime.boxed(1))
+  runtime.write(large, 9_999, :link(large))
+  runtime.set_slot(task, 0, :link(runtime.field(large, 9_999)))
+  expect runtime.collect().freed_objects == 0
+
+  runtime.finish(task)
+  expect runtime.collect().freed_objects == 2
+  expect runtime.usage()
+    == Usage { tasks: 0, stack_words: 0, heap_objects: 0, heap_words: 0, reserved_words: 0 }
+}

@@ -16,6 +16,10 @@ pub const max_words = 1 << 31
 // A span's number in the high half, and a word's offset in the low half. This is what a link holds.
 pub type Address = distinct u64
 
+// A collection puts this in place of each link in a dead slot or record, since its target may be
+// freed or moved. No span has this number.
+pub const dead_link = Address(0xffff_ffff_ffff_ffff)
+
 pub fn Address.new(span: Int, offset: Int) -> Address {
   require 0 <= span < 1 << 32, 0 <= offset < 1 << 32
   claim result.span() == span and result.offset() == offset
@@ -129,6 +133,8 @@ pub fn Span.header_before(self, field: Int) -> Int {
   first = field & ~63
   if headers == 0 { first - flags.distance_to_header } else { first + 63 - headers.leading_zeros() }
 }
+
+pub fn Span.is_marked(self, at: Int) -> Bool { (@flags[at >> 6].marks & bits.only(at & 63)) != 0 }
 
 // Marks the record whose header is at this offset, and returns false if it was already marked.
 pub fn Span.mark(edit self, at: Int) -> Bool {

@@ -9,6 +9,7 @@ pub table Refusal   | message: Str {
   no_such_field     | "the record has no such field"
   no_such_safepoint | "the function has no such safepoint"
   stale_link        | "the link was read before a collection, or before its task's latest call or return"
+  dead_link         | "the link was in a slot or a record that a collection found dead"
   would_dangle      | "a link to a stack can't leave its task, or be kept where it would outlive its frame"
 }
 
