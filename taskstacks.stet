@@ -185,15 +185,22 @@ pub fn Runtime.write(edit self, link: Link, index: Int, value: Value) fails Refu
 // ---- Collecting ----
 
 // What one collection did.
-pub data Report { freed_objects: Int, dead_records: Int }
+pub data Report { freed_objects: Int, dead_records: Int, shrunk_stacks: Int }
 
-// Frees each heap object that can't be reached from a live slot. Every Link goes stale.
+// Frees each heap object that can't be reached from a live slot, and moves each stack that's using
+// less than a quarter of its block to a smaller one. Every Link goes stale.
 pub fn Runtime.collect(edit self) -> ignorable Report {
   stamp = @new_stamp()
   objects_before = @heap.objects
-  var marker = Tracer.new(), dead_records = 0
+  var marker = Tracer.new(), dead_records = 0, shrunk_stacks = 0
   @tasks.each((edit state) => {
     dead_records += marker.trace_stack(edit @memory, @layouts, state.stack)
+    size = sizing.shrunk(state.stack.size, state.stack.used, false)
+    if size < state.stack.size {
+      _ = state.stack.move(edit @memory, edit @blocks, size)
+      shrunk_stacks += 1
+    }
+
     state.stamp = stamp
   })
 
@@ -201,7 +208,7 @@ pub fn Runtime.collect(edit self) -> ignorable Report {
   @heap.sweep(edit @memory)
   @heap_stamp = stamp
   @blocks.release_empty_spans(edit @memory)
-  Report { freed_objects: objects_before - @heap.objects, dead_records }
+  Report { freed_objects: objects_before - @heap.objects, dead_records, shrunk_stacks }
 }
 
 // A word is 8 bytes.
@@ -221,6 +228,35 @@ pub fn Runtime.usage(self) -> Usage {
     heap_words: @heap.words,
     reserved_words: @memory.reserved_words,
   }
+}
+
+pub data StackUsage { block_words: Int, used_words: Int }
+
+pub fn Runtime.stack_usage(self, task: Task) -> StackUsage fails Refusal {
+  frames = @state(task).stack
+  StackUsage { block_words: frames.size, used_words: frames.used }
+}
+
+// A task's first frame is number 0. The offset is in words from the start of the frame, which is a
+// header, then the slots, and then each record after a header of its own.
+pub data Position { task: Task, frame: Int, offset: Int }
+
+// Says where a link points in a stack, or returns none if it points at the heap. This walks the
+// whole stack, so it's for debuggers and tests.
+pub fn Runtime.locate(self, link: Link) -> Position? fails Refusal {
+  @check_fresh(link)
+  if link.owner == in_heap { return none }
+  task = Task { key: @tasks.key_at(link.owner) }
+  base = @state(task).stack.base.offset()
+  span = @memory.spans[link.address.span()]
+  start = span.frame_of(link.address.offset())
+  var frame = 0, below = start
+  while below > 0 {
+    below = stack.frame_header(span, base + below).caller
+    frame += 1
+  }
+
+  Position { task, frame, offset: link.address.offset() - base - start }
 }
 
 // ---- Helpers ----

@@ -165,3 +165,51 @@ test "a link to the end of a large object keeps all of it, and a finished task k
   expect runtime.usage()
     == Usage { tasks: 0, stack_words: 0, heap_objects: 0, heap_words: 0, reserved_words: 0 }
 }
+
+// Calls a function with a frame of this many words, and returns from it.
+fn Runtime.go_deep(edit self, task: Task, words: Int) {
+  @call(task, @declare(Layout { slots: words - 1, safepoints: [[]] }))
+  @leave(task)
+}
+
+test "a stack shrinks once it's using less than a quarter of its block, and not before" {
+  var runtime = Runtime.new()
+  task = runtime.spawn()
+  (used, block_words) = each((256, 1024), (255, 512), (128, 512), (127, 256), (1, 64))
+  runtime.go_deep(task, 1000)
+  runtime.call(task, runtime.declare(Layout { slots: used - 1, safepoints: [[]] }))
+  expect runtime.collect().shrunk_stacks == Int(block_words < 1024)
+  expect runtime.stack_usage(task) == StackUsage { block_words, used_words: used }
+  expect runtime.collect().shrunk_stacks == 0
+}
+
+test "links between frames keep their frame and offset when the stack shrinks" {
+  var runtime = Runtime.new()
+  _ = runtime.spawn()
+  task = runtime.start()
+  function = runtime.declare_usual()
+  for depth in 0..20 {
+    runtime.write(runtime.record(task, 1), 2, :number(u64(depth)))
+    runtime.write(runtime.record(task, 1), 1, runtime.slot(task, 0))
+    runtime.call(task, function, [:link(runtime.field(runtime.record(task, 1), 1))])
+  }
+
+  runtime.go_deep(task, 20_000)
+  expect runtime.collect().shrunk_stacks == 1
+  var next = runtime.slot(task, 0)
+  for frame in reverse 0..20 {
+    expect runtime.locate(link_in(next)) == Position { task, frame, offset: 9 }
+    expect runtime.read(link_in(next), 1) == :number(u64(frame))
+    next = runtime.read(link_in(next), 0)
+  }
+
+  expect runtime.locate(runtime.allocate(1)) is none
+}
+
+test "idle tasks end up small, and their old blocks are given back" {
+  var runtime = Runtime.new()
+  for _ in 0..128 { runtime.go_deep(runtime.start(), 3000) }
+  expect runtime.usage().stack_words == 128 * 4096
+  runtime.collect()
+  expect runtime.usage().stack_words == 128 * 64 and runtime.usage().reserved_words == 128 * 64
+}
