@@ -8,6 +8,7 @@ import ./core/heap as objects
 import ./core/layouts { Layouts }
 import ./core/memory { Address, Memory, Word, dead_link, max_words }
 import ./core/pool { Key, Pool }
+import ./core/queues { Queues, no_place }
 import ./core/refusal
 import ./core/sizing
 import ./core/stack { Stack }
@@ -19,6 +20,7 @@ pub type Refusal = refusal.Refusal
 // These handles, and Links, are only for use with the Runtime that they came from.
 pub type Function { shape: Int }
 pub type Task { key: Key }
+pub type Queue { key: Key }
 
 // The address of a field, in a heap object or in a record in a stack.
 //
@@ -33,13 +35,17 @@ pub type Value = number(u64) | link(Link)
 
 Function is Equal
 Task is Equal
+Queue is Equal
 Link is Equal
 
 // A link's owner is the index of the task whose stack it points into, or else this.
 const in_heap = -1
 
-// A Link into the stack is good while its stamp matches this one.
-type TaskState { stack: Stack, stamp: Int }
+type TaskState {
+  stack: Stack,
+  stamp: Int,              // A Link into the stack is good while its stamp matches this one.
+  places: Int = no_place,  // The head of the list of its places in queues.
+}
 
 pub type Runtime {
   memory: Memory = Memory.new(),
@@ -47,6 +53,7 @@ pub type Runtime {
   blocks: Blocks = Blocks.new(),
   layouts: Layouts = Layouts.new(),
   tasks: Pool<TaskState> = Pool.new(),
+  queues: Queues = Queues.new(),
   last_stamp: Int = 0,
   heap_stamp: Int = 0,
 }
@@ -65,9 +72,10 @@ pub fn Runtime.spawn(edit self) -> Task {
   Task { key: @tasks.add(state) }
 }
 
-// Ends a task, even if it still has frames, and frees its stack.
+// Ends a task, even if it still has frames or is waiting, and frees its stack.
 pub fn Runtime.finish(edit self, task: Task) fails Refusal {
   base = @state(task).stack.base
+  @wake(task)
   @blocks.release(edit @memory, base)
   @tasks.remove(task.key)
 }
@@ -76,6 +84,7 @@ pub fn Runtime.finish(edit self, task: Task) fails Refusal {
 // to a larger block.
 pub fn Runtime.call(edit self, task: Task, function: Function, arguments: [Value] = [])
     fails Refusal {
+  @check_awake(task)
   before = @state(task).stack
   shape = @layouts.shapes[function.shape]
   needed = before.used + shape.words
@@ -104,6 +113,7 @@ pub fn Runtime.call(edit self, task: Task, function: Function, arguments: [Value
 // Pops the top frame. It hands the result back in a form that isn't stale, for the caller to store.
 pub fn Runtime.leave(edit self, task: Task, value: Value = :number(0)) -> ignorable Value
     fails Refusal {
+  @check_awake(task)
   frame = @top_frame(task)
   @check_usable_by(task.key.index, value)
   if value is :link(link) and link.owner != in_heap and link.address > frame.start {
@@ -182,22 +192,57 @@ pub fn Runtime.write(edit self, link: Link, index: Int, value: Value) fails Refu
   span.store(address.offset(), word_of(value))
 }
 
+// ---- Waiting ----
+
+pub fn Runtime.open_queue(edit self) -> Queue { Queue { key: @queues.open() } }
+
+// The queue has to be empty.
+pub fn Runtime.close_queue(edit self, queue: Queue) fails Refusal { @queues.close(queue.key) }
+
+// Puts a task to sleep at the back of a queue. The value stays alive while it waits, and may be a
+// link into its own stack. To wait for the first of several things, call this for each queue.
+pub fn Runtime.wait(edit self, task: Task, queue: Queue, value: Value = :number(0)) fails Refusal {
+  _ = @state(task)
+  @check_usable_by(task.key.index, value)
+  edit state = @tasks.get(task.key) else fail Refusal.no_such_task
+  state.places = @queues.join(queue.key, task.key.index, state.places, word_of(value))
+}
+
+pub data Waiter { task: Task, value: Value }
+
+// Returns the task at the front of a queue, and what it left there. It stays until it's woken.
+pub fn Runtime.first_waiter(self, queue: Queue) -> Waiter? fails Refusal {
+  place = try @queues.first(queue.key)
+  task = Task { key: @tasks.key_at(place.task) }
+  Waiter { task, value: @value_of(place.word, place.task, @state(task).stack.base.span()) }
+}
+
+// Takes a task out of every queue that it's in, if there are any, so that it can run again.
+pub fn Runtime.wake(edit self, task: Task) fails Refusal {
+  edit state = @tasks.get(task.key) else fail Refusal.no_such_task
+  @queues.leave_all(state.places)
+  state.places = no_place
+}
+
 // ---- Collecting ----
 
 // What one collection did.
 pub data Report { freed_objects: Int, dead_records: Int, shrunk_stacks: Int }
 
-// Frees each heap object that can't be reached from a live slot, and moves each stack that's using
-// less than a quarter of its block to a smaller one. Every Link goes stale.
+// Frees each heap object that can't be reached from a live slot or a queue, and moves each stack
+// that's using less than a quarter of its block to a smaller one. Every Link goes stale.
 pub fn Runtime.collect(edit self) -> ignorable Report {
   stamp = @new_stamp()
   objects_before = @heap.objects
   var marker = Tracer.new(), dead_records = 0, shrunk_stacks = 0
   @tasks.each((edit state) => {
+    home = state.stack.base.span()
+    @queues.each_link(state.places, (edit link) => marker.found(Address(link), home))
     dead_records += marker.trace_stack(edit @memory, @layouts, state.stack)
     size = sizing.shrunk(state.stack.size, state.stack.used, false)
     if size < state.stack.size {
-      _ = state.stack.move(edit @memory, edit @blocks, size)
+      move = state.stack.move(edit @memory, edit @blocks, size)
+      @queues.each_link(state.places, (edit link) => { link = move.correct(link) })
       shrunk_stacks += 1
     }
 
@@ -270,6 +315,12 @@ fn Runtime.state(self, task: Task) -> read TaskState {
   @tasks.get(task.key) else fail Refusal.no_such_task
 }
 
+// A sleeping task can't call or return. So its stack never grows, and the frames that its queues
+// point at are still there when it wakes.
+fn Runtime.check_awake(self, task: Task) {
+  if @state(task).places != no_place { fail Refusal.asleep }
+}
+
 type Frame { start: Address, shape: Int }
 
 fn Runtime.top_frame(self, task: Task) -> Frame {
@@ -310,12 +361,15 @@ fn word_of(value: Value) -> Word {
   }
 }
 
-// A stack's words point only at the heap or at that same stack, so a link that stays in a stack's
-// span has the same owner as the word that holds it.
 fn Runtime.load(self, address: Address, owner: Int) -> Value {
-  word = @memory.spans[address.span()].load(address.offset())
+  @value_of(@memory.spans[address.span()].load(address.offset()), owner, address.span())
+}
+
+// `home` is the span of the memory that owns the word. A stack's links point only at the heap or at
+// that same stack, so one that stays in its span has the same owner.
+fn Runtime.value_of(self, word: Word, owner: Int, home: Int) -> Value {
   if not word.is_link { return :number(word.bits) }
   target = Address(word.bits)
   if target == dead_link { fail Refusal.dead_link }
-  :link(@link_to(target, if target.span() == address.span() { owner } else { in_heap }))
+  :link(@link_to(target, if target.span() == home { owner } else { in_heap }))
 }

@@ -213,3 +213,63 @@ test "idle tasks end up small, and their old blocks are given back" {
   runtime.collect()
   expect runtime.usage().stack_words == 128 * 64 and runtime.usage().reserved_words == 128 * 64
 }
+
+fn Runtime.first_task(self, queue: Queue) -> Task? { @first_waiter(queue)?.task }
+
+test "a queue's links keep a sleeper's records alive, and follow them when its stack shrinks" {
+  var runtime = Runtime.new()
+  task = runtime.start()
+  runtime.go_deep(task, 1000)
+  inboxes = [runtime.open_queue(), runtime.open_queue()]
+  for index, queue in inboxes {
+    runtime.write(runtime.record(task, index), 0, runtime.boxed(1))
+    runtime.wait(task, queue, :link(runtime.field(runtime.record(task, index), 2)))
+  }
+
+  expect runtime.collect() == Report { freed_objects: 0, dead_records: 0, shrunk_stacks: 1 }
+  for index, queue in inboxes {
+    waiter = runtime.first_waiter(queue) else panic("it's still waiting")
+    expect runtime.locate(link_in(waiter.value))
+      == Position { task, frame: 0, offset: 6 + 4 * index }
+    runtime.write(link_in(waiter.value), 0, :number(42))
+    expect runtime.read(runtime.record(task, index), 2) == :number(42)
+  }
+
+  runtime.wake(task)
+  expect inboxes.all(queue => runtime.first_task(queue) is none)
+  expect runtime.collect().freed_objects == 2
+}
+
+test "tasks keep their order when one of them leaves the queue" {
+  var runtime = Runtime.new()
+  queue = runtime.open_queue()
+  var sleepers = List.filled_by(3, _ => runtime.spawn())
+  for task in sleepers { runtime.wait(task, queue) }
+  leaver = sleepers.remove(each(0..3))
+  if each(true, false) { runtime.wake(leaver) } else { runtime.finish(leaver) }
+  sleepers.push(runtime.spawn())
+  runtime.wait(sleepers[2], queue)
+  for task in sleepers {
+    expect runtime.first_task(queue) == task
+    runtime.wake(task)
+  }
+
+  expect runtime.first_task(queue) is none
+}
+
+test "a sleeper can't run, and its queue can't be closed" {
+  var runtime = Runtime.new()
+  (task, other) = (runtime.start(), runtime.start())
+  function = runtime.declare_usual()
+  queue = runtime.open_queue()
+  expect runtime.wait(task, queue, :link(runtime.record(other, 0))) fails :would_dangle
+  runtime.wait(task, queue)
+  expect runtime.call(task, function) fails :asleep
+  expect runtime.leave(task) fails :asleep
+  expect runtime.close_queue(queue) fails :queue_in_use
+
+  runtime.wake(task)
+  runtime.close_queue(queue)
+  expect runtime.wait(task, queue) fails :no_such_queue
+  expect runtime.leave(task) succeeds
+}

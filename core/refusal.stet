@@ -8,6 +8,9 @@ pub table Refusal   | message: Str {
   no_such_record    | "the frame has no such record"
   no_such_field     | "the record has no such field"
   no_such_safepoint | "the function has no such safepoint"
+  no_such_queue     | "the queue has been closed"
+  queue_in_use      | "a task is waiting in the queue"
+  asleep            | "the task is waiting in a queue"
   stale_link        | "the link was read before a collection, or before its task's latest call or return"
   dead_link         | "the link was in a slot or a record that a collection found dead"
   would_dangle      | "a link to a stack can't leave its task, or be kept where it would outlive its frame"
