@@ -21,6 +21,7 @@ pub type Refusal = refusal.Refusal
 pub type Function { shape: Int }
 pub type Task { key: Key }
 pub type Queue { key: Key }
+pub type Loan { key: Key }
 
 // The address of a field, in a heap object or in a record in a stack.
 //
@@ -36,6 +37,7 @@ pub type Value = number(u64) | link(Link)
 Function is Equal
 Task is Equal
 Queue is Equal
+Loan is Equal
 Link is Equal
 
 // A link's owner is the index of the task whose stack it points into, or else this.
@@ -47,6 +49,9 @@ type TaskState {
   places: Int = no_place,  // The head of the list of its places in queues.
 }
 
+// What's lent out stays where it is, so this address is never corrected.
+type Lent { address: Address, owner: Int }
+
 pub type Runtime {
   memory: Memory = Memory.new(),
   heap: objects.Heap = objects.Heap.new(),
@@ -54,6 +59,8 @@ pub type Runtime {
   layouts: Layouts = Layouts.new(),
   tasks: Pool<TaskState> = Pool.new(),
   queues: Queues = Queues.new(),
+  loans: Pool<Lent> = Pool.new(),
+  lent_frames: Map<Address, Int> = Map(),  // How many loans there are from each frame that has any.
   last_stamp: Int = 0,
   heap_stamp: Int = 0,
 }
@@ -74,14 +81,15 @@ pub fn Runtime.spawn(edit self) -> Task {
 
 // Ends a task, even if it still has frames or is waiting, and frees its stack.
 pub fn Runtime.finish(edit self, task: Task) fails Refusal {
-  base = @state(task).stack.base
+  frames = @state(task).stack
+  if frames.loans > 0 { fail Refusal.lent_out }
   @wake(task)
-  @blocks.release(edit @memory, base)
+  @blocks.release(edit @memory, frames.base)
   @tasks.remove(task.key)
 }
 
 // Pushes a frame, with the arguments in its first slots. If the frame doesn't fit, the stack moves
-// to a larger block.
+// to a larger block, which is refused while any of it is lent out.
 pub fn Runtime.call(edit self, task: Task, function: Function, arguments: [Value] = [])
     fails Refusal {
   @check_awake(task)
@@ -94,6 +102,7 @@ pub fn Runtime.call(edit self, task: Task, function: Function, arguments: [Value
 
   edit state = @tasks.get(task.key) else fail Refusal.no_such_task
   if needed > before.size {
+    if state.stack.loans > 0 { fail Refusal.lent_out }
     _ = state.stack.move(edit @memory, edit @blocks, sizing.grown(before.size, needed))
   }
 
@@ -119,6 +128,8 @@ pub fn Runtime.leave(edit self, task: Task, value: Value = :number(0)) -> ignora
   if value is :link(link) and link.owner != in_heap and link.address > frame.start {
     fail Refusal.would_dangle
   }
+
+  if @state(task).stack.loans > 0 and @lent_frames.has(frame.start) { fail Refusal.lent_out }
 
   stamp = @new_stamp()
   edit state = @tasks.get(task.key) else fail Refusal.no_such_task
@@ -163,12 +174,8 @@ pub fn Runtime.allocate(edit self, fields: Int) -> Link fails Refusal {
 // Returns a link to a later field of the same record. It keeps the whole record alive.
 pub fn Runtime.field(self, link: Link, index: Int) -> Link fails Refusal {
   @check_fresh(link)
-  span = @memory.spans[link.address.span()]
-  header = span.header_before(link.address.offset())
-  if not 0 <= index <= header + span.header(header).fields - link.address.offset() {
-    fail Refusal.no_such_field
-  }
-
+  fields = @memory.spans[link.address.span()].fields_from(link.address.offset())
+  if not 0 <= index < fields { fail Refusal.no_such_field }
   Link { ..link, address: link.address.plus(index) }
 }
 
@@ -224,22 +231,69 @@ pub fn Runtime.wake(edit self, task: Task) fails Refusal {
   state.places = no_place
 }
 
+// ---- Lending ----
+
+// Lends a record to something that the collector can't see, such as a pending read from a device.
+// Until the loan is given back, the record stays alive and at the same address. If it's in a stack,
+// that stack can't shrink or grow, and the record's frame can't return.
+pub fn Runtime.lend(edit self, link: Link) -> Loan fails Refusal {
+  @check_fresh(link)
+  lent = Lent { address: link.address, owner: link.owner }
+  @count_loan(lent, 1)
+  Loan { key: @loans.add(lent) }
+}
+
+pub fn Runtime.give_back(edit self, loan: Loan) fails Refusal {
+  @count_loan(@lent(loan), -1)
+  @loans.remove(loan.key)
+}
+
+// Returns the link that was lent, in a form that isn't stale.
+pub fn Runtime.lent_link(self, loan: Loan) -> Link fails Refusal {
+  lent = @lent(loan)
+  @link_to(lent.address, lent.owner)
+}
+
+// Returns the lent memory itself, from the field that was lent to the end of its record. It's
+// refused while any of those holds a link, even a dead one, since writing there would forge a link.
+pub fn Runtime.lent_words(self, loan: Loan) -> edit [u64] fails Refusal {
+  address = @lent(loan).address
+  edit span = @memory.spans[address.span()]
+  end = address.offset() + span.fields_from(address.offset())
+  if span.has_link(address.offset(), end) { fail Refusal.holds_link }
+  span.words[address.offset()..end]
+}
+
+fn Runtime.lent(self, loan: Loan) -> Lent { @loans.get(loan.key) else fail Refusal.no_such_loan }
+
+fn Runtime.count_loan(edit self, lent: Lent, change: Int) {
+  if lent.owner == in_heap { return }
+  edit state = @tasks.at(lent.owner) else panic("a task can't finish while its memory is lent out")
+  state.stack.loans += change
+  frame = state.stack.base.plus(@memory.spans[lent.address.span()].frame_of(lent.address.offset()))
+  edit count = @lent_frames.get_or_insert(frame, 0)
+  count += change
+  if count == 0 { @lent_frames.swap_remove(frame) }
+}
+
 // ---- Collecting ----
 
 // What one collection did.
 pub data Report { freed_objects: Int, dead_records: Int, shrunk_stacks: Int }
 
-// Frees each heap object that can't be reached from a live slot or a queue, and moves each stack
-// that's using less than a quarter of its block to a smaller one. Every Link goes stale.
+// Frees each heap object that can't be reached from a live slot, a queue or a loan, and moves each
+// stack that's using less than a quarter of its block to a smaller one, unless it's lent out. Every
+// Link goes stale.
 pub fn Runtime.collect(edit self) -> ignorable Report {
   stamp = @new_stamp()
   objects_before = @heap.objects
   var marker = Tracer.new(), dead_records = 0, shrunk_stacks = 0
+  @loans.each((edit lent) => marker.found_loan(edit @memory, lent.address, lent.owner != in_heap))
   @tasks.each((edit state) => {
     home = state.stack.base.span()
     @queues.each_link(state.places, (edit link) => marker.found(Address(link), home))
     dead_records += marker.trace_stack(edit @memory, @layouts, state.stack)
-    size = sizing.shrunk(state.stack.size, state.stack.used, false)
+    size = sizing.shrunk(state.stack.size, state.stack.used, state.stack.loans > 0)
     if size < state.stack.size {
       move = state.stack.move(edit @memory, edit @blocks, size)
       @queues.each_link(state.places, (edit link) => { link = move.correct(link) })

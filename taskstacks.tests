@@ -273,3 +273,51 @@ test "a sleeper can't run, and its queue can't be closed" {
   expect runtime.wait(task, queue) fails :no_such_queue
   expect runtime.leave(task) succeeds
 }
+
+test "a stack stays where it is until its last loan is given back" {
+  var runtime = Runtime.new()
+  task = runtime.start()
+  runtime.go_deep(task, 1000)
+  buffer = runtime.field(runtime.record(task, 0), 1)
+  loans = [runtime.lend(buffer), runtime.lend(buffer)]
+  for loan in loans {
+    expect runtime.collect().shrunk_stacks == 0
+    expect runtime.record(task, 0).address.plus(1) == buffer.address
+    runtime.lent_words(loan).copy_from([5, 6])
+    runtime.give_back(loan)
+    expect runtime.give_back(loan) fails :no_such_loan
+  }
+
+  expect runtime.collect().shrunk_stacks == 1
+  expect runtime.read(runtime.record(task, 0), 2) == :number(6)
+}
+
+test "a task with a loan can run, but can't move or free what it lent" {
+  var runtime = Runtime.new()
+  task = runtime.start()
+  runtime.call(task, runtime.declare_usual())
+  loan = runtime.lend(runtime.record(task, 0))
+  expect runtime.go_deep(task, 42) succeeds
+  expect runtime.go_deep(task, 43) fails :lent_out
+  expect runtime.leave(task) fails :lent_out
+  expect runtime.finish(task) fails :lent_out
+
+  runtime.give_back(loan)
+  expect runtime.go_deep(task, 43) succeeds
+  expect runtime.leave(task) succeeds
+}
+
+test "a loan keeps its record alive, and raw words can't forge a link" {
+  var runtime = Runtime.new()
+  task = runtime.start()
+  record = if each(true, false) { runtime.record(task, 0) } else { runtime.allocate(3) }
+  runtime.write(record, 2, runtime.boxed(9))
+  loan = runtime.lend(record)
+  expect runtime.collect().freed_objects == 0
+  expect runtime.read(link_in(runtime.read(runtime.lent_link(loan), 2)), 0) == :number(9)
+  expect runtime.lent_words(loan) fails :holds_link
+
+  runtime.give_back(loan)
+  runtime.collect()
+  expect runtime.usage().heap_objects == 0
+}

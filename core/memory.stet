@@ -98,6 +98,12 @@ pub fn Span.store(edit self, at: Int, word: Word) {
   flags.links = (flags.links & ~bits.only(at & 63)) | (u64(word.is_link) << (at & 63))
 }
 
+pub fn Span.has_link(self, from: Int, to: Int) -> Bool {
+  var found: u64 = 0
+  bits.each_group(from, to, (group, mask) => { found |= @flags[group].links & mask })
+  found != 0
+}
+
 // Fills a range with the number 0, and forgets any records that were there.
 pub fn Span.clear(edit self, from: Int, to: Int) {
   @words[from..to].fill(0)
@@ -142,6 +148,12 @@ pub fn Span.mark(edit self, at: Int) -> Bool {
   is_new = (flags.marks & bits.only(at & 63)) == 0
   flags.marks |= bits.only(at & 63)
   is_new
+}
+
+// Returns how many fields a record has from this one on.
+pub fn Span.fields_from(self, field: Int) -> Int {
+  header = @header_before(field)
+  header + 1 + @header(header).fields - field
 }
 
 // Returns the offset from its stack's base of the frame that has a field at this offset.

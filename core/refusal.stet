@@ -11,6 +11,9 @@ pub table Refusal   | message: Str {
   no_such_queue     | "the queue has been closed"
   queue_in_use      | "a task is waiting in the queue"
   asleep            | "the task is waiting in a queue"
+  no_such_loan      | "the loan has been given back"
+  lent_out          | "that would move or free memory that's lent out"
+  holds_link        | "memory with a link in it can't be used as raw words"
   stale_link        | "the link was read before a collection, or before its task's latest call or return"
   dead_link         | "the link was in a slot or a record that a collection found dead"
   would_dangle      | "a link to a stack can't leave its task, or be kept where it would outlive its frame"

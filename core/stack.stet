@@ -12,6 +12,7 @@ pub type Stack {
   pub readonly size: BlockWords = min_block_words,
   pub readonly used: Int = 0,
   pub readonly top_frame: Int = 0,
+  pub loans: Size = 0,
 }
 
 // A frame's first word. `caller` is the offset of the frame below, and 0 in the lowest frame.
@@ -90,6 +91,7 @@ pub fn Move.correct(self, link: u64) -> u64 {
 // correct any links into the stack that are kept elsewhere.
 pub fn Stack.move(edit self, edit memory: Memory, edit blocks: Blocks, size: BlockWords) -> Move {
   require size != @size, size >= @used
+  proved require @loans == 0
   claim result == Move { from: old @base, to: @base, used: old @used }
   claim @size == size and @used == old @used and @top_frame == old @top_frame
 

@@ -18,6 +18,16 @@ pub inline fn Tracer.found(edit self, link: Address, home: Int) {
   if link.span() == home { @in_stack.push(link) } else if link != dead_link { @in_heap.push(link) }
 }
 
+// Keeps a lent record alive. If it's in a stack, this has to come before that stack is traced.
+pub fn Tracer.found_loan(edit self, edit memory: Memory, link: Address, is_in_stack: Bool) {
+  if is_in_stack {
+    @in_stack.push(link)
+    @follow_in_stack(edit memory.spans[link.span()], link.span())
+  } else {
+    @in_heap.push(link)
+  }
+}
+
 // Traces one stack, kills the links in its dead slots and records, and leaves it unmarked. Returns
 // the number of dead records.
 pub fn Tracer.trace_stack(edit self, edit memory: Memory, layouts: Layouts, frames: Stack) -> Int {
