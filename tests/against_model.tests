@@ -1,0 +1,314 @@
+// Runs random programs on the package and on the plain model, and compares all that a caller can
+// see.
+
+import random
+import taskstacks { Function, Layout, Link, Loan, Position, Queue, Refusal, Runtime, Task, Value }
+import ./model { Held, Model, Sleeper, frame_words }
+
+// Some frames and records are longer than the 64 words that the bitmaps are handled in.
+const layouts: List<Layout> = [
+  Layout { slots: 2, records: [2, 3], safepoints: [[0, 1], [1], []] },
+  Layout { slots: 3, records: [1], safepoints: [[0, 1, 2], [0, 2]] },
+  Layout { slots: 2, safepoints: [[0, 1], [0]] },
+  Layout { slots: 66, records: [2], safepoints: [[0, 1, 62, 63, 65], [0, 64]] },
+  Layout { slots: 2, records: [150, 2], safepoints: [[0, 1], [1]] },
+]
+
+// The lists of handles are in the same order as the model's.
+data World {
+  runtime: Runtime = Runtime.new(),
+  plain: Model = Model {},
+  functions: List<Function> = [],
+  tasks: List<Task> = [],
+  queues: List<Queue> = [],
+  loans: List<Loan> = [],
+  rng: random.Rng,
+}
+
+// The same value, in the package and in the model.
+data Both { value: Value, held: Held }
+
+fn World.new(seed: u32) -> World {
+  var world = World { rng: random.new(seed) }
+  for layout in layouts { world.functions.push(world.runtime.declare(layout)) }
+  for _ in 0..3 {
+    world.tasks.push(world.runtime.spawn())
+    world.queues.push(world.runtime.open_queue())
+    world.plain.tasks.push(model.Task {})
+    world.plain.queues.push([])
+  }
+
+  world
+}
+
+// Favors the two ends, so that writes and reads often meet.
+fn World.index_below(edit self, size: Int) -> Int {
+  near = @rng.below(min(size, 4))
+  if @rng.below(2) == 0 { near } else { size - 1 - near }
+}
+
+// Gets a value in one of the ways that a running task could.
+fn World.source(edit self, task: Int) -> Both {
+  top = @plain.tasks[task].frames.last()
+  way = @rng.below(10)
+  if way < 3 and top is some(frame) and not frame.records.is_empty() {
+    index = @rng.below(frame.records.size)
+    return Both {
+      value: :link(@runtime.record(@tasks[task], index)),
+      held: :link(frame.records[index], 0),
+    }
+  }
+
+  if way < 7 and top is some(frame) {
+    index = @index_below(frame.slots.size)
+    held = frame.slots[index]
+    if held != :dead {
+      return Both { value: @runtime.slot(@tasks[task], index), held }
+    }
+  }
+
+  if way == 7 {
+    number = u64(@rng.below(4)) << 32 | u64(@rng.below(200))  // This looks like an address.
+    return Both { value: :number(number), held: :number(number) }
+  }
+
+  fields = [1, 2, 2, 3, 3, 70][@rng.below(6)]
+  Both { value: :link(@runtime.allocate(fields)), held: :link(@plain.add_record(fields, none), 0) }
+}
+
+// Gets a value, now and then from the wrong task, and follows some links from it.
+fn World.pick(edit self, task: Int) -> Both {
+  var both = @source(if @rng.below(12) == 0 { @rng.below(3) } else { task })
+  while both.value is :link(link) and both.held is :link(id, at) and @rng.below(2) == 0 {
+    index = @index_below(@plain.record(id).fields.size - at)
+    held = @plain.record(id).fields[at + index]
+    both = if held is :link(_, _) {
+      Both { value: @runtime.read(link, index), held }
+    } else {
+      Both { value: :link(@runtime.field(link, index)), held: :link(id, at + index) }
+    }
+  }
+
+  both
+}
+
+// Makes a call, and expects it to be refused exactly if one of these reasons holds.
+fn succeeds_unless(reasons: [(Refusal, Bool)], call: fn() fails Refusal) -> Bool {
+  call() catch refusal {
+    expect reasons.has((refusal, true))
+    return false
+  }
+
+  expect reasons.all(((_, holds)) => not holds)
+  true
+}
+
+fn World.call(edit self, task: Int) {
+  index = @rng.below(layouts.size)
+  arguments = List.filled_by(@rng.below(3), _ => @pick(task))
+  state = @plain.tasks[task]
+  must_grow = state.used_words() + frame_words(layouts[index]) > state.block_words
+  reasons: List<(Refusal, Bool)> = [
+    (:asleep, @plain.is_asleep(task)),
+    (:lent_out, must_grow and @plain.has_lent(task)),
+    (:would_dangle, arguments.any(both => @plain.would_dangle(both.held, task, state.frames.size))),
+  ]
+
+  values = arguments.map(both => both.value)
+  if succeeds_unless(reasons, () => @runtime.call(@tasks[task], @functions[index], values)) {
+    @plain.call(task, layouts[index], arguments.map(both => both.held))
+  }
+}
+
+fn World.leave(edit self, task: Int, answer: Both) {
+  top = @plain.tasks[task].frames.size - 1
+  reasons: List<(Refusal, Bool)> = [
+    (:asleep, @plain.is_asleep(task)),
+    (:no_frame, top < 0),
+    (:lent_out, @plain.has_lent(task, top)),
+    (:would_dangle, @plain.would_dangle(answer.held, task, top - 1)),
+  ]
+
+  var value = answer.value
+  if succeeds_unless(reasons, () => { value = @runtime.leave(@tasks[task], answer.value) }) {
+    @plain.leave(task)
+    if top > 0 { @set_slot(task, Both { value, held: answer.held }) }
+  }
+}
+
+fn World.set_slot(edit self, task: Int, both: Both) {
+  top = @plain.tasks[task].frames.size - 1
+  if top < 0 { return }
+  index = @index_below(@plain.tasks[task].frames[top].slots.size)
+  reasons = [(Refusal.would_dangle, @plain.would_dangle(both.held, task, top))]
+  if succeeds_unless(reasons, () => @runtime.set_slot(@tasks[task], index, both.value)) {
+    @plain.tasks[task].frames[top].slots[index] = both.held
+  }
+}
+
+fn World.write(edit self, holder: Both, both: Both) {
+  :link(link) = holder.value else return
+  :link(id, at) = holder.held else return
+  index = @index_below(@plain.record(id).fields.size - at)
+  would_dangle = if @plain.home(holder.held) is some(home) {
+    @plain.would_dangle(both.held, home.task, home.frame)
+  } else {
+    @plain.home(both.held) is not none
+  }
+
+  if succeeds_unless(
+    [(:would_dangle, would_dangle)],
+    () => @runtime.write(link, index, both.value),
+  ) {
+    @plain.record(id).fields[at + index] = both.held
+  }
+}
+
+fn World.wait(edit self, task: Int, both: Both) {
+  queue = @rng.below(@queues.size)
+  depth = @plain.tasks[task].frames.size
+  reasons = [(Refusal.would_dangle, @plain.would_dangle(both.held, task, depth))]
+  if succeeds_unless(reasons, () => @runtime.wait(@tasks[task], @queues[queue], both.value)) {
+    @plain.queues[queue].push(Sleeper { task, held: both.held })
+  }
+}
+
+fn World.wake(edit self, task: Int) {
+  @runtime.wake(@tasks[task])
+  @plain.wake(task)
+}
+
+fn World.give_back(edit self, index: Int) {
+  @runtime.give_back(@loans.remove(index))
+  @plain.loans.remove(index)
+}
+
+fn World.restart(edit self, task: Int) {
+  if succeeds_unless([(:lent_out, @plain.has_lent(task))], () => @runtime.finish(@tasks[task])) {
+    @tasks[task] = @runtime.spawn()
+    @plain.wake(task)
+    while not @plain.tasks[task].frames.is_empty() { @plain.leave(task) }
+    @plain.tasks[task] = model.Task {}
+  }
+}
+
+fn World.step(edit self) {
+  task = @rng.below(@tasks.size)
+  match @rng.below(100) {
+    0..=17 => @call(task)
+    18..=26 => @leave(task, @pick(task))
+    // Returning from several frames at once leaves a stack that has to shrink.
+    27..=30 => for _ in 0..@rng.below(6) {
+      @leave(task, Both { value: :number(1), held: :number(1) })
+    }
+    31..=45 => @set_slot(task, @pick(task))
+    46..=67 => @write(@pick(task), @pick(task))
+    68..=71 => if edit @plain.tasks[task].frames.last() is some(frame) {
+      frame.safepoint = @rng.below(frame.layout.safepoints.size)
+      @runtime.reach(@tasks[task], frame.safepoint)
+    }
+    72..=76 => @wait(task, @pick(task))
+    77..=86 => @wake(task)
+    87..=88 => if @pick(task) is Both { value: :link(link), held } {
+      @loans.push(@runtime.lend(link))
+      @plain.loans.push(held)
+    }
+    89..=93 => if not @loans.is_empty() { @give_back(@rng.below(@loans.size)) }
+    94 => @restart(task)
+    else => {
+      expect @runtime.collect() == @plain.collect()
+      expect_same(self)
+    }
+  }
+}
+
+// For each heap object that has been compared, a link to its last field, and the first field seen.
+type Seen = Map<Int, (Link, Int)>
+
+fn World.expect_same_value(self, held: Held, edit seen: Seen, fetch: fn() -> Value fails Refusal) {
+  var pending = List<Both>()
+  if succeeds_unless([(:dead_link, held == :dead)], () => pending.push(Both {
+    value: fetch(),
+    held,
+  })) {
+    while pending.pop() is some(both) { @compare(both, edit seen, edit pending) }
+  }
+}
+
+fn World.compare(self, both: Both, edit seen: Seen, edit pending: List<Both>) {
+  :link(id, at) = both.held else {
+    expect both.held is :number(number) and both.value == :number(number)
+    return
+  }
+
+  :link(link) = both.value else panic("a link became a number")
+  record = @plain.record(id)
+  expect @runtime.read(link, record.fields.size - at) fails :no_such_field
+  if record.home is some(home) {
+    position = Position { task: @tasks[home.task], frame: home.frame, offset: home.offset + at }
+    expect @runtime.locate(link) == position
+    return
+  }
+
+  last = @runtime.field(link, record.fields.size - at - 1)
+  (same_last, first_seen) = seen.get(id) else (last, record.fields.size)
+  expect @runtime.locate(link) is none and last == same_last
+  seen[id] = (last, min(at, first_seen))
+  for index in at..first_seen {
+    pending.push(Both { value: @runtime.read(link, index - at), held: record.fields[index] })
+  }
+}
+
+// Only a task's top frame can be read, so this takes a copy of the world apart.
+fn expect_same(original: World) {
+  var world = copy original, seen = Seen()
+  usage = world.runtime.usage()
+  expect usage.heap_objects == world.plain.heap_objects()
+  expect usage.stack_words == world.plain.tasks.sum(task => task.block_words)
+  while world.loans.first() is some(loan) {
+    world.expect_same_value(
+      world.plain.loans[0],
+      edit seen,
+      () => :link(world.runtime.lent_link(loan)),
+    )
+    world.give_back(0)
+  }
+
+  for index, queue in original.queues {
+    while world.plain.queues[index].first() is some(sleeper) {
+      waiter = world.runtime.first_waiter(queue) else panic("a waiter was lost")
+      expect waiter.task == world.tasks[sleeper.task]
+      world.expect_same_value(sleeper.held, edit seen, () => waiter.value)
+      world.wake(sleeper.task)
+    }
+
+    expect world.runtime.first_waiter(queue) is none
+  }
+
+  for index, task in original.tasks {
+    state = original.plain.tasks[index]
+    expect world.runtime.stack_usage(task)
+      == taskstacks.StackUsage { block_words: state.block_words, used_words: state.used_words() }
+    for frame in reverse state.frames {
+      for slot, held in frame.slots {
+        world.expect_same_value(held, edit seen, () => world.runtime.slot(task, slot))
+      }
+
+      for record, id in frame.records {
+        link = world.runtime.record(task, record)
+        for field, held in world.plain.record(id).fields {
+          world.expect_same_value(held, edit seen, () => world.runtime.read(link, field))
+        }
+      }
+
+      world.runtime.leave(task)
+    }
+  }
+}
+
+test "the package agrees with the plain model" (seed: u32) {
+  set_time_limit(120s)
+  var world = World.new(seed)
+  for _ in 0..400 { world.step() }
+  expect_same(world)
+}
