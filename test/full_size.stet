@@ -1,0 +1,126 @@
+// Times the package at the size that it's meant for, and checks its answers there.
+
+import random
+import taskstacks { Layout, Link, Queue, Runtime, Value }
+
+const sleepers = 100_000
+
+fn timed(label: Str, work: fn() fails taskstacks.Refusal) {
+  start = Clock.monotonic()
+  work()
+  Console.print("{label}: {(Clock.monotonic() - start).ms()} ms")
+}
+
+fn print_memory(runtime: Runtime) {
+  usage = runtime.usage()
+  (stacks, heap) = (usage.stack_words >> 17, usage.heap_words >> 17)
+  Console.print("  stacks {stacks} MiB, heap {heap} MiB, reserved {usage.reserved_words >> 17} MiB")
+}
+
+fn check(holds: Bool, what: Str) {
+  if not holds { panic("wrong: {what}") }
+}
+
+fn link_in(value: Value) -> Link {
+  :link(link) = value else panic("wrong: a link became a number")
+  link
+}
+
+// Each task goes 60 frames deep, comes back, and sleeps with one live object and one dead one.
+fn sleeping_tasks() {
+  var runtime = Runtime.new()
+  serve = runtime.declare(Layout { slots: 1, records: [2, 2], safepoints: [[0], []] })
+  helper = runtime.declare(Layout { slots: 3, records: [3], safepoints: [[0]] })
+  inbox = runtime.open_queue()
+  timed("{sleepers} tasks go 60 frames deep, and sleep", () => {
+    for number in 0..sleepers {
+      task = runtime.spawn()
+      runtime.call(task, serve)
+      runtime.write(runtime.record(task, 0), 0, :link(runtime.allocate(63)))
+      session = runtime.allocate(3)
+      runtime.write(session, 0, :number(u64(number)))
+      runtime.write(runtime.record(task, 1), 0, :link(session))
+      for _ in 0..60 { runtime.call(task, helper, [:link(runtime.record(task, 0))]) }
+      for _ in 0..60 { runtime.leave(task) }
+      runtime.reach(task, 1)
+      runtime.call(task, helper, [:link(runtime.record(task, 1))])
+      runtime.wait(task, inbox, :link(runtime.field(runtime.record(task, 0), 2)))
+    }
+  })
+
+  print_memory(runtime)
+  timed("the first collection", () => {
+    report = runtime.collect()
+    check(report.freed_objects == sleepers and report.shrunk_stacks == sleepers, "the report")
+  })
+
+  print_memory(runtime)
+  check(runtime.usage().reserved_words < 70 * sleepers, "idle tasks aren't small")
+  timed("another, with nothing to free", () => check(runtime.collect().freed_objects == 0, "freed"))
+  timed("waking them all", () => wake_all(edit runtime, inbox))
+  runtime.collect()
+  check(runtime.usage().reserved_words == 0, "memory is left over")
+}
+
+fn wake_all(edit runtime: Runtime, inbox: Queue) {
+  for number in 0..sleepers {
+    waiter = runtime.first_waiter(inbox) else panic("wrong: a sleeper was lost")
+    runtime.write(link_in(waiter.value), 0, :number(7))
+    runtime.wake(waiter.task)
+    check(runtime.read(runtime.record(waiter.task, 0), 2) == :number(7), "a queue's link")
+    session = link_in(runtime.read(link_in(runtime.slot(waiter.task, 0)), 0))
+    check(runtime.read(session, 0) == :number(u64(number)), "a link between frames")
+    runtime.finish(waiter.task)
+  }
+}
+
+// Each frame's record is alive only through the record in the frame above it.
+fn deep_stack() {
+  depth = 1_000_000
+  var runtime = Runtime.new()
+  function = runtime.declare(Layout { slots: 1, records: [2], safepoints: [[0], []] })
+  task = runtime.spawn()
+  runtime.call(task, function)
+  timed("one task goes {depth} frames deep", () => {
+    for _ in 0..depth {
+      runtime.write(runtime.record(task, 0), 0, runtime.slot(task, 0))
+      runtime.reach(task, 1)
+      runtime.call(task, function, [:link(runtime.record(task, 0))])
+    }
+  })
+
+  timed("collecting it", () => check(runtime.collect().dead_records == 1, "dead records"))
+  for _ in 0..depth / 2 + depth / 4 { runtime.leave(task) }
+  runtime.call(task, function, [:link(runtime.record(task, 0))])
+  timed("shrinking it", () => check(runtime.collect().shrunk_stacks == 1, "shrinking"))
+  var next = runtime.slot(task, 0), length = 0
+  while next is :link(link) {
+    next = runtime.read(link, 0)
+    length += 1
+  }
+
+  check(length == depth / 4 + 1, "the chain of records")
+}
+
+// Each object links to the one before it, and to a random older one.
+fn tangled_heap() {
+  count = 4_000_000
+  var runtime = Runtime.new(), objects = [runtime.allocate(3)].list(), rng = random.new(1)
+  timed("allocating and linking {count} objects", () => {
+    for made in 1..count {
+      object = runtime.allocate(3)
+      runtime.write(object, 0, :link(objects[made - 1]))
+      runtime.write(object, 1, :link(objects[rng.below(made)]))
+      objects.push(object)
+    }
+  })
+
+  _ = runtime.lend(objects[count - 2])
+  timed("collecting them", () => check(runtime.collect().freed_objects == 1, "freed objects"))
+}
+
+fn main() {
+  sleeping_tasks()
+  deep_stack()
+  tangled_heap()
+}
