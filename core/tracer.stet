@@ -8,6 +8,8 @@ import ./layouts { Layouts }
 import ./memory { Address, Memory, Span, dead_link }
 import ./stack { Stack, frame_header }
 
+const batch_size = 16
+
 // The links that have been found and not yet followed.
 pub type Tracer { in_stack: List<Address> = [], in_heap: List<Address> = [] }
 
@@ -76,8 +78,21 @@ fn Tracer.follow_in_stack(edit self, edit span: Span, home: Int) {
 
 // Marks every heap object that the links found so far lead to.
 pub fn Tracer.trace_heap(edit self, edit memory: Memory) {
-  while @in_heap.pop() is some(link) {
-    scan_once(edit memory.spans[link.span()], link, next => @in_heap.push(next))
+  // Links are taken in batches, so that their cache misses overlap.
+  var batch = [dead_link; batch_size]
+  while not @in_heap.is_empty() {
+    var count = 0
+    while count < batch_size and @in_heap.pop() is some(link) {
+      span = memory.spans[link.span()]
+      span.flags.prefetch(link.offset() >> 6)
+      span.words.prefetch(link.offset())
+      batch[count] = link
+      count += 1
+    }
+
+    for link in batch[..count] {
+      scan_once(edit memory.spans[link.span()], link, next => @in_heap.push(next))
+    }
   }
 }
 

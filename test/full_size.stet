@@ -102,25 +102,25 @@ fn deep_stack() {
   check(length == depth / 4 + 1, "the chain of records")
 }
 
-// Each object links to the one before it, and to a random older one.
-fn tangled_heap() {
+// A binary tree whose nodes are scattered through the heap, so nearly every link is a cache miss.
+fn scattered_heap() {
   count = 4_000_000
-  var runtime = Runtime.new(), objects = [runtime.allocate(3)].list(), rng = random.new(1)
-  timed("allocating and linking {count} objects", () => {
-    for made in 1..count {
-      object = runtime.allocate(3)
-      runtime.write(object, 0, :link(objects[made - 1]))
-      runtime.write(object, 1, :link(objects[rng.below(made)]))
-      objects.push(object)
-    }
+  var runtime = Runtime.new(), nodes = List<Link>(), rng = random.new(1)
+  timed("allocating {count} objects", () => {
+    for _ in 0..count { nodes.push(runtime.allocate(3)) }
   })
 
-  _ = runtime.lend(objects[count - 2])
+  rng.shuffle(edit nodes)
+  for child in 2..count {
+    runtime.write(nodes[child / 2], child % 2, :link(nodes[child]))
+  }
+
+  _ = runtime.lend(nodes[1])
   timed("collecting them", () => check(runtime.collect().freed_objects == 1, "freed objects"))
 }
 
 fn main() {
   sleeping_tasks()
   deep_stack()
-  tangled_heap()
+  scattered_heap()
 }
