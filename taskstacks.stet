@@ -4,7 +4,7 @@
 pub module
 
 import ./core/blocks { Blocks }
-import ./core/heap as objects
+import ./core/heap
 import ./core/layouts { Layouts }
 import ./core/memory { Address, Memory, Word, dead_link, max_words }
 import ./core/pool { Key, Pool }
@@ -54,7 +54,7 @@ type Lent { address: Address, owner: Int }
 
 pub type Runtime {
   memory: Memory = Memory.new(),
-  heap: objects.Heap = objects.Heap.new(),
+  heap: heap.Heap = heap.Heap.new(),
   blocks: Blocks = Blocks.new(),
   layouts: Layouts = Layouts.new(),
   tasks: Pool<TaskState> = Pool.new(),
@@ -81,7 +81,7 @@ pub fn Runtime.spawn(edit self) -> Task {
 
 // Ends a task, even if it still has frames or is waiting, and frees its stack.
 pub fn Runtime.finish(edit self, task: Task) fails Refusal {
-  frames = @state(task).stack
+  frames = @stack_of(task)
   if frames.loans > 0 { fail Refusal.lent_out }
   @wake(task)
   @blocks.release(edit @memory, frames.base)
@@ -93,14 +93,14 @@ pub fn Runtime.finish(edit self, task: Task) fails Refusal {
 pub fn Runtime.call(edit self, task: Task, function: Function, arguments: [Value] = [])
     fails Refusal {
   @check_awake(task)
-  before = @state(task).stack
+  before = @stack_of(task)
   shape = @layouts.shapes[function.shape]
   needed = before.used + shape.words
   if needed > max_words { fail Refusal.bad_size }
   if arguments.size > shape.slots { fail Refusal.no_such_slot }
   for argument in arguments { @check_usable_by(task.key.index, argument) }
 
-  edit state = @tasks.get(task.key) else fail Refusal.no_such_task
+  edit state = state_of(edit @tasks, task)
   if needed > before.size {
     if state.stack.loans > 0 { fail Refusal.lent_out }
     _ = state.stack.move(edit @memory, edit @blocks, sizing.grown(before.size, needed))
@@ -129,10 +129,10 @@ pub fn Runtime.leave(edit self, task: Task, value: Value = :number(0)) -> ignora
     fail Refusal.would_dangle
   }
 
-  if @state(task).stack.loans > 0 and @lent_frames.has(frame.start) { fail Refusal.lent_out }
+  if @stack_of(task).loans > 0 and @lent_frames.has(frame.start) { fail Refusal.lent_out }
 
   stamp = @new_stamp()
-  edit state = @tasks.get(task.key) else fail Refusal.no_such_task
+  edit state = state_of(edit @tasks, task)
   state.stack.pop(@memory)
   state.stamp = stamp
   if value is :link(link) and link.owner != in_heap { :link(Link { ..link, stamp }) } else { value }
@@ -142,7 +142,7 @@ pub fn Runtime.leave(edit self, task: Task, value: Value = :number(0)) -> ignora
 pub fn Runtime.reach(edit self, task: Task, safepoint: Int) fails Refusal {
   shape = @layouts.shapes[@top_frame(task).shape]
   if not 0 <= safepoint < shape.site_count { fail Refusal.no_such_safepoint }
-  state = @tasks.get(task.key) else fail Refusal.no_such_task
+  state = state_of(@tasks, task)
   state.stack.set_site(edit @memory, shape.first_site + safepoint)
 }
 
@@ -209,9 +209,8 @@ pub fn Runtime.close_queue(edit self, queue: Queue) fails Refusal { @queues.clos
 // Puts a task to sleep at the back of a queue. The value stays alive while it waits, and may be a
 // link into its own stack. To wait for the first of several things, call this for each queue.
 pub fn Runtime.wait(edit self, task: Task, queue: Queue, value: Value = :number(0)) fails Refusal {
-  _ = @state(task)
   @check_usable_by(task.key.index, value)
-  edit state = @tasks.get(task.key) else fail Refusal.no_such_task
+  edit state = state_of(edit @tasks, task)
   state.places = @queues.join(queue.key, task.key.index, state.places, word_of(value))
 }
 
@@ -221,12 +220,12 @@ pub data Waiter { task: Task, value: Value }
 pub fn Runtime.first_waiter(self, queue: Queue) -> Waiter? fails Refusal {
   place = try @queues.first(queue.key)
   task = Task { key: @tasks.key_at(place.task) }
-  Waiter { task, value: @value_of(place.word, place.task, @state(task).stack.base.span()) }
+  Waiter { task, value: @value_of(place.word, place.task, @stack_of(task).base.span()) }
 }
 
 // Takes a task out of every queue that it's in, if there are any, so that it can run again.
 pub fn Runtime.wake(edit self, task: Task) fails Refusal {
-  edit state = @tasks.get(task.key) else fail Refusal.no_such_task
+  edit state = state_of(edit @tasks, task)
   @queues.leave_all(state.places)
   state.places = no_place
 }
@@ -332,7 +331,7 @@ pub fn Runtime.usage(self) -> Usage {
 pub data StackUsage { block_words: Int, used_words: Int }
 
 pub fn Runtime.stack_usage(self, task: Task) -> StackUsage fails Refusal {
-  frames = @state(task).stack
+  frames = @stack_of(task)
   StackUsage { block_words: frames.size, used_words: frames.used }
 }
 
@@ -346,7 +345,7 @@ pub fn Runtime.locate(self, link: Link) -> Position? fails Refusal {
   @check_fresh(link)
   if link.owner == in_heap { return none }
   task = Task { key: @tasks.key_at(link.owner) }
-  base = @state(task).stack.base.offset()
+  base = @stack_of(task).base.offset()
   span = @memory.spans[link.address.span()]
   start = span.frame_of(link.address.offset())
   var frame = 0, below = start
@@ -365,20 +364,22 @@ fn Runtime.new_stamp(edit self) -> Int {
   @last_stamp
 }
 
-fn Runtime.state(self, task: Task) -> read TaskState {
-  @tasks.get(task.key) else fail Refusal.no_such_task
+fn state_of(tasks: Pool<TaskState>, task: Task) -> edit TaskState fails Refusal {
+  tasks.get(task.key) else fail Refusal.no_such_task
 }
+
+fn Runtime.stack_of(self, task: Task) -> Stack { state_of(@tasks, task).stack }
 
 // A sleeping task can't call or return. So its stack never grows, and the frames that its queues
 // point at are still there when it wakes.
 fn Runtime.check_awake(self, task: Task) {
-  if @state(task).places != no_place { fail Refusal.asleep }
+  if state_of(@tasks, task).places != no_place { fail Refusal.asleep }
 }
 
 type Frame { start: Address, shape: Int }
 
 fn Runtime.top_frame(self, task: Task) -> Frame {
-  frames = @state(task).stack
+  frames = @stack_of(task)
   if frames.used == 0 { fail Refusal.no_frame }
   Frame { start: frames.base.plus(frames.top_frame), shape: frames.top_shape(@memory, @layouts) }
 }

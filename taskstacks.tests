@@ -271,6 +271,7 @@ test "a sleeper can't run, and its queue can't be closed" {
   runtime.wake(task)
   runtime.close_queue(queue)
   expect runtime.wait(task, queue) fails :no_such_queue
+  expect runtime.first_waiter(queue) fails :no_such_queue
   expect runtime.leave(task) succeeds
 }
 

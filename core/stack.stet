@@ -3,7 +3,7 @@
 import ./bits
 import ./blocks { Blocks }
 import ./layouts { Layouts, Shape }
-import ./memory { Address, Flags, Header, Memory, Span }
+import ./memory { Address, Header, Memory, Span }
 import ./sizing { BlockWords, min_block_words }
 
 // Positions are kept as offsets from the base, so only links have to be corrected after a move.
