@@ -19,3 +19,16 @@
 5. A stack never moves while any of its memory is lent out.
 6. No link ever leads to memory that has been freed or reused. A call that would need one is
    refused, and a refused call changes nothing.
+
+## Other rules
+- A stack or a heap object can be up to 2^31 words, including headers. A record or an object has at
+  least one field.
+- A collection only kills the links in a dead slot or record. Its numbers stay, and writing to it
+  makes it usable again.
+- A link to any field keeps the whole record alive, but only reaches that field and the later ones.
+- A queue is first in, first out. A task may wait in several, and waking or finishing it takes it
+  out of all of them.
+- `lent_words` is refused while the lent fields hold a link, even a dead one.
+- Memory is given back by a collection, a span at a time. A span is 64 KiB or one larger cell, and
+  is kept while anything in it is alive. Nothing is moved just to empty one.
+- The tables of tasks, queues and loans stay at their largest size, and reuse their entries.
