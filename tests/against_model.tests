@@ -5,7 +5,7 @@ import random
 import taskstacks { Function, Layout, Link, Loan, Position, Queue, Refusal, Runtime, Task, Value }
 import ./model { Held, Model, Sleeper, frame_words }
 
-// Some frames and records are longer than the 64 words that the bitmaps are handled in.
+// Some frames and records are longer than the 64 words that a stack starts with.
 const layouts: List<Layout> = [
   Layout { slots: 2, records: [2, 3], safepoints: [[0, 1], [1], []] },
   Layout { slots: 3, records: [1], safepoints: [[0, 1, 2], [0, 2]] },
@@ -22,6 +22,7 @@ data World {
   tasks: List<Task> = [],
   queues: List<Queue> = [],
   loans: List<Loan> = [],
+  kept: List<Both> = [],  // Links that the caller has held on to, and that aren't stale yet.
   rng: random.Rng,
 }
 
@@ -72,7 +73,8 @@ fn World.source(edit self, task: Int) -> Both {
     return Both { value: :number(number), held: :number(number) }
   }
 
-  fields = [1, 2, 2, 3, 3, 70][@rng.below(6)]
+  if way == 8 and not @kept.is_empty() { return @kept[@rng.below(@kept.size)] }
+  fields = if @rng.below(200) == 0 { 2048 } else { [1, 2, 2, 3, 3, 70][@rng.below(6)] }
   Both { value: :link(@runtime.allocate(fields)), held: :link(@plain.add_record(fields, none), 0) }
 }
 
@@ -89,7 +91,20 @@ fn World.pick(edit self, task: Int) -> Both {
     }
   }
 
+  if both.value is :link(_) and @rng.below(4) == 0 { @kept.push(both) }
   both
+}
+
+// Expects the kept links into this task's stack to be stale, or with no task, all of them.
+fn World.expect_stale(edit self, task: Int?) {
+  for both in @kept.take() {
+    if task is some(index) and @plain.home(both.held)?.task != index {
+      @kept.push(both)
+    } else if both.value is :link(link) {
+      expect @runtime.read(link, 0) fails :stale_link
+      expect @runtime.write(link, 0, :number(1)) fails :stale_link
+    }
+  }
 }
 
 // Makes a call, and expects it to be refused exactly if one of these reasons holds.
@@ -116,6 +131,7 @@ fn World.call(edit self, task: Int) {
 
   values = arguments.map(both => both.value)
   if succeeds_unless(reasons, () => @runtime.call(@tasks[task], @functions[index], values)) {
+    @expect_stale(task)
     @plain.call(task, layouts[index], arguments.map(both => both.held))
   }
 }
@@ -131,6 +147,7 @@ fn World.leave(edit self, task: Int, answer: Both) {
 
   var value = answer.value
   if succeeds_unless(reasons, () => { value = @runtime.leave(@tasks[task], answer.value) }) {
+    @expect_stale(task)
     @plain.leave(task)
     if top > 0 { @set_slot(task, Both { value, held: answer.held }) }
   }
@@ -183,9 +200,24 @@ fn World.give_back(edit self, index: Int) {
   @plain.loans.remove(index)
 }
 
+// Reads and then overwrites the words of a loan, as a device would.
+fn World.use_loan(edit self, index: Int) {
+  :link(id, at) = @plain.loans[index] else panic("only a link can be lent")
+  edit fields = @plain.record(id).fields[at..]
+  number = @rng.next()
+  has_link = fields.any(held => held is not :number(_))
+  _ = succeeds_unless([(:holds_link, has_link)], () => {
+    edit words = @runtime.lent_words(@loans[index])
+    expect words.map(word => Held.number(word)) == fields
+    words.fill(number)
+    fields.fill(:number(number))
+  })
+}
+
 fn World.restart(edit self, task: Int) {
   if succeeds_unless([(:lent_out, @plain.has_lent(task))], () => @runtime.finish(@tasks[task])) {
     @tasks[task] = @runtime.spawn()
+    @expect_stale(task)
     @plain.wake(task)
     while not @plain.tasks[task].frames.is_empty() { @plain.leave(task) }
     @plain.tasks[task] = model.Task {}
@@ -202,7 +234,8 @@ fn World.step(edit self) {
       @leave(task, Both { value: :number(1), held: :number(1) })
     }
     31..=45 => @set_slot(task, @pick(task))
-    46..=67 => @write(@pick(task), @pick(task))
+    46..=66 => @write(@pick(task), @pick(task))
+    67 => if not @loans.is_empty() { @use_loan(@rng.below(@loans.size)) }
     68..=71 => if edit @plain.tasks[task].frames.last() is some(frame) {
       frame.safepoint = @rng.below(frame.layout.safepoints.size)
       @runtime.reach(@tasks[task], frame.safepoint)
@@ -216,7 +249,9 @@ fn World.step(edit self) {
     89..=93 => if not @loans.is_empty() { @give_back(@rng.below(@loans.size)) }
     94 => @restart(task)
     else => {
-      expect @runtime.collect() == @plain.collect()
+      report = @runtime.collect()
+      @expect_stale(none)
+      expect report == @plain.collect()
       expect_same(self)
     }
   }
