@@ -5,20 +5,21 @@ pub module
 
 import ./core/blocks { Blocks }
 import ./core/heap
-import ./core/layouts { Layouts }
-import ./core/memory { Address, Memory, Word, dead_link, max_words }
+import ./core/layouts { Layouts, no_site }
+import ./core/memory { Address, Memory, max_words }
 import ./core/pool { Key, Pool }
 import ./core/queues { Queues, no_place }
 import ./core/refusal
 import ./core/sizing
 import ./core/stack { Stack }
+import ./core/tags { Word }
 import ./core/tracer { Tracer }
 
 pub type Layout = layouts.Layout
 pub type Refusal = refusal.Refusal
 
 // These handles, and Links, are only for use with the Runtime that they came from.
-pub type Function { shape: Int }
+pub type Function { site: u32 }
 pub type Task { key: Key }
 pub type Queue { key: Key }
 pub type Loan { key: Key }
@@ -29,7 +30,7 @@ pub type Loan { key: Key }
 // stale at the next collection, and a link into a stack also goes stale when its task calls or
 // returns. That's so whether or not anything moved, so a mistake shows up in the first test. To
 // keep a link for longer, store it in a live slot or a field, and read it again.
-pub type Link { address: Address, owner: Int, stamp: Int }
+pub type Link { bits: u64, owner: Int, stamp: Int }
 
 // Any slot or field can hold either. They all start as the number 0.
 pub type Value = number(u64) | link(Link)
@@ -49,8 +50,8 @@ type TaskState {
   places: Int = no_place,  // The head of the list of its places in queues.
 }
 
-// What's lent out stays where it is, so this address is never corrected.
-type Lent { address: Address, owner: Int }
+// What's lent out stays where it is, so this link is never corrected.
+type Lent { bits: u64, owner: Int }
 
 pub type Runtime {
   memory: Memory = Memory.new(),
@@ -60,7 +61,8 @@ pub type Runtime {
   tasks: Pool<TaskState> = Pool.new(),
   queues: Queues = Queues.new(),
   loans: Pool<Lent> = Pool.new(),
-  lent_frames: Map<Address, Int> = Map(),  // How many loans there are from each frame that has any.
+  // How many loans there are from each frame that has any, by its task and offset.
+  lent_frames: Map<(Int, Int), Int> = Map(),
   last_stamp: Int = 0,
   heap_stamp: Int = 0,
 }
@@ -70,12 +72,12 @@ pub fn Runtime.new() -> Runtime { Runtime {} }
 // ---- Tasks and frames ----
 
 pub fn Runtime.declare(edit self, layout: Layout) -> Function fails Refusal {
-  Function { shape: @layouts.add(layout) }
+  Function { site: @layouts.add(layout) }
 }
 
 // Makes a task with no frames, and a stack of the smallest size.
 pub fn Runtime.spawn(edit self) -> Task {
-  state = TaskState { stack: Stack.new(edit @memory, edit @blocks), stamp: @new_stamp() }
+  state = TaskState { stack: Stack.new(edit @blocks), stamp: @new_stamp() }
   Task { key: @tasks.add(state) }
 }
 
@@ -84,7 +86,7 @@ pub fn Runtime.finish(edit self, task: Task) fails Refusal {
   frames = @stack_of(task)
   if frames.loans > 0 { fail Refusal.lent_out }
   @wake(task)
-  @blocks.release(edit @memory, frames.base)
+  @blocks.release(frames.block)
   @tasks.remove(task.key)
 }
 
@@ -94,73 +96,79 @@ pub fn Runtime.call(edit self, task: Task, function: Function, arguments: [Value
     fails Refusal {
   @check_awake(task)
   before = @stack_of(task)
-  shape = @layouts.shapes[function.shape]
-  needed = before.used + shape.words
+  site = @layouts.sites[function.site]
+  needed = before.used() + site.words
   if needed > max_words { fail Refusal.bad_size }
-  if arguments.size > shape.slots { fail Refusal.no_such_slot }
+  if arguments.size > site.slots { fail Refusal.no_such_slot }
   for argument in arguments { @check_usable_by(task.key.index, argument) }
 
   edit state = state_of(edit @tasks, task)
-  if needed > before.size {
+  if needed > before.block.words() {
     if state.stack.loans > 0 { fail Refusal.lent_out }
-    _ = state.stack.move(edit @memory, edit @blocks, sizing.grown(before.size, needed))
+    state.stack.move(edit @blocks, sizing.grown(before.block.words(), needed))
   }
 
-  state.stack.push(edit @memory, shape)
+  edit span = @blocks.spans[state.stack.block.span]
+  state.stack.push(edit span, site)
   @last_stamp += 1
   state.stamp = @last_stamp
-
-  move = stack.Move { from: before.base, to: state.stack.base, used: before.used }
-  edit span = @memory.spans[move.to.span()]
   for index, argument in arguments {
     var word = word_of(argument)
-    if word.is_link { word.bits = move.correct(word.bits) }
-    span.store(move.to.offset() + before.used + 1 + index, word)
+    correct(edit word, before, state.stack)
+    at = state.stack.frame + 1 + index
+    (span.words[at], span.tags[at]) = (word.bits, word.tag)
   }
+}
+
+fn correct(edit word: Word, before: Stack, after: Stack) {
+  if word.tag != tags.stack_link { return }
+  word.bits = u64(stack.Pointer(word.bits).correct(before.block.start, after.block.start))
 }
 
 // Pops the top frame. It hands the result back in a form that isn't stale, for the caller to store.
 pub fn Runtime.leave(edit self, task: Task, value: Value = :number(0)) -> ignorable Value
     fails Refusal {
   @check_awake(task)
-  frame = @top_frame(task)
+  frames = @framed_stack(task)
   @check_usable_by(task.key.index, value)
-  if value is :link(link) and link.owner != in_heap and link.address > frame.start {
+  if value is :link(link)
+      and link.owner != in_heap
+      and stack.Pointer(link.bits).at() > frames.frame {
     fail Refusal.would_dangle
   }
 
-  if @stack_of(task).loans > 0 and @lent_frames.has(frame.start) { fail Refusal.lent_out }
+  if frames.loans > 0 and @lent_frames.has((task.key.index, frames.frame)) { fail Refusal.lent_out }
 
   stamp = @new_stamp()
   edit state = state_of(edit @tasks, task)
-  state.stack.pop(@memory)
+  state.stack.pop(@blocks.spans[frames.block.span])
   state.stamp = stamp
   if value is :link(link) and link.owner != in_heap { :link(Link { ..link, stamp }) } else { value }
 }
 
 // Says which of its function's safepoints the top frame is at, and so which slots are live.
 pub fn Runtime.reach(edit self, task: Task, safepoint: Int) fails Refusal {
-  shape = @layouts.shapes[@top_frame(task).shape]
-  if not 0 <= safepoint < shape.site_count { fail Refusal.no_such_safepoint }
-  state = state_of(@tasks, task)
-  state.stack.set_site(edit @memory, shape.first_site + safepoint)
+  site = @layouts.sites[@framed_stack(task).site]
+  if not 0 <= safepoint < site.site_count { fail Refusal.no_such_safepoint }
+  state_of(edit @tasks, task).stack.site = site.first_site + u32(safepoint)
 }
 
 pub fn Runtime.slot(self, task: Task, index: Int) -> Value fails Refusal {
-  @load(@slot_address(task, index), task.key.index)
+  @load(task.key.index, @slot_offset(task, index))
 }
 
 pub fn Runtime.set_slot(edit self, task: Task, index: Int, value: Value) fails Refusal {
-  address = @slot_address(task, index)
+  at = @slot_offset(task, index)
   @check_usable_by(task.key.index, value)
-  @memory.spans[address.span()].store(address.offset(), word_of(value))
+  @store(task.key.index, at, value)
 }
 
 // Returns a link to the first field of one of the top frame's records.
 pub fn Runtime.record(self, task: Task, index: Int) -> Link fails Refusal {
-  frame = @top_frame(task)
-  record = @layouts.shapes[frame.shape].records.get(index) else fail Refusal.no_such_record
-  @link_to(frame.start.plus(record.header + 1), task.key.index)
+  frames = @framed_stack(task)
+  records = @layouts.records_of(@layouts.sites[frames.site])
+  record = records.get(index) else fail Refusal.no_such_record
+  @link_to(u64(frames.record(record)), task.key.index)
 }
 
 // ---- Objects and links ----
@@ -168,35 +176,49 @@ pub fn Runtime.record(self, task: Task, index: Int) -> Link fails Refusal {
 // Makes a heap object, and returns a link to its first field. This never starts a collection.
 pub fn Runtime.allocate(edit self, fields: Int) -> Link fails Refusal {
   if not 0 < fields < max_words { fail Refusal.bad_size }
-  @link_to(@heap.allocate(edit @memory, fields), in_heap)
+  @link_to(u64(@heap.allocate(edit @memory, fields)), in_heap)
 }
 
 // Returns a link to a later field of the same record. It keeps the whole record alive.
 pub fn Runtime.field(self, link: Link, index: Int) -> Link fails Refusal {
   @check_fresh(link)
-  fields = @memory.spans[link.address.span()].fields_from(link.address.offset())
-  if not 0 <= index < fields { fail Refusal.no_such_field }
-  Link { ..link, address: link.address.plus(index) }
+  if link.owner == in_heap {
+    address = Address(link.bits)
+    fields = @memory.spans[address.span()].fields_from(address.offset())
+    if not 0 <= index < fields { fail Refusal.no_such_field }
+    return Link { ..link, bits: u64(address.plus(index)) }
+  }
+
+  if not 0 <= index < stack.Pointer(link.bits).fields() { fail Refusal.no_such_field }
+  Link { ..link, bits: u64(stack.Pointer(link.bits).skip(index)) }
 }
 
 // Reads the field that's `index` words after the one that the link points at.
 pub fn Runtime.read(self, link: Link, index: Int) -> Value fails Refusal {
-  @load(@field(link, index).address, link.owner)
+  bits = @field(link, index).bits
+  if link.owner != in_heap { return @load(link.owner, stack.Pointer(bits).at()) }
+  word = @memory.spans[Address(bits).span()].load(Address(bits).offset())
+  if word.is_link { :link(@link_to(word.bits, in_heap)) } else { :number(word.bits) }
 }
 
 // A link to a stack can only be stored in the frame that it points at, or in a newer one.
 pub fn Runtime.write(edit self, link: Link, index: Int, value: Value) fails Refusal {
-  address = @field(link, index).address
+  bits = @field(link, index).bits
   @check_usable_by(link.owner, value)
-  edit span = @memory.spans[address.span()]
+  if link.owner == in_heap {
+    word = memory.Word { bits: word_of(value).bits, is_link: value is :link(_) }
+    return @memory.spans[Address(bits).span()].store(Address(bits).offset(), word)
+  }
+
+  at = stack.Pointer(bits).at()
   if value is :link(target)
       and target.owner != in_heap
-      and target.address > address
-      and span.frame_of(target.address.offset()) != span.frame_of(address.offset()) {
+      and stack.Pointer(target.bits).at() > at
+      and @frame_of(target.owner, target.bits) > at {
     fail Refusal.would_dangle
   }
 
-  span.store(address.offset(), word_of(value))
+  @store(link.owner, at, value)
 }
 
 // ---- Waiting ----
@@ -220,7 +242,7 @@ pub data Waiter { task: Task, value: Value }
 pub fn Runtime.first_waiter(self, queue: Queue) -> Waiter? fails Refusal {
   place = try @queues.first(queue.key)
   task = Task { key: @tasks.key_at(place.task) }
-  Waiter { task, value: @value_of(place.word, place.task, @stack_of(task).base.span()) }
+  Waiter { task, value: @value_of(place.word, place.task) }
 }
 
 // Takes a task out of every queue that it's in, if there are any, so that it can run again.
@@ -237,7 +259,13 @@ pub fn Runtime.wake(edit self, task: Task) fails Refusal {
 // that stack can't shrink or grow, and the record's frame can't return.
 pub fn Runtime.lend(edit self, link: Link) -> Loan fails Refusal {
   @check_fresh(link)
-  lent = Lent { address: link.address, owner: link.owner }
+  lent = Lent { bits: link.bits, owner: link.owner }
+  if link.owner != in_heap {
+    edit span = @blocks.spans[@stack_at(link.owner).block.span]
+    (from, to) = (stack.Pointer(link.bits).at(), stack.Pointer(link.bits).end())
+    tags.write_out(edit span.words[from..to], edit span.tags[from..to])
+  }
+
   @count_loan(lent, 1)
   Loan { key: @loans.add(lent) }
 }
@@ -250,13 +278,21 @@ pub fn Runtime.give_back(edit self, loan: Loan) fails Refusal {
 // Returns the link that was lent, in a form that isn't stale.
 pub fn Runtime.lent_link(self, loan: Loan) -> Link fails Refusal {
   lent = @lent(loan)
-  @link_to(lent.address, lent.owner)
+  @link_to(lent.bits, lent.owner)
 }
 
 // Returns the lent memory itself, from the field that was lent to the end of its record. It's
 // refused while any of those holds a link, even a dead one, since writing there would forge a link.
 pub fn Runtime.lent_words(self, loan: Loan) -> edit [u64] fails Refusal {
-  address = @lent(loan).address
+  lent = @lent(loan)
+  if lent.owner != in_heap {
+    edit span = @blocks.spans[@stack_at(lent.owner).block.span]
+    (from, to) = (stack.Pointer(lent.bits).at(), stack.Pointer(lent.bits).end())
+    if tags.has_link(span.tags[from..to]) { fail Refusal.holds_link }
+    return span.words[from..to]
+  }
+
+  address = Address(lent.bits)
   edit span = @memory.spans[address.span()]
   end = address.offset() + span.fields_from(address.offset())
   if span.has_link(address.offset(), end) { fail Refusal.holds_link }
@@ -269,7 +305,7 @@ fn Runtime.count_loan(edit self, lent: Lent, change: Int) {
   if lent.owner == in_heap { return }
   edit state = @tasks.at(lent.owner) else panic("a task can't finish while its memory is lent out")
   state.stack.loans += change
-  frame = state.stack.base.plus(@memory.spans[lent.address.span()].frame_of(lent.address.offset()))
+  frame = (lent.owner, @frame_of(lent.owner, lent.bits))
   edit count = @lent_frames.get_or_insert(frame, 0)
   count += change
   if count == 0 { @lent_frames.swap_remove(frame) }
@@ -286,26 +322,40 @@ pub data Report { freed_objects: Int, dead_records: Int, shrunk_stacks: Int }
 pub fn Runtime.collect(edit self) -> ignorable Report {
   stamp = @new_stamp()
   objects_before = @heap.objects
-  var marker = Tracer.new(), dead_records = 0, shrunk_stacks = 0
-  @loans.each((edit lent) => marker.found_loan(edit @memory, lent.address, lent.owner != in_heap))
+  var marker = Tracer.new(), roots = List<Address>(), dead_records = 0, shrunk_stacks = 0
+  @loans.each((edit lent) => {
+    if lent.owner == in_heap {
+      roots.push(Address(lent.bits))
+    } else {
+      number = (@tasks.at(lent.owner) else panic("a lender hasn't finished")).stack.block.span
+      tracer.mark(edit @blocks.spans[number], stack.Pointer(lent.bits))
+    }
+  })
+
   @tasks.each((edit state) => {
-    home = state.stack.base.span()
-    @queues.each_link(state.places, (edit link) => marker.found(Address(link), home))
-    dead_records += marker.trace_stack(edit @memory, @layouts, state.stack)
-    size = sizing.shrunk(state.stack.size, state.stack.used, state.stack.loans > 0)
-    if size < state.stack.size {
-      move = state.stack.move(edit @memory, edit @blocks, size)
-      @queues.each_link(state.places, (edit link) => { link = move.correct(link) })
+    before = state.stack
+    edit span = @blocks.spans[before.block.span]
+    @queues.each_word(state.places, (edit word) => {
+      if word.tag == tags.stack_link { tracer.mark(edit span, stack.Pointer(word.bits)) }
+      if word.tag == tags.heap_link { roots.push(Address(word.bits)) }
+    })
+
+    dead_records += marker.trace(edit span, @layouts, before)
+    before.each_heap_link(edit span, bits => roots.push(Address(bits)))
+    size = sizing.shrunk(before.block.words(), before.used(), state.stack.loans > 0)
+    if size < before.block.words() {
+      state.stack.move(edit @blocks, size)
+      @queues.each_word(state.places, (edit word) => correct(edit word, before, state.stack))
       shrunk_stacks += 1
     }
 
     state.stamp = stamp
   })
 
-  marker.trace_heap(edit @memory)
+  heap.trace(edit @memory, edit roots)
   @heap.sweep(edit @memory)
   @heap_stamp = stamp
-  @blocks.release_empty_spans(edit @memory)
+  @blocks.release_empty_spans()
   Report { freed_objects: objects_before - @heap.objects, dead_records, shrunk_stacks }
 }
 
@@ -324,7 +374,7 @@ pub fn Runtime.usage(self) -> Usage {
     stack_words: @blocks.words,
     heap_objects: @heap.objects,
     heap_words: @heap.words,
-    reserved_words: @memory.reserved_words,
+    reserved_words: @memory.reserved_words + @blocks.reserved_words,
   }
 }
 
@@ -332,7 +382,7 @@ pub data StackUsage { block_words: Int, used_words: Int }
 
 pub fn Runtime.stack_usage(self, task: Task) -> StackUsage fails Refusal {
   frames = @stack_of(task)
-  StackUsage { block_words: frames.size, used_words: frames.used }
+  StackUsage { block_words: frames.block.words(), used_words: frames.used() }
 }
 
 // A task's first frame is number 0. The offset is in words from the start of the frame, which is a
@@ -345,16 +395,20 @@ pub fn Runtime.locate(self, link: Link) -> Position? fails Refusal {
   @check_fresh(link)
   if link.owner == in_heap { return none }
   task = Task { key: @tasks.key_at(link.owner) }
-  base = @stack_of(task).base.offset()
-  span = @memory.spans[link.address.span()]
-  start = span.frame_of(link.address.offset())
-  var frame = 0, below = start
-  while below > 0 {
-    below = stack.frame_header(span, base + below).caller
-    frame += 1
+  frames = @stack_of(task)
+  span = @blocks.spans[frames.block.span]
+  at = stack.Pointer(link.bits).at()
+  var frame = frames.top_frame()
+  while frame.start > at { frame = frame.caller(span) }
+
+  // A record's extra word is really after its fields, but a Position counts it before them.
+  var position = Position { task, frame: 0, offset: at - frame.start + 1 }
+  while frame.start > frames.block.start {
+    frame = frame.caller(span)
+    position.frame += 1
   }
 
-  Position { task, frame, offset: link.address.offset() - base - start }
+  position
 }
 
 // ---- Helpers ----
@@ -376,26 +430,33 @@ fn Runtime.check_awake(self, task: Task) {
   if state_of(@tasks, task).places != no_place { fail Refusal.asleep }
 }
 
-type Frame { start: Address, shape: Int }
-
-fn Runtime.top_frame(self, task: Task) -> Frame {
-  frames = @stack_of(task)
-  if frames.used == 0 { fail Refusal.no_frame }
-  Frame { start: frames.base.plus(frames.top_frame), shape: frames.top_shape(@memory, @layouts) }
+fn Runtime.stack_at(self, index: Int) -> Stack {
+  (@tasks.at(index) else panic("a stack's task hasn't finished")).stack
 }
 
-fn Runtime.slot_address(self, task: Task, index: Int) -> Address {
-  frame = @top_frame(task)
-  if not 0 <= index < @layouts.shapes[frame.shape].slots { fail Refusal.no_such_slot }
-  frame.start.plus(1 + index)
+fn Runtime.framed_stack(self, task: Task) -> Stack {
+  frames = @stack_of(task)
+  if frames.site == no_site { fail Refusal.no_frame }
+  frames
+}
+
+fn Runtime.frame_of(edit self, owner: Int, link: u64) -> Int {
+  frames = @stack_at(owner)
+  frames.frame_of(edit @blocks.spans[frames.block.span], @layouts, stack.Pointer(link))
+}
+
+fn Runtime.slot_offset(self, task: Task, index: Int) -> Int {
+  frames = @framed_stack(task)
+  if not 0 <= index < @layouts.sites[frames.site].slots { fail Refusal.no_such_slot }
+  frames.frame + 1 + index
 }
 
 fn Runtime.stamp_of(self, owner: Int) -> Int? {
   if owner == in_heap { @heap_stamp } else { @tasks.at(owner)?.stamp }
 }
 
-fn Runtime.link_to(self, address: Address, owner: Int) -> Link {
-  Link { address, owner, stamp: @stamp_of(owner) else panic("a stack's task hasn't finished") }
+fn Runtime.link_to(self, bits: u64, owner: Int) -> Link {
+  Link { bits, owner, stamp: @stamp_of(owner) else panic("a stack's task hasn't finished") }
 }
 
 fn Runtime.check_fresh(self, link: Link) {
@@ -411,20 +472,29 @@ fn Runtime.check_usable_by(self, owner: Int, value: Value) {
 
 fn word_of(value: Value) -> Word {
   match value {
-    :number(bits) => Word { bits, is_link: false }
-    :link(link) => Word { bits: u64(link.address), is_link: true }
+    :number(bits) => Word { bits, tag: tags.number }
+    :link(link) => Word {
+      bits: link.bits,
+      tag: if link.owner == in_heap { tags.heap_link } else { tags.stack_link },
+    }
   }
 }
 
-fn Runtime.load(self, address: Address, owner: Int) -> Value {
-  @value_of(@memory.spans[address.span()].load(address.offset()), owner, address.span())
+fn Runtime.load(self, owner: Int, at: Int) -> Value {
+  span = @blocks.spans[@stack_at(owner).block.span]
+  @value_of(Word { bits: span.words[at], tag: span.tags[at] }, owner)
 }
 
-// `home` is the span of the memory that owns the word. A stack's links point only at the heap or at
-// that same stack, so one that stays in its span has the same owner.
-fn Runtime.value_of(self, word: Word, owner: Int, home: Int) -> Value {
-  if not word.is_link { return :number(word.bits) }
-  target = Address(word.bits)
-  if target == dead_link { fail Refusal.dead_link }
-  :link(@link_to(target, if target.span() == home { owner } else { in_heap }))
+fn Runtime.store(edit self, owner: Int, at: Int, value: Value) {
+  word = word_of(value)
+  edit span = @blocks.spans[@stack_at(owner).block.span]
+  (span.words[at], span.tags[at]) = (word.bits, word.tag)
+}
+
+// A link to a stack is only kept by that stack's own task, which is `owner`.
+fn Runtime.value_of(self, word: Word, owner: Int) -> Value {
+  if word.tag == tags.unwritten { return :number(0) }
+  if word.tag == tags.number { return :number(word.bits) }
+  if word.tag == tags.dead_link { fail Refusal.dead_link }
+  :link(@link_to(word.bits, if word.tag == tags.stack_link { owner } else { in_heap }))
 }

@@ -145,9 +145,9 @@ test "a number that equals an address keeps nothing alive" {
   task = runtime.start()
   object = runtime.allocate(1)
   runtime.set_slot(task, 0, :link(object))
-  runtime.set_slot(task, 0, :number(u64(object.address)))
+  runtime.set_slot(task, 0, :number(object.bits))
   expect runtime.collect().freed_objects == 1
-  expect runtime.slot(task, 0) == :number(u64(object.address))
+  expect runtime.slot(task, 0) == :number(object.bits)
   expect runtime.read(object, 0) fails :stale_link
 }
 
@@ -283,7 +283,7 @@ test "a stack stays where it is until its last loan is given back" {
   loans = [runtime.lend(buffer), runtime.lend(buffer)]
   for loan in loans {
     expect runtime.collect().shrunk_stacks == 0
-    expect runtime.record(task, 0).address.plus(1) == buffer.address
+    expect runtime.field(runtime.record(task, 0), 1).bits == buffer.bits
     runtime.lent_words(loan).copy_from([5, 6])
     runtime.give_back(loan)
     expect runtime.give_back(loan) fails :no_such_loan

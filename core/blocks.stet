@@ -1,48 +1,67 @@
-// Allocates the blocks that stacks live in. Their sizes are powers of two, and small ones share a
-// span.
+// Allocates the blocks that stacks live in. Their sizes are powers of two. Small ones share a span,
+// and each span can be given back separately.
 
-import ./memory { Address, Memory, span_words }
+import ./memory { span_words }
 import ./sizing { BlockWords }
+import ./tags { Tag }
+
+pub data Span { words: List<u64> = [], tags: List<Tag> = [], blocks_in_use: Int = 0 }
+  where tags.size == words.size
+
+// `start` and `end` are offsets in the span with that number.
+pub data Block { span: u32, start: u32, end: u32 }
+
+pub fn Block.words(self) -> Int { Int(@end) - @start }
 
 pub type Blocks {
-  free: List<List<Address>> = List.filled(32, []),  // The index is the size's logarithm.
-  pub readonly words: Int = 0,                      // The total size of the blocks in use.
+  pub spans: List<Span> = [],
+  released: List<Int> = [],                       // The numbers of spans that have been given back.
+  free: List<List<Block>> = List.filled(32, []),  // The index is the size's logarithm.
+  pub readonly words: Int = 0,                    // The total size of the blocks in use.
+  pub readonly reserved_words: Int = 0,
 }
 
 pub fn Blocks.new() -> Blocks { Blocks {} }
 
-// The block may still hold its last owner's words and flags.
-pub fn Blocks.allocate(edit self, edit memory: Memory, size: BlockWords) -> Address {
+// The block may still hold its last owner's words and tags.
+pub fn Blocks.allocate(edit self, size: BlockWords) -> Block {
   require size.is_power_of_two()
 
-  edit free = @free[u64(size).trailing_zeros()]
-  block = free.pop() else {
-    number = memory.add_span(max(size, span_words), size)
-    for cell in reverse 1..span_words / size { free.push(Address.new(number, cell * size)) }
-    Address.new(number, 0)
-  }
-
-  memory.spans[block.span()].cells_in_use += 1
+  block = @free[u64(size).trailing_zeros()].pop() else @add_span(size)
+  @spans[block.span].blocks_in_use += 1
   @words += size
   block
 }
 
-// An empty span is kept until `release_empty_spans`, since the next deep call often needs it.
-pub fn Blocks.release(edit self, edit memory: Memory, block: Address) {
-  edit span = memory.spans[block.span()]
-  span.cells_in_use -= 1
-  @words -= span.cell_words
-  @free[u64(span.cell_words).trailing_zeros()].push(block)
+// Cuts a new span into blocks of this size, and returns the first. The rest are free.
+fn Blocks.add_span(edit self, size: BlockWords) -> Block {
+  words = max(size, span_words)
+  number = @released.pop() else @spans.size
+  @spans.grow_to(number + 1, Span {})
+  @spans[number] = Span { words: List.filled(words, 0), tags: List.filled(words, 0) }
+  @reserved_words += words
+  for index in reverse 1..words / size {
+    block = Block { span: u32(number), start: u32(index * size), end: u32((index + 1) * size) }
+    @free[u64(size).trailing_zeros()].push(block)
+  }
+
+  Block { span: u32(number), start: 0, end: u32(size) }
 }
 
-pub fn Blocks.release_empty_spans(edit self, edit memory: Memory) {
-  for edit free in @free {
-    free.retain(block => {
-      is_empty = memory.spans[block.span()].cells_in_use == 0
+// An empty span is kept until `release_empty_spans`, since the next deep call often needs it.
+pub fn Blocks.release(edit self, block: Block) {
+  @spans[block.span].blocks_in_use -= 1
+  @words -= block.words()
+  @free[u64(block.words()).trailing_zeros()].push(block)
+}
 
-      // All of an empty span's blocks are in the list, so this releases it exactly once.
-      if is_empty and block.offset() == 0 { memory.release_span(block.span()) }
-      not is_empty
-    })
+pub fn Blocks.release_empty_spans(edit self) {
+  for edit free in @free { free.retain(block => @spans[block.span].blocks_in_use > 0) }
+  for number, edit span in @spans {
+    if span.blocks_in_use == 0 and not span.words.is_empty() {
+      @reserved_words -= span.words.size
+      span = Span {}
+      @released.push(number)
+    }
   }
 }

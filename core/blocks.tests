@@ -1,28 +1,30 @@
 type Step = allocate(u8) | release(u8) | release_empty_spans
 
+fn are_apart(a: Block, b: Block) -> Bool {
+  a.span != b.span or a.end <= b.start or b.end <= a.start
+}
+
 test "blocks never overlap, and all their memory is given back in the end" (steps: List<Step>) {
-  var memory = Memory.new(), blocks = Blocks.new(), held = List<(Address, Int)>()
+  var blocks = Blocks.new(), held = List<Block>()
   for step in steps {
     match step {
       :allocate(pick) => {
         size = 64 << (Int(pick) % 9)
-        block = blocks.allocate(edit memory, size)
-        expect held.all(((other, words)) => block.plus(size) <= other or other.plus(words) <= block)
-        held.push((block, size))
+        block = blocks.allocate(size)
+        expect block.words() == size and held.all(other => are_apart(block, other))
+        held.push(block)
       }
       :release(pick) => if not held.is_empty() {
-        blocks.release(edit memory, held.swap_remove(Int(pick) % held.size).0)
+        blocks.release(held.swap_remove(Int(pick) % held.size))
       }
-      :release_empty_spans => blocks.release_empty_spans(edit memory)
+      :release_empty_spans => blocks.release_empty_spans()
     }
 
-    expect blocks.words == held.sum(((_, words)) => words)
-    for (block, words) in held {
-      expect block.offset() + words <= memory.spans[block.span()].words.size
-    }
+    expect blocks.words == held.sum(block => block.words())
+    for block in held { expect block.end <= blocks.spans[block.span].words.size }
   }
 
-  for (block, _) in held { blocks.release(edit memory, block) }
-  blocks.release_empty_spans(edit memory)
-  expect memory.reserved_words == 0
+  for block in held { blocks.release(block) }
+  blocks.release_empty_spans()
+  expect blocks.reserved_words == 0
 }

@@ -3,7 +3,8 @@
 // A cell is in use exactly when its first word is flagged as a header. So there are no free lists,
 // and a sweep works on the flags alone, without touching any object.
 
-import ./memory { Address, Header, Memory, span_words }
+import ./bits
+import ./memory { Address, Header, Memory, Span, span_words }
 
 // An object that needs a larger cell than this gets a span of its own.
 const max_cell_words = 2048
@@ -72,6 +73,39 @@ fn Class.free_cell(edit self, edit memory: Memory, cell_words: Int) -> Address {
     @cursor_span += 1
     @cursor_offset = 0
   }
+}
+
+const batch_size = 16
+
+// Marks every object that these links lead to.
+pub fn trace(edit memory: Memory, edit links: List<Address>) {
+  // Links are taken in batches, so that their cache misses overlap.
+  var batch = [Address(0); batch_size]
+  while not links.is_empty() {
+    var count = 0
+    while count < batch_size and links.pop() is some(link) {
+      span = memory.spans[link.span()]
+      span.flags.prefetch(link.offset() >> 6)
+      span.words.prefetch(link.offset())
+      batch[count] = link
+      count += 1
+    }
+
+    for link in batch[..count] {
+      scan_once(edit memory.spans[link.span()], link, next => links.push(next))
+    }
+  }
+}
+
+// Marks the record that a link points into. If it wasn't marked yet, this visits each link in it.
+inline fn scan_once(edit span: Span, link: Address, visit: fn(Address)) {
+  header = span.header_before(link.offset())
+  if not span.mark(header) { return }
+  bits.each_group(header + 1, header + 1 + span.header(header).fields, (group, mask) => {
+    bits.each_set(span.flags[group].links & mask, bit => {
+      visit(Address(span.words[64 * group + bit]))
+    })
+  })
 }
 
 // Frees each object that isn't marked, unmarks the rest, and gives back the spans that are empty.

@@ -1,8 +1,8 @@
 // What a compiler declares about each function's frame, in the form that the collector reads.
 //
-// A frame is a header word, then its slots, and then its records.
+// A frame is a header word, then its slots, and then its records. Each record is its fields and
+// then a trailer word.
 
-import ./bits
 import ./memory { max_words }
 import ./refusal { Refusal }
 
@@ -16,38 +16,51 @@ pub data Layout {
   safepoints: List<List<Int>>,
 }
 
-// `header` is an offset from the start of the frame.
-pub data PlacedRecord { header: Int, fields: Int }
+// `start` is the offset of the first field from the start of the frame.
+pub data PlacedRecord { start: u32, fields: u32 }
 
-pub data Shape {
-  slots: Int,
-  records: List<PlacedRecord>,
-  words: Int,
-  first_site: Int,
-  site_count: Int,
+// Returns the offset of the trailer.
+pub fn PlacedRecord.end(self) -> Int { Int(@start) + @fields }
+
+// A safepoint of some function. One number names both, so a frame's header fits in a word. Each
+// site repeats its function's sizes, so that a call or a return needs just one lookup.
+pub data Site {
+  slots: u32 = 0,
+  words: u32 = 0,
+  first_site: u32 = 0,
+  site_count: u32 = 0,
+  first_record: Size = 0,
+  record_count: u32 = 0,
 }
 
-// A safepoint of some function. One number names both, so a frame's header fits in a word.
-pub data Site { shape: Int, live: List<u64> }
+// The site of a task with no frames. It has no slots, records or safepoints.
+pub const no_site: u32 = 0
 
-// A word's offset in the frame is its position in the bitmap.
-pub fn Site.is_live(self, offset: Int) -> Bool {
-  (@live[offset >> 6] & bits.only(offset & 63)) != 0
+pub type Layouts {
+  pub readonly sites: List<Site> = [Site {}],
+  pub readonly records: List<PlacedRecord> = [],
+  live: List<List<u64>> = [[]],  // For each site, a bit for each slot.
 }
-
-pub type Layouts { pub readonly shapes: List<Shape> = [], pub readonly sites: List<Site> = [] }
 
 pub fn Layouts.new() -> Layouts { Layouts {} }
 
-// Returns the index of the new shape.
-pub fn Layouts.add(edit self, layout: Layout) -> Int {
+pub fn Layouts.records_of(self, site: Site) -> [PlacedRecord] {
+  @records[site.first_record..site.first_record + site.record_count]
+}
+
+pub fn Layouts.is_live(self, site: u32, slot: Int) -> Bool {
+  ((@live[site][slot >> 6] >> (slot & 63)) & 1) == 1
+}
+
+// Returns the new function's first site.
+pub fn Layouts.add(edit self, layout: Layout) -> u32 {
   if not 0 <= layout.slots < max_words { fail Refusal.bad_size }
   var words = 1 + layout.slots, records = List<PlacedRecord>()
   for fields in layout.records {
     // A link to an empty record would point at whatever came after it.
     if not 0 < fields < max_words - words { fail Refusal.bad_size }
-    records.push(PlacedRecord { header: words, fields })
-    words += 1 + fields
+    records.push(PlacedRecord { start: u32(words), fields: u32(fields) })
+    words += fields + 1
   }
 
   if layout.safepoints.is_empty() { fail Refusal.no_safepoints }
@@ -55,20 +68,22 @@ pub fn Layouts.add(edit self, layout: Layout) -> Int {
     fail Refusal.no_such_slot
   }
 
-  shape = @shapes.size
-  @shapes.push(Shape {
-    slots: layout.slots,
-    records,
-    words,
-    first_site: @sites.size,
-    site_count: layout.safepoints.size,
-  })
-
-  for slots in layout.safepoints {
-    var live = List.filled(layout.slots / 64 + 1, u64(0))
-    for slot in slots { live[(1 + slot) >> 6] |= bits.only((1 + slot) & 63) }
-    @sites.push(Site { shape, live })
+  site = Site {
+    slots: u32(layout.slots),
+    words: u32(words),
+    first_site: u32(@sites.size),
+    site_count: u32(layout.safepoints.size),
+    first_record: @records.size,
+    record_count: u32(records.size),
   }
 
-  shape
+  @records.extend(records)
+  for slots in layout.safepoints {
+    var live = List.filled(layout.slots.ceil_div(64), u64(0))
+    for slot in slots { live[slot >> 6] |= u64(1) << (slot & 63) }
+    @sites.push(site)
+    @live.push(live)
+  }
+
+  site.first_site
 }

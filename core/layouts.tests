@@ -1,12 +1,12 @@
 test "records follow the slots, and each safepoint has its own live slots" {
   var layouts = Layouts.new()
   _ = layouts.add(Layout { safepoints: [[]] })
-  index = layouts.add(Layout { slots: 64, records: [2, 5], safepoints: [[], [63, 0, 62, 0]] })
-  shape = layouts.shapes[index]
-  expect shape.records.map(record => record.header) == [65, 68] and shape.words == 74
-  for slot in 0..64 {
-    expect not layouts.sites[shape.first_site].is_live(1 + slot)
-    expect layouts.sites[shape.first_site + 1].is_live(1 + slot) == (slot is 0 | 62 | 63)
+  first = layouts.add(Layout { slots: 65, records: [2, 5], safepoints: [[], [64, 0, 63, 0]] })
+  site = layouts.sites[first]
+  expect layouts.records_of(site).map(record => record.start) == [66, 69] and site.words == 75
+  for slot in 0..65 {
+    expect not layouts.is_live(first, slot)
+    expect layouts.is_live(first + 1, slot) == (slot is 0 | 63 | 64)
   }
 }
 
@@ -19,5 +19,5 @@ test "a layout that can't be used is refused, and leaves nothing behind" {
   expect layouts.add(Layout { safepoints: [] }) fails :no_safepoints
   expect layouts.add(Layout { slots: 2, safepoints: [[1], [2]] }) fails :no_such_slot
   expect layouts.add(Layout { slots: 2, safepoints: [[-1]] }) fails :no_such_slot
-  expect layouts.shapes.is_empty() and layouts.sites.is_empty()
+  expect layouts == Layouts.new()
 }

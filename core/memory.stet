@@ -1,8 +1,5 @@
-// The memory that stacks and heap objects live in. It's a table of spans, each of which is cut into
-// cells of one size, and can be given back separately.
-//
-// A *record* is a header word followed by fields. Heap objects and the records inside stacks have
-// the same form, so one tracer handles both.
+// The memory that heap objects live in. It's a table of spans, each of which is cut into cells of
+// one size, and can be given back separately.
 
 import ./bits
 
@@ -15,10 +12,6 @@ pub const max_words = 1 << 31
 
 // A span's number in the high half, and a word's offset in the low half. This is what a link holds.
 pub type Address = distinct u64
-
-// A collection puts this in place of each link in a dead slot or record, since its target may be
-// freed or moved. No span has this number.
-pub const dead_link = Address(0xffff_ffff_ffff_ffff)
 
 pub fn Address.new(span: Int, offset: Int) -> Address {
   require 0 <= span < 1 << 32, 0 <= offset < 1 << 32

@@ -1,9 +1,9 @@
 // Queues of sleeping tasks. Each place in a queue holds one word, which is often a link into the
 // sleeper's stack, such as where to put the message that it's waiting for.
 
-import ./memory { Word }
 import ./pool { Key, Pool }
 import ./refusal { Refusal }
+import ./tags { Word }
 
 // The end of a list. A place is an index into `Queues.places`.
 pub const no_place = -1
@@ -58,12 +58,12 @@ pub fn Queues.leave_all(edit self, head: Int) {
   }
 }
 
-// Lets visit read or correct each link in a task's list.
-pub fn Queues.each_link(edit self, head: Int, visit: fn(edit u64)) {
+// Lets visit read or correct each word in a task's list.
+pub fn Queues.each_word(edit self, head: Int, visit: fn(edit Word)) {
   var index = head
   while index != no_place {
     edit place = @places[index]
-    if place.word.is_link { visit(edit place.word.bits) }
+    visit(edit place.word)
     index = place.next_of_task
   }
 }

@@ -1,125 +1,146 @@
-// One task's frames, and moving them to another block. A stack grows upward from its base.
+// One task's frames, and moving them to another block. A stack grows upward from its block's start.
 
-import ./bits
-import ./blocks { Blocks }
-import ./layouts { Layouts, Shape }
-import ./memory { Address, Header, Memory, Span }
+import ./blocks { Block, Blocks, Span }
+import ./layouts { Layouts, PlacedRecord, Site, no_site }
 import ./sizing { BlockWords, min_block_words }
+import ./tags
 
-// Positions are kept as offsets from the base, so only links have to be corrected after a move.
+// What a link into a stack holds. Its low half is the field's offset in the stack's span, and its
+// high half is how many fields the record has from that one on. So a link is checked without
+// reading its record, and leads straight to the record's trailer.
+pub type Pointer = distinct u64
+
+pub fn Pointer.new(at: u32, fields: u32) -> Pointer { Pointer((u64(fields) << 32) | u64(at)) }
+pub fn Pointer.at(self) -> Int { Int(u64(self) & 0xffff_ffff) }
+pub fn Pointer.fields(self) -> Int { Int(u64(self) >> 32) }
+pub fn Pointer.end(self) -> Int { @at() + @fields() }
+
+pub fn Pointer.skip(self, fields: Int) -> Pointer {
+  Pointer.new(u32(@at() + fields), u32(@fields() - fields))
+}
+
+// Returns what a link has to be after its stack has moved from one offset to another.
+pub inline fn Pointer.correct(self, from: u32, to: u32) -> Pointer {
+  spec distance = @at() - from
+
+  // It's as far from the base as it was, and reaches the same fields.
+  tested claim if 0 <= distance and to + distance < 1 << 32 {
+    result.at() - to == distance and result.fields() == @fields()
+  }
+
+  Pointer(u64(self) -% u64(from) +% u64(to))
+}
+
+// `frame` and `top` are offsets in the block's span: where the top frame starts, and where it ends.
 pub type Stack {
-  pub readonly base: Address,
-  pub readonly size: BlockWords = min_block_words,
-  pub readonly used: Int = 0,
-  pub readonly top_frame: Int = 0,
+  pub readonly block: Block,
+  pub readonly frame: u32,
+  pub readonly top: u32,
+  pub site: u32 = no_site,  // The top frame's.
   pub loans: Size = 0,
 }
 
-// A frame's first word. `caller` is the offset of the frame below, and 0 in the lowest frame.
-pub data FrameHeader { site: Int, caller: Int }
-
-pub fn frame_header(span: Span, at: Int) -> FrameHeader {
-  FrameHeader { site: Int(span.words[at] & 0xffff_ffff), caller: Int(span.words[at] >> 32) }
+pub fn Stack.new(edit blocks: Blocks) -> Stack {
+  block = blocks.allocate(min_block_words)
+  Stack { block, frame: block.start, top: block.start }
 }
 
-fn FrameHeader.word(self) -> u64 { (u64(u32(@caller)) << 32) | u64(u32(@site)) }
+pub fn Stack.used(self) -> Int { Int(@top) - @block.start }
 
-pub fn Stack.new(edit memory: Memory, edit blocks: Blocks) -> Stack {
-  Stack { base: blocks.allocate(edit memory, min_block_words) }
+// A frame's first word is like a return address. It holds its caller's site and size, and no
+// offset, so only links have to be corrected after a move.
+pub data Frame { start: u32, site: u32 }
+
+pub fn Stack.top_frame(self) -> Frame { Frame { start: @frame, site: @site } }
+
+// Below the lowest frame, the site is `no_site`.
+pub inline fn Frame.caller(self, span: Span) -> Frame {
+  header = span.words[@start]
+  Frame { start: @start - u32(header >> 32), site: u32(header & 0xffff_ffff) }
 }
+
+// Clearing this many tags takes four stores and no loop, however small the frame is.
+const usual_frame_words = 64
 
 // Adds a frame whose slots and fields are all 0.
-pub fn Stack.push(edit self, edit memory: Memory, shape: Shape) {
-  require @used + shape.words <= @size
-
-  edit span = memory.spans[@base.span()]
-  start = @base.offset() + @used
-  span.clear(start, start + shape.words)
-  span.words[start] = FrameHeader { site: shape.first_site, caller: @top_frame }.word()
-  for record in shape.records {
-    span.put_header(start + record.header, Header { fields: record.fields, frame: @used })
+pub inline fn Stack.push(edit self, edit span: Span, site: Site) {
+  start = Int(@top)
+  if site.words <= usual_frame_words and start + usual_frame_words <= @block.end {
+    edit cleared = span.tags[start..start + usual_frame_words]
+    for at in 0..usual_frame_words { cleared[at] = tags.unwritten }
+  } else {
+    span.tags[start..start + site.words].fill(tags.unwritten)
   }
 
-  @top_frame = @used
-  @used += shape.words
+  span.words[start] = (u64(@top - @frame) << 32) | u64(@site)
+  @frame = @top
+  @top += site.words
+  @site = site.first_site
 }
 
-pub fn Stack.pop(edit self, memory: Memory) {
-  require @used > 0
-
-  @used = @top_frame
-  @top_frame = @top_header(memory).caller
+pub inline fn Stack.pop(edit self, span: Span) {
+  caller = @top_frame().caller(span)
+  @top = @frame
+  @frame = caller.start
+  @site = caller.site
 }
 
-fn Stack.top_header(self, memory: Memory) -> FrameHeader {
-  frame_header(memory.spans[@base.span()], @base.offset() + @top_frame)
+// Returns a link to the first field of one of the top frame's records.
+pub inline fn Stack.record(self, record: PlacedRecord) -> Pointer {
+  Pointer.new(@frame + record.start, record.fields)
 }
 
-pub fn Stack.top_shape(self, memory: Memory, layouts: Layouts) -> Int {
-  require @used > 0
+// The tag of a frame's header, once its records' trailers have been written.
+const has_trailers = tags.number
 
-  layouts.sites[@top_header(memory).site].shape
-}
+// Returns the offset of the frame that a link points into.
+//
+// A record's trailer says how far back its frame starts. That's seldom needed, so a call leaves the
+// trailers out, and this writes them for all the frames that have been added since it last ran.
+pub fn Stack.frame_of(self, edit span: Span, layouts: Layouts, link: Pointer) -> Int {
+  if link.at() > @frame { return @frame }
+  var frame = @top_frame()
+  while frame.site != no_site and span.tags[frame.start] != has_trailers {
+    for record in layouts.records_of(layouts.sites[frame.site]) {
+      span.words[frame.start + record.end()] = u64(record.end())
+    }
 
-pub fn Stack.set_site(self, edit memory: Memory, site: Int) {
-  require @used > 0
-
-  header = FrameHeader { ..@top_header(memory), site }
-  memory.spans[@base.span()].words[@base.offset() + @top_frame] = header.word()
-}
-
-// Where a stack was, and where it is now.
-pub data Move { from: Address, to: Address, used: Int }
-
-// Returns what a link has to be after the move.
-pub fn Move.correct(self, link: u64) -> u64 {
-  spec distance = link - u64(@from)
-
-  // A link into the stack is as far from the base as it was, and any other link is left alone.
-  claim if 0 <= distance < @used and u64(@to) + @used <= u64.max_value() {
-    result - u64(@to) == distance
+    span.tags[frame.start] = has_trailers
+    frame = frame.caller(span)
   }
 
-  claim if u64(@from) + @used <= u64.max_value() and not 0 <= distance < @used { result == link }
+  link.end() - Int(span.words[link.end()])
+}
 
-  // Below the base, the subtraction wraps to a large number, so one test covers both ends.
-  offset = link -% u64(@from)
-  if offset < u64(@used) { u64(@to) +% offset } else { link }
+// Calls visit with each link to the heap that isn't dead.
+pub inline fn Stack.each_heap_link(self, edit span: Span, visit: fn(u64)) {
+  tags.each_of(edit span.tags, @block.start, @top, tags.heap_link, (at, edit _) => {
+    visit(span.words[at])
+  })
 }
 
 // Moves the frames to a block of another size, and corrects the links in them. The caller has to
 // correct any links into the stack that are kept elsewhere.
-pub fn Stack.move(edit self, edit memory: Memory, edit blocks: Blocks, size: BlockWords) -> Move {
-  require size != @size, size >= @used
+pub fn Stack.move(edit self, edit blocks: Blocks, size: BlockWords) {
+  require size != @block.words(), size >= @used()
   proved require @loans == 0
-  claim result == Move { from: old @base, to: @base, used: old @used }
-  claim @size == size and @used == old @used and @top_frame == old @top_frame
+  tested claim @block.words() == size and @used() == (old self).used()
+  tested claim Int(@top) - @frame == Int(old @top) - old @frame
 
-  move = Move { from: @base, to: blocks.allocate(edit memory, size), used: @used }
-  if @used > 0 {
-    // Blocks of different sizes are never in the same span.
-    memory.spans.edit_two(move.from.span(), move.to.span(), (edit from, edit to) => {
-      copy_frames(from, edit to, move)
-    })
-  }
+  (from, to, used) = (@block, blocks.allocate(size), @used())
 
-  blocks.release(edit memory, move.from)
-  @base = move.to
-  @size = size
-  move
-}
-
-// Every block starts at a multiple of 64 words, so the flags are copied in whole groups.
-fn copy_frames(from: Span, edit to: Span, move: Move) {
-  source = move.from.offset()
-  target = move.to.offset()
-  edit words = to.words[target..target + move.used]
-  words.copy_from(from.words[source..source + move.used])
-  bits.each_group(0, move.used, (group, mask) => {
-    flags = from.flags[(source >> 6) + group]
-    to.flags[(target >> 6) + group] = flags
-    bits.each_set(flags.links & mask, bit => {
-      words[64 * group + bit] = move.correct(words[64 * group + bit])
+  // Blocks of different sizes are never in the same span.
+  blocks.spans.edit_two(from.span, to.span, (edit source, edit target) => {
+    target.words[to.start..to.start + used].copy_from(source.words[from.start..@top])
+    target.tags[to.start..to.start + used].copy_from(source.tags[from.start..@top])
+    tags.each_of(edit source.tags, from.start, @top, tags.stack_link, (at, edit _) => {
+      link = Pointer(source.words[at]).correct(from.start, to.start)
+      target.words[at - from.start + to.start] = u64(link)
     })
   })
+
+  blocks.release(from)
+  @block = to
+  @frame = @frame - from.start + to.start
+  @top = @top - from.start + to.start
 }

@@ -1,45 +1,70 @@
 import ./layouts { Layout }
-import ./memory { Word }
 
 test "a frame starts empty, and returning uncovers its caller" {
-  var memory = Memory.new(), blocks = Blocks.new(), layouts = Layouts.new()
+  var blocks = Blocks.new(), layouts = Layouts.new()
   outer = layouts.add(Layout { slots: 2, safepoints: [[], [1]] })
   inner = layouts.add(Layout { slots: 1, records: [3], safepoints: [[]] })
-  var stack = Stack.new(edit memory, edit blocks)
-  stack.push(edit memory, layouts.shapes[outer])
-  stack.set_site(edit memory, 1)
+  var stack = Stack.new(edit blocks)
+  if each(true, false) { stack.move(edit blocks, 128) }
+  edit span = blocks.spans[stack.block.span]
+  stack.push(edit span, layouts.sites[outer])
+  stack.site = outer + 1
   for _ in 0..2 {
-    stack.push(edit memory, layouts.shapes[inner])
-    expect stack.top_frame == 3 and stack.used == 9 and stack.top_shape(memory, layouts) == inner
-    expect memory.spans[0].header(5) == Header { fields: 3, frame: 3 }
-    expect memory.spans[0].load(8) == Word { bits: 0, is_link: false }
-    memory.spans[0].store(8, Word { bits: 6, is_link: true })
-    stack.pop(memory)
-    expect stack.top_frame == 0 and stack.used == 3 and stack.top_header(memory).site == 1
+    stack.push(edit span, layouts.sites[inner])
+    expect stack.frame == 3 and stack.used() == 9 and stack.site == inner
+    expect span.tags[7] == tags.unwritten
+    span.tags[7] = tags.heap_link
+    stack.pop(span)
+    expect stack.frame == 0 and stack.used() == 3 and stack.site == outer + 1
+  }
+}
+
+test "a new frame leaves the next block alone" {
+  var blocks = Blocks.new(), layouts = Layouts.new(), stack = Stack.new(edit blocks)
+  site = layouts.sites[layouts.add(Layout { safepoints: [[]] })]
+  edit span = blocks.spans[stack.block.span]
+  span.tags.fill(tags.number)
+  for _ in 0..64 { stack.push(edit span, site) }
+  expect span.tags[stack.block.end..].all(tag => tag == tags.number)
+}
+
+test "each field leads to its own frame, even where another frame has been" {
+  var blocks = Blocks.new(), layouts = Layouts.new(), stack = Stack.new(edit blocks)
+  stack.move(edit blocks, 2048)
+  edit span = blocks.spans[stack.block.span]
+  var fields = List<(Pointer, Int)>()
+  for records in [[62, 1], [300], [1, 1, 1], [5]] {
+    site = layouts.sites[layouts.add(Layout { slots: 1, records, safepoints: [[]] })]
+    stack.push(edit span, site)
+    for record in layouts.records_of(site) {
+      for index in 0..record.fields { fields.push((stack.record(record).skip(index), stack.frame)) }
+    }
+
+    stack.push(edit span, layouts.sites[1])
+    for (link, frame) in fields { expect stack.frame_of(edit span, layouts, link) == frame }
+    stack.pop(span)
   }
 }
 
 test "a move corrects links into the stack, and no other word" {
-  var memory = Memory.new(), blocks = Blocks.new(), layouts = Layouts.new()
-  shape = layouts.add(Layout { slots: 3, records: [140], safepoints: [[]] })
-  _ = blocks.allocate(edit memory, 256)
-  var stack = Stack.new(edit memory, edit blocks)
-  _ = stack.move(edit memory, edit blocks, 1024)
-  stack.push(edit memory, layouts.shapes[shape])
-  last_field = u64(stack.base.plus(144))
-  elsewhere = u64(Address.new(77, 1))
-  edit before = memory.spans[stack.base.span()]
-  before.store(1, Word { bits: last_field, is_link: true })
-  before.store(2, Word { bits: last_field, is_link: false })
-  before.store(3, Word { bits: elsewhere, is_link: true })
-  before.store(144, Word { bits: last_field - 139, is_link: true })
+  var blocks = Blocks.new(), layouts = Layouts.new()
+  site = layouts.sites[layouts.add(Layout { slots: 3, records: [140], safepoints: [[]] })]
+  _ = blocks.allocate(256)
+  var stack = Stack.new(edit blocks)
+  stack.move(edit blocks, 1024)
+  edit before = blocks.spans[stack.block.span]
+  stack.push(edit before, site)
+  first_field = stack.record(layouts.records[0])
+  last_field = u64(first_field.skip(139))
+  before.words[1..4].fill(last_field)
+  before.tags[1..4].copy_from([tags.stack_link, tags.number, tags.heap_link])
+  (before.words[143], before.tags[143]) = (u64(first_field), tags.stack_link)
 
-  _ = stack.move(edit memory, edit blocks, 256)
-  after = memory.spans[stack.base.span()]
-  expect stack.base.offset() == 256 and blocks.words == 512
-  expect after.load(256 + 1) == Word { bits: u64(stack.base.plus(144)), is_link: true }
-  expect after.load(256 + 2) == Word { bits: last_field, is_link: false }
-  expect after.load(256 + 3) == Word { bits: elsewhere, is_link: true }
-  expect after.load(256 + 144) == Word { bits: u64(stack.base.plus(5)), is_link: true }
-  expect after.header_before(256 + 144) == 256 + 4
+  stack.move(edit blocks, 256)
+  after = blocks.spans[stack.block.span]
+  expect stack.block.start == 256 and blocks.words == 512
+  expect after.words[257..260] == [u64(Pointer.new(256 + 143, 1)), last_field, last_field]
+  expect after.tags[257..260] == [tags.stack_link, tags.number, tags.heap_link]
+  expect after.words[256 + 143] == u64(Pointer.new(256 + 4, 140))
+  expect after.tags[256 + 143] == tags.stack_link
 }
