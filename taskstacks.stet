@@ -4,9 +4,9 @@
 pub module
 
 import ./core/blocks { Blocks }
+import ./core/classes { max_words }
 import ./core/heap
 import ./core/layouts { Layouts, no_site }
-import ./core/memory { Address, Memory, max_words }
 import ./core/pool { Key, Pool }
 import ./core/queues { Queues, no_place }
 import ./core/refusal
@@ -54,7 +54,6 @@ type TaskState {
 type Lent { bits: u64, owner: Int }
 
 pub type Runtime {
-  memory: Memory = Memory.new(),
   heap: heap.Heap = heap.Heap.new(),
   blocks: Blocks = Blocks.new(),
   layouts: Layouts = Layouts.new(),
@@ -176,17 +175,15 @@ pub fn Runtime.record(self, task: Task, index: Int) -> Link fails Refusal {
 // Makes a heap object, and returns a link to its first field. This never starts a collection.
 pub fn Runtime.allocate(edit self, fields: Int) -> Link fails Refusal {
   if not 0 < fields < max_words { fail Refusal.bad_size }
-  @link_to(u64(@heap.allocate(edit @memory, fields)), in_heap)
+  @link_to(u64(@heap.allocate(fields)), in_heap)
 }
 
 // Returns a link to a later field of the same record. It keeps the whole record alive.
 pub fn Runtime.field(self, link: Link, index: Int) -> Link fails Refusal {
   @check_fresh(link)
   if link.owner == in_heap {
-    address = Address(link.bits)
-    fields = @memory.spans[address.span()].fields_from(address.offset())
-    if not 0 <= index < fields { fail Refusal.no_such_field }
-    return Link { ..link, bits: u64(address.plus(index)) }
+    if not 0 <= index < @heap.fields_from(heap.Pointer(link.bits)) { fail Refusal.no_such_field }
+    return Link { ..link, bits: u64(heap.Pointer(link.bits).skip(index)) }
   }
 
   if not 0 <= index < stack.Pointer(link.bits).fields() { fail Refusal.no_such_field }
@@ -197,19 +194,14 @@ pub fn Runtime.field(self, link: Link, index: Int) -> Link fails Refusal {
 pub fn Runtime.read(self, link: Link, index: Int) -> Value fails Refusal {
   bits = @field(link, index).bits
   if link.owner != in_heap { return @load(link.owner, stack.Pointer(bits).at()) }
-  word = @memory.spans[Address(bits).span()].load(Address(bits).offset())
-  if word.is_link { :link(@link_to(word.bits, in_heap)) } else { :number(word.bits) }
+  @value_of(@heap.load(heap.Pointer(bits)), in_heap)
 }
 
 // A link to a stack can only be stored in the frame that it points at, or in a newer one.
 pub fn Runtime.write(edit self, link: Link, index: Int, value: Value) fails Refusal {
   bits = @field(link, index).bits
   @check_usable_by(link.owner, value)
-  if link.owner == in_heap {
-    word = memory.Word { bits: word_of(value).bits, is_link: value is :link(_) }
-    return @memory.spans[Address(bits).span()].store(Address(bits).offset(), word)
-  }
-
+  if link.owner == in_heap { return @heap.store(heap.Pointer(bits), word_of(value)) }
   at = stack.Pointer(bits).at()
   if value is :link(target)
       and target.owner != in_heap
@@ -260,7 +252,9 @@ pub fn Runtime.wake(edit self, task: Task) fails Refusal {
 pub fn Runtime.lend(edit self, link: Link) -> Loan fails Refusal {
   @check_fresh(link)
   lent = Lent { bits: link.bits, owner: link.owner }
-  if link.owner != in_heap {
+  if link.owner == in_heap {
+    @heap.write_out(heap.Pointer(link.bits))
+  } else {
     edit span = @blocks.spans[@stack_at(link.owner).block.span]
     (from, to) = (stack.Pointer(link.bits).at(), stack.Pointer(link.bits).end())
     tags.write_out(edit span.words[from..to], edit span.tags[from..to])
@@ -292,11 +286,8 @@ pub fn Runtime.lent_words(self, loan: Loan) -> edit [u64] fails Refusal {
     return span.words[from..to]
   }
 
-  address = Address(lent.bits)
-  edit span = @memory.spans[address.span()]
-  end = address.offset() + span.fields_from(address.offset())
-  if span.has_link(address.offset(), end) { fail Refusal.holds_link }
-  span.words[address.offset()..end]
+  if tags.has_link(@heap.tags_from(heap.Pointer(lent.bits))) { fail Refusal.holds_link }
+  @heap.words_from(heap.Pointer(lent.bits))
 }
 
 fn Runtime.lent(self, loan: Loan) -> Lent { @loans.get(loan.key) else fail Refusal.no_such_loan }
@@ -321,11 +312,11 @@ pub data Report { freed_objects: Int, dead_records: Int, shrunk_stacks: Int }
 // Link goes stale.
 pub fn Runtime.collect(edit self) -> ignorable Report {
   stamp = @new_stamp()
-  objects_before = @heap.objects
-  var marker = Tracer.new(), roots = List<Address>(), dead_records = 0, shrunk_stacks = 0
+  objects_before = @heap.total().objects
+  var marker = Tracer.new(), roots = List<heap.Pointer>(), dead_records = 0, shrunk_stacks = 0
   @loans.each((edit lent) => {
     if lent.owner == in_heap {
-      roots.push(Address(lent.bits))
+      roots.push(heap.Pointer(lent.bits))
     } else {
       number = (@tasks.at(lent.owner) else panic("a lender hasn't finished")).stack.block.span
       tracer.mark(edit @blocks.spans[number], stack.Pointer(lent.bits))
@@ -337,11 +328,11 @@ pub fn Runtime.collect(edit self) -> ignorable Report {
     edit span = @blocks.spans[before.block.span]
     @queues.each_word(state.places, (edit word) => {
       if word.tag == tags.stack_link { tracer.mark(edit span, stack.Pointer(word.bits)) }
-      if word.tag == tags.heap_link { roots.push(Address(word.bits)) }
+      if word.tag == tags.heap_link { roots.push(heap.Pointer(word.bits)) }
     })
 
     dead_records += marker.trace(edit span, @layouts, before)
-    before.each_heap_link(edit span, bits => roots.push(Address(bits)))
+    before.each_heap_link(edit span, bits => roots.push(heap.Pointer(bits)))
     size = sizing.shrunk(before.block.words(), before.used(), state.stack.loans > 0)
     if size < before.block.words() {
       state.stack.move(edit @blocks, size)
@@ -352,11 +343,11 @@ pub fn Runtime.collect(edit self) -> ignorable Report {
     state.stamp = stamp
   })
 
-  heap.trace(edit @memory, edit roots)
-  @heap.sweep(edit @memory)
+  @heap.trace(edit roots)
+  @heap.sweep()
   @heap_stamp = stamp
   @blocks.release_empty_spans()
-  Report { freed_objects: objects_before - @heap.objects, dead_records, shrunk_stacks }
+  Report { freed_objects: objects_before - @heap.total().objects, dead_records, shrunk_stacks }
 }
 
 // A word is 8 bytes.
@@ -372,9 +363,9 @@ pub fn Runtime.usage(self) -> Usage {
   Usage {
     tasks: @tasks.count(),
     stack_words: @blocks.words,
-    heap_objects: @heap.objects,
-    heap_words: @heap.words,
-    reserved_words: @memory.reserved_words + @blocks.reserved_words,
+    heap_objects: @heap.total().objects,
+    heap_words: @heap.total().words,
+    reserved_words: @heap.reserved_words + @blocks.reserved_words,
   }
 }
 

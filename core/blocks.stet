@@ -1,7 +1,7 @@
 // Allocates the blocks that stacks live in. Their sizes are powers of two. Small ones share a span,
 // and each span can be given back separately.
 
-import ./memory { span_words }
+import ./classes { page_words }
 import ./sizing { BlockWords }
 import ./tags { Tag }
 
@@ -35,7 +35,7 @@ pub fn Blocks.allocate(edit self, size: BlockWords) -> Block {
 
 // Cuts a new span into blocks of this size, and returns the first. The rest are free.
 fn Blocks.add_span(edit self, size: BlockWords) -> Block {
-  words = max(size, span_words)
+  words = max(size, page_words)
   number = @released.pop() else @spans.size
   @spans.grow_to(number + 1, Span {})
   @spans[number] = Span { words: List.filled(words, 0), tags: List.filled(words, 0) }

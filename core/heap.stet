@@ -1,142 +1,305 @@
-// Allocates and sweeps heap objects, which never move.
+// Allocates heap objects, which never move. An object is a header word and then its fields.
 //
-// A cell is in use exactly when its first word is flagged as a header. So there are no free lists,
-// and a sweep works on the flags alone, without touching any object.
+// A collection flags the tags of the objects that survive it. Every other cell is then free, so
+// short-lived objects cost it nothing. Their tags are cleared just before their cells are reused.
 
-import ./bits
-import ./memory { Address, Header, Memory, Span, span_words }
+import hint
+import ./classes { class_of, page_words }
+import ./tags { Tag, Word }
 
-// An object that needs a larger cell than this gets a span of its own.
+// An object that needs a larger cell than this is *large*, and gets memory of its own.
 const max_cell_words = 2048
-const class_count = class_of(max_cell_words) + 1
+const class_count = 45
 
-// The spans for one size of cell. The cells before the cursor are all in use.
-type Class { spans: List<Int> = [], cursor_span: Int = 0, cursor_offset: Int = 0 }
+expect class_count == class_of(max_cell_words) + 1
+
+// What a link to the heap holds. Its high half is the number of a page. Its low half is 16 bits for
+// how many fields the object has from this one on, and 16 for the field's offset in the page.
+//
+// For a large object, the high half is `first_large` plus its index, and the low half is the
+// offset.
+pub type Pointer = distinct u64
+
+const first_large = 1 << 31
+
+pub fn Pointer.page(self) -> Int { Int(u64(self) >> 32) }
+pub fn Pointer.at(self) -> Int { Int(u64(self) & 0xffff) }
+pub fn Pointer.fields(self) -> Int { Int((u64(self) & 0xffff_ffff) >> 16) }
+fn Pointer.is_large(self) -> Bool { @page() >= first_large }
+fn Pointer.large_at(self) -> Int { Int(u64(self) & 0xffff_ffff) }
+
+// A page's cells are all one size. Its arrays are inline, so that one lookup leads to both.
+pub data Page {
+  tags: [Tag; page_words] = [0; page_words],
+  words: [u64; page_words] = [0; page_words],
+  cell_words: u32 = 0,
+  kept_cells: Int = 0,
+}
+
+// Its words start as zeros, so even an unwritten one has its real bits.
+type Large { words: List<u64> = [], tags: List<Tag> = [] }
+
+// Up to 64 cells in a row, with a bit for each that's free. `first` is a link to the first of them,
+// without its count of fields.
+type Batch { free: u64 = 0, first: u64 = 0, cell_words: u64 = 0 }
+
+// The pages for one size of cell. The cells before the cursor have been put in a batch.
+type Class { pages: List<Int> = [], cursor_page: Int = 0, cursor_at: Int = 0 }
+
+pub data Total { objects: Int = 0, words: Int = 0 }
+
+fn Total.add(edit self, objects: Int, cell_words: Int) {
+  @objects += objects
+  @words += objects * cell_words
+}
 
 pub type Heap {
+  pub pages: List<Box<Page>?> = [],
+  batches: [Batch; class_count] = [Batch {}; class_count],
   classes: List<Class> = List.filled(class_count, Class {}),
-  large: List<Int> = [],
-  pub readonly objects: Int = 0,
-  pub readonly words: Int = 0,  // This counts whole cells.
+  large: List<Large> = [],
+  released_pages: List<Int> = [],
+  released_large: List<Int> = [],
+  handed_out: Total = Total {},  // This includes the free cells in the batches.
+  pub readonly reserved_words: Int = 0,
 }
 
 pub fn Heap.new() -> Heap { Heap {} }
 
-// Every size up to 16 words has a class, and after that there are four for each doubling.
-fn class_of(words: Int) -> Int {
-  if words <= 16 { return words }
-  shift = u64(words - 1).bit_width() - 3
-  4 * shift + 5 + ((words - 1) >> shift)
+// Counts the objects, and the words in their cells.
+pub fn Heap.total(self) -> Total {
+  var total = @handed_out
+  for batch in @batches { total.add(-batch.free.count_ones(), Int(batch.cell_words)) }
+  total
 }
 
-fn cell_words_of(class: Int) -> Int {
-  if class <= 16 { class } else { (5 + (class - 17) % 4) << (2 + (class - 17) / 4) }
+fn page_at(pages: [Box<Page>?], number: Int) -> edit Page {
+  (pages[number] else panic("a page is kept while anything in it is alive")).value
 }
 
-// Returns the address of the first field of a new object, whose fields are all 0.
-pub fn Heap.allocate(edit self, edit memory: Memory, fields: Int) -> Address {
+// ---- Allocating ----
+
+// Returns a link to the first field of a new object, whose fields are all 0.
+pub inline fn Heap.allocate(edit self, fields: Int) -> Pointer {
   require fields > 0
 
-  words = fields + 1
-  cell = if words <= max_cell_words {
-    class = class_of(words)
-    @classes[class].free_cell(edit memory, cell_words_of(class))
-  } else {
-    number = memory.add_span(words, words)
-    @large.push(number)
-    Address.new(number, 0)
+  if fields >= max_cell_words {
+    hint.cold_path()
+    return @allocate_large(fields)
   }
 
-  edit span = memory.spans[cell.span()]
+  class = class_of(fields + 1)
+  if @batches[class].free == 0 {
+    hint.cold_path()
+    @refill(class)
+  }
 
-  // A large object's span is new, and clearing it would touch pages that may never be used.
-  if words <= max_cell_words { span.clear(cell.offset(), cell.offset() + words) }
-  span.put_header(cell.offset(), Header { fields })
-  span.cells_in_use += 1
-  @objects += 1
-  @words += span.cell_words
-  cell.plus(1)
+  edit batch = @batches[class]
+  cell = u64(batch.free.trailing_zeros())
+  batch.free &= batch.free - 1
+  Pointer(batch.first + cell * batch.cell_words + (u64(fields) << 16))
 }
 
-fn Class.free_cell(edit self, edit memory: Memory, cell_words: Int) -> Address {
-  loop {
-    if @cursor_span == @spans.size { @spans.push(memory.add_span(span_words, cell_words)) }
-    number = @spans[@cursor_span]
-    span = memory.spans[number]
-    if (span.cells_in_use + 1) * cell_words <= span_words {
-      var at = @cursor_offset
-      while span.is_header(at) { at += cell_words }
-      @cursor_offset = at + cell_words
-      return Address.new(number, at)
+fn Heap.allocate_large(edit self, fields: Int) -> Pointer {
+  hint.no_inline()
+  index = @released_large.pop() else @large.size
+  @large.grow_to(index + 1, Large {})
+  @large[index] = Large { words: List.filled(fields + 1, 0), tags: List.filled(fields + 1, 0) }
+  @handed_out.add(1, fields + 1)
+  @reserved_words += fields + 1
+  Pointer((u64(first_large + index) << 32) | 1)
+}
+
+// Finds the next batch that has a free cell.
+fn Heap.refill(edit self, class: Int) {
+  hint.no_inline()
+  cell_words = classes.words_of(class)
+  while @batches[class].free == 0 {
+    if @classes[class].cursor_page == @classes[class].pages.size {
+      @classes[class].pages.push(@add_page(cell_words))
     }
 
-    @cursor_span += 1
-    @cursor_offset = 0
+    edit cursor = @classes[class]
+    number = cursor.pages[cursor.cursor_page]
+    edit page = page_at(edit @pages, number)
+    start = cursor.cursor_at
+    count = min(64, (page_words - start) / cell_words)
+    if count == 0 or page.kept_cells == page_words / cell_words {
+      cursor.cursor_page += 1
+      cursor.cursor_at = 0
+      continue
+    }
+
+    cursor.cursor_at += count * cell_words
+    free = clear_free_cells(edit page.tags[start..cursor.cursor_at], count, cell_words)
+    first = (u64(number) << 32) | u64(start + 1)
+    @batches[class] = Batch { free, first, cell_words: u64(cell_words) }
+    @handed_out.add(free.count_ones(), cell_words)
+  }
+}
+
+// Returns a bit for each cell that's free.
+fn clear_free_cells(edit cells: [Tag], count: Int, cell_words: Int) -> u64 {
+  for edit tag in cells {
+    tag = if tag >= tags.kept { tag } else { tags.unwritten }
+  }
+
+  var free: u64 = 0
+  for cell in reverse 0..count {
+    free = (free << 1) | u64(cells[cell * cell_words] == tags.unwritten)
+  }
+
+  free
+}
+
+fn Heap.add_page(edit self, cell_words: Int) -> Int {
+  number = @released_pages.pop() else @pages.size
+  if number == first_large { panic("the pages would fill the address space") }
+  @pages.grow_to(number + 1, none)
+  @pages[number] = Box.of(Page {})
+  page_at(edit @pages, number).cell_words = u32(cell_words)
+  @reserved_words += page_words
+  number
+}
+
+// ---- Fields ----
+
+// Returns how many fields an object has from this one on.
+pub fn Heap.fields_from(self, link: Pointer) -> Int {
+  if not link.is_large() { return link.fields() }
+  @large[link.page() - first_large].words.size - link.large_at()
+}
+
+pub fn Pointer.skip(self, fields: Int) -> Pointer {
+  moved = u64(self) + u64(fields)
+  Pointer(if @is_large() { moved } else { moved - (u64(fields) << 16) })
+}
+
+// Returns the words from this field to the end of its object.
+pub fn Heap.words_from(self, link: Pointer) -> edit [u64] {
+  if link.is_large() {
+    return @large[link.page() - first_large].words[link.large_at()..]
+  }
+
+  page_at(edit @pages, link.page()).words[link.at()..link.at() + link.fields()]
+}
+
+pub fn Heap.tags_from(self, link: Pointer) -> edit [Tag] {
+  if link.is_large() {
+    return @large[link.page() - first_large].tags[link.large_at()..]
+  }
+
+  page_at(edit @pages, link.page()).tags[link.at()..link.at() + link.fields()]
+}
+
+pub fn Heap.load(self, link: Pointer) -> Word {
+  tag = @tags_from(link)[0] & tags.kinds
+  is_real = tag == tags.unwritten and link.is_large()
+  Word { bits: @words_from(link)[0], tag: if is_real { tags.number } else { tag } }
+}
+
+pub fn Heap.store(edit self, link: Pointer, word: Word) {
+  @words_from(link)[0] = word.bits
+  edit tag = @tags_from(link)[0]
+  tag = (tag & ~tags.kinds) | word.tag
+}
+
+// Makes the words from this field on usable without their tags.
+pub fn Heap.write_out(edit self, link: Pointer) {
+  if link.is_large() { return }
+  edit page = page_at(edit @pages, link.page())
+  end = link.at() + link.fields()
+  tags.write_out(edit page.words[link.at()..end], edit page.tags[link.at()..end])
+}
+
+// ---- Collecting ----
+
+// Calls visit with the words and the tags of the whole object that a link points into.
+pub inline fn Heap.open(edit self, link: Pointer, visit: fn(edit [u64], edit [Tag])) {
+  if link.is_large() {
+    edit large = @large[link.page() - first_large]
+    return visit(edit large.words, edit large.tags)
+  }
+
+  edit page = page_at(edit @pages, link.page())
+  start = link.at() - link.at() % page.cell_words
+  end = link.at() + link.fields()
+  was_kept = page.tags[start] >= tags.kept
+  visit(edit page.words[start..end], edit page.tags[start..end])
+  page.kept_cells += Int(page.tags[start] >= tags.kept) - Int(was_kept)
+}
+
+pub inline fn Heap.prefetch(self, link: Pointer) {
+  if @pages.get(link.page()) is some(some(page)) {
+    page.tags.prefetch(link.at())
+    page.words.prefetch(link.at())
   }
 }
 
 const batch_size = 16
 
-// Marks every object that these links lead to.
-pub fn trace(edit memory: Memory, edit links: List<Address>) {
+// Keeps the objects that these links lead to, and no others.
+pub fn Heap.trace(edit self, edit links: List<Pointer>) {
+  for edit large in @large {
+    if not large.tags.is_empty() { large.tags[0] = 0 }
+  }
+
+  for edit entry in @pages {
+    if edit entry is some(page) {
+      for edit tag in page.tags { tag &= tags.kinds }
+      page.kept_cells = 0
+    }
+  }
+
   // Links are taken in batches, so that their cache misses overlap.
-  var batch = [Address(0); batch_size]
+  var batch = [Pointer(0); batch_size]
   while not links.is_empty() {
     var count = 0
     while count < batch_size and links.pop() is some(link) {
-      span = memory.spans[link.span()]
-      span.flags.prefetch(link.offset() >> 6)
-      span.words.prefetch(link.offset())
+      @prefetch(link)
       batch[count] = link
       count += 1
     }
 
     for link in batch[..count] {
-      scan_once(edit memory.spans[link.span()], link, next => links.push(next))
+      @open(link, (edit words, edit marks) => {
+        if marks[0] >= tags.kept { return }
+        for at, edit tag in marks {
+          if (tag & tags.heap_link) != 0 { links.push(Pointer(words[at])) }
+          tag |= tags.kept
+        }
+      })
     }
   }
 }
 
-// Marks the record that a link points into. If it wasn't marked yet, this visits each link in it.
-inline fn scan_once(edit span: Span, link: Address, visit: fn(Address)) {
-  header = span.header_before(link.offset())
-  if not span.mark(header) { return }
-  bits.each_group(header + 1, header + 1 + span.header(header).fields, (group, mask) => {
-    bits.each_set(span.flags[group].links & mask, bit => {
-      visit(Address(span.words[64 * group + bit]))
-    })
-  })
-}
-
-// Frees each object that isn't marked, unmarks the rest, and gives back the spans that are empty.
-pub fn Heap.sweep(edit self, edit memory: Memory) {
-  var total = Survivors {}
+// Frees each object that isn't kept, and gives back the pages that are empty.
+pub fn Heap.sweep(edit self) {
+  @batches.fill(Batch {})
+  @handed_out = Total {}
   for edit class in @classes {
-    class.spans.retain(number => sweep_span(edit memory, number, edit total))
-    class.cursor_span = 0
-    class.cursor_offset = 0
+    class.pages.retain(number => {
+      page = page_at(@pages, number)
+      @handed_out.add(page.kept_cells, page.cell_words)
+      if page.kept_cells > 0 { return true }
+      @pages[number] = none
+      @released_pages.push(number)
+      @reserved_words -= page_words
+      false
+    })
+
+    class.cursor_page = 0
+    class.cursor_at = 0
   }
 
-  @large.retain(number => sweep_span(edit memory, number, edit total))
-  @objects = total.objects
-  @words = total.words
-}
-
-type Survivors { objects: Int = 0, words: Int = 0 }
-
-// Returns whether the span is still in use.
-fn sweep_span(edit memory: Memory, number: Int, edit total: Survivors) -> Bool {
-  edit span = memory.spans[number]
-  var survivors = 0
-  for edit flags in span.flags {
-    survivors += flags.marks.count_ones()
-    flags.headers = flags.marks
-    flags.marks = 0
+  for index, edit large in @large {
+    if large.words.is_empty() { continue }
+    if large.tags[0] >= tags.kept {
+      @handed_out.add(1, large.words.size)
+    } else {
+      @reserved_words -= large.words.size
+      large = Large {}
+      @released_large.push(index)
+    }
   }
-
-  span.cells_in_use = survivors
-  total.objects += survivors
-  total.words += survivors * span.cell_words
-  if survivors == 0 { memory.release_span(number) }
-  survivors > 0
 }

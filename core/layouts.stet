@@ -3,7 +3,7 @@
 // A frame is a header word, then its slots, and then its records. Each record is its fields and
 // then a trailer word.
 
-import ./memory { max_words }
+import ./classes { max_words }
 import ./refusal { Refusal }
 
 pub data Layout {

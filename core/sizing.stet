@@ -1,6 +1,6 @@
 // Decides how large a stack's block should be.
 
-import ./memory { max_words }
+import ./classes { max_words }
 
 pub const min_block_words = 64
 

@@ -17,15 +17,20 @@ pub const dead_link: Tag = 8
 
 pub const live_links: Tag = heap_link | stack_link
 pub const any_link: Tag = live_links | dead_link
+pub const kinds: Tag = number | any_link
+
+// A flag on each word of a heap object that has survived a collection. It's the top bit, so one
+// comparison tests it.
+pub const kept: Tag = 0x80
 
 pub data Word { bits: u64, tag: Tag }
 
-// Calls visit with the position and the tag of each word in `from..to` that's one of these kinds.
+// Calls visit with the position and the tag of each word in `from..to` that's of a wanted kind.
 // It looks at eight tags at a time.
-pub inline fn each_of(edit tags: [Tag], from: Int, to: Int, kinds: Tag, visit: fn(Int, edit Tag)) {
+pub inline fn each_of(edit tags: [Tag], from: Int, to: Int, wanted: Tag, visit: fn(Int, edit Tag)) {
   for at in from..to by 8 {
     eight = if at <= tags.size - 8 { tags.load_le64(at) } else { tags[at..].load_le64_padded() }
-    var found = eight & (u64(kinds) * 0x0101_0101_0101_0101)
+    var found = eight & (u64(wanted) * 0x0101_0101_0101_0101)
     found &= u64.max_value() >> (8 * max(8 - (to - at), 0))
     while found != 0 {
       decreases found
@@ -42,7 +47,7 @@ pub fn write_out(edit words: [u64], edit tags: [Tag]) {
   require words.size == tags.size
 
   for at, edit tag in tags {
-    if tag == unwritten { (words[at], tag) = (0, number) }
+    if (tag & kinds) == unwritten { (words[at], tag) = (0, tag | number) }
   }
 }
 
