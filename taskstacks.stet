@@ -3,16 +3,17 @@
 
 pub module
 
-import ./core/blocks { Blocks }
+import hint
 import ./core/classes { max_words }
-import ./core/heap
-import ./core/layouts { Layouts, no_site }
+import ./core/heap { Heap }
+import ./core/layouts { Layouts, Site, no_site }
 import ./core/pool { Key, Pool }
 import ./core/queues { Queues, no_place }
 import ./core/refusal
 import ./core/sizing
 import ./core/stack { Stack }
 import ./core/tags { Word }
+import ./core/tasks { Tasks }
 import ./core/tracer { Tracer }
 
 pub type Layout = layouts.Layout
@@ -30,7 +31,11 @@ pub type Loan { key: Key }
 // stale at the next collection, and a link into a stack also goes stale when its task calls or
 // returns. That's so whether or not anything moved, so a mistake shows up in the first test. To
 // keep a link for longer, store it in a live slot or a field, and read it again.
-pub type Link { bits: u64, owner: Int, stamp: Int }
+pub type Link {
+  bits: u64,  // A heap.Pointer, or a stack.Pointer whose offset is from the start of its block.
+  stamp: Int,
+  owner: Int,
+}
 
 // Any slot or field can hold either. They all start as the number 0.
 pub type Value = number(u64) | link(Link)
@@ -44,29 +49,22 @@ Link is Equal
 // A link's owner is the index of the task whose stack it points into, or else this.
 const in_heap = -1
 
-type TaskState {
-  stack: Stack,
-  stamp: Int,              // A Link into the stack is good while its stamp matches this one.
-  places: Int = no_place,  // The head of the list of its places in queues.
-}
-
-// What's lent out stays where it is, so this link is never corrected.
 type Lent { bits: u64, owner: Int }
 
 pub type Runtime {
-  heap: heap.Heap = heap.Heap.new(),
-  blocks: Blocks = Blocks.new(),
+  tasks: Tasks = Tasks.new(),
+  heap: Heap = Heap.new(),
   layouts: Layouts = Layouts.new(),
-  tasks: Pool<TaskState> = Pool.new(),
   queues: Queues = Queues.new(),
   loans: Pool<Lent> = Pool.new(),
   // How many loans there are from each frame that has any, by its task and offset.
   lent_frames: Map<(Int, Int), Int> = Map(),
-  last_stamp: Int = 0,
-  heap_stamp: Int = 0,
 }
 
 pub fn Runtime.new() -> Runtime { Runtime {} }
+
+// The calls that a task makes all the time are inlined, and handle just the current task and small
+// heap objects. Each leaves the rest to a function that isn't.
 
 // ---- Tasks and frames ----
 
@@ -75,107 +73,128 @@ pub fn Runtime.declare(edit self, layout: Layout) -> Function fails Refusal {
 }
 
 // Makes a task with no frames, and a stack of the smallest size.
-pub fn Runtime.spawn(edit self) -> Task {
-  state = TaskState { stack: Stack.new(edit @blocks), stamp: @new_stamp() }
-  Task { key: @tasks.add(state) }
-}
+pub fn Runtime.spawn(edit self) -> Task { Task { key: @tasks.add() } }
 
 // Ends a task, even if it still has frames or is waiting, and frees its stack.
 pub fn Runtime.finish(edit self, task: Task) fails Refusal {
-  frames = @stack_of(task)
-  if frames.loans > 0 { fail Refusal.lent_out }
+  @select(task)
+  if @tasks.current.stack.loans > 0 { fail Refusal.lent_out }
   @wake(task)
-  @blocks.release(frames.block)
-  @tasks.remove(task.key)
+  @tasks.remove()
 }
 
 // Pushes a frame, with the arguments in its first slots. If the frame doesn't fit, the stack moves
 // to a larger block, which is refused while any of it is lent out.
-pub fn Runtime.call(edit self, task: Task, function: Function, arguments: [Value] = [])
+pub inline fn Runtime.call(edit self, task: Task, function: Function, arguments: [Value] = [])
     fails Refusal {
-  @check_awake(task)
-  before = @stack_of(task)
+  @select(task)
+  @check_awake()
   site = @layouts.sites[function.site]
-  needed = before.used() + site.words
-  if needed > max_words { fail Refusal.bad_size }
+  is_too_long = Int(@tasks.current.stack.top) + site.words > @tasks.current.stack.block.end
+  if is_too_long and @tasks.current.stack.used() + site.words > max_words { fail Refusal.bad_size }
   if arguments.size > site.slots { fail Refusal.no_such_slot }
-  for argument in arguments { @check_usable_by(task.key.index, argument) }
-
-  edit state = state_of(edit @tasks, task)
-  if needed > before.block.words() {
-    if state.stack.loans > 0 { fail Refusal.lent_out }
-    state.stack.move(edit @blocks, sizing.grown(before.block.words(), needed))
+  for argument in arguments { @check_usable(argument) }
+  if is_too_long {
+    hint.cold_path()
+    @grow(site.words)
   }
 
-  edit span = @blocks.spans[state.stack.block.span]
-  state.stack.push(edit span, site)
-  @last_stamp += 1
-  state.stamp = @last_stamp
-  for index, argument in arguments {
-    var word = word_of(argument)
-    correct(edit word, before, state.stack)
-    at = state.stack.frame + 1 + index
-    (span.words[at], span.tags[at]) = (word.bits, word.tag)
-  }
+  @tasks.push(site)
+  first_slot = Int(@tasks.current.stack.frame) + 1
+  for index, argument in arguments { @store(first_slot + index, argument) }
 }
 
-fn correct(edit word: Word, before: Stack, after: Stack) {
-  if word.tag != tags.stack_link { return }
-  word.bits = u64(stack.Pointer(word.bits).correct(before.block.start, after.block.start))
+fn Runtime.grow(edit self, frame_words: Int) {
+  hint.no_inline()
+  frames = @tasks.current.stack
+  if frames.loans > 0 { fail Refusal.lent_out }
+  @tasks.move(edit @queues, sizing.grown(frames.block.words(), frames.used() + frame_words))
 }
 
 // Pops the top frame. It hands the result back in a form that isn't stale, for the caller to store.
-pub fn Runtime.leave(edit self, task: Task, value: Value = :number(0)) -> ignorable Value
+pub inline fn Runtime.leave(edit self, task: Task, value: Value = :number(0)) -> ignorable Value
     fails Refusal {
-  @check_awake(task)
-  frames = @framed_stack(task)
-  @check_usable_by(task.key.index, value)
-  if value is :link(link)
-      and link.owner != in_heap
-      and stack.Pointer(link.bits).at() > frames.frame {
+  @select(task)
+  @check_awake()
+  frames = @tasks.current.stack
+  if frames.site == no_site { fail Refusal.no_frame }
+  @check_usable(value)
+  if value is :link(link) and not @is_in_heap(link) and offset_in(frames, link) > frames.frame {
     fail Refusal.would_dangle
   }
 
-  if frames.loans > 0 and @lent_frames.has((task.key.index, frames.frame)) { fail Refusal.lent_out }
+  if frames.loans > 0 {
+    hint.cold_path()
+    if @is_top_frame_lent() { fail Refusal.lent_out }
+  }
 
-  stamp = @new_stamp()
-  edit state = state_of(edit @tasks, task)
-  state.stack.pop(@blocks.spans[frames.block.span])
-  state.stamp = stamp
-  if value is :link(link) and link.owner != in_heap { :link(Link { ..link, stamp }) } else { value }
+  @tasks.pop(@layouts)
+  if value is :link(link) and not @is_in_heap(link) {
+    return :link(Link { ..link, stamp: @tasks.current.stamp })
+  }
+
+  value
 }
 
 // Says which of its function's safepoints the top frame is at, and so which slots are live.
-pub fn Runtime.reach(edit self, task: Task, safepoint: Int) fails Refusal {
-  site = @layouts.sites[@framed_stack(task).site]
-  if not 0 <= safepoint < site.site_count { fail Refusal.no_such_safepoint }
-  state_of(edit @tasks, task).stack.site = site.first_site + u32(safepoint)
+pub inline fn Runtime.reach(edit self, task: Task, safepoint: Int) fails Refusal {
+  @select(task)
+  if not 0 <= safepoint < @tasks.top_site.site_count {
+    fail missing(@tasks.current.stack, :no_such_safepoint)
+  }
+
+  @tasks.current.stack.site = @tasks.top_site.first_site + u32(safepoint)
 }
 
-pub fn Runtime.slot(self, task: Task, index: Int) -> Value fails Refusal {
-  @load(task.key.index, @slot_offset(task, index))
+pub inline fn Runtime.slot(self, task: Task, index: Int) -> Value fails Refusal {
+  if task.key.serial == @tasks.key.serial and 0 <= index < @tasks.top_site.slots {
+    return @load(Int(@tasks.current.stack.frame) + 1 + index)
+  }
+
+  hint.cold_path()
+  @any_slot(task, index)
 }
 
-pub fn Runtime.set_slot(edit self, task: Task, index: Int, value: Value) fails Refusal {
-  at = @slot_offset(task, index)
-  @check_usable_by(task.key.index, value)
-  @store(task.key.index, at, value)
+fn Runtime.any_slot(self, task: Task, index: Int) -> Value {
+  hint.no_inline()
+  frames = @stack_of(task)
+  if not 0 <= index < @layouts.sites[frames.site].slots { fail missing(frames, :no_such_slot) }
+  @value_in(task.key.index, @tasks.span_of(frames).load(Int(frames.frame) + 1 + index))
+}
+
+pub inline fn Runtime.set_slot(edit self, task: Task, index: Int, value: Value) fails Refusal {
+  @select(task)
+  if not 0 <= index < @tasks.top_site.slots { fail missing(@tasks.current.stack, :no_such_slot) }
+  @check_usable(value)
+  @store(Int(@tasks.current.stack.frame) + 1 + index, value)
 }
 
 // Returns a link to the first field of one of the top frame's records.
-pub fn Runtime.record(self, task: Task, index: Int) -> Link fails Refusal {
-  frames = @framed_stack(task)
+pub inline fn Runtime.record(self, task: Task, index: Int) -> Link fails Refusal {
+  if task.key.serial == @tasks.key.serial and 0 <= index < @tasks.top_site.record_count {
+    record = @layouts.records[@tasks.top_site.first_record + index]
+    bits = u64(@tasks.current.stack.record(record))
+    return Link { bits, stamp: @tasks.current.stamp, owner: task.key.index }
+  }
+
+  hint.cold_path()
+  @any_record(task, index)
+}
+
+fn Runtime.any_record(self, task: Task, index: Int) -> Link {
+  hint.no_inline()
+  frames = @stack_of(task)
   records = @layouts.records_of(@layouts.sites[frames.site])
-  record = records.get(index) else fail Refusal.no_such_record
+  record = records.get(index) else fail missing(frames, :no_such_record)
   @link_to(u64(frames.record(record)), task.key.index)
 }
 
 // ---- Objects and links ----
 
 // Makes a heap object, and returns a link to its first field. This never starts a collection.
-pub fn Runtime.allocate(edit self, fields: Int) -> Link fails Refusal {
+pub inline fn Runtime.allocate(edit self, fields: Int) -> Link fails Refusal {
   if not 0 < fields < max_words { fail Refusal.bad_size }
-  @link_to(u64(@heap.allocate(fields)), in_heap)
+  @heap_link(u64(@heap.allocate(fields)))
 }
 
 // Returns a link to a later field of the same record. It keeps the whole record alive.
@@ -191,26 +210,66 @@ pub fn Runtime.field(self, link: Link, index: Int) -> Link fails Refusal {
 }
 
 // Reads the field that's `index` words after the one that the link points at.
-pub fn Runtime.read(self, link: Link, index: Int) -> Value fails Refusal {
-  bits = @field(link, index).bits
-  if link.owner != in_heap { return @load(link.owner, stack.Pointer(bits).at()) }
-  @value_of(@heap.load(heap.Pointer(bits)), in_heap)
+pub inline fn Runtime.read(self, link: Link, index: Int) -> Value fails Refusal {
+  if @is_in_heap(link) {
+    if @heap.try_load(heap.Pointer(link.bits), index) is some(word) { return @heap_value(word) }
+  } else if @reaches_current_stack(link, index) {
+    return @load(offset_in(@tasks.current.stack, link) + index)
+  }
+
+  hint.cold_path()
+  @read_any(link, index)
+}
+
+fn Runtime.read_any(self, link: Link, index: Int) -> Value {
+  hint.no_inline()
+  field = @field(link, index)
+  if link.owner == in_heap { return @heap_value(@heap.load(heap.Pointer(field.bits))) }
+  frames = @tasks.stack_at(link.owner)
+  @value_in(link.owner, @tasks.span_of(frames).load(offset_in(frames, field)))
 }
 
 // A link to a stack can only be stored in the frame that it points at, or in a newer one.
-pub fn Runtime.write(edit self, link: Link, index: Int, value: Value) fails Refusal {
-  bits = @field(link, index).bits
-  @check_usable_by(link.owner, value)
-  if link.owner == in_heap { return @heap.store(heap.Pointer(bits), word_of(value)) }
-  at = stack.Pointer(bits).at()
-  if value is :link(target)
-      and target.owner != in_heap
-      and stack.Pointer(target.bits).at() > at
-      and @frame_of(target.owner, target.bits) > at {
-    fail Refusal.would_dangle
+pub inline fn Runtime.write(edit self, link: Link, index: Int, value: Value) fails Refusal {
+  if @is_in_heap(link) {
+    holder = heap.Pointer(link.bits)
+    match value {
+      :number(bits) => if @heap.try_store(holder, index, Word { bits, tag: tags.number }) { return }
+      :link(target) => {
+        word = Word { bits: target.bits, tag: tags.heap_link }
+        if @is_in_heap(target) and @heap.try_store(holder, index, word) { return }
+      }
+    }
+  } else if @reaches_current_stack(link, index) {
+    at = offset_in(@tasks.current.stack, link) + index
+    @check_usable(value)
+    if not @may_dangle(at, value) { return @store(at, value) }
   }
 
-  @store(link.owner, at, value)
+  hint.cold_path()
+  @write_any(link, index, value)
+}
+
+// Whether a value is a link to a later word of the current stack, which may be in a newer frame.
+inline fn Runtime.may_dangle(self, at: Int, value: Value) -> Bool {
+  :link(target) = value else return false
+  frames = @tasks.current.stack
+  not @is_in_heap(target) and at < frames.frame and offset_in(frames, target) > at
+}
+
+fn Runtime.write_any(edit self, link: Link, index: Int, value: Value) {
+  hint.no_inline()
+  field = @field(link, index)
+  if link.owner == in_heap {
+    if value is :link(target) and not @is_in_heap(target) { fail @why_unusable(target) }
+    return @heap.store(heap.Pointer(field.bits), @word_of(value))
+  }
+
+  @tasks.select_at(link.owner, @layouts)
+  @check_usable(value)
+  at = offset_in(@tasks.current.stack, field)
+  if @may_dangle(at, value) and @frame_of(@word_of(value).bits) > at { fail Refusal.would_dangle }
+  @store(at, value)
 }
 
 // ---- Waiting ----
@@ -223,9 +282,14 @@ pub fn Runtime.close_queue(edit self, queue: Queue) fails Refusal { @queues.clos
 // Puts a task to sleep at the back of a queue. The value stays alive while it waits, and may be a
 // link into its own stack. To wait for the first of several things, call this for each queue.
 pub fn Runtime.wait(edit self, task: Task, queue: Queue, value: Value = :number(0)) fails Refusal {
-  @check_usable_by(task.key.index, value)
-  edit state = state_of(edit @tasks, task)
-  state.places = @queues.join(queue.key, task.key.index, state.places, word_of(value))
+  if value is :link(link) {
+    @check_fresh(link)
+    if link.owner != in_heap and link.owner != task.key.index { fail Refusal.would_dangle }
+  }
+
+  @select(task)
+  places = @queues.join(queue.key, task.key.index, @tasks.current.places, @word_of(value))
+  @tasks.current.places = places
 }
 
 pub data Waiter { task: Task, value: Value }
@@ -234,14 +298,14 @@ pub data Waiter { task: Task, value: Value }
 pub fn Runtime.first_waiter(self, queue: Queue) -> Waiter? fails Refusal {
   place = try @queues.first(queue.key)
   task = Task { key: @tasks.key_at(place.task) }
-  Waiter { task, value: @value_of(place.word, place.task) }
+  Waiter { task, value: @value_in(place.task, place.word) }
 }
 
 // Takes a task out of every queue that it's in, if there are any, so that it can run again.
 pub fn Runtime.wake(edit self, task: Task) fails Refusal {
-  edit state = state_of(edit @tasks, task)
-  @queues.leave_all(state.places)
-  state.places = no_place
+  @select(task)
+  @queues.leave_all(@tasks.current.places)
+  @tasks.current.places = no_place
 }
 
 // ---- Lending ----
@@ -251,15 +315,16 @@ pub fn Runtime.wake(edit self, task: Task) fails Refusal {
 // that stack can't shrink or grow, and the record's frame can't return.
 pub fn Runtime.lend(edit self, link: Link) -> Loan fails Refusal {
   @check_fresh(link)
-  lent = Lent { bits: link.bits, owner: link.owner }
   if link.owner == in_heap {
     @heap.write_out(heap.Pointer(link.bits))
   } else {
-    edit span = @blocks.spans[@stack_at(link.owner).block.span]
-    (from, to) = (stack.Pointer(link.bits).at(), stack.Pointer(link.bits).end())
-    tags.write_out(edit span.words[from..to], edit span.tags[from..to])
+    @tasks.select_at(link.owner, @layouts)
+    fields = in_span(@tasks.current.stack, link.bits)
+    (from, to) = (fields.at(), fields.end())
+    tags.write_out(edit @tasks.span.words[from..to], edit @tasks.span.tags[from..to])
   }
 
+  lent = Lent { bits: link.bits, owner: link.owner }
   @count_loan(lent, 1)
   Loan { key: @loans.add(lent) }
 }
@@ -280,8 +345,9 @@ pub fn Runtime.lent_link(self, loan: Loan) -> Link fails Refusal {
 pub fn Runtime.lent_words(self, loan: Loan) -> edit [u64] fails Refusal {
   lent = @lent(loan)
   if lent.owner != in_heap {
-    edit span = @blocks.spans[@stack_at(lent.owner).block.span]
-    (from, to) = (stack.Pointer(lent.bits).at(), stack.Pointer(lent.bits).end())
+    frames = @tasks.stack_at(lent.owner)
+    (from, to) = (in_span(frames, lent.bits).at(), in_span(frames, lent.bits).end())
+    edit span = @tasks.span_of(frames)
     if tags.has_link(span.tags[from..to]) { fail Refusal.holds_link }
     return span.words[from..to]
   }
@@ -294,12 +360,17 @@ fn Runtime.lent(self, loan: Loan) -> Lent { @loans.get(loan.key) else fail Refus
 
 fn Runtime.count_loan(edit self, lent: Lent, change: Int) {
   if lent.owner == in_heap { return }
-  edit state = @tasks.at(lent.owner) else panic("a task can't finish while its memory is lent out")
-  state.stack.loans += change
-  frame = (lent.owner, @frame_of(lent.owner, lent.bits))
+  @tasks.select_at(lent.owner, @layouts)
+  @tasks.current.stack.loans += change
+  frame = (lent.owner, @frame_of(u64(in_span(@tasks.current.stack, lent.bits))))
   edit count = @lent_frames.get_or_insert(frame, 0)
   count += change
   if count == 0 { @lent_frames.swap_remove(frame) }
+}
+
+fn Runtime.is_top_frame_lent(self) -> Bool {
+  hint.no_inline()
+  @lent_frames.has((@tasks.key.index, @tasks.current.stack.frame))
 }
 
 // ---- Collecting ----
@@ -311,42 +382,34 @@ pub data Report { freed_objects: Int, dead_records: Int, shrunk_stacks: Int }
 // stack that's using less than a quarter of its block to a smaller one, unless it's lent out. Every
 // Link goes stale.
 pub fn Runtime.collect(edit self) -> ignorable Report {
-  stamp = @new_stamp()
   objects_before = @heap.total().objects
   var marker = Tracer.new(), roots = List<heap.Pointer>(), dead_records = 0, shrunk_stacks = 0
-  @loans.each((edit lent) => {
-    if lent.owner == in_heap {
-      roots.push(heap.Pointer(lent.bits))
-    } else {
-      number = (@tasks.at(lent.owner) else panic("a lender hasn't finished")).stack.block.span
-      tracer.mark(edit @blocks.spans[number], stack.Pointer(lent.bits))
-    }
+  @loans.each(lent => {
+    if lent.owner == in_heap { return roots.push(heap.Pointer(lent.bits)) }
+    frames = @tasks.stack_at(lent.owner)
+    tracer.mark(edit @tasks.span_of(frames), in_span(frames, lent.bits))
   })
 
-  @tasks.each((edit state) => {
-    before = state.stack
-    edit span = @blocks.spans[before.block.span]
-    @queues.each_word(state.places, (edit word) => {
-      if word.tag == tags.stack_link { tracer.mark(edit span, stack.Pointer(word.bits)) }
+  @tasks.each(@layouts, (edit all) => {
+    frames = all.current.stack
+    @queues.each_word(all.current.places, (edit word) => {
+      if word.tag == tags.stack_link { tracer.mark(edit all.span, stack.Pointer(word.bits)) }
       if word.tag == tags.heap_link { roots.push(heap.Pointer(word.bits)) }
     })
 
-    dead_records += marker.trace(edit span, @layouts, before)
-    before.each_heap_link(edit span, bits => roots.push(heap.Pointer(bits)))
-    size = sizing.shrunk(before.block.words(), before.used(), state.stack.loans > 0)
-    if size < before.block.words() {
-      state.stack.move(edit @blocks, size)
-      @queues.each_word(state.places, (edit word) => correct(edit word, before, state.stack))
+    dead_records += marker.trace(edit all.span, @layouts, frames)
+    frames.each_heap_link(edit all.span, bits => roots.push(heap.Pointer(bits)))
+    size = sizing.shrunk(frames.block.words(), frames.used(), frames.loans > 0)
+    if size < frames.block.words() {
+      all.move(edit @queues, size)
       shrunk_stacks += 1
     }
-
-    state.stamp = stamp
   })
 
   @heap.trace(edit roots)
   @heap.sweep()
-  @heap_stamp = stamp
-  @blocks.release_empty_spans()
+  @tasks.renew_stamps()
+  @tasks.release_empty_spans()
   Report { freed_objects: objects_before - @heap.total().objects, dead_records, shrunk_stacks }
 }
 
@@ -362,10 +425,10 @@ pub data Usage {
 pub fn Runtime.usage(self) -> Usage {
   Usage {
     tasks: @tasks.count(),
-    stack_words: @blocks.words,
+    stack_words: @tasks.blocks.words,
     heap_objects: @heap.total().objects,
     heap_words: @heap.total().words,
-    reserved_words: @heap.reserved_words + @blocks.reserved_words,
+    reserved_words: @heap.reserved_words + @tasks.blocks.reserved_words,
   }
 }
 
@@ -387,8 +450,8 @@ pub fn Runtime.locate(self, link: Link) -> Position? fails Refusal {
   if link.owner == in_heap { return none }
   task = Task { key: @tasks.key_at(link.owner) }
   frames = @stack_of(task)
-  span = @blocks.spans[frames.block.span]
-  at = stack.Pointer(link.bits).at()
+  span = @tasks.span_of(frames)
+  at = offset_in(frames, link)
   var frame = frames.top_frame()
   while frame.start > at { frame = frame.caller(span) }
 
@@ -404,88 +467,100 @@ pub fn Runtime.locate(self, link: Link) -> Position? fails Refusal {
 
 // ---- Helpers ----
 
-fn Runtime.new_stamp(edit self) -> Int {
-  @last_stamp += 1
-  @last_stamp
-}
+inline fn Runtime.select(edit self, task: Task) { @tasks.select(task.key, @layouts) }
 
-fn state_of(tasks: Pool<TaskState>, task: Task) -> edit TaskState fails Refusal {
-  tasks.get(task.key) else fail Refusal.no_such_task
-}
-
-fn Runtime.stack_of(self, task: Task) -> Stack { state_of(@tasks, task).stack }
+inline fn Runtime.stack_of(self, task: Task) -> Stack { @tasks.stack_at(@tasks.index_of(task.key)) }
 
 // A sleeping task can't call or return. So its stack never grows, and the frames that its queues
 // point at are still there when it wakes.
-fn Runtime.check_awake(self, task: Task) {
-  if state_of(@tasks, task).places != no_place { fail Refusal.asleep }
+inline fn Runtime.check_awake(self) {
+  if @tasks.current.places != no_place { fail Refusal.asleep }
 }
 
-fn Runtime.stack_at(self, index: Int) -> Stack {
-  (@tasks.at(index) else panic("a stack's task hasn't finished")).stack
+// Says why something wasn't found in a stack's top frame.
+inline fn missing(frames: Stack, reason: Refusal) -> Refusal {
+  if frames.site == no_site { :no_frame } else { reason }
 }
 
-fn Runtime.framed_stack(self, task: Task) -> Stack {
-  frames = @stack_of(task)
-  if frames.site == no_site { fail Refusal.no_frame }
-  frames
+// Turns a Link's bits into what its stack would hold.
+inline fn in_span(frames: Stack, bits: u64) -> stack.Pointer {
+  stack.Pointer(bits).correct(0, frames.block.start)
 }
 
-fn Runtime.frame_of(edit self, owner: Int, link: u64) -> Int {
-  frames = @stack_at(owner)
-  frames.frame_of(edit @blocks.spans[frames.block.span], @layouts, stack.Pointer(link))
+inline fn offset_in(frames: Stack, link: Link) -> Int { in_span(frames, link.bits).at() }
+
+// Returns the offset of the current stack's frame that a stored link points into.
+fn Runtime.frame_of(edit self, bits: u64) -> Int {
+  @tasks.current.stack.frame_of(edit @tasks.span, @layouts, stack.Pointer(bits))
 }
 
-fn Runtime.slot_offset(self, task: Task, index: Int) -> Int {
-  frames = @framed_stack(task)
-  if not 0 <= index < @layouts.sites[frames.site].slots { fail Refusal.no_such_slot }
-  frames.frame + 1 + index
-}
-
-fn Runtime.stamp_of(self, owner: Int) -> Int? {
-  if owner == in_heap { @heap_stamp } else { @tasks.at(owner)?.stamp }
+inline fn Runtime.stamp_of(self, owner: Int) -> Int {
+  if owner == in_heap { @tasks.heap_stamp } else { @tasks.stamp_at(owner) }
 }
 
 fn Runtime.link_to(self, bits: u64, owner: Int) -> Link {
-  Link { bits, owner, stamp: @stamp_of(owner) else panic("a stack's task hasn't finished") }
+  Link { bits, stamp: @stamp_of(owner), owner }
 }
 
-fn Runtime.check_fresh(self, link: Link) {
+inline fn Runtime.heap_link(self, bits: u64) -> Link {
+  Link { bits, stamp: @tasks.heap_stamp, owner: in_heap }
+}
+
+inline fn Runtime.check_fresh(self, link: Link) {
   if @stamp_of(link.owner) != link.stamp { fail Refusal.stale_link }
 }
 
-// Checks that a value can be kept in this owner's memory.
-fn Runtime.check_usable_by(self, owner: Int, value: Value) {
-  :link(link) = value else return
-  @check_fresh(link)
-  if link.owner != in_heap and link.owner != owner { fail Refusal.would_dangle }
+// This is false for a stale link.
+inline fn Runtime.is_in_heap(self, link: Link) -> Bool { link.stamp == @tasks.heap_stamp }
+
+inline fn Runtime.reaches_current_stack(self, link: Link, index: Int) -> Bool {
+  link.stamp == @tasks.current.stamp and 0 <= index < stack.Pointer(link.bits).fields()
 }
 
-fn word_of(value: Value) -> Word {
+// Checks that the current task may keep a value.
+inline fn Runtime.check_usable(self, value: Value) {
+  if value is :link(link) and not @is_in_heap(link) and link.stamp != @tasks.current.stamp {
+    fail @why_unusable(link)
+  }
+}
+
+// The link is either stale, or into a stack that it mustn't leave.
+fn Runtime.why_unusable(self, link: Link) -> Refusal {
+  hint.no_inline()
+  if @stamp_of(link.owner) != link.stamp { :stale_link } else { :would_dangle }
+}
+
+// The value has to be one that the current task may keep.
+inline fn Runtime.word_of(self, value: Value) -> Word {
   match value {
     :number(bits) => Word { bits, tag: tags.number }
+    :link(link) if @is_in_heap(link) => Word { bits: link.bits, tag: tags.heap_link }
     :link(link) => Word {
-      bits: link.bits,
-      tag: if link.owner == in_heap { tags.heap_link } else { tags.stack_link },
+      bits: u64(in_span(@tasks.current.stack, link.bits)),
+      tag: tags.stack_link,
     }
   }
 }
 
-fn Runtime.load(self, owner: Int, at: Int) -> Value {
-  span = @blocks.spans[@stack_at(owner).block.span]
-  @value_of(Word { bits: span.words[at], tag: span.tags[at] }, owner)
-}
+inline fn Runtime.store(edit self, at: Int, value: Value) { @tasks.span.store(at, @word_of(value)) }
 
-fn Runtime.store(edit self, owner: Int, at: Int, value: Value) {
-  word = word_of(value)
-  edit span = @blocks.spans[@stack_at(owner).block.span]
-  (span.words[at], span.tags[at]) = (word.bits, word.tag)
+inline fn Runtime.load(self, at: Int) -> Value {
+  @stack_value(@tasks.span.load(at), @tasks.key.index, @tasks.current.stack, @tasks.current.stamp)
 }
 
 // A link to a stack is only kept by that stack's own task, which is `owner`.
-fn Runtime.value_of(self, word: Word, owner: Int) -> Value {
-  if word.tag == tags.unwritten { return :number(0) }
-  if word.tag == tags.number { return :number(word.bits) }
-  if word.tag == tags.dead_link { fail Refusal.dead_link }
-  :link(@link_to(word.bits, if word.tag == tags.stack_link { owner } else { in_heap }))
+inline fn Runtime.value_in(self, owner: Int, word: Word) -> Value {
+  @stack_value(word, owner, @tasks.stack_at(owner), @tasks.stamp_at(owner))
+}
+
+inline fn Runtime.stack_value(self, word: Word, owner: Int, frames: Stack, stamp: Int) -> Value {
+  if word.tag <= tags.heap_link { return @heap_value(word) }
+  if word.tag != tags.stack_link { fail Refusal.dead_link }
+  :link(Link { bits: u64(stack.Pointer(word.bits).correct(frames.block.start, 0)), stamp, owner })
+}
+
+// The word has to be one that a heap object could hold.
+inline fn Runtime.heap_value(self, word: Word) -> Value {
+  if word.tag == tags.heap_link { return :link(@heap_link(word.bits)) }
+  :number(if word.tag == tags.unwritten { 0 } else { word.bits })
 }

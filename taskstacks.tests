@@ -281,9 +281,10 @@ test "a stack stays where it is until its last loan is given back" {
   runtime.go_deep(task, 1000)
   buffer = runtime.field(runtime.record(task, 0), 1)
   loans = [runtime.lend(buffer), runtime.lend(buffer)]
+  block = runtime.stack_of(task).block
   for loan in loans {
     expect runtime.collect().shrunk_stacks == 0
-    expect runtime.field(runtime.record(task, 0), 1).bits == buffer.bits
+    expect runtime.stack_of(task).block == block
     runtime.lent_words(loan).copy_from([5, 6])
     runtime.give_back(loan)
     expect runtime.give_back(loan) fails :no_such_loan

@@ -3,13 +3,20 @@
 
 import ./classes { page_words }
 import ./sizing { BlockWords }
-import ./tags { Tag }
+import ./tags { Tag, Word }
 
 pub data Span { words: List<u64> = [], tags: List<Tag> = [], blocks_in_use: Int = 0 }
   where tags.size == words.size
 
+pub inline fn Span.load(self, at: Int) -> Word { Word { bits: @words[at], tag: @tags[at] } }
+
+pub inline fn Span.store(edit self, at: Int, word: Word) {
+  @words[at] = word.bits
+  @tags[at] = word.tag
+}
+
 // `start` and `end` are offsets in the span with that number.
-pub data Block { span: u32, start: u32, end: u32 }
+pub data Block { span: u32 = 0, start: u32 = 0, end: u32 = 0 }
 
 pub fn Block.words(self) -> Int { Int(@end) - @start }
 

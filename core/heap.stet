@@ -22,14 +22,14 @@ pub type Pointer = distinct u64
 
 const first_large = 1 << 31
 
-pub fn Pointer.page(self) -> Int { Int(u64(self) >> 32) }
-pub fn Pointer.at(self) -> Int { Int(u64(self) & 0xffff) }
-pub fn Pointer.fields(self) -> Int { Int((u64(self) & 0xffff_ffff) >> 16) }
+fn Pointer.page(self) -> Int { Int(u64(self) >> 32) }
+fn Pointer.at(self) -> Int { Int(u64(self) & 0xffff) }
+fn Pointer.fields(self) -> Int { Int((u64(self) & 0xffff_ffff) >> 16) }
 fn Pointer.is_large(self) -> Bool { @page() >= first_large }
 fn Pointer.large_at(self) -> Int { Int(u64(self) & 0xffff_ffff) }
 
 // A page's cells are all one size. Its arrays are inline, so that one lookup leads to both.
-pub data Page {
+data Page {
   tags: [Tag; page_words] = [0; page_words],
   words: [u64; page_words] = [0; page_words],
   cell_words: u32 = 0,
@@ -54,7 +54,7 @@ fn Total.add(edit self, objects: Int, cell_words: Int) {
 }
 
 pub type Heap {
-  pub pages: List<Box<Page>?> = [],
+  pages: List<Box<Page>?> = [],
   batches: [Batch; class_count] = [Batch {}; class_count],
   classes: List<Class> = List.filled(class_count, Class {}),
   large: List<Large> = [],
@@ -190,6 +190,26 @@ pub fn Heap.tags_from(self, link: Pointer) -> edit [Tag] {
   }
 
   page_at(edit @pages, link.page()).tags[link.at()..link.at() + link.fields()]
+}
+
+// Reads a field of a small object. For anything else it returns none, and `load` has to be used.
+pub inline fn Heap.try_load(self, link: Pointer, index: Int) -> Word? {
+  if not 0 <= index < link.fields() { return none }
+  some(some(page)) = @pages.get(link.page()) else return none
+  at = link.at() + index
+  Word { bits: page.words[at], tag: page.tags[at] & tags.kinds }
+}
+
+// Writes a field of a small, new object. For anything else it returns false, and `store` has to be
+// used.
+pub inline fn Heap.try_store(edit self, link: Pointer, index: Int, word: Word) -> Bool {
+  if not 0 <= index < link.fields() or link.page() >= @pages.size { return false }
+  edit page = page_at(edit @pages, link.page())
+  at = link.at() + index
+  if page.tags[at] >= tags.kept { return false }
+  page.words[at] = word.bits
+  page.tags[at] = word.tag
+  true
 }
 
 pub fn Heap.load(self, link: Pointer) -> Word {

@@ -3,45 +3,53 @@
 
 pub data Key { index: Int, serial: Int }
 
-type Entry<T: Owned> { serial: Int, value: T? }
+// A vacant entry has this serial number, and still holds its last value.
+const vacant_serial = -1
 
-pub type Pool<T: Owned> { entries: List<Entry<T>>, vacant: List<Int>, next_serial: Int }
+type Entry<T: Plain> { serial: Int, value: T }
+
+pub type Pool<T: Plain> { entries: List<Entry<T>>, vacant: List<Int>, next_serial: Int }
 
 pub fn Pool.new() -> Pool<T> { Pool { entries: [], vacant: [], next_serial: 0 } }
 
 pub fn Pool.count(self) -> Int { @entries.size - @vacant.size }
 
-pub fn Pool.add(edit self, take value: T) -> Key {
+pub fn Pool.index_count(self) -> Int { @entries.size }
+
+pub fn Pool.add(edit self, value: T) -> Key {
   serial = @next_serial
   @next_serial += 1
-  index = @vacant.pop() else {
-    @entries.push(Entry { serial, value: none })
-    @entries.size - 1
-  }
-
-  @entries[index] = Entry { serial, value }
+  index = @vacant.pop() else @entries.size
+  entry = Entry { serial, value }
+  if index == @entries.size { @entries.push(entry) } else { @entries[index] = entry }
   Key { index, serial }
 }
 
 pub fn Pool.get(self, key: Key) -> edit T? {
   edit entry = try @entries.get(key.index)
-  if entry.serial == key.serial { try entry.value } else { none }
+  if entry.serial == key.serial { entry.value } else { none }
 }
 
+pub fn Pool.is_in_use(self, index: Int) -> Bool { @entries[index].serial != vacant_serial }
+
 // Returns whatever is at an index now.
-pub fn Pool.at(self, index: Int) -> edit T? { try (try @entries.get(index)).value }
+pub fn Pool.at(self, index: Int) -> edit T {
+  require @is_in_use(index)
+
+  @entries[index].value
+}
 
 pub fn Pool.key_at(self, index: Int) -> Key { Key { index, serial: @entries[index].serial } }
 
 pub fn Pool.remove(edit self, key: Key) {
   require @get(key) is not none
 
-  @entries[key.index].value = none
+  @entries[key.index].serial = vacant_serial
   @vacant.push(key.index)
 }
 
-pub fn Pool.each(edit self, visit: fn(edit T)) {
-  for edit entry in @entries {
-    if edit entry.value is some(value) { visit(edit value) }
+pub fn Pool.each(self, visit: fn(T)) {
+  for entry in @entries {
+    if entry.serial != vacant_serial { visit(entry.value) }
   }
 }

@@ -2,7 +2,7 @@
 
 import ./blocks { Block, Blocks, Span }
 import ./layouts { Layouts, PlacedRecord, Site, no_site }
-import ./sizing { BlockWords, min_block_words }
+import ./sizing { BlockWords }
 import ./tags
 
 // What a link into a stack holds. Its low half is the field's offset in the stack's span, and its
@@ -40,8 +40,7 @@ pub type Stack {
   pub loans: Size = 0,
 }
 
-pub fn Stack.new(edit blocks: Blocks) -> Stack {
-  block = blocks.allocate(min_block_words)
+pub fn Stack.empty_in(block: Block) -> Stack {
   Stack { block, frame: block.start, top: block.start }
 }
 
@@ -85,9 +84,9 @@ pub inline fn Stack.pop(edit self, span: Span) {
   @site = caller.site
 }
 
-// Returns a link to the first field of one of the top frame's records.
+// Returns a link to the first field of one of the top frame's records, as if the block began at 0.
 pub inline fn Stack.record(self, record: PlacedRecord) -> Pointer {
-  Pointer.new(@frame + record.start, record.fields)
+  Pointer.new(@frame - @block.start + record.start, record.fields)
 }
 
 // The tag of a frame's header, once its records' trailers have been written.

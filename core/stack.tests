@@ -4,7 +4,7 @@ test "a frame starts empty, and returning uncovers its caller" {
   var blocks = Blocks.new(), layouts = Layouts.new()
   outer = layouts.add(Layout { slots: 2, safepoints: [[], [1]] })
   inner = layouts.add(Layout { slots: 1, records: [3], safepoints: [[]] })
-  var stack = Stack.new(edit blocks)
+  var stack = Stack.empty_in(blocks.allocate(64))
   if each(true, false) { stack.move(edit blocks, 128) }
   edit span = blocks.spans[stack.block.span]
   stack.push(edit span, layouts.sites[outer])
@@ -20,7 +20,7 @@ test "a frame starts empty, and returning uncovers its caller" {
 }
 
 test "a new frame leaves the next block alone" {
-  var blocks = Blocks.new(), layouts = Layouts.new(), stack = Stack.new(edit blocks)
+  var blocks = Blocks.new(), layouts = Layouts.new(), stack = Stack.empty_in(blocks.allocate(64))
   site = layouts.sites[layouts.add(Layout { safepoints: [[]] })]
   edit span = blocks.spans[stack.block.span]
   span.tags.fill(tags.number)
@@ -29,7 +29,7 @@ test "a new frame leaves the next block alone" {
 }
 
 test "each field leads to its own frame, even where another frame has been" {
-  var blocks = Blocks.new(), layouts = Layouts.new(), stack = Stack.new(edit blocks)
+  var blocks = Blocks.new(), layouts = Layouts.new(), stack = Stack.empty_in(blocks.allocate(64))
   stack.move(edit blocks, 2048)
   edit span = blocks.spans[stack.block.span]
   var fields = List<(Pointer, Int)>()
@@ -50,7 +50,7 @@ test "a move corrects links into the stack, and no other word" {
   var blocks = Blocks.new(), layouts = Layouts.new()
   site = layouts.sites[layouts.add(Layout { slots: 3, records: [140], safepoints: [[]] })]
   _ = blocks.allocate(256)
-  var stack = Stack.new(edit blocks)
+  var stack = Stack.empty_in(blocks.allocate(64))
   stack.move(edit blocks, 1024)
   edit before = blocks.spans[stack.block.span]
   stack.push(edit before, site)
