@@ -10,7 +10,6 @@ import ./core/layouts { Layouts, Site, no_site }
 import ./core/pool { Key, Pool }
 import ./core/queues { Queues, no_place }
 import ./core/refusal
-import ./core/sizing
 import ./core/stack { Stack }
 import ./core/tags { Word }
 import ./core/tasks { Tasks }
@@ -83,32 +82,25 @@ pub fn Runtime.finish(edit self, task: Task) fails Refusal {
   @tasks.remove()
 }
 
-// Pushes a frame, with the arguments in its first slots. If the frame doesn't fit, the stack moves
-// to a larger block, which is refused while any of it is lent out.
+// Pushes a frame, with the arguments in its first slots. If the frame doesn't fit, the stack
+// grows, which is refused while any of it is lent out.
 pub inline fn Runtime.call(edit self, task: Task, function: Function, arguments: [Value] = [])
     fails Refusal {
   @select(task)
   @check_awake()
   site = @layouts.sites[function.site]
-  is_too_long = Int(@tasks.current.stack.top) + site.words > @tasks.current.stack.block.end
+  is_too_long = Int(@tasks.current.stack.top) + site.words > @tasks.limit
   if is_too_long and @tasks.current.stack.used() + site.words > max_words { fail Refusal.bad_size }
   if arguments.size > site.slots { fail Refusal.no_such_slot }
   for argument in arguments { @check_usable(argument) }
   if is_too_long {
     hint.cold_path()
-    @grow(site.words)
+    @tasks.grow(edit @queues, site.words)
   }
 
   @tasks.push(site)
   first_slot = Int(@tasks.current.stack.frame) + 1
   for index, argument in arguments { @store(first_slot + index, argument) }
-}
-
-fn Runtime.grow(edit self, frame_words: Int) {
-  hint.no_inline()
-  frames = @tasks.current.stack
-  if frames.loans > 0 { fail Refusal.lent_out }
-  @tasks.move(edit @queues, sizing.grown(frames.block.words(), frames.used() + frame_words))
 }
 
 // Pops the top frame. It hands the result back in a form that isn't stale, for the caller to store.
@@ -290,6 +282,7 @@ pub fn Runtime.wait(edit self, task: Task, queue: Queue, value: Value = :number(
   @select(task)
   places = @queues.join(queue.key, task.key.index, @tasks.current.places, @word_of(value))
   @tasks.current.places = places
+  @tasks.rest(edit @queues)
 }
 
 pub data Waiter { task: Task, value: Value }
@@ -319,6 +312,7 @@ pub fn Runtime.lend(edit self, link: Link) -> Loan fails Refusal {
     @heap.write_out(heap.Pointer(link.bits))
   } else {
     @tasks.select_at(link.owner, @layouts)
+    @tasks.pin(edit @queues)
     fields = in_span(@tasks.current.stack, link.bits)
     (from, to) = (fields.at(), fields.end())
     tags.write_out(edit @tasks.span.words[from..to], edit @tasks.span.tags[from..to])
@@ -399,11 +393,7 @@ pub fn Runtime.collect(edit self) -> ignorable Report {
 
     dead_records += marker.trace(edit all.span, @layouts, frames)
     frames.each_heap_link(edit all.span, bits => roots.push(heap.Pointer(bits)))
-    size = sizing.shrunk(frames.block.words(), frames.used(), frames.loans > 0)
-    if size < frames.block.words() {
-      all.move(edit @queues, size)
-      shrunk_stacks += 1
-    }
+    shrunk_stacks += Int(all.shrink(edit @queues))
   })
 
   @heap.trace(edit roots)
@@ -416,27 +406,28 @@ pub fn Runtime.collect(edit self) -> ignorable Report {
 // A word is 8 bytes.
 pub data Usage {
   tasks: Int,
-  stack_words: Int,  // The total size of the tasks' blocks.
+  stack_words: Int,  // The total of the stacks' sizes.
   heap_objects: Int,
   heap_words: Int,      // This includes each object's header and padding.
-  reserved_words: Int,  // Both of those, and the free cells in the spans that hold them.
+  reserved_words: Int,  // Both of those, or more if free cells are being held as well.
 }
 
 pub fn Runtime.usage(self) -> Usage {
   Usage {
     tasks: @tasks.count(),
-    stack_words: @tasks.blocks.words,
+    stack_words: @tasks.stack_words,
     heap_objects: @heap.total().objects,
     heap_words: @heap.total().words,
-    reserved_words: @heap.reserved_words + @tasks.blocks.reserved_words,
+    reserved_words: @heap.reserved_words + max(@tasks.stack_words, @tasks.blocks.reserved_words),
   }
 }
 
+// `block_words` is the stack's size. A sleeping stack may be packed into less memory than that.
 pub data StackUsage { block_words: Int, used_words: Int }
 
 pub fn Runtime.stack_usage(self, task: Task) -> StackUsage fails Refusal {
-  frames = @stack_of(task)
-  StackUsage { block_words: frames.block.words(), used_words: frames.used() }
+  used_words = @stack_of(task).used()
+  StackUsage { block_words: @tasks.size_at(task.key.index), used_words }
 }
 
 // A task's first frame is number 0. The offset is in words from the start of the frame, which is a

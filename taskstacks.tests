@@ -240,6 +240,36 @@ test "a queue's links keep a sleeper's records alive, and follow them when its s
   expect runtime.collect().freed_objects == 2
 }
 
+test "tasks that go deep and then sleep take turns with one block, and are packed" {
+  var runtime = Runtime.new()
+  for _ in 0..700 {
+    task = runtime.start()
+    runtime.go_deep(task, 3000)
+    runtime.wait(task, runtime.open_queue())
+    expect runtime.stack_usage(task) == StackUsage { block_words: 4096, used_words: 11 }
+  }
+
+  expect runtime.tasks.blocks.reserved_words == 2 * classes.page_words
+  expect runtime.collect().shrunk_stacks == 700
+  expect runtime.tasks.blocks.reserved_words == classes.page_words
+}
+
+test "a held link stays good while its stack is packed, pinned or gives back what it borrowed" {
+  var runtime = Runtime.new()
+  task = runtime.start()
+  (first, second) = (runtime.record(task, 0), runtime.record(task, 1))
+  runtime.write(first, 0, :link(second))
+  block = runtime.stack_of(task).block
+  match each(0..3) {
+    0 => runtime.wait(task, runtime.open_queue())
+    1 => _ = runtime.lend(second)
+    else => _ = runtime.start()
+  }
+
+  expect runtime.stack_of(task).block != block
+  expect runtime.read(first, 0) == :link(second) and runtime.record(task, 0) == first
+}
+
 test "tasks keep their order when one of them leaves the queue" {
   var runtime = Runtime.new()
   queue = runtime.open_queue()
@@ -283,7 +313,11 @@ test "a stack stays where it is until its last loan is given back" {
   loans = [runtime.lend(buffer), runtime.lend(buffer)]
   block = runtime.stack_of(task).block
   for loan in loans {
+    runtime.go_deep(task, 1000)
+    runtime.go_deep(runtime.start(), 20)
+    runtime.wait(task, runtime.open_queue())
     expect runtime.collect().shrunk_stacks == 0
+    runtime.wake(task)
     expect runtime.stack_of(task).block == block
     runtime.lent_words(loan).copy_from([5, 6])
     runtime.give_back(loan)

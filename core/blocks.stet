@@ -1,8 +1,8 @@
-// Allocates the blocks that stacks live in. Their sizes are powers of two. Small ones share a span,
-// and each span can be given back separately.
+// Allocates the blocks that stacks live in. Small ones share a span, and each span can be given
+// back separately.
 
-import ./classes { page_words }
-import ./sizing { BlockWords }
+import hint
+import ./classes { class_of, max_words, page_words }
 import ./tags { Tag, Word }
 
 pub data Span { words: List<u64> = [], tags: List<Tag> = [], blocks_in_use: Int = 0 }
@@ -15,54 +15,71 @@ pub inline fn Span.store(edit self, at: Int, word: Word) {
   @tags[at] = word.tag
 }
 
-// `start` and `end` are offsets in the span with that number.
+// `start` and `end` are offsets in the span with that number. Span 0 has no words, so the default
+// block is an empty one.
 pub data Block { span: u32 = 0, start: u32 = 0, end: u32 = 0 }
 
 pub fn Block.words(self) -> Int { Int(@end) - @start }
 
+// Its size is that of the list that it's in.
+type FreeBlock { span: u32, start: u32 }
+
 pub type Blocks {
-  pub spans: List<Span> = [],
-  released: List<Int> = [],                       // The numbers of spans that have been given back.
-  free: List<List<Block>> = List.filled(32, []),  // The index is the size's logarithm.
-  pub readonly words: Int = 0,                    // The total size of the blocks in use.
+  pub spans: List<Span> = [Span {}],
+  released: List<Int> = [],  // The numbers of spans that have been given back.
+  free: List<List<FreeBlock>> = List.filled(class_of(max_words) + 1, []),
+  spare: Block = Block {},  // The largest whole span that's free. It still counts as in use.
   pub readonly reserved_words: Int = 0,
 }
 
 pub fn Blocks.new() -> Blocks { Blocks {} }
 
-// The block may still hold its last owner's words and tags.
-pub fn Blocks.allocate(edit self, size: BlockWords) -> Block {
-  require size.is_power_of_two()
+// The size has to be that of a class. The block may still hold its last owner's words and tags.
+pub fn Blocks.allocate(edit self, size: Int) -> Block {
+  tested claim result.words() == size
 
-  block = @free[u64(size).trailing_zeros()].pop() else @add_span(size)
-  @spans[block.span].blocks_in_use += 1
-  @words += size
-  block
+  if size == 0 { return Block {} }
+  if size == @spare.words() { return replace(edit @spare, Block {}) }
+  free = @free[class_of(size)].pop() else @add_span(size)
+  @spans[free.span].blocks_in_use += 1
+  Block { span: free.span, start: free.start, end: u32(free.start + size) }
 }
 
+// Returns the size of the roomiest block that's to hand, for a stack that needs at least this.
+pub fn Blocks.roomy_size(self, size: Int) -> Int { max(max(size, page_words), @spare.words()) }
+
 // Cuts a new span into blocks of this size, and returns the first. The rest are free.
-fn Blocks.add_span(edit self, size: BlockWords) -> Block {
+fn Blocks.add_span(edit self, size: Int) -> FreeBlock {
+  require size == classes.words_of(class_of(size))
+
+  hint.no_inline()
   words = max(size, page_words)
   number = @released.pop() else @spans.size
   @spans.grow_to(number + 1, Span {})
   @spans[number] = Span { words: List.filled(words, 0), tags: List.filled(words, 0) }
   @reserved_words += words
+  edit free = @free[class_of(size)]
   for index in reverse 1..words / size {
-    block = Block { span: u32(number), start: u32(index * size), end: u32((index + 1) * size) }
-    @free[u64(size).trailing_zeros()].push(block)
+    free.push(FreeBlock { span: u32(number), start: u32(index * size) })
   }
 
-  Block { span: u32(number), start: 0, end: u32(size) }
+  FreeBlock { span: u32(number), start: 0 }
 }
 
 // An empty span is kept until `release_empty_spans`, since the next deep call often needs it.
 pub fn Blocks.release(edit self, block: Block) {
+  is_roomier = block.words() >= page_words and block.words() > @spare.words()
+  @add_free(if is_roomier { replace(edit @spare, block) } else { block })
+}
+
+fn Blocks.add_free(edit self, block: Block) {
+  if block.words() == 0 { return }
   @spans[block.span].blocks_in_use -= 1
-  @words -= block.words()
-  @free[u64(block.words()).trailing_zeros()].push(block)
+  @free[class_of(block.words())].push(FreeBlock { span: block.span, start: block.start })
 }
 
 pub fn Blocks.release_empty_spans(edit self) {
+  @add_free(replace(edit @spare, Block {}))
   for edit free in @free { free.retain(block => @spans[block.span].blocks_in_use > 0) }
   for number, edit span in @spans {
     if span.blocks_in_use == 0 and not span.words.is_empty() {

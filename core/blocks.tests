@@ -1,5 +1,18 @@
 type Step = allocate(u8) | release(u8) | release_empty_spans
 
+test "the roomiest block that's free is offered again, until the spans are given back" {
+  var blocks = Blocks.new()
+  expect blocks.roomy_size(64) == page_words
+  (large, larger) = (blocks.allocate(2 * page_words), blocks.allocate(4 * page_words))
+  for block in each([large, larger], [larger, large]) { blocks.release(block) }
+  expect blocks.roomy_size(8 * page_words) == 8 * page_words
+  expect blocks.allocate(blocks.roomy_size(64)) == larger
+
+  blocks.release(larger)
+  blocks.release_empty_spans()
+  expect blocks.roomy_size(64) == page_words and blocks.reserved_words == 0
+}
+
 fn are_apart(a: Block, b: Block) -> Bool {
   a.span != b.span or a.end <= b.start or b.end <= a.start
 }
@@ -9,7 +22,7 @@ test "blocks never overlap, and all their memory is given back in the end" (step
   for step in steps {
     match step {
       :allocate(pick) => {
-        size = 64 << (Int(pick) % 9)
+        size = classes.words_of(Int(pick) % 60)
         block = blocks.allocate(size)
         expect block.words() == size and held.all(other => are_apart(block, other))
         held.push(block)
@@ -20,7 +33,7 @@ test "blocks never overlap, and all their memory is given back in the end" (step
       :release_empty_spans => blocks.release_empty_spans()
     }
 
-    expect blocks.words == held.sum(block => block.words())
+    expect blocks.reserved_words >= held.sum(block => block.words())
     for block in held { expect block.end <= blocks.spans[block.span].words.size }
   }
 

@@ -1,13 +1,17 @@
-// Decides how large a stack's block should be.
+// Decides a stack's size, and how much memory it holds.
+//
+// Its *size* is what callers see, and how deep it can go while it's lent out. The block that it's
+// really in can differ from that: a running stack borrows a roomy one, and a sleeping one is
+// packed.
 
-import ./classes { max_words }
+import ./classes { class_of, max_words }
 
 pub const min_block_words = 64
 
 pub type BlockWords = Int where min_block_words <= it <= max_words
 pub type UsedWords = Int where 0 <= it <= max_words
 
-// Returns the block that a stack needs in order to hold this many words.
+// Returns the size that a stack needs in order to hold this many words.
 pub fn grown(size: BlockWords, needed: UsedWords) -> BlockWords {
   require size.is_power_of_two()
   claim never panics
@@ -24,7 +28,7 @@ pub fn grown(size: BlockWords, needed: UsedWords) -> BlockWords {
   words
 }
 
-// Returns the block that a stack should have after a collection. It goes all the way in one move,
+// Returns the size that a stack should have after a collection. It goes all the way in one step,
 // so a task that has gone to sleep is small after the first collection.
 pub fn shrunk(size: BlockWords, used: UsedWords, is_lent: Bool) -> BlockWords {
   require size.is_power_of_two()
@@ -47,6 +51,24 @@ pub fn shrunk(size: BlockWords, used: UsedWords, is_lent: Bool) -> BlockWords {
   }
 
   words
+}
+
+// A packed stack is copied again when it next calls, so this bounds what a wake can cost.
+const max_packed_words = 256
+
+// Returns the block that a stack should be in while it's neither running nor lent out.
+pub fn at_rest(size: BlockWords, block: UsedWords, used: UsedWords, is_asleep: Bool) -> UsedWords {
+  require used <= size, used <= block
+  tested claim used <= result <= min(size, block)
+
+  // Apart from giving back what it borrowed, it only shrinks if it's using less than a quarter.
+  tested claim result == min(size, block) or 4 * used < block
+
+  // A shallow sleeper ends up small.
+  tested claim if is_asleep and used <= max_packed_words { result <= 4 * used }
+
+  is_packed = is_asleep and used <= max_packed_words and 4 * used < block
+  if is_packed { classes.words_of(class_of(used)) } else { min(size, block) }
 }
 
 // A stack whose use is steady doesn't move back and forth.

@@ -14,3 +14,14 @@ test shrunk {
   64, 0, false        => 64
   max_words, 0, false => 64
 }
+
+test at_rest {
+  1024, 8192, 12, true  => 12
+  1024, 8192, 17, true  => 20
+  1024, 8192, 12, false => 1024
+  1024, 8192, 256, true => 256
+  1024, 8192, 257, true => 1024
+  1024, 1024, 256, true => 1024
+  64, 12, 12, false     => 12
+  64, 64, 0, true       => 0
+}

@@ -2,7 +2,6 @@
 
 import ./blocks { Block, Blocks, Span }
 import ./layouts { Layouts, PlacedRecord, Site, no_site }
-import ./sizing { BlockWords }
 import ./tags
 
 // What a link into a stack holds. Its low half is the field's offset in the stack's span, and its
@@ -120,7 +119,7 @@ pub inline fn Stack.each_heap_link(self, edit span: Span, visit: fn(u64)) {
 
 // Moves the frames to a block of another size, and corrects the links in them. The caller has to
 // correct any links into the stack that are kept elsewhere.
-pub fn Stack.move(edit self, edit blocks: Blocks, size: BlockWords) {
+pub fn Stack.move(edit self, edit blocks: Blocks, size: Int) {
   require size != @block.words(), size >= @used()
   proved require @loans == 0
   tested claim @block.words() == size and @used() == (old self).used()

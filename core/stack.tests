@@ -62,7 +62,7 @@ test "a move corrects links into the stack, and no other word" {
 
   stack.move(edit blocks, 256)
   after = blocks.spans[stack.block.span]
-  expect stack.block.start == 256 and blocks.words == 512
+  expect stack.block.start == 256 and stack.block.words() == 256
   expect after.words[257..260] == [u64(Pointer.new(256 + 143, 1)), last_field, last_field]
   expect after.tags[257..260] == [tags.stack_link, tags.number, tags.heap_link]
   expect after.words[256 + 143] == u64(Pointer.new(256 + 4, 140))

@@ -2,6 +2,9 @@
 //
 // Most calls are for the same task as the one before. So the last task to be changed is *current*,
 // and its state and its span are kept at a fixed place, where they need no lookup.
+//
+// A stack that outgrows its block borrows a roomy one, and gives it back when it sleeps or when
+// another stack needs it. So tasks that take turns to go deep all use the same, cached memory.
 
 import hint
 import ./blocks { Block, Blocks, Span }
@@ -9,12 +12,13 @@ import ./layouts { Layouts, Site }
 import ./pool { Key, Pool }
 import ./queues { Queues, no_place }
 import ./refusal { Refusal }
-import ./sizing { BlockWords }
+import ./sizing { BlockWords, min_block_words }
 import ./stack { Pointer, Stack }
 import ./tags
 
 pub data TaskState {
-  stack: Stack,
+  stack: Stack = Stack.empty_in(Block {}),
+  size: BlockWords = min_block_words,
   stamp: Int,              // A Link into the stack is good while it has the same stamp.
   places: Int = no_place,  // The head of the list of its places in queues.
 }
@@ -24,12 +28,13 @@ const nobody = Key { index: -1, serial: -1 }
 const no_stamp = -1
 
 pub type Tasks {
-  // These four are the current task's. Its entry in the pool is out of date, and its span has been
+  // These five are the current task's. Its entry in the pool is out of date, and its span has been
   // taken out of the blocks' table.
   pub readonly key: Key = nobody,
-  pub current: TaskState = TaskState { stack: Stack.empty_in(Block {}), stamp: no_stamp },
+  pub current: TaskState = TaskState { stamp: no_stamp },
   pub span: Span = Span {},
   pub readonly top_site: Site = Site {},  // This has the top frame's sizes, but not its safepoint.
+  pub readonly limit: Int = 0,  // The offset past which the stack needs a larger size or block.
 
   // The heap and each task have different stamps, so one comparison shows both where a Link points
   // and that it isn't stale.
@@ -37,6 +42,8 @@ pub type Tasks {
   last_stamp: Int = 0,
   pool: Pool<TaskState> = Pool.new(),
   pub readonly blocks: Blocks = Blocks.new(),
+  borrower: Key = nobody,             // No other stack's block is larger than its size.
+  pub readonly stack_words: Int = 0,  // The total of the sizes.
 }
 
 pub fn Tasks.new() -> Tasks { Tasks {} }
@@ -45,9 +52,8 @@ pub fn Tasks.count(self) -> Int { @pool.count() }
 pub fn Tasks.key_at(self, index: Int) -> Key { @pool.key_at(index) }
 
 pub fn Tasks.add(edit self) -> Key {
-  @suspend()
-  stack = Stack.empty_in(@blocks.allocate(sizing.min_block_words))
-  @pool.add(TaskState { stack, stamp: @new_stamp() })
+  @stack_words += min_block_words
+  @pool.add(TaskState { stamp: @new_stamp() })
 }
 
 // ---- Reading any task ----
@@ -59,6 +65,10 @@ pub fn Tasks.index_of(self, key: Key) -> Int {
 
 pub inline fn Tasks.stack_at(self, index: Int) -> Stack {
   if index == @key.index { @current.stack } else { @pool.at(index).stack }
+}
+
+pub fn Tasks.size_at(self, index: Int) -> Int {
+  if index == @key.index { @current.size } else { @pool.at(index).size }
 }
 
 pub inline fn Tasks.span_of(self, frames: Stack) -> edit Span {
@@ -102,6 +112,7 @@ pub fn Tasks.select_at(edit self, index: Int, layouts: Layouts) {
   @current = TaskState { ..@pool.at(index), stamp: @stamp_at(index) }
   @key = @pool.key_at(index)
   @top_site = layouts.sites[@current.stack.site]
+  @update_limit()
   @swap_span()
 }
 
@@ -133,25 +144,88 @@ pub inline fn Tasks.pop(edit self, layouts: Layouts) {
   @current.stamp = @new_stamp()
 }
 
-// Moves the stack to a block of another size, and corrects all the links into it.
-pub fn Tasks.move(edit self, edit queues: Queues, size: BlockWords) {
-  proved require @current.stack.loans == 0
-
-  from = @current.stack.block.start
-  @swap_span()
-  @current.stack.move(edit @blocks, size)
-  @swap_span()
-  to = @current.stack.block.start
-  queues.each_word(@current.places, (edit word) => {
-    if word.tag == tags.stack_link { word.bits = u64(Pointer(word.bits).correct(from, to)) }
-  })
-}
-
 pub fn Tasks.remove(edit self) {
   key = @key
   @suspend()
+  @stack_words -= @pool.at(key.index).size
   @blocks.release(@pool.at(key.index).stack.block)
   @pool.remove(key)
+}
+
+// ---- Sizing and moving the current task's stack ----
+
+inline fn Tasks.update_limit(edit self) {
+  block = @current.stack.block
+  @limit = min(Int(block.start) + @current.size, block.end)
+}
+
+inline fn Tasks.resize(edit self, size: BlockWords) {
+  @stack_words += size - @current.size
+  @current.size = size
+  @update_limit()
+}
+
+// Makes room for a frame that would go past the limit.
+pub fn Tasks.grow(edit self, edit queues: Queues, frame_words: Int) {
+  hint.no_inline()
+  if @current.stack.loans > 0 { fail Refusal.lent_out }
+  needed = @current.stack.used() + frame_words
+  @resize(sizing.grown(@current.size, needed))
+  if needed <= @current.stack.block.words() { return }
+
+  @swap_span()
+  if @borrower != @key and edit @pool.get(@borrower) is some(other) {
+    other.rest(edit @blocks, edit queues)
+  }
+
+  @borrower = @key
+  @current.move(edit @blocks, edit queues, @blocks.roomy_size(@current.size))
+  @swap_span()
+  @update_limit()
+}
+
+// Gets the stack ready to be lent out. It can't move after that, so it needs all of its size now.
+pub fn Tasks.pin(edit self, edit queues: Queues) {
+  if @current.stack.loans > 0 { return }
+  @swap_span()
+  @current.move(edit @blocks, edit queues, @current.size)
+  @swap_span()
+  @update_limit()
+}
+
+// Gives back the memory that the stack doesn't need while it isn't running.
+pub fn Tasks.rest(edit self, edit queues: Queues) {
+  @swap_span()
+  @current.rest(edit @blocks, edit queues)
+  @swap_span()
+  @update_limit()
+}
+
+// Does that for a collection, after lowering the size if it's underused. Returns whether it was.
+pub fn Tasks.shrink(edit self, edit queues: Queues) -> Bool {
+  before = @current.size
+  @resize(sizing.shrunk(before, @current.stack.used(), @current.stack.loans > 0))
+  @rest(edit queues)
+  @current.size < before
+}
+
+inline fn TaskState.rest(edit self, edit blocks: Blocks, edit queues: Queues) {
+  if @stack.loans > 0 { return }
+  words = sizing.at_rest(@size, @stack.block.words(), @stack.used(), @places != no_place)
+  @move(edit blocks, edit queues, words)
+}
+
+// Puts the stack in a block of this size, and corrects all the links into it.
+inline fn TaskState.move(edit self, edit blocks: Blocks, edit queues: Queues, words: Int) {
+  proved require @stack.loans == 0
+
+  if words == @stack.block.words() { return }
+  from = @stack.block.start
+  @stack.move(edit blocks, words)
+  to = @stack.block.start
+  queues.each_word(@places, (edit word) => {
+    if word.tag == tags.stack_link { word.bits = u64(Pointer(word.bits).correct(from, to)) }
+  })
 }
 
 // Calls visit with each task made current.
