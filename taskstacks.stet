@@ -5,15 +5,15 @@ pub module
 
 import hint
 import ./core/classes { max_words }
+import ./core/counts { Counts }
 import ./core/heap { Heap }
 import ./core/layouts { Layouts, Site, no_site }
 import ./core/pool { Key, Pool }
-import ./core/queues { Queues, no_place }
+import ./core/queues { no_place }
 import ./core/refusal
 import ./core/stack { Stack }
 import ./core/tags { Word }
 import ./core/tasks { Tasks }
-import ./core/tracer { Tracer }
 
 pub type Layout = layouts.Layout
 pub type Refusal = refusal.Refusal
@@ -54,7 +54,7 @@ pub type Runtime {
   tasks: Tasks = Tasks.new(),
   heap: Heap = Heap.new(),
   layouts: Layouts = Layouts.new(),
-  queues: Queues = Queues.new(),
+  counts: Counts = Counts.new(),
   loans: Pool<Lent> = Pool.new(),
   // How many loans there are from each frame that has any, by its task and offset.
   lent_frames: Map<(Int, Int), Int> = Map(),
@@ -95,7 +95,7 @@ pub inline fn Runtime.call(edit self, task: Task, function: Function, arguments:
   for argument in arguments { @check_usable(argument) }
   if is_too_long {
     hint.cold_path()
-    @tasks.grow(edit @queues, site.words)
+    @tasks.grow(site.words)
   }
 
   @tasks.push(site)
@@ -254,7 +254,7 @@ fn Runtime.write_any(edit self, link: Link, index: Int, value: Value) {
   field = @field(link, index)
   if link.owner == in_heap {
     if value is :link(target) and not @is_in_heap(target) { fail @why_unusable(target) }
-    return @heap.store(heap.Pointer(field.bits), @word_of(value))
+    return @counts.store(edit @heap, heap.Pointer(field.bits), @word_of(value))
   }
 
   @tasks.select_at(link.owner, @layouts)
@@ -266,10 +266,10 @@ fn Runtime.write_any(edit self, link: Link, index: Int, value: Value) {
 
 // ---- Waiting ----
 
-pub fn Runtime.open_queue(edit self) -> Queue { Queue { key: @queues.open() } }
+pub fn Runtime.open_queue(edit self) -> Queue { Queue { key: @tasks.queues.open() } }
 
 // The queue has to be empty.
-pub fn Runtime.close_queue(edit self, queue: Queue) fails Refusal { @queues.close(queue.key) }
+pub fn Runtime.close_queue(edit self, queue: Queue) fails Refusal { @tasks.queues.close(queue.key) }
 
 // Puts a task to sleep at the back of a queue. The value stays alive while it waits, and may be a
 // link into its own stack. To wait for the first of several things, call this for each queue.
@@ -280,16 +280,16 @@ pub fn Runtime.wait(edit self, task: Task, queue: Queue, value: Value = :number(
   }
 
   @select(task)
-  places = @queues.join(queue.key, task.key.index, @tasks.current.places, @word_of(value))
+  places = @tasks.queues.join(queue.key, task.key.index, @tasks.current.places, @word_of(value))
   @tasks.current.places = places
-  @tasks.rest(edit @queues)
+  @tasks.rest()
 }
 
 pub data Waiter { task: Task, value: Value }
 
 // Returns the task at the front of a queue, and what it left there. It stays until it's woken.
 pub fn Runtime.first_waiter(self, queue: Queue) -> Waiter? fails Refusal {
-  place = try @queues.first(queue.key)
+  place = try @tasks.queues.first(queue.key)
   task = Task { key: @tasks.key_at(place.task) }
   Waiter { task, value: @value_in(place.task, place.word) }
 }
@@ -297,7 +297,7 @@ pub fn Runtime.first_waiter(self, queue: Queue) -> Waiter? fails Refusal {
 // Takes a task out of every queue that it's in, if there are any, so that it can run again.
 pub fn Runtime.wake(edit self, task: Task) fails Refusal {
   @select(task)
-  @queues.leave_all(@tasks.current.places)
+  @tasks.queues.leave_all(@tasks.current.places)
   @tasks.current.places = no_place
 }
 
@@ -312,7 +312,7 @@ pub fn Runtime.lend(edit self, link: Link) -> Loan fails Refusal {
     @heap.write_out(heap.Pointer(link.bits))
   } else {
     @tasks.select_at(link.owner, @layouts)
-    @tasks.pin(edit @queues)
+    @tasks.pin()
     fields = in_span(@tasks.current.stack, link.bits)
     (from, to) = (fields.at(), fields.end())
     tags.write_out(edit @tasks.span.words[from..to], edit @tasks.span.tags[from..to])
@@ -377,30 +377,25 @@ pub data Report { freed_objects: Int, dead_records: Int, shrunk_stacks: Int }
 // Link goes stale.
 pub fn Runtime.collect(edit self) -> ignorable Report {
   objects_before = @heap.total().objects
-  var marker = Tracer.new(), roots = List<heap.Pointer>(), dead_records = 0, shrunk_stacks = 0
+  var lent_objects = List<heap.Pointer>()
   @loans.each(lent => {
-    if lent.owner == in_heap { return roots.push(heap.Pointer(lent.bits)) }
-    frames = @tasks.stack_at(lent.owner)
-    tracer.mark(edit @tasks.span_of(frames), in_span(frames, lent.bits))
+    if lent.owner == in_heap { return lent_objects.push(heap.Pointer(lent.bits)) }
+    @tasks.mark_loan(lent.owner, stack.Pointer(lent.bits))
   })
 
-  @tasks.each(@layouts, (edit all) => {
-    frames = all.current.stack
-    @queues.each_word(all.current.places, (edit word) => {
-      if word.tag == tags.stack_link { tracer.mark(edit all.span, stack.Pointer(word.bits)) }
-      if word.tag == tags.heap_link { roots.push(heap.Pointer(word.bits)) }
-    })
-
-    dead_records += marker.trace(edit all.span, @layouts, frames)
-    frames.each_heap_link(edit all.span, bits => roots.push(heap.Pointer(bits)))
-    shrunk_stacks += Int(all.shrink(edit @queues))
-  })
-
-  @heap.trace(edit roots)
+  var traced = @tasks.collect(@layouts)
+  traced.roots.extend(lent_objects)
+  for link in traced.dropped { @counts.drop(link) }
+  @counts.update(edit @heap, traced.roots)
   @heap.sweep()
-  @tasks.renew_stamps()
-  @tasks.release_empty_spans()
-  Report { freed_objects: objects_before - @heap.total().objects, dead_records, shrunk_stacks }
+
+  // Loans are counted afresh each time, so a loan that's given back needs no note.
+  for link in lent_objects { @counts.drop(link) }
+  Report {
+    freed_objects: objects_before - @heap.total().objects,
+    dead_records: traced.dead_records,
+    shrunk_stacks: traced.shrunk_stacks,
+  }
 }
 
 // A word is 8 bytes.

@@ -200,8 +200,8 @@ pub inline fn Heap.try_load(self, link: Pointer, index: Int) -> Word? {
   Word { bits: page.words[at], tag: page.tags[at] & tags.kinds }
 }
 
-// Writes a field of a small, new object. For anything else it returns false, and `store` has to be
-// used.
+// Writes a field of a small, new object. For anything else it returns false, since the write may
+// have to be noted for the next collection.
 pub inline fn Heap.try_store(edit self, link: Pointer, index: Int, word: Word) -> Bool {
   if not 0 <= index < link.fields() or link.page() >= @pages.size { return false }
   edit page = page_at(edit @pages, link.page())
@@ -218,10 +218,14 @@ pub fn Heap.load(self, link: Pointer) -> Word {
   Word { bits: @words_from(link)[0], tag: if is_real { tags.number } else { tag } }
 }
 
-pub fn Heap.store(edit self, link: Pointer, word: Word) {
-  @words_from(link)[0] = word.bits
-  edit tag = @tags_from(link)[0]
-  tag = (tag & ~tags.kinds) | word.tag
+pub inline fn Heap.open_field(edit self, link: Pointer, visit: fn(edit u64, edit Tag)) {
+  if link.is_large() {
+    edit large = @large[link.page() - first_large]
+    return visit(edit large.words[link.large_at()], edit large.tags[link.large_at()])
+  }
+
+  edit page = page_at(edit @pages, link.page())
+  visit(edit page.words[link.at()], edit page.tags[link.at()])
 }
 
 // Makes the words from this field on usable without their tags.
@@ -234,7 +238,8 @@ pub fn Heap.write_out(edit self, link: Pointer) {
 
 // ---- Collecting ----
 
-// Calls visit with the words and the tags of the whole object that a link points into.
+// Calls visit with the words and the tags of the whole object that a link points into. It may
+// keep the object or free it, by its tags.
 pub inline fn Heap.open(edit self, link: Pointer, visit: fn(edit [u64], edit [Tag])) {
   if link.is_large() {
     edit large = @large[link.page() - first_large]
@@ -253,43 +258,6 @@ pub inline fn Heap.prefetch(self, link: Pointer) {
   if @pages.get(link.page()) is some(some(page)) {
     page.tags.prefetch(link.at())
     page.words.prefetch(link.at())
-  }
-}
-
-const batch_size = 16
-
-// Keeps the objects that these links lead to, and no others.
-pub fn Heap.trace(edit self, edit links: List<Pointer>) {
-  for edit large in @large {
-    if not large.tags.is_empty() { large.tags[0] = 0 }
-  }
-
-  for edit entry in @pages {
-    if edit entry is some(page) {
-      for edit tag in page.tags { tag &= tags.kinds }
-      page.kept_cells = 0
-    }
-  }
-
-  // Links are taken in batches, so that their cache misses overlap.
-  var batch = [Pointer(0); batch_size]
-  while not links.is_empty() {
-    var count = 0
-    while count < batch_size and links.pop() is some(link) {
-      @prefetch(link)
-      batch[count] = link
-      count += 1
-    }
-
-    for link in batch[..count] {
-      @open(link, (edit words, edit marks) => {
-        if marks[0] >= tags.kept { return }
-        for at, edit tag in marks {
-          if (tag & tags.heap_link) != 0 { links.push(Pointer(words[at])) }
-          tag |= tags.kept
-        }
-      })
-    }
   }
 }
 

@@ -1,14 +1,24 @@
-fn Heap.keep_only(edit self, objects: [Pointer]) {
-  var links = copy objects
-  @trace(edit links)
+fn Heap.keep_only(edit self, kept: [Pointer], all: [Pointer] = []) {
+  for object in all {
+    @open(object, (edit _, edit flags) => {
+      for edit tag in flags { tag &= tags.kinds }
+    })
+  }
+
+  for object in kept {
+    @open(object, (edit _, edit flags) => {
+      for edit tag in flags { tag |= tags.kept }
+    })
+  }
+
   @sweep()
 }
 
 test "a sweep frees what isn't kept, and its cell comes back empty" {
   var heap = Heap.new()
   objects = List.filled_by(3, _ => heap.allocate(2))
-  heap.store(objects[1], Word { bits: 5, tag: tags.heap_link })
-  heap.store(objects[2], Word { bits: 6, tag: tags.number })
+  expect heap.try_store(objects[1], 0, Word { bits: 5, tag: tags.heap_link })
+  expect heap.try_store(objects[2], 0, Word { bits: 6, tag: tags.number })
   heap.keep_only([objects[0], objects[2].skip(1)])
   expect heap.total() == Total { objects: 2, words: 6 }
 
@@ -32,6 +42,6 @@ test "objects never overlap, and pages are given back once they're empty" {
   for i in 1..objects.size { expect u64(objects[i - 1]) + u64(fields) < u64(objects[i]) }
   expect objects.all(object => heap.words_from(object).size == fields)
 
-  heap.keep_only([])
+  heap.keep_only([], objects)
   expect heap.total() == Total {} and heap.reserved_words == 0
 }

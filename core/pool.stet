@@ -39,6 +39,8 @@ pub fn Pool.at(self, index: Int) -> edit T {
   @entries[index].value
 }
 
+pub fn Pool.prefetch(self, index: Int) { @entries.prefetch(index) }
+
 pub fn Pool.key_at(self, index: Int) -> Key { Key { index, serial: @entries[index].serial } }
 
 pub fn Pool.remove(edit self, key: Key) {

@@ -58,6 +58,8 @@ pub fn Queues.leave_all(edit self, head: Int) {
   }
 }
 
+pub fn Queues.prefetch(self, head: Int) { @places.prefetch(head) }
+
 // Lets visit read or correct each word in a task's list.
 pub fn Queues.each_word(edit self, head: Int, visit: fn(edit Word)) {
   var index = head

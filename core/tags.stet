@@ -23,6 +23,9 @@ pub const kinds: Tag = number | any_link
 // comparison tests it.
 pub const kept: Tag = 0x80
 
+// A flag on a kept field that has lost or gained a link since the last collection.
+pub const changed: Tag = 0x40
+
 pub data Word { bits: u64, tag: Tag }
 
 // Calls visit with the position and the tag of each word in `from..to` that's of a wanted kind.

@@ -5,9 +5,13 @@
 //
 // A stack that outgrows its block borrows a roomy one, and gives it back when it sleeps or when
 // another stack needs it. So tasks that take turns to go deep all use the same, cached memory.
+//
+// A task that hasn't been current since the last collection would be traced with the same result,
+// so the next one passes over it.
 
 import hint
 import ./blocks { Block, Blocks, Span }
+import ./heap
 import ./layouts { Layouts, Site }
 import ./pool { Key, Pool }
 import ./queues { Queues, no_place }
@@ -15,10 +19,12 @@ import ./refusal { Refusal }
 import ./sizing { BlockWords, min_block_words }
 import ./stack { Pointer, Stack }
 import ./tags
+import ./tracer { Tracer }
 
 pub data TaskState {
   stack: Stack = Stack.empty_in(Block {}),
   size: BlockWords = min_block_words,
+  dead_records: u32 = 0,   // How many its last trace found.
   stamp: Int,              // A Link into the stack is good while it has the same stamp.
   places: Int = no_place,  // The head of the list of its places in queues.
 }
@@ -41,9 +47,13 @@ pub type Tasks {
   pub readonly heap_stamp: Int = 0,
   last_stamp: Int = 0,
   pool: Pool<TaskState> = Pool.new(),
+  pub queues: Queues = Queues.new(),
   pub readonly blocks: Blocks = Blocks.new(),
-  borrower: Key = nobody,             // No other stack's block is larger than its size.
+  borrower: Key = nobody,  // No other stack's block is larger than its size.
   pub readonly stack_words: Int = 0,  // The total of the sizes.
+  touched: List<u64> = [],  // A bit for each index that has been current since the last collection.
+  dropped: List<heap.Pointer> = [],  // The links to the heap that those tasks had then.
+  dead_records: Int = 0,  // The total for the other tasks.
 }
 
 pub fn Tasks.new() -> Tasks { Tasks {} }
@@ -53,6 +63,7 @@ pub fn Tasks.key_at(self, index: Int) -> Key { @pool.key_at(index) }
 
 pub fn Tasks.add(edit self) -> Key {
   @stack_words += min_block_words
+  @touched.grow_to(@pool.index_count() / 64 + 1, 0)
   @pool.add(TaskState { stamp: @new_stamp() })
 }
 
@@ -90,8 +101,7 @@ pub inline fn Tasks.stamp_at(self, index: Int) -> Int {
 }
 
 // Makes every Link stale without visiting the tasks, by setting aside a new stamp for each index.
-pub fn Tasks.renew_stamps(edit self) {
-  @suspend()
+fn Tasks.renew_stamps(edit self) {
   @heap_stamp = @new_stamp()
   @last_stamp += @pool.index_count()
 }
@@ -114,6 +124,27 @@ pub fn Tasks.select_at(edit self, index: Int, layouts: Layouts) {
   @top_site = layouts.sites[@current.stack.site]
   @update_limit()
   @swap_span()
+  if not @is_touched(index) {
+    @touched[index >> 6] |= u64(1) << (index & 63)
+    @dead_records -= @current.dead_records
+    @current.each_heap_link(edit @span, edit @queues, link => @dropped.push(link))
+  }
+}
+
+inline fn Tasks.is_touched(self, index: Int) -> Bool {
+  ((@touched[index >> 6] >> (index & 63)) & 1) == 1
+}
+
+inline fn TaskState.each_heap_link(
+  self,
+  edit span: Span,
+  edit queues: Queues,
+  visit: fn(heap.Pointer),
+) {
+  @stack.each_heap_link(edit span, bits => visit(heap.Pointer(bits)))
+  queues.each_word(@places, (edit word) => {
+    if word.tag == tags.heap_link { visit(heap.Pointer(word.bits)) }
+  })
 }
 
 // Leaves no task current.
@@ -166,7 +197,7 @@ inline fn Tasks.resize(edit self, size: BlockWords) {
 }
 
 // Makes room for a frame that would go past the limit.
-pub fn Tasks.grow(edit self, edit queues: Queues, frame_words: Int) {
+pub fn Tasks.grow(edit self, frame_words: Int) {
   hint.no_inline()
   if @current.stack.loans > 0 { fail Refusal.lent_out }
   needed = @current.stack.used() + frame_words
@@ -175,38 +206,30 @@ pub fn Tasks.grow(edit self, edit queues: Queues, frame_words: Int) {
 
   @swap_span()
   if @borrower != @key and edit @pool.get(@borrower) is some(other) {
-    other.rest(edit @blocks, edit queues)
+    other.rest(edit @blocks, edit @queues)
   }
 
   @borrower = @key
-  @current.move(edit @blocks, edit queues, @blocks.roomy_size(@current.size))
+  @current.move(edit @blocks, edit @queues, @blocks.roomy_size(@current.size))
   @swap_span()
   @update_limit()
 }
 
 // Gets the stack ready to be lent out. It can't move after that, so it needs all of its size now.
-pub fn Tasks.pin(edit self, edit queues: Queues) {
+pub fn Tasks.pin(edit self) {
   if @current.stack.loans > 0 { return }
   @swap_span()
-  @current.move(edit @blocks, edit queues, @current.size)
+  @current.move(edit @blocks, edit @queues, @current.size)
   @swap_span()
   @update_limit()
 }
 
 // Gives back the memory that the stack doesn't need while it isn't running.
-pub fn Tasks.rest(edit self, edit queues: Queues) {
+pub fn Tasks.rest(edit self) {
   @swap_span()
-  @current.rest(edit @blocks, edit queues)
+  @current.rest(edit @blocks, edit @queues)
   @swap_span()
   @update_limit()
-}
-
-// Does that for a collection, after lowering the size if it's underused. Returns whether it was.
-pub fn Tasks.shrink(edit self, edit queues: Queues) -> Bool {
-  before = @current.size
-  @resize(sizing.shrunk(before, @current.stack.used(), @current.stack.loans > 0))
-  @rest(edit queues)
-  @current.size < before
 }
 
 inline fn TaskState.rest(edit self, edit blocks: Blocks, edit queues: Queues) {
@@ -228,16 +251,77 @@ inline fn TaskState.move(edit self, edit blocks: Blocks, edit queues: Queues, wo
   })
 }
 
-// Calls visit with each task made current.
-pub fn Tasks.each(edit self, layouts: Layouts, visit: fn(edit Tasks)) {
-  for index in 0..@pool.index_count() {
-    if not @pool.is_in_use(index) { continue }
-    @select_at(index, layouts)
-    visit(edit self)
-  }
+// ---- Collecting ----
+
+// Keeps a lent record alive in the coming `collect`. Its offset is from the start of its block.
+pub fn Tasks.mark_loan(edit self, index: Int, link: Pointer) {
+  if not @is_touched(index) { return }
+  frames = @stack_at(index)
+  tracer.mark(edit @span_of(frames), link.correct(0, frames.block.start))
 }
 
-pub fn Tasks.release_empty_spans(edit self) {
+// `roots` are the links to the heap that the touched tasks have now, and `dropped` those they had.
+pub data Traced {
+  roots: List<heap.Pointer> = [],
+  dropped: List<heap.Pointer>,
+  dead_records: Int = 0,
+  shrunk_stacks: Int = 0,
+}
+
+// Traces and shrinks each stack that has been touched, and makes every Link stale.
+pub fn Tasks.collect(edit self, layouts: Layouts) -> Traced {
   @suspend()
+  var traced = Traced { dropped: @dropped.take() }, marker = Tracer.new()
+  indexes = @take_touched()
+  for position, index in indexes {
+    if indexes.get(position + 2 * lookahead) is some(later) { @pool.prefetch(later) }
+    if indexes.get(position + lookahead) is some(later) { @prefetch_memory(@pool.at(later)) }
+
+    edit state = @pool.at(index)
+    edit span = @blocks.spans[state.stack.block.span]
+    @queues.each_word(state.places, (edit word) => {
+      if word.tag == tags.stack_link { tracer.mark(edit span, Pointer(word.bits)) }
+    })
+
+    state.dead_records = u32(marker.trace(edit span, layouts, state.stack))
+    @dead_records += state.dead_records
+    state.each_heap_link(edit span, edit @queues, link => traced.roots.push(link))
+
+    size = sizing.shrunk(state.size, state.stack.used(), state.stack.loans > 0)
+    traced.shrunk_stacks += Int(size < state.size)
+    @stack_words += size - state.size
+    state.size = size
+    state.rest(edit @blocks, edit @queues)
+  }
+
+  @renew_stamps()
   @blocks.release_empty_spans()
+  traced.dead_records = @dead_records
+  traced
+}
+
+// Stacks are fetched this many ahead, so that their cache misses overlap.
+const lookahead = 8
+
+inline fn Tasks.prefetch_memory(self, state: TaskState) {
+  span = @blocks.spans[state.stack.block.span]
+  span.words.prefetch(state.stack.frame)
+  span.tags.prefetch(state.stack.frame)
+  @queues.prefetch(state.places)
+}
+
+// Returns the indexes of the touched tasks that haven't finished, and leaves none touched.
+fn Tasks.take_touched(edit self) -> List<Int> {
+  var indexes = List<Int>()
+  for group, edit bits in @touched {
+    while bits != 0 {
+      decreases bits
+
+      index = 64 * group + bits.trailing_zeros()
+      if @pool.is_in_use(index) { indexes.push(index) }
+      bits &= bits - 1
+    }
+  }
+
+  indexes
 }
