@@ -9,7 +9,6 @@ import ./core/counts { Counts }
 import ./core/heap { Heap }
 import ./core/layouts { Layouts, Site, no_site }
 import ./core/pool { Key, Pool }
-import ./core/queues { no_place }
 import ./core/refusal
 import ./core/stack { Stack }
 import ./core/tags { Word }
@@ -57,7 +56,7 @@ pub type Runtime {
   counts: Counts = Counts.new(),
   loans: Pool<Lent> = Pool.new(),
   // How many loans there are from each frame that has any, by its task and offset.
-  lent_frames: Map<(Int, Int), Int> = Map(),
+  frame_loans: Map<(Int, Int), Int> = Map(),
 }
 
 pub fn Runtime.new() -> Runtime { Runtime {} }
@@ -77,7 +76,7 @@ pub fn Runtime.spawn(edit self) -> Task { Task { key: @tasks.add() } }
 // Ends a task, even if it still has frames or is waiting, and frees its stack.
 pub fn Runtime.finish(edit self, task: Task) fails Refusal {
   @select(task)
-  if @tasks.current.stack.loans > 0 { fail Refusal.lent_out }
+  if @tasks.current.stack.lent_frames > 0 { fail Refusal.lent_out }
   @wake(task)
   @tasks.remove()
 }
@@ -115,7 +114,7 @@ pub inline fn Runtime.leave(edit self, task: Task, value: Value = :number(0)) ->
     fail Refusal.would_dangle
   }
 
-  if frames.loans > 0 {
+  if frames.lent_frames > 0 {
     hint.cold_path()
     if @is_top_frame_lent() { fail Refusal.lent_out }
   }
@@ -257,7 +256,7 @@ fn Runtime.write_any(edit self, link: Link, index: Int, value: Value) {
     return @counts.store(edit @heap, heap.Pointer(field.bits), @word_of(value))
   }
 
-  @tasks.select_at(link.owner, @layouts)
+  @tasks.select_at(link.owner, @layouts, @heap)
   @check_usable(value)
   at = offset_in(@tasks.current.stack, field)
   if @may_dangle(at, value) and @frame_of(@word_of(value).bits) > at { fail Refusal.would_dangle }
@@ -266,10 +265,10 @@ fn Runtime.write_any(edit self, link: Link, index: Int, value: Value) {
 
 // ---- Waiting ----
 
-pub fn Runtime.open_queue(edit self) -> Queue { Queue { key: @tasks.queues.open() } }
+pub fn Runtime.open_queue(edit self) -> Queue { Queue { key: @tasks.open_queue() } }
 
 // The queue has to be empty.
-pub fn Runtime.close_queue(edit self, queue: Queue) fails Refusal { @tasks.queues.close(queue.key) }
+pub fn Runtime.close_queue(edit self, queue: Queue) fails Refusal { @tasks.close_queue(queue.key) }
 
 // Puts a task to sleep at the back of a queue. The value stays alive while it waits, and may be a
 // link into its own stack. To wait for the first of several things, call this for each queue.
@@ -280,25 +279,21 @@ pub fn Runtime.wait(edit self, task: Task, queue: Queue, value: Value = :number(
   }
 
   @select(task)
-  places = @tasks.queues.join(queue.key, task.key.index, @tasks.current.places, @word_of(value))
-  @tasks.current.places = places
-  @tasks.rest()
+  @tasks.wait(queue.key, @word_of(value))
 }
 
 pub data Waiter { task: Task, value: Value }
 
 // Returns the task at the front of a queue, and what it left there. It stays until it's woken.
 pub fn Runtime.first_waiter(self, queue: Queue) -> Waiter? fails Refusal {
-  place = try @tasks.queues.first(queue.key)
-  task = Task { key: @tasks.key_at(place.task) }
-  Waiter { task, value: @value_in(place.task, place.word) }
+  (index, word) = try @tasks.first_waiter(queue.key)
+  Waiter { task: Task { key: @tasks.key_at(index) }, value: @value_in(index, word) }
 }
 
 // Takes a task out of every queue that it's in, if there are any, so that it can run again.
 pub fn Runtime.wake(edit self, task: Task) fails Refusal {
   @select(task)
-  @tasks.queues.leave_all(@tasks.current.places)
-  @tasks.current.places = no_place
+  @tasks.wake()
 }
 
 // ---- Lending ----
@@ -311,7 +306,7 @@ pub fn Runtime.lend(edit self, link: Link) -> Loan fails Refusal {
   if link.owner == in_heap {
     @heap.write_out(heap.Pointer(link.bits))
   } else {
-    @tasks.select_at(link.owner, @layouts)
+    @tasks.select_at(link.owner, @layouts, @heap)
     @tasks.pin()
     fields = in_span(@tasks.current.stack, link.bits)
     (from, to) = (fields.at(), fields.end())
@@ -354,17 +349,20 @@ fn Runtime.lent(self, loan: Loan) -> Lent { @loans.get(loan.key) else fail Refus
 
 fn Runtime.count_loan(edit self, lent: Lent, change: Int) {
   if lent.owner == in_heap { return }
-  @tasks.select_at(lent.owner, @layouts)
-  @tasks.current.stack.loans += change
+  @tasks.select_at(lent.owner, @layouts, @heap)
   frame = (lent.owner, @frame_of(u64(in_span(@tasks.current.stack, lent.bits))))
-  edit count = @lent_frames.get_or_insert(frame, 0)
+  edit count = @frame_loans.get_or_insert(frame, 0)
+  if count == 0 { @tasks.current.stack.lent_frames += 1 }
   count += change
-  if count == 0 { @lent_frames.swap_remove(frame) }
+  if count == 0 {
+    @tasks.current.stack.lent_frames -= 1
+    @frame_loans.swap_remove(frame)
+  }
 }
 
 fn Runtime.is_top_frame_lent(self) -> Bool {
   hint.no_inline()
-  @lent_frames.has((@tasks.key.index, @tasks.current.stack.frame))
+  @frame_loans.has((@tasks.key.index, @tasks.current.stack.frame))
 }
 
 // ---- Collecting ----
@@ -453,14 +451,14 @@ pub fn Runtime.locate(self, link: Link) -> Position? fails Refusal {
 
 // ---- Helpers ----
 
-inline fn Runtime.select(edit self, task: Task) { @tasks.select(task.key, @layouts) }
+inline fn Runtime.select(edit self, task: Task) { @tasks.select(task.key, @layouts, @heap) }
 
 inline fn Runtime.stack_of(self, task: Task) -> Stack { @tasks.stack_at(@tasks.index_of(task.key)) }
 
 // A sleeping task can't call or return. So its stack never grows, and the frames that its queues
 // point at are still there when it wakes.
 inline fn Runtime.check_awake(self) {
-  if @tasks.current.places != no_place { fail Refusal.asleep }
+  if @tasks.current.is_asleep { fail Refusal.asleep }
 }
 
 // Says why something wasn't found in a stack's top frame.

@@ -21,13 +21,12 @@ pub data Block { span: u32 = 0, start: u32 = 0, end: u32 = 0 }
 
 pub fn Block.words(self) -> Int { Int(@end) - @start }
 
-// Its size is that of the list that it's in.
-type FreeBlock { span: u32, start: u32 }
+pub data Location { span: u32 = 0, start: u32 = 0 }
 
 pub type Blocks {
   pub spans: List<Span> = [Span {}],
   released: List<Int> = [],  // The numbers of spans that have been given back.
-  free: List<List<FreeBlock>> = List.filled(class_of(max_words) + 1, []),
+  free: List<List<Location>> = List.filled(class_of(max_words) + 1, []),
   spare: Block = Block {},  // The largest whole span that's free. It still counts as in use.
   pub readonly reserved_words: Int = 0,
 }
@@ -45,11 +44,19 @@ pub fn Blocks.allocate(edit self, size: Int) -> Block {
   Block { span: free.span, start: free.start, end: u32(free.start + size) }
 }
 
+// Fetches the first few words at a location, which needn't exist.
+pub inline fn Blocks.prefetch(self, at: Location) {
+  span = @spans.get(at.span) else return
+  span.tags.prefetch(at.start)
+  span.tags.prefetch(Int(at.start) + 15)
+  for line in 0..3 { span.words.prefetch(at.start + 8 * line) }
+}
+
 // Returns the size of the roomiest block that's to hand, for a stack that needs at least this.
 pub fn Blocks.roomy_size(self, size: Int) -> Int { max(max(size, page_words), @spare.words()) }
 
 // Cuts a new span into blocks of this size, and returns the first. The rest are free.
-fn Blocks.add_span(edit self, size: Int) -> FreeBlock {
+fn Blocks.add_span(edit self, size: Int) -> Location {
   require size == classes.words_of(class_of(size))
 
   hint.no_inline()
@@ -60,10 +67,10 @@ fn Blocks.add_span(edit self, size: Int) -> FreeBlock {
   @reserved_words += words
   edit free = @free[class_of(size)]
   for index in reverse 1..words / size {
-    free.push(FreeBlock { span: u32(number), start: u32(index * size) })
+    free.push(Location { span: u32(number), start: u32(index * size) })
   }
 
-  FreeBlock { span: u32(number), start: 0 }
+  Location { span: u32(number), start: 0 }
 }
 
 // An empty span is kept until `release_empty_spans`, since the next deep call often needs it.
@@ -75,7 +82,7 @@ pub fn Blocks.release(edit self, block: Block) {
 fn Blocks.add_free(edit self, block: Block) {
   if block.words() == 0 { return }
   @spans[block.span].blocks_in_use -= 1
-  @free[class_of(block.words())].push(FreeBlock { span: block.span, start: block.start })
+  @free[class_of(block.words())].push(Location { span: block.span, start: block.start })
 }
 
 pub fn Blocks.release_empty_spans(edit self) {

@@ -254,6 +254,18 @@ pub inline fn Heap.open(edit self, link: Pointer, visit: fn(edit [u64], edit [Ta
   page.kept_cells += Int(page.tags[start] >= tags.kept) - Int(was_kept)
 }
 
+// Fetches a whole object, if it's only a few cache lines.
+pub inline fn Heap.prefetch_object(self, link: Pointer) {
+  if @pages.get(link.page()) is some(some(page)) {
+    last = link.at() + min(link.fields(), 16) - 1
+    page.tags.prefetch(link.at())
+    page.tags.prefetch(last)
+    page.words.prefetch(link.at())
+    page.words.prefetch((link.at() + last) / 2)
+    page.words.prefetch(last)
+  }
+}
+
 pub inline fn Heap.prefetch(self, link: Pointer) {
   if @pages.get(link.page()) is some(some(page)) {
     page.tags.prefetch(link.at())

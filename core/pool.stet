@@ -39,7 +39,10 @@ pub fn Pool.at(self, index: Int) -> edit T {
   @entries[index].value
 }
 
-pub fn Pool.prefetch(self, index: Int) { @entries.prefetch(index) }
+pub inline fn Pool.prefetch(self, index: Int) {
+  @entries.prefetch(index)
+  @entries.prefetch(index + 1)  // The entry may run on into the next cache line.
+}
 
 pub fn Pool.key_at(self, index: Int) -> Key { Key { index, serial: @entries[index].serial } }
 

@@ -1,6 +1,6 @@
 // One task's frames, and moving them to another block. A stack grows upward from its block's start.
 
-import ./blocks { Block, Blocks, Span }
+import ./blocks { Block, Blocks, Location, Span }
 import ./layouts { Layouts, PlacedRecord, Site, no_site }
 import ./tags
 
@@ -35,14 +35,15 @@ pub type Stack {
   pub readonly block: Block,
   pub readonly frame: u32,
   pub readonly top: u32,
-  pub site: u32 = no_site,  // The top frame's.
-  pub loans: Size = 0,
+  pub site: u32 = no_site,   // The top frame's.
+  pub lent_frames: u32 = 0,  // How many of its frames have something lent out.
 }
 
 pub fn Stack.empty_in(block: Block) -> Stack {
   Stack { block, frame: block.start, top: block.start }
 }
 
+pub fn Stack.location(self) -> Location { Location { span: @block.span, start: @block.start } }
 pub fn Stack.used(self) -> Int { Int(@top) - @block.start }
 
 // A frame's first word is like a return address. It holds its caller's site and size, and no
@@ -121,7 +122,7 @@ pub inline fn Stack.each_heap_link(self, edit span: Span, visit: fn(u64)) {
 // correct any links into the stack that are kept elsewhere.
 pub fn Stack.move(edit self, edit blocks: Blocks, size: Int) {
   require size != @block.words(), size >= @used()
-  proved require @loans == 0
+  proved require @lent_frames == 0
   tested claim @block.words() == size and @used() == (old self).used()
   tested claim Int(@top) - @frame == Int(old @top) - old @frame
 

@@ -11,22 +11,22 @@
 
 import hint
 import ./blocks { Block, Blocks, Span }
-import ./heap
+import ./heap { Heap }
 import ./layouts { Layouts, Site }
 import ./pool { Key, Pool }
-import ./queues { Queues, no_place }
+import ./queues { Queues }
 import ./refusal { Refusal }
-import ./sizing { BlockWords, min_block_words }
+import ./sizing { min_block_words }
 import ./stack { Pointer, Stack }
-import ./tags
+import ./tags { Word }
 import ./tracer { Tracer }
 
 pub data TaskState {
   stack: Stack = Stack.empty_in(Block {}),
-  size: BlockWords = min_block_words,
-  dead_records: u32 = 0,   // How many its last trace found.
-  stamp: Int,              // A Link into the stack is good while it has the same stamp.
-  places: Int = no_place,  // The head of the list of its places in queues.
+  size: u32 = min_block_words,
+  dead_records: u32 = 0,  // How many its last trace found.
+  is_asleep: Bool = false,
+  stamp: Int,  // A Link into the stack is good while it has the same stamp.
 }
 
 // No task has this key, and no Link has this stamp.
@@ -47,7 +47,7 @@ pub type Tasks {
   pub readonly heap_stamp: Int = 0,
   last_stamp: Int = 0,
   pool: Pool<TaskState> = Pool.new(),
-  pub queues: Queues = Queues.new(),
+  queues: Queues = Queues.new(),
   pub readonly blocks: Blocks = Blocks.new(),
   borrower: Key = nobody,  // No other stack's block is larger than its size.
   pub readonly stack_words: Int = 0,  // The total of the sizes.
@@ -69,7 +69,7 @@ pub fn Tasks.add(edit self) -> Key {
 
 // ---- Reading any task ----
 
-pub fn Tasks.index_of(self, key: Key) -> Int {
+pub inline fn Tasks.index_of(self, key: Key) -> Int {
   if @pool.get(key) is none { fail Refusal.no_such_task }
   key.index
 }
@@ -108,14 +108,20 @@ fn Tasks.renew_stamps(edit self) {
 
 // ---- Switching ----
 
-pub inline fn Tasks.select(edit self, key: Key, layouts: Layouts) {
+pub inline fn Tasks.select(edit self, key: Key, layouts: Layouts, objects: Heap) {
   if key.serial != @key.serial {
     hint.cold_path()
-    @select_at(@index_of(key), layouts)
+    @select_other(key, layouts, objects)
   }
 }
 
-pub fn Tasks.select_at(edit self, index: Int, layouts: Layouts) {
+fn Tasks.select_other(edit self, key: Key, layouts: Layouts, objects: Heap) {
+  hint.no_inline()
+  @prefetch(key.index)
+  @select_at(@index_of(key), layouts, objects)
+}
+
+pub fn Tasks.select_at(edit self, index: Int, layouts: Layouts, objects: Heap) {
   hint.no_inline()
   if index == @key.index { return }
   @suspend()
@@ -123,12 +129,23 @@ pub fn Tasks.select_at(edit self, index: Int, layouts: Layouts) {
   @key = @pool.key_at(index)
   @top_site = layouts.sites[@current.stack.site]
   @update_limit()
+  is_new = not @is_touched(index)
+  if is_new { @blocks.prefetch(@current.stack.location()) }
   @swap_span()
-  if not @is_touched(index) {
-    @touched[index >> 6] |= u64(1) << (index & 63)
-    @dead_records -= @current.dead_records
-    @current.each_heap_link(edit @span, edit @queues, link => @dropped.push(link))
-  }
+  if not is_new { return }
+
+  if @current.is_asleep { @queues.prefetch_queue_of(index) }
+  @touched[index >> 6] |= u64(1) << (index & 63)
+  @dead_records -= @current.dead_records
+  @current.each_heap_link(index, edit @span, edit @queues, link => {
+    objects.prefetch_object(link)  // The task is likely to use it soon.
+    @dropped.push(link)
+  })
+}
+
+inline fn Tasks.prefetch(self, index: Int) {
+  @pool.prefetch(index)
+  @queues.prefetch_place(index)
 }
 
 inline fn Tasks.is_touched(self, index: Int) -> Bool {
@@ -137,12 +154,14 @@ inline fn Tasks.is_touched(self, index: Int) -> Bool {
 
 inline fn TaskState.each_heap_link(
   self,
+  index: Int,
   edit span: Span,
   edit queues: Queues,
   visit: fn(heap.Pointer),
 ) {
   @stack.each_heap_link(edit span, bits => visit(heap.Pointer(bits)))
-  queues.each_word(@places, (edit word) => {
+  if not @is_asleep { return }
+  queues.each_word(index, (edit word) => {
     if word.tag == tags.heap_link { visit(heap.Pointer(word.bits)) }
   })
 }
@@ -183,6 +202,35 @@ pub fn Tasks.remove(edit self) {
   @pool.remove(key)
 }
 
+// ---- Waiting ----
+
+pub fn Tasks.open_queue(edit self) -> Key { @queues.open() }
+pub fn Tasks.close_queue(edit self, queue: Key) { @queues.close(queue) }
+
+// Returns the index of the task at the front of a queue, and what it left there.
+pub inline fn Tasks.first_waiter(self, queue: Key) -> (Int, Word)? {
+  front = try @queues.first(queue)
+  @prefetch(front.task)
+  @blocks.prefetch(front.likely_stack)
+  (front.task, @queues.word_at(front.place))
+}
+
+// Puts the current task to sleep, and gives back the memory that it won't need.
+pub fn Tasks.wait(edit self, queue: Key, word: Word) {
+  if not @queues.is_open(queue) { fail Refusal.no_such_queue }
+  @queues.join(queue.index, @key.index, @current.is_asleep, word)
+  @current.is_asleep = true
+  @swap_span()
+  @current.rest(@key.index, edit @blocks, edit @queues)
+  @swap_span()
+  @update_limit()
+  @queues.note_stack(queue.index, @key.index, @current.stack.location())
+}
+
+pub inline fn Tasks.wake(edit self) {
+  if replace(edit @current.is_asleep, false) { @queues.leave_all(@key.index) }
+}
+
 // ---- Sizing and moving the current task's stack ----
 
 inline fn Tasks.update_limit(edit self) {
@@ -190,63 +238,59 @@ inline fn Tasks.update_limit(edit self) {
   @limit = min(Int(block.start) + @current.size, block.end)
 }
 
-inline fn Tasks.resize(edit self, size: BlockWords) {
-  @stack_words += size - @current.size
-  @current.size = size
-  @update_limit()
-}
-
 // Makes room for a frame that would go past the limit.
 pub fn Tasks.grow(edit self, frame_words: Int) {
   hint.no_inline()
-  if @current.stack.loans > 0 { fail Refusal.lent_out }
+  if @current.stack.lent_frames > 0 { fail Refusal.lent_out }
   needed = @current.stack.used() + frame_words
-  @resize(sizing.grown(@current.size, needed))
-  if needed <= @current.stack.block.words() { return }
+  size = sizing.grown(@current.size, needed)
+  @stack_words += size - @current.size
+  @current.size = u32(size)
+  if needed <= @current.stack.block.words() { return @update_limit() }
 
   @swap_span()
   if @borrower != @key and edit @pool.get(@borrower) is some(other) {
-    other.rest(edit @blocks, edit @queues)
+    other.rest(@borrower.index, edit @blocks, edit @queues)
   }
 
   @borrower = @key
-  @current.move(edit @blocks, edit @queues, @blocks.roomy_size(@current.size))
+  @current.move(@key.index, edit @blocks, edit @queues, @blocks.roomy_size(@current.size))
   @swap_span()
   @update_limit()
 }
 
 // Gets the stack ready to be lent out. It can't move after that, so it needs all of its size now.
 pub fn Tasks.pin(edit self) {
-  if @current.stack.loans > 0 { return }
+  if @current.stack.lent_frames > 0 { return }
   @swap_span()
-  @current.move(edit @blocks, edit @queues, @current.size)
-  @swap_span()
-  @update_limit()
-}
-
-// Gives back the memory that the stack doesn't need while it isn't running.
-pub fn Tasks.rest(edit self) {
-  @swap_span()
-  @current.rest(edit @blocks, edit @queues)
+  @current.move(@key.index, edit @blocks, edit @queues, @current.size)
   @swap_span()
   @update_limit()
 }
 
-inline fn TaskState.rest(edit self, edit blocks: Blocks, edit queues: Queues) {
-  if @stack.loans > 0 { return }
-  words = sizing.at_rest(@size, @stack.block.words(), @stack.used(), @places != no_place)
-  @move(edit blocks, edit queues, words)
+// Gives back the memory that a stack doesn't need while it isn't running.
+inline fn TaskState.rest(edit self, index: Int, edit blocks: Blocks, edit queues: Queues) {
+  if @stack.lent_frames > 0 { return }
+  words = sizing.at_rest(@size, @stack.block.words(), @stack.used(), @is_asleep)
+  @move(index, edit blocks, edit queues, words)
 }
 
 // Puts the stack in a block of this size, and corrects all the links into it.
-inline fn TaskState.move(edit self, edit blocks: Blocks, edit queues: Queues, words: Int) {
-  proved require @stack.loans == 0
+inline fn TaskState.move(
+  edit self,
+  index: Int,
+  edit blocks: Blocks,
+  edit queues: Queues,
+  words: Int,
+) {
+  proved require @stack.lent_frames == 0
 
   if words == @stack.block.words() { return }
   from = @stack.block.start
   @stack.move(edit blocks, words)
+  if not @is_asleep { return }
   to = @stack.block.start
-  queues.each_word(@places, (edit word) => {
+  queues.each_word(index, (edit word) => {
     if word.tag == tags.stack_link { word.bits = u64(Pointer(word.bits).correct(from, to)) }
   })
 }
@@ -274,24 +318,28 @@ pub fn Tasks.collect(edit self, layouts: Layouts) -> Traced {
   var traced = Traced { dropped: @dropped.take() }, marker = Tracer.new()
   indexes = @take_touched()
   for position, index in indexes {
-    if indexes.get(position + 2 * lookahead) is some(later) { @pool.prefetch(later) }
-    if indexes.get(position + lookahead) is some(later) { @prefetch_memory(@pool.at(later)) }
+    if indexes.get(position + 2 * lookahead) is some(later) { @prefetch(later) }
+    if indexes.get(position + lookahead) is some(later) {
+      @blocks.prefetch(@pool.at(later).stack.location())
+    }
 
     edit state = @pool.at(index)
     edit span = @blocks.spans[state.stack.block.span]
-    @queues.each_word(state.places, (edit word) => {
-      if word.tag == tags.stack_link { tracer.mark(edit span, Pointer(word.bits)) }
-    })
+    if state.is_asleep {
+      @queues.each_word(index, (edit word) => {
+        if word.tag == tags.stack_link { tracer.mark(edit span, Pointer(word.bits)) }
+      })
+    }
 
     state.dead_records = u32(marker.trace(edit span, layouts, state.stack))
     @dead_records += state.dead_records
-    state.each_heap_link(edit span, edit @queues, link => traced.roots.push(link))
+    state.each_heap_link(index, edit span, edit @queues, link => traced.roots.push(link))
 
-    size = sizing.shrunk(state.size, state.stack.used(), state.stack.loans > 0)
+    size = sizing.shrunk(state.size, state.stack.used(), state.stack.lent_frames > 0)
     traced.shrunk_stacks += Int(size < state.size)
     @stack_words += size - state.size
-    state.size = size
-    state.rest(edit @blocks, edit @queues)
+    state.size = u32(size)
+    state.rest(index, edit @blocks, edit @queues)
   }
 
   @renew_stamps()
@@ -302,13 +350,6 @@ pub fn Tasks.collect(edit self, layouts: Layouts) -> Traced {
 
 // Stacks are fetched this many ahead, so that their cache misses overlap.
 const lookahead = 8
-
-inline fn Tasks.prefetch_memory(self, state: TaskState) {
-  span = @blocks.spans[state.stack.block.span]
-  span.words.prefetch(state.stack.frame)
-  span.tags.prefetch(state.stack.frame)
-  @queues.prefetch(state.places)
-}
 
 // Returns the indexes of the touched tasks that haven't finished, and leaves none touched.
 fn Tasks.take_touched(edit self) -> List<Int> {
