@@ -97,7 +97,9 @@ pub inline fn Heap.allocate(edit self, fields: Int) -> Pointer {
   edit batch = @batches[class]
   cell = u64(batch.free.trailing_zeros())
   batch.free &= batch.free - 1
-  Pointer(batch.first + cell * batch.cell_words + (u64(fields) << 16))
+  link = Pointer(batch.first + cell * batch.cell_words + (u64(fields) << 16))
+  page_at(@pages, link.page()).words.prefetch(link.at() + 48)
+  link
 }
 
 fn Heap.allocate_large(edit self, fields: Int) -> Pointer {
@@ -131,6 +133,7 @@ fn Heap.refill(edit self, class: Int) {
     }
 
     cursor.cursor_at += count * cell_words
+    for at in cursor.cursor_at..cursor.cursor_at + count * cell_words by 64 { page.tags.prefetch(at) }
     free = clear_free_cells(edit page.tags[start..cursor.cursor_at], count, cell_words)
     first = (u64(number) << 32) | u64(start + 1)
     @batches[class] = Batch { free, first, cell_words: u64(cell_words) }
