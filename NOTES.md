@@ -30,5 +30,7 @@
   out of all of them.
 - `lent_words` is refused while the lent fields hold a link, even a dead one.
 - Memory is given back by a collection, a span at a time. A span is 64 KiB or one larger cell, and
-  is kept while anything in it is alive. Nothing is moved just to empty one.
+  is kept while anything in it is alive. Nothing is moved just to empty one. If a program keeps
+  refilling the heap's empty spans, a collection keeps as many as were just reused, and never more
+  than the heap has in use.
 - The tables of tasks, queues and loans stay at their largest size, and reuse their entries.

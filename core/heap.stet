@@ -58,6 +58,9 @@ pub type Heap {
   batches: [Batch; class_count] = [Batch {}; class_count],
   classes: List<Class> = List.filled(class_count, Class {}),
   large: List<Large> = [],
+  spare_pages: List<Int> = [],  // These are empty, and belong to no class.
+  pages_taken: Int = 0,         // How many the classes have taken since the last sweep.
+  pages_emptied: Int = 0,       // How many that sweep found empty.
   released_pages: List<Int> = [],
   released_large: List<Int> = [],
   handed_out: Total = Total {},  // This includes the free cells in the batches.
@@ -118,7 +121,7 @@ fn Heap.refill(edit self, class: Int) {
   cell_words = classes.words_of(class)
   while @batches[class].free == 0 {
     if @classes[class].cursor_page == @classes[class].pages.size {
-      @classes[class].pages.push(@add_page(cell_words))
+      @classes[class].pages.push(@take_page(cell_words))
     }
 
     edit cursor = @classes[class]
@@ -133,7 +136,10 @@ fn Heap.refill(edit self, class: Int) {
     }
 
     cursor.cursor_at += count * cell_words
-    for at in cursor.cursor_at..cursor.cursor_at + count * cell_words by 64 { page.tags.prefetch(at) }
+    for at in cursor.cursor_at..cursor.cursor_at + count * cell_words by 64 {
+      page.tags.prefetch(at)
+    }
+
     free = clear_free_cells(edit page.tags[start..cursor.cursor_at], count, cell_words)
     first = (u64(number) << 32) | u64(start + 1)
     @batches[class] = Batch { free, first, cell_words: u64(cell_words) }
@@ -155,12 +161,18 @@ fn clear_free_cells(edit cells: [Tag], count: Int, cell_words: Int) -> u64 {
   free
 }
 
-fn Heap.add_page(edit self, cell_words: Int) -> Int {
+fn Heap.take_page(edit self, cell_words: Int) -> Int {
+  number = @spare_pages.pop() else @add_page()
+  page_at(edit @pages, number).cell_words = u32(cell_words)
+  @pages_taken += 1
+  number
+}
+
+fn Heap.add_page(edit self) -> Int {
   number = @released_pages.pop() else @pages.size
   if number == first_large { panic("the pages would fill the address space") }
   @pages.grow_to(number + 1, none)
   @pages[number] = Box.of(Page {})
-  page_at(edit @pages, number).cell_words = u32(cell_words)
   @reserved_words += page_words
   number
 }
@@ -276,7 +288,7 @@ pub inline fn Heap.prefetch(self, link: Pointer) {
   }
 }
 
-// Frees each object that isn't kept, and gives back the pages that are empty.
+// Frees each object that isn't kept, and gives back the memory that's left empty.
 pub fn Heap.sweep(edit self) {
   @batches.fill(Batch {})
   @handed_out = Total {}
@@ -284,17 +296,15 @@ pub fn Heap.sweep(edit self) {
     class.pages.retain(number => {
       page = page_at(@pages, number)
       @handed_out.add(page.kept_cells, page.cell_words)
-      if page.kept_cells > 0 { return true }
-      @pages[number] = none
-      @released_pages.push(number)
-      @reserved_words -= page_words
-      false
+      if page.kept_cells == 0 { @spare_pages.push(number) }
+      page.kept_cells > 0
     })
 
     class.cursor_page = 0
     class.cursor_at = 0
   }
 
+  @release_spare_pages()
   for index, edit large in @large {
     if large.words.is_empty() { continue }
     if large.tags[0] >= tags.kept {
@@ -304,5 +314,19 @@ pub fn Heap.sweep(edit self) {
       large = Large {}
       @released_large.push(index)
     }
+  }
+}
+
+// A new page has to be zeroed, so a program that fills pages as fast as they're emptied keeps them.
+// It only keeps as many as it has just reused, and never more than it has in use.
+fn Heap.release_spare_pages(edit self) {
+  pages_in_use = @classes.sum(class => class.pages.size)
+  allowed = min(min(@pages_taken, @pages_emptied), pages_in_use)
+  @pages_emptied = @spare_pages.size
+  @pages_taken = 0
+  while @spare_pages.size > allowed and @spare_pages.pop() is some(number) {
+    @pages[number] = none
+    @released_pages.push(number)
+    @reserved_words -= page_words
   }
 }

@@ -45,3 +45,24 @@ test "objects never overlap, and pages are given back once they're empty" {
   heap.keep_only([], objects)
   expect heap.total() == Total {} and heap.reserved_words == 0
 }
+
+test "empty pages are only kept while they're being reused, and come back empty for any size" {
+  var heap = Heap.new()
+  live = List.filled_by(12, _ => heap.allocate(max_cell_words - 1))
+  for (fields, garbage_pages, spare_pages) in [
+    (1, 2, 0),
+    (3, 2, 2),
+    (7, 5, 2),
+    (1, 5, 3),
+    (1, 0, 0),
+  ] {
+    for _ in 0..garbage_pages * page_words / (fields + 1) {
+      object = heap.allocate(fields)
+      expect heap.tags_from(object).all(tag => tag == tags.unwritten)
+      expect heap.try_store(object, fields - 1, Word { bits: 1, tag: tags.heap_link })
+    }
+
+    heap.keep_only(live)
+    expect heap.reserved_words == (3 + spare_pages) * page_words
+  }
+}
