@@ -119,8 +119,96 @@ fn scattered_heap() {
   timed("collecting them", () => check(runtime.collect().freed_objects == 1, "freed objects"))
 }
 
+// The rest are the kinds of work that the package's fast paths don't suit.
+
+// Dropping a link into a ring puts all of it on trial, so it's visited twice.
+fn changing_ring() {
+  count = 2_000_000
+  var runtime = Runtime.new(), rng = random.new(1)
+  var nodes = List.filled_by(count, _ => runtime.allocate(2))
+  rng.shuffle(edit nodes)
+  for index, node in nodes {
+    runtime.write(node, 0, :link(nodes[(index + 1) % count]))
+    runtime.write(node, 1, :link(nodes[index / 2]))
+  }
+
+  holder = runtime.allocate(1)
+  runtime.write(holder, 0, :link(nodes[0]))
+  loan = runtime.lend(holder)
+  runtime.collect()
+  runtime.write(
+    runtime.lent_link(loan),
+    0,
+    runtime.read(link_in(runtime.read(runtime.lent_link(loan), 0)), 0),
+  )
+  timed("collecting a ring of {count} objects that has lost a link", () => {
+    check(runtime.collect().freed_objects == 0, "a live ring")
+  })
+
+  runtime.give_back(loan)
+  timed("freeing it", () => check(runtime.collect().freed_objects == count + 1, "a dead ring"))
+}
+
+fn taking_turns() {
+  turns = 5_000_000
+  var runtime = Runtime.new()
+  function = runtime.declare(Layout { slots: 2, records: [2], safepoints: [[0]] })
+  tasks = List.filled_by(1000, _ => runtime.spawn())
+  for task in tasks { runtime.call(task, function) }
+  timed("{turns} turns of a call and a return", () => {
+    for turn in 0..turns {
+      runtime.call(tasks[turn % 1000], function, [:number(u64(turn))])
+      check(runtime.slot(tasks[turn % 1000], 0) == :number(u64(turn)), "an argument")
+      runtime.leave(tasks[turn % 1000])
+    }
+  })
+
+  queue = runtime.open_queue()
+  timed("{turns} turns that also sleep and wake", () => {
+    for turn in 0..turns {
+      task = tasks[turn % 1000]
+      runtime.wake(task)
+      runtime.call(task, function)
+      runtime.leave(task)
+      runtime.wait(task, queue, :link(runtime.record(task, 0)))
+    }
+  })
+}
+
+fn old_objects() {
+  count = 20_000_000
+  var runtime = Runtime.new()
+  loans = [runtime.lend(runtime.allocate(1024)), runtime.lend(runtime.allocate(4096))]
+  runtime.collect()
+  for index, size in ["small", "large"] {
+    array = runtime.lent_link(loans[index])
+    timed("{count} writes and reads in an old, {size} object", () => {
+      for step in 0..count {
+        runtime.write(array, step & 1023, :number(u64(step)))
+        check(runtime.read(array, (step + 1) & 1023) is :number(_), "a field")
+      }
+    })
+  }
+}
+
+fn tiny_programs() {
+  timed("10000 runtimes with one task and one object", () => {
+    for _ in 0..10_000 {
+      var runtime = Runtime.new()
+      task = runtime.spawn()
+      runtime.call(task, runtime.declare(Layout { slots: 1, safepoints: [[0]] }))
+      runtime.set_slot(task, 0, :link(runtime.allocate(1)))
+      check(runtime.collect().freed_objects == 0, "a tiny heap")
+    }
+  })
+}
+
 fn main() {
   sleeping_tasks()
   deep_stack()
   scattered_heap()
+  changing_ring()
+  taking_turns()
+  old_objects()
+  tiny_programs()
 }
