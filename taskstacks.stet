@@ -384,7 +384,14 @@ pub fn Runtime.collect(edit self) -> ignorable Report {
   var traced = @tasks.collect(@layouts)
   traced.roots.extend(lent_objects)
   for link in traced.dropped { @counts.drop(link) }
-  @counts.update(edit @heap, traced.roots)
+
+  // Following what was dropped is worth a few links for each root that was traced, and a small part
+  // of what tracing everything would cost.
+  budget = 2 * traced.roots.size + (objects_before + @tasks.count()) / 16
+  if not @counts.update(edit @heap, traced.roots, budget) {
+    counts.recount(edit @heap, @tasks.all_roots() + lent_objects)
+  }
+
   @heap.sweep()
 
   // Loans are counted afresh each time, so a loan that's given back needs no note.

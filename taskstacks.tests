@@ -166,6 +166,37 @@ test "a link to the end of a large object keeps all of it, and a finished task k
     == Usage { tasks: 0, stack_words: 0, heap_objects: 0, heap_words: 0, reserved_words: 0 }
 }
 
+test "losing most of the heap at once keeps what untouched tasks, queues and loans hold" {
+  var runtime = Runtime.new()
+  (task, idle, queue) = (runtime.start(), runtime.start(), runtime.open_queue())
+  runtime.set_slot(idle, 0, runtime.boxed(1))
+  runtime.wait(idle, queue, runtime.boxed(2))
+  loan = runtime.lend(link_in(runtime.boxed(3)))
+  last = runtime.allocate(2)
+  runtime.write(last, 0, runtime.slot(idle, 0))
+  var head = last
+  for _ in 0..100 {
+    node = runtime.allocate(1)
+    runtime.write(node, 0, :link(head))
+    head = node
+  }
+
+  if each(true, false) { runtime.write(last, 1, :link(head)) }
+  runtime.set_slot(task, 0, :link(head))
+  expect runtime.collect().freed_objects == 0
+  runtime.finish(task)
+  expect runtime.collect().freed_objects == 101
+
+  // The counts are right again, so each of the others goes when its last link does.
+  runtime.wake(idle)
+  expect runtime.collect().freed_objects == 1
+  runtime.give_back(loan)
+  expect runtime.collect().freed_objects == 1
+  expect runtime.read(link_in(runtime.slot(idle, 0)), 0) == :number(1)
+  runtime.finish(idle)
+  expect runtime.collect().freed_objects == 1
+}
+
 // Calls a function with a frame of this many words, and returns from it.
 fn Runtime.go_deep(edit self, task: Task, words: Int) {
   @call(task, @declare(Layout { slots: words - 1, safepoints: [[]] }))

@@ -3,7 +3,8 @@
 // The header of each object that has survived a collection counts the links that led to it then.
 // A collection adds the links that are new, which traces the new objects, and takes away those that
 // have gone. An object is dead if that leaves it with none, or with only links from dead cycles.
-// The result is exactly that of tracing everything again.
+// The result is exactly that of tracing everything again, which is done instead if it looks
+// quicker.
 
 import ./heap { Heap, Pointer }
 import ./tags { Tag, Word }
@@ -39,7 +40,10 @@ pub inline fn Counts.store(edit self, edit objects: Heap, field: Pointer, word: 
 }
 
 // Adds links from outside the heap, and then leaves the live objects kept, and no others.
-pub fn Counts.update(edit self, edit objects: Heap, roots: [Pointer]) {
+//
+// Dropping one link can lead to visiting the whole heap twice. So this gives up, and returns false,
+// once the dropped links have led to `budget` more. The counts are then wrong until a `recount`.
+pub fn Counts.update(edit self, edit objects: Heap, roots: [Pointer], budget: Int) -> Bool {
   var pending = List<Pointer>()
   each_object(edit objects, roots, (_, edit words, edit flags) => {
     add_link(edit words, edit flags, edit pending)
@@ -55,13 +59,24 @@ pub fn Counts.update(edit self, edit objects: Heap, roots: [Pointer]) {
     })
   }
 
-  drain(edit objects, edit pending, (_, edit words, edit flags, edit more) => {
+  add_links(edit objects, edit pending)
+  var left = budget + @dropped.size
+  suspects = take_away(edit objects, @dropped.take(), edit left)
+  if left >= 0 { free_cycles(edit objects, suspects, edit left) }
+  each_object(edit objects, roots, (_, edit words, edit _) => { words[0] &= ~rooted })
+  left >= 0
+}
+
+// Traces the whole heap from all the links outside it, and counts every link afresh.
+pub fn recount(edit objects: Heap, take roots: List<Pointer>) {
+  objects.keep_nothing()
+  add_links(edit objects, edit roots)
+}
+
+fn add_links(edit objects: Heap, edit links: List<Pointer>) {
+  drain(edit objects, edit links, (_, edit words, edit flags, edit more) => {
     add_link(edit words, edit flags, edit more)
   })
-
-  suspects = take_away(edit objects, @dropped.take())
-  free_cycles(edit objects, suspects)
-  each_object(edit objects, roots, (_, edit words, edit _) => { words[0] &= ~rooted })
 }
 
 // Counts a link to an object. If the object is new, it's kept, and its own links have to be added.
@@ -78,9 +93,11 @@ inline fn add_link(edit words: [u64], edit flags: [Tag], edit pending: List<Poin
 
 // Takes these links away, and frees what's left with none. Returns the objects that lost a link and
 // survived, since a cycle may be all that they have left.
-fn take_away(edit objects: Heap, take links: List<Pointer>) -> List<Pointer> {
+fn take_away(edit objects: Heap, take links: List<Pointer>, edit budget: Int) -> List<Pointer> {
   var suspects = List<Pointer>()
   drain(edit objects, edit links, (link, edit words, edit flags, edit more) => {
+    budget -= 1
+    if budget < 0 { return more.clear() }
     words[0] -= 1
     if words[0] == 0 {
       push_links(words, flags, edit more)
@@ -96,17 +113,20 @@ fn take_away(edit objects: Heap, take links: List<Pointer>) -> List<Pointer> {
 // This is trial deletion. It takes away the links inside all that the suspects lead to. Whatever
 // still has a count is wanted from outside, so it gets its links back, as does all that it leads
 // to.
-fn free_cycles(edit objects: Heap, suspects: [Pointer]) {
+fn free_cycles(edit objects: Heap, suspects: [Pointer], edit budget: Int) {
   var tried = List<Pointer>(), pending = List<Pointer>()
   each_object(edit objects, suspects, (link, edit words, edit flags) => {
     if flags[0] >= tags.kept and put_on_trial(edit words, flags, edit pending) { tried.push(link) }
   })
 
   drain(edit objects, edit pending, (link, edit words, edit flags, edit more) => {
+    budget -= 1
+    if budget < 0 { return more.clear() }
     words[0] -= 1
     if put_on_trial(edit words, flags, edit more) { tried.push(link) }
   })
 
+  if budget < 0 { return }
   var undecided = tried.size
   for index, link in tried {
     if undecided == 0 { return }

@@ -26,9 +26,11 @@ fn Graph.set(edit self, holder: Pointer, field: Int, target: Pointer?) {
 }
 
 // Expects the objects that are kept to be those that a full trace reaches.
-fn Graph.collect(edit self) {
-  @counts.update(edit @objects, @new_roots)
+fn Graph.collect(edit self, budget: Int = 10_000) {
+  is_done = @counts.update(edit @objects, @new_roots, budget)
   @roots.append(@new_roots.take())
+  expect is_done or budget < 10_000
+  if not is_done { recount(edit @objects, @roots) }
   var pending = copy @roots, reached = Set<Pointer>()
   while pending.pop() is some(object) {
     if reached.add(object) and @links.get(object) is some(targets) {
@@ -89,6 +91,6 @@ test "a collection keeps just what a full trace would, however the graph changes
       }
     }
 
-    graph.collect()
+    if rng.below(4) == 0 { graph.collect(rng.below(10)) } else { graph.collect() }
   }
 }

@@ -288,6 +288,20 @@ pub inline fn Heap.prefetch(self, link: Pointer) {
   }
 }
 
+// Takes the flags off every object, so that the heap can be traced as if it were all new.
+pub fn Heap.keep_nothing(edit self) {
+  for edit large in @large {
+    for edit tag in large.tags { tag &= tags.kinds }
+  }
+
+  for edit entry in @pages {
+    if edit entry is some(page) {
+      for edit tag in page.tags { tag &= tags.kinds }
+      page.kept_cells = 0
+    }
+  }
+}
+
 // Frees each object that isn't kept, and gives back the memory that's left empty.
 pub fn Heap.sweep(edit self) {
   @batches.fill(Batch {})

@@ -1,10 +1,5 @@
-fn Heap.keep_only(edit self, kept: [Pointer], all: [Pointer] = []) {
-  for object in all {
-    @open(object, (edit _, edit flags) => {
-      for edit tag in flags { tag &= tags.kinds }
-    })
-  }
-
+fn Heap.keep_only(edit self, kept: [Pointer]) {
+  @keep_nothing()
   for object in kept {
     @open(object, (edit _, edit flags) => {
       for edit tag in flags { tag |= tags.kept }
@@ -42,7 +37,7 @@ test "objects never overlap, and pages are given back once they're empty" {
   for i in 1..objects.size { expect u64(objects[i - 1]) + u64(fields) < u64(objects[i]) }
   expect objects.all(object => heap.words_from(object).size == fields)
 
-  heap.keep_only([], objects)
+  heap.keep_only([])
   expect heap.total() == Total {} and heap.reserved_words == 0
 }
 

@@ -348,6 +348,20 @@ pub fn Tasks.collect(edit self, layouts: Layouts) -> Traced {
   traced
 }
 
+// Returns every task's links to the heap. It's for just after `collect`, when they're all live.
+pub fn Tasks.all_roots(edit self) -> List<heap.Pointer> {
+  @suspend()
+  var roots = List<heap.Pointer>()
+  for index in 0..@pool.index_count() {
+    if not @pool.is_in_use(index) { continue }
+    state = @pool.at(index)
+    edit span = @blocks.spans[state.stack.block.span]
+    state.each_heap_link(index, edit span, edit @queues, link => roots.push(link))
+  }
+
+  roots
+}
+
 // Stacks are fetched this many ahead, so that their cache misses overlap.
 const lookahead = 8
 

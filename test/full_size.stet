@@ -121,7 +121,7 @@ fn scattered_heap() {
 
 // The rest are the kinds of work that the package's fast paths don't suit.
 
-// Dropping a link into a ring puts all of it on trial, so it's visited twice.
+// Dropping a link into a ring puts all of it in doubt, so the whole heap is traced again.
 fn changing_ring() {
   count = 2_000_000
   var runtime = Runtime.new(), rng = random.new(1)
