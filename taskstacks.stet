@@ -189,7 +189,7 @@ pub inline fn Runtime.allocate(edit self, fields: Int) -> Link fails Refusal {
 }
 
 // Returns a link to a later field of the same record. It keeps the whole record alive.
-pub fn Runtime.field(self, link: Link, index: Int) -> Link fails Refusal {
+pub inline fn Runtime.field(self, link: Link, index: Int) -> Link fails Refusal {
   @check_fresh(link)
   if link.owner == in_heap {
     if not 0 <= index < @heap.fields_from(heap.Pointer(link.bits)) { fail Refusal.no_such_field }

@@ -285,6 +285,21 @@ test "tasks that go deep and then sleep take turns with one block, and are packe
   expect runtime.tasks.blocks.reserved_words == classes.page_words
 }
 
+test "a task that keeps waking without going deep isn't packed until a collection" {
+  var runtime = Runtime.new()
+  (task, queue) = (runtime.start(), runtime.open_queue())
+  for words in [11, 64, 64] {
+    runtime.go_deep(task, 10)
+    runtime.wait(task, queue)
+    expect runtime.stack_of(task).block.words() == words
+    runtime.wake(task)
+  }
+
+  runtime.wait(task, queue)
+  runtime.collect()
+  expect runtime.stack_of(task).block.words() == 11
+}
+
 test "a held link stays good while its stack is packed, pinned or gives back what it borrowed" {
   var runtime = Runtime.new()
   task = runtime.start()

@@ -180,7 +180,7 @@ fn Heap.add_page(edit self) -> Int {
 // ---- Fields ----
 
 // Returns how many fields an object has from this one on.
-pub fn Heap.fields_from(self, link: Pointer) -> Int {
+pub inline fn Heap.fields_from(self, link: Pointer) -> Int {
   if not link.is_large() { return link.fields() }
   @large[link.page() - first_large].words.size - link.large_at()
 }
@@ -227,10 +227,14 @@ pub inline fn Heap.try_store(edit self, link: Pointer, index: Int, word: Word) -
   true
 }
 
-pub fn Heap.load(self, link: Pointer) -> Word {
-  tag = @tags_from(link)[0] & tags.kinds
-  is_real = tag == tags.unwritten and link.is_large()
-  Word { bits: @words_from(link)[0], tag: if is_real { tags.number } else { tag } }
+pub inline fn Heap.load(self, link: Pointer) -> Word {
+  if not link.is_large() {
+    return @try_load(link, 0) else panic("a link leads to a field")
+  }
+
+  large = @large[link.page() - first_large]
+  tag = large.tags[link.large_at()] & tags.kinds
+  Word { bits: large.words[link.large_at()], tag: max(tag, tags.number) }
 }
 
 pub inline fn Heap.open_field(edit self, link: Pointer, visit: fn(edit u64, edit Tag)) {

@@ -57,7 +57,7 @@ pub fn shrunk(size: BlockWords, used: UsedWords, is_lent: Bool) -> BlockWords {
 const max_packed_words = 256
 
 // Returns the block that a stack should be in while it's neither running nor lent out.
-pub fn at_rest(size: BlockWords, block: UsedWords, used: UsedWords, is_asleep: Bool) -> UsedWords {
+pub fn at_rest(size: BlockWords, block: UsedWords, used: UsedWords, is_idle: Bool) -> UsedWords {
   require used <= size, used <= block
   tested claim used <= result <= min(size, block)
 
@@ -65,9 +65,9 @@ pub fn at_rest(size: BlockWords, block: UsedWords, used: UsedWords, is_asleep: B
   tested claim result == min(size, block) or 4 * used < block
 
   // A shallow sleeper ends up small.
-  tested claim if is_asleep and used <= max_packed_words { result <= 4 * used }
+  tested claim if is_idle and used <= max_packed_words { result <= 4 * used }
 
-  is_packed = is_asleep and used <= max_packed_words and 4 * used < block
+  is_packed = is_idle and used <= max_packed_words and 4 * used < block
   if is_packed { classes.words_of(class_of(used)) } else { min(size, block) }
 }
 

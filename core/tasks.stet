@@ -26,7 +26,8 @@ pub data TaskState {
   size: u32 = min_block_words,
   dead_records: u32 = 0,  // How many its last trace found.
   is_asleep: Bool = false,
-  stamp: Int,  // A Link into the stack is good while it has the same stamp.
+  has_woken: Bool = false,  // Since the last collection.
+  stamp: Int,               // A Link into the stack is good while it has the same stamp.
 }
 
 // No task has this key, and no Link has this stamp.
@@ -228,7 +229,10 @@ pub fn Tasks.wait(edit self, queue: Key, word: Word) {
 }
 
 pub inline fn Tasks.wake(edit self) {
-  if replace(edit @current.is_asleep, false) { @queues.leave_all(@key.index) }
+  if replace(edit @current.is_asleep, false) {
+    @queues.leave_all(@key.index)
+    @current.has_woken = true
+  }
 }
 
 // ---- Sizing and moving the current task's stack ----
@@ -271,7 +275,10 @@ pub fn Tasks.pin(edit self) {
 // Gives back the memory that a stack doesn't need while it isn't running.
 inline fn TaskState.rest(edit self, index: Int, edit blocks: Blocks, edit queues: Queues) {
   if @stack.lent_frames > 0 { return }
-  words = sizing.at_rest(@size, @stack.block.words(), @stack.used(), @is_asleep)
+
+  // A task that wakes without going deep may well do so again, and packing it would save little.
+  is_idle = @is_asleep and not (@has_woken and @size == min_block_words)
+  words = sizing.at_rest(@size, @stack.block.words(), @stack.used(), is_idle)
   @move(index, edit blocks, edit queues, words)
 }
 
@@ -339,6 +346,7 @@ pub fn Tasks.collect(edit self, layouts: Layouts) -> Traced {
     traced.shrunk_stacks += Int(size < state.size)
     @stack_words += size - state.size
     state.size = u32(size)
+    state.has_woken = false
     state.rest(index, edit @blocks, edit @queues)
   }
 
