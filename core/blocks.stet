@@ -35,7 +35,7 @@ pub fn Blocks.new() -> Blocks { Blocks {} }
 
 // The size has to be that of a class. The block may still hold its last owner's words and tags.
 pub fn Blocks.allocate(edit self, size: Int) -> Block {
-  tested claim result.words() == size
+  claim result.words() == size
 
   if size == 0 { return Block {} }
   if size == @spare.words() { return replace(edit @spare, Block {}) }

@@ -58,14 +58,14 @@ const max_packed_words = 256
 
 // Returns the block that a stack should be in while it's neither running nor lent out.
 pub fn at_rest(size: BlockWords, block: UsedWords, used: UsedWords, is_idle: Bool) -> UsedWords {
-  require used <= size, used <= block
-  tested claim used <= result <= min(size, block)
+  require size.is_power_of_two(), used <= size, used <= block
+  claim used <= result <= min(size, block)
 
   // Apart from giving back what it borrowed, it only shrinks if it's using less than a quarter.
-  tested claim result == min(size, block) or 4 * used < block
+  claim result == min(size, block) or 4 * used < block
 
   // A shallow sleeper ends up small.
-  tested claim if is_idle and used <= max_packed_words { result <= 4 * used }
+  claim if is_idle and used <= max_packed_words { result <= 4 * used }
 
   is_packed = is_idle and used <= max_packed_words and 4 * used < block
   if is_packed { classes.words_of(class_of(used)) } else { min(size, block) }

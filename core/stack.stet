@@ -23,7 +23,7 @@ pub inline fn Pointer.correct(self, from: u32, to: u32) -> Pointer {
   spec distance = @at() - from
 
   // It's as far from the base as it was, and reaches the same fields.
-  tested claim if 0 <= distance and to + distance < 1 << 32 {
+  claim if 0 <= distance and to + distance < 1 << 32 {
     result.at() - to == distance and result.fields() == @fields()
   }
 
@@ -123,8 +123,8 @@ pub inline fn Stack.each_heap_link(self, edit span: Span, visit: fn(u64)) {
 pub fn Stack.move(edit self, edit blocks: Blocks, size: Int) {
   require size != @block.words(), size >= @used()
   proved require @lent_frames == 0
-  tested claim @block.words() == size and @used() == (old self).used()
-  tested claim Int(@top) - @frame == Int(old @top) - old @frame
+  claim @block.words() == size and @used() == (old self).used()
+  claim Int(@top) - @frame == Int(old @top) - old @frame
 
   (from, to, used) = (@block, blocks.allocate(size), @used())
 
