@@ -7,6 +7,9 @@
 - **How far is "well below its size"?** Here it's less than a quarter.
 - **May a task run while its memory is lent out?** Here it may, but a call that would have to move
   its stack is refused, and so is returning from the frame that holds the lent record.
+- **May a stack move outside a collection?** Here it may, unless it's lent out: it borrows a roomy
+  block to run in, and is packed when it sleeps. Its size, which is all that a caller sees, still
+  only shrinks in a collection.
 
 ## Rules that must always hold
 1. Nothing that a task can still reach is freed or changed by a collection.
@@ -14,7 +17,7 @@
    object that can't be reached.
 3. Every link into a moved stack keeps its frame and offset, whether it's in a frame or in a waiting
    queue. A number is never mistaken for a link.
-4. A stack shrinks only when it's using less than a quarter of its block, and after a collection no
+4. A stack shrinks only when it's using less than a quarter of its size, and after a collection no
    stack is left like that, unless it's lent out or already the smallest size.
 5. A stack never moves while any of its memory is lent out.
 6. No link ever leads to memory that has been freed or reused. A call that would need one is
@@ -33,4 +36,5 @@
   is kept while anything in it is alive. Nothing is moved just to empty one. If a program keeps
   refilling the heap's empty spans, a collection keeps as many as were just reused, and never more
   than the heap has in use.
+- `reserved_words` counts the stacks at their full sizes, even where they're packed into less.
 - The tables of tasks, queues and loans stay at their largest size, and reuse their entries.

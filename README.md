@@ -3,7 +3,8 @@ A garbage collector for a runtime with very many tasks, such as an interpreter w
 It holds the tasks' stacks and a heap. A collection traces from each frame's declared live slots, and
 scans a record in a stack only if something reachable points at it. It then frees the dead heap
 objects, and moves underused stacks into smaller blocks, correcting the links between frames and
-from waiting queues.
+from waiting queues. A collection's work depends on what has changed since the last one, so tasks
+that stayed asleep usually cost it nothing.
 
 Add it to your project with `stet add PATH_TO_THIS_FOLDER local/taskstacks`.
 
@@ -56,39 +57,71 @@ A call that breaks one of these rules fails with a `Refusal`, and changes nothin
 - **A link to a stack stays with its task:** in the frame that it points at, in a newer frame, or in
   a queue where that task waits. Anything that has to live longer goes in the heap.
 - **A sleeping task can't call or return.**
-- **A stack that's lent out can't move,** so a call that needs a larger block is refused. The lent
+- **A stack that's lent out can't move,** so a call that would grow it is refused. The lent
   record's frame can't return, and its task can't finish.
 
 Use a handle or a link only with the Runtime that it came from, since that isn't checked.
 
-A stack starts at 64 words, and doubles as needed. A collection shrinks it if it's using less than a
-quarter of its block, in one move, to a block that it fills at least a quarter of, or else to 64
-words.
+A stack's *size* starts at 64 words, and doubles as needed. A collection shrinks it if it's using
+less than a quarter of that, in one step, to a size that it fills at least a quarter of, or else to
+64 words. The size is what `usage` and `stack_usage` report, and how deep a stack can go while it's
+lent out.
+
+The block that holds a stack is often smaller than its size. A stack that outgrows its block borrows
+a roomy one, which the tasks take turns with, and a shallow stack is packed when its task sleeps.
+Those moves correct links as a collection's do, and no `Link` goes stale because of them.
 
 ## Speed
-test/full_size.stet checks and times these. The times are from one core of a shared x86-64 machine.
+The package is tuned for test/server_load.stet. It has 100,000 sleeping tasks, and in each of 50
+rounds it wakes 10,000 of them to go tens of frames deep, and then collects. It takes about 2 s and
+104 MiB, of which each collection is about 3 ms. Before tuning, it took about 9 s and 268 MiB.
 
-| Work | Time |
-|-|-|
-| 100,000 tasks each go 60 frames deep and then sleep | 200 to 500 ms |
-| A collection, which takes their stacks from 390 MiB to 48 MiB | 75 ms |
-| Another, with nothing to free or move | 16 ms |
-| Collecting a stack of 1,000,000 linked frames | 21 ms |
-| Collecting a tree of 4,000,000 scattered objects | 85 ms |
+test/full_size.stet checks and times other work. All the times are medians from one core of a shared
+x86-64 machine, whose speed varies by up to half.
+
+| Work | Time | Before tuning |
+|-|-|-|
+| 100,000 tasks each go 60 frames deep and then sleep | 124 ms | 890 ms |
+| A collection, which takes their sizes from 390 MiB to 48 MiB | 11 ms | 107 ms |
+| Another, with nothing to free or move | Under 1 ms | 15 ms |
+| Collecting a stack of 1,000,000 linked frames | 15 ms | 35 ms |
+| Collecting a new tree of 4,000,000 scattered objects | 164 ms | 137 ms |
+| Collecting a ring of 2,000,000 objects that has lost a link | 404 ms | 454 ms |
+| Freeing that ring | 15 ms | 3 ms |
+| A call and a return, for a different task each time | 46 ns | 40 ns |
+| The same, with a wake and a sleep | 69 ns | 44 ns |
+| A write and a read in an object of 2,048 fields or more | 19 ns | 12 ns |
+| A whole Runtime, with one task and one object | 7 us | 5 us |
+
+It's fastest when you make many calls for one task before you turn to another.
+
+## How it works
+- **Stacks** (core/tasks.stet, core/tracer.stet). A collection only traces the tasks that have been
+  touched since the last one, since the others would give the same result.
+- **The heap** (core/heap.stet, core/counts.stet). Each object that survives a collection counts the
+  links to it. The next one traces the new objects, takes away the links that have gone, and looks
+  for dead cycles where they led. If that's getting long, it traces the whole heap instead. Either
+  way, it frees every object that can't be reached.
 
 ## What's proved, and what's tested
 Proved, for all inputs:
 - The size that's chosen for a stack in a collection is smaller exactly when the stack is using less
-  than a quarter of its block, isn't lent out, and is over 64 words. A smaller block has room for the
+  than a quarter of its size, isn't lent out, and is over 64 words. A smaller size has room for the
   frames to double. Unless the stack is lent out, the chosen size is 64 words or at most four times
   its use.
 - The size that's chosen for a growing stack fits it, and wouldn't be shrunk at that same depth.
-- Correcting one link keeps its distance from the stack's base, and leaves alone a link to anywhere
-  else, given that neither block runs past the end of the address space.
-- The function that moves a stack is never called while that stack's count of loans is above zero.
+- The block that's chosen for a stack that isn't running holds its frames, and is no larger than its
+  size. Apart from giving back a borrowed block, it's only smaller than the last if the stack is
+  using less than a quarter of that.
+- Correcting one link keeps its distance from the stack's base and the fields that it reaches, given
+  that it isn't below the base and its new offset fits in 32 bits.
+- The function that moves a stack is never called while that stack's count of lent frames is above
+  zero.
 
-The rest is only tested: that tracing keeps all that's reachable and nothing else, that a collection
-uses the chosen size, that a move finds every link, that loans are counted correctly, and the
-refusals. Beside the examples, random programs run on both the package and a plain model with no
-addresses (tests/), and every slot, record, reachable object and queue is compared after each
-collection. The package's own indexes and sums are checked at run time where they aren't proved.
+The rest is only tested: that a collection keeps all that's reachable and nothing else, that the
+chosen sizes and blocks are used, that a move finds every link into the stack and changes no other
+word, that loans are counted correctly, and the refusals. Beside the examples, random programs run on
+both the package and a plain model with no addresses (tests/), and every slot, record, reachable
+object and queue is compared after each collection. The heap's counts are also compared with a full
+trace of random graphs. The package's own indexes and sums are checked at run time where they aren't
+proved.

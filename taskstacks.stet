@@ -370,9 +370,9 @@ fn Runtime.is_top_frame_lent(self) -> Bool {
 // What one collection did.
 pub data Report { freed_objects: Int, dead_records: Int, shrunk_stacks: Int }
 
-// Frees each heap object that can't be reached from a live slot, a queue or a loan, and moves each
-// stack that's using less than a quarter of its block to a smaller one, unless it's lent out. Every
-// Link goes stale.
+// Frees each heap object that can't be reached from a live slot, a queue or a loan, and shrinks
+// each stack that's using less than a quarter of its size, unless it's lent out. Every Link goes
+// stale.
 pub fn Runtime.collect(edit self) -> ignorable Report {
   objects_before = @heap.total().objects
   var lent_objects = List<heap.Pointer>()
