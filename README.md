@@ -120,8 +120,8 @@ Proved, for all inputs:
 
 The rest is only tested: that a collection keeps all that's reachable and nothing else, that the
 chosen sizes and blocks are used, that a move finds every link into the stack and changes no other
-word, that loans are counted correctly, and the refusals. Beside the examples, random programs run on
-both the package and a plain model with no addresses (tests/), and every slot, record, reachable
+word, that loans are counted correctly, and the refusals. Beside the examples, random programs run
+on both the package and a plain model with no addresses (tests/), and every slot, record, reachable
 object and queue is compared after each collection. The heap's counts are also compared with a full
 trace of random graphs. The package's own indexes and sums are checked at run time where they aren't
 proved.

@@ -3,7 +3,6 @@
 
 pub module
 
-import hint
 import ./core/classes { max_words }
 import ./core/counts { Counts }
 import ./core/heap { Heap }
@@ -62,7 +61,7 @@ pub type Runtime {
 pub fn Runtime.new() -> Runtime { Runtime {} }
 
 // The calls that a task makes all the time are inlined, and handle just the current task and small
-// heap objects. Each leaves the rest to a function that isn't.
+// heap objects. Each leaves the rest to a slower function.
 
 // ---- Tasks and frames ----
 
@@ -92,10 +91,7 @@ pub inline fn Runtime.call(edit self, task: Task, function: Function, arguments:
   if is_too_long and @tasks.current.stack.used() + site.words > max_words { fail Refusal.bad_size }
   if arguments.size > site.slots { fail Refusal.no_such_slot }
   for argument in arguments { @check_usable(argument) }
-  if is_too_long {
-    hint.cold_path()
-    @tasks.grow(site.words)
-  }
+  if is_too_long { @tasks.grow(site.words) }
 
   @tasks.push(site)
   first_slot = Int(@tasks.current.stack.frame) + 1
@@ -115,7 +111,6 @@ pub inline fn Runtime.leave(edit self, task: Task, value: Value = :number(0)) ->
   }
 
   if frames.lent_frames > 0 {
-    hint.cold_path()
     if @is_top_frame_lent() { fail Refusal.lent_out }
   }
 
@@ -142,12 +137,10 @@ pub inline fn Runtime.slot(self, task: Task, index: Int) -> Value fails Refusal 
     return @load(Int(@tasks.current.stack.frame) + 1 + index)
   }
 
-  hint.cold_path()
   @any_slot(task, index)
 }
 
 fn Runtime.any_slot(self, task: Task, index: Int) -> Value {
-  hint.no_inline()
   frames = @stack_of(task)
   if not 0 <= index < @layouts.sites[frames.site].slots { fail missing(frames, :no_such_slot) }
   @value_in(task.key.index, @tasks.span_of(frames).load(Int(frames.frame) + 1 + index))
@@ -168,12 +161,10 @@ pub inline fn Runtime.record(self, task: Task, index: Int) -> Link fails Refusal
     return Link { bits, stamp: @tasks.current.stamp, owner: task.key.index }
   }
 
-  hint.cold_path()
   @any_record(task, index)
 }
 
 fn Runtime.any_record(self, task: Task, index: Int) -> Link {
-  hint.no_inline()
   frames = @stack_of(task)
   records = @layouts.records_of(@layouts.sites[frames.site])
   record = records.get(index) else fail missing(frames, :no_such_record)
@@ -208,12 +199,10 @@ pub inline fn Runtime.read(self, link: Link, index: Int) -> Value fails Refusal 
     return @load(offset_in(@tasks.current.stack, link) + index)
   }
 
-  hint.cold_path()
   @read_any(link, index)
 }
 
 fn Runtime.read_any(self, link: Link, index: Int) -> Value {
-  hint.no_inline()
   field = @field(link, index)
   if link.owner == in_heap { return @heap_value(@heap.load(heap.Pointer(field.bits))) }
   frames = @tasks.stack_at(link.owner)
@@ -237,7 +226,6 @@ pub inline fn Runtime.write(edit self, link: Link, index: Int, value: Value) fai
     if not @may_dangle(at, value) { return @store(at, value) }
   }
 
-  hint.cold_path()
   @write_any(link, index, value)
 }
 
@@ -249,7 +237,6 @@ inline fn Runtime.may_dangle(self, at: Int, value: Value) -> Bool {
 }
 
 fn Runtime.write_any(edit self, link: Link, index: Int, value: Value) {
-  hint.no_inline()
   field = @field(link, index)
   if link.owner == in_heap {
     if value is :link(target) and not @is_in_heap(target) { fail @why_unusable(target) }
@@ -361,7 +348,6 @@ fn Runtime.count_loan(edit self, lent: Lent, change: Int) {
 }
 
 fn Runtime.is_top_frame_lent(self) -> Bool {
-  hint.no_inline()
   @frame_loans.has((@tasks.key.index, @tasks.current.stack.frame))
 }
 
@@ -517,7 +503,6 @@ inline fn Runtime.check_usable(self, value: Value) {
 
 // The link is either stale, or into a stack that it mustn't leave.
 fn Runtime.why_unusable(self, link: Link) -> Refusal {
-  hint.no_inline()
   if @stamp_of(link.owner) != link.stamp { :stale_link } else { :would_dangle }
 }
 

@@ -1,7 +1,6 @@
 // Allocates the blocks that stacks live in. Small ones share a span, and each span can be given
 // back separately.
 
-import hint
 import ./classes { class_of, max_words, page_words }
 import ./tags { Tag, Word }
 
@@ -59,7 +58,6 @@ pub fn Blocks.roomy_size(self, size: Int) -> Int { max(max(size, page_words), @s
 fn Blocks.add_span(edit self, size: Int) -> Location {
   require size == classes.words_of(class_of(size))
 
-  hint.no_inline()
   words = max(size, page_words)
   number = @released.pop() else @spans.size
   @spans.grow_to(number + 1, Span {})

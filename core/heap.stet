@@ -3,7 +3,6 @@
 // A collection flags the tags of the objects that survive it. Every other cell is then free, so
 // short-lived objects cost it nothing. Their tags are cleared just before their cells are reused.
 
-import hint
 import ./classes { class_of, page_words }
 import ./tags { Tag, Word }
 
@@ -86,16 +85,10 @@ fn page_at(pages: [Box<Page>?], number: Int) -> edit Page {
 pub inline fn Heap.allocate(edit self, fields: Int) -> Pointer {
   require fields > 0
 
-  if fields >= max_cell_words {
-    hint.cold_path()
-    return @allocate_large(fields)
-  }
+  if fields >= max_cell_words { return @allocate_large(fields) }
 
   class = class_of(fields + 1)
-  if @batches[class].free == 0 {
-    hint.cold_path()
-    @refill(class)
-  }
+  if @batches[class].free == 0 { @refill(class) }
 
   edit batch = @batches[class]
   cell = u64(batch.free.trailing_zeros())
@@ -106,7 +99,6 @@ pub inline fn Heap.allocate(edit self, fields: Int) -> Pointer {
 }
 
 fn Heap.allocate_large(edit self, fields: Int) -> Pointer {
-  hint.no_inline()
   index = @released_large.pop() else @large.size
   @large.grow_to(index + 1, Large {})
   @large[index] = Large { words: List.filled(fields + 1, 0), tags: List.filled(fields + 1, 0) }
@@ -117,7 +109,6 @@ fn Heap.allocate_large(edit self, fields: Int) -> Pointer {
 
 // Finds the next batch that has a free cell.
 fn Heap.refill(edit self, class: Int) {
-  hint.no_inline()
   cell_words = classes.words_of(class)
   while @batches[class].free == 0 {
     if @classes[class].cursor_page == @classes[class].pages.size {

@@ -9,7 +9,6 @@
 // A task that hasn't been current since the last collection would be traced with the same result,
 // so the next one passes over it.
 
-import hint
 import ./blocks { Block, Blocks, Span }
 import ./heap { Heap }
 import ./layouts { Layouts, Site }
@@ -110,20 +109,15 @@ fn Tasks.renew_stamps(edit self) {
 // ---- Switching ----
 
 pub inline fn Tasks.select(edit self, key: Key, layouts: Layouts, objects: Heap) {
-  if key.serial != @key.serial {
-    hint.cold_path()
-    @select_other(key, layouts, objects)
-  }
+  if key.serial != @key.serial { @select_other(key, layouts, objects) }
 }
 
 fn Tasks.select_other(edit self, key: Key, layouts: Layouts, objects: Heap) {
-  hint.no_inline()
   @prefetch(key.index)
   @select_at(@index_of(key), layouts, objects)
 }
 
 pub fn Tasks.select_at(edit self, index: Int, layouts: Layouts, objects: Heap) {
-  hint.no_inline()
   if index == @key.index { return }
   @suspend()
   @current = TaskState { ..@pool.at(index), stamp: @stamp_at(index) }
@@ -244,7 +238,6 @@ inline fn Tasks.update_limit(edit self) {
 
 // Makes room for a frame that would go past the limit.
 pub fn Tasks.grow(edit self, frame_words: Int) {
-  hint.no_inline()
   if @current.stack.lent_frames > 0 { fail Refusal.lent_out }
   needed = @current.stack.used() + frame_words
   size = sizing.grown(@current.size, needed)
