@@ -403,3 +403,82 @@ test "a loan keeps its record alive, and raw words can't forge a link" {
   runtime.collect()
   expect runtime.usage().heap_objects == 0
 }
+
+// ---- Many tasks ----
+
+// This spans three words of the touched bits.
+const crowd = 150
+
+test "a trace of the whole heap keeps what each of many idle tasks holds" {
+  var runtime = Runtime.new()
+  queue = runtime.open_queue()
+  var idle = List.filled_by(crowd, _ => runtime.start())
+  runtime.finish(idle.remove(each(0, 64, crowd - 1)))
+  for index, task in idle {
+    runtime.set_slot(task, 0, runtime.boxed(u64(index)))
+    runtime.wait(task, queue, runtime.boxed(u64(crowd + index)))
+  }
+
+  // Losing this chain costs more than the counts are allowed to.
+  var head = runtime.allocate(1)
+  for _ in 1..1000 {
+    node = runtime.allocate(1)
+    runtime.write(node, 0, :link(head))
+    head = node
+  }
+
+  loan = runtime.lend(head)
+  expect runtime.collect().freed_objects == 0
+  runtime.give_back(loan)
+  expect runtime.collect().freed_objects == 1000
+
+  for _ in 0..2 * crowd { _ = runtime.boxed(9999) }  // These would reuse any cell that was freed.
+  for index, task in idle {
+    waiter = runtime.first_waiter(queue) else panic("it's still waiting")
+    expect runtime.read(link_in(waiter.value), 0) == :number(u64(crowd + index))
+    expect runtime.read(link_in(runtime.slot(task, 0)), 0) == :number(u64(index))
+    runtime.wake(task)
+  }
+}
+
+test "after a collection, no link to any of many tasks is taken for a fresh one" {
+  var runtime = Runtime.new()
+  function = runtime.declare_usual()
+  everyone = List.filled_by(crowd, _ => runtime.start())
+  runtime.collect()
+  links = everyone.map(task => runtime.record(task, 0))
+
+  // A task that keeps calling gets stamp after stamp, and none may be another's or an old one.
+  runner = everyone[each(0, 3, crowd - 1)]
+  for _ in 0..crowd {
+    runtime.call(runner, function)
+    for index, link in links {
+      if everyone[index] == runner {
+        expect runtime.read(link, 0) fails :stale_link
+      } else {
+        expect runtime.set_slot(runner, 0, :link(link)) fails :would_dangle
+      }
+    }
+  }
+
+  runtime.collect()
+  for link in links { expect runtime.read(link, 0) fails :stale_link }
+}
+
+test "a collection gives back the memory of each of many stacks, however much they still use" {
+  var runtime = Runtime.new()
+  (used, size) = each((200, 512), (257, 1024), (1000, 2048))
+  is_asleep = each(true, false)
+  function = runtime.declare(Layout { slots: used - 1, safepoints: [[]] })
+  queue = runtime.open_queue()
+  for _ in 0..crowd {
+    task = runtime.spawn()
+    runtime.call(task, function)
+    runtime.go_deep(task, 5000)
+    if is_asleep { runtime.wait(task, queue) }
+  }
+
+  expect runtime.collect().shrunk_stacks == crowd
+  expect runtime.usage().stack_words == crowd * size
+  expect runtime.usage().reserved_words < crowd * size + classes.page_words
+}

@@ -22,25 +22,32 @@ data World {
   tasks: List<Task> = [],
   queues: List<Queue> = [],
   loans: List<Loan> = [],
-  kept: List<Both> = [],  // Links that the caller has held on to, and that aren't stale yet.
+  kept: List<Both> = [],        // Links that the caller has held on to, and that aren't stale yet.
+  stale: List<Link> = [],       // The ones that are, and have to stay so.
+  busy: List<Int> = [0, 1, 2],  // The tasks that take the next steps. The others are left alone.
   rng: random.Rng,
 }
 
 // The same value, in the package and in the model.
 data Both { value: Value, held: Held }
 
-fn World.new(seed: u32) -> World {
+fn World.new(seed: u32, task_count: Int) -> World {
   var world = World { rng: random.new(seed) }
   for layout in layouts { world.functions.push(world.runtime.declare(layout)) }
   for _ in 0..3 {
-    world.tasks.push(world.runtime.spawn())
     world.queues.push(world.runtime.open_queue())
-    world.plain.tasks.push(model.Task {})
     world.plain.queues.push([])
+  }
+
+  for _ in 0..task_count {
+    world.tasks.push(world.runtime.spawn())
+    world.plain.tasks.push(model.Task {})
   }
 
   world
 }
+
+fn World.busy_task(edit self) -> Int { @busy[@rng.below(@busy.size)] }
 
 // Favors the two ends, so that writes and reads often meet.
 fn World.index_below(edit self, size: Int) -> Int {
@@ -74,13 +81,28 @@ fn World.source(edit self, task: Int) -> Both {
   }
 
   if way == 8 and not @kept.is_empty() { return @kept[@rng.below(@kept.size)] }
-  fields = if @rng.below(200) == 0 { 2048 } else { [1, 2, 2, 3, 3, 70][@rng.below(6)] }
+  @allocate(if @rng.below(200) == 0 { 2048 } else { [1, 2, 2, 3, 3, 70][@rng.below(6)] })
+}
+
+fn World.allocate(edit self, fields: Int) -> Both {
   Both { value: :link(@runtime.allocate(fields)), held: :link(@plain.add_record(fields, none), 0) }
+}
+
+// Losing a long chain makes a collection give up on the counts, and trace the whole heap.
+fn World.chain(edit self) -> Both {
+  var head = @allocate(1)
+  for _ in 0..60 {
+    node = @allocate(1)
+    @write(node, head)
+    head = node
+  }
+
+  head
 }
 
 // Gets a value, now and then from the wrong task, and follows some links from it.
 fn World.pick(edit self, task: Int) -> Both {
-  var both = @source(if @rng.below(12) == 0 { @rng.below(3) } else { task })
+  var both = @source(if @rng.below(12) == 0 { @busy_task() } else { task })
   while both.value is :link(link) and both.held is :link(id, at) and @rng.below(2) == 0 {
     index = @index_below(@plain.record(id).fields.size - at)
     held = @plain.record(id).fields[at + index]
@@ -103,6 +125,7 @@ fn World.expect_stale(edit self, task: Int?) {
     } else if both.value is :link(link) {
       expect @runtime.read(link, 0) fails :stale_link
       expect @runtime.write(link, 0, :number(1)) fails :stale_link
+      @stale.push(link)
     }
   }
 }
@@ -224,8 +247,17 @@ fn World.restart(edit self, task: Int) {
   }
 }
 
+fn World.collect(edit self) {
+  report = @runtime.collect()
+  @expect_stale(none)
+  expect report == @plain.collect()
+  expect_same(self)
+}
+
 fn World.step(edit self) {
-  task = @rng.below(@tasks.size)
+  for link in @stale.last_items(20) { expect @runtime.read(link, 0) fails :stale_link }
+  if @rng.below(25) == 0 { @busy[@rng.below(@busy.size)] = @rng.below(@tasks.size) }
+  task = @busy_task()
   match @rng.below(100) {
     0..=17 => @call(task)
     18..=26 => @leave(task, @pick(task))
@@ -233,7 +265,8 @@ fn World.step(edit self) {
     27..=30 => for _ in 0..@rng.below(6) {
       @leave(task, Both { value: :number(1), held: :number(1) })
     }
-    31..=45 => @set_slot(task, @pick(task))
+    31..=44 => @set_slot(task, @pick(task))
+    45 => @set_slot(task, @chain())
     46..=66 => @write(@pick(task), @pick(task))
     67 => if not @loans.is_empty() { @use_loan(@rng.below(@loans.size)) }
     68..=71 => if edit @plain.tasks[task].frames.last() is some(frame) {
@@ -248,12 +281,7 @@ fn World.step(edit self) {
     }
     89..=93 => if not @loans.is_empty() { @give_back(@rng.below(@loans.size)) }
     94 => @restart(task)
-    else => {
-      report = @runtime.collect()
-      @expect_stale(none)
-      expect report == @plain.collect()
-      expect_same(self)
-    }
+    else => @collect()
   }
 }
 
@@ -343,7 +371,21 @@ fn expect_same(original: World) {
 
 test "the package agrees with the plain model" (seed: u32) {
   set_time_limit(120s)
-  var world = World.new(seed)
+  var world = World.new(seed, 3)
   for _ in 0..400 { world.step() }
+  expect_same(world)
+}
+
+// That's more than a word of the touched bits, and more than any lookahead.
+test "it agrees with the model when most of 70 tasks are left alone" (seed: u32) {
+  set_time_limit(120s)
+  var world = World.new(seed, 70)
+  for task in 0..world.tasks.size {
+    world.call(task)
+    world.set_slot(task, world.allocate(1))
+    if task % 2 == 0 { world.wait(task, world.pick(task)) }
+  }
+
+  for _ in 0..150 { world.step() }
   expect_same(world)
 }
