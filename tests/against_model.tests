@@ -389,3 +389,73 @@ test "it agrees with the model when most of 70 tasks are left alone" (seed: u32)
   for _ in 0..150 { world.step() }
   expect_same(world)
 }
+
+// ---- Refused calls ----
+
+// What a caller needs in order to make every kind of mistake.
+data Mistakes { finished: Task, closed: Queue, given_back: Loan, huge: Function, stale: Link }
+
+fn Mistakes.new(edit runtime: Runtime) -> Mistakes {
+  (finished, closed, stale) = (runtime.spawn(), runtime.open_queue(), runtime.allocate(1))
+  given_back = runtime.lend(stale)
+  runtime.finish(finished)
+  runtime.close_queue(closed)
+  runtime.give_back(given_back)
+  runtime.collect()
+  huge = runtime.declare(Layout { records: [(1 << 31) - 2], safepoints: [[]] })
+  Mistakes { finished, closed, given_back, huge, stale }
+}
+
+// Makes calls that have to be refused. Most of them make the task current first.
+fn World.misuse(edit self, mistakes: Mistakes, index: Int) {
+  (task, function, stale) = (@tasks[index], @functions[0], @stale.last() else mistakes.stale)
+  has_frame = not @plain.tasks[index].frames.is_empty()
+  is_asleep = @plain.is_asleep(index)
+  edit runtime = @runtime
+  refused(:no_frame, not has_frame, :no_such_slot, () => runtime.set_slot(task, 66, :number(1)))
+  refused(:no_frame, not has_frame, :no_such_safepoint, () => runtime.reach(task, 3))
+  refused(:no_frame, not has_frame, :stale_link, () => runtime.set_slot(task, 0, :link(stale)))
+  refused(:asleep, is_asleep, :stale_link, () => runtime.call(task, function, [:link(stale)]))
+  refused(:asleep, is_asleep, :no_such_slot, () => {
+    runtime.call(task, function, [:number(1), :number(2), :number(3)])
+  })
+
+  expect runtime.wait(task, mistakes.closed) fails :no_such_queue
+  expect runtime.wait(task, @queues[0], :link(stale)) fails :stale_link
+  expect runtime.lend(stale) fails :stale_link
+  expect runtime.give_back(mistakes.given_back) fails :no_such_loan
+  expect runtime.finish(mistakes.finished) fails :no_such_task
+  if @plain.has_lent(index) { expect runtime.finish(task) fails :lent_out }
+  if has_frame {
+    refused(:asleep, is_asleep, :bad_size, () => runtime.call(task, mistakes.huge))
+    refused(:asleep, is_asleep, :stale_link, () => { runtime.leave(task, :link(stale)) })
+  }
+
+  for both in @kept {
+    if both.value is :link(link) {
+      expect runtime.write(link, 0, :link(stale)) fails :stale_link
+      expect runtime.write(link, 2048, :number(1)) fails :no_such_field
+    }
+  }
+}
+
+// Expects a call to be refused for the first reason if that holds, and otherwise for the second.
+fn refused(first: Refusal, holds: Bool, second: Refusal, call: fn() fails Refusal) {
+  _ = succeeds_unless([(first, holds), (second, not holds)], call)
+}
+
+// The model has no addresses, stamps or spare memory, so this compares those with a second run.
+test "a program runs just the same with refused calls among its own" (seed: u32) {
+  set_time_limit(120s)
+  var careful = World.new(seed, 8), careless = World.new(seed, 8), rng = random.new(seed)
+  _ = Mistakes.new(edit careful.runtime)
+  mistakes = Mistakes.new(edit careless.runtime)
+  for _ in 0..200 {
+    if rng.below(3) == 0 { careless.misuse(mistakes, rng.below(8)) }
+    careful.step()
+    careless.step()
+    expect careless.runtime.usage() == careful.runtime.usage() and careless.kept == careful.kept
+  }
+
+  expect_same(careless)
+}
