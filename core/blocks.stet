@@ -20,6 +20,8 @@ pub data Block { span: u32 = 0, start: u32 = 0, end: u32 = 0 }
 
 pub fn Block.words(self) -> Int { Int(@end) - @start }
 
+pub spec fn Block.has(self, span: Int, at: Int) -> Bool { span == @span and @start <= at < @end }
+
 pub data Location { span: u32 = 0, start: u32 = 0 }
 
 pub type Blocks {
@@ -32,9 +34,25 @@ pub type Blocks {
 
 pub fn Blocks.new() -> Blocks { Blocks {} }
 
+pub spec fn Blocks.word_at(self, span: Int, at: Int) -> Word? {
+  if 0 <= span < @spans.size and 0 <= at < @spans[span].words.size {
+    @spans[span].load(at)
+  } else {
+    none
+  }
+}
+
+// Whether each span that had any words still has the same ones.
+pub spec fn Blocks.has_words_of(self, was: Blocks) -> Bool {
+  @spans.size >= was.spans.size and every number, span in was.spans {
+    span.words.size == 0
+      or (@spans[number].words == span.words and @spans[number].tags == span.tags)
+  }
+}
+
 // The size has to be that of a class. The block may still hold its last owner's words and tags.
 pub fn Blocks.allocate(edit self, size: Int) -> Block {
-  claim result.words() == size
+  claim result.words() == size and @has_words_of(old self)
 
   if size == 0 { return Block {} }
   if size == @spare.words() { return replace(edit @spare, Block {}) }
@@ -57,10 +75,12 @@ pub fn Blocks.roomy_size(self, size: Int) -> Int { max(max(size, page_words), @s
 // Cuts a new span into blocks of this size, and returns the first. The rest are free.
 fn Blocks.add_span(edit self, size: Int) -> Location {
   require size == classes.words_of(class_of(size))
+  claim @has_words_of(old self)
 
   words = max(size, page_words)
   number = @released.pop() else @spans.size
   @spans.grow_to(number + 1, Span {})
+  if not @spans[number].words.is_empty() { panic("a span is only reused once it's given back") }
   @spans[number] = Span { words: List.filled(words, 0), tags: List.filled(words, 0) }
   @reserved_words += words
   edit free = @free[class_of(size)]
@@ -73,6 +93,8 @@ fn Blocks.add_span(edit self, size: Int) -> Location {
 
 // An empty span is kept until `release_empty_spans`, since the next deep call often needs it.
 pub fn Blocks.release(edit self, block: Block) {
+  claim @has_words_of(old self)
+
   is_roomier = block.words() >= page_words and block.words() > @spare.words()
   @add_free(if is_roomier { replace(edit @spare, block) } else { block })
 }

@@ -2,7 +2,7 @@
 
 import ./blocks { Block, Blocks, Location, Span }
 import ./layouts { Layouts, PlacedRecord, Site, no_site }
-import ./tags
+import ./tags { Word }
 
 // What a link into a stack holds. Its low half is the field's offset in the stack's span, and its
 // high half is how many fields the record has from that one on. So a link is checked without
@@ -112,34 +112,96 @@ pub fn Stack.frame_of(self, edit span: Span, layouts: Layouts, link: Pointer) ->
 }
 
 // Calls visit with each link to the heap that isn't dead.
-pub inline fn Stack.each_heap_link(self, edit span: Span, visit: fn(u64)) {
-  tags.each_of(edit span.tags, @block.start, @top, tags.heap_link, (at, edit _) => {
+pub inline fn Stack.each_heap_link(self, span: Span, visit: fn(u64)) {
+  var at = tags.next_of(span.tags, @block.start, @top, tags.heap_link)
+  while at < @top {
     visit(span.words[at])
-  })
+    at = tags.next_of(span.tags, at + 1, @top, tags.heap_link)
+  }
+}
+
+// Whether `now` is what a word has to be once its stack of `used` words has moved from one offset
+// to another. A link into the stack is as far from the base as it was, and reaches the same fields.
+// Any other word is unchanged.
+pub spec fn is_moved(was: Word, now: Word, from: Int, to: Int, used: Int) -> Bool {
+  (link, moved) = (Pointer(was.bits), Pointer(now.bits))
+  if not tags.is_one_of(was.tag, tags.stack_link) { return now == was }
+  if now.tag != was.tag { return false }
+  if not from <= link.at() < from + used { return true }
+  moved.at() - to == link.at() - from and moved.fields() == link.fields()
+}
+
+// Whether a stack has the same frames as it had, with each word moved as it has to be.
+pub spec fn Stack.is_moved_from(self, blocks: Blocks, was: Stack, old_blocks: Blocks) -> Bool {
+  (from, to) = (was.block.start, @block.start)
+  @top - to == was.top - from
+    and @frame - to == was.frame - from
+    and @site == was.site
+    and every offset in 0..was.used() {
+      old_blocks.word_at(was.block.span, from + offset) is some(before)
+        and blocks.word_at(@block.span, to + offset) is some(after)
+        and is_moved(before, after, from, to, was.used())
+    }
 }
 
 // Moves the frames to a block of another size, and corrects the links in them. The caller has to
 // correct any links into the stack that are kept elsewhere.
 pub fn Stack.move(edit self, edit blocks: Blocks, size: Int) {
   require size != @block.words(), size >= @used()
+  require @block.span < blocks.spans.size, @top <= blocks.spans[@block.span].words.size
   proved require @lent_frames == 0
-  claim @block.words() == size and @used() == (old self).used()
-  claim Int(@top) - @frame == Int(old @top) - old @frame
+  claim @block.words() == size and @lent_frames == 0
+  claim @is_moved_from(blocks, old self, old blocks)
 
-  (from, to, used) = (@block, blocks.allocate(size), @used())
+  // No word outside the new block is changed.
+  claim every span in 0..(old blocks).spans.size {
+    every at in 0..(old blocks).spans[span].words.size {
+      @block.has(span, at) or blocks.word_at(span, at) == (old blocks).word_at(span, at)
+    }
+  }
+
+  (from, to) = (@block, blocks.allocate(size))
 
   // Blocks of different sizes are never in the same span.
   blocks.spans.edit_two(from.span, to.span, (edit source, edit target) => {
-    target.words[to.start..to.start + used].copy_from(source.words[from.start..@top])
-    target.tags[to.start..to.start + used].copy_from(source.tags[from.start..@top])
-    tags.each_of(edit source.tags, from.start, @top, tags.stack_link, (at, edit _) => {
-      link = Pointer(source.words[at]).correct(from.start, to.start)
-      target.words[at - from.start + to.start] = u64(link)
-    })
+    copy_frames(source, from.start, edit target, to.start, @used())
   })
 
   blocks.release(from)
   @block = to
   @frame = @frame - from.start + to.start
   @top = @top - from.start + to.start
+}
+
+inline fn copy_frames(source: Span, from: u32, edit target: Span, to: u32, used: Int) {
+  require 0 <= used, from + used <= source.words.size, to + used <= min(target.words.size, 1 << 32)
+  claim target.words.size == old target.words.size
+  claim every at in 0..target.words.size {
+    if to <= at < to + used {
+      is_moved(source.load(at - to + from), target.load(at), from, to, used)
+    } else {
+      target.load(at) == (old target).load(at)
+    }
+  }
+
+  end = from + used
+  target.words[to..to + used].copy_from(source.words[from..end])
+  target.tags[to..to + used].copy_from(source.tags[from..end])
+  spec copied = target
+  var link = tags.next_of(source.tags, from, end, tags.stack_link)
+  while link < end {
+    invariant from <= link <= end
+      and (link == end or tags.is_one_of(source.tags[link], tags.stack_link))
+    invariant target.words.size == copied.words.size
+    invariant every at in 0..target.words.size {
+      if to <= at < link - from + to {
+        is_moved(source.load(at - to + from), target.load(at), from, to, used)
+      } else {
+        target.words[at] == copied.words[at]
+      }
+    }
+
+    target.words[link - from + to] = u64(Pointer(source.words[link]).correct(from, to))
+    link = tags.next_of(source.tags, link + 1, end, tags.stack_link)
+  }
 }

@@ -28,21 +28,43 @@ pub const changed: Tag = 0x40
 
 pub data Word { bits: u64, tag: Tag }
 
-// Calls visit with the position and the tag of each word in `from..to` that's of a wanted kind.
-// It looks at eight tags at a time.
-pub inline fn each_of(edit tags: [Tag], from: Int, to: Int, wanted: Tag, visit: fn(Int, edit Tag)) {
-  for at in from..to by 8 {
-    eight = if at <= tags.size - 8 { tags.load_le64(at) } else { tags[at..].load_le64_padded() }
-    var found = eight & (u64(wanted) * 0x0101_0101_0101_0101)
-    found &= u64.max_value() >> (8 * max(8 - (to - at), 0))
-    while found != 0 {
-      decreases found
+pub inline fn is_one_of(tag: Tag, wanted: Tag) -> Bool { (tag & wanted) != 0 }
 
-      position = at + (found.trailing_zeros() >> 3)
-      visit(position, edit tags[position])
-      found &= found - 1
-    }
+// Returns the position of the first word in `from..to` that's of a wanted kind, or else `to`. It
+// looks at eight tags at a time.
+pub inline fn next_of(tags: [Tag], from: Int, to: Int, wanted: Tag) -> Int {
+  require 0 <= from <= to <= tags.size
+  claim from <= result <= to and (result == to or is_one_of(tags[result], wanted))
+  claim every at in from..result { not is_one_of(tags[at], wanted) }
+
+  var at = from
+  while at < to {
+    invariant from <= at
+      and every earlier in from..min(at, to) { not is_one_of(tags[earlier], wanted) }
+
+    skipped = unwanted_bytes(eight_from(tags, at), wanted)
+    if skipped < 8 { return min(at + skipped, to) }
+    at += 8
   }
+
+  to
+}
+
+inline fn eight_from(tags: [Tag], at: Int) -> u64 {
+  require 0 <= at <= tags.size
+  claim every k in at..min(at + 8, tags.size) { byte_of(result, k - at) == tags[k] }
+
+  if at <= tags.size - 8 { tags.load_le64(at) } else { tags[at..].load_le64_padded() }
+}
+
+// Counts the low bytes that come before the first wanted one.
+inline fn unwanted_bytes(eight: u64, wanted: Tag) -> Int {
+  claim 0 <= result <= 8
+  claim every k in 0..8 {
+    if k <= result { is_one_of(byte_of(eight, k), wanted) == (k == result) }
+  }
+
+  (eight & (u64(wanted) * 0x0101_0101_0101_0101)).trailing_zeros() >> 3
 }
 
 // Gives each unwritten word its real bits, so that it can be used without its tag.

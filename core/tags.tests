@@ -1,9 +1,13 @@
 test "a search finds just the tags of its kinds in its range" (picks: List<u8>, a: u8, b: u8) {
-  var all = picks.map(pick => [unwritten, number, heap_link, stack_link, dead_link][pick % 5])
+  all = picks.map(pick => [unwritten, number, heap_link, stack_link, dead_link][pick % 5])
   from = Int(a) % (all.size + 1)
   to = from + Int(b) % (all.size - from + 1)
-  var found = List<Int>()
-  each_of(edit all, from, to, live_links, (at, edit _) => found.push(at))
+  var found = List<Int>(), next = next_of(all, from, to, live_links)
+  while next < to {
+    found.push(next)
+    next = next_of(all, next + 1, to, live_links)
+  }
+
   expect found == List
     .filled_by(to - from, i => from + i)
     .filter(at => all[at] == heap_link or all[at] == stack_link)

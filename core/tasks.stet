@@ -132,7 +132,7 @@ pub fn Tasks.select_at(edit self, index: Int, layouts: Layouts, objects: Heap) {
   if @current.is_asleep { @queues.prefetch_queue_of(index) }
   @touched[index >> 6] |= u64(1) << (index & 63)
   @dead_records -= @current.dead_records
-  @current.each_heap_link(index, edit @span, edit @queues, link => {
+  @current.each_heap_link(index, @span, edit @queues, link => {
     objects.prefetch_object(link)  // The task is likely to use it soon.
     @dropped.push(link)
   })
@@ -150,11 +150,11 @@ inline fn Tasks.is_touched(self, index: Int) -> Bool {
 inline fn TaskState.each_heap_link(
   self,
   index: Int,
-  edit span: Span,
+  span: Span,
   edit queues: Queues,
   visit: fn(heap.Pointer),
 ) {
-  @stack.each_heap_link(edit span, bits => visit(heap.Pointer(bits)))
+  @stack.each_heap_link(span, bits => visit(heap.Pointer(bits)))
   if not @is_asleep { return }
   queues.each_word(index, (edit word) => {
     if word.tag == tags.heap_link { visit(heap.Pointer(word.bits)) }
@@ -333,7 +333,7 @@ pub fn Tasks.collect(edit self, layouts: Layouts) -> Traced {
 
     state.dead_records = u32(marker.trace(edit span, layouts, state.stack))
     @dead_records += state.dead_records
-    state.each_heap_link(index, edit span, edit @queues, link => traced.roots.push(link))
+    state.each_heap_link(index, span, edit @queues, link => traced.roots.push(link))
 
     size = sizing.shrunk(state.size, state.stack.used(), state.stack.lent_frames > 0)
     traced.shrunk_stacks += Int(size < state.size)
@@ -356,8 +356,8 @@ pub fn Tasks.all_roots(edit self) -> List<heap.Pointer> {
   for index in 0..@pool.index_count() {
     if not @pool.is_in_use(index) { continue }
     state = @pool.at(index)
-    edit span = @blocks.spans[state.stack.block.span]
-    state.each_heap_link(index, edit span, edit @queues, link => roots.push(link))
+    span = @blocks.spans[state.stack.block.span]
+    state.each_heap_link(index, span, edit @queues, link => roots.push(link))
   }
 
   roots

@@ -69,9 +69,11 @@ inline fn Tracer.trace_records(
   for record in records {
     end = frame + record.end()
     if replace(edit span.tags[end], tags.unwritten) != reached {
-      tags.each_of(edit span.tags, frame + record.start, end, tags.live_links, (_, edit tag) => {
-        tag = tags.dead_link
-      })
+      var link = tags.next_of(span.tags, frame + record.start, end, tags.live_links)
+      while link < end {
+        span.tags[link] = tags.dead_link
+        link = tags.next_of(span.tags, link + 1, end, tags.live_links)
+      }
 
       dead_records += 1
     }
