@@ -132,7 +132,7 @@ pub fn Tasks.select_at(edit self, index: Int, layouts: Layouts, objects: Heap) {
   if @current.is_asleep { @queues.prefetch_queue_of(index) }
   @touched[index >> 6] |= u64(1) << (index & 63)
   @dead_records -= @current.dead_records
-  @current.each_heap_link(index, @span, edit @queues, link => {
+  @current.each_heap_link(index, @span, @queues, link => {
     objects.prefetch_object(link)  // The task is likely to use it soon.
     @dropped.push(link)
   })
@@ -151,12 +151,12 @@ inline fn TaskState.each_heap_link(
   self,
   index: Int,
   span: Span,
-  edit queues: Queues,
+  queues: Queues,
   visit: fn(heap.Pointer),
 ) {
   @stack.each_heap_link(span, bits => visit(heap.Pointer(bits)))
   if not @is_asleep { return }
-  queues.each_word(index, (edit word) => {
+  queues.each_word(index, word => {
     if word.tag == tags.heap_link { visit(heap.Pointer(word.bits)) }
   })
 }
@@ -284,15 +284,33 @@ inline fn TaskState.move(
   words: Int,
 ) {
   proved require @stack.lent_frames == 0
+  claim @stack.block.words() == words and @stack.used() == (old self).stack.used()
+  claim self == TaskState { ..old self, stack: @stack } and @stack.lent_frames == 0
+
+  // Every link into the stack keeps its frame and offset, in the frames and in the queues.
+  claim if words == (old self).stack.block.words() {
+    self == old self and identical(blocks, old blocks) and identical(queues, old queues)
+  } else {
+    @stack.is_moved_from(blocks, old @stack, old blocks)
+      and if @is_asleep {
+        queues.are_moved_from(
+          old queues,
+          index,
+          old @stack.block.start,
+          @stack.block.start,
+          @stack.used(),
+        )
+      } else {
+        identical(queues, old queues)
+      }
+  }
 
   if words == @stack.block.words() { return }
   from = @stack.block.start
   @stack.move(edit blocks, words)
-  if not @is_asleep { return }
-  to = @stack.block.start
-  queues.each_word(index, (edit word) => {
-    if word.tag == tags.stack_link { word.bits = u64(Pointer(word.bits).correct(from, to)) }
-  })
+  if @is_asleep {
+    queues.correct(index, from, @stack.block.start, proof_only(@stack.used()))
+  }
 }
 
 // ---- Collecting ----
@@ -326,14 +344,14 @@ pub fn Tasks.collect(edit self, layouts: Layouts) -> Traced {
     edit state = @pool.at(index)
     edit span = @blocks.spans[state.stack.block.span]
     if state.is_asleep {
-      @queues.each_word(index, (edit word) => {
+      @queues.each_word(index, word => {
         if word.tag == tags.stack_link { tracer.mark(edit span, Pointer(word.bits)) }
       })
     }
 
     state.dead_records = u32(marker.trace(edit span, layouts, state.stack))
     @dead_records += state.dead_records
-    state.each_heap_link(index, span, edit @queues, link => traced.roots.push(link))
+    state.each_heap_link(index, span, @queues, link => traced.roots.push(link))
 
     size = sizing.shrunk(state.size, state.stack.used(), state.stack.lent_frames > 0)
     traced.shrunk_stacks += Int(size < state.size)
@@ -357,7 +375,7 @@ pub fn Tasks.all_roots(edit self) -> List<heap.Pointer> {
     if not @pool.is_in_use(index) { continue }
     state = @pool.at(index)
     span = @blocks.spans[state.stack.block.span]
-    state.each_heap_link(index, span, edit @queues, link => roots.push(link))
+    state.each_heap_link(index, span, @queues, link => roots.push(link))
   }
 
   roots
