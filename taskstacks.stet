@@ -129,7 +129,7 @@ pub inline fn Runtime.reach(edit self, task: Task, safepoint: Int) fails Refusal
     fail missing(@tasks.current.stack, :no_such_safepoint)
   }
 
-  @tasks.current.stack.site = @tasks.top_site.first_site + u32(safepoint)
+  @tasks.reach(safepoint)
 }
 
 pub inline fn Runtime.slot(self, task: Task, index: Int) -> Value fails Refusal {
@@ -295,9 +295,7 @@ pub fn Runtime.lend(edit self, link: Link) -> Loan fails Refusal {
   } else {
     @tasks.select_at(link.owner, @layouts, @heap)
     @tasks.pin()
-    fields = in_span(@tasks.current.stack, link.bits)
-    (from, to) = (fields.at(), fields.end())
-    tags.write_out(edit @tasks.span.words[from..to], edit @tasks.span.tags[from..to])
+    @tasks.write_out(in_span(@tasks.current.stack, link.bits))
   }
 
   lent = Lent { bits: link.bits, owner: link.owner }
@@ -339,10 +337,10 @@ fn Runtime.count_loan(edit self, lent: Lent, change: Int) {
   @tasks.select_at(lent.owner, @layouts, @heap)
   frame = (lent.owner, @frame_of(u64(in_span(@tasks.current.stack, lent.bits))))
   edit count = @frame_loans.get_or_insert(frame, 0)
-  if count == 0 { @tasks.current.stack.lent_frames += 1 }
+  if count == 0 { @tasks.count_lent_frames(1) }
   count += change
   if count == 0 {
-    @tasks.current.stack.lent_frames -= 1
+    @tasks.count_lent_frames(-1)
     @frame_loans.swap_remove(frame)
   }
 }
@@ -467,9 +465,7 @@ inline fn in_span(frames: Stack, bits: u64) -> stack.Pointer {
 inline fn offset_in(frames: Stack, link: Link) -> Int { in_span(frames, link.bits).at() }
 
 // Returns the offset of the current stack's frame that a stored link points into.
-fn Runtime.frame_of(edit self, bits: u64) -> Int {
-  @tasks.current.stack.frame_of(edit @tasks.span, @layouts, stack.Pointer(bits))
-}
+fn Runtime.frame_of(edit self, bits: u64) -> Int { @tasks.frame_of(stack.Pointer(bits), @layouts) }
 
 inline fn Runtime.stamp_of(self, owner: Int) -> Int {
   if owner == in_heap { @tasks.heap_stamp } else { @tasks.stamp_at(owner) }
@@ -518,7 +514,7 @@ inline fn Runtime.word_of(self, value: Value) -> Word {
   }
 }
 
-inline fn Runtime.store(edit self, at: Int, value: Value) { @tasks.span.store(at, @word_of(value)) }
+inline fn Runtime.store(edit self, at: Int, value: Value) { @tasks.store(at, @word_of(value)) }
 
 inline fn Runtime.load(self, at: Int) -> Value {
   @stack_value(@tasks.span.load(at), @tasks.key.index, @tasks.current.stack, @tasks.current.stamp)

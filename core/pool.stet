@@ -9,6 +9,18 @@ const vacant_serial = -1
 type Entry<T: Plain> { serial: Int, value: T }
 
 pub type Pool<T: Plain> { entries: List<Entry<T>>, vacant: List<Int>, next_serial: Int }
+  claim @next_serial > vacant_serial
+  // An index is only handed out while it's vacant.
+  claim every position, index in @vacant {
+    0 <= index < @entries.size
+      and @entries[index].serial == vacant_serial
+      and every earlier in 0..position { @vacant[earlier] != index }
+  }
+
+pub spec fn Pool.item(self, index: Int) -> T? {
+  entry = try @entries.get(index)
+  if entry.serial != vacant_serial { entry.value } else { none }
+}
 
 pub fn Pool.new() -> Pool<T> { Pool { entries: [], vacant: [], next_serial: 0 } }
 
@@ -47,7 +59,7 @@ pub inline fn Pool.prefetch(self, index: Int) {
 pub fn Pool.key_at(self, index: Int) -> Key { Key { index, serial: @entries[index].serial } }
 
 pub fn Pool.remove(edit self, key: Key) {
-  require @get(key) is not none
+  require @get(key) is not none and key.serial != vacant_serial
 
   @entries[key.index].serial = vacant_serial
   @vacant.push(key.index)

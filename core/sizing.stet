@@ -54,7 +54,7 @@ pub fn shrunk(size: BlockWords, used: UsedWords, is_lent: Bool) -> BlockWords {
 }
 
 // A packed stack is copied again when it next calls, so this bounds what a wake can cost.
-const max_packed_words = 256
+pub const max_packed_words = 256
 
 // Returns the block that a stack should be in while it's neither running nor lent out.
 pub fn at_rest(size: BlockWords, block: UsedWords, used: UsedWords, is_idle: Bool) -> UsedWords {

@@ -11,11 +11,12 @@
 
 import ./blocks { Block, Blocks, Span }
 import ./heap { Heap }
+import ./index_set { IndexSet }
 import ./layouts { Layouts, Site }
 import ./pool { Key, Pool }
 import ./queues { Queues }
 import ./refusal { Refusal }
-import ./sizing { min_block_words }
+import ./sizing { max_packed_words, min_block_words }
 import ./stack { Pointer, Stack }
 import ./tags { Word }
 import ./tracer { Tracer }
@@ -29,6 +30,19 @@ pub data TaskState {
   stamp: Int,               // A Link into the stack is good while it has the same stamp.
 }
 
+// Whether a stack's size is due to shrink.
+pub spec fn TaskState.is_oversized(self) -> Bool {
+  4 * @stack.used() < @size and @size > min_block_words and @stack.lent_frames == 0
+}
+
+// Whether a stack is as small as a collection has to leave it, in its size and in its real block.
+pub spec fn TaskState.is_small(self) -> Bool {
+  (used, held) = (@stack.used(), @stack.block.words())
+  is_shallow_sleeper = @is_asleep and used <= max_packed_words
+  @stack.lent_frames > 0
+    or (not @is_oversized() and held <= @size and (not is_shallow_sleeper or held <= 4 * used))
+}
+
 // No task has this key, and no Link has this stamp.
 const nobody = Key { index: -1, serial: -1 }
 const no_stamp = -1
@@ -37,8 +51,8 @@ pub type Tasks {
   // These five are the current task's. Its entry in the pool is out of date, and its span has been
   // taken out of the blocks' table.
   pub readonly key: Key = nobody,
-  pub current: TaskState = TaskState { stamp: no_stamp },
-  pub span: Span = Span {},
+  pub readonly current: TaskState = TaskState { stamp: no_stamp },
+  pub readonly span: Span = Span {},
   pub readonly top_site: Site = Site {},  // This has the top frame's sizes, but not its safepoint.
   pub readonly limit: Int = 0,  // The offset past which the stack needs a larger size or block.
 
@@ -49,11 +63,31 @@ pub type Tasks {
   pool: Pool<TaskState> = Pool.new(),
   queues: Queues = Queues.new(),
   pub readonly blocks: Blocks = Blocks.new(),
-  borrower: Key = nobody,  // No other stack's block is larger than its size.
+  borrower: Key = nobody,             // No other stack's block is larger than its size.
   pub readonly stack_words: Int = 0,  // The total of the sizes.
-  touched: List<u64> = [],  // A bit for each index that has been current since the last collection.
+  // Each index that has been current since the last collection.
+  touched: IndexSet = IndexSet.new(),
   dropped: List<heap.Pointer> = [],  // The links to the heap that those tasks had then.
-  dead_records: Int = 0,  // The total for the other tasks.
+  dead_records: Int = 0,             // The total for the other tasks.
+}
+  claim @key == nobody or (@pool.item(@key.index) is not none and @touched.has(@key.index))
+  // The tasks that a collection passes over have nothing to give back.
+  claim every index: Int {
+    if @pool.item(index) is some(state) and not @touched.has(index) { state.is_small() }
+  }
+  // Only a collection shrinks a size.
+  claim every pub method except [collect, remove, span_of] {
+    every index: Int {
+      if (old self).state(index) is some(was) {
+        @state(index) is some(now) and now.size >= was.size
+      }
+    }
+  }
+
+// The state of the task at an index, whether or not it's current. It leaves out the stamp.
+pub spec fn Tasks.state(self, index: Int) -> TaskState? {
+  stored = try @pool.item(index)
+  TaskState { ..if index == @key.index { @current } else { stored }, stamp: 0 }
 }
 
 pub fn Tasks.new() -> Tasks { Tasks {} }
@@ -63,7 +97,6 @@ pub fn Tasks.key_at(self, index: Int) -> Key { @pool.key_at(index) }
 
 pub fn Tasks.add(edit self) -> Key {
   @stack_words += min_block_words
-  @touched.grow_to(@pool.index_count() / 64 + 1, 0)
   @pool.add(TaskState { stamp: @new_stamp() })
 }
 
@@ -120,17 +153,17 @@ fn Tasks.select_other(edit self, key: Key, layouts: Layouts, objects: Heap) {
 pub fn Tasks.select_at(edit self, index: Int, layouts: Layouts, objects: Heap) {
   if index == @key.index { return }
   @suspend()
+  is_new = not @touched.has(index)
+  if is_new { @touched.add(index) }
   @current = TaskState { ..@pool.at(index), stamp: @stamp_at(index) }
   @key = @pool.key_at(index)
   @top_site = layouts.sites[@current.stack.site]
   @update_limit()
-  is_new = not @is_touched(index)
   if is_new { @blocks.prefetch(@current.stack.location()) }
   @swap_span()
   if not is_new { return }
 
   if @current.is_asleep { @queues.prefetch_queue_of(index) }
-  @touched[index >> 6] |= u64(1) << (index & 63)
   @dead_records -= @current.dead_records
   @current.each_heap_link(index, @span, @queues, link => {
     objects.prefetch_object(link)  // The task is likely to use it soon.
@@ -141,10 +174,6 @@ pub fn Tasks.select_at(edit self, index: Int, layouts: Layouts, objects: Heap) {
 inline fn Tasks.prefetch(self, index: Int) {
   @pool.prefetch(index)
   @queues.prefetch_place(index)
-}
-
-inline fn Tasks.is_touched(self, index: Int) -> Bool {
-  ((@touched[index >> 6] >> (index & 63)) & 1) == 1
 }
 
 inline fn TaskState.each_heap_link(
@@ -187,6 +216,26 @@ pub inline fn Tasks.pop(edit self, layouts: Layouts) {
   @current.stack.pop(@span)
   @top_site = layouts.sites[@current.stack.site]
   @current.stamp = @new_stamp()
+}
+
+pub inline fn Tasks.reach(edit self, safepoint: Int) {
+  @current.stack.site = @top_site.first_site + u32(safepoint)
+}
+
+pub inline fn Tasks.store(edit self, at: Int, word: Word) { @span.store(at, word) }
+
+// Returns the offset of the frame that a stored link points into.
+pub fn Tasks.frame_of(edit self, link: Pointer, layouts: Layouts) -> Int {
+  @current.stack.frame_of(edit @span, layouts, link)
+}
+
+pub fn Tasks.write_out(edit self, fields: Pointer) {
+  (from, to) = (fields.at(), fields.end())
+  tags.write_out(edit @span.words[from..to], edit @span.tags[from..to])
+}
+
+pub fn Tasks.count_lent_frames(edit self, change: Int) {
+  @current.stack.lent_frames = u32(@current.stack.lent_frames + change)
 }
 
 pub fn Tasks.remove(edit self) {
@@ -267,6 +316,10 @@ pub fn Tasks.pin(edit self) {
 
 // Gives back the memory that a stack doesn't need while it isn't running.
 inline fn TaskState.rest(edit self, index: Int, edit blocks: Blocks, edit queues: Queues) {
+  claim self == TaskState { ..old self, stack: @stack } and @stack.used() == (old self).stack.used()
+  claim @stack.lent_frames == old @stack.lent_frames
+  claim if (old self).is_small() or not (@has_woken or @is_oversized()) { @is_small() }
+
   if @stack.lent_frames > 0 { return }
 
   // A task that wakes without going deep may well do so again, and packing it would save little.
@@ -317,7 +370,7 @@ inline fn TaskState.move(
 
 // Keeps a lent record alive in the coming `collect`. Its offset is from the start of its block.
 pub fn Tasks.mark_loan(edit self, index: Int, link: Pointer) {
-  if not @is_touched(index) { return }
+  if not @touched.has(index) { return }
   frames = @stack_at(index)
   tracer.mark(edit @span_of(frames), link.correct(0, frames.block.start))
 }
@@ -332,10 +385,28 @@ pub data Traced {
 
 // Traces and shrinks each stack that has been touched, and makes every Link stale.
 pub fn Tasks.collect(edit self, layouts: Layouts) -> Traced {
+  claim every index: Int {
+    if (old self).state(index) is some(was) {
+      @state(index) is some(now) and now.is_collected_from(was)
+    } else {
+      @state(index) is none
+    }
+  }
+
   @suspend()
   var traced = Traced { dropped: @dropped.take() }, marker = Tracer.new()
-  indexes = @take_touched()
+  indexes = @touched_tasks()
+  spec before = self
   for position, index in indexes {
+    invariant @key == nobody and identical(@touched, before.touched)
+    invariant every other: Int {
+      if before.pool.item(other) is some(was) and indexes[..position].has(other) {
+        @pool.item(other) is some(now) and now.is_collected_from(was)
+      } else {
+        @pool.item(other) == before.pool.item(other)
+      }
+    }
+
     if indexes.get(position + 2 * lookahead) is some(later) { @prefetch(later) }
     if indexes.get(position + lookahead) is some(later) {
       @blocks.prefetch(@pool.at(later).stack.location())
@@ -353,18 +424,34 @@ pub fn Tasks.collect(edit self, layouts: Layouts) -> Traced {
     @dead_records += state.dead_records
     state.each_heap_link(index, span, @queues, link => traced.roots.push(link))
 
-    size = sizing.shrunk(state.size, state.stack.used(), state.stack.lent_frames > 0)
-    traced.shrunk_stacks += Int(size < state.size)
-    @stack_words += size - state.size
-    state.size = u32(size)
-    state.has_woken = false
-    state.rest(index, edit @blocks, edit @queues)
+    size = state.size
+    state.shrink(index, edit @blocks, edit @queues)
+    traced.shrunk_stacks += Int(state.size < size)
+    @stack_words -= size - state.size
   }
 
+  @touched.clear()
   @renew_stamps()
   @blocks.release_empty_spans()
   traced.dead_records = @dead_records
   traced
+}
+
+// What a collection does to a stack. It ends up small, and its size only changes if it was due to.
+pub spec fn TaskState.is_collected_from(self, was: TaskState) -> Bool {
+  @is_small()
+    and @stack.used() == was.stack.used()
+    and @is_asleep == was.is_asleep
+    and @stack.lent_frames == was.stack.lent_frames
+    and if was.is_oversized() { 2 * @stack.used() < @size < was.size } else { @size == was.size }
+}
+
+inline fn TaskState.shrink(edit self, index: Int, edit blocks: Blocks, edit queues: Queues) {
+  claim @is_collected_from(old self)
+
+  @size = u32(sizing.shrunk(@size, @stack.used(), @stack.lent_frames > 0))
+  @has_woken = false
+  @rest(index, edit blocks, edit queues)
 }
 
 // Returns every task's links to the heap. It's for just after `collect`, when they're all live.
@@ -384,18 +471,14 @@ pub fn Tasks.all_roots(edit self) -> List<heap.Pointer> {
 // Stacks are fetched this many ahead, so that their cache misses overlap.
 const lookahead = 8
 
-// Returns the indexes of the touched tasks that haven't finished, and leaves none touched.
-fn Tasks.take_touched(edit self) -> List<Int> {
-  var indexes = List<Int>()
-  for group, edit bits in @touched {
-    while bits != 0 {
-      decreases bits
-
-      index = 64 * group + bits.trailing_zeros()
-      if @pool.is_in_use(index) { indexes.push(index) }
-      bits &= bits - 1
-    }
+// Returns the indexes of the touched tasks that haven't finished.
+fn Tasks.touched_tasks(self) -> List<Int> {
+  claim index_set.is_rising(result)
+  claim every index: Int {
+    result.has(index) == (@touched.has(index) and @pool.item(index) is not none)
   }
 
+  var indexes = @touched.members()
+  indexes.retain(index => @pool.is_in_use(index))
   indexes
 }
