@@ -7,7 +7,8 @@ import ./core/classes { max_words }
 import ./core/counts { Counts }
 import ./core/heap { Heap }
 import ./core/layouts { Layouts, Site, no_site }
-import ./core/pool { Key, Pool }
+import ./core/loans { Lent, Loans, in_heap }
+import ./core/pool { Key }
 import ./core/refusal
 import ./core/stack { Stack }
 import ./core/tags { Word }
@@ -18,7 +19,7 @@ pub type Refusal = refusal.Refusal
 
 // These handles, and Links, are only for use with the Runtime that they came from.
 pub type Function { site: u32 }
-pub type Task { key: Key }
+pub type Task { key: Key } where key.serial >= 0
 pub type Queue { key: Key }
 pub type Loan { key: Key }
 
@@ -43,20 +44,31 @@ Queue is Equal
 Loan is Equal
 Link is Equal
 
-// A link's owner is the index of the task whose stack it points into, or else this.
-const in_heap = -1
-
-type Lent { bits: u64, owner: Int }
-
 pub type Runtime {
   tasks: Tasks = Tasks.new(),
   heap: Heap = Heap.new(),
   layouts: Layouts = Layouts.new(),
   counts: Counts = Counts.new(),
-  loans: Pool<Lent> = Pool.new(),
-  // How many loans there are from each frame that has any, by its task and offset.
-  frame_loans: Map<(Int, Int), Int> = Map(),
+  loans: Loans = Loans.new(),
 }
+  // Each stack's count of loans is the number that are out.
+  claim every index: Int {
+    index == in_heap or @tasks.loans_from(index) == @loans.count_from(index)
+  }
+  // While a loan is out, no call moves or frees its stack.
+  claim every pub method except [lent_words] {
+    every key: Key {
+      if (old @loans).get(key) is some(lent) and lent.owner != in_heap {
+        @tasks.block_of(lent.owner) is some(block) and (old @tasks).block_of(lent.owner) == block
+      }
+    }
+  }
+  // A loan is out until it's given back.
+  claim every pub method except [give_back, lent_words] {
+    every key: Key {
+      if (old @loans).get(key) is some(lent) { @loans.get(key) == lent }
+    }
+  }
 
 pub fn Runtime.new() -> Runtime { Runtime {} }
 
@@ -74,8 +86,10 @@ pub fn Runtime.spawn(edit self) -> Task { Task { key: @tasks.add() } }
 
 // Ends a task, even if it still has frames or is waiting, and frees its stack.
 pub fn Runtime.finish(edit self, task: Task) fails Refusal {
+  claim if fails :lent_out { @loans.count_from(@tasks.key.index) > 0 }
+
   @select(task)
-  if @tasks.current.stack.lent_frames > 0 { fail Refusal.lent_out }
+  if @tasks.current.stack.loans > 0 { fail Refusal.lent_out }
   @wake(task)
   @tasks.remove()
 }
@@ -84,6 +98,8 @@ pub fn Runtime.finish(edit self, task: Task) fails Refusal {
 // grows, which is refused while any of it is lent out.
 pub inline fn Runtime.call(edit self, task: Task, function: Function, arguments: [Value] = [])
     fails Refusal {
+  claim if fails :lent_out { @loans.count_from(@tasks.key.index) > 0 }
+
   @select(task)
   @check_awake()
   site = @layouts.sites[function.site]
@@ -101,6 +117,15 @@ pub inline fn Runtime.call(edit self, task: Task, function: Function, arguments:
 // Pops the top frame. It hands the result back in a form that isn't stale, for the caller to store.
 pub inline fn Runtime.leave(edit self, task: Task, value: Value = :number(0)) -> ignorable Value
     fails Refusal {
+  claim if fails :lent_out { @loans.count_from(@tasks.key.index) > 0 }
+
+  // A frame doesn't return while a loan from it is out.
+  claim every key: Key {
+    if succeeds and @loans.get(key) is some(lent) and lent.owner == @tasks.key.index {
+      (old @tasks).state(lent.owner)?.stack.frame != lent.frame
+    }
+  }
+
   @select(task)
   @check_awake()
   frames = @tasks.current.stack
@@ -110,8 +135,8 @@ pub inline fn Runtime.leave(edit self, task: Task, value: Value = :number(0)) ->
     fail Refusal.would_dangle
   }
 
-  if frames.lent_frames > 0 {
-    if @is_top_frame_lent() { fail Refusal.lent_out }
+  if frames.loans > 0 {
+    if @loans.has_any_from(@tasks.key.index, frames.frame) { fail Refusal.lent_out }
   }
 
   @tasks.pop(@layouts)
@@ -289,22 +314,34 @@ pub fn Runtime.wake(edit self, task: Task) fails Refusal {
 // Until the loan is given back, the record stays alive and at the same address. If it's in a stack,
 // that stack can't shrink or grow, and the record's frame can't return.
 pub fn Runtime.lend(edit self, link: Link) -> Loan fails Refusal {
+  claim if succeeds {
+    @loans.get(result.key) is some(lent) and lent.owner == link.owner and lent.bits == link.bits
+  }
+
   @check_fresh(link)
+  var lent = Lent { bits: link.bits, owner: link.owner }
   if link.owner == in_heap {
     @heap.write_out(heap.Pointer(link.bits))
   } else {
     @tasks.select_at(link.owner, @layouts, @heap)
-    @tasks.pin()
-    @tasks.write_out(in_span(@tasks.current.stack, link.bits))
+    lent.frame = @tasks.lend(stack.Pointer(link.bits), @layouts)
   }
 
-  lent = Lent { bits: link.bits, owner: link.owner }
-  @count_loan(lent, 1)
   Loan { key: @loans.add(lent) }
 }
 
 pub fn Runtime.give_back(edit self, loan: Loan) fails Refusal {
-  @count_loan(@lent(loan), -1)
+  claim fails == ((old @loans).get(loan.key) is none)
+  claim every key: Key {
+    @loans.get(key) == if key == loan.key { none } else { (old @loans).get(key) }
+  }
+
+  owner = @lent(loan).owner
+  if owner != in_heap {
+    @tasks.select_at(owner, @layouts, @heap)
+    @tasks.give_back()
+  }
+
   @loans.remove(loan.key)
 }
 
@@ -332,23 +369,6 @@ pub fn Runtime.lent_words(self, loan: Loan) -> edit [u64] fails Refusal {
 
 fn Runtime.lent(self, loan: Loan) -> Lent { @loans.get(loan.key) else fail Refusal.no_such_loan }
 
-fn Runtime.count_loan(edit self, lent: Lent, change: Int) {
-  if lent.owner == in_heap { return }
-  @tasks.select_at(lent.owner, @layouts, @heap)
-  frame = (lent.owner, @frame_of(u64(in_span(@tasks.current.stack, lent.bits))))
-  edit count = @frame_loans.get_or_insert(frame, 0)
-  if count == 0 { @tasks.count_lent_frames(1) }
-  count += change
-  if count == 0 {
-    @tasks.count_lent_frames(-1)
-    @frame_loans.swap_remove(frame)
-  }
-}
-
-fn Runtime.is_top_frame_lent(self) -> Bool {
-  @frame_loans.has((@tasks.key.index, @tasks.current.stack.frame))
-}
-
 // ---- Collecting ----
 
 // What one collection did.
@@ -358,6 +378,12 @@ pub data Report { freed_objects: Int, dead_records: Int, shrunk_stacks: Int }
 // each stack that's using less than a quarter of its size, unless it's lent out. Every Link goes
 // stale.
 pub fn Runtime.collect(edit self) -> ignorable Report {
+  claim every index: Int {
+    if (old @tasks).state(index) is some(was) {
+      @tasks.state(index) is some(now) and now.is_collected_from(was)
+    }
+  }
+
   objects_before = @heap.total().objects
   var lent_objects = List<heap.Pointer>()
   @loans.each(lent => {

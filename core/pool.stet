@@ -22,6 +22,10 @@ pub spec fn Pool.item(self, index: Int) -> T? {
   if entry.serial != vacant_serial { entry.value } else { none }
 }
 
+pub spec fn Pool.count_where(self, is_wanted: fn(T) -> Bool) -> Int {
+  @entries.count(entry => entry.serial != vacant_serial and is_wanted(entry.value))
+}
+
 pub fn Pool.new() -> Pool<T> { Pool { entries: [], vacant: [], next_serial: 0 } }
 
 pub fn Pool.count(self) -> Int { @entries.size - @vacant.size }
@@ -39,7 +43,7 @@ pub fn Pool.add(edit self, value: T) -> Key {
 
 pub fn Pool.get(self, key: Key) -> edit T? {
   edit entry = try @entries.get(key.index)
-  if entry.serial == key.serial { entry.value } else { none }
+  if entry.serial == key.serial and key.serial != vacant_serial { entry.value } else { none }
 }
 
 pub fn Pool.is_in_use(self, index: Int) -> Bool { @entries[index].serial != vacant_serial }
@@ -59,7 +63,7 @@ pub inline fn Pool.prefetch(self, index: Int) {
 pub fn Pool.key_at(self, index: Int) -> Key { Key { index, serial: @entries[index].serial } }
 
 pub fn Pool.remove(edit self, key: Key) {
-  require @get(key) is not none and key.serial != vacant_serial
+  require @get(key) is not none
 
   @entries[key.index].serial = vacant_serial
   @vacant.push(key.index)

@@ -35,8 +35,8 @@ pub type Stack {
   pub readonly block: Block,
   pub readonly frame: u32,
   pub readonly top: u32,
-  pub site: u32 = no_site,   // The top frame's.
-  pub lent_frames: u32 = 0,  // How many of its frames have something lent out.
+  pub site: u32 = no_site,  // The top frame's.
+  pub loans: u32 = 0,       // How many loans of its records are out.
 }
 
 pub fn Stack.empty_in(block: Block) -> Stack {
@@ -149,8 +149,8 @@ pub spec fn Stack.is_moved_from(self, blocks: Blocks, was: Stack, old_blocks: Bl
 pub fn Stack.move(edit self, edit blocks: Blocks, size: Int) {
   require size != @block.words(), size >= @used()
   require @block.span < blocks.spans.size, @top <= blocks.spans[@block.span].words.size
-  proved require @lent_frames == 0
-  claim @block.words() == size and @lent_frames == 0
+  proved require @loans == 0
+  claim @block.words() == size and @loans == 0
   claim @is_moved_from(blocks, old self, old blocks)
 
   // No word outside the new block is changed.

@@ -32,14 +32,14 @@ pub data TaskState {
 
 // Whether a stack's size is due to shrink.
 pub spec fn TaskState.is_oversized(self) -> Bool {
-  4 * @stack.used() < @size and @size > min_block_words and @stack.lent_frames == 0
+  4 * @stack.used() < @size and @size > min_block_words and @stack.loans == 0
 }
 
 // Whether a stack is as small as a collection has to leave it, in its size and in its real block.
 pub spec fn TaskState.is_small(self) -> Bool {
   (used, held) = (@stack.used(), @stack.block.words())
   is_shallow_sleeper = @is_asleep and used <= max_packed_words
-  @stack.lent_frames > 0
+  @stack.loans > 0
     or (not @is_oversized() and held <= @size and (not is_shallow_sleeper or held <= 4 * used))
 }
 
@@ -83,6 +83,20 @@ pub type Tasks {
       }
     }
   }
+  // A stack that's lent out stays in its block, and no other call changes its count of loans.
+  claim every pub method except [span_of] { @has_lent_blocks_of(old self) }
+  claim every pub method except [lend, give_back, span_of] {
+    every index: Int { @loans_from(index) == (old self).loans_from(index) }
+  }
+
+pub spec fn Tasks.loans_from(self, index: Int) -> Int { @state(index)?.stack.loans else 0 }
+pub spec fn Tasks.block_of(self, index: Int) -> Block? { @state(index)?.stack.block }
+
+spec fn Tasks.has_lent_blocks_of(self, was: Tasks) -> Bool {
+  every index: Int {
+    if was.loans_from(index) > 0 { @block_of(index) == was.block_of(index) }
+  }
+}
 
 // The state of the task at an index, whether or not it's current. It leaves out the stamp.
 pub spec fn Tasks.state(self, index: Int) -> TaskState? {
@@ -151,6 +165,8 @@ fn Tasks.select_other(edit self, key: Key, layouts: Layouts, objects: Heap) {
 }
 
 pub fn Tasks.select_at(edit self, index: Int, layouts: Layouts, objects: Heap) {
+  claim @key.index == index
+
   if index == @key.index { return }
   @suspend()
   is_new = not @touched.has(index)
@@ -229,16 +245,9 @@ pub fn Tasks.frame_of(edit self, link: Pointer, layouts: Layouts) -> Int {
   @current.stack.frame_of(edit @span, layouts, link)
 }
 
-pub fn Tasks.write_out(edit self, fields: Pointer) {
-  (from, to) = (fields.at(), fields.end())
-  tags.write_out(edit @span.words[from..to], edit @span.tags[from..to])
-}
-
-pub fn Tasks.count_lent_frames(edit self, change: Int) {
-  @current.stack.lent_frames = u32(@current.stack.lent_frames + change)
-}
-
 pub fn Tasks.remove(edit self) {
+  proved require @current.stack.loans == 0
+
   key = @key
   @suspend()
   @stack_words -= @pool.at(key.index).size
@@ -287,7 +296,7 @@ inline fn Tasks.update_limit(edit self) {
 
 // Makes room for a frame that would go past the limit.
 pub fn Tasks.grow(edit self, frame_words: Int) {
-  if @current.stack.lent_frames > 0 { fail Refusal.lent_out }
+  if @current.stack.loans > 0 { fail Refusal.lent_out }
   needed = @current.stack.used() + frame_words
   size = sizing.grown(@current.size, needed)
   @stack_words += size - @current.size
@@ -305,22 +314,45 @@ pub fn Tasks.grow(edit self, frame_words: Int) {
   @update_limit()
 }
 
-// Gets the stack ready to be lent out. It can't move after that, so it needs all of its size now.
-pub fn Tasks.pin(edit self) {
-  if @current.stack.lent_frames > 0 { return }
-  @swap_span()
-  @current.move(@key.index, edit @blocks, edit @queues, @current.size)
-  @swap_span()
-  @update_limit()
+// Lends out the fields that a link reaches, and returns the offset of their frame. The link's
+// offset is from the start of the block.
+pub fn Tasks.lend(edit self, link: Pointer, layouts: Layouts) -> Int {
+  proved require @key.index != nobody.index
+  claim every index: Int {
+    @loans_from(index) == (old self).loans_from(index) + Int(index == old @key.index)
+  }
+
+  // The stack can't move after this, so it needs all of its size now.
+  if @current.stack.loans == 0 {
+    @swap_span()
+    @current.move(@key.index, edit @blocks, edit @queues, @current.size)
+    @swap_span()
+    @update_limit()
+  }
+
+  @current.stack.loans += 1
+  fields = link.correct(0, @current.stack.block.start)
+  (from, to) = (fields.at(), fields.end())
+  tags.write_out(edit @span.words[from..to], edit @span.tags[from..to])
+  @frame_of(fields, layouts)
+}
+
+pub fn Tasks.give_back(edit self) {
+  proved require @key.index != nobody.index and @current.stack.loans > 0
+  claim every index: Int {
+    @loans_from(index) == (old self).loans_from(index) - Int(index == old @key.index)
+  }
+
+  @current.stack.loans -= 1
 }
 
 // Gives back the memory that a stack doesn't need while it isn't running.
 inline fn TaskState.rest(edit self, index: Int, edit blocks: Blocks, edit queues: Queues) {
   claim self == TaskState { ..old self, stack: @stack } and @stack.used() == (old self).stack.used()
-  claim @stack.lent_frames == old @stack.lent_frames
+  claim @stack.loans == old @stack.loans and (@stack.loans == 0 or self == old self)
   claim if (old self).is_small() or not (@has_woken or @is_oversized()) { @is_small() }
 
-  if @stack.lent_frames > 0 { return }
+  if @stack.loans > 0 { return }
 
   // A task that wakes without going deep may well do so again, and packing it would save little.
   is_idle = @is_asleep and not (@has_woken and @size == min_block_words)
@@ -336,9 +368,9 @@ inline fn TaskState.move(
   edit queues: Queues,
   words: Int,
 ) {
-  proved require @stack.lent_frames == 0
+  proved require @stack.loans == 0
   claim @stack.block.words() == words and @stack.used() == (old self).stack.used()
-  claim self == TaskState { ..old self, stack: @stack } and @stack.lent_frames == 0
+  claim self == TaskState { ..old self, stack: @stack } and @stack.loans == 0
 
   // Every link into the stack keeps its frame and offset, in the frames and in the queues.
   claim if words == (old self).stack.block.words() {
@@ -442,14 +474,15 @@ pub spec fn TaskState.is_collected_from(self, was: TaskState) -> Bool {
   @is_small()
     and @stack.used() == was.stack.used()
     and @is_asleep == was.is_asleep
-    and @stack.lent_frames == was.stack.lent_frames
+    and @stack.loans == was.stack.loans
+    and (@stack.loans == 0 or @stack.block == was.stack.block)
     and if was.is_oversized() { 2 * @stack.used() < @size < was.size } else { @size == was.size }
 }
 
 inline fn TaskState.shrink(edit self, index: Int, edit blocks: Blocks, edit queues: Queues) {
   claim @is_collected_from(old self)
 
-  @size = u32(sizing.shrunk(@size, @stack.used(), @stack.lent_frames > 0))
+  @size = u32(sizing.shrunk(@size, @stack.used(), @stack.loans > 0))
   @has_woken = false
   @rest(index, edit blocks, edit queues)
 }
