@@ -69,6 +69,28 @@ pub type Runtime {
       if (old @loans).get(key) is some(lent) { @loans.get(key) == lent }
     }
   }
+  // A link that has gone stale stays stale.
+  claim every pub method except [lent_words] {
+    every link: Link {
+      if (old self).is_stale(link) { @is_stale(link) }
+    }
+  }
+
+spec fn Runtime.is_stale(self, link: Link) -> Bool { @tasks.has_retired(link.stamp) }
+spec fn Runtime.holds_stale(self, value: Value) -> Bool { value is :link(link) and @is_stale(link) }
+
+// Whether a link has the stamp that its heap or its stack has now.
+spec fn Runtime.is_fresh(self, link: Link) -> Bool {
+  if link.owner == in_heap { return link.stamp == @tasks.heap_stamp }
+  @tasks.state(link.owner) is not none and link.stamp == @tasks.stamp(link.owner)
+}
+
+// Whether each link that was fresh, and that points into this task's stack, is now stale.
+spec fn Runtime.has_retired_links_to(self, index: Int, was: Runtime) -> Bool {
+  every link: Link {
+    if link.owner == index and was.is_fresh(link) { @is_stale(link) }
+  }
+}
 
 pub fn Runtime.new() -> Runtime { Runtime {} }
 
@@ -86,11 +108,12 @@ pub fn Runtime.spawn(edit self) -> Task { Task { key: @tasks.add() } }
 
 // Ends a task, even if it still has frames or is waiting, and frees its stack.
 pub fn Runtime.finish(edit self, task: Task) fails Refusal {
+  claim if succeeds { @has_retired_links_to((old self).index_of(task), old self) }
   claim if fails :lent_out { @loans.count_from(@tasks.key.index) > 0 }
 
   @select(task)
   if @tasks.current.stack.loans > 0 { fail Refusal.lent_out }
-  @wake(task)
+  @tasks.wake()
   @tasks.remove()
 }
 
@@ -98,6 +121,8 @@ pub fn Runtime.finish(edit self, task: Task) fails Refusal {
 // grows, which is refused while any of it is lent out.
 pub inline fn Runtime.call(edit self, task: Task, function: Function, arguments: [Value] = [])
     fails Refusal {
+  claim if succeeds { @has_retired_links_to((old self).index_of(task), old self) }
+  claim if any argument in arguments { (old self).holds_stale(argument) } { fails }
   claim if fails :lent_out { @loans.count_from(@tasks.key.index) > 0 }
 
   @select(task)
@@ -107,16 +132,25 @@ pub inline fn Runtime.call(edit self, task: Task, function: Function, arguments:
   if is_too_long and @tasks.current.stack.used() + site.words > max_words { fail Refusal.bad_size }
   if arguments.size > site.slots { fail Refusal.no_such_slot }
   for argument in arguments { @check_usable(argument) }
+  prove every argument in arguments { not (old self).holds_stale(argument) }
+  spec stamp = @tasks.current.stamp
+  prove stamp == (old @tasks).stamp((old self).index_of(task))
   if is_too_long { @tasks.grow(site.words) }
 
   @tasks.push(site)
   first_slot = Int(@tasks.current.stack.frame) + 1
-  for index, argument in arguments { @store(first_slot + index, argument) }
+  for index, argument in arguments {
+    invariant @tasks.has_retired(stamp)
+
+    @store(first_slot + index, argument)
+  }
 }
 
 // Pops the top frame. It hands the result back in a form that isn't stale, for the caller to store.
 pub inline fn Runtime.leave(edit self, task: Task, value: Value = :number(0)) -> ignorable Value
     fails Refusal {
+  claim if succeeds { @has_retired_links_to((old self).index_of(task), old self) }
+  claim if (old self).holds_stale(value) { fails }
   claim if fails :lent_out { @loans.count_from(@tasks.key.index) > 0 }
 
   // A frame doesn't return while a loan from it is out.
@@ -172,6 +206,8 @@ fn Runtime.any_slot(self, task: Task, index: Int) -> Value {
 }
 
 pub inline fn Runtime.set_slot(edit self, task: Task, index: Int, value: Value) fails Refusal {
+  claim if (old self).holds_stale(value) { fails }
+
   @select(task)
   if not 0 <= index < @tasks.top_site.slots { fail missing(@tasks.current.stack, :no_such_slot) }
   @check_usable(value)
@@ -206,6 +242,8 @@ pub inline fn Runtime.allocate(edit self, fields: Int) -> Link fails Refusal {
 
 // Returns a link to a later field of the same record. It keeps the whole record alive.
 pub inline fn Runtime.field(self, link: Link, index: Int) -> Link fails Refusal {
+  claim if @is_stale(link) { fails :stale_link }
+
   @check_fresh(link)
   if link.owner == in_heap {
     if not 0 <= index < @heap.fields_from(heap.Pointer(link.bits)) { fail Refusal.no_such_field }
@@ -218,6 +256,8 @@ pub inline fn Runtime.field(self, link: Link, index: Int) -> Link fails Refusal 
 
 // Reads the field that's `index` words after the one that the link points at.
 pub inline fn Runtime.read(self, link: Link, index: Int) -> Value fails Refusal {
+  claim if @is_stale(link) { fails :stale_link }
+
   if @is_in_heap(link) {
     if @heap.try_load(heap.Pointer(link.bits), index) is some(word) { return @heap_value(word) }
   } else if @reaches_current_stack(link, index) {
@@ -236,6 +276,9 @@ fn Runtime.read_any(self, link: Link, index: Int) -> Value {
 
 // A link to a stack can only be stored in the frame that it points at, or in a newer one.
 pub inline fn Runtime.write(edit self, link: Link, index: Int, value: Value) fails Refusal {
+  claim if (old self).is_stale(link) { fails :stale_link }
+  claim if (old self).holds_stale(value) { fails }
+
   if @is_in_heap(link) {
     holder = heap.Pointer(link.bits)
     match value {
@@ -285,6 +328,8 @@ pub fn Runtime.close_queue(edit self, queue: Queue) fails Refusal { @tasks.close
 // Puts a task to sleep at the back of a queue. The value stays alive while it waits, and may be a
 // link into its own stack. To wait for the first of several things, call this for each queue.
 pub fn Runtime.wait(edit self, task: Task, queue: Queue, value: Value = :number(0)) fails Refusal {
+  claim if (old self).holds_stale(value) { fails }
+
   if value is :link(link) {
     @check_fresh(link)
     if link.owner != in_heap and link.owner != task.key.index { fail Refusal.would_dangle }
@@ -314,6 +359,7 @@ pub fn Runtime.wake(edit self, task: Task) fails Refusal {
 // Until the loan is given back, the record stays alive and at the same address. If it's in a stack,
 // that stack can't shrink or grow, and the record's frame can't return.
 pub fn Runtime.lend(edit self, link: Link) -> Loan fails Refusal {
+  claim if (old self).is_stale(link) { fails :stale_link }
   claim if succeeds {
     @loans.get(result.key) is some(lent) and lent.owner == link.owner and lent.bits == link.bits
   }
@@ -378,6 +424,10 @@ pub data Report { freed_objects: Int, dead_records: Int, shrunk_stacks: Int }
 // each stack that's using less than a quarter of its size, unless it's lent out. Every Link goes
 // stale.
 pub fn Runtime.collect(edit self) -> ignorable Report {
+  claim every link: Link {
+    if (old self).is_fresh(link) { @is_stale(link) }
+  }
+
   claim every index: Int {
     if (old @tasks).state(index) is some(was) {
       @tasks.state(index) is some(now) and now.is_collected_from(was)
@@ -447,6 +497,8 @@ pub data Position { task: Task, frame: Int, offset: Int }
 // Says where a link points in a stack, or returns none if it points at the heap. This walks the
 // whole stack, so it's for debuggers and tests.
 pub fn Runtime.locate(self, link: Link) -> Position? fails Refusal {
+  claim if @is_stale(link) { fails :stale_link }
+
   @check_fresh(link)
   if link.owner == in_heap { return none }
   task = Task { key: @tasks.key_at(link.owner) }
@@ -467,6 +519,11 @@ pub fn Runtime.locate(self, link: Link) -> Position? fails Refusal {
 }
 
 // ---- Helpers ----
+
+// A handle's serial number is what picks out the current task.
+spec fn Runtime.index_of(self, task: Task) -> Int {
+  if task.key.serial == @tasks.key.serial { @tasks.key.index } else { task.key.index }
+}
 
 inline fn Runtime.select(edit self, task: Task) { @tasks.select(task.key, @layouts, @heap) }
 

@@ -88,6 +88,23 @@ pub type Tasks {
   claim every pub method except [lend, give_back, span_of] {
     every index: Int { @loans_from(index) == (old self).loans_from(index) }
   }
+  // The heap and each task have different stamps, and a new stamp is none of those.
+  claim 0 <= @heap_stamp and @heap_stamp + @pool.index_count() <= @last_stamp
+  claim if @key == nobody {
+    @current.stamp == no_stamp
+  } else {
+    @current.stamp > @heap_stamp + @key.index
+  }
+  claim every index: Int {
+    if @pool.item(index) is not none { @heap_stamp < @stamp(index) <= @last_stamp }
+  }
+  claim every index: Int {
+    every other: Int {
+      if other != index and @pool.item(index) is not none { @stamp(other) != @stamp(index) }
+    }
+  }
+  // A stamp is never used again.
+  claim every pub method except [span_of] { @has_retired_all_that(old self) }
 
 pub spec fn Tasks.loans_from(self, index: Int) -> Int { @state(index)?.stack.loans else 0 }
 pub spec fn Tasks.block_of(self, index: Int) -> Block? { @state(index)?.stack.block }
@@ -136,12 +153,32 @@ pub inline fn Tasks.span_of(self, frames: Stack) -> edit Span {
 
 // ---- Stamps ----
 
+// A task that hasn't been current since the last collection has the stamp that was set aside for
+// it.
+pub spec fn Tasks.stamp(self, index: Int) -> Int {
+  stored = @pool.item(index) else return no_stamp
+  if index == @key.index { @current.stamp } else { max(stored.stamp, @heap_stamp + 1 + index) }
+}
+
+// Whether a stamp has been handed out, and now belongs to neither the heap nor any task.
+pub spec fn Tasks.has_retired(self, stamp: Int) -> Bool {
+  0 <= stamp <= @last_stamp and stamp != @heap_stamp and every index: Int { @stamp(index) != stamp }
+}
+
+spec fn Tasks.has_retired_all_that(self, was: Tasks) -> Bool {
+  every stamp: Int {
+    if was.has_retired(stamp) { @has_retired(stamp) }
+  }
+}
+
 inline fn Tasks.new_stamp(edit self) -> Int {
   @last_stamp += 1
   @last_stamp
 }
 
 pub inline fn Tasks.stamp_at(self, index: Int) -> Int {
+  claim result == @stamp(index)
+
   if index == @key.index { return @current.stamp }
   if not @pool.is_in_use(index) { return no_stamp }
   max(@pool.at(index).stamp, @heap_stamp + 1 + index)
@@ -149,6 +186,8 @@ pub inline fn Tasks.stamp_at(self, index: Int) -> Int {
 
 // Makes every Link stale without visiting the tasks, by setting aside a new stamp for each index.
 fn Tasks.renew_stamps(edit self) {
+  proved require @key == nobody
+
   @heap_stamp = @new_stamp()
   @last_stamp += @pool.index_count()
 }
@@ -165,7 +204,7 @@ fn Tasks.select_other(edit self, key: Key, layouts: Layouts, objects: Heap) {
 }
 
 pub fn Tasks.select_at(edit self, index: Int, layouts: Layouts, objects: Heap) {
-  claim @key.index == index
+  claim @key.index == index and every other: Int { @stamp(other) == (old self).stamp(other) }
 
   if index == @key.index { return }
   @suspend()
@@ -223,12 +262,18 @@ inline fn Tasks.swap_span(edit self) {
 // ---- Changing the current task ----
 
 pub inline fn Tasks.push(edit self, site: Site) {
+  proved require @key != nobody
+  claim @has_retired((old self).current.stamp)
+
   @current.stack.push(edit @span, site)
   @top_site = site
   @current.stamp = @new_stamp()
 }
 
 pub inline fn Tasks.pop(edit self, layouts: Layouts) {
+  proved require @key != nobody
+  claim @has_retired((old self).current.stamp)
+
   @current.stack.pop(@span)
   @top_site = layouts.sites[@current.stack.site]
   @current.stamp = @new_stamp()
@@ -246,7 +291,8 @@ pub fn Tasks.frame_of(edit self, link: Pointer, layouts: Layouts) -> Int {
 }
 
 pub fn Tasks.remove(edit self) {
-  proved require @current.stack.loans == 0
+  proved require @key != nobody and @current.stack.loans == 0
+  claim @has_retired((old self).current.stamp)
 
   key = @key
   @suspend()
@@ -296,6 +342,8 @@ inline fn Tasks.update_limit(edit self) {
 
 // Makes room for a frame that would go past the limit.
 pub fn Tasks.grow(edit self, frame_words: Int) {
+  claim @key == old @key and @current.stamp == old @current.stamp
+
   if @current.stack.loans > 0 { fail Refusal.lent_out }
   needed = @current.stack.used() + frame_words
   size = sizing.grown(@current.size, needed)
@@ -417,6 +465,11 @@ pub data Traced {
 
 // Traces and shrinks each stack that has been touched, and makes every Link stale.
 pub fn Tasks.collect(edit self, layouts: Layouts) -> Traced {
+  claim @has_retired((old self).heap_stamp)
+  claim every index: Int {
+    if (old self).state(index) is not none { @has_retired((old self).stamp(index)) }
+  }
+
   claim every index: Int {
     if (old self).state(index) is some(was) {
       @state(index) is some(now) and now.is_collected_from(was)
@@ -431,6 +484,7 @@ pub fn Tasks.collect(edit self, layouts: Layouts) -> Traced {
   spec before = self
   for position, index in indexes {
     invariant @key == nobody and identical(@touched, before.touched)
+    invariant @heap_stamp == before.heap_stamp and @last_stamp == before.last_stamp
     invariant every other: Int {
       if before.pool.item(other) is some(was) and indexes[..position].has(other) {
         @pool.item(other) is some(now) and now.is_collected_from(was)
@@ -480,7 +534,7 @@ pub spec fn TaskState.is_collected_from(self, was: TaskState) -> Bool {
 }
 
 inline fn TaskState.shrink(edit self, index: Int, edit blocks: Blocks, edit queues: Queues) {
-  claim @is_collected_from(old self)
+  claim @is_collected_from(old self) and @stamp == old @stamp
 
   @size = u32(sizing.shrunk(@size, @stack.used(), @stack.loans > 0))
   @has_woken = false
