@@ -75,6 +75,16 @@ pub type Runtime {
       if (old self).is_stale(link) { @is_stale(link) }
     }
   }
+  // A refused call changes nothing. `write` has a claim of its own.
+  claim every pub method except [write, lent_words] {
+    if fails {
+      @has_all_but_tasks_of(old self) and @tasks.is_unchanged_from(old @tasks)
+    }
+  }
+
+spec fn Runtime.has_all_but_tasks_of(self, was: Runtime) -> Bool {
+  identical(self, Runtime { ..was, tasks: @tasks })
+}
 
 spec fn Runtime.is_stale(self, link: Link) -> Bool { @tasks.has_retired(link.stamp) }
 spec fn Runtime.holds_stale(self, value: Value) -> Bool { value is :link(link) and @is_stale(link) }
@@ -279,6 +289,17 @@ pub inline fn Runtime.write(edit self, link: Link, index: Int, value: Value) fai
   claim if (old self).is_stale(link) { fails :stale_link }
   claim if (old self).holds_stale(value) { fails }
 
+  // A refusal changes nothing, except that comparing two frames may fill in their trailers.
+  spec compares_frames =
+    value is :link(target) and link.owner != in_heap and target.stamp == link.stamp
+  claim if fails {
+    @has_all_but_tasks_of(old self) and @tasks.has_all_but_words_of(old @tasks)
+  }
+
+  claim if fails {
+    @tasks.is_unchanged_from(old @tasks) or (compares_frames and fails :would_dangle)
+  }
+
   if @is_in_heap(link) {
     holder = heap.Pointer(link.bits)
     match value {
@@ -441,7 +462,9 @@ pub fn Runtime.collect(edit self) -> ignorable Report {
     @tasks.mark_loan(lent.owner, stack.Pointer(lent.bits))
   })
 
+  prove every index: Int { @tasks.state(index) == (old @tasks).state(index) }
   var traced = @tasks.collect(@layouts)
+  spec collected = @tasks
   traced.roots.extend(lent_objects)
   for link in traced.dropped { @counts.drop(link) }
 
@@ -452,6 +475,7 @@ pub fn Runtime.collect(edit self) -> ignorable Report {
     counts.recount(edit @heap, @tasks.all_roots() + lent_objects)
   }
 
+  prove every index: Int { @tasks.state(index) == collected.state(index) }
   @heap.sweep()
 
   // Loans are counted afresh each time, so a loan that's given back needs no note.

@@ -26,6 +26,14 @@ pub spec fn Pool.count_where(self, is_wanted: fn(T) -> Bool) -> Int {
   @entries.count(entry => entry.serial != vacant_serial and is_wanted(entry.value))
 }
 
+// Whether the same keys are good, and the same ones will be handed out next.
+pub spec fn Pool.has_keys_of(self, was: Pool<T>) -> Bool {
+  @vacant == was.vacant
+    and @next_serial == was.next_serial
+    and @entries.size == was.entries.size
+    and every index, entry in @entries { entry.serial == was.entries[index].serial }
+}
+
 pub fn Pool.new() -> Pool<T> { Pool { entries: [], vacant: [], next_serial: 0 } }
 
 pub fn Pool.count(self) -> Int { @entries.size - @vacant.size }

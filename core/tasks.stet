@@ -194,6 +194,34 @@ fn Tasks.renew_stamps(edit self) {
 
 // ---- Switching ----
 
+// The blocks, with the current task's span back in its place.
+spec fn Tasks.all_blocks(self) -> Blocks {
+  var blocks = @blocks
+  if @key != nobody and @current.stack.block.span < blocks.spans.size {
+    blocks.spans[@current.stack.block.span] = @span
+  }
+
+  blocks
+}
+
+// Whether every task, stack, queue and stamp is as it was. Another task may be current, and so be
+// among those that the next collection traces.
+pub spec fn Tasks.is_unchanged_from(self, was: Tasks) -> Bool {
+  @has_all_but_words_of(was) and identical(@all_blocks(), was.all_blocks())
+}
+
+pub spec fn Tasks.has_all_but_words_of(self, was: Tasks) -> Bool {
+  (every index: Int {
+    @state(index) == was.state(index) and @stamp(index) == was.stamp(index)
+  })
+    and @pool.has_keys_of(was.pool)
+    and identical(@queues, was.queues)
+    and @borrower == was.borrower
+    and @stack_words == was.stack_words
+    and @heap_stamp == was.heap_stamp
+    and @last_stamp == was.last_stamp
+}
+
 pub inline fn Tasks.select(edit self, key: Key, layouts: Layouts, objects: Heap) {
   if key.serial != @key.serial { @select_other(key, layouts, objects) }
 }
@@ -204,7 +232,7 @@ fn Tasks.select_other(edit self, key: Key, layouts: Layouts, objects: Heap) {
 }
 
 pub fn Tasks.select_at(edit self, index: Int, layouts: Layouts, objects: Heap) {
-  claim @key.index == index and every other: Int { @stamp(other) == (old self).stamp(other) }
+  claim @key.index == index and @is_unchanged_from(old self)
 
   if index == @key.index { return }
   @suspend()
@@ -287,6 +315,8 @@ pub inline fn Tasks.store(edit self, at: Int, word: Word) { @span.store(at, word
 
 // Returns the offset of the frame that a stored link points into.
 pub fn Tasks.frame_of(edit self, link: Pointer, layouts: Layouts) -> Int {
+  claim identical(self, Tasks { ..old self, span: @span })
+
   @current.stack.frame_of(edit @span, layouts, link)
 }
 
@@ -316,6 +346,8 @@ pub inline fn Tasks.first_waiter(self, queue: Key) -> (Int, Word)? {
 
 // Puts the current task to sleep, and gives back the memory that it won't need.
 pub fn Tasks.wait(edit self, queue: Key, word: Word) {
+  claim if fails { identical(self, old self) }
+
   if not @queues.is_open(queue) { fail Refusal.no_such_queue }
   @queues.join(queue.index, @key.index, @current.is_asleep, word)
   @current.is_asleep = true
@@ -342,6 +374,7 @@ inline fn Tasks.update_limit(edit self) {
 
 // Makes room for a frame that would go past the limit.
 pub fn Tasks.grow(edit self, frame_words: Int) {
+  claim if fails { identical(self, old self) }
   claim @key == old @key and @current.stamp == old @current.stamp
 
   if @current.stack.loans > 0 { fail Refusal.lent_out }
