@@ -8,6 +8,14 @@ pub fn IndexSet.new() -> IndexSet {
   IndexSet {}
 }
 
+pub fn IndexSet.of(indexes: [Int]) -> IndexSet {
+  claim every index: Int { result.has(index) == indexes.has(index) }
+
+  var set = IndexSet.new()
+  for index in indexes { set.add(index) }
+  set
+}
+
 pub inline fn IndexSet.has(self, index: Int) -> Bool {
   @groups.get(index >> 6) is some(bits) and has_bit(bits, index & 63)
 }

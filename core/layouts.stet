@@ -4,6 +4,7 @@
 // then a trailer word.
 
 import ./classes { max_words }
+import ./index_set { IndexSet }
 import ./refusal { Refusal }
 
 pub data Layout {
@@ -39,8 +40,9 @@ pub const no_site: u32 = 0
 pub type Layouts {
   pub readonly sites: List<Site> = [Site {}],
   pub readonly records: List<PlacedRecord> = [],
-  live: List<List<u64>> = [[]],  // For each site, a bit for each slot.
+  live: List<IndexSet> = [IndexSet.new()],  // Each site's live slots.
 }
+  claim @live.size == @sites.size
 
 pub fn Layouts.new() -> Layouts { Layouts {} }
 
@@ -48,12 +50,23 @@ pub fn Layouts.records_of(self, site: Site) -> [PlacedRecord] {
   @records[site.first_record..site.first_record + site.record_count]
 }
 
-pub fn Layouts.is_live(self, site: u32, slot: Int) -> Bool {
-  ((@live[site][slot >> 6] >> (slot & 63)) & 1) == 1
+pub spec fn Layouts.has_live(self, site: Int, slot: Int) -> Bool {
+  @live.get(site) is some(slots) and 0 <= slot < 1 << 32 and slots.has(slot)
 }
+
+pub fn Layouts.is_live(self, site: u32, slot: Int) -> Bool { @live[site].has(slot) }
 
 // Returns the new function's first site.
 pub fn Layouts.add(edit self, layout: Layout) -> u32 {
+  // At each safepoint, the live slots are the ones that it lists.
+  claim if succeeds {
+    every index, slots in layout.safepoints {
+      every slot in 0..layout.slots { @has_live(result + index, slot) == slots.has(slot) }
+    }
+  }
+
+  claim every site in 0..(old self).sites.size { @live.get(site) == (old self).live.get(site) }
+
   if not 0 <= layout.slots < max_words { fail Refusal.bad_size }
   var words = 1 + layout.slots, records = List<PlacedRecord>()
   for fields in layout.records {
@@ -79,10 +92,8 @@ pub fn Layouts.add(edit self, layout: Layout) -> u32 {
 
   @records.extend(records)
   for slots in layout.safepoints {
-    var live = List.filled(layout.slots.ceil_div(64), u64(0))
-    for slot in slots { live[slot >> 6] |= u64(1) << (slot & 63) }
     @sites.push(site)
-    @live.push(live)
+    @live.push(IndexSet.of(slots))
   }
 
   site.first_site

@@ -26,6 +26,10 @@ pub const kept: Tag = 0x80
 // A flag on a kept field that has lost or gained a link since the last collection.
 pub const changed: Tag = 0x40
 
+// The tag of a stack record's trailer, from when a trace reaches the record until its frame is
+// finished.
+pub const reached: Tag = number
+
 pub data Word { bits: u64, tag: Tag }
 
 pub inline fn is_one_of(tag: Tag, wanted: Tag) -> Bool { (tag & wanted) != 0 }
