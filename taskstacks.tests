@@ -482,3 +482,10 @@ test "a collection gives back the memory of each of many stacks, however much th
   expect runtime.usage().stack_words == crowd * size
   expect runtime.usage().reserved_words < crowd * size + classes.page_words
 }
+
+// For tests/assumptions.tests.
+pub data Insides { tasks: Tasks, layouts: Layouts }
+
+pub fn insides(runtime: Runtime) -> Insides {
+  Insides { tasks: runtime.tasks, layouts: runtime.layouts }
+}

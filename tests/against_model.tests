@@ -15,7 +15,7 @@ const layouts: List<Layout> = [
 ]
 
 // The lists of handles are in the same order as the model's.
-data World {
+pub data World {
   runtime: Runtime = Runtime.new(),
   plain: Model = Model {},
   functions: List<Function> = [],
@@ -29,9 +29,9 @@ data World {
 }
 
 // The same value, in the package and in the model.
-data Both { value: Value, held: Held }
+pub data Both { value: Value, held: Held }
 
-fn World.new(seed: u32, task_count: Int) -> World {
+pub fn World.new(seed: u32, task_count: Int) -> World {
   var world = World { rng: random.new(seed) }
   for layout in layouts { world.functions.push(world.runtime.declare(layout)) }
   for _ in 0..3 {
@@ -254,7 +254,7 @@ fn World.collect(edit self) {
   expect_same(self)
 }
 
-fn World.step(edit self) {
+pub fn World.step(edit self) {
   for link in @stale.last_items(20) { expect @runtime.read(link, 0) fails :stale_link }
   if @rng.below(25) == 0 { @busy[@rng.below(@busy.size)] = @rng.below(@tasks.size) }
   task = @busy_task()
