@@ -8,11 +8,12 @@
 
 import ./heap { Heap, Pointer }
 import ./tags { Tag, Word }
+import ./worklist { Worklist, lookahead }
 
-// These flags are in a header, above its count. They're only set during a collection.
-const rooted: u64 = 1 << 63    // A stack, a queue or a loan is known to lead straight to it.
-const on_trial: u64 = 1 << 62  // Its links have been taken away, to see whether it's still wanted.
-const count_bits = on_trial - 1
+// A header's count is above these flags, which are only set during a collection.
+const rooted: u64 = 1    // A stack, a queue or a loan is known to lead straight to it.
+const on_trial: u64 = 2  // Its links have been taken away, to see whether it's still wanted.
+const one_link: u64 = 4
 
 pub type Counts {
   dropped: List<Pointer> = [],  // Links that are counted, and may have gone.
@@ -44,165 +45,179 @@ pub inline fn Counts.store(edit self, edit objects: Heap, field: Pointer, word: 
 // Dropping one link can lead to visiting the whole heap twice. So this gives up, and returns false,
 // once the dropped links have led to `budget` more. The counts are then wrong until a `recount`.
 pub fn Counts.update(edit self, edit objects: Heap, roots: [Pointer], budget: Int) -> Bool {
-  var pending = List<Pointer>()
-  each_object(edit objects, roots, (_, edit words, edit flags) => {
-    add_link(edit words, edit flags, edit pending)
-    words[0] |= rooted
-  })
-
-  changed = @changed.take()
-  for index, field in changed {
-    if changed.get(index + lookahead) is some(later) { objects.prefetch(later) }
-    objects.open_field(field, (edit bits, edit tag) => {
-      tag &= ~tags.changed
-      if is_link(tag) { pending.push(Pointer(bits)) }
-    })
-  }
-
-  add_links(edit objects, edit pending)
+  add_roots(edit objects, roots, links_gained(edit objects, @changed.take()))
   var left = budget + @dropped.size
-  suspects = take_away(edit objects, @dropped.take(), edit left)
-  if left >= 0 { free_cycles(edit objects, suspects, edit left) }
-  each_object(edit objects, roots, (_, edit words, edit _) => { words[0] &= ~rooted })
-  left >= 0
+  suspects = take_away(edit objects, @dropped.take(), edit left) else return false
+  tried = put_on_trial(edit objects, suspects, left) else return false
+  if acquit_wanted(edit objects, tried) > 0 { free_unwanted(edit objects, tried) }
+  unmark_roots(edit objects, roots)
+  true
 }
 
 // Traces the whole heap from all the links outside it, and counts every link afresh.
 pub fn recount(edit objects: Heap, take roots: List<Pointer>) {
   objects.keep_nothing()
-  add_links(edit objects, edit roots)
+  add_links(edit objects, roots)
 }
 
-fn add_links(edit objects: Heap, edit links: List<Pointer>) {
-  drain(edit objects, edit links, (_, edit words, edit flags, edit more) => {
-    add_link(edit words, edit flags, edit more)
-  })
+// Returns the links that these fields hold now, and lets each be noted again.
+fn links_gained(edit objects: Heap, changed: [Pointer]) -> List<Pointer> {
+  var links = List<Pointer>()
+  for index, field in changed {
+    prefetch_after(objects, changed, index)
+    objects.open_field(field, (edit bits, edit tag) => {
+      tag &= ~tags.changed
+      if is_link(tag) { links.push(Pointer(bits)) }
+    })
+  }
+
+  links
+}
+
+// ---- Adding links ----
+
+fn add_roots(edit objects: Heap, roots: [Pointer], take links: List<Pointer>) {
+  for index, root in roots {
+    prefetch_after(objects, roots, index)
+    add_link(edit objects, root, rooted, edit links)
+  }
+
+  add_links(edit objects, links)
+}
+
+fn add_links(edit objects: Heap, take links: List<Pointer>) {
+  var work = Worklist.of(links)
+  while work.next(objects) is some(link) { add_link(edit objects, link, 0, edit work.added) }
 }
 
 // Counts a link to an object. If the object is new, it's kept, and its own links have to be added.
-inline fn add_link(edit words: [u64], edit flags: [Tag], edit pending: List<Pointer>) {
-  if flags[0] >= tags.kept {
-    words[0] += 1
-    return
+inline fn add_link(edit objects: Heap, link: Pointer, flag: u64, edit pending: List<Pointer>) {
+  cell = objects.cell_of(link)
+  if objects.is_kept(cell) {
+    return objects.set_header(cell, (objects.header(cell) + one_link) | flag)
   }
 
-  words[0] = 1
-  push_links(words, flags, edit pending)
-  for edit tag in flags { tag |= tags.kept }
+  objects.push_links(cell, edit pending)
+  objects.set_header(cell, one_link | flag)
+  objects.keep(cell)
 }
 
+fn unmark_roots(edit objects: Heap, roots: [Pointer]) {
+  for index, root in roots {
+    prefetch_after(objects, roots, index)
+    cell = objects.cell_of(root)
+    objects.set_header(cell, objects.header(cell) & ~rooted)
+  }
+}
+
+// ---- Taking links away ----
+
 // Takes these links away, and frees what's left with none. Returns the objects that lost a link and
-// survived, since a cycle may be all that they have left.
-fn take_away(edit objects: Heap, take links: List<Pointer>, edit budget: Int) -> List<Pointer> {
-  var suspects = List<Pointer>()
-  drain(edit objects, edit links, (link, edit words, edit flags, edit more) => {
+// survived, since a cycle may be all that they have left, or none if the budget ran out.
+fn take_away(edit objects: Heap, take links: List<Pointer>, edit budget: Int) -> List<Pointer>? {
+  var work = Worklist.of(links), suspects = List<Pointer>()
+  while work.next(objects) is some(link) {
     budget -= 1
-    if budget < 0 { return more.clear() }
-    words[0] -= 1
-    if words[0] == 0 {
-      push_links(words, flags, edit more)
-      flags.fill(tags.unwritten)
-    } else if (words[0] & rooted) == 0 {
-      suspects.push(link)
-    }
-  })
+    if budget < 0 { return none }
+    if remove_link(edit objects, link, edit work.added) { suspects.push(link) }
+  }
 
   suspects
 }
 
-// This is trial deletion. It takes away the links inside all that the suspects lead to. Whatever
-// still has a count is wanted from outside, so it gets its links back, as does all that it leads
-// to.
-fn free_cycles(edit objects: Heap, suspects: [Pointer], edit budget: Int) {
-  var tried = List<Pointer>(), pending = List<Pointer>()
-  each_object(edit objects, suspects, (link, edit words, edit flags) => {
-    if flags[0] >= tags.kept and put_on_trial(edit words, flags, edit pending) { tried.push(link) }
-  })
-
-  drain(edit objects, edit pending, (link, edit words, edit flags, edit more) => {
-    budget -= 1
-    if budget < 0 { return more.clear() }
-    words[0] -= 1
-    if put_on_trial(edit words, flags, edit more) { tried.push(link) }
-  })
-
-  if budget < 0 { return }
-  var undecided = tried.size
-  for index, link in tried {
-    if undecided == 0 { return }
-    if tried.get(index + lookahead) is some(later) { objects.prefetch(later) }
-    objects.open(link, (edit words, edit flags) => {
-      if (words[0] & count_bits) > 0 { undecided -= Int(acquit(edit words, flags, edit pending)) }
-    })
-
-    drain(edit objects, edit pending, (_, edit words, edit flags, edit more) => {
-      words[0] += 1
-      undecided -= Int(acquit(edit words, flags, edit more))
-    })
+// Returns whether the object is left in doubt. If it's freed, its own links have to be taken away.
+inline fn remove_link(edit objects: Heap, link: Pointer, edit pending: List<Pointer>) -> Bool {
+  cell = objects.cell_of(link)
+  header = objects.header(cell) - one_link
+  if header != 0 {
+    objects.set_header(cell, header)
+    return (header & rooted) == 0
   }
 
-  each_object(edit objects, tried, (_, edit words, edit flags) => {
-    if (words[0] & on_trial) != 0 { flags.fill(tags.unwritten) }
-  })
+  objects.push_links(cell, edit pending)
+  objects.free(cell)
+  false
 }
 
-// Returns whether the object has just been put on trial, so that its links have to be taken away.
-inline fn put_on_trial(edit words: [u64], flags: [Tag], edit pending: List<Pointer>) -> Bool {
-  if (words[0] & (rooted | on_trial)) != 0 { return false }
-  words[0] |= on_trial
-  push_links(words, flags, edit pending)
-  true
-}
+// ---- Trial deletion ----
 
-// Returns whether the object was on trial, so that its links have to be added again.
-inline fn acquit(edit words: [u64], flags: [Tag], edit pending: List<Pointer>) -> Bool {
-  if (words[0] & on_trial) == 0 { return false }
-  words[0] &= ~on_trial
-  push_links(words, flags, edit pending)
-  true
-}
-
-// ---- Visiting objects ----
-
-// Objects are fetched this many ahead, so that their cache misses overlap.
-const lookahead = 16
-
-inline fn is_link(tag: Tag) -> Bool { (tag & tags.heap_link) != 0 }
-
-inline fn push_links(words: [u64], flags: [Tag], edit links: List<Pointer>) {
-  for at in 1..flags.size {
-    if is_link(flags[at]) { links.push(Pointer(words[at])) }
+// Takes away the links inside all that the suspects lead to. Returns those objects, or none if the
+// budget ran out.
+fn put_on_trial(edit objects: Heap, suspects: [Pointer], budget: Int) -> List<Pointer>? {
+  var work = Worklist.of([]), tried = List<Pointer>(), left = budget
+  for index, link in suspects {
+    prefetch_after(objects, suspects, index)
+    if accuse(edit objects, link, 0, edit work.added) { tried.push(link) }
   }
+
+  while work.next(objects) is some(link) {
+    left -= 1
+    if left < 0 { return none }
+    if accuse(edit objects, link, 1, edit work.added) { tried.push(link) }
+  }
+
+  tried
 }
 
-inline fn each_object(
+// Takes some links from an object's count. Returns whether it has just been put on trial, so that
+// its own links have to be taken away.
+inline fn accuse(
   edit objects: Heap,
-  links: [Pointer],
-  visit: fn(Pointer, edit [u64], edit [Tag]),
-) {
-  for index, link in links {
-    if links.get(index + lookahead) is some(later) { objects.prefetch(later) }
-    objects.open(link, (edit words, edit flags) => visit(link, edit words, edit flags))
-  }
+  link: Pointer,
+  lost: u64,
+  edit pending: List<Pointer>,
+) -> Bool {
+  cell = objects.cell_of(link)
+  if not objects.is_kept(cell) { return false }
+  header = objects.header(cell) - lost * one_link
+  is_new = (header & (rooted | on_trial)) == 0
+  if is_new { objects.push_links(cell, edit pending) }
+  objects.set_header(cell, if is_new { header | on_trial } else { header })
+  is_new
 }
 
-// Visits each link's object, until none are left. A visit may add more.
-inline fn drain(
-  edit objects: Heap,
-  edit links: List<Pointer>,
-  visit: fn(Pointer, edit [u64], edit [Tag], edit List<Pointer>),
-) {
-  var fetched = [Pointer(0); lookahead], first = 0, end = 0
-  loop {
-    while end - first < lookahead and links.pop() is some(link) {
-      objects.prefetch(link)
-      fetched[end & (lookahead - 1)] = link
-      end += 1
+// Whatever still has a count is wanted from outside the trial. So it gets its links back, as does
+// all that it leads to. Returns how many objects are still on trial.
+fn acquit_wanted(edit objects: Heap, tried: [Pointer]) -> Int {
+  var work = Worklist.of([]), undecided = tried.size
+  for index, suspect in tried {
+    if undecided == 0 { break }
+    prefetch_after(objects, tried, index)
+    undecided -= Int(acquit(edit objects, suspect, 0, edit work.added))
+    while work.next(objects) is some(link) {
+      undecided -= Int(acquit(edit objects, link, 1, edit work.added))
     }
-
-    if first == end { return }
-    link = fetched[first & (lookahead - 1)]
-    first += 1
-    objects.open(link, (edit words, edit flags) => visit(link, edit words, edit flags, edit links))
   }
+
+  undecided
+}
+
+// Adds some links to an object's count. Returns whether that ends its trial, so that its own links
+// have to be added again.
+inline fn acquit(
+  edit objects: Heap,
+  link: Pointer,
+  gained: u64,
+  edit pending: List<Pointer>,
+) -> Bool {
+  cell = objects.cell_of(link)
+  header = objects.header(cell) + gained * one_link
+  is_cleared = (header & on_trial) != 0 and header >= one_link
+  if is_cleared { objects.push_links(cell, edit pending) }
+  objects.set_header(cell, if is_cleared { header & ~on_trial } else { header })
+  is_cleared
+}
+
+fn free_unwanted(edit objects: Heap, tried: [Pointer]) {
+  for index, link in tried {
+    prefetch_after(objects, tried, index)
+    cell = objects.cell_of(link)
+    if objects.is_kept(cell) and (objects.header(cell) & on_trial) != 0 { objects.free(cell) }
+  }
+}
+
+inline fn is_link(tag: Tag) -> Bool { tags.is_one_of(tag, tags.heap_link) }
+
+inline fn prefetch_after(objects: Heap, links: [Pointer], index: Int) {
+  if links.get(index + lookahead) is some(later) { objects.prefetch(later) }
 }

@@ -1,11 +1,6 @@
 fn Heap.keep_only(edit self, kept: [Pointer]) {
   @keep_nothing()
-  for object in kept {
-    @open(object, (edit _, edit flags) => {
-      for edit tag in flags { tag |= tags.kept }
-    })
-  }
-
+  for object in kept { @keep(@cell_of(object)) }
   @sweep()
 }
 
