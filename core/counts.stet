@@ -6,14 +6,10 @@
 // The result is exactly that of tracing everything again, which is done instead if it looks
 // quicker.
 
+import ./graph as graphs { Graph, Node, on_trial, one_link, rooted }
 import ./heap { Heap, Pointer }
 import ./tags { Tag, Word }
 import ./worklist { Worklist, lookahead }
-
-// A header's count is above these flags, which are only set during a collection.
-const rooted: u64 = 1    // A stack, a queue or a loan is known to lead straight to it.
-const on_trial: u64 = 2  // Its links have been taken away, to see whether it's still wanted.
-const one_link: u64 = 4
 
 pub type Counts {
   dropped: List<Pointer> = [],  // Links that are counted, and may have gone.
@@ -21,6 +17,10 @@ pub type Counts {
 }
 
 pub fn Counts.new() -> Counts { Counts {} }
+
+// The claims below hold for each graph that describes the heap. No code can read one, so a caller
+// needn't pass it.
+fn any_graph() -> ProofOnly<Graph> { proof_only(Graph {}) }
 
 // Takes away a link that the last collection counted, when the next one runs.
 pub fn Counts.drop(edit self, link: Pointer) { @dropped.push(link) }
@@ -55,9 +55,30 @@ pub fn Counts.update(edit self, edit objects: Heap, roots: [Pointer], budget: In
 }
 
 // Traces the whole heap from all the links outside it, and counts every link afresh.
-pub fn recount(edit objects: Heap, take roots: List<Pointer>) {
+pub fn recount(
+  edit objects: Heap,
+  take roots: List<Pointer>,
+  graph: ProofOnly<Graph> = any_graph(),
+) {
+  spec is_sound = graph.fits(old objects)
+    and graph.has_reachable_intact(graph.nodes(old objects))
+    and every index: Int {
+      graph.tally(old roots, index) == graph.tally(graph.outside, index)
+    }
+
+  claim if is_sound {
+    graph.fits(objects) and graph.is_collected(graph.nodes(objects))
+  }
+
   objects.keep_nothing()
-  add_links(edit objects, roots)
+  proof if is_sound {
+    graphs.starts_afresh(graph, old objects, objects)
+    graphs.reachable_is_closed(graph, [])
+    prove graph.is_adding(objects, roots, [])
+  }
+
+  add_links(edit objects, roots, graph, proof_only([]))
+  proof if is_sound { graphs.reachable_is_kept(graph, graph.nodes(objects), []) }
 }
 
 // Returns the links that these fields hold now, and lets each be noted again.
@@ -79,27 +100,73 @@ fn links_gained(edit objects: Heap, changed: [Pointer]) -> List<Pointer> {
 fn add_roots(edit objects: Heap, roots: [Pointer], take links: List<Pointer>) {
   for index, root in roots {
     prefetch_after(objects, roots, index)
-    add_link(edit objects, root, rooted, edit links)
+    add_link(edit objects, root, rooted, edit links, proof_only(Graph {}))
   }
 
-  add_links(edit objects, links)
+  add_links(edit objects, links, proof_only(Graph {}), proof_only([]))
 }
 
-fn add_links(edit objects: Heap, take links: List<Pointer>) {
+fn add_links(
+  edit objects: Heap,
+  take links: List<Pointer>,
+  graph: ProofOnly<Graph>,
+  dropped: ProofOnly<List<Pointer>>,
+) {
+  spec is_sound = graph.is_adding(old objects, old links, dropped)
+  spec was = graph.nodes(old objects)
+  claim if is_sound { graph.is_adding(objects, [], dropped) }
+  claim if is_sound {
+    every index, node in graph.nodes(objects) { node.is_rooted == was[index].is_rooted }
+  }
+
   var work = Worklist.of(links)
-  while work.next(objects) is some(link) { add_link(edit objects, link, 0, edit work.added) }
+  loop {
+    invariant if is_sound { graph.is_adding(objects, work.items(), dropped) }
+    invariant if is_sound {
+      every index, node in graph.nodes(objects) { node.is_rooted == was[index].is_rooted }
+    }
+
+    spec before = (objects, work.items())
+    link = work.next(objects) else return
+    spec pending = work.added
+    add_link(edit objects, link, 0, edit work.added, graph)
+    proof if is_sound {
+      graphs.keeps_adding(
+        graph,
+        before.0,
+        objects,
+        link,
+        false,
+        pending,
+        work.added,
+        work.fetched(),
+        dropped,
+      )
+    }
+  }
 }
 
 // Counts a link to an object. If the object is new, it's kept, and its own links have to be added.
-inline fn add_link(edit objects: Heap, link: Pointer, flag: u64, edit pending: List<Pointer>) {
+inline fn add_link(
+  edit objects: Heap,
+  link: Pointer,
+  flag: u64,
+  edit pending: List<Pointer>,
+  graph: ProofOnly<Graph>,
+) {
+  proved require flag == 0 or flag == rooted
+  claim graph.has_added(old objects, objects, link, flag == rooted, old pending, pending)
+
   cell = objects.cell_of(link)
   if objects.is_kept(cell) {
-    return objects.set_header(cell, (objects.header(cell) + one_link) | flag)
+    objects.set_header(cell, (objects.header(cell) + one_link) | flag)
+  } else {
+    objects.push_links(cell, edit pending)
+    objects.set_header(cell, one_link | flag)
+    objects.keep(cell)
   }
 
-  objects.push_links(cell, edit pending)
-  objects.set_header(cell, one_link | flag)
-  objects.keep(cell)
+  proof graphs.changes_one_object(graph, old objects, objects, link, cell)
 }
 
 fn unmark_roots(edit objects: Heap, roots: [Pointer]) {

@@ -1,7 +1,7 @@
 import random
 
 // A heap whose objects have three fields, beside a plain graph of the same objects.
-data Graph {
+data Mirror {
   objects: Heap = Heap.new(),
   counts: Counts = Counts.new(),
   links: Map<Pointer, [Pointer?; 3]> = Map(),
@@ -9,13 +9,13 @@ data Graph {
   new_roots: List<Pointer> = [],
 }
 
-fn Graph.add(edit self, fields: Int = 3) -> Pointer {
+fn Mirror.add(edit self, fields: Int = 3) -> Pointer {
   object = @objects.allocate(fields)
   @links[object] = [none, none, none]
   object
 }
 
-fn Graph.set(edit self, holder: Pointer, field: Int, target: Pointer?) {
+fn Mirror.set(edit self, holder: Pointer, field: Int, target: Pointer?) {
   word = match target {
     some(object) => Word { bits: u64(object.skip(field)), tag: tags.heap_link }
     none => Word { bits: u64(holder), tag: tags.number }
@@ -26,7 +26,7 @@ fn Graph.set(edit self, holder: Pointer, field: Int, target: Pointer?) {
 }
 
 // Expects the objects that are kept to be those that a full trace reaches.
-fn Graph.collect(edit self, budget: Int = 10_000) {
+fn Mirror.collect(edit self, budget: Int = 10_000) {
   is_done = @counts.update(edit @objects, @new_roots, budget)
   @roots.append(@new_roots.take())
   expect is_done or budget < 10_000
@@ -48,7 +48,7 @@ fn Graph.collect(edit self, budget: Int = 10_000) {
 }
 
 test "a ring lives while anything leads to it, and dies with what hangs from it" {
-  var graph = Graph {}
+  var graph = Mirror {}
   ring = List.filled_by(each(1, 2, 40), _ => graph.add())
   for index, object in ring { graph.set(object, 0, ring[(index + 1) % ring.size]) }
   graph.set(ring[0], 1, graph.add())
@@ -61,7 +61,7 @@ test "a ring lives while anything leads to it, and dies with what hangs from it"
 }
 
 test "a field that changes many times is noted once" {
-  var graph = Graph {}
+  var graph = Mirror {}
   holder = graph.add()
   graph.set(holder, 0, holder)
   graph.new_roots = [holder]
@@ -72,7 +72,7 @@ test "a field that changes many times is noted once" {
 }
 
 test "a collection keeps just what a full trace would, however the graph changes" (seed: u32) {
-  var graph = Graph {}, rng = random.new(seed)
+  var graph = Mirror {}, rng = random.new(seed)
   for _ in 0..20 {
     for _ in 0..rng.below(8) {
       _ = graph.add(if rng.below(50) == 0 { 2048 } else { 3 })

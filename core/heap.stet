@@ -428,16 +428,45 @@ pub inline fn Heap.prefetch(self, link: Pointer) {
 
 // Takes the flags off every object, so that the heap can be traced as if it were all new.
 pub fn Heap.keep_nothing(edit self) {
-  for edit large in @large {
-    for edit tag in large.tags { tag &= tags.kinds }
+  claim @has_cells_of(old self)
+  claim every cell: Cell {
+    @contents(cell) == Contents { ..(old self).contents(cell), is_kept: false }
   }
 
-  for edit entry in @pages {
-    if edit entry is some(page) {
-      for edit tag in page.tags { tag &= tags.kinds }
+  for index in 0..@large.size {
+    invariant @has_cells_of(old self) and @has_cleared(first_large, first_large + index, old self)
+
+    clear_flags(edit @large[index].tags)
+  }
+
+  spec halfway = self
+  for number in 0..@pages.size {
+    invariant @has_cells_of(old self) and @has_cleared(0, min(number, first_large), halfway)
+
+    if edit @pages[number] is some(page) {
+      clear_flags(edit page.tags)
       page.kept_cells = 0
     }
   }
+
+  prove every page: Int {
+    every at: Int { @word_at(page, at) == (old self).field_at(page, at) }
+  }
+}
+
+spec fn Heap.has_cleared(self, from: Int, to: Int, was: Heap) -> Bool {
+  every page: Int {
+    every at: Int {
+      @word_at(page, at)
+        == if from <= page < to { was.field_at(page, at) } else { was.word_at(page, at) }
+    }
+  }
+}
+
+inline fn clear_flags(edit all: [Tag]) {
+  claim every at, tag in all { tag == ((old all)[at] & tags.kinds) }
+
+  for edit tag in all { tag &= tags.kinds }
 }
 
 // Frees each object that isn't kept, and gives back the memory that's left empty.

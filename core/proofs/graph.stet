@@ -1,0 +1,264 @@
+// Lemmas about graphs and their counts.
+
+part of graph
+
+// The reachable objects are themselves closed.
+pub spec fn Graph.leads_to_all_it_must(self, more: [Pointer]) -> Bool {
+  (every index in 0..@objects.size {
+    if @tally(@outside, index) + @tally(more, index) > 0 { @leads_to(index, more) }
+  })
+    and every holder in 0..@objects.size {
+      every index in 0..@objects.size {
+        if @leads_to(holder, more) and @tally(@links(holder), index) > 0 { @leads_to(index, more) }
+      }
+    }
+}
+
+pub proof fn reachable_is_closed(graph: Graph, more: [Pointer]) {
+  claim graph.leads_to_all_it_must(more)
+
+  prove every index in 0..graph.objects.size {
+    if graph.tally(graph.outside, index) + graph.tally(more, index) > 0 {
+      graph.leads_to(index, more)
+    }
+  } by {
+    unfold graph.leads_to(index, more)
+  }
+}
+
+pub proof fn reachable_is_least(graph: Graph, set: List<Bool>, more: [Pointer]) {
+  require graph.is_closed(set), graph.has_roots(set, more), set.size <= 1 << 48
+  claim every index in 0..set.size {
+    if graph.leads_to(index, more) { set[index] }
+  }
+}
+
+// How a change to one object changes the links that are counted.
+pub proof fn inflow_follows(graph: Graph, nodes: [Node], at: Int, node: Node, index: Int) {
+  require 0 <= at < nodes.size
+  decreases nodes.size
+  claim graph.inflow(nodes.with_item_at(at, node), index)
+    == graph.inflow(nodes, index)
+      + (if node.is_counted() { graph.tally(graph.links(at), index) } else { 0 })
+      - (if nodes[at].is_counted() { graph.tally(graph.links(at), index) } else { 0 })
+
+  last = nodes.size - 1
+  unfold graph.inflow(nodes, index)
+  unfold graph.inflow(nodes.with_item_at(at, node), index)
+  if at < last {
+    inflow_follows(graph, nodes[..last], at, node, index)
+    prove nodes.with_item_at(at, node)[..last] == nodes[..last].with_item_at(at, node)
+  } else {
+    prove nodes.with_item_at(at, node)[..last] == nodes[..last]
+  }
+}
+
+// Whether a counted object links to this one.
+pub proof fn inflow_has_holder(graph: Graph, nodes: [Node], index: Int) {
+  decreases nodes.size
+  claim (graph.inflow(nodes, index) > 0) == any holder in 0..nodes.size {
+    nodes[holder].is_counted() and graph.tally(graph.links(holder), index) > 0
+  }
+
+  unfold graph.inflow(nodes, index)
+  if not nodes.is_empty() { inflow_has_holder(graph, nodes[..nodes.size - 1], index) }
+}
+
+// With no links left to add, each reachable object has a count, so it's kept.
+pub proof fn reachable_is_kept(graph: Graph, nodes: [Node], removed: [Pointer]) {
+  require graph.is_balanced(nodes, [], removed), nodes.size <= 1 << 48
+  require every node in nodes { not node.is_on_trial and (node.is_kept or node.count == 0) }
+  claim every index, node in nodes {
+    if graph.reaches(index) { node.is_kept }
+  }
+
+  claim graph.is_closed(nodes.map(node => node.is_kept))
+
+  kept = nodes.map(node => node.is_kept)
+  prove every index in 0..nodes.size {
+    every holder in 0..nodes.size {
+      if kept[holder] and graph.tally(graph.links(holder), index) > 0 { kept[index] }
+    }
+  } by {
+    inflow_has_holder(graph, nodes, index)
+  }
+
+  reachable_is_least(graph, kept, [])
+}
+
+// A link's cell is its object's.
+proof fn finds_object(graph: Graph, objects: Heap, link: Pointer, cell: Cell) {
+  require graph.fits(objects), graph.index(link) != unknown, objects.leads_into(link, cell)
+  claim cell == graph.objects[graph.index(link)].cell
+  claim graph.nodes(objects)[graph.index(link)]
+    == Node.of(objects.contents(cell), graph.objects[graph.index(link)])
+  claim if graph.nodes(objects)[graph.index(link)].is_intact {
+    links_in(objects.contents(cell).fields) == graph.links(graph.index(link))
+  }
+
+  unfold graph.fits(objects)
+  unfold graph.index(link)
+  unfold graph.nodes(objects)
+  unfold graph.links(graph.index(link))
+}
+
+// Whether one object has become this node, and the others are as they were.
+pub spec fn Graph.has_changed(self, was: Heap, now: Heap, at: Int, node: Node) -> Bool {
+  (before, after) = (@nodes(was), @nodes(now))
+  @fits(now)
+    and 0 <= at < before.size
+    and after == before.with_item_at(at, node)
+    and every index: Int {
+      @inflow(after, index)
+        == @inflow(before, index)
+          + (if node.is_counted() { @tally(@links(at), index) } else { 0 })
+          - (if before[at].is_counted() { @tally(@links(at), index) } else { 0 })
+    }
+}
+
+// A change inside an object's cell changes just its node.
+proof fn changes_one_node(graph: Graph, was: Heap, now: Heap, at: Int) {
+  require graph.fits(was),
+    0 <= at < graph.objects.size,
+    now.has_only_changed(graph.objects[at].cell, was)
+  claim graph.has_changed(
+    was,
+    now,
+    at,
+    Node.of(now.contents(graph.objects[at].cell), graph.objects[at]),
+  )
+
+  node = Node.of(now.contents(graph.objects[at].cell), graph.objects[at])
+  unfold graph.fits(was)
+  unfold graph.fits(now)
+  unfold graph.nodes(was)
+  unfold graph.nodes(now)
+  prove graph.nodes(now) == graph.nodes(was).with_item_at(at, node)
+  prove every index: Int {
+    graph.inflow(graph.nodes(now), index)
+      == graph.inflow(graph.nodes(was), index)
+        + (if node.is_counted() { graph.tally(graph.links(at), index) } else { 0 })
+        - (if graph.nodes(was)[at].is_counted() { graph.tally(graph.links(at), index) } else { 0 })
+  } by {
+    inflow_follows(graph, graph.nodes(was), at, node, index)
+  }
+}
+
+// Taking the flags off every object leaves nothing counted.
+pub proof fn starts_afresh(graph: Graph, was: Heap, now: Heap) {
+  require graph.fits(was), now.has_cells_of(was)
+  require every cell: Cell {
+    now.contents(cell) == heap.Contents { ..was.contents(cell), is_kept: false }
+  }
+
+  claim graph.fits(now) and every index, node in graph.nodes(now) {
+    node == Node { is_intact: graph.nodes(was)[index].is_intact }
+      and graph.inflow(graph.nodes(now), index) == 0
+  }
+
+  unfold graph.fits(was)
+  unfold graph.fits(now)
+  unfold graph.nodes(was)
+  unfold graph.nodes(now)
+  prove every index in 0..graph.objects.size { graph.inflow(graph.nodes(now), index) == 0 } by {
+    inflow_has_holder(graph, graph.nodes(now), index)
+  }
+}
+
+// What a change inside the cell that a link leads into does to the graph's nodes.
+pub proof fn changes_one_object(graph: Graph, was: Heap, now: Heap, link: Pointer, cell: Cell) {
+  require was.leads_into(link, cell), now.has_only_changed(cell, was)
+  claim if graph.node_at(was, link) is some(node) {
+    (at, before) = (graph.index(link), was.contents(cell))
+    node == Node.of(before, graph.objects[at])
+      and (not node.is_intact or links_in(before.fields) == graph.links(at))
+      and graph.has_changed(was, now, at, Node.of(now.contents(cell), graph.objects[at]))
+  }
+
+  if graph.node_at(was, link) is not none {
+    finds_object(graph, was, link, cell)
+    changes_one_node(graph, was, now, graph.index(link))
+  }
+}
+
+// ---- Adding a link ----
+
+pub spec fn Graph.has_added(
+  self,
+  was: Heap,
+  now: Heap,
+  link: Pointer,
+  is_root: Bool,
+  pending: [Pointer],
+  more: [Pointer],
+) -> Bool {
+  if @node_at(was, link) is some(node) and node.is_intact {
+    counted = Node {
+      ..node,
+      is_kept: true,
+      count: node.count + 1,
+      is_rooted: node.is_rooted or is_root,
+    }
+
+    return @has_changed(was, now, @index(link), counted)
+      and @has_pushed(link, not node.is_kept, pending, more)
+  }
+
+  true
+}
+
+// Whether an object's links have been added to a list if they had to be, and nothing else has.
+pub spec fn Graph.has_pushed(
+  self,
+  link: Pointer,
+  is_needed: Bool,
+  pending: [Pointer],
+  more: [Pointer],
+) -> Bool {
+  more == pending + if is_needed { @links(@index(link)) } else { [] }
+}
+
+// What one turn of a worklist does to the links in it.
+pub proof fn tallies_follow(
+  graph: Graph,
+  link: Pointer,
+  is_needed: Bool,
+  pending: [Pointer],
+  more: [Pointer],
+  others: [Pointer],
+) {
+  require graph.has_pushed(link, is_needed, pending, more)
+  claim every index: Int {
+    graph.tally(more + others, index)
+      == graph.tally(pending + others + [link], index)
+        - Int(index == graph.index(link))
+        + if is_needed { graph.tally(graph.links(graph.index(link)), index) } else { 0 }
+  }
+}
+
+pub proof fn keeps_adding(
+  graph: Graph,
+  was: Heap,
+  now: Heap,
+  link: Pointer,
+  is_root: Bool,
+  pending: [Pointer],
+  more: [Pointer],
+  others: [Pointer],
+  dropped: [Pointer],
+) {
+  require graph.is_adding(was, pending + others + [link], dropped)
+  require graph.has_added(was, now, link, is_root, pending, more)
+  claim graph.is_adding(now, more + others, dropped)
+  claim every index, node in graph.nodes(now) {
+    node.is_rooted
+      == (graph.nodes(was)[index].is_rooted or (is_root and index == graph.index(link)))
+  }
+
+  at = graph.index(link)
+  prove graph.tally(pending + others + [link], at) > 0
+  prove at != unknown and graph.leads_to(at, dropped)
+  tallies_follow(graph, link, not graph.nodes(was)[at].is_kept, pending, more, others)
+  prove graph.is_balanced(graph.nodes(now), more + others, dropped)
+  reachable_is_closed(graph, dropped)
+}
