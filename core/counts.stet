@@ -44,10 +44,17 @@ pub inline fn Counts.store(edit self, edit objects: Heap, field: Pointer, word: 
 //
 // Dropping one link can lead to visiting the whole heap twice. So this gives up, and returns false,
 // once the dropped links have led to `budget` more. The counts are then wrong until a `recount`.
-pub fn Counts.update(edit self, edit objects: Heap, roots: [Pointer], budget: Int) -> Bool {
-  add_roots(edit objects, roots, links_gained(edit objects, @changed.take()))
+pub fn Counts.update(
+  edit self,
+  edit objects: Heap,
+  roots: [Pointer],
+  budget: Int,
+  graph: ProofOnly<Graph> = any_graph(),
+) -> Bool {
+  gained = links_gained(edit objects, @changed.take())
+  add_roots(edit objects, roots, gained, graph, proof_only(@dropped))
   var left = budget + @dropped.size
-  suspects = take_away(edit objects, @dropped.take(), edit left) else return false
+  suspects = take_away(edit objects, @dropped.take(), edit left, graph) else return false
   tried = put_on_trial(edit objects, suspects, left) else return false
   if acquit_wanted(edit objects, tried) > 0 { free_unwanted(edit objects, tried) }
   unmark_roots(edit objects, roots)
@@ -83,13 +90,16 @@ pub fn recount(
 
 // Returns the links that these fields hold now, and lets each be noted again.
 fn links_gained(edit objects: Heap, changed: [Pointer]) -> List<Pointer> {
+  spec fields = changed.map(field => (old objects).field(field))
+  claim result == heap.links_in(fields) and objects.has_contents_of(old objects)
+
   var links = List<Pointer>()
   for index, field in changed {
+    invariant links == heap.links_in(fields[..index]) and objects.has_contents_of(old objects)
+
     prefetch_after(objects, changed, index)
-    objects.open_field(field, (edit bits, edit tag) => {
-      tag &= ~tags.changed
-      if is_link(tag) { links.push(Pointer(bits)) }
-    })
+    word = objects.take_change(field)
+    if is_link(word.tag) { links.push(Pointer(word.bits)) }
   }
 
   links
@@ -97,13 +107,32 @@ fn links_gained(edit objects: Heap, changed: [Pointer]) -> List<Pointer> {
 
 // ---- Adding links ----
 
-fn add_roots(edit objects: Heap, roots: [Pointer], take links: List<Pointer>) {
+fn add_roots(
+  edit objects: Heap,
+  roots: [Pointer],
+  take links: List<Pointer>,
+  graph: ProofOnly<Graph>,
+  dropped: ProofOnly<List<Pointer>>,
+) {
+  spec is_sound = graph.is_adding(old objects, old links + roots, dropped) and roots == graph.roots
+  claim if is_sound { graph.is_adding(objects, [], dropped) }
+
   for index, root in roots {
+    invariant if is_sound { graph.is_adding(objects, links + roots[index..], dropped) }
+
     prefetch_after(objects, roots, index)
-    add_link(edit objects, root, rooted, edit links, proof_only(Graph {}))
+    spec (was, pending, later) = (objects, links, roots[index + 1..])
+    add_link(edit objects, root, rooted, edit links, graph)
+    proof if is_sound {
+      prove every at: Int {
+        graph.tally(pending + later + [root], at) == graph.tally(pending + roots[index..], at)
+      }
+
+      graphs.keeps_adding(graph, was, objects, root, true, pending, links, later, dropped)
+    }
   }
 
-  add_links(edit objects, links, proof_only(Graph {}), proof_only([]))
+  add_links(edit objects, links, graph, dropped)
 }
 
 fn add_links(
@@ -181,29 +210,73 @@ fn unmark_roots(edit objects: Heap, roots: [Pointer]) {
 
 // Takes these links away, and frees what's left with none. Returns the objects that lost a link and
 // survived, since a cycle may be all that they have left, or none if the budget ran out.
-fn take_away(edit objects: Heap, take links: List<Pointer>, edit budget: Int) -> List<Pointer>? {
-  var work = Worklist.of(links), suspects = List<Pointer>()
-  while work.next(objects) is some(link) {
-    budget -= 1
-    if budget < 0 { return none }
-    if remove_link(edit objects, link, edit work.added) { suspects.push(link) }
+fn take_away(
+  edit objects: Heap,
+  take links: List<Pointer>,
+  edit budget: Int,
+  graph: ProofOnly<Graph>,
+) -> List<Pointer>? {
+  spec is_sound = graph.is_removing(old objects, old links)
+  spec first = graph.nodes(old objects)
+  claim if is_sound {
+    graph.fits(objects) and graph.has_reachable_intact(graph.nodes(objects))
   }
 
-  suspects
+  claim if is_sound and result is some(suspects) {
+    graph.is_removing(objects, []) and graph.suspects_all(first, graph.nodes(objects), suspects)
+  }
+
+  var work = Worklist.of(links), suspects = List<Pointer>()
+  loop {
+    invariant if is_sound { graph.is_removing(objects, work.items()) }
+    invariant if is_sound { graph.suspects_all(first, graph.nodes(objects), suspects) }
+
+    proof if is_sound {
+      graphs.reachable_is_kept(graph, graph.nodes(objects), work.items())
+    }
+
+    link = work.next(objects) else return suspects
+    budget -= 1
+    if budget < 0 { return none }
+    spec (was, pending) = (objects, work.added)
+    is_suspect = remove_link(edit objects, link, edit work.added, graph)
+    proof if is_sound {
+      graphs.keeps_removing(
+        graph,
+        was,
+        objects,
+        link,
+        is_suspect,
+        pending,
+        work.added,
+        work.fetched(),
+      )
+    }
+
+    if is_suspect { suspects.push(link) }
+  }
 }
 
 // Returns whether the object is left in doubt. If it's freed, its own links have to be taken away.
-inline fn remove_link(edit objects: Heap, link: Pointer, edit pending: List<Pointer>) -> Bool {
+inline fn remove_link(
+  edit objects: Heap,
+  link: Pointer,
+  edit pending: List<Pointer>,
+  graph: ProofOnly<Graph>,
+) -> Bool {
+  claim graph.has_removed(old objects, objects, link, result, old pending, pending)
+
   cell = objects.cell_of(link)
   header = objects.header(cell) - one_link
   if header != 0 {
     objects.set_header(cell, header)
-    return (header & rooted) == 0
+  } else {
+    objects.push_links(cell, edit pending)
+    objects.free(cell)
   }
 
-  objects.push_links(cell, edit pending)
-  objects.free(cell)
-  false
+  proof graphs.changes_one_object(graph, old objects, objects, link, cell)
+  header != 0 and (header & rooted) == 0
 }
 
 // ---- Trial deletion ----

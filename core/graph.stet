@@ -9,11 +9,12 @@ import ./tags { Word }
 pub spec data Object { cell: Cell, fields: [Word] }
 
 // `indexes` says which object each link points into. `outside` is every link to the heap from a
-// stack, a queue or a loan.
+// stack, a queue or a loan, and `roots` are the ones among those that aren't counted yet.
 pub spec data Graph {
   objects: [Object] = [],
   indexes: SpecMap<Pointer, Int> = SpecMap(),
   outside: [Pointer] = [],
+  roots: [Pointer] = [],
 }
 
 // The index of a link that leads to none of the objects.
@@ -165,6 +166,16 @@ pub spec fn Graph.is_collected(self, nodes: [Node]) -> Bool {
   }
 }
 
+// Whether each count will be right once some links have been added and some taken away, and each
+// object that's kept is intact.
+pub spec fn Graph.is_counting(self, objects: Heap, added: [Pointer], removed: [Pointer]) -> Bool {
+  @fits(objects)
+    and @is_balanced(@nodes(objects), added, removed)
+    and every index, node in @nodes(objects) {
+      (node.is_intact or not node.is_kept) and (@tally(@roots, index) > 0 or not node.is_rooted)
+    }
+}
+
 pub spec fn Graph.has_reachable_intact(self, nodes: [Node]) -> Bool {
   every index, node in nodes {
     if @reaches(index) { node.is_intact }
@@ -174,16 +185,14 @@ pub spec fn Graph.has_reachable_intact(self, nodes: [Node]) -> Bool {
 // Whether the counts only lack the `added` links, and still have the `dropped` ones. All that's
 // kept or added would be reachable if those were still there.
 pub spec fn Graph.is_adding(self, objects: Heap, added: [Pointer], dropped: [Pointer]) -> Bool {
-  @fits(objects)
-    and @is_balanced(@nodes(objects), added, dropped)
-    and every index, node in @nodes(objects) {
-      not node.is_on_trial
-        and if @leads_to(index, dropped) {
-          node.is_intact
-        } else {
-          not node.is_kept and @tally(added, index) == 0
-        }
-    }
+  @is_counting(objects, added, dropped) and every index, node in @nodes(objects) {
+    not node.is_on_trial
+      and if @leads_to(index, dropped) {
+        node.is_intact
+      } else {
+        not node.is_kept and @tally(added, index) == 0
+      }
+  }
 }
 
 // The state of the object that a link leads to.

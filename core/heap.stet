@@ -317,6 +317,31 @@ pub spec fn Heap.has_only_changed(self, cell: Cell, was: Heap) -> Bool {
   }
 }
 
+// Whether every object is as it was, and only flags that a collection doesn't see have changed.
+pub spec fn Heap.has_contents_of(self, was: Heap) -> Bool {
+  @has_cells_of(was) and every page: Int {
+    every at: Int {
+      @field_at(page, at) == was.field_at(page, at)
+        and (@word_at(page, at).tag >= tags.kept) == (was.word_at(page, at).tag >= tags.kept)
+    }
+  }
+}
+
+pub spec fn Heap.field(self, link: Pointer) -> Word {
+  @field_at(link.page(), if link.is_large() { link.large_at() } else { link.at() })
+}
+
+// Reads a field that has changed since the last collection, and lets it be noted again.
+pub inline fn Heap.take_change(edit self, link: Pointer) -> Word {
+  claim result == (old self).field(link) and @has_contents_of(old self)
+
+  at = if link.is_large() { link.large_at() } else { link.at() }
+  edit tag = @tags_in(link.page())[at]
+  tag &= ~tags.changed
+  kind = tag & tags.kinds
+  Word { bits: @words_in(link.page())[at], tag: kind }
+}
+
 // Finds the whole object that a link points into.
 pub inline fn Heap.cell_of(self, link: Pointer) -> Cell {
   claim @leads_into(link, result)

@@ -249,6 +249,7 @@ pub proof fn keeps_adding(
 ) {
   require graph.is_adding(was, pending + others + [link], dropped)
   require graph.has_added(was, now, link, is_root, pending, more)
+  require not is_root or graph.tally(graph.roots, graph.index(link)) > 0
   claim graph.is_adding(now, more + others, dropped)
   claim every index, node in graph.nodes(now) {
     node.is_rooted
@@ -261,4 +262,87 @@ pub proof fn keeps_adding(
   tallies_follow(graph, link, not graph.nodes(was)[at].is_kept, pending, more, others)
   prove graph.is_balanced(graph.nodes(now), more + others, dropped)
   reachable_is_closed(graph, dropped)
+}
+
+// A change to flags alone leaves every node as it was.
+pub proof fn changes_no_node(graph: Graph, was: Heap, now: Heap) {
+  require graph.fits(was), now.has_contents_of(was)
+  claim graph.fits(now) and graph.nodes(now) == graph.nodes(was)
+
+  unfold graph.fits(was)
+  unfold graph.fits(now)
+  unfold graph.nodes(was)
+  unfold graph.nodes(now)
+  prove every object in graph.objects { now.contents(object.cell) == was.contents(object.cell) }
+}
+
+// ---- Taking a link away ----
+
+pub spec fn Graph.is_removing(self, objects: Heap, removed: [Pointer]) -> Bool {
+  @is_counting(objects, [], removed) and every node in @nodes(objects) { not node.is_on_trial }
+}
+
+// Whether no object has been kept since, and each that has lost a link is a root, is a suspect, is
+// on trial or is freed.
+pub spec fn Graph.suspects_all(self, was: [Node], now: [Node], suspects: [Pointer]) -> Bool {
+  @tally(suspects, unknown) == 0 and now.size == was.size and every index, node in now {
+    (was[index].is_kept or not node.is_kept)
+      and (node.count == was[index].count
+        or node.is_rooted
+        or @tally(suspects, index) > 0
+        or not node.is_counted())
+  }
+}
+
+pub spec fn Graph.has_removed(
+  self,
+  was: Heap,
+  now: Heap,
+  link: Pointer,
+  is_suspect: Bool,
+  pending: [Pointer],
+  more: [Pointer],
+) -> Bool {
+  if @node_at(was, link) is some(node)
+      and node.is_kept
+      and node.is_intact
+      and not node.is_on_trial {
+    is_freed = node.count == 1 and not node.is_rooted
+    freed = Node { is_intact: @nodes(now)[@index(link)].is_intact }
+    return @has_changed(
+      was,
+      now,
+      @index(link),
+      if is_freed { freed } else { Node { ..node, count: node.count - 1 } },
+    )
+      and @has_pushed(link, is_freed, pending, more)
+      and is_suspect == not (is_freed or node.is_rooted)
+  }
+
+  true
+}
+
+pub proof fn keeps_removing(
+  graph: Graph,
+  was: Heap,
+  now: Heap,
+  link: Pointer,
+  is_suspect: Bool,
+  pending: [Pointer],
+  more: [Pointer],
+  others: [Pointer],
+) {
+  require graph.is_removing(was, pending + others + [link])
+  require graph.has_removed(was, now, link, is_suspect, pending, more)
+  claim graph.is_removing(now, more + others)
+  claim graph.suspects_all(graph.nodes(was), graph.nodes(now), if is_suspect { [link] } else { [] })
+  claim every index, node in graph.nodes(now) {
+    not node.is_kept or node.is_rooted == graph.nodes(was)[index].is_rooted
+  }
+
+  at = graph.index(link)
+  prove graph.tally(pending + others + [link], at) > 0
+  prove at != unknown and graph.nodes(was)[at].is_kept
+  tallies_follow(graph, link, not graph.nodes(now)[at].is_kept, pending, more, others)
+  prove graph.is_balanced(graph.nodes(now), [], more + others)
 }
