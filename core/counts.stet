@@ -51,14 +51,43 @@ pub fn Counts.update(
   budget: Int,
   graph: ProofOnly<Graph> = any_graph(),
 ) -> Bool {
+  spec is_sound = (old self).is_ready(old objects, graph) and roots == graph.roots
+  claim if is_sound and result {
+    graph.fits(objects) and graph.is_collected(graph.nodes(objects))
+  }
+
+  // If it gives up, it has still freed nothing that's reachable, which is all that `recount` needs.
+  claim if is_sound {
+    graph.fits(objects) and graph.has_reachable_intact(graph.nodes(objects))
+  }
+
+  claim @changed.is_empty() and @dropped.is_empty()
+
+  spec dropped = @dropped
   gained = links_gained(edit objects, @changed.take())
-  add_roots(edit objects, roots, gained, graph, proof_only(@dropped))
+  proof if is_sound { graphs.changes_no_node(graph, old objects, objects) }
+  add_roots(edit objects, roots, gained, graph, proof_only(dropped))
+  spec added = objects
   var left = budget + @dropped.size
   suspects = take_away(edit objects, @dropped.take(), edit left, graph) else return false
-  tried = put_on_trial(edit objects, suspects, left) else return false
-  if acquit_wanted(edit objects, tried) > 0 { free_unwanted(edit objects, tried) }
-  unmark_roots(edit objects, roots)
+  tried = put_on_trial(edit objects, suspects, left, graph, proof_only(graph.nodes(added)))
+    else return false
+  proof if is_sound { graphs.trial_has_all_garbage(graph, added, objects, dropped) }
+  if acquit_wanted(edit objects, tried, graph) > 0 { free_unwanted(edit objects, tried, graph) }
+  prove if is_sound { graph.has_verdicts(objects, []) }
+  unmark_roots(edit objects, roots, graph)
+  proof if is_sound { graphs.reachable_is_kept(graph, graph.nodes(objects), []) }
   true
+}
+
+// Whether all that has changed since the last collection has been noted. The counts then only lack
+// the graph's roots and the links in the changed fields, and still have the dropped links.
+pub spec fn Counts.is_ready(self, objects: Heap, graph: Graph) -> Bool {
+  graph.has_roots_outside() and graph.is_adding(objects, @gained(objects) + graph.roots, @dropped)
+}
+
+pub spec fn Counts.gained(self, objects: Heap) -> [Pointer] {
+  heap.links_in(@changed.map(field => objects.field(field)))
 }
 
 // Traces the whole heap from all the links outside it, and counts every link afresh.
@@ -198,12 +227,38 @@ inline fn add_link(
   proof graphs.changes_one_object(graph, old objects, objects, link, cell)
 }
 
-fn unmark_roots(edit objects: Heap, roots: [Pointer]) {
-  for index, root in roots {
-    prefetch_after(objects, roots, index)
-    cell = objects.cell_of(root)
-    objects.set_header(cell, objects.header(cell) & ~rooted)
+fn unmark_roots(edit objects: Heap, roots: [Pointer], graph: ProofOnly<Graph>) {
+  spec is_sound =
+    graph.has_verdicts(old objects, []) and roots == graph.roots and graph.has_roots_outside()
+  claim if is_sound {
+    graph.has_verdicts(objects, []) and every node in graph.nodes(objects) { not node.is_rooted }
   }
+
+  for index, root in roots {
+    invariant if is_sound { graph.has_verdicts(objects, []) }
+    invariant if is_sound {
+      every at, node in graph.nodes(objects) {
+        graph.tally(roots[index..], at) > 0 or not node.is_rooted
+      }
+    }
+
+    prefetch_after(objects, roots, index)
+    prove if is_sound {
+      graph.tally(roots, graph.index(root)) > 0 and graph.index(root) != graphs.unknown
+    }
+
+    unmark(edit objects, root, graph)
+  }
+}
+
+inline fn unmark(edit objects: Heap, root: Pointer, graph: ProofOnly<Graph>) {
+  claim if graph.node_at(old objects, root) is some(node) {
+    graph.has_changed(old objects, objects, graph.index(root), Node { ..node, is_rooted: false })
+  }
+
+  cell = objects.cell_of(root)
+  objects.set_header(cell, objects.header(cell) & ~rooted)
+  proof graphs.changes_one_object(graph, old objects, objects, root, cell)
 }
 
 // ---- Taking links away ----
@@ -283,20 +338,77 @@ inline fn remove_link(
 
 // Takes away the links inside all that the suspects lead to. Returns those objects, or none if the
 // budget ran out.
-fn put_on_trial(edit objects: Heap, suspects: [Pointer], budget: Int) -> List<Pointer>? {
-  var work = Worklist.of([]), tried = List<Pointer>(), left = budget
-  for index, link in suspects {
-    prefetch_after(objects, suspects, index)
-    if accuse(edit objects, link, 0, edit work.added) { tried.push(link) }
+fn put_on_trial(
+  edit objects: Heap,
+  suspects: [Pointer],
+  budget: Int,
+  graph: ProofOnly<Graph>,
+  first: ProofOnly<List<Node>>,
+) -> List<Pointer>? {
+  spec is_sound = graph.is_removing(old objects, [])
+    and graph.suspects_all(first, graph.nodes(old objects), suspects)
+  claim if is_sound {
+    graph.fits(objects) and graph.has_reachable_intact(graph.nodes(objects))
   }
 
-  while work.next(objects) is some(link) {
+  claim if is_sound and result is some(tried) {
+    graph.is_trying(objects, [], [], tried)
+      and graph.undecided(objects) == tried.size
+      and graph.suspects_all(first, graph.nodes(objects), [])
+  }
+
+  proof if is_sound { graphs.reachable_is_kept(graph, graph.nodes(objects), []) }
+  var pending = List<Pointer>(), tried = List<Pointer>()
+  for index, link in suspects {
+    invariant if is_sound {
+      graph.is_trying(objects, [], pending, tried) and graph.undecided(objects) == tried.size
+    }
+
+    invariant if is_sound {
+      graph.suspects_all(first, graph.nodes(objects), suspects[index..])
+    }
+
+    prefetch_after(objects, suspects, index)
+    spec (was, pushed) = (objects, pending)
+    is_new = accuse(edit objects, link, 0, edit pending, graph)
+    proof if is_sound {
+      prove suspects[index..] == [link] + suspects[index + 1..]
+      graphs.keeps_accusing(graph, was, objects, link, 0, is_new, pushed, pending, [], tried)
+    }
+
+    if is_new { tried.push(link) }
+  }
+
+  var work = Worklist.of(pending), left = budget
+  loop {
+    invariant if is_sound {
+      graph.is_trying(objects, [], work.items(), tried) and graph.undecided(objects) == tried.size
+    }
+
+    invariant if is_sound { graph.suspects_all(first, graph.nodes(objects), []) }
+
+    link = work.next(objects) else return tried
     left -= 1
     if left < 0 { return none }
-    if accuse(edit objects, link, 1, edit work.added) { tried.push(link) }
-  }
+    spec (was, pushed) = (objects, work.added)
+    is_new = accuse(edit objects, link, 1, edit work.added, graph)
+    proof if is_sound {
+      graphs.keeps_accusing(
+        graph,
+        was,
+        objects,
+        link,
+        1,
+        is_new,
+        pushed,
+        work.added,
+        work.fetched(),
+        tried,
+      )
+    }
 
-  tried
+    if is_new { tried.push(link) }
+  }
 }
 
 // Takes some links from an object's count. Returns whether it has just been put on trial, so that
@@ -306,26 +418,95 @@ inline fn accuse(
   link: Pointer,
   lost: u64,
   edit pending: List<Pointer>,
+  graph: ProofOnly<Graph>,
 ) -> Bool {
+  proved require lost <= 1
+  claim graph.has_accused(old objects, objects, link, lost, result, old pending, pending)
+
   cell = objects.cell_of(link)
-  if not objects.is_kept(cell) { return false }
-  header = objects.header(cell) - lost * one_link
-  is_new = (header & (rooted | on_trial)) == 0
-  if is_new { objects.push_links(cell, edit pending) }
-  objects.set_header(cell, if is_new { header | on_trial } else { header })
+  var is_new = false
+  if objects.is_kept(cell) {
+    header = objects.header(cell) - lost * one_link
+    is_new = (header & (rooted | on_trial)) == 0
+    if is_new { objects.push_links(cell, edit pending) }
+    objects.set_header(cell, if is_new { header | on_trial } else { header })
+    proof {
+      graphs.flags_are_apart((old objects).contents(cell).header)
+      graphs.flags_are_apart(header)
+      graphs.flags_are_apart(header | on_trial)
+    }
+  }
+
+  proof graphs.changes_one_object(graph, old objects, objects, link, cell)
   is_new
 }
 
 // Whatever still has a count is wanted from outside the trial. So it gets its links back, as does
 // all that it leads to. Returns how many objects are still on trial.
-fn acquit_wanted(edit objects: Heap, tried: [Pointer]) -> Int {
+fn acquit_wanted(edit objects: Heap, tried: [Pointer], graph: ProofOnly<Graph>) -> Int {
+  spec is_sound =
+    graph.is_acquitting(old objects, [], tried) and graph.undecided(old objects) == tried.size
+  claim if is_sound {
+    graph.has_verdicts(objects, tried) and result == graph.undecided(objects)
+  }
+
   var work = Worklist.of([]), undecided = tried.size
   for index, suspect in tried {
+    invariant work.items().is_empty()
+    invariant if is_sound {
+      graph.is_acquitting(objects, [], tried) and graph.undecided(objects) == undecided
+    }
+
+    invariant if is_sound { graph.has_judged(objects, tried[..index]) }
+
     if undecided == 0 { break }
     prefetch_after(objects, tried, index)
-    undecided -= Int(acquit(edit objects, suspect, 0, edit work.added))
-    while work.next(objects) is some(link) {
-      undecided -= Int(acquit(edit objects, link, 1, edit work.added))
+    spec first = objects
+    is_wanted = acquit(edit objects, suspect, 0, edit work.added, graph)
+    proof if is_sound {
+      graphs.keeps_acquitting(
+        graph,
+        first,
+        objects,
+        suspect,
+        0,
+        is_wanted,
+        [],
+        work.added,
+        work.fetched(),
+        tried,
+        tried[..index],
+      )
+    }
+
+    undecided -= Int(is_wanted)
+    loop {
+      invariant if is_sound {
+        graph.is_acquitting(objects, work.items(), tried) and graph.undecided(objects) == undecided
+      }
+
+      invariant if is_sound { graph.has_judged(objects, tried[..index + 1]) }
+
+      link = work.next(objects) else break
+      spec (was, pushed) = (objects, work.added)
+      is_cleared = acquit(edit objects, link, 1, edit work.added, graph)
+      proof if is_sound {
+        graphs.keeps_acquitting(
+          graph,
+          was,
+          objects,
+          link,
+          1,
+          is_cleared,
+          pushed,
+          work.added,
+          work.fetched(),
+          tried,
+          tried[..index + 1],
+        )
+      }
+
+      undecided -= Int(is_cleared)
     }
   }
 
@@ -339,21 +520,53 @@ inline fn acquit(
   link: Pointer,
   gained: u64,
   edit pending: List<Pointer>,
+  graph: ProofOnly<Graph>,
 ) -> Bool {
+  proved require gained <= 1
+  claim graph.has_acquitted(old objects, objects, link, gained, result, old pending, pending)
+
   cell = objects.cell_of(link)
   header = objects.header(cell) + gained * one_link
   is_cleared = (header & on_trial) != 0 and header >= one_link
   if is_cleared { objects.push_links(cell, edit pending) }
   objects.set_header(cell, if is_cleared { header & ~on_trial } else { header })
+  proof {
+    graphs.flags_are_apart((old objects).contents(cell).header)
+    graphs.flags_are_apart(header)
+    graphs.flags_are_apart(header & ~on_trial)
+  }
+
+  proof graphs.changes_one_object(graph, old objects, objects, link, cell)
   is_cleared
 }
 
-fn free_unwanted(edit objects: Heap, tried: [Pointer]) {
+fn free_unwanted(edit objects: Heap, tried: [Pointer], graph: ProofOnly<Graph>) {
+  spec is_sound = graph.has_verdicts(old objects, tried)
+  claim if is_sound { graph.has_verdicts(objects, []) }
+
   for index, link in tried {
+    invariant if is_sound { graph.has_verdicts(objects, tried[index..]) }
+
     prefetch_after(objects, tried, index)
-    cell = objects.cell_of(link)
-    if objects.is_kept(cell) and (objects.header(cell) & on_trial) != 0 { objects.free(cell) }
+    prove tried[index..] == [link] + tried[index + 1..]
+    free_if_on_trial(edit objects, link, graph)
   }
+}
+
+inline fn free_if_on_trial(edit objects: Heap, link: Pointer, graph: ProofOnly<Graph>) {
+  claim if graph.node_at(old objects, link) is some(node) {
+    freed = Node { is_intact: graph.nodes(objects)[graph.index(link)].is_intact }
+    graph.has_changed(
+      old objects,
+      objects,
+      graph.index(link),
+      if node.is_on_trial { freed } else { node },
+    )
+  }
+
+  cell = objects.cell_of(link)
+  if objects.is_kept(cell) and (objects.header(cell) & on_trial) != 0 { objects.free(cell) }
+  proof graphs.changes_one_object(graph, old objects, objects, link, cell)
 }
 
 inline fn is_link(tag: Tag) -> Bool { tags.is_one_of(tag, tags.heap_link) }

@@ -60,6 +60,10 @@ pub spec fn Graph.fits(self, objects: Heap) -> Bool {
   }
 }
 
+pub spec fn Graph.has_roots_outside(self) -> Bool {
+  every index in unknown..@objects.size { @tally(@roots, index) <= @tally(@outside, index) }
+}
+
 // ---- What's reachable ----
 
 // Whether a set of objects has all that it links to.

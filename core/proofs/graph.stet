@@ -346,3 +346,225 @@ pub proof fn keeps_removing(
   tallies_follow(graph, link, not graph.nodes(now)[at].is_kept, pending, more, others)
   prove graph.is_balanced(graph.nodes(now), [], more + others)
 }
+
+// ---- Trial deletion ----
+
+pub spec fn Graph.is_trying(
+  self,
+  objects: Heap,
+  added: [Pointer],
+  removed: [Pointer],
+  tried: [Pointer],
+) -> Bool {
+  @is_counting(objects, added, removed)
+    and @tally(tried, unknown) == 0
+    and every index, node in @nodes(objects) {
+      (node.is_kept or not (@reaches(index) or @tally(tried, index) > 0))
+        and (@tally(tried, index) > 0 or not node.is_on_trial)
+    }
+}
+
+pub spec fn Graph.undecided(self, objects: Heap) -> Int {
+  @nodes(objects).count(node => node.is_on_trial)
+}
+
+pub spec fn Graph.has_accused(
+  self,
+  was: Heap,
+  now: Heap,
+  link: Pointer,
+  lost: Int,
+  is_new: Bool,
+  pending: [Pointer],
+  more: [Pointer],
+) -> Bool {
+  if @node_at(was, link) is some(node) and (node.is_intact or not node.is_kept) {
+    accused = Node { ..node, count: node.count - lost, is_on_trial: node.is_on_trial or is_new }
+    return @has_changed(was, now, @index(link), if node.is_kept { accused } else { node })
+      and @has_pushed(link, is_new, pending, more)
+      and is_new == (node.is_counted() and not node.is_rooted)
+  }
+
+  true
+}
+
+// `lost` is 1 for a link from the worklist, and 0 for a suspect.
+pub proof fn keeps_accusing(
+  graph: Graph,
+  was: Heap,
+  now: Heap,
+  link: Pointer,
+  lost: Int,
+  is_new: Bool,
+  pending: [Pointer],
+  more: [Pointer],
+  others: [Pointer],
+  tried: [Pointer],
+) {
+  require lost == 1 or (lost == 0 and graph.index(link) != unknown)
+  require graph.is_trying(was, [], pending + others + if lost == 1 { [link] } else { [] }, tried)
+  require graph.has_accused(was, now, link, lost, is_new, pending, more)
+  claim graph.is_trying(now, [], more + others, tried + if is_new { [link] } else { [] })
+  claim graph.undecided(now) == graph.undecided(was) + Int(is_new)
+  claim every index, node in graph.nodes(now) {
+    if index == graph.index(link) {
+      node.is_kept == graph.nodes(was)[index].is_kept and (node.is_rooted or not node.is_counted())
+    } else {
+      node == graph.nodes(was)[index]
+    }
+  }
+
+  at = graph.index(link)
+  prove lost == 0 or graph.tally(pending + others + [link], at) > 0
+  prove at != unknown and (lost == 0 or graph.nodes(was)[at].is_kept)
+  tallies_follow(graph, link, is_new, pending, more, others)
+  prove graph.is_balanced(graph.nodes(now), [], more + others)
+}
+
+// An object that's no longer counted takes its links with it.
+proof fn inflow_falls(graph: Graph, was: [Node], now: [Node], holder: Int, index: Int) {
+  require was.size == now.size,
+    every at, node in now { was[at].is_counted() or not node.is_counted() }
+  decreases was.size
+  claim graph.inflow(now, index) <= graph.inflow(was, index)
+  claim if 0 <= holder < was.size and was[holder].is_counted() and not now[holder].is_counted() {
+    graph.inflow(now, index) + graph.tally(graph.links(holder), index) <= graph.inflow(was, index)
+  }
+
+  unfold graph.inflow(was, index)
+  unfold graph.inflow(now, index)
+  if not was.is_empty() {
+    inflow_falls(graph, was[..was.size - 1], now[..now.size - 1], holder, index)
+  }
+}
+
+// Whether each object that's counted, or that a link to be added leads to, is reachable.
+pub spec fn Graph.counts_only_reachable(self, objects: Heap, added: [Pointer]) -> Bool {
+  every index, node in @nodes(objects) {
+    if node.is_counted() or @tally(added, index) > 0 { @reaches(index) }
+  }
+}
+
+// This is why no dead cycle is missed. Whatever only the dropped links led to has been freed or put
+// on trial, since each object on the way to it has lost a link.
+pub proof fn trial_has_all_garbage(graph: Graph, was: Heap, now: Heap, dropped: [Pointer]) {
+  require graph.is_adding(was, [], dropped),
+    graph.is_counting(now, [], []),
+    graph.has_roots_outside()
+  require graph.suspects_all(graph.nodes(was), graph.nodes(now), [])
+  claim graph.counts_only_reachable(now, [])
+
+  (before, after) = (graph.nodes(was), graph.nodes(now))
+  set = range_list(0, before.size)
+    .map(at => graph.reaches(at) or (before[at].is_kept and not after[at].is_counted()))
+  reachable_is_closed(graph, [])
+  reachable_is_kept(graph, before, dropped)
+  prove every index in 0..set.size {
+    every holder in 0..set.size {
+      if set[holder] and graph.tally(graph.links(holder), index) > 0 { set[index] }
+    }
+  } by {
+    inflow_falls(graph, before, after, holder, index)
+  }
+
+  prove every index in 0..set.size {
+    if graph.tally(dropped, index) > 0 { set[index] }
+  } by {
+    inflow_falls(graph, before, after, 0, index)
+  }
+
+  reachable_is_least(graph, set, dropped)
+}
+
+pub spec fn Graph.has_acquitted(
+  self,
+  was: Heap,
+  now: Heap,
+  link: Pointer,
+  gained: Int,
+  is_cleared: Bool,
+  pending: [Pointer],
+  more: [Pointer],
+) -> Bool {
+  if @node_at(was, link) is some(node) and node.is_kept and node.is_intact {
+    acquitted = Node {
+      ..node,
+      count: node.count + gained,
+      is_on_trial: node.is_on_trial and not is_cleared,
+    }
+
+    return @has_changed(was, now, @index(link), acquitted)
+      and @has_pushed(link, is_cleared, pending, more)
+      and is_cleared == (node.is_on_trial and acquitted.count > 0)
+  }
+
+  true
+}
+
+// Whether each of these objects is either off trial, or has no links left.
+pub spec fn Graph.has_judged(self, objects: Heap, links: [Pointer]) -> Bool {
+  every index, node in @nodes(objects) {
+    if node.is_on_trial and @tally(links, index) > 0 { node.count == 0 }
+  }
+}
+
+pub spec fn Graph.is_acquitting(self, objects: Heap, added: [Pointer], tried: [Pointer]) -> Bool {
+  @is_trying(objects, added, [], tried) and @counts_only_reachable(objects, added)
+}
+
+// `gained` is 1 for a link from the worklist, and 0 for an object that was tried.
+pub proof fn keeps_acquitting(
+  graph: Graph,
+  was: Heap,
+  now: Heap,
+  link: Pointer,
+  gained: Int,
+  is_cleared: Bool,
+  pending: [Pointer],
+  more: [Pointer],
+  others: [Pointer],
+  tried: [Pointer],
+  judged: [Pointer],
+) {
+  require gained == 1 or (gained == 0 and tried.has(link) and (pending + others).is_empty())
+  require graph.is_acquitting(was, pending + others + if gained == 1 { [link] } else { [] }, tried)
+  require graph.has_acquitted(was, now, link, gained, is_cleared, pending, more),
+    graph.has_judged(was, judged)
+  claim graph.is_acquitting(now, more + others, tried) and graph.has_judged(now, judged + [link])
+  claim graph.undecided(now) == graph.undecided(was) - Int(is_cleared)
+
+  at = graph.index(link)
+  prove if gained == 1 {
+    graph.tally(pending + others + [link], at) > 0
+  } else {
+    graph.tally(tried, at) > 0
+  }
+
+  prove at != unknown and graph.nodes(was)[at].is_kept
+  reachable_is_closed(graph, [])
+  inflow_has_holder(graph, graph.nodes(was), at)
+  prove not is_cleared or graph.reaches(at)
+  tallies_follow(graph, link, is_cleared, pending, more, others)
+  prove graph.is_balanced(graph.nodes(now), more + others, [])
+  prove graph.counts_only_reachable(now, more + others)
+}
+
+// Whether the counts are right, only reachable objects are counted, and each that's still on trial
+// is one of these and has no links left.
+pub spec fn Graph.has_verdicts(self, objects: Heap, condemned: [Pointer]) -> Bool {
+  @is_counting(objects, [], [])
+    and @counts_only_reachable(objects, [])
+    and @tally(condemned, unknown) == 0
+    and every index, node in @nodes(objects) {
+      if node.is_on_trial { node.count == 0 and @tally(condemned, index) > 0 }
+    }
+}
+
+// A header's count and its flags don't affect each other.
+pub proof fn flags_are_apart(header: u64) {
+  claim header == one_link * (header / one_link) + (header & on_trial) + (header & rooted)
+  claim (header & on_trial) is 0 | 2 and (header & rooted) is 0 | 1
+  claim (header | on_trial) == header - (header & on_trial) + on_trial
+  claim (header & ~on_trial) == header - (header & on_trial)
+  claim (header & (rooted | on_trial)) == (header & on_trial) + (header & rooted)
+}
