@@ -456,17 +456,8 @@ pub fn Runtime.collect(edit self) -> ignorable Report {
   }
 
   objects_before = @heap.total().objects
-  var lent_objects = List<heap.Pointer>()
-  @loans.each(lent => {
-    if lent.owner == in_heap { return lent_objects.push(heap.Pointer(lent.bits)) }
-    @tasks.mark_loan(lent.owner, stack.Pointer(lent.bits))
-  })
-
-  prove every index: Int { @tasks.state(index) == (old @tasks).state(index) }
-  var traced = @tasks.collect(@layouts)
+  (traced, lent_objects) = @trace_tasks()
   spec collected = @tasks
-  traced.roots.extend(lent_objects)
-  for link in traced.dropped { @counts.drop(link) }
 
   // Following what was dropped is worth a few links for each root that was traced, and a small part
   // of what tracing everything would cost.
@@ -485,6 +476,22 @@ pub fn Runtime.collect(edit self) -> ignorable Report {
     dead_records: traced.dead_records,
     shrunk_stacks: traced.shrunk_stacks,
   }
+}
+
+// Traces the touched tasks, and tells the counts which links they've dropped. It also returns the
+// heap objects that are lent out.
+fn Runtime.trace_tasks(edit self) -> (tasks.Traced, List<heap.Pointer>) {
+  var lent_objects = List<heap.Pointer>()
+  @loans.each(lent => {
+    if lent.owner == in_heap { return lent_objects.push(heap.Pointer(lent.bits)) }
+    @tasks.mark_loan(lent.owner, stack.Pointer(lent.bits))
+  })
+
+  prove every index: Int { @tasks.state(index) == (old @tasks).state(index) }
+  var traced = @tasks.collect(@layouts)
+  traced.roots.extend(lent_objects)
+  for link in traced.dropped { @counts.drop(link) }
+  (traced, lent_objects)
 }
 
 // A word is 8 bytes.

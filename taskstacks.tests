@@ -489,3 +489,18 @@ pub data Insides { tasks: Tasks, layouts: Layouts }
 pub fn insides(runtime: Runtime) -> Insides {
   Insides { tasks: runtime.tasks, layouts: runtime.layouts }
 }
+
+// The heap as a collection would find it, once the tasks have been traced.
+pub data Uncounted {
+  objects: Heap,
+  counts: Counts,
+  roots: List<heap.Pointer>,
+  outside: List<heap.Pointer>,
+}
+
+pub fn uncounted(original: Runtime) -> Uncounted {
+  var runtime = copy original
+  (traced, lent_objects) = runtime.trace_tasks()
+  outside = runtime.tasks.all_roots() + lent_objects
+  Uncounted { objects: runtime.heap, counts: runtime.counts, roots: traced.roots, outside }
+}

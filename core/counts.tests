@@ -94,3 +94,6 @@ test "a collection keeps just what a full trace would, however the graph changes
     if rng.below(4) == 0 { graph.collect(rng.below(10)) } else { graph.collect() }
   }
 }
+
+// For tests/assumptions.tests.
+pub fn dropped_links(counts: Counts) -> List<Pointer> { counts.dropped }
