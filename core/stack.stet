@@ -1,6 +1,7 @@
 // One task's frames, and moving them to another block. A stack grows upward from its block's start.
 
 import ./blocks { Block, Blocks, Location, Span }
+import ./heap
 import ./layouts { Layouts, PlacedRecord, Site, no_site }
 import ./tags { Word }
 
@@ -111,11 +112,27 @@ pub fn Stack.frame_of(self, edit span: Span, layouts: Layouts, link: Pointer) ->
   link.end() - Int(span.words[link.end()])
 }
 
-// Calls visit with each link to the heap that isn't dead.
-pub inline fn Stack.each_heap_link(self, span: Span, visit: fn(u64)) {
+// Whether one of the words before `end` is this link to the heap, and isn't dead.
+pub spec fn Stack.holds(self, span: Span, end: Int, link: heap.Pointer) -> Bool {
+  any at in @block.start..min(end, span.words.size) {
+    tags.is_one_of(span.tags[at], tags.heap_link) and span.words[at] == u64(link)
+  }
+}
+
+pub inline fn Stack.add_heap_links(self, span: Span, edit links: List<heap.Pointer>) {
+  claim every link: heap.Pointer {
+    links.has(link) == ((old links).has(link) or @holds(span, @top, link))
+  }
+
   var at = tags.next_of(span.tags, @block.start, @top, tags.heap_link)
   while at < @top {
-    visit(span.words[at])
+    invariant @block.start <= at <= @top
+      and (at == @top or tags.is_one_of(span.tags[at], tags.heap_link))
+    invariant every link: heap.Pointer {
+      links.has(link) == ((old links).has(link) or @holds(span, at, link))
+    }
+
+    links.push(heap.Pointer(span.words[at]))
     at = tags.next_of(span.tags, at + 1, @top, tags.heap_link)
   }
 }

@@ -248,10 +248,9 @@ pub fn Tasks.select_at(edit self, index: Int, layouts: Layouts, objects: Heap) {
 
   if @current.is_asleep { @queues.prefetch_queue_of(index) }
   @dead_records -= @current.dead_records
-  @current.each_heap_link(index, @span, @queues, link => {
-    objects.prefetch_object(link)  // The task is likely to use it soon.
-    @dropped.push(link)
-  })
+  first = @dropped.size
+  @current.add_heap_links(index, @span, @queues, edit @dropped)
+  for link in @dropped[first..] { objects.prefetch_object(link) }  // It's likely to use them soon.
 }
 
 inline fn Tasks.prefetch(self, index: Int) {
@@ -259,18 +258,24 @@ inline fn Tasks.prefetch(self, index: Int) {
   @queues.prefetch_place(index)
 }
 
-inline fn TaskState.each_heap_link(
+// Whether a task has this link to the heap, in its stack or in a queue.
+spec fn TaskState.holds(self, index: Int, span: Span, queues: Queues, link: heap.Pointer) -> Bool {
+  @stack.holds(span, @stack.top, link) or (@is_asleep and queues.holds(index, link))
+}
+
+inline fn TaskState.add_heap_links(
   self,
   index: Int,
   span: Span,
   queues: Queues,
-  visit: fn(heap.Pointer),
+  edit links: List<heap.Pointer>,
 ) {
-  @stack.each_heap_link(span, bits => visit(heap.Pointer(bits)))
-  if not @is_asleep { return }
-  queues.each_word(index, word => {
-    if word.tag == tags.heap_link { visit(heap.Pointer(word.bits)) }
-  })
+  claim every link: heap.Pointer {
+    links.has(link) == ((old links).has(link) or @holds(index, span, queues, link))
+  }
+
+  @stack.add_heap_links(span, edit links)
+  if @is_asleep { queues.add_heap_links(index, edit links) }
 }
 
 // Leaves no task current.
@@ -541,7 +546,7 @@ pub fn Tasks.collect(edit self, layouts: Layouts) -> Traced {
 
     state.dead_records = u32(marker.trace(edit span, layouts, state.stack))
     @dead_records += state.dead_records
-    state.each_heap_link(index, span, @queues, link => traced.roots.push(link))
+    state.add_heap_links(index, span, @queues, edit traced.roots)
 
     size = state.size
     state.shrink(index, edit @blocks, edit @queues)
@@ -576,16 +581,30 @@ inline fn TaskState.shrink(edit self, index: Int, edit blocks: Blocks, edit queu
 
 // Returns every task's links to the heap. It's for just after `collect`, when they're all live.
 pub fn Tasks.all_roots(edit self) -> List<heap.Pointer> {
+  claim @key == nobody
+  claim every link: heap.Pointer { result.has(link) == @has_holder(@pool.index_count(), link) }
+
   @suspend()
   var roots = List<heap.Pointer>()
   for index in 0..@pool.index_count() {
+    invariant every link: heap.Pointer { roots.has(link) == @has_holder(index, link) }
+
     if not @pool.is_in_use(index) { continue }
     state = @pool.at(index)
     span = @blocks.spans[state.stack.block.span]
-    state.each_heap_link(index, span, @queues, link => roots.push(link))
+    state.add_heap_links(index, span, @queues, edit roots)
   }
 
   roots
+}
+
+// Whether a task whose index is below `end` has this link, while none is current.
+spec fn Tasks.has_holder(self, end: Int, link: heap.Pointer) -> Bool {
+  any index in 0..end {
+    @pool.item(index) is some(state)
+      and @blocks.spans.get(state.stack.block.span) is some(span)
+      and state.holds(index, span, @queues, link)
+  }
 }
 
 // Stacks are fetched this many ahead, so that their cache misses overlap.
