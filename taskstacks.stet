@@ -143,17 +143,11 @@ pub inline fn Runtime.call(edit self, task: Task, function: Function, arguments:
   if arguments.size > site.slots { fail Refusal.no_such_slot }
   for argument in arguments { @check_usable(argument) }
   prove every argument in arguments { not (old self).holds_stale(argument) }
-  spec stamp = @tasks.current.stamp
-  prove stamp == (old @tasks).stamp((old self).index_of(task))
   if is_too_long { @tasks.grow(site.words) }
 
   @tasks.push(site)
   first_slot = Int(@tasks.current.stack.frame) + 1
-  for index, argument in arguments {
-    invariant @tasks.has_retired(stamp)
-
-    @store(first_slot + index, argument)
-  }
+  for index, argument in arguments { @store(first_slot + index, argument) }
 }
 
 // Pops the top frame. It hands the result back in a form that isn't stale, for the caller to store.

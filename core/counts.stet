@@ -109,7 +109,6 @@ pub fn recount(
   objects.keep_nothing()
   proof if is_sound {
     graphs.starts_afresh(graph, old objects, objects)
-    graphs.reachable_is_closed(graph, [])
     prove graph.is_adding(objects, roots, [])
   }
 
@@ -171,27 +170,25 @@ fn add_links(
   dropped: ProofOnly<List<Pointer>>,
 ) {
   spec is_sound = graph.is_adding(old objects, old links, dropped)
-  spec was = graph.nodes(old objects)
+  spec first = graph.nodes(old objects)
   claim if is_sound { graph.is_adding(objects, [], dropped) }
   claim if is_sound {
-    every index, node in graph.nodes(objects) { node.is_rooted == was[index].is_rooted }
+    every index, node in graph.nodes(objects) { node.is_rooted == first[index].is_rooted }
   }
 
   var work = Worklist.of(links)
   loop {
+    // The counts lack just the links that are still in the worklist.
     invariant if is_sound { graph.is_adding(objects, work.items(), dropped) }
-    invariant if is_sound {
-      every index, node in graph.nodes(objects) { node.is_rooted == was[index].is_rooted }
-    }
 
-    spec before = (objects, work.items())
+    spec was = objects
     link = work.next(objects) else return
     spec pending = work.added
     add_link(edit objects, link, 0, edit work.added, graph)
     proof if is_sound {
       graphs.keeps_adding(
         graph,
-        before.0,
+        was,
         objects,
         link,
         false,
@@ -243,9 +240,6 @@ fn unmark_roots(edit objects: Heap, roots: [Pointer], graph: ProofOnly<Graph>) {
     }
 
     prefetch_after(objects, roots, index)
-    prove if is_sound {
-      graph.tally(roots, graph.index(root)) > 0 and graph.index(root) != graphs.unknown
-    }
 
     unmark(edit objects, root, graph)
   }
@@ -372,7 +366,6 @@ fn put_on_trial(
     spec (was, pushed) = (objects, pending)
     is_new = accuse(edit objects, link, 0, edit pending, graph)
     proof if is_sound {
-      prove suspects[index..] == [link] + suspects[index + 1..]
       graphs.keeps_accusing(graph, was, objects, link, 0, is_new, pushed, pending, [], tried)
     }
 
@@ -457,6 +450,7 @@ fn acquit_wanted(edit objects: Heap, tried: [Pointer], graph: ProofOnly<Graph>) 
       graph.is_acquitting(objects, [], tried) and graph.undecided(objects) == undecided
     }
 
+    // An object that has been looked at only stays on trial if nothing wants it.
     invariant if is_sound { graph.has_judged(objects, tried[..index]) }
 
     if undecided == 0 { break }
@@ -548,7 +542,6 @@ fn free_unwanted(edit objects: Heap, tried: [Pointer], graph: ProofOnly<Graph>) 
     invariant if is_sound { graph.has_verdicts(objects, tried[index..]) }
 
     prefetch_after(objects, tried, index)
-    prove tried[index..] == [link] + tried[index + 1..]
     free_if_on_trial(edit objects, link, graph)
   }
 }

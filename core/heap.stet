@@ -473,10 +473,6 @@ pub fn Heap.keep_nothing(edit self) {
       page.kept_cells = 0
     }
   }
-
-  prove every page: Int {
-    every at: Int { @word_at(page, at) == (old self).field_at(page, at) }
-  }
 }
 
 spec fn Heap.has_cleared(self, from: Int, to: Int, was: Heap) -> Bool {

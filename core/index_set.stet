@@ -53,9 +53,6 @@ pub fn IndexSet.members(self) -> List<Int> {
 
   var indexes = List<Int>()
   for group, bits in @groups {
-    invariant is_rising(indexes)
-    invariant every index: Int { indexes.has(index) == (@has(index) and index < 64 * group) }
-
     var left = bits
     spec var done = 0
     while left != 0 {

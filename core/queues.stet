@@ -244,7 +244,6 @@ pub inline fn Queues.correct(edit self, task: Int, from: u32, to: u32, used: Pro
   spec var done = 0
   while number != no_place {
     invariant 0 <= done <= list.size and number == number_at(list, done)
-    invariant @extra_places.size == before.extra_places.size
     invariant every index, extra in before.extra_places {
       @extra_places[index].task == extra.task
         and @extra_places[index].place.next_of_task == extra.place.next_of_task

@@ -185,31 +185,7 @@ pub spec fn Snapshot.reaches_all_it_must(self) -> Bool {
   }
 }
 
-pub proof fn reachable_is_closed(before: Snapshot) {
-  claim before.reaches_all_it_must()
-
-  prove every at in 0..before.parts.size {
-    if before.part(at) is :trailer(_) and before.tag(at) == reached { before.reaches(at) }
-  } by {
-    unfold before.reaches(at)
-  }
-
-  prove every at in 0..before.parts.size {
-    if before.tag(at) == tags.stack_link and before.part(at) is :live_slot {
-      before.reaches(before.link(at).end())
-    }
-  } by {
-    unfold before.reaches(before.link(at).end())
-  }
-
-  prove every at in 0..before.parts.size {
-    if before.tag(at) == tags.stack_link
-        and before.part(at) is :field(end)
-        and before.reaches(end) {
-      before.reaches(before.link(at).end())
-    }
-  }
-}
+pub proof fn reachable_is_closed(before: Snapshot) { claim before.reaches_all_it_must() }
 
 pub proof fn reachable_is_least(before: Snapshot, records: List<Bool>) {
   require before.is_closed(records), records.size <= 1 << 48

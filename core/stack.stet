@@ -204,19 +204,10 @@ inline fn copy_frames(source: Span, from: u32, edit target: Span, to: u32, used:
   end = from + used
   target.words[to..to + used].copy_from(source.words[from..end])
   target.tags[to..to + used].copy_from(source.tags[from..end])
-  spec copied = target
   var link = tags.next_of(source.tags, from, end, tags.stack_link)
   while link < end {
     invariant from <= link <= end
       and (link == end or tags.is_one_of(source.tags[link], tags.stack_link))
-    invariant target.words.size == copied.words.size
-    invariant every at in 0..target.words.size {
-      if to <= at < link - from + to {
-        is_moved(source.load(at - to + from), target.load(at), from, to, used)
-      } else {
-        target.words[at] == copied.words[at]
-      }
-    }
 
     target.words[link - from + to] = u64(Pointer(source.words[link]).correct(from, to))
     link = tags.next_of(source.tags, link + 1, end, tags.stack_link)

@@ -43,9 +43,6 @@ pub inline fn next_of(tags: [Tag], from: Int, to: Int, wanted: Tag) -> Int {
 
   var at = from
   while at < to {
-    invariant from <= at
-      and every earlier in from..min(at, to) { not is_one_of(tags[earlier], wanted) }
-
     skipped = unwanted_bytes(eight_from(tags, at), wanted)
     if skipped < 8 { return min(at + skipped, to) }
     at += 8

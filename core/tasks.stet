@@ -522,7 +522,6 @@ pub fn Tasks.collect(edit self, layouts: Layouts) -> Traced {
   spec before = self
   for position, index in indexes {
     invariant @key == nobody and identical(@touched, before.touched)
-    invariant @heap_stamp == before.heap_stamp and @last_stamp == before.last_stamp
     invariant every other: Int {
       if before.pool.item(other) is some(was) and indexes[..position].has(other) {
         @pool.item(other) is some(now) and now.is_collected_from(was)

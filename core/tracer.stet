@@ -39,13 +39,11 @@ pub fn Tracer.trace(edit self, edit span: Span, layouts: Layouts, frames: Stack)
   spec var limit: Int = frames.top
   spec var kept = span.tags.map(tag => tag == reached)
   while frame.site != no_site {
-    invariant span.words == before.span.words and @pending.is_empty()
     invariant if is_sound { before.has_frames(layouts, frame, limit) }
     invariant if is_sound { has_finished(before, span.tags, kept, limit) }
 
     site = layouts.sites[frame.site]
     records = layouts.records_of(site)
-    prove if is_sound { before.has_frame(layouts, frame, limit) }
     trace_slots(edit span, layouts, frame, site.slots, proof_only(before), proof_only(limit))
     scan_records(
       edit span,
@@ -69,6 +67,7 @@ pub fn Tracer.trace(edit self, edit span: Span, layouts: Layouts, frames: Stack)
     frame = frame.caller(span)
   }
 
+  // Only reachable records were marked, and they're closed, so they're all of the reachable ones.
   proof if is_sound {
     prove before.is_closed(kept)
     reachable.reachable_is_least(before, kept)
@@ -102,7 +101,6 @@ inline fn trace_slots(
 
   first_slot = Int(frame.start) + 1
   for slot in 0..slots {
-    invariant span.words == old span.words
     invariant if is_sound {
       has_traced_slots(before, was, span.tags, first_slot, first_slot + slot, limit)
     }
@@ -146,7 +144,6 @@ inline fn scan_records(
   }
 
   for done, record in records {
-    invariant if is_sound { are_marked(pending, records, span.tags, frame) }
     invariant if is_sound {
       every earlier in records[..done] {
         if was[frame + earlier.end()] == reached { pending.has(earlier) }
@@ -157,8 +154,6 @@ inline fn scan_records(
   }
 
   loop {
-    invariant span.words == old span.words
-    invariant if is_sound { has_only_marked(before, was, span.tags, limit) }
     invariant if is_sound { are_marked(pending, records, span.tags, frame) }
     invariant if is_sound {
       every at in frame..limit { is_followed(before, span.tags, pending, at) }
@@ -166,7 +161,6 @@ inline fn scan_records(
 
     record = pending.pop() else return
     for field in frame + record.start..frame + record.end() {
-      invariant span.words == old span.words
       invariant if is_sound { has_only_marked(before, was, span.tags, limit) }
       invariant if is_sound {
         are_marked(pending, records, span.tags, frame)
@@ -215,7 +209,6 @@ inline fn kill_dead_records(
   for done, record in records {
     spec next = if done < records.size { frame + records[done].start } else { limit }
 
-    invariant span.words == old span.words
     invariant if is_sound { has_killed(before, was, span.tags, frame, next) }
 
     end = frame + record.end()
@@ -236,9 +229,6 @@ inline fn kill_links(edit all: [Tag], from: Int, to: Int) {
   var link = tags.next_of(all, from, to, tags.live_links)
   while link < to {
     invariant from <= link <= to and (link == to or tags.is_one_of(all[link], tags.live_links))
-    invariant every at, tag in all {
-      tag == if from <= at < link { killed((old all)[at]) } else { (old all)[at] }
-    }
 
     all[link] = tags.dead_link
     link = tags.next_of(all, link + 1, to, tags.live_links)

@@ -16,14 +16,6 @@ pub spec fn Graph.leads_to_all_it_must(self, more: [Pointer]) -> Bool {
 
 pub proof fn reachable_is_closed(graph: Graph, more: [Pointer]) {
   claim graph.leads_to_all_it_must(more)
-
-  prove every index in 0..graph.objects.size {
-    if graph.tally(graph.outside, index) + graph.tally(more, index) > 0 {
-      graph.leads_to(index, more)
-    }
-  } by {
-    unfold graph.leads_to(index, more)
-  }
 }
 
 pub proof fn reachable_is_least(graph: Graph, set: List<Bool>, more: [Pointer]) {
@@ -43,14 +35,7 @@ pub proof fn inflow_follows(graph: Graph, nodes: [Node], at: Int, node: Node, in
       - (if nodes[at].is_counted() { graph.tally(graph.links(at), index) } else { 0 })
 
   last = nodes.size - 1
-  unfold graph.inflow(nodes, index)
-  unfold graph.inflow(nodes.with_item_at(at, node), index)
-  if at < last {
-    inflow_follows(graph, nodes[..last], at, node, index)
-    prove nodes.with_item_at(at, node)[..last] == nodes[..last].with_item_at(at, node)
-  } else {
-    prove nodes.with_item_at(at, node)[..last] == nodes[..last]
-  }
+  if at < last { inflow_follows(graph, nodes[..last], at, node, index) }
 }
 
 // Whether a counted object links to this one.
@@ -60,7 +45,6 @@ pub proof fn inflow_has_holder(graph: Graph, nodes: [Node], index: Int) {
     nodes[holder].is_counted() and graph.tally(graph.links(holder), index) > 0
   }
 
-  unfold graph.inflow(nodes, index)
   if not nodes.is_empty() { inflow_has_holder(graph, nodes[..nodes.size - 1], index) }
 }
 
@@ -79,8 +63,6 @@ pub proof fn reachable_is_kept(graph: Graph, nodes: [Node], removed: [Pointer]) 
     every holder in 0..nodes.size {
       if kept[holder] and graph.tally(graph.links(holder), index) > 0 { kept[index] }
     }
-  } by {
-    inflow_has_holder(graph, nodes, index)
   }
 
   reachable_is_least(graph, kept, [])
@@ -95,11 +77,6 @@ proof fn finds_object(graph: Graph, objects: Heap, link: Pointer, cell: Cell) {
   claim if graph.nodes(objects)[graph.index(link)].is_intact {
     links_in(objects.contents(cell).fields) == graph.links(graph.index(link))
   }
-
-  unfold graph.fits(objects)
-  unfold graph.index(link)
-  unfold graph.nodes(objects)
-  unfold graph.links(graph.index(link))
 }
 
 // Whether one object has become this node, and the others are as they were.
@@ -129,10 +106,6 @@ proof fn changes_one_node(graph: Graph, was: Heap, now: Heap, at: Int) {
   )
 
   node = Node.of(now.contents(graph.objects[at].cell), graph.objects[at])
-  unfold graph.fits(was)
-  unfold graph.fits(now)
-  unfold graph.nodes(was)
-  unfold graph.nodes(now)
   prove graph.nodes(now) == graph.nodes(was).with_item_at(at, node)
   prove every index: Int {
     graph.inflow(graph.nodes(now), index)
@@ -156,10 +129,6 @@ pub proof fn starts_afresh(graph: Graph, was: Heap, now: Heap) {
       and graph.inflow(graph.nodes(now), index) == 0
   }
 
-  unfold graph.fits(was)
-  unfold graph.fits(now)
-  unfold graph.nodes(was)
-  unfold graph.nodes(now)
   prove every index in 0..graph.objects.size { graph.inflow(graph.nodes(now), index) == 0 } by {
     inflow_has_holder(graph, graph.nodes(now), index)
   }
@@ -257,11 +226,8 @@ pub proof fn keeps_adding(
   }
 
   at = graph.index(link)
-  prove graph.tally(pending + others + [link], at) > 0
   prove at != unknown and graph.leads_to(at, dropped)
   tallies_follow(graph, link, not graph.nodes(was)[at].is_kept, pending, more, others)
-  prove graph.is_balanced(graph.nodes(now), more + others, dropped)
-  reachable_is_closed(graph, dropped)
 }
 
 // A change to flags alone leaves every node as it was.
@@ -269,11 +235,7 @@ pub proof fn changes_no_node(graph: Graph, was: Heap, now: Heap) {
   require graph.fits(was), now.has_contents_of(was)
   claim graph.fits(now) and graph.nodes(now) == graph.nodes(was)
 
-  unfold graph.fits(was)
-  unfold graph.fits(now)
   unfold graph.nodes(was)
-  unfold graph.nodes(now)
-  prove every object in graph.objects { now.contents(object.cell) == was.contents(object.cell) }
 }
 
 // ---- Taking a link away ----
@@ -341,7 +303,6 @@ pub proof fn keeps_removing(
   }
 
   at = graph.index(link)
-  prove graph.tally(pending + others + [link], at) > 0
   prove at != unknown and graph.nodes(was)[at].is_kept
   tallies_follow(graph, link, not graph.nodes(now)[at].is_kept, pending, more, others)
   prove graph.is_balanced(graph.nodes(now), [], more + others)
@@ -431,8 +392,6 @@ proof fn inflow_falls(graph: Graph, was: [Node], now: [Node], holder: Int, index
     graph.inflow(now, index) + graph.tally(graph.links(holder), index) <= graph.inflow(was, index)
   }
 
-  unfold graph.inflow(was, index)
-  unfold graph.inflow(now, index)
   if not was.is_empty() {
     inflow_falls(graph, was[..was.size - 1], now[..now.size - 1], holder, index)
   }
@@ -458,7 +417,6 @@ pub proof fn trial_has_all_garbage(graph: Graph, was: Heap, now: Heap, dropped: 
   set = range_list(0, before.size)
     .map(at => graph.reaches(at) or (before[at].is_kept and not after[at].is_counted()))
   reachable_is_closed(graph, [])
-  reachable_is_kept(graph, before, dropped)
   prove every index in 0..set.size {
     every holder in 0..set.size {
       if set[holder] and graph.tally(graph.links(holder), index) > 0 { set[index] }
