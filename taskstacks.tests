@@ -73,6 +73,26 @@ test "a link to a stack goes stale when its task calls, returns or finishes" {
   for good in unaffected { expect runtime.read(good, 0) succeeds }
 }
 
+test "a link to a finished task is refused while no task has its place" {
+  var runtime = Runtime.new()
+  (task, other) = (runtime.start(), runtime.start())
+  link = runtime.record(task, 0)
+  runtime.finish(task)
+  expect runtime.read(link, 0) fails :stale_link
+  expect runtime.set_slot(other, 0, :link(link)) fails :stale_link
+}
+
+// The loan stops the stack from really growing.
+test "a stack of just 2^31 words isn't too large" {
+  var runtime = Runtime.new()
+  task = runtime.start()
+  _ = runtime.lend(runtime.record(task, 0))
+  fits = runtime.declare(Layout { records: [max_words - 13], safepoints: [[]] })
+  too_large = runtime.declare(Layout { records: [max_words - 12], safepoints: [[]] })
+  expect runtime.call(task, fits) fails :lent_out
+  expect runtime.call(task, too_large) fails :bad_size
+}
+
 test "what doesn't exist is refused" {
   var runtime = Runtime.new()
   task = runtime.start()

@@ -13,6 +13,17 @@ test "the roomiest block that's free is offered again, until the spans are given
   expect blocks.roomy_size(64) == page_words and blocks.reserved_words == 0
 }
 
+test "a block that's released is used again, and so is the number of a span that's given back" {
+  var blocks = Blocks.new()
+  (first, second) = (blocks.allocate(64), blocks.allocate(64))
+  blocks.release(first)
+  expect blocks.allocate(64) == first
+
+  for block in [first, second] { blocks.release(block) }
+  blocks.release_empty_spans()
+  expect blocks.allocate(128).span == first.span
+}
+
 fn are_apart(a: Block, b: Block) -> Bool {
   a.span != b.span or a.end <= b.start or b.end <= a.start
 }
@@ -39,5 +50,5 @@ test "blocks never overlap, and all their memory is given back in the end" (step
 
   for block in held { blocks.release(block) }
   blocks.release_empty_spans()
-  expect blocks.reserved_words == 0
+  expect blocks.reserved_words == 0 and blocks.spans.all(span => span.words.is_empty())
 }

@@ -34,6 +34,17 @@ test "objects never overlap, and pages are given back once they're empty" {
 
   heap.keep_only([])
   expect heap.total() == Total {} and heap.reserved_words == 0
+  expect heap.pages.all(page => page is none) and heap.large.all(large => large.words.is_empty())
+}
+
+test "the numbers of pages and of large objects are used again" {
+  var heap = Heap.new()
+  for _ in 0..3 {
+    _ = [heap.allocate(1), heap.allocate(max_cell_words)]
+    heap.keep_only([])
+  }
+
+  expect heap.pages.size == 1 and heap.large.size == 1
 }
 
 test "empty pages are only kept while they're being reused, and come back empty for any size" {
