@@ -69,6 +69,14 @@ pub type Runtime {
       if (old @loans).get(key) is some(lent) { @loans.get(key) == lent }
     }
   }
+  // Only a collection shrinks a stack's size.
+  claim every pub method except [collect, lent_words] {
+    every index: Int {
+      if (old @tasks).state(index) is some(was) and @tasks.state(index) is some(now) {
+        now.size >= was.size
+      }
+    }
+  }
   // A link that has gone stale stays stale.
   claim every pub method except [lent_words] {
     every link: Link {
