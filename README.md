@@ -104,24 +104,49 @@ It's fastest when you make many calls for one task before you turn to another.
   way, it frees every object that can't be reached.
 
 ## What's proved, and what's tested
-Proved, for all inputs:
-- The size that's chosen for a stack in a collection is smaller exactly when the stack is using less
-  than a quarter of its size, isn't lent out, and is over 64 words. A smaller size has room for the
-  frames to double. Unless the stack is lent out, the chosen size is 64 words or at most four times
-  its use.
-- The size that's chosen for a growing stack fits it, and wouldn't be shrunk at that same depth.
-- The block that's chosen for a stack that isn't running holds its frames, and is no larger than its
-  size. Apart from giving back a borrowed block, it's only smaller than the last if the stack is
-  using less than a quarter of that.
-- Correcting one link keeps its distance from the stack's base and the fields that it reaches, given
-  that it isn't below the base and its new offset fits in 32 bits.
-- The function that moves a stack is never called while that stack's count of lent frames is above
-  zero.
+Each proof is for all inputs, and for the calls that return or are refused. The package's own
+indexes and sums are checked at run time where they aren't proved.
 
-The rest is only tested: that a collection keeps all that's reachable and nothing else, that the
-chosen sizes and blocks are used, that a move finds every link into the stack and changes no other
-word, that loans are counted correctly, and the refusals. Beside the examples, random programs run
-on both the package and a plain model with no addresses (tests/), and every slot, record, reachable
-object and queue is compared after each collection. The heap's counts are also compared with a full
-trace of random graphs. The package's own indexes and sums are checked at run time where they aren't
-proved.
+**Proved of the Runtime, whatever calls came before:**
+- **Loans.** While a loan from a stack is out, no call moves that stack or finishes its task. A call
+  is only refused as `:lent_out` while its task has a loan out. The frame that a loan was noted in
+  can't return, though finding that frame is only tested.
+- **Sizes.** Only a collection shrinks a stack's size. It does so exactly if the stack is using less
+  than a quarter of it, isn't lent out, and is over 64 words, and it leaves room for the frames to
+  double. The size that's chosen for a growing stack fits it, and wouldn't be shrunk at that depth.
+  The block that's chosen for a resting stack holds its frames, and apart from giving back what it
+  borrowed, is only smaller than the last if the stack is using less than a quarter of that.
+- **Idle tasks end up small.** After a collection, each stack that isn't lent out has a size of 64
+  words or at most four times its use, and is in a block no larger than its size. A sleeper that uses
+  up to 256 words is in a block of at most four times its use. That the old blocks' memory is given
+  back, and the totals in `usage`, are only tested.
+- **Stale links.** A collection makes every link stale, and a call, a return or a finish does that
+  to the links into its own task's stack. A stale link stays stale, and every call refuses it. That
+  a fresh link is accepted, and reaches the right word, is only tested.
+- **Refusals.** A refused call changes no task, stack, queue, loan, object or link, with two gaps
+  that are only tested. It may have the next collection trace its task, which should change no
+  answer. And a `write` that's refused as `:would_dangle` between two records of one stack may fill
+  in a cache in that stack, so there the proof leaves out the stacks' words.
+
+**Proved of one step, given that the rest of the package has kept its data in order:**
+
+| Step | What's proved | What it supposes, or leaves to tests |
+|-|-|-|
+| Moving a stack | Each link into it keeps its frame and offset, in the frames and in its task's places in the queues. Every other word of the stack is copied unchanged. No word outside the new block changes, and nor does another task's place. | The new block overlaps no other stack. A task only holds links to its own stack, and nothing else holds any. |
+| Tracing a stack (core/reachable.stet) | It kills each link in a dead slot or an unreachable record, and changes no other slot or field. Cycles of records count as unreachable. A safepoint's live slots are the ones that were declared. | The frames are well formed, and each link leads to a record in its own frame or an older one. The records that queues and loans point at were marked first, and no others. |
+| Listing the roots | A task's roots are just the links to the heap that are left in its stack and its queues. A trace of the whole heap gets those of every task. | Each link is listed as often as it's held. A task that hasn't been touched needn't be traced again. Lent objects are added. |
+| Collecting the heap (core/graph.stet) | It keeps just the reachable objects, so dead cycles go too. Their fields are unchanged, and their counts are exact. That holds for updating the counts, and for tracing the whole heap. An update that gives up has freed nothing reachable. | Objects don't overlap, and each link leads to one. The counts have been told of each link that has come or gone. Afterward, only the cells that weren't kept are reused. |
+
+So "a dead record keeps nothing alive" and "nothing reachable is freed" are proved for each of those
+steps, and not from one end of `collect` to the other.
+
+**Only tested** are the last column, the allocators, reading and writing, the order of a queue, the
+numbers in a `Report`, and when the other refusals happen.
+- Random programs run on both the package and a plain model with no addresses, with 3 busy tasks and
+  with 70 that are mostly idle (tests/against_model.tests). Every slot, record, reachable object and
+  queue is compared after each collection. Others run with and without refused calls among their
+  own, and have to give the same links and use the same memory.
+- tests/assumptions.tests checks that such programs keep their stacks well formed and apart, and
+  their counts informed, by the definitions that the proofs use.
+- The heap's counts are compared with a full trace of random graphs, and examples with 150 tasks
+  check roots, stale links and the memory that's given back.
