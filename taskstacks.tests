@@ -424,6 +424,24 @@ test "a loan keeps its record alive, and raw words can't forge a link" {
   expect runtime.usage().heap_objects == 0
 }
 
+// This runs out of time if each loan looks at the whole rest of the buffer.
+test "a long buffer can be filled by many short reads" {
+  (size, piece) = (1 << 21, 64)
+  var runtime = Runtime.new()
+  task = runtime.spawn()
+  runtime.call(task, runtime.declare(Layout { records: [size], safepoints: [[]] }))
+  buffer = if each(true, false) { runtime.record(task, 0) } else { runtime.allocate(size) }
+  for at in 0..size by piece {
+    loan = runtime.lend(runtime.field(buffer, at))
+    runtime.lent_words(loan)[..piece].fill(u64(at))
+    runtime.give_back(loan)
+  }
+
+  for at in 0..size by piece {
+    expect runtime.read(buffer, at + piece - 1) == :number(u64(at))
+  }
+}
+
 // ---- Many tasks ----
 
 // This spans three words of the touched bits.
