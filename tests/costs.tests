@@ -1,0 +1,85 @@
+// On average, a call's time depends on the words that it's asked to use, and not on how large
+// anything around them is. Only `collect` and `locate` are let off.
+//
+// Each job is small, and is done many times in a Runtime where everything is large. If a call in it
+// walked a record, a stack, a queue or a table, the test would go past its limit of steps.
+
+import taskstacks { Function, Layout, Link, Queue, Runtime, Task, Value }
+
+const buffer_fields = 1 << 21
+const many = 1 << 18
+const piece = 8
+
+type Job = use_fields | store_link | borrow_words | call | sleep | spawn | open_queue
+
+// The task is `many` frames deep, and its first frame has a long buffer. There's another in the
+// heap. The queue has `many` sleepers, and as many loans are out.
+data Large { runtime: Runtime, task: Task, function: Function, queue: Queue }
+
+fn Large.new() -> Large {
+  var runtime = Runtime.new()
+  function = runtime.declare(Layout { slots: 2, records: [1], safepoints: [[0, 1]] })
+  (task, queue) = (runtime.spawn(), runtime.open_queue())
+  runtime.call(task, runtime.declare(Layout { records: [buffer_fields], safepoints: [[]] }))
+  buffers = [Value.link(runtime.record(task, 0)), Value.link(runtime.allocate(buffer_fields))]
+  runtime.call(task, function, buffers)
+  for _ in 0..many {
+    runtime.call(task, function, [runtime.slot(task, 0), runtime.slot(task, 1)])
+  }
+
+  for _ in 0..many {
+    runtime.wait(runtime.spawn(), queue)
+    _ = runtime.lend(runtime.allocate(1))
+  }
+
+  runtime.collect()
+  Large { runtime, task, function, queue }
+}
+
+fn Large.buffer(self, slot: Int) -> Link {
+  :link(link) = @runtime.slot(@task, slot) else panic("each slot has a buffer")
+  link
+}
+
+fn Large.work(edit self, job: Job, slot: Int, round: Int) {
+  field = @runtime.field(@buffer(slot), round * piece)
+  number = Value.number(u64(round))
+  match job {
+    :use_fields => {
+      @runtime.write(field, 1, number)
+      expect @runtime.read(field, 1) == number
+    }
+    :store_link => @runtime.write(field, 0, :link(@runtime.field(field, 1)))
+    :borrow_words => {
+      loan = @runtime.lend(field)
+      @runtime.lent_words(loan)[..piece].fill(u64(round))
+      expect @runtime.read(@runtime.lent_link(loan), piece - 1) == number
+      @runtime.give_back(loan)
+    }
+    :call => {
+      @runtime.call(@task, @function, [:link(field)])
+      @runtime.reach(@task, 0)
+      @runtime.set_slot(@task, 1, :link(@runtime.record(@task, 0)))
+      expect @runtime.leave(@task, number) == number
+    }
+    :sleep => {
+      @runtime.wait(@task, @queue, :link(field))
+      waiter = @runtime.first_waiter(@queue) else panic("the queue has sleepers")
+      @runtime.wake(waiter.task)
+      @runtime.wake(@task)
+    }
+    :spawn => {
+      task = @runtime.spawn()
+      @runtime.call(task, @function, [:link(@runtime.allocate(1))])
+      expect @runtime.stack_usage(task).used_words == 5 and @runtime.usage().tasks == many + 2
+      @runtime.finish(task)
+    }
+    :open_queue => @runtime.close_queue(@runtime.open_queue())
+  }
+}
+
+test "a small job stays quick, however large the Runtime is" {
+  job = each(Job.all)
+  var large = Large.new()
+  for round in 0..many { large.work(job, round % 2, round) }
+}
