@@ -31,6 +31,7 @@
 - A link to any field keeps the whole record alive, but only reaches that field and the later ones.
 - A queue is first in, first out. A task may wait in several, and waking or finishing it takes it
   out of all of them.
+- A loan of just some fields, even none, keeps its whole record alive and pins its whole stack.
 - `lent_words` is refused while the lent fields hold a link, even a dead one.
 - Memory is given back by a collection, a span at a time. A span is 64 KiB or one larger cell, and
   is kept while anything in it is alive. Nothing is moved just to empty one. If a program keeps

@@ -44,7 +44,7 @@ or a link. Sizes are in words of 8 bytes.
 | Say which slots are live | `reach(task, safepoint)` |
 | Use records and objects | `allocate(fields)`, `read(link, i)`, `write(link, i, value)`, `field(link, i)` |
 | Sleep and wake | `open_queue()`, `wait(task, queue, value)`, `first_waiter(queue)`, `wake(task)`, `close_queue(queue)` |
-| Lend memory out, as to a pending read | `lend(link)`, `lent_words(loan)`, `lent_link(loan)`, `give_back(loan)` |
+| Lend memory out, as to a pending read | `lend(link)` or `lend(link, fields)`, `lent_words(loan)`, `lent_link(loan)`, `give_back(loan)` |
 | Collect, which only happens when you ask | `collect()` |
 | Look inside | `usage()`, `stack_usage(task)`, `locate(link)` |
 
@@ -93,7 +93,8 @@ x86-64 machine, whose speed varies by up to half.
 | A write and a read in an object of 2,048 fields or more | 19 ns | 12 ns |
 | A whole Runtime, with one task and one object | 7 us | 5 us |
 
-It's fastest when you make many calls for one task before you turn to another.
+It's fastest when you make many calls for one task before you turn to another. To fill a long
+buffer a piece at a time, lend just that piece, since `lend` and `lent_words` look at every lent field.
 
 ## How it works
 - **Stacks** (core/tasks.stet, core/tracer.stet). A collection only traces the tasks that have been
@@ -148,5 +149,6 @@ numbers in a `Report`, and when the other refusals happen.
   own, and have to give the same links and use the same memory.
 - tests/assumptions.tests checks that such programs keep their stacks well formed and apart, and
   their counts informed, by the definitions that the proofs use.
+- tests/costs.tests checks that a small job stays quick in a Runtime where everything is large.
 - The heap's counts are compared with a full trace of random graphs, and examples with 150 tasks
   check roots, stale links and the memory that's given back.

@@ -257,13 +257,18 @@ pub inline fn Runtime.field(self, link: Link, index: Int) -> Link fails Refusal 
   claim if @is_stale(link) { fails :stale_link }
 
   @check_fresh(link)
+  if not 0 <= index < @fields_from(link) { fail Refusal.no_such_field }
   if link.owner == in_heap {
-    if not 0 <= index < @heap.fields_from(heap.Pointer(link.bits)) { fail Refusal.no_such_field }
     return Link { ..link, bits: u64(heap.Pointer(link.bits).skip(index)) }
   }
 
-  if not 0 <= index < stack.Pointer(link.bits).fields() { fail Refusal.no_such_field }
   Link { ..link, bits: u64(stack.Pointer(link.bits).skip(index)) }
+}
+
+// Returns how many fields a fresh link reaches.
+inline fn Runtime.fields_from(self, link: Link) -> Int {
+  if link.owner == in_heap { return @heap.fields_from(heap.Pointer(link.bits)) }
+  stack.Pointer(link.bits).fields()
 }
 
 // Reads the field that's `index` words after the one that the link points at.
@@ -381,19 +386,28 @@ pub fn Runtime.wake(edit self, task: Task) fails Refusal {
 // Lends a record to something that the collector can't see, such as a pending read from a device.
 // Until the loan is given back, the record stays alive and at the same address. If it's in a stack,
 // that stack can't shrink or grow, and the record's frame can't return.
-pub fn Runtime.lend(edit self, link: Link) -> Loan fails Refusal {
+//
+// `fields` is how many words `lent_words` gives, from the link's field on. By default that's the
+// rest of the record. Both calls look at each of them, so lend a long buffer a piece at a time.
+pub fn Runtime.lend(edit self, link: Link, fields: Int? = none) -> Loan fails Refusal {
   claim if (old self).is_stale(link) { fails :stale_link }
   claim if succeeds {
-    @loans.get(result.key) is some(lent) and lent.owner == link.owner and lent.bits == link.bits
+    @loans.get(result.key) is some(lent)
+      and lent.owner == link.owner
+      and lent.bits == link.bits
+      and 0 <= lent.fields <= (old self).fields_from(link)
+      and lent.fields == (fields else (old self).fields_from(link))
   }
 
   @check_fresh(link)
-  var lent = Lent { bits: link.bits, owner: link.owner }
+  rest = @fields_from(link)
+  var lent = Lent { bits: link.bits, fields: fields else rest, owner: link.owner }
+  if not 0 <= lent.fields <= rest { fail Refusal.no_such_field }
   if link.owner == in_heap {
     @heap.write_out(heap.Pointer(link.bits))
   } else {
     @tasks.select_at(link.owner, @layouts, @heap)
-    lent.frame = @tasks.lend(stack.Pointer(link.bits), @layouts)
+    lent.frame = @tasks.lend(stack.Pointer(link.bits), lent.fields, @layouts)
   }
 
   Loan { key: @loans.add(lent) }
@@ -420,20 +434,22 @@ pub fn Runtime.lent_link(self, loan: Loan) -> Link fails Refusal {
   @link_to(lent.bits, lent.owner)
 }
 
-// Returns the lent memory itself, from the field that was lent to the end of its record. It's
-// refused while any of those holds a link, even a dead one, since writing there would forge a link.
+// Returns the lent fields' memory itself. It's refused while any of them holds a link, even a dead
+// one, since writing there would forge a link.
 pub fn Runtime.lent_words(self, loan: Loan) -> edit [u64] fails Refusal {
   lent = @lent(loan)
   if lent.owner != in_heap {
     frames = @tasks.stack_at(lent.owner)
-    (from, to) = (in_span(frames, lent.bits).at(), in_span(frames, lent.bits).end())
+    from = in_span(frames, lent.bits).at()
+    to = from + lent.fields
     edit span = @tasks.span_of(frames)
     if tags.has_link(span.tags[from..to]) { fail Refusal.holds_link }
     return span.words[from..to]
   }
 
-  if tags.has_link(@heap.tags_from(heap.Pointer(lent.bits))) { fail Refusal.holds_link }
-  @heap.words_from(heap.Pointer(lent.bits))
+  first = heap.Pointer(lent.bits)
+  if tags.has_link(@heap.tags_from(first)[..lent.fields]) { fail Refusal.holds_link }
+  @heap.words_from(first)[..lent.fields]
 }
 
 fn Runtime.lent(self, loan: Loan) -> Lent { @loans.get(loan.key) else fail Refusal.no_such_loan }

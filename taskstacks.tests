@@ -424,6 +424,27 @@ test "a loan keeps its record alive, and raw words can't forge a link" {
   expect runtime.usage().heap_objects == 0
 }
 
+test "a loan of some fields gives just their words, and keeps the whole record alive" {
+  var runtime = Runtime.new()
+  task = runtime.start()
+  record = each(runtime.record(task, 0), runtime.allocate(3), runtime.allocate(3000))
+  for index in [0, 2] { runtime.write(record, index, runtime.boxed(9)) }
+  middle = runtime.field(record, 1)
+  for fields in [-1, runtime.fields_from(middle) + 1, Int.max_value()] {
+    expect runtime.lend(middle, fields) fails :no_such_field
+  }
+
+  loans = List.filled_by(3, fields => runtime.lend(middle, fields))
+  runtime.collect()
+  expect runtime.lent_words(loans[0]).is_empty() and runtime.lent_words(loans[1]) == [0]
+  expect runtime.lent_words(loans[2]) fails :holds_link
+
+  runtime.lent_words(loans[1]).fill(7)
+  link = runtime.lent_link(loans[1])
+  expect runtime.read(link, 0) == :number(7)
+  expect runtime.read(link_in(runtime.read(link, 1)), 0) == :number(9)
+}
+
 // This runs out of time if each loan looks at the whole rest of the buffer.
 test "a long buffer can be filled by many short reads" {
   (size, piece) = (1 << 21, 64)
@@ -432,8 +453,8 @@ test "a long buffer can be filled by many short reads" {
   runtime.call(task, runtime.declare(Layout { records: [size], safepoints: [[]] }))
   buffer = if each(true, false) { runtime.record(task, 0) } else { runtime.allocate(size) }
   for at in 0..size by piece {
-    loan = runtime.lend(runtime.field(buffer, at))
-    runtime.lent_words(loan)[..piece].fill(u64(at))
+    loan = runtime.lend(runtime.field(buffer, at), piece)
+    runtime.lent_words(loan).fill(u64(at))
     runtime.give_back(loan)
   }
 

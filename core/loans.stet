@@ -7,7 +7,7 @@ pub const in_heap = -1
 
 // `frame` is the offset of the frame that holds a lent record. It stays right, since the stack
 // can't move.
-pub data Lent { bits: u64, owner: Int, frame: Int = 0 }
+pub data Lent { bits: u64, fields: Int, owner: Int, frame: Int = 0 }
 
 pub type Loans {
   pool: Pool<Lent> = Pool.new(),

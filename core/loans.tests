@@ -1,10 +1,10 @@
 test "a frame is lent out until its last loan is given back" {
   var loans = Loans.new()
   _ = [
-    loans.add(Lent { bits: 1, owner: 3, frame: 0 }),
-    loans.add(Lent { bits: 2, owner: 4, frame: 9 }),
+    loans.add(Lent { bits: 1, fields: 1, owner: 3, frame: 0 }),
+    loans.add(Lent { bits: 2, fields: 1, owner: 4, frame: 9 }),
   ]
-  for key in List.filled_by(2, _ => loans.add(Lent { bits: 3, owner: 3, frame: 9 })) {
+  for key in List.filled_by(2, _ => loans.add(Lent { bits: 3, fields: 1, owner: 3, frame: 9 })) {
     expect loans.has_any_from(3, 9)
     loans.remove(key)
     expect loans.get(key) is none

@@ -400,9 +400,9 @@ pub fn Tasks.grow(edit self, frame_words: Int) {
   @update_limit()
 }
 
-// Lends out the fields that a link reaches, and returns the offset of their frame. The link's
-// offset is from the start of the block.
-pub fn Tasks.lend(edit self, link: Pointer, layouts: Layouts) -> Int {
+// Lends out some fields from a link on, and returns the offset of their frame. The link's offset is
+// from the start of the block.
+pub fn Tasks.lend(edit self, link: Pointer, fields: Int, layouts: Layouts) -> Int {
   proved require @key.index != nobody.index
   claim every index: Int {
     @loans_from(index) == (old self).loans_from(index) + Int(index == old @key.index)
@@ -417,10 +417,10 @@ pub fn Tasks.lend(edit self, link: Pointer, layouts: Layouts) -> Int {
   }
 
   @current.stack.loans += 1
-  fields = link.correct(0, @current.stack.block.start)
-  (from, to) = (fields.at(), fields.end())
+  first = link.correct(0, @current.stack.block.start)
+  (from, to) = (first.at(), first.at() + fields)
   tags.write_out(edit @span.words[from..to], edit @span.tags[from..to])
-  @frame_of(fields, layouts)
+  @frame_of(first, layouts)
 }
 
 pub fn Tasks.give_back(edit self) {

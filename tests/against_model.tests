@@ -21,7 +21,7 @@ pub data World {
   functions: List<Function> = [],
   tasks: List<Task> = [],
   queues: List<Queue> = [],
-  loans: List<Loan> = [],
+  loans: List<Lent> = [],
   kept: List<Both> = [],        // Links that the caller has held on to, and that aren't stale yet.
   stale: List<Link> = [],       // The ones that are, and have to stay so.
   busy: List<Int> = [0, 1, 2],  // The tasks that take the next steps. The others are left alone.
@@ -30,6 +30,9 @@ pub data World {
 
 // The same value, in the package and in the model.
 pub data Both { value: Value, held: Held }
+
+// A loan, and how many words it has to give.
+pub data Lent { loan: Loan, fields: Int }
 
 pub fn World.new(seed: u32, task_count: Int) -> World {
   var world = World { rng: random.new(seed) }
@@ -218,19 +221,29 @@ fn World.wake(edit self, task: Int) {
   @plain.wake(task)
 }
 
+// Lends the rest of a record, or just some of its fields.
+fn World.lend(edit self, both: Both) {
+  :link(link) = both.value else return
+  :link(id, at) = both.held else return
+  rest = @plain.record(id).fields.size - at
+  fields: Int? = if @rng.below(2) == 0 { none } else { @index_below(rest + 1) }
+  @loans.push(Lent { loan: @runtime.lend(link, fields), fields: fields else rest })
+  @plain.loans.push(both.held)
+}
+
 fn World.give_back(edit self, index: Int) {
-  @runtime.give_back(@loans.remove(index))
+  @runtime.give_back(@loans.remove(index).loan)
   @plain.loans.remove(index)
 }
 
 // Reads and then overwrites the words of a loan, as a device would.
 fn World.use_loan(edit self, index: Int) {
   :link(id, at) = @plain.loans[index] else panic("only a link can be lent")
-  edit fields = @plain.record(id).fields[at..]
+  edit fields = @plain.record(id).fields[at..at + @loans[index].fields]
   number = @rng.next()
   has_link = fields.any(held => held is not :number(_))
   _ = succeeds_unless([(:holds_link, has_link)], () => {
-    edit words = @runtime.lent_words(@loans[index])
+    edit words = @runtime.lent_words(@loans[index].loan)
     expect words.map(word => Held.number(word)) == fields
     words.fill(number)
     fields.fill(:number(number))
@@ -275,10 +288,7 @@ pub fn World.step(edit self) {
     }
     72..=76 => @wait(task, @pick(task))
     77..=86 => @wake(task)
-    87..=88 => if @pick(task) is Both { value: :link(link), held } {
-      @loans.push(@runtime.lend(link))
-      @plain.loans.push(held)
-    }
+    87..=88 => @lend(@pick(task))
     89..=93 => if not @loans.is_empty() { @give_back(@rng.below(@loans.size)) }
     94 => @restart(task)
     else => @collect()
@@ -328,11 +338,11 @@ fn expect_same(original: World) {
   usage = world.runtime.usage()
   expect usage.heap_objects == world.plain.heap_objects()
   expect usage.stack_words == world.plain.tasks.sum(task => task.block_words)
-  while world.loans.first() is some(loan) {
+  while world.loans.first() is some(lent) {
     world.expect_same_value(
       world.plain.loans[0],
       edit seen,
-      () => :link(world.runtime.lent_link(loan)),
+      () => :link(world.runtime.lent_link(lent.loan)),
     )
     world.give_back(0)
   }
@@ -435,6 +445,7 @@ fn World.misuse(edit self, mistakes: Mistakes, index: Int) {
     if both.value is :link(link) {
       expect runtime.write(link, 0, :link(stale)) fails :stale_link
       expect runtime.write(link, 2048, :number(1)) fails :no_such_field
+      expect runtime.lend(link, 2049) fails :no_such_field
     }
   }
 }

@@ -51,8 +51,8 @@ fn Large.work(edit self, job: Job, slot: Int, round: Int) {
     }
     :store_link => @runtime.write(field, 0, :link(@runtime.field(field, 1)))
     :borrow_words => {
-      loan = @runtime.lend(field)
-      @runtime.lent_words(loan)[..piece].fill(u64(round))
+      loan = @runtime.lend(field, piece)
+      @runtime.lent_words(loan).fill(u64(round))
       expect @runtime.read(@runtime.lent_link(loan), piece - 1) == number
       @runtime.give_back(loan)
     }
