@@ -114,9 +114,9 @@ indexes and sums are checked at run time where they aren't proved.
   can't return, though finding that frame is only tested.
 - **Sizes.** Only a collection shrinks a stack's size. It does so exactly if the stack is using less
   than a quarter of it, isn't lent out, and is over 64 words, and it leaves room for the frames to
-  double. The size that's chosen for a growing stack fits it, and wouldn't be shrunk at that depth.
-  The block that's chosen for a resting stack holds its frames, and apart from giving back what it
-  borrowed, is only smaller than the last if the stack is using less than a quarter of that.
+  double. A size that grows holds the frames, and is less than twice what they use. Apart from giving
+  back what's beyond its size, a stack only moves to a smaller block if it's using less than a
+  quarter of the old one.
 - **Idle tasks end up small.** After a collection, each stack that isn't lent out has a size of 64
   words or at most four times its use, and is in a block no larger than its size. A sleeper that uses
   up to 256 words is in a block of at most four times its use. That the old blocks' memory is given

@@ -77,6 +77,14 @@ pub type Runtime {
       }
     }
   }
+  // A size only grows when the frames need it to, and no block is cut down while it's well used.
+  claim every pub method except [lent_words] {
+    every index: Int {
+      if (old @tasks).state(index) is some(was) and @tasks.state(index) is some(now) {
+        now.has_only_grown_to_fit(was) and now.has_kept_room_of(was)
+      }
+    }
+  }
   // A link that has gone stale stays stale.
   claim every pub method except [lent_words] {
     every link: Link {

@@ -16,7 +16,7 @@ import ./layouts { Layouts, Site }
 import ./pool { Key, Pool }
 import ./queues { Queues }
 import ./refusal { Refusal }
-import ./sizing { max_packed_words, min_block_words }
+import ./sizing { min_block_words }
 import ./stack { Pointer, Stack }
 import ./tags { Word }
 import ./tracer { Tracer }
@@ -30,17 +30,30 @@ pub data TaskState {
   stamp: Int,               // A Link into the stack is good while it has the same stamp.
 }
 
-// Whether a stack's size is due to shrink.
+// Whether a stack's size is due to shrink. The limits here and in `is_small` are README.md's, and
+// are written out so that changing the code's constants doesn't change the claims.
 pub spec fn TaskState.is_oversized(self) -> Bool {
-  4 * @stack.used() < @size and @size > min_block_words and @stack.loans == 0
+  4 * @stack.used() < @size and @size > 64 and @stack.loans == 0
 }
 
 // Whether a stack is as small as a collection has to leave it, in its size and in its real block.
 pub spec fn TaskState.is_small(self) -> Bool {
   (used, held) = (@stack.used(), @stack.block.words())
-  is_shallow_sleeper = @is_asleep and used <= max_packed_words
+  is_shallow_sleeper = @is_asleep and used <= 256
   @stack.loans > 0
     or (not @is_oversized() and held <= @size and (not is_shallow_sleeper or held <= 4 * used))
+}
+
+// Whether a size that has grown holds the frames, and is less than twice what they use.
+pub spec fn TaskState.has_only_grown_to_fit(self, was: TaskState) -> Bool {
+  @size <= was.size or @stack.used() <= @size < 2 * @stack.used()
+}
+
+// Apart from giving back what's beyond its size, a stack only moves to a smaller block if it was
+// using less than a quarter of the old one.
+pub spec fn TaskState.has_kept_room_of(self, was: TaskState) -> Bool {
+  held = was.stack.block.words()
+  @stack.block.words() >= min(@size, held) or 4 * was.stack.used() < held
 }
 
 // No task has this key, and no Link has this stamp.
@@ -381,6 +394,18 @@ inline fn Tasks.update_limit(edit self) {
 pub fn Tasks.grow(edit self, frame_words: Int) {
   claim if fails { identical(self, old self) }
   claim @key == old @key and @current.stamp == old @current.stamp
+  claim @current.stack.used() == (old self).current.stack.used()
+  claim @current.size == old @current.size
+    or @current.stack.used() + frame_words
+      <= @current.size
+      < 2 * (@current.stack.used() + frame_words)
+  claim every index: Int {
+    if (old self).state(index) is some(was) {
+      @state(index) is some(now)
+        and now.has_kept_room_of(was)
+        and (index == @key.index or now.size == was.size)
+    }
+  }
 
   if @current.stack.loans > 0 { fail Refusal.lent_out }
   needed = @current.stack.used() + frame_words
@@ -436,6 +461,7 @@ pub fn Tasks.give_back(edit self) {
 inline fn TaskState.rest(edit self, index: Int, edit blocks: Blocks, edit queues: Queues) {
   claim self == TaskState { ..old self, stack: @stack } and @stack.used() == (old self).stack.used()
   claim @stack.loans == old @stack.loans and (@stack.loans == 0 or self == old self)
+  claim @has_kept_room_of(old self)
   claim if (old self).is_small() or not (@has_woken or @is_oversized()) { @is_small() }
 
   if @stack.loans > 0 { return }
@@ -563,6 +589,7 @@ pub fn Tasks.collect(edit self, layouts: Layouts) -> Traced {
 // What a collection does to a stack. It ends up small, and its size only changes if it was due to.
 pub spec fn TaskState.is_collected_from(self, was: TaskState) -> Bool {
   @is_small()
+    and @has_kept_room_of(was)
     and @stack.used() == was.stack.used()
     and @is_asleep == was.is_asleep
     and @stack.loans == was.stack.loans
