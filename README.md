@@ -143,10 +143,10 @@ steps, and not from one end of `collect` to the other.
 
 **Only tested** are the last column, the allocators, reading and writing, the order of a queue, the
 numbers in a `Report`, and when the other refusals happen.
-- Random programs run on both the package and a plain model with no addresses, with 3 busy tasks and
-  with 70 that are mostly idle (tests/against_model.tests). Every slot, record, reachable object and
-  queue is compared after each collection. Others run with and without refused calls among their
-  own, and have to give the same links and use the same memory.
+- Random programs run on both the package and a plain model with no addresses, with 3 busy tasks, with
+  70 that are mostly idle, and with frames of 1 to 8,194 words (tests/against_model.tests). Every
+  slot, record, reachable object and queue is compared after each collection. Others run with and
+  without refused calls among their own, and have to give the same links and use the same memory.
 - tests/assumptions.tests checks that such programs keep their stacks well formed and apart, and
   their counts informed, by the definitions that the proofs use.
 - tests/costs.tests checks that a small job stays quick in a Runtime where everything is large.

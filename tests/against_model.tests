@@ -6,7 +6,7 @@ import taskstacks { Function, Layout, Link, Loan, Position, Queue, Refusal, Runt
 import ./model { Held, Model, Sleeper, frame_words }
 
 // Some frames and records are longer than the 64 words that a stack starts with.
-const layouts: List<Layout> = [
+const usual_layouts: List<Layout> = [
   Layout { slots: 2, records: [2, 3], safepoints: [[0, 1], [1], []] },
   Layout { slots: 3, records: [1], safepoints: [[0, 1, 2], [0, 2]] },
   Layout { slots: 2, safepoints: [[0, 1], [0]] },
@@ -14,10 +14,20 @@ const layouts: List<Layout> = [
   Layout { slots: 2, records: [150, 2], safepoints: [[0, 1], [1]] },
 ]
 
+// Frames with no slots or nothing at all, and frames that fill a block exactly or outgrow a span.
+const odd_layouts: List<Layout> = [
+  Layout { safepoints: [[]] },
+  Layout { records: [1, 1, 1, 1], safepoints: [[]] },
+  Layout { slots: 2, records: [60], safepoints: [[1, 0, 1], []] },
+  Layout { slots: 1, records: [253], safepoints: [[0]] },
+  Layout { slots: 2, records: [8188, 1], safepoints: [[0, 1], [1]] },
+]
+
 // The lists of handles are in the same order as the model's.
 pub data World {
   runtime: Runtime = Runtime.new(),
   plain: Model = Model {},
+  layouts: List<Layout>,
   functions: List<Function> = [],
   tasks: List<Task> = [],
   queues: List<Queue> = [],
@@ -34,8 +44,8 @@ pub data Both { value: Value, held: Held }
 // A loan, and how many words it has to give.
 pub data Lent { loan: Loan, fields: Int }
 
-pub fn World.new(seed: u32, task_count: Int) -> World {
-  var world = World { rng: random.new(seed) }
+pub fn World.new(seed: u32, task_count: Int, layouts: [Layout] = usual_layouts) -> World {
+  var world = World { layouts, rng: random.new(seed) }
   for layout in layouts { world.functions.push(world.runtime.declare(layout)) }
   for _ in 0..3 {
     world.queues.push(world.runtime.open_queue())
@@ -70,7 +80,7 @@ fn World.source(edit self, task: Int) -> Both {
     }
   }
 
-  if way < 7 and top is some(frame) {
+  if way < 7 and top is some(frame) and not frame.slots.is_empty() {
     index = @index_below(frame.slots.size)
     held = frame.slots[index]
     if held != :dead {
@@ -145,10 +155,11 @@ fn succeeds_unless(reasons: [(Refusal, Bool)], call: fn() fails Refusal) -> Bool
 }
 
 fn World.call(edit self, task: Int) {
-  index = @rng.below(layouts.size)
-  arguments = List.filled_by(@rng.below(3), _ => @pick(task))
+  index = @rng.below(@layouts.size)
+  layout = @layouts[index]
+  arguments = List.filled_by(min(@rng.below(3), layout.slots), _ => @pick(task))
   state = @plain.tasks[task]
-  must_grow = state.used_words() + frame_words(layouts[index]) > state.block_words
+  must_grow = state.used_words() + frame_words(layout) > state.block_words
   reasons: List<(Refusal, Bool)> = [
     (:asleep, @plain.is_asleep(task)),
     (:lent_out, must_grow and @plain.has_lent(task)),
@@ -158,7 +169,7 @@ fn World.call(edit self, task: Int) {
   values = arguments.map(both => both.value)
   if succeeds_unless(reasons, () => @runtime.call(@tasks[task], @functions[index], values)) {
     @expect_stale(task)
-    @plain.call(task, layouts[index], arguments.map(both => both.held))
+    @plain.call(task, layout, arguments.map(both => both.held))
   }
 }
 
@@ -181,7 +192,7 @@ fn World.leave(edit self, task: Int, answer: Both) {
 
 fn World.set_slot(edit self, task: Int, both: Both) {
   top = @plain.tasks[task].frames.size - 1
-  if top < 0 { return }
+  if top < 0 or @plain.tasks[task].frames[top].slots.is_empty() { return }
   index = @index_below(@plain.tasks[task].frames[top].slots.size)
   reasons = [(Refusal.would_dangle, @plain.would_dangle(both.held, task, top))]
   if succeeds_unless(reasons, () => @runtime.set_slot(@tasks[task], index, both.value)) {
@@ -383,6 +394,13 @@ test "the package agrees with the plain model" (seed: u32) {
   set_time_limit(120s)
   var world = World.new(seed, 3)
   for _ in 0..400 { world.step() }
+  expect_same(world)
+}
+
+test "it agrees with the model for empty frames and very long ones" (seed: u32) {
+  set_time_limit(120s)
+  var world = World.new(seed, 3, odd_layouts)
+  for _ in 0..120 { world.step() }
   expect_same(world)
 }
 
