@@ -10,6 +10,17 @@
 - **May a stack move outside a collection?** Here it may, unless it's lent out: it borrows a roomy
   block to run in, and is packed when it sleeps. Its size, which is all that a caller sees, still
   only shrinks in a collection.
+- **Should a collection move well-used stacks too, to give memory back?** Here it doesn't, so one
+  stack keeps its whole span. If 100,000 tasks sleep deep at once and a random 90% then come back,
+  those end up small. The sizes fall from 390 MiB to 83 MiB, but 322 MiB is still reserved,
+  and the process is no smaller. Compacting would mend that, but would move tasks that stayed asleep.
+- **Should a task that sleeps with a loan from its stack end up small?** Here it doesn't, as SPEC.md
+  rules out shrinking during a loan. 100,000 such tasks that once went 400 words deep hold 464 MiB,
+  against 30 MiB with their buffers in the heap. `lend` could shrink the stack first, but more calls
+  would then be refused as `:lent_out`.
+- **Should a handle or a link from another Runtime be refused?** Here it's the caller's job, and a
+  mistake can silently write to another object or finish another task. Checking needs each Runtime
+  to have an identity, which `Runtime.new` would take from its caller or from a port.
 
 ## Rules that must always hold
 1. Nothing that a task can still reach is freed or changed by a collection.
@@ -28,6 +39,7 @@
   least one field.
 - A collection only kills the links in a dead slot or record. Its numbers stay, and writing to it
   makes it usable again.
+- A Report's `dead_records` counts every dead record in every stack, even those found before.
 - A link to any field keeps the whole record alive, but only reaches that field and the later ones.
 - A queue is first in, first out. A task may wait in several, and waking or finishing it takes it
   out of all of them.

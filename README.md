@@ -3,7 +3,7 @@ A garbage collector for a runtime with very many tasks, such as an interpreter w
 It holds the tasks' stacks and a heap. A collection traces from each frame's declared live slots, and
 scans a record in a stack only if something reachable points at it. It then frees the dead heap
 objects, and moves underused stacks into smaller blocks, correcting the links between frames and
-from waiting queues. A collection's work depends on what has changed since the last one, so tasks
+from waiting queues. Most of a collection's work is for what has changed since the last one, so tasks
 that stayed asleep usually cost it nothing.
 
 Add it to your project with `stet add PATH_TO_THIS_FOLDER local/taskstacks`.
@@ -60,7 +60,8 @@ A call that breaks one of these rules fails with a `Refusal`, and changes nothin
 - **A stack that's lent out can't move,** so a call that would grow it is refused. The lent
   record's frame can't return, and its task can't finish.
 
-Use a handle or a link only with the Runtime that it came from, since that isn't checked.
+Use a handle or a link only with the Runtime that it came from. That isn't checked, so another
+Runtime's may change the wrong object or task without a refusal, or may panic.
 
 A stack's *size* starts at 64 words, and doubles as needed. A collection shrinks it if it's using
 less than a quarter of that, in one step, to a size that it fills at least a quarter of, or else to
@@ -70,6 +71,9 @@ lent out.
 The block that holds a stack is often smaller than its size. A stack that outgrows its block borrows
 a roomy one, which the tasks take turns with, and a shallow stack is packed when its task sleeps.
 Those moves correct links as a collection's do, and no `Link` goes stale because of them.
+
+A stack that's lent out holds its full size, and can't shrink. So if a task spends its idle time
+waiting for a read, lend a heap object for that, and not a record in its stack.
 
 ## Speed
 The package is tuned for test/server_load.stet. It has 100,000 sleeping tasks, and in each of 50
@@ -94,7 +98,11 @@ x86-64 machine, whose speed varies by up to half.
 | A whole Runtime, with one task and one object | 7 us | 5 us |
 
 It's fastest when you make many calls for one task before you turn to another. To fill a long
-buffer a piece at a time, lend just that piece, since `lend` and `lent_words` look at every lent field.
+buffer a piece at a time, lend just that piece, since `lent_words` looks at every lent field.
+
+A collection does look at some things that haven't changed: every loan, the whole stack of each task
+that has run, and often every field of an object that has lost one of its links, even if they're all
+numbers. That's about 3 ms for 100,000 lent objects, and 40 ms for an object of 30,000,000 fields.
 
 ## How it works
 - **Stacks** (core/tasks.stet, core/tracer.stet). A collection only traces the tasks that have been
@@ -111,7 +119,8 @@ indexes and sums are checked at run time where they aren't proved.
 **Proved of the Runtime, whatever calls came before:**
 - **Loans.** While a loan from a stack is out, no call moves that stack or finishes its task. A call
   is only refused as `:lent_out` while its task has a loan out. The frame that a loan was noted in
-  can't return, though finding that frame is only tested.
+  can't return. Finding that frame, keeping the lent record alive, and not freeing or reusing the
+  stack's block are only tested.
 - **Sizes.** Only a collection shrinks a stack's size. It does so exactly if the stack is using less
   than a quarter of it, isn't lent out, and is over 64 words, and it leaves room for the frames to
   double. A size that grows holds the frames, and is less than twice what they use. Apart from giving
