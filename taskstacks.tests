@@ -543,10 +543,10 @@ test "a collection gives back the memory of each of many stacks, however much th
 }
 
 // For tests/assumptions.tests.
-pub data Insides { tasks: Tasks, layouts: Layouts }
+pub data Insides { tasks: Tasks, layouts: Layouts, objects: Heap }
 
 pub fn insides(runtime: Runtime) -> Insides {
-  Insides { tasks: runtime.tasks, layouts: runtime.layouts }
+  Insides { tasks: runtime.tasks, layouts: runtime.layouts, objects: runtime.heap }
 }
 
 // The heap as a collection would find it, once the tasks have been traced.

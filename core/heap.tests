@@ -67,3 +67,9 @@ test "empty pages are only kept while they're being reused, and come back empty 
     expect heap.reserved_words == (3 + spare_pages) * page_words
   }
 }
+
+// Measures the pages and the large objects themselves, for tests/assumptions.tests.
+pub fn words_in(objects: Heap) -> Int {
+  objects.pages.sum(page => page?.value.words.size else 0)
+    + objects.large.sum(large => large.words.size)
+}

@@ -45,6 +45,17 @@ test "random programs keep each stack well formed, in a block of its own" (seed:
   }
 }
 
+test "the words that random programs are said to hold are those that are there" (seed: u32) {
+  set_time_limit(120s)
+  var world = World.new(seed, 4)
+  for _ in 0..20 {
+    for _ in 0..10 { world.step() }
+    inside = insides(world.runtime)
+    in_spans = inside.tasks.span.words.size + inside.tasks.blocks.spans.sum(span => span.words.size)
+    expect world.runtime.usage().reserved_words == in_spans + heap.words_in(inside.objects)
+  }
+}
+
 spec fn graph_of(found: Uncounted, cells: [Cell], indexes: Map<heap.Pointer, Int>) -> Graph {
   Graph {
     objects: cells.map(cell => Object { cell, fields: found.objects.contents(cell).fields }),
