@@ -72,6 +72,10 @@ The block that holds a stack is often smaller than its size. A stack that outgro
 a roomy one, which the tasks take turns with, and a shallow stack is packed when its task sleeps.
 Those moves correct links as a collection's do, and no `Link` goes stale because of them.
 
+In `usage()`, `reserved_words` is the memory that's really held for stacks and heap, free cells
+included, and `reserved_stack_words` is the stacks' part of it. Packing can make those less than
+`stack_words`, which is the total of the sizes.
+
 A stack that's lent out holds its full size, and can't shrink. So if a task spends its idle time
 waiting for a read, lend a heap object for that, and not a record in its stack.
 

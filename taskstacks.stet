@@ -525,8 +525,11 @@ pub data Usage {
   tasks: Int,
   stack_words: Int,  // The total of the stacks' sizes.
   heap_objects: Int,
-  heap_words: Int,      // This includes each object's header and padding.
-  reserved_words: Int,  // Both of those, or more if free cells are being held as well.
+  heap_words: Int,  // This includes each object's header and padding.
+  // What's really held for stacks and heap, free cells included. Packed stacks can make it less
+  // than `stack_words`.
+  reserved_words: Int,
+  reserved_stack_words: Int,  // The stacks' part of that.
 }
 
 pub fn Runtime.usage(self) -> Usage {
@@ -535,7 +538,8 @@ pub fn Runtime.usage(self) -> Usage {
     stack_words: @tasks.stack_words,
     heap_objects: @heap.total().objects,
     heap_words: @heap.total().words,
-    reserved_words: @heap.reserved_words + max(@tasks.stack_words, @tasks.blocks.reserved_words),
+    reserved_words: @heap.reserved_words + @tasks.blocks.reserved_words,
+    reserved_stack_words: @tasks.blocks.reserved_words,
   }
 }
 

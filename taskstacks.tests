@@ -182,8 +182,14 @@ test "a link to the end of a large object keeps all of it, and a finished task k
 
   runtime.finish(task)
   expect runtime.collect().freed_objects == 2
-  expect runtime.usage()
-    == Usage { tasks: 0, stack_words: 0, heap_objects: 0, heap_words: 0, reserved_words: 0 }
+  expect runtime.usage() == Usage {
+    tasks: 0,
+    stack_words: 0,
+    heap_objects: 0,
+    heap_words: 0,
+    reserved_words: 0,
+    reserved_stack_words: 0,
+  }
 }
 
 test "losing most of the heap at once keeps what untouched tasks, queues and loans hold" {
@@ -300,9 +306,9 @@ test "tasks that go deep and then sleep take turns with one block, and are packe
     expect runtime.stack_usage(task) == StackUsage { block_words: 4096, used_words: 11 }
   }
 
-  expect runtime.tasks.blocks.reserved_words == 2 * classes.page_words
+  expect runtime.usage().reserved_stack_words == 2 * classes.page_words
   expect runtime.collect().shrunk_stacks == 700
-  expect runtime.tasks.blocks.reserved_words == classes.page_words
+  expect runtime.usage().reserved_stack_words == classes.page_words
 }
 
 test "a task that keeps waking without going deep isn't packed until a collection" {

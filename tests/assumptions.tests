@@ -52,6 +52,7 @@ test "the words that random programs are said to hold are those that are there" 
     for _ in 0..10 { world.step() }
     inside = insides(world.runtime)
     in_spans = inside.tasks.span.words.size + inside.tasks.blocks.spans.sum(span => span.words.size)
+    expect world.runtime.usage().reserved_stack_words == in_spans
     expect world.runtime.usage().reserved_words == in_spans + heap.words_in(inside.objects)
   }
 }

@@ -50,8 +50,10 @@ test "packed stacks are counted at what they really hold" {
   usage = burst.runtime.usage()
   expect usage.stack_words == 6_400_000
   expect 1_000_000 <= usage.reserved_words <= 2_000_000
+  expect usage.reserved_stack_words == usage.reserved_words
 
   for task in burst.tasks { burst.runtime.finish(task) }
   burst.runtime.collect()
   expect burst.runtime.usage().reserved_words == 0
+    and burst.runtime.usage().reserved_stack_words == 0
 }
