@@ -1,3 +1,5 @@
+import ./core/blocks { Block }
+
 // A function with two slots, which are both live, and two records of three fields. Its frame is 11
 // words.
 fn Runtime.declare_usual(edit self) -> Function {
@@ -548,7 +550,11 @@ test "a collection gives back the memory of each of many stacks, however much th
   expect runtime.usage().reserved_words < crowd * size + classes.page_words
 }
 
-// For tests/assumptions.tests.
+// For the tests in tests/.
+pub fn block_of(runtime: Runtime, task: Task) -> Block fails Refusal {
+  runtime.stack_of(task).block
+}
+
 pub data Insides { tasks: Tasks, layouts: Layouts, objects: Heap }
 
 pub fn insides(runtime: Runtime) -> Insides {
