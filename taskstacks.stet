@@ -481,6 +481,10 @@ pub fn Runtime.collect(edit self) -> ignorable Report {
     }
   }
 
+  // The limit is README.md's, and is written out so that the code's constants can't change it.
+  claim @tasks.blocks.reserved_words
+    <= @tasks.stack_words * 3 / 2 + 8192 * @tasks.count_lent() + 524_288
+
   objects_before = @heap.total().objects
   (traced, lent_objects) = @trace_tasks()
   spec collected = @tasks

@@ -122,6 +122,10 @@ pub type Tasks {
 pub spec fn Tasks.loans_from(self, index: Int) -> Int { @state(index)?.stack.loans else 0 }
 pub spec fn Tasks.block_of(self, index: Int) -> Block? { @state(index)?.stack.block }
 
+pub spec fn Tasks.count_lent(self) -> Int {
+  range_list(0, @pool.index_count()).count(index => @loans_from(index) > 0)
+}
+
 spec fn Tasks.has_lent_blocks_of(self, was: Tasks) -> Bool {
   every index: Int {
     if was.loans_from(index) > 0 { @block_of(index) == was.block_of(index) }
