@@ -2,10 +2,18 @@
 // back separately.
 
 import ./classes { class_of, max_words, page_words }
+import ./index_set { IndexSet }
 import ./tags { Tag, Word }
 
-pub data Span { words: List<u64> = [], tags: List<Tag> = [], blocks_in_use: Int = 0 }
-  where tags.size == words.size
+// A span's blocks are all one size.
+pub data Span {
+  words: List<u64> = [],
+  tags: List<Tag> = [],
+  block_words: u32 = 0,
+  blocks_in_use: u32 = 0,
+} where tags.size == words.size
+
+fn Span.capacity(self) -> Int { @words.size / @block_words }
 
 pub inline fn Span.load(self, at: Int) -> Word { Word { bits: @words[at], tag: @tags[at] } }
 
@@ -29,6 +37,7 @@ pub type Blocks {
   released: List<Int> = [],  // The numbers of spans that have been given back.
   free: List<List<Location>> = List.filled(class_of(max_words) + 1, []),
   spare: Block = Block {},  // The largest whole span that's free. It still counts as in use.
+  closed: IndexSet = IndexSet.new(),  // The spans being emptied, whose blocks aren't handed out.
   pub readonly reserved_words: Int = 0,
 }
 
@@ -81,7 +90,12 @@ fn Blocks.add_span(edit self, size: Int) -> Location {
   number = @released.pop() else @spans.size
   @spans.grow_to(number + 1, Span {})
   if not @spans[number].words.is_empty() { panic("a span is only reused once it's given back") }
-  @spans[number] = Span { words: List.filled(words, 0), tags: List.filled(words, 0) }
+  @spans[number] = Span {
+    words: List.filled(words, 0),
+    tags: List.filled(words, 0),
+    block_words: u32(size),
+  }
+
   @reserved_words += words
   edit free = @free[class_of(size)]
   for index in reverse 1..words / size {
@@ -102,10 +116,36 @@ pub fn Blocks.release(edit self, block: Block) {
 fn Blocks.add_free(edit self, block: Block) {
   if block.words() == 0 { return }
   @spans[block.span].blocks_in_use -= 1
+  if @closed.has(block.span) { return }
   @free[class_of(block.words())].push(Location { span: block.span, start: block.start })
 }
 
+// Of the spans for each size of block, this keeps the pinned ones, and then just enough of the
+// first others to hold all the blocks in use. It closes the rest, and the caller has to move every
+// block out of those before the next `release_empty_spans`.
+//
+// Keeping the fullest spans would move less. But the first ones tend to lie together, and the
+// process gets smaller when what's given back is in long runs.
+pub fn Blocks.close_surplus_spans(edit self, pinned: IndexSet) {
+  var room_needed = List.filled(@free.size, 0)
+  for number, span in @spans {
+    room = if pinned.has(number) { span.capacity() } else { 0 }
+    room_needed[class_of(span.block_words)] += span.blocks_in_use - room
+  }
+
+  for number, span in @spans {
+    if span.words.is_empty() or pinned.has(number) { continue }
+    edit needed = room_needed[class_of(span.block_words)]
+    if needed > 0 { needed -= span.capacity() } else { @closed.add(number) }
+  }
+
+  for edit free in @free { free.retain(block => not @closed.has(block.span)) }
+}
+
+pub fn Blocks.is_closed(self, span: Int) -> Bool { @closed.has(span) }
+
 pub fn Blocks.release_empty_spans(edit self) {
+  @closed.clear()
   @add_free(replace(edit @spare, Block {}))
   for edit free in @free { free.retain(block => @spans[block.span].blocks_in_use > 0) }
   for number, edit span in @spans {

@@ -24,6 +24,28 @@ test "a block that's released is used again, and so is the number of a span that
   expect blocks.allocate(128).span == first.span
 }
 
+test "pinned spans stay open, and so do just enough of the first others to hold every block" {
+  (pinned, closed): (List<Int>, List<Int>) =
+    each(([], [3, 4, 5]), ([5], [2, 3, 4]), ([2, 4, 5], [1, 3]))
+  var blocks = Blocks.new()
+  size = page_words / 4
+  quarters = List.filled_by(20, _ => blocks.allocate(size))
+  for index, block in quarters {
+    if index % 4 != 0 { blocks.release(block) }
+  }
+
+  blocks.close_surplus_spans(IndexSet.of(pinned))
+  expect blocks.closed.members() == closed
+  for number in closed {
+    blocks.release(quarters[4 * (number - 1)])
+    expect not closed.has(blocks.allocate(size).span)
+  }
+
+  blocks.release_empty_spans()
+  expect blocks.reserved_words == (5 - closed.size) * page_words
+    and blocks.closed.members().is_empty()
+}
+
 fn are_apart(a: Block, b: Block) -> Bool {
   a.span != b.span or a.end <= b.start or b.end <= a.start
 }

@@ -4,7 +4,7 @@
 // really in can differ from that: a running stack borrows a roomy one, and a sleeping one is
 // packed.
 
-import ./classes { class_of, max_words }
+import ./classes { class_of, max_words, page_words }
 
 pub const min_block_words = 64
 
@@ -69,6 +69,13 @@ pub fn at_rest(size: BlockWords, block: UsedWords, used: UsedWords, is_idle: Boo
 
   is_packed = is_idle and used <= max_packed_words and 4 * used < block
   if is_packed { classes.words_of(class_of(used)) } else { min(size, block) }
+}
+
+// Returns the most words that all the stacks may hold after a collection. Compacting leaves far
+// less: their sizes, a span for each that's lent out, and a part of one for each of 36 sizes of
+// block. So it takes a good deal of work before they have to be compacted again.
+pub fn most_reserved(stack_words: Int, lent_stacks: Int) -> Int {
+  stack_words * 3 / 2 + (lent_stacks + 64) * page_words
 }
 
 // A stack whose use is steady doesn't move back and forth.

@@ -161,10 +161,10 @@ pub spec fn Stack.is_moved_from(self, blocks: Blocks, was: Stack, old_blocks: Bl
     }
 }
 
-// Moves the frames to a block of another size, and corrects the links in them. The caller has to
-// correct any links into the stack that are kept elsewhere.
+// Moves the frames to a new block, and corrects the links in them. The caller has to correct any
+// links into the stack that are kept elsewhere.
 pub fn Stack.move(edit self, edit blocks: Blocks, size: Int) {
-  require size != @block.words(), size >= @used()
+  require size != @block.words() or blocks.is_closed(@block.span), size >= @used()
   require @block.span < blocks.spans.size, @top <= blocks.spans[@block.span].words.size
   proved require @loans == 0
   claim @block.words() == size and @loans == 0
@@ -179,7 +179,7 @@ pub fn Stack.move(edit self, edit blocks: Blocks, size: Int) {
 
   (from, to) = (@block, blocks.allocate(size))
 
-  // Blocks of different sizes are never in the same span.
+  // Blocks of different sizes are never in the same span, and a closed span hands out none.
   blocks.spans.edit_two(from.span, to.span, (edit source, edit target) => {
     copy_frames(source, from.start, edit target, to.start, @used())
   })

@@ -78,6 +78,7 @@ pub type Tasks {
   pub readonly blocks: Blocks = Blocks.new(),
   borrower: Key = nobody,             // No other stack's block is larger than its size.
   pub readonly stack_words: Int = 0,  // The total of the sizes.
+  lent_stacks: Int = 0,               // How many have a loan out.
   // Each index that has been current since the last collection.
   touched: IndexSet = IndexSet.new(),
   dropped: List<heap.Pointer> = [],  // The links to the heap that those tasks had then.
@@ -101,6 +102,7 @@ pub type Tasks {
   claim every pub method except [lend, give_back, span_of] {
     every index: Int { @loans_from(index) == (old self).loans_from(index) }
   }
+  claim @lent_stacks == @count_lent()
   // The heap and each task have different stamps, and a new stamp is none of those.
   claim 0 <= @heap_stamp and @heap_stamp + @pool.index_count() <= @last_stamp
   claim if @key == nobody {
@@ -122,8 +124,11 @@ pub type Tasks {
 pub spec fn Tasks.loans_from(self, index: Int) -> Int { @state(index)?.stack.loans else 0 }
 pub spec fn Tasks.block_of(self, index: Int) -> Block? { @state(index)?.stack.block }
 
+// Counts the stacks that are lent out, with the current task in place of its entry in the pool.
 pub spec fn Tasks.count_lent(self) -> Int {
-  range_list(0, @pool.index_count()).count(index => @loans_from(index) > 0)
+  in_pool = @pool.count_where(state => state.stack.loans > 0)
+  stored = @pool.item(@key.index) else return in_pool
+  in_pool - Int(stored.stack.loans > 0) + Int(@current.stack.loans > 0)
 }
 
 spec fn Tasks.has_lent_blocks_of(self, was: Tasks) -> Bool {
@@ -424,7 +429,7 @@ pub fn Tasks.grow(edit self, frame_words: Int) {
   }
 
   @borrower = @key
-  @current.move(@key.index, edit @blocks, edit @queues, @blocks.roomy_size(@current.size))
+  @current.resize(@key.index, edit @blocks, edit @queues, @blocks.roomy_size(@current.size))
   @swap_span()
   @update_limit()
 }
@@ -440,9 +445,10 @@ pub fn Tasks.lend(edit self, link: Pointer, fields: Int, layouts: Layouts) -> In
   // The stack can't move after this, so it needs all of its size now.
   if @current.stack.loans == 0 {
     @swap_span()
-    @current.move(@key.index, edit @blocks, edit @queues, @current.size)
+    @current.resize(@key.index, edit @blocks, edit @queues, @current.size)
     @swap_span()
     @update_limit()
+    @lent_stacks += 1
   }
 
   @current.stack.loans += 1
@@ -459,6 +465,7 @@ pub fn Tasks.give_back(edit self) {
   }
 
   @current.stack.loans -= 1
+  if @current.stack.loans == 0 { @lent_stacks -= 1 }
 }
 
 // Gives back the memory that a stack doesn't need while it isn't running.
@@ -473,10 +480,26 @@ inline fn TaskState.rest(edit self, index: Int, edit blocks: Blocks, edit queues
   // A task that wakes without going deep may well do so again, and packing it would save little.
   is_idle = @is_asleep and not (@has_woken and @size == min_block_words)
   words = sizing.at_rest(@size, @stack.block.words(), @stack.used(), is_idle)
-  @move(index, edit blocks, edit queues, words)
+  @resize(index, edit blocks, edit queues, words)
 }
 
-// Puts the stack in a block of this size, and corrects all the links into it.
+// Puts the stack in a block of this size, unless it's in one already.
+inline fn TaskState.resize(
+  edit self,
+  index: Int,
+  edit blocks: Blocks,
+  edit queues: Queues,
+  words: Int,
+) {
+  proved require @stack.loans == 0
+  claim if words == (old self).stack.block.words() {
+    self == old self and identical(blocks, old blocks) and identical(queues, old queues)
+  }
+
+  if words != @stack.block.words() { @move(index, edit blocks, edit queues, words) }
+}
+
+// Puts the stack in a new block of this size, and corrects all the links into it.
 inline fn TaskState.move(
   edit self,
   index: Int,
@@ -489,24 +512,19 @@ inline fn TaskState.move(
   claim self == TaskState { ..old self, stack: @stack } and @stack.loans == 0
 
   // Every link into the stack keeps its frame and offset, in the frames and in the queues.
-  claim if words == (old self).stack.block.words() {
-    self == old self and identical(blocks, old blocks) and identical(queues, old queues)
+  claim @stack.is_moved_from(blocks, old @stack, old blocks)
+  claim if @is_asleep {
+    queues.are_moved_from(
+      old queues,
+      index,
+      old @stack.block.start,
+      @stack.block.start,
+      @stack.used(),
+    )
   } else {
-    @stack.is_moved_from(blocks, old @stack, old blocks)
-      and if @is_asleep {
-        queues.are_moved_from(
-          old queues,
-          index,
-          old @stack.block.start,
-          @stack.block.start,
-          @stack.used(),
-        )
-      } else {
-        identical(queues, old queues)
-      }
+    identical(queues, old queues)
   }
 
-  if words == @stack.block.words() { return }
   from = @stack.block.start
   @stack.move(edit blocks, words)
   if @is_asleep {
@@ -531,7 +549,8 @@ pub data Traced {
   shrunk_stacks: Int = 0,
 }
 
-// Traces and shrinks each stack that has been touched, and makes every Link stale.
+// Traces and shrinks each stack that has been touched, and makes every Link stale. Only if the
+// stacks then hold too much memory does it visit the others.
 pub fn Tasks.collect(edit self, layouts: Layouts) -> Traced {
   claim @has_retired((old self).heap_stamp)
   claim every index: Int {
@@ -545,6 +564,8 @@ pub fn Tasks.collect(edit self, layouts: Layouts) -> Traced {
       @state(index) is none
     }
   }
+
+  claim not @holds_too_much()
 
   @suspend()
   var traced = Traced { dropped: @dropped.take() }, marker = Tracer.new()
@@ -586,8 +607,51 @@ pub fn Tasks.collect(edit self, layouts: Layouts) -> Traced {
   @touched.clear()
   @renew_stamps()
   @blocks.release_empty_spans()
+  if @holds_too_much() { @compact() }
   traced.dead_records = @dead_records
   traced
+}
+
+fn Tasks.holds_too_much(self) -> Bool {
+  @blocks.reserved_words > sizing.most_reserved(@stack_words, @lent_stacks)
+}
+
+// Moves the stacks into as few spans as will hold them, and gives back the rest. A move changes
+// nothing that a trace would find, so it doesn't touch the task.
+fn Tasks.compact(edit self) {
+  proved require @key == nobody
+  claim not @holds_too_much()
+  claim identical(self, Tasks { ..old self, pool: @pool, blocks: @blocks, queues: @queues })
+  claim every index: Int { is_compacted(@pool.item(index), (old @pool).item(index)) }
+
+  var pinned = IndexSet.new()
+  @pool.each(state => {
+    if state.stack.loans > 0 { pinned.add(state.stack.block.span) }
+  })
+
+  @blocks.close_surplus_spans(pinned)
+  for index in 0..@pool.index_count() {
+    invariant every other: Int { is_compacted(@pool.item(other), (old @pool).item(other)) }
+
+    if not @pool.is_in_use(index) { continue }
+    edit state = @pool.at(index)
+    if state.stack.loans == 0 and @blocks.is_closed(state.stack.block.span) {
+      state.move(index, edit @blocks, edit @queues, state.stack.block.words())
+    }
+  }
+
+  @blocks.release_empty_spans()
+  if @holds_too_much() { panic("compacted stacks are within their limit") }
+}
+
+// Compacting only changes where a stack is, and not even that if it's lent out.
+spec fn is_compacted(after: TaskState?, before: TaskState?) -> Bool {
+  was = before else return after is none
+  after is some(now)
+    and now == TaskState { ..was, stack: now.stack }
+    and now.stack.used() == was.stack.used()
+    and now.stack.block.words() == was.stack.block.words()
+    and if was.stack.loans > 0 { now == was } else { now.stack.loans == 0 }
 }
 
 // What a collection does to a stack. It ends up small, and its size only changes if it was due to.

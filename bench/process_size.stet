@@ -1,20 +1,20 @@
 // Checks that the process really gets smaller after a burst, and prints its size.
+// test/process_size.sh builds and runs it.
 
 import io
 import taskstacks { Layout, Runtime }
 
 const task_count = 100_000
 const depth = 40
-const status_file = "/proc/self/status"
 
 fn process_mib() -> Int {
-  status = io.read_text(status_file)
+  status = io.read_text("/proc/self/status")
   line = status.lines().first_where(line => line.starts_with("VmRSS:")) else panic("no VmRSS")
   (line.words().get(1)?.to_int() else panic("VmRSS isn't a number")) >> 10
 }
 
 // All the tasks sleep deep, and then all but every tenth return to their first frame.
-fn burst() {
+fn main() {
   var runtime = Runtime.new()
   function = runtime.declare(Layout { slots: 2, records: [6], safepoints: [[0, 1]] })
   queue = runtime.open_queue()
@@ -44,9 +44,4 @@ fn burst() {
   reserved = runtime.usage().reserved_words >> 17
   Console.print("{before} MiB, then {after} MiB with {reserved} MiB reserved, in {took.ms()} ms")
   if after > before / 3 { panic("wrong: the process has kept its memory") }
-}
-
-fn main() {
-  if io.exists(status_file) { return burst() }
-  if Env.get("SKIP_FILE") is some(path) { io.save("{path}", "there's no {status_file} to read") }
 }
