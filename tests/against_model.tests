@@ -2,7 +2,9 @@
 // see.
 
 import random
-import taskstacks { Function, Layout, Link, Loan, Position, Queue, Refusal, Runtime, Task, Value }
+import taskstacks {
+  Function, Layout, Link, Loan, Position, Queue, Refusal, Runtime, Task, Value, block_of,
+}
 import ./model { Held, Model, Sleeper, frame_words }
 
 // Some frames and records are longer than the 64 words that a stack starts with.
@@ -415,6 +417,63 @@ test "it agrees with the model when most of 70 tasks are left alone" (seed: u32)
   }
 
   for _ in 0..150 { world.step() }
+  expect_same(world)
+}
+
+// Fills the rest of a task's span with sleepers that the model doesn't know of, and returns them.
+fn World.crowd_around(edit self, task: Int, queue: Queue) -> List<Task> {
+  words = block_of(@runtime, @tasks[task]).words()
+  if words == 0 { return [] }  // All its calls were refused.
+  function = @runtime.declare(Layout { slots: words - 1, safepoints: [[]] })
+  List.filled_by(8192 / words, _ => {
+    other = @runtime.spawn()
+    @runtime.call(other, function)
+    @runtime.wait(other, queue)
+    other
+  })
+}
+
+// When the crowds leave, each task has a span to itself, which is far more than the limit allows.
+test "it agrees with the model when the stacks have to be compacted" (seed: u32) {
+  set_time_limit(120s)
+  var world = World.new(seed, 120), crowds = List<Task>()
+  queue = world.runtime.open_queue()
+  for task in 0..world.tasks.size {
+    world.busy = [task]
+    for _ in 0..=world.rng.below(3) {
+      world.call(task)
+      world.set_slot(task, world.pick(task))
+      world.write(world.pick(task), world.pick(task))
+    }
+
+    for _ in 0..world.rng.below(4) { world.wait(task, world.pick(task)) }
+    if world.rng.below(20) == 0 { world.lend(world.pick(task)) }
+
+    // Even if the task before is awake, it has now given up its roomy block to this one.
+    if task > 0 { crowds.extend(world.crowd_around(task - 1, queue)) }
+  }
+
+  // After this, most tasks are left alone, and the next collection doesn't trace them.
+  if world.rng.below(3) > 0 {
+    expect world.runtime.collect() == world.plain.collect()
+    world.expect_stale(none)
+    for _ in 0..20 {
+      world.wait(world.rng.below(120), Both { value: :number(1), held: :number(1) })
+    }
+  }
+
+  for task in crowds { world.runtime.finish(task) }
+  blocks = world.tasks.map(task => block_of(world.runtime, task))
+  world.collect()
+  var moved = 0
+  for index, task in world.tasks {
+    block = block_of(world.runtime, task)
+    moved += Int(block != blocks[index] and block.words() == blocks[index].words())
+  }
+
+  expect moved > 30
+  world.busy = [0, 60, 119]
+  for _ in 0..60 { world.step() }
   expect_same(world)
 }
 
