@@ -1,5 +1,5 @@
 // On average, a call's time depends on the words that it's asked to use, and not on how large
-// anything around them is. Only `collect` and `locate` are let off.
+// anything around them is. Only `locate` is let off, and `collect` if it has work to do.
 //
 // Each job is small, and is done many times in a Runtime where everything is large. If a call in it
 // walked a record, a stack, a queue or a table, the test would go past its limit of steps.
@@ -82,4 +82,26 @@ test "a small job stays quick, however large the Runtime is" {
   job = each(Job.all)
   var large = Large.new()
   for round in 0..many { large.work(job, round % 2, round) }
+}
+
+// Each lent stack keeps a span that's otherwise empty, and the table of tasks is large.
+test "a collection with nothing to give back stays quick, even where loans hold the memory" {
+  var runtime = Runtime.new()
+  function = runtime.declare(Layout { records: [1000], safepoints: [[]] })
+  tasks = List.filled_by(many, _ => runtime.spawn())
+  for task in tasks[..1600] {
+    runtime.call(task, function)
+    runtime.wait(task, runtime.open_queue())
+  }
+
+  for index, task in tasks {
+    if index < 1600 and index % 8 == 0 {
+      _ = runtime.lend(runtime.record(task, 0))
+    } else {
+      runtime.finish(task)
+    }
+  }
+
+  for _ in 0..30_000 { runtime.collect() }
+  expect runtime.usage().reserved_stack_words == 200 * 8192
 }
