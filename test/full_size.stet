@@ -55,6 +55,7 @@ fn sleeping_tasks() {
   })
 
   print_memory(runtime)
+  check(runtime.usage().stack_words == 64 * sleepers, "idle tasks' sizes aren't small")
   check(runtime.usage().reserved_words < 70 * sleepers, "idle tasks aren't small")
   timed("another, with nothing to free", () => check(runtime.collect().freed_objects == 0, "freed"))
   timed("waking them all", () => wake_all(edit runtime, inbox))
