@@ -120,6 +120,7 @@ test "lent stacks stay where they are while the memory around them is given back
   burst.runtime.collect()
   burst.expect_memory(1_024_000, 2_879_488)
   expect lenders.map(task => block_of(burst.runtime, task)) == blocks
+  expect burst.runtime.usage().reserved_stack_words == 1_024_000  // The lent spans are filled too.
 
   newcomers = List.filled_by(10_000, _ => burst.start(40, _ => 9))
   for index, loan in loans {
