@@ -1,5 +1,13 @@
 # Notes
 
+## Open questions
+- **Does the process have to get smaller after every burst?** The limit on the stacks' memory holds
+  each time, but Stet's allocator keeps what it has needed twice, and its docs give no way to stop
+  that. When 100,000 tasks go deep a second time and nine in ten come back, 46 MiB is reserved and
+  the process stays at 469 MiB. It also stayed at its peak after a first burst of which 55% stayed
+  deep. That memory is reused. To be sure of returning it, spans would have to come from the system,
+  through foreign code.
+
 ## Rules that must always hold
 1. Nothing that a task can still reach is freed or changed by a collection.
 2. A dead slot or a dead record in a stack keeps nothing alive, so a collection frees every heap

@@ -72,12 +72,30 @@ The block that holds a stack is often smaller than its size. A stack that outgro
 a roomy one, which the tasks take turns with, and a shallow stack is packed when its task sleeps.
 Those moves correct links as a collection's do, and no `Link` goes stale because of them.
 
-In `usage()`, `reserved_words` is the memory that's really held for stacks and heap, free cells
-included, and `reserved_stack_words` is the stacks' part of it. Packing can make those less than
-`stack_words`, which is the total of the sizes.
-
 A stack that's lent out holds its full size, and can't shrink. So if a task spends its idle time
 waiting for a read, lend a heap object for that, and not a record in its stack.
+
+## Memory
+In `usage()`, `reserved_words` is the words that are really held for stacks and heap, free cells
+included, and `reserved_stack_words` is the stacks' part of it. Packing can make those less than
+`stack_words`, which is the total of the sizes. Each word also has a byte that says what it holds.
+
+**After any collection, `reserved_stack_words` is at most** one and a half times `stack_words`, plus
+8,192 for each stack that's lent out, plus 524,288. If it would be more, the collection *compacts*
+the stacks: it moves them together, and gives back the rest. It may move any stack that isn't lent
+out, even if its task stayed asleep. That changes no size, no order in a queue and no `Report`.
+
+In bench/process_size.stet, 100,000 tasks sleep 40 frames deep, and nine in ten then return to their
+first frame. One collection, of about 10 ms, takes **the process from 459 MiB to 138 MiB**, and the
+reserved words to 45 MiB.
+
+What a collection gives back goes to Stet's allocator, which reuses it, and decides when the system
+gets it. On Linux, the process got smaller after a burst that took it to a new peak, if over half of
+its memory was then freed. It didn't after a second burst of the same size, and a development build
+never does.
+
+**Heap objects don't move,** and a page of 8,192 words is kept while any object in it is alive. So a
+few survivors can hold on to much of the heap's memory.
 
 ## Speed
 The package is tuned for test/server_load.stet. It has 100,000 sleeping tasks, and in each of 50
@@ -107,10 +125,15 @@ buffer a piece at a time, lend just that piece, since `lent_words` looks at ever
 A collection does look at some things that haven't changed: every loan, the whole stack of each task
 that has run, and often every field of an object that has lost one of its links, even if they're all
 numbers. That's about 3 ms for 100,000 lent objects, and 40 ms for an object of 30,000,000 fields.
+One that compacts visits every task, and may copy most of the stacks. That took 180 ms when a third
+of 1,000,000 tasks were left, 40 frames deep. It leaves the stacks well under their limit, so it's
+rare.
 
 ## How it works
 - **Stacks** (core/tasks.stet, core/tracer.stet). A collection only traces the tasks that have been
-  touched since the last one, since the others would give the same result.
+  touched since the last one, since the others would give the same result. Stacks of one length
+  share a span of 8,192 words (core/blocks.stet). Compacting keeps the spans that have a lent stack,
+  and just enough others, and moves the stacks out of the rest.
 - **The heap** (core/heap.stet, core/counts.stet). Each object that survives a collection counts the
   links to it. The next one traces the new objects, takes away the links that have gone, and looks
   for dead cycles where they led. If that's getting long, it traces the whole heap instead. Either
@@ -127,13 +150,16 @@ indexes and sums are checked at run time where they aren't proved.
   stack's block are only tested.
 - **Sizes.** Only a collection shrinks a stack's size. It does so exactly if the stack is using less
   than a quarter of it, isn't lent out, and is over 64 words, and it leaves room for the frames to
-  double. A size that grows holds the frames, and is less than twice what they use. Apart from giving
-  back what's beyond its size, a stack only moves to a smaller block if it's using less than a
-  quarter of the old one.
+  double. A size that grows holds the frames, and is less than twice what they use. Apart from
+  giving back what's beyond its size, a stack only moves to a smaller block if it's using less than
+  a quarter of the old one.
 - **Idle tasks end up small.** After a collection, each stack that isn't lent out has a size of 64
-  words or at most four times its use, and is in a block no larger than its size. A sleeper that uses
-  up to 256 words is in a block of at most four times its use. That the old blocks' memory is given
-  back, and the totals in `usage`, are only tested.
+  words or at most four times its use, and is in a block no larger than its size. A sleeper that
+  uses up to 256 words is in a block of at most four times its use.
+- **The limit on the stacks' memory** is checked at every collection, which would panic rather than
+  return over it. The proof is that the check is the limit above, with the true number of lent
+  stacks. That compacting always gets under it, and that the totals in `usage` are right, are only
+  tested.
 - **Stale links.** A collection makes every link stale, and a call, a return or a finish does that
   to the links into its own task's stack. A stale link stays stale, and every call refuses it. That
   a fresh link is accepted, and reaches the right word, is only tested.
@@ -146,7 +172,7 @@ indexes and sums are checked at run time where they aren't proved.
 
 | Step | What's proved | What it supposes, or leaves to tests |
 |-|-|-|
-| Moving a stack | Each link into it keeps its frame and offset, in the frames and in its task's places in the queues. Every other word of the stack is copied unchanged. No word outside the new block changes, and nor does another task's place. | The new block overlaps no other stack. A task only holds links to its own stack, and nothing else holds any. |
+| Moving a stack, to resize or to compact it | Each link into it keeps its frame and offset, in the frames and in its task's places in the queues. Every other word of the stack is copied unchanged. No word outside the new block changes, and nor does another task's place. | The new block overlaps no other stack. A task only holds links to its own stack, and nothing else holds any. |
 | Tracing a stack (core/reachable.stet) | It kills each link in a dead slot or an unreachable record, and changes no other slot or field. Cycles of records count as unreachable. A safepoint's live slots are the ones that were declared. | The frames are well formed, and each link leads to a record in its own frame or an older one. The records that queues and loans point at were marked first, and no others. |
 | Listing the roots | A task's roots are just the links to the heap that are left in its stack and its queues. A trace of the whole heap gets those of every task. | Each link is listed as often as it's held. A task that hasn't been touched needn't be traced again. Lent objects are added. |
 | Collecting the heap (core/graph.stet) | It keeps just the reachable objects, so dead cycles go too. Their fields are unchanged, and their counts are exact. That holds for updating the counts, and for tracing the whole heap. An update that gives up has freed nothing reachable. | Objects don't overlap, and each link leads to one. The counts have been told of each link that has come or gone. Afterward, only the cells that weren't kept are reused. |
@@ -156,12 +182,16 @@ steps, and not from one end of `collect` to the other.
 
 **Only tested** are the last column, the allocators, reading and writing, the order of a queue, the
 numbers in a `Report`, and when the other refusals happen.
-- Random programs run on both the package and a plain model with no addresses, with 3 busy tasks, with
-  70 that are mostly idle, and with frames of 1 to 8,194 words (tests/against_model.tests). Every
-  slot, record, reachable object and queue is compared after each collection. Others run with and
-  without refused calls among their own, and have to give the same links and use the same memory.
+- Random programs run on both the package and a plain model with no addresses, with 3 busy tasks,
+  with 70 that are mostly idle, with 120 that get compacted, and with frames of 1 to 8,194 words
+  (tests/against_model.tests). Every slot, record, reachable object and queue is compared after each
+  collection. Others run with and without refused calls among their own, and have to give the same
+  links and use the same memory.
 - tests/assumptions.tests checks that such programs keep their stacks well formed and apart, and
   their counts informed, by the definitions that the proofs use.
-- tests/costs.tests checks that a small job stays quick in a Runtime where everything is large.
+- tests/memory_limit.tests checks the limit after random bursts, tests/bursts.tests does so for
+  100,000 tasks, and test/process_size.sh checks the process's real size.
+- tests/costs.tests checks that a small job stays quick in a Runtime where everything is large, and
+  that a collection with nothing to give back does too.
 - The heap's counts are compared with a full trace of random graphs, and examples with 150 tasks
   check roots, stale links and the memory that's given back.

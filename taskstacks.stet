@@ -468,8 +468,8 @@ fn Runtime.lent(self, loan: Loan) -> Lent { @loans.get(loan.key) else fail Refus
 pub data Report { freed_objects: Int, dead_records: Int, shrunk_stacks: Int }
 
 // Frees each heap object that can't be reached from a live slot, a queue or a loan, and shrinks
-// each stack that's using less than a quarter of its size, unless it's lent out. Every Link goes
-// stale.
+// each stack that's using less than a quarter of its size, unless it's lent out. If the stacks then
+// hold too much memory, it moves them together and gives back the rest. Every Link goes stale.
 pub fn Runtime.collect(edit self) -> ignorable Report {
   claim every link: Link {
     if (old self).is_fresh(link) { @is_stale(link) }
