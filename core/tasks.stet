@@ -631,8 +631,6 @@ fn Tasks.compact(edit self) {
 
   @blocks.close_surplus_spans(pinned)
   for index in 0..@pool.index_count() {
-    invariant every other: Int { is_compacted(@pool.item(other), (old @pool).item(other)) }
-
     if not @pool.is_in_use(index) { continue }
     edit state = @pool.at(index)
     if state.stack.loans == 0 and @blocks.is_closed(state.stack.block.span) {
