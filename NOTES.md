@@ -1,12 +1,7 @@
 # Notes
 
 ## Open questions
-- **Does the process have to get smaller after every burst?** The limit on the stacks' memory holds
-  each time, but Stet's allocator keeps what it has needed twice, and its docs give no way to stop
-  that. When 100,000 tasks go deep a second time and nine in ten come back, 46 MiB is reserved and
-  the process stays at 469 MiB. It also stayed at its peak after a first burst of which 55% stayed
-  deep. That memory is reused. To be sure of returning it, spans would have to come from the system,
-  through foreign code.
+None.
 
 ## Rules that must always hold
 1. Nothing that a task can still reach is freed or changed by a collection.
@@ -22,6 +17,11 @@
    refused, and a refused call changes nothing.
 7. After a collection, the memory held for stacks, free cells included, is at most one and a half
    times `stack_words`, plus 8,192 words for each stack that's lent out, plus 524,288 words.
+8. A watch ends exactly when its object or record dies, and gives exactly one notice, unless it's
+   cancelled first.
+9. A watch keeps nothing alive.
+10. A watch only ever leads to the field that was watched, and never to memory that was freed or
+    reused.
 
 ## Other rules
 - A record that nothing points at is dead, even if its frame could still name it. A function that
@@ -49,4 +49,17 @@
   more than the heap has in use.
 - `reserved_words` is the words really held for stacks and heap, free cells included, even when
   that's less than `stack_words`. `reserved_stack_words` is the stacks' part of it.
-- The tables of tasks, queues and loans stay at their largest size, and reuse their entries.
+- The process needn't get smaller after every burst. The promise is the limit on
+  `reserved_stack_words`, and the allocator decides what the system gets back. The package uses no
+  foreign code.
+- The tables of tasks, queues, loans and watches stay at their largest size, and reuse their entries.
+  They aren't counted in `reserved_words`.
+- An object dies in the collection that frees it. A record dies in the first collection after the
+  watch was made that finds it dead, or when its frame returns or its task finishes. A watch that has
+  ended stays so, but a dead record can be watched anew.
+- Notices come in the order that their watches ended, and those that ended in one call in the order
+  that they were made. A notice waits until it's taken or cancelled.
+- Taking its notice or cancelling it releases a watch, which is then refused as `no_such_watch`.
+- A watch pins nothing, wakes no task, and changes no `Report`, size, order in a queue or refusal.
+- A collection with little to do stays quick however many watches there are. On average, a return or
+  a finish only pays for the watches that it ends, and the calls on watches take constant time.
