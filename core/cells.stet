@@ -184,6 +184,7 @@ pub inline fn Heap.free(edit self, cell: Cell) {
 
   @tags_in(cell.page)[cell.start..cell.end].fill(tags.unwritten)
   if cell.page < first_large { page_at(edit @pages, cell.page).kept_cells -= 1 }
+  @freed.push(cell)
 }
 
 // Takes the flags off every object, so that the heap can be traced as if it were all new.

@@ -27,6 +27,7 @@ fn Mirror.set(edit self, holder: Pointer, field: Int, target: Pointer?) {
 
 // Expects the objects that are kept to be those that a full trace reaches.
 fn Mirror.collect(edit self, budget: Int = 10_000) {
+  were_kept = @links.keys().filter(object => @objects.is_kept(@objects.cell_of(object)))
   is_done = @counts.update(edit @objects, @new_roots, budget)
   @roots.append(@new_roots.take())
   expect is_done or budget < 10_000
@@ -42,7 +43,15 @@ fn Mirror.collect(edit self, budget: Int = 10_000) {
     expect (@objects.tags_from(object)[0] >= tags.kept) == reached.has(object)
   }
 
+  // An update lists each old object that it frees, and any new one that it kept for a moment.
+  for object, _ in @links {
+    times = @objects.freed.count(cell => cell == @objects.cell_of(object))
+    expect times <= Int(not reached.has(object))
+    if is_done and were_kept.has(object) { expect times == Int(not reached.has(object)) }
+  }
+
   @objects.sweep()
+  expect @objects.freed.is_empty()
   @links.retain((object, _) => reached.has(object))
   expect @objects.total().objects == reached.size
 }

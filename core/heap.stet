@@ -66,6 +66,7 @@ pub type Heap {
   released_large: List<Int> = [],
   handed_out: Total = Total {},  // This includes the free cells in the batches.
   pub readonly reserved_words: Int = 0,
+  pub readonly freed: List<Cell> = [],  // The objects that `free` was given since the last sweep.
 }
 
 pub fn Heap.new() -> Heap { Heap {} }
@@ -271,6 +272,7 @@ pub inline fn Heap.prefetch(self, link: Pointer) {
 
 // Frees each object that isn't kept, and gives back the memory that's left empty.
 pub fn Heap.sweep(edit self) {
+  @freed = []
   @batches.fill(Batch {})
   @handed_out = Total {}
   for edit class in @classes {
