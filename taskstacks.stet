@@ -13,6 +13,7 @@ import ./core/refusal
 import ./core/stack { Stack }
 import ./core/tags { Word }
 import ./core/tasks { Tasks }
+import ./core/watches { Record, Target, Watched, Watches }
 
 pub type Layout = layouts.Layout
 pub type Refusal = refusal.Refusal
@@ -22,6 +23,7 @@ pub type Function { site: u32 }
 pub type Task { key: Key } where key.serial >= 0
 pub type Queue { key: Key }
 pub type Loan { key: Key }
+pub type Watch { key: Key }
 
 // The address of a field, in a heap object or in a record in a stack.
 //
@@ -42,6 +44,7 @@ Function is Equal
 Task is Equal
 Queue is Equal
 Loan is Equal
+Watch is Equal
 Link is Equal
 
 pub type Runtime {
@@ -50,6 +53,7 @@ pub type Runtime {
   layouts: Layouts = Layouts.new(),
   counts: Counts = Counts.new(),
   loans: Loans = Loans.new(),
+  watches: Watches = Watches.new(),
 }
   // Each stack's count of loans is the number that are out.
   claim every index: Int {
@@ -139,6 +143,7 @@ pub fn Runtime.finish(edit self, task: Task) fails Refusal {
 
   @select(task)
   if @tasks.current.stack.loans > 0 { fail Refusal.lent_out }
+  @watches.end_task(@tasks.key.index)
   @tasks.wake()
   @tasks.remove()
 }
@@ -191,6 +196,11 @@ pub inline fn Runtime.leave(edit self, task: Task, value: Value = :number(0)) ->
 
   if frames.loans > 0 {
     if @loans.has_any_from(@tasks.key.index, frames.frame) { fail Refusal.lent_out }
+  }
+
+  frame = Int(frames.frame) - frames.block.start
+  if @watches.may_have_any_in(@tasks.key.index, frame) {
+    @watches.end_frame(@tasks.key.index, frame)
   }
 
   @tasks.pop(@layouts)
@@ -462,6 +472,54 @@ pub fn Runtime.lent_words(self, loan: Loan) -> edit [u64] fails Refusal {
 
 fn Runtime.lent(self, loan: Loan) -> Lent { @loans.get(loan.key) else fail Refusal.no_such_loan }
 
+// ---- Watching ----
+
+// Watches the heap object or the stack record that a link points into, without keeping it alive.
+// The watch ends when a collection frees the object or finds the record dead, or when the record's
+// frame returns or its task finishes. It then gives one notice, which has this number.
+pub fn Runtime.watch(edit self, link: Link, number: u64) -> ignorable Watch fails Refusal {
+  @check_fresh(link)
+  target = @target_of(link)
+  Watch { key: @watches.add(number, link.bits, target, @heap) }
+}
+
+// Selecting a record's task also has the next collection trace it, as it may be dead already.
+fn Runtime.target_of(edit self, link: Link) -> Target {
+  if link.owner == in_heap { return :object(@heap.cell_of(heap.Pointer(link.bits))) }
+  @tasks.select_at(link.owner, @layouts, @heap)
+  frames = @tasks.current.stack
+  frame = @frame_of(u64(in_span(frames, link.bits))) - frames.block.start
+  :record(Record { task: link.owner, frame, end: stack.Pointer(link.bits).end() })
+}
+
+// Returns a fresh link to the field that was watched, or none if the watch has ended.
+pub fn Runtime.watched_link(self, watch: Watch) -> Link? fails Refusal {
+  watched = @watched(watch)
+  match try watched.target {
+    :object(_) => @heap_link(watched.bits)
+    :record(record) => @link_to(watched.bits, record.task)
+  }
+}
+
+pub data Notice { watch: Watch, number: u64 }
+
+// Returns the oldest notice, and releases its watch. Watches that ended in one call come in the
+// order that they were made.
+pub fn Runtime.take_notice(edit self) -> Notice? {
+  key = try @watches.oldest_ended()
+  Notice { watch: Watch { key }, number: @watches.remove(key).number }
+}
+
+// Cancels a watch and releases it. It gives no notice, even if it has already ended.
+pub fn Runtime.unwatch(edit self, watch: Watch) fails Refusal {
+  _ = @watched(watch)
+  @watches.remove(watch.key)
+}
+
+fn Runtime.watched(self, watch: Watch) -> Watched {
+  @watches.get(watch.key) else fail Refusal.no_such_watch
+}
+
 // ---- Collecting ----
 
 // What one collection did.
@@ -492,11 +550,13 @@ pub fn Runtime.collect(edit self) -> ignorable Report {
   // Following what was dropped is worth a few links for each root that was traced, and a small part
   // of what tracing everything would cost.
   budget = 2 * traced.roots.size + (objects_before + @tasks.count()) / 16
-  if not @counts.update(edit @heap, traced.roots, budget) {
+  is_recounted = not @counts.update(edit @heap, traced.roots, budget)
+  if is_recounted {
     counts.recount(edit @heap, @tasks.all_roots() + lent_objects)
   }
 
   prove every index: Int { @tasks.state(index) == collected.state(index) }
+  @watches.end_collected(traced.dead_ends, @heap, is_recounted)
   @heap.sweep()
 
   // Loans are counted afresh each time, so a loan that's given back needs no note.
@@ -518,7 +578,7 @@ fn Runtime.trace_tasks(edit self) -> (tasks.Traced, List<heap.Pointer>) {
   })
 
   prove every index: Int { @tasks.state(index) == (old @tasks).state(index) }
-  var traced = @tasks.collect(@layouts)
+  var traced = @tasks.collect(@layouts, @watches)
   traced.roots.extend(lent_objects)
   for link in traced.dropped { @counts.drop(link) }
   (traced, lent_objects)
@@ -534,6 +594,7 @@ pub data Usage {
   // than `stack_words`.
   reserved_words: Int,
   reserved_stack_words: Int,  // The stacks' part of that.
+  watches: Int,               // Those that haven't been released, even if they've ended.
 }
 
 pub fn Runtime.usage(self) -> Usage {
@@ -544,6 +605,7 @@ pub fn Runtime.usage(self) -> Usage {
     heap_words: @heap.total().words,
     reserved_words: @heap.reserved_words + @tasks.blocks.reserved_words,
     reserved_stack_words: @tasks.blocks.reserved_words,
+    watches: @watches.count(),
   }
 }
 

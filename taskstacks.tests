@@ -191,6 +191,7 @@ test "a link to the end of a large object keeps all of it, and a finished task k
     heap_words: 0,
     reserved_words: 0,
     reserved_stack_words: 0,
+    watches: 0,
   }
 }
 

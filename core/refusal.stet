@@ -17,6 +17,7 @@ pub table Refusal   | message: Str {
   stale_link        | "the link was read before a collection, or before its task's latest call or return"
   dead_link         | "the link was in a slot or a record that a collection found dead"
   would_dangle      | "a link to a stack can't leave its task, or be kept where it would outlive its frame"
+  no_such_watch     | "the watch has been cancelled, or its notice has been taken"
 }
 
 pub Refusal is Shown {

@@ -20,6 +20,7 @@ import ./sizing { min_block_words }
 import ./stack { Pointer, Stack }
 import ./tags { Word }
 import ./tracer { Tracer }
+import ./watches { Watches }
 
 pub data TaskState {
   stack: Stack = Stack.empty_in(Block {}),
@@ -546,12 +547,15 @@ pub data Traced {
   roots: List<heap.Pointer> = [],
   dropped: List<heap.Pointer>,
   dead_records: Int = 0,
+  // The dead records in the stacks that may have watches: each one's task, and its end in the
+  // block.
+  dead_ends: List<(Int, Int)> = [],
   shrunk_stacks: Int = 0,
 }
 
 // Traces and shrinks each stack that has been touched, and makes every Link stale. Only if the
 // stacks then hold too much memory does it visit the others.
-pub fn Tasks.collect(edit self, layouts: Layouts) -> Traced {
+pub fn Tasks.collect(edit self, layouts: Layouts, watches: Watches) -> Traced {
   claim @has_retired((old self).heap_stamp)
   claim every index: Int {
     if (old self).state(index) is not none { @has_retired((old self).stamp(index)) }
@@ -594,8 +598,15 @@ pub fn Tasks.collect(edit self, layouts: Layouts) -> Traced {
       })
     }
 
-    state.dead_records = u32(marker.trace(edit span, layouts, state.stack))
+    marker.trace(edit span, layouts, state.stack)
+    state.dead_records = u32(marker.dead.size)
     @dead_records += state.dead_records
+    if watches.may_have_any_in(index, 0) {
+      for end in marker.dead {
+        traced.dead_ends.push((index, end - state.stack.block.start))
+      }
+    }
+
     state.add_heap_links(index, span, @queues, edit traced.roots)
 
     size = state.size

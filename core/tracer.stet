@@ -16,15 +16,16 @@ pub inline fn mark(edit span: Span, link: Pointer) -> ignorable Bool {
   replace(edit span.tags[link.end()], reached) != reached
 }
 
-// The records in the current frame that have been reached and not yet scanned.
-pub type Tracer { pending: List<PlacedRecord> = [] }
+pub type Tracer {
+  pending: List<PlacedRecord> = [],   // The current frame's that are reached and not yet scanned.
+  pub readonly dead: List<Int> = [],  // The trailers of the records that the last trace found dead.
+}
   claim @pending.is_empty()
 
 pub fn Tracer.new() -> Tracer { Tracer {} }
 
-// Kills the links in a stack's dead slots and records, and leaves it unmarked. Returns the number
-// of dead records.
-pub fn Tracer.trace(edit self, edit span: Span, layouts: Layouts, frames: Stack) -> Int {
+// Kills the links in a stack's dead slots and records, and leaves it unmarked.
+pub fn Tracer.trace(edit self, edit span: Span, layouts: Layouts, frames: Stack) {
   spec before = Snapshot.of(old span, layouts, frames)
   spec is_sound = before.is_well_formed(layouts, frames)
 
@@ -35,7 +36,8 @@ pub fn Tracer.trace(edit self, edit span: Span, layouts: Layouts, frames: Stack)
   }
 
   proof reachable.reachable_is_closed(before)
-  var dead_records = 0, frame = frames.top_frame()
+  @dead.clear()
+  var frame = frames.top_frame()
   spec var limit: Int = frames.top
   spec var kept = span.tags.map(tag => tag == reached)
   while frame.site != no_site {
@@ -54,10 +56,11 @@ pub fn Tracer.trace(edit self, edit span: Span, layouts: Layouts, frames: Stack)
       proof_only(limit),
     )
     spec scanned = span.tags
-    dead_records += kill_dead_records(
+    kill_dead_records(
       edit span,
       frame.start,
       records,
+      edit @dead,
       proof_only(before),
       proof_only(limit),
     )
@@ -72,8 +75,6 @@ pub fn Tracer.trace(edit self, edit span: Span, layouts: Layouts, frames: Stack)
     prove before.is_closed(kept)
     reachable.reachable_is_least(before, kept)
   }
-
-  dead_records
 }
 
 // Kills the links in a frame's dead slots, and marks what its live ones point at.
@@ -192,20 +193,20 @@ inline fn record_ending_at(records: [PlacedRecord], end: Int) -> PlacedRecord {
   records[records.partition_point(record => record.end() < end)]
 }
 
-// Kills the links in a frame's unmarked records, and unmarks the rest. Returns how many were dead.
+// Kills the links in a frame's unmarked records, and adds those to `dead`. It unmarks the rest.
 inline fn kill_dead_records(
   edit span: Span,
   frame: Int,
   records: [PlacedRecord],
+  edit dead: List<Int>,
   before: ProofOnly<Snapshot>,
   limit: ProofOnly<Int>,
-) -> Int {
+) {
   spec was = old span.tags
   spec is_sound = 0 <= frame and limit <= was.size and before.lists_records(frame, records, limit)
   claim span.words == old span.words
   claim if is_sound { has_killed(before, was, span.tags, frame, limit) }
 
-  var dead_records = 0
   for done, record in records {
     spec next = if done < records.size { frame + records[done].start } else { limit }
 
@@ -214,11 +215,9 @@ inline fn kill_dead_records(
     end = frame + record.end()
     if replace(edit span.tags[end], tags.unwritten) != reached {
       kill_links(edit span.tags, frame + record.start, end)
-      dead_records += 1
+      dead.push(end)
     }
   }
-
-  dead_records
 }
 
 inline fn kill_links(edit all: [Tag], from: Int, to: Int) {
