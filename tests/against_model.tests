@@ -3,7 +3,8 @@
 
 import random
 import taskstacks {
-  Function, Layout, Link, Loan, Position, Queue, Refusal, Runtime, Task, Value, block_of,
+  Function, Layout, Link, Loan, Notice, Position, Queue, Refusal, Runtime, Task, Value, Watch,
+  block_of,
 }
 import ./model { Held, Model, Sleeper, frame_words }
 
@@ -34,10 +35,12 @@ pub data World {
   tasks: List<Task> = [],
   queues: List<Queue> = [],
   loans: List<Lent> = [],
+  watches: List<Watch> = [],
   kept: List<Both> = [],        // Links that the caller has held on to, and that aren't stale yet.
   stale: List<Link> = [],       // The ones that are, and have to stay so.
   busy: List<Int> = [0, 1, 2],  // The tasks that take the next steps. The others are left alone.
   rng: random.Rng,
+  watch_rng: random.Rng,  // This is apart, so that a program can run with and without its watches.
 }
 
 // The same value, in the package and in the model.
@@ -47,7 +50,7 @@ pub data Both { value: Value, held: Held }
 pub data Lent { loan: Loan, fields: Int }
 
 pub fn World.new(seed: u32, task_count: Int, layouts: [Layout] = usual_layouts) -> World {
-  var world = World { layouts, rng: random.new(seed) }
+  var world = World { layouts, rng: random.new(seed), watch_rng: random.new(~seed) }
   for layout in layouts { world.functions.push(world.runtime.declare(layout)) }
   for _ in 0..3 {
     world.queues.push(world.runtime.open_queue())
@@ -267,9 +270,7 @@ fn World.restart(edit self, task: Int) {
   if succeeds_unless([(:lent_out, @plain.has_lent(task))], () => @runtime.finish(@tasks[task])) {
     @tasks[task] = @runtime.spawn()
     @expect_stale(task)
-    @plain.wake(task)
-    while not @plain.tasks[task].frames.is_empty() { @plain.leave(task) }
-    @plain.tasks[task] = model.Task {}
+    @plain.finish(task)
   }
 }
 
@@ -280,7 +281,94 @@ fn World.collect(edit self) {
   expect_same(self)
 }
 
+// Returns the links that are to hand for a task, without changing anything.
+fn World.links_of(self, task: Int) -> List<Both> {
+  var links = copy @kept
+  frame = @plain.tasks[task].frames.last() else return links
+  for index, id in frame.records {
+    links.push(Both { value: :link(@runtime.record(@tasks[task], index)), held: :link(id, 0) })
+  }
+
+  for index, held in frame.slots {
+    if held is :link(_, _) {
+      links.push(Both { value: @runtime.slot(@tasks[task], index), held })
+    }
+  }
+
+  links
+}
+
+// Watches something of any task's, even one that's being left alone.
+fn World.watch(edit self, task: Int) {
+  links = @links_of(task)
+  both = @watch_rng.choice(links) else return
+  :link(link) = both.value else panic("a link became a number")
+  number = @watch_rng.next()
+  @watches.push(@runtime.watch(link, number))
+  @plain.watch(both.held, number)
+}
+
+fn World.take_notice(edit self) {
+  watch = @plain.notices.first() else {
+    expect @runtime.take_notice() is none
+    return
+  }
+
+  expect @runtime.take_notice()
+    == Notice { watch: @watches[watch], number: @plain.watches[watch].number }
+  expect @plain.release(watch)
+}
+
+fn World.unwatch(edit self, watch: Int) {
+  reasons = [(Refusal.no_such_watch, not @plain.release(watch))]
+  _ = succeeds_unless(reasons, () => @runtime.unwatch(@watches[watch]))
+}
+
+// Returns what a watch leads to, and expects nothing if it has ended or been released.
+fn World.watched(self, watch: Int) -> Both? {
+  if @plain.watching.has(watch) {
+    link = @runtime.watched_link(@watches[watch]) else panic("a watch ended too soon")
+    return Both { value: :link(link), held: @plain.watches[watch].held }
+  }
+
+  if @plain.notices.has(watch) {
+    expect @runtime.watched_link(@watches[watch]) is none
+  } else {
+    expect @runtime.watched_link(@watches[watch]) fails :no_such_watch
+  }
+
+  none
+}
+
+fn World.use_watches(edit self) {
+  match @watch_rng.below(20) {
+    0..=3 => @watch(@busy[@watch_rng.below(@busy.size)])
+    4 => @watch(@watch_rng.below(@tasks.size))
+    5..=7 => @take_notice()
+    8..=9 => if not @watches.is_empty() {
+      @unwatch(max(@watches.size - 1 - @watch_rng.below(12), 0))
+    }
+    else => {}
+  }
+
+  // A watch has to end in the very call that kills its target.
+  for watch in @plain.watching + @plain.notices { _ = @watched(watch) }
+  expect @runtime.usage().watches == @plain.watching.size + @plain.notices.size
+}
+
+// The program may go on to store, lend or watch the link, even if nothing else leads there.
+fn World.keep_watched_link(edit self) {
+  watch = @watch_rng.choice(@plain.watching) else return
+  if @watched(watch) is some(both) { @kept.push(both) }
+}
+
 pub fn World.step(edit self) {
+  @work()
+  @use_watches()
+  if @watch_rng.below(4) == 0 { @keep_watched_link() }
+}
+
+fn World.work(edit self) {
   for link in @stale.last_items(20) { expect @runtime.read(link, 0) fails :stale_link }
   if @rng.below(25) == 0 { @busy[@rng.below(@busy.size)] = @rng.below(@tasks.size) }
   task = @busy_task()
@@ -351,6 +439,14 @@ fn expect_same(original: World) {
   usage = world.runtime.usage()
   expect usage.heap_objects == world.plain.heap_objects()
   expect usage.stack_words == world.plain.tasks.sum(task => task.block_words)
+  for watch in 0..world.watches.size {
+    if world.watched(watch) is some(both) {
+      world.expect_same_value(both.held, edit seen, () => both.value)
+    }
+  }
+
+  while not world.plain.notices.is_empty() { world.take_notice() }
+  expect world.runtime.take_notice() is none
   while world.loans.first() is some(lent) {
     world.expect_same_value(
       world.plain.loans[0],
@@ -444,6 +540,7 @@ test "it agrees with the model when the stacks have to be compacted" (seed: u32)
       world.call(task)
       world.set_slot(task, world.pick(task))
       world.write(world.pick(task), world.pick(task))
+      world.watch(task)
     }
 
     for _ in 0..world.rng.below(4) { world.wait(task, world.pick(task)) }
@@ -480,17 +577,25 @@ test "it agrees with the model when the stacks have to be compacted" (seed: u32)
 // ---- Refused calls ----
 
 // What a caller needs in order to make every kind of mistake.
-data Mistakes { finished: Task, closed: Queue, given_back: Loan, huge: Function, stale: Link }
+data Mistakes {
+  finished: Task,
+  closed: Queue,
+  given_back: Loan,
+  cancelled: Watch,
+  huge: Function,
+  stale: Link,
+}
 
 fn Mistakes.new(edit runtime: Runtime) -> Mistakes {
   (finished, closed, stale) = (runtime.spawn(), runtime.open_queue(), runtime.allocate(1))
-  given_back = runtime.lend(stale)
+  (given_back, cancelled) = (runtime.lend(stale), runtime.watch(stale, 1))
+  runtime.unwatch(cancelled)
   runtime.finish(finished)
   runtime.close_queue(closed)
   runtime.give_back(given_back)
   runtime.collect()
   huge = runtime.declare(Layout { records: [(1 << 31) - 2], safepoints: [[]] })
-  Mistakes { finished, closed, given_back, huge, stale }
+  Mistakes { finished, closed, given_back, cancelled, huge, stale }
 }
 
 // Makes calls that have to be refused. Most of them make the task current first.
@@ -510,6 +615,8 @@ fn World.misuse(edit self, mistakes: Mistakes, index: Int) {
   expect runtime.wait(task, mistakes.closed) fails :no_such_queue
   expect runtime.wait(task, @queues[0], :link(stale)) fails :stale_link
   expect runtime.lend(stale) fails :stale_link
+  expect runtime.watch(stale, 1) fails :stale_link
+  expect runtime.unwatch(mistakes.cancelled) fails :no_such_watch
   expect runtime.give_back(mistakes.given_back) fails :no_such_loan
   expect runtime.finish(mistakes.finished) fails :no_such_task
   if @plain.has_lent(index) { expect runtime.finish(task) fails :lent_out }
@@ -546,4 +653,18 @@ test "a program runs just the same with refused calls among its own" (seed: u32)
   }
 
   expect_same(careless)
+}
+
+// Both runs' reports, sizes, queues and refusals are compared with a model that ignores its
+// watches.
+test "a program gets the same links and memory with watches as without" (seed: u32) {
+  set_time_limit(120s)
+  var without = World.new(seed, 8), watchful = World.new(seed, 8)
+  for _ in 0..200 {
+    without.work()
+    watchful.work()
+    watchful.use_watches()
+    expect taskstacks.Usage { ..watchful.runtime.usage(), watches: 0 } == without.runtime.usage()
+    expect watchful.kept == without.kept
+  }
 }

@@ -12,6 +12,7 @@ pub data Record { fields: List<Held>, home: Home? }
 pub data Frame { layout: Layout, safepoint: Int = 0, slots: List<Held>, records: List<Int> }
 pub data Task { frames: List<Frame> = [], block_words: Int = 64 }
 pub data Sleeper { task: Int, held: Held }
+pub data Watched { held: Held, number: u64 }
 
 pub data Model {
   records: Map<Int, Record> = Map(),
@@ -19,6 +20,9 @@ pub data Model {
   tasks: List<Task> = [],
   queues: List<List<Sleeper>> = [],
   loans: List<Held> = [],
+  watches: List<Watched> = [],  // All that were ever made. The next two hold positions in it.
+  watching: List<Int> = [],
+  notices: List<Int> = [],
 }
 
 pub fn frame_words(layout: Layout) -> Int { 1 + layout.slots + layout.records.sum(n => n + 1) }
@@ -72,6 +76,34 @@ pub fn Model.call(edit self, task: Int, layout: Layout, arguments: [Held]) {
 pub fn Model.leave(edit self, task: Int) {
   frame = @tasks[task].frames.pop() else panic("no frame")
   for id in frame.records { @records.swap_remove(id) }
+  @end_watches(frame.records)
+}
+
+pub fn Model.finish(edit self, task: Int) {
+  @wake(task)
+  records = @tasks[task].frames.flat_map(frame => frame.records)
+  for id in records { @records.swap_remove(id) }
+  @end_watches(records)
+  @tasks[task] = Task {}
+}
+
+pub fn Model.watch(edit self, held: Held, number: u64) {
+  @watching.push(@watches.size)
+  @watches.push(Watched { held, number })
+}
+
+// Returns false if the watch was already released.
+pub fn Model.release(edit self, watch: Int) -> Bool {
+  was_there = @watching.has(watch) or @notices.has(watch)
+  @watching.retain(other => other != watch)
+  @notices.retain(other => other != watch)
+  was_there
+}
+
+fn Model.end_watches(edit self, dead: [Int]) {
+  ended = @watching.filter(watch => @watches[watch].held is :link(id, _) and dead.has(id))
+  @watching.retain(watch => not ended.has(watch))
+  @notices.extend(ended)
 }
 
 fn killed(held: Held) -> Held {
@@ -99,7 +131,9 @@ pub fn Model.collect(edit self) -> taskstacks.Report {
   }
 
   var freed_objects = 0, dead_records = 0, shrunk_stacks = 0
-  for id in @records.keys().filter(id => not reached.has(id)) {
+  dead = @records.keys().filter(id => not reached.has(id))
+  @end_watches(dead)
+  for id in dead {
     if @record(id).home is none {
       @records.swap_remove(id)
       freed_objects += 1
