@@ -204,6 +204,55 @@ fn tiny_programs() {
   })
 }
 
+// Each task watches an object and its record. Then one object dies in each collection.
+fn watching_tasks() {
+  var runtime = Runtime.new()
+  function = runtime.declare(Layout { slots: 2, records: [2], safepoints: [[0, 1]] })
+  queue = runtime.open_queue()
+  tasks = List.filled_by(sleepers, _ => runtime.spawn())
+  for number, task in tasks {
+    runtime.call(task, function)
+    (object, record) = (runtime.allocate(4), runtime.record(task, 0))
+    runtime.set_slot(task, 1, :link(object))
+    runtime.wait(task, queue, :link(record))
+    runtime.watch(object, u64(number))
+    runtime.watch(record, u64(sleepers + number))
+  }
+
+  runtime.collect()
+  timed("10000 collections that each end one of {2 * sleepers} watches", () => {
+    for number, task in tasks[..10_000] {
+      runtime.set_slot(task, 1, :number(0))
+      check(runtime.collect().freed_objects == 1, "a watched object")
+      check(runtime.take_notice()?.number == u64(number), "its notice")
+    }
+  })
+}
+
+// The watches are on as many objects, or on the records of as many frames.
+fn many_watches(is_in_heap: Bool) {
+  count = 1_000_000
+  var runtime = Runtime.new()
+  function = runtime.declare(Layout { records: [1], safepoints: [[]] })
+  task = runtime.spawn()
+  timed("making and watching {count} {if is_in_heap { "objects" } else { "records" }}", () => {
+    for number in 0..count {
+      if not is_in_heap { runtime.call(task, function) }
+      link = if is_in_heap { runtime.allocate(1) } else { runtime.record(task, 0) }
+      runtime.watch(link, u64(number))
+    }
+  })
+
+  timed("the collection that ends them", () => { runtime.collect() })
+  timed("taking their notices", () => {
+    for number in 0..count {
+      check(runtime.take_notice()?.number == u64(number), "a notice")
+    }
+  })
+
+  check(runtime.usage().watches == 0, "watches are left over")
+}
+
 fn main() {
   sleeping_tasks()
   deep_stack()
@@ -212,4 +261,7 @@ fn main() {
   taking_turns()
   old_objects()
   tiny_programs()
+  watching_tasks()
+  many_watches(true)
+  many_watches(false)
 }

@@ -105,3 +105,45 @@ test "a collection with nothing to give back stays quick, even where loans hold 
   for _ in 0..30_000 { runtime.collect() }
   expect runtime.usage().reserved_stack_words == 200 * 8192
 }
+
+type WatchJob = watch | follow | cancel | take_notice | call | spawn | collect
+
+// An old object and a record have `many` watches each, and as many notices are waiting.
+test "a small job stays quick, however many watches there are on one thing" {
+  job = each(WatchJob.all)
+  var runtime = Runtime.new(), watches = List<taskstacks.Watch>()
+  function = runtime.declare(Layout { slots: 2, records: [1], safepoints: [[0, 1]] })
+  task = runtime.spawn()
+  runtime.call(task, function)
+  (record, object, dying) = (runtime.record(task, 0), runtime.allocate(1), runtime.allocate(1))
+  runtime.set_slot(task, 0, :link(record))
+  runtime.set_slot(task, 1, :link(object))
+  for round in 0..many {
+    for link in [record, object, dying] { watches.push(runtime.watch(link, u64(round))) }
+  }
+
+  runtime.collect()
+  for round in 0..many / 4 {
+    match job {
+      :watch => {
+        link = runtime.watched_link(watches[round % 2]) else panic("it's alive")
+        runtime.watch(link, 0)
+      }
+      :follow => expect (runtime.watched_link(watches[round]) is none) == (round % 3 == 2)
+      :cancel => runtime.unwatch(watches[many + round])
+      :take_notice => expect runtime.take_notice()?.number == u64(round)
+      :call | :spawn => {
+        caller = if job is :call { task } else { runtime.spawn() }
+        runtime.call(caller, function)
+        watch = runtime.watch(runtime.record(caller, 0), 0)
+        if job is :call { runtime.leave(caller) } else { runtime.finish(caller) }
+        expect runtime.watched_link(watch) is none
+      }
+      // The task is traced each time.
+      :collect => {
+        runtime.reach(task, 0)
+        expect runtime.collect().freed_objects == 0
+      }
+    }
+  }
+}

@@ -159,3 +159,123 @@ test "a loan or a queue keeps a watch from ending" {
   expect runtime.collect() == report(1, 1, 0)
   expect notices(edit runtime) == [2, 1]
 }
+
+test "watches on 100,000 sleepers pin nothing, and follow the stacks that are compacted" {
+  var (runtime, function) = setup()
+  queue = runtime.open_queue()
+  var tasks = List<Task>(), watches = List<Watch>()
+  for number in 0..100_000 {
+    task = start(edit runtime, function)
+    for _ in 1..=20 { call_linked(edit runtime, task, function) }
+    field = runtime.field(runtime.record(task, 0), 1)
+    runtime.write(field, 0, :number(u64(number)))
+    watches.push(runtime.watch(field, u64(number)))
+    for _ in 21..40 { call_linked(edit runtime, task, function) }
+    runtime.wait(task, queue, :link(runtime.record(task, 0)))
+    tasks.push(task)
+  }
+
+  runtime.collect()
+  var finished = List<u64>()
+  for number, task in tasks {
+    if number % 50 == 0 { continue }
+    runtime.finish(task)
+    finished.push(u64(number))
+  }
+
+  expect runtime.collect() == report(0, 0, 0) and runtime.usage().reserved_stack_words <= 1_292_288
+  expect finished.size == 98_000 and notices(edit runtime) == finished
+  for number in 0..100_000 by 50 {
+    link = link_of(runtime, watches[number])
+    expect runtime.locate(link) == Position { task: tasks[number], frame: 20, offset: 5 }
+    expect runtime.read(link, 0) == :number(u64(number))
+  }
+}
+
+// If a collection visited every watch, this would go past its limit of steps.
+test "each of 10,000 collections gives just its one notice, among 200,000 watches" {
+  var (runtime, function) = setup()
+  queue = runtime.open_queue()
+  tasks = List.filled_by(100_000, number => {
+    task = start(edit runtime, function)
+    (object, record) = (runtime.allocate(4), runtime.record(task, 0))
+    runtime.set_slot(task, 1, :link(object))
+    runtime.wait(task, queue, :link(record))
+    runtime.watch(object, u64(number))
+    runtime.watch(record, u64(100_000 + number))
+    task
+  })
+
+  runtime.collect()
+  for number, task in tasks[..10_000] {
+    runtime.set_slot(task, 1, :number(0))
+    expect runtime.collect() == report(1, 0, 0) and notices(edit runtime) == [u64(number)]
+  }
+
+  expect runtime.usage().watches == 190_000
+}
+
+// A short chain is freed by its counts, and a long one by tracing the whole heap again.
+test "watches that end in one collection come in order, however their objects are freed" {
+  var (runtime, function) = setup()
+  (length, fields, is_old) = (each(2, 500), each(1, 2048), each(true, false))
+  task = start(edit runtime, function)
+  bystanders = List.filled_by(200, _ => runtime.allocate(1))
+  for object in bystanders { _ = runtime.lend(object) }
+  survivor = runtime.watch(bystanders[0], 0)
+  runtime.set_slot(task, 1, :link(runtime.record(task, 0)))
+  for number in 0..length {
+    node = runtime.allocate(fields)
+    runtime.write(node, 0, runtime.slot(task, 0))
+    runtime.set_slot(task, 0, :link(node))
+    runtime.watch(runtime.field(node, fields - 1), u64(2 * number))
+    runtime.watch(runtime.record(task, 0), u64(2 * number + 1))
+  }
+
+  if is_old {
+    expect runtime.collect() == report(0, 0, 0) and runtime.take_notice() is none
+  }
+
+  runtime.reach(task, 1)
+  expect runtime.collect() == report(length, 1, 0)
+  expect notices(edit runtime) == List.filled_by(2 * length, number => u64(number))
+  expect runtime.watched_link(survivor) is not none
+}
+
+// The counts keep the new object when they see the link to it, and then free both.
+test "a new object that only a dying one leads to gives one notice" {
+  var (runtime, function) = setup()
+  task = start(edit runtime, function)
+  for _ in 0..100 { _ = runtime.lend(runtime.allocate(1)) }
+  runtime.set_slot(task, 0, :link(runtime.allocate(1)))
+  runtime.collect()
+  :link(holder) = runtime.slot(task, 0) else panic("the slot has a link")
+  object = runtime.allocate(1)
+  runtime.write(holder, 0, :link(object))
+  runtime.watch(object, u64.max_value())
+  runtime.reach(task, 1)
+  expect runtime.collect() == report(2, 1, 0) and notices(edit runtime) == [u64.max_value()]
+}
+
+test "an older frame can be watched from a newer one, and a new task inherits no watch" {
+  var (runtime, function) = setup()
+  task = start(edit runtime, function)
+  for _ in 0..2 { call_linked(edit runtime, task, function) }
+  :link(callers) = runtime.slot(task, 0) else panic("the slot has a link")
+  runtime.watch(runtime.record(task, 0), 2)
+  runtime.watch(callers, 1)
+  for expected in [2, 1] {
+    runtime.leave(task)
+    expect notices(edit runtime) == [u64(expected)]
+  }
+
+  released = runtime.watch(runtime.record(task, 0), 0)
+  runtime.finish(task)
+  expect notices(edit runtime) == [0]
+  successor = start(edit runtime, function)
+  watch = runtime.watch(runtime.record(successor, 0), 3)
+  expect watch != released
+  expect runtime.unwatch(released) fails :no_such_watch
+  runtime.leave(successor)
+  expect notices(edit runtime) == [3]
+}
