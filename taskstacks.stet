@@ -95,6 +95,16 @@ pub type Runtime {
       if (old self).is_stale(link) { @is_stale(link) }
     }
   }
+  // No other call makes, ends or releases a watch.
+  claim every pub method except [watch, unwatch, take_notice, leave, finish, collect, lent_words] {
+    identical(@watches, old @watches)
+  }
+  // A watch that's released stays so, and gives no further notice.
+  claim every pub method except [lent_words] {
+    every key: Key {
+      if (old @watches).has_released(key) { @watches.has_released(key) }
+    }
+  }
   // A refused call changes nothing. `write` has a claim of its own.
   claim every pub method except [write, lent_words] {
     if fails {
@@ -140,6 +150,10 @@ pub fn Runtime.spawn(edit self) -> Task { Task { key: @tasks.add() } }
 pub fn Runtime.finish(edit self, task: Task) fails Refusal {
   claim if succeeds { @has_retired_links_to((old self).index_of(task), old self) }
   claim if fails :lent_out { @loans.count_from(@tasks.key.index) > 0 }
+  claim if succeeds {
+    @watches.has_ended(old @watches, target => target.is_in_task((old self).index_of(task)))
+      and @watches.has_queued_in_order(old @watches)
+  }
 
   @select(task)
   if @tasks.current.stack.loans > 0 { fail Refusal.lent_out }
@@ -183,6 +197,16 @@ pub inline fn Runtime.leave(edit self, task: Task, value: Value = :number(0)) ->
     if succeeds and @loans.get(key) is some(lent) and lent.owner == @tasks.key.index {
       (old @tasks).state(lent.owner)?.stack.frame != lent.frame
     }
+  }
+
+  // It ends the watches in the top frame, and no others.
+  claim if succeeds and (old @watches).has_true_limits() {
+    (old @tasks).state(@tasks.key.index) is some(was)
+      and @watches.has_ended(
+        old @watches,
+        target => target.is_in_frame(@tasks.key.index, was.stack.frame - was.stack.block.start),
+      )
+      and @watches.has_queued_in_order(old @watches)
   }
 
   @select(task)
@@ -478,6 +502,19 @@ fn Runtime.lent(self, loan: Loan) -> Lent { @loans.get(loan.key) else fail Refus
 // The watch ends when a collection frees the object or finds the record dead, or when the record's
 // frame returns or its task finishes. It then gives one notice, which has this number.
 pub fn Runtime.watch(edit self, link: Link, number: u64) -> ignorable Watch fails Refusal {
+  claim if (old self).is_stale(link) { fails :stale_link }
+  claim if (old self).is_fresh(link) { succeeds }
+  claim if succeeds {
+    @watches.get(result.key) is some(Watched { number: noted, bits, target: some(target) })
+      and (noted, bits, owner_of(target)) == (number, link.bits, link.owner)
+      and (old @watches).get(result.key) is none
+      and @watches.has_only_changed(result.key, old @watches)
+  }
+
+  // It holds no object, and moves, resizes and wakes no task.
+  claim identical(self, Runtime { ..old self, tasks: @tasks, watches: @watches })
+  claim @tasks.has_all_but_words_of(old @tasks)
+
   @check_fresh(link)
   target = @target_of(link)
   Watch { key: @watches.add(number, link.bits, target, @heap) }
@@ -494,10 +531,23 @@ fn Runtime.target_of(edit self, link: Link) -> Target {
 
 // Returns a fresh link to the field that was watched, or none if the watch has ended.
 pub fn Runtime.watched_link(self, watch: Watch) -> Link? fails Refusal {
+  claim fails == (@watches.get(watch.key) is none)
+  claim if succeeds and @watches.get(watch.key) is some(watched) {
+    match watched.target {
+      some(target) =>
+        result is some(link) and (link.bits, link.owner) == (watched.bits, owner_of(target))
+      none => result is none
+    }
+  }
+
   watched = @watched(watch)
-  match try watched.target {
-    :object(_) => @heap_link(watched.bits)
-    :record(record) => @link_to(watched.bits, record.task)
+  @link_to(watched.bits, owner_of(try watched.target))
+}
+
+fn owner_of(target: Target) -> Int {
+  match target {
+    :object(_) => in_heap
+    :record(record) => record.task
   }
 }
 
@@ -506,12 +556,34 @@ pub data Notice { watch: Watch, number: u64 }
 // Returns the oldest notice, and releases its watch. Watches that ended in one call come in the
 // order that they were made.
 pub fn Runtime.take_notice(edit self) -> Notice? {
+  claim identical(self, Runtime { ..old self, watches: @watches })
+  claim if result is some(notice) {
+    (old @watches).has_notice(notice.watch.key)
+      and (old @watches).get(notice.watch.key)?.number == notice.number
+      and @watches.has_released(notice.watch.key)
+      and @watches.has_only_changed(notice.watch.key, old @watches)
+  } else {
+    identical(self, old self)
+  }
+
+  claim every key: Key {
+    if (old @watches).has_notice(key) {
+      result is some(notice) and (old @watches).turn(notice.watch.key) <= (old @watches).turn(key)
+    }
+  }
+
   key = try @watches.oldest_ended()
   Notice { watch: Watch { key }, number: @watches.remove(key).number }
 }
 
 // Cancels a watch and releases it. It gives no notice, even if it has already ended.
 pub fn Runtime.unwatch(edit self, watch: Watch) fails Refusal {
+  claim identical(self, Runtime { ..old self, watches: @watches })
+  claim fails == ((old @watches).get(watch.key) is none)
+  claim if succeeds {
+    @watches.has_released(watch.key) and @watches.has_only_changed(watch.key, old @watches)
+  }
+
   _ = @watched(watch)
   @watches.remove(watch.key)
 }
@@ -538,6 +610,15 @@ pub fn Runtime.collect(edit self) -> ignorable Report {
       @tasks.state(index) is some(now) and now.is_collected_from(was)
     }
   }
+
+  // It may end a watch, but doesn't otherwise change one.
+  claim every key: Key {
+    @watches.get(key) == (old @watches).get(key)
+      or ((old @watches).get(key) is some(was)
+        and @watches.get(key) == Watched { ..was, target: none })
+  }
+
+  claim @watches.has_queued_in_order(old @watches)
 
   // The limit is README.md's, and is written out so that the code's constants can't change it.
   claim @tasks.blocks.reserved_words

@@ -10,6 +10,7 @@ type Entry<T: Plain> { serial: Int, value: T }
 
 pub type Pool<T: Plain> { entries: List<Entry<T>>, vacant: List<Int>, next_serial: Int }
   claim @next_serial > vacant_serial
+  claim every entry in @entries { entry.serial < @next_serial }
   // An index is only handed out while it's vacant.
   claim every position, index in @vacant {
     0 <= index < @entries.size
@@ -33,6 +34,9 @@ pub spec fn Pool.has_keys_of(self, was: Pool<T>) -> Bool {
     and @entries.size == was.entries.size
     and every index, entry in @entries { entry.serial == was.entries[index].serial }
 }
+
+// The serial number of the next key. Each key has a higher one than those before it.
+pub spec fn Pool.serial_limit(self) -> Int { @next_serial }
 
 pub fn Pool.new() -> Pool<T> { Pool { entries: [], vacant: [], next_serial: 0 } }
 

@@ -35,6 +35,13 @@ pub fn Tracer.trace(edit self, edit span: Span, layouts: Layouts, frames: Stack)
     every at, tag in span.tags { tag == before.traced_tag(at) }
   }
 
+  // It lists each unreachable record, and no other.
+  claim if is_sound {
+    every at: Int {
+      @dead.has(at) == (before.part(at) is :trailer(_) and not before.reaches(at))
+    }
+  }
+
   proof reachable.reachable_is_closed(before)
   @dead.clear()
   var frame = frames.top_frame()
@@ -43,6 +50,11 @@ pub fn Tracer.trace(edit self, edit span: Span, layouts: Layouts, frames: Stack)
   while frame.site != no_site {
     invariant if is_sound { before.has_frames(layouts, frame, limit) }
     invariant if is_sound { has_finished(before, span.tags, kept, limit) }
+    invariant if is_sound {
+      every at: Int {
+        @dead.has(at) == (at >= limit and before.part(at) is :trailer(_) and kept.get(at) == false)
+      }
+    }
 
     site = layouts.sites[frame.site]
     records = layouts.records_of(site)
@@ -206,11 +218,13 @@ inline fn kill_dead_records(
   spec is_sound = 0 <= frame and limit <= was.size and before.lists_records(frame, records, limit)
   claim span.words == old span.words
   claim if is_sound { has_killed(before, was, span.tags, frame, limit) }
+  claim if is_sound { has_listed(before, was, old dead, dead, frame, limit) }
 
   for done, record in records {
     spec next = if done < records.size { frame + records[done].start } else { limit }
 
     invariant if is_sound { has_killed(before, was, span.tags, frame, next) }
+    invariant if is_sound { has_listed(before, was, old dead, dead, frame, next) }
 
     end = frame + record.end()
     if replace(edit span.tags[end], tags.unwritten) != reached {

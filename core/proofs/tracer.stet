@@ -90,3 +90,18 @@ spec fn has_killed(before: Snapshot, was: [Tag], now: [Tag], from: Int, to: Int)
     }
   }
 }
+
+// Whether just the unmarked records in `from..to` have been added to a list.
+spec fn has_listed(
+  before: Snapshot,
+  marks: [Tag],
+  was: [Int],
+  now: [Int],
+  from: Int,
+  to: Int,
+) -> Bool {
+  every at: Int {
+    is_dead = from <= at < to and before.part(at) is :trailer(_) and marks.get(at) != reached
+    now.has(at) == (was.has(at) or is_dead)
+  }
+}
