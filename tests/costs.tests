@@ -147,3 +147,25 @@ test "a small job stays quick, however many watches there are on one thing" {
     }
   }
 }
+
+// Each sleeper's record and object are watched.
+test "a collection that ends one watch stays quick, however many things are watched" {
+  var runtime = Runtime.new()
+  function = runtime.declare(Layout { slots: 1, records: [1], safepoints: [[0]] })
+  queue = runtime.open_queue()
+  tasks = List.filled_by(many, number => {
+    (task, object) = (runtime.spawn(), runtime.allocate(1))
+    runtime.call(task, function, [:link(object)])
+    runtime.watch(object, u64(number))
+    runtime.watch(runtime.record(task, 0), 0)
+    runtime.wait(task, queue, :link(runtime.record(task, 0)))
+    task
+  })
+
+  runtime.collect()
+  for number, task in tasks[..many / 4] {
+    runtime.set_slot(task, 0, :number(0))
+    runtime.collect()
+    expect runtime.take_notice()?.number == u64(number)
+  }
+}

@@ -192,7 +192,7 @@ test "watches on 100,000 sleepers pin nothing, and follow the stacks that are co
   }
 }
 
-// If a collection visited every watch, this would go past its limit of steps.
+// test/full_size.stet times this.
 test "each of 10,000 collections gives just its one notice, among 200,000 watches" {
   var (runtime, function) = setup()
   queue = runtime.open_queue()
