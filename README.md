@@ -45,6 +45,7 @@ or a link. Sizes are in words of 8 bytes.
 | Use records and objects | `allocate(fields)`, `read(link, i)`, `write(link, i, value)`, `field(link, i)` |
 | Sleep and wake | `open_queue()`, `wait(task, queue, value)`, `first_waiter(queue)`, `wake(task)`, `close_queue(queue)` |
 | Lend memory out, as to a pending read | `lend(link)` or `lend(link, fields)`, `lent_words(loan)`, `lent_link(loan)`, `give_back(loan)` |
+| Be told when an object or a record dies | `watch(link, number)`, `watched_link(watch)`, `take_notice()`, `unwatch(watch)` |
 | Collect, which only happens when you ask | `collect()` |
 | Look inside | `usage()`, `stack_usage(task)`, `locate(link)` |
 
@@ -75,6 +76,49 @@ Those moves correct links as a collection's do, and no `Link` goes stale because
 A stack that's lent out holds its full size, and can't shrink. So if a task spends its idle time
 waiting for a read, lend a heap object for that, and not a record in its stack.
 
+## Watches
+A *watch* tells you when a heap object or a stack record dies, so that you can release whatever you
+tied to it. This closes a file that a script has forgotten:
+
+```stet
+import io
+import local/taskstacks { Layout, Runtime }
+
+fn main() {
+  var runtime = Runtime.new(), files = Map<u64, io.File>()
+  task = runtime.spawn()
+  runtime.call(task, runtime.declare(Layout { slots: 1, safepoints: [[0]] }))
+
+  // The script opens a file, and gets an object that stands for it.
+  files[7] = io.open("README.md")
+  object = runtime.allocate(1)
+  runtime.set_slot(task, 0, :link(object))
+  runtime.watch(object, 7)
+
+  // It drops the object. Had it closed the file, you'd have called `unwatch`.
+  runtime.set_slot(task, 0, :number(0))
+  runtime.collect()
+  while runtime.take_notice() is some(notice) {
+    file = files.swap_remove(notice.number) else panic("each watch has a file")
+    file.close()
+    Console.print("closed file {notice.number}")
+  }
+}
+```
+
+- **A watch on an object ends** in the collection that frees it. **One on a record ends** in the
+  first later collection that finds it dead, or when its frame returns or its task finishes. It then
+  stays ended, even if the frame uses the record again.
+- **It keeps nothing alive and pins nothing.** Until it ends, `watched_link` gives a fresh link to
+  the field that was watched, which you can store like any other. After that, it gives none.
+- **Each watch that ends gives one notice,** which waits until you take it. Notices come in the order
+  that their watches ended, and those that ended in one call in the order that they were made.
+- **Taking its notice or calling `unwatch` releases a watch,** which is then refused as
+  `:no_such_watch`. A cancelled watch gives no notice, even if one was waiting. `usage().watches`
+  counts those that aren't released.
+
+A watch takes about 200 bytes, which are reused once it's released, and aren't in `reserved_words`.
+
 ## Memory
 In `usage()`, `reserved_words` is the words that are really held for stacks and heap, free cells
 included, and `reserved_stack_words` is the stacks' part of it. Packing can make those less than
@@ -89,10 +133,10 @@ In bench/process_size.stet, 100,000 tasks sleep 40 frames deep, and nine in ten 
 first frame. One collection, of about 10 ms, takes **the process from 459 MiB to 138 MiB**, and the
 reserved words to 45 MiB.
 
-What a collection gives back goes to Stet's allocator, which reuses it, and decides when the system
-gets it. On Linux, the process got smaller after a burst that took it to a new peak, if over half of
-its memory was then freed. It didn't after a second burst of the same size, and a development build
-never does.
+**The process needn't get smaller.** What a collection gives back goes to Stet's allocator, which
+reuses it, and decides when the system gets it. On Linux, the process got smaller after a burst that
+took it to a new peak, if over half of its memory was then freed. It didn't after a second burst of
+the same size, and a development build never does.
 
 **Heap objects don't move,** and a page of 8,192 words is kept while any object in it is alive. So a
 few survivors can hold on to much of the heap's memory.
@@ -118,13 +162,17 @@ x86-64 machine, whose speed varies by up to half.
 | The same, with a wake and a sleep | 69 ns | 44 ns |
 | A write and a read in an object of 2,048 fields or more | 19 ns | 12 ns |
 | A whole Runtime, with one task and one object | 7 us | 5 us |
+| A collection that ends one of 200,000 watches | 2 us | |
+| Making and watching 1,000,000 objects | 250 ms | |
+| The collection that ends those watches | 230 ms | |
 
 It's fastest when you make many calls for one task before you turn to another. To fill a long
 buffer a piece at a time, lend just that piece, since `lent_words` looks at every lent field.
 
 A collection does look at some things that haven't changed: every loan, the whole stack of each task
-that has run, and often every field of an object that has lost one of its links, even if they're all
-numbers. That's about 3 ms for 100,000 lent objects, and 40 ms for an object of 30,000,000 fields.
+that has run or has just had a record watched, and often every field of an object that has lost one
+of its links, even if they're all numbers. That's about 3 ms for 100,000 lent objects, and 40 ms for
+an object of 30,000,000 fields.
 One that compacts visits every task, and may copy most of the stacks. That took 180 ms when a third
 of 1,000,000 tasks were left, 40 frames deep. It leaves the stacks well under their limit, so it's
 rare.
@@ -138,6 +186,9 @@ rare.
   links to it. The next one traces the new objects, takes away the links that have gone, and looks
   for dead cycles where they led. If that's getting long, it traces the whole heap instead. Either
   way, it frees every object that can't be reached.
+- **Watches** (core/watches.stet). Each is listed under its object, or under its record, frame and
+  task. A collection looks up just the new objects, the freed ones and the dead records of the stacks
+  that it traced, unless it traced the whole heap.
 
 ## What's proved, and what's tested
 Each proof is for all inputs, and for the calls that return or are refused. The package's own
@@ -163,8 +214,17 @@ indexes and sums are checked at run time where they aren't proved.
 - **Stale links.** A collection makes every link stale, and a call, a return or a finish does that
   to the links into its own task's stack. A stale link stays stale, and every call refuses it. That
   a fresh link is accepted, and reaches the right word, is only tested.
-- **Refusals.** A refused call changes no task, stack, queue, loan, object or link, with two gaps
-  that are only tested. It may have the next collection trace its task, which should change no
+- **Watches.** Only a return, a finish or a collection ends a watch, and a finish ends just those on
+  its task's records. A watch that has ended has one notice, with its number, until that's taken or
+  cancelled. It's then released for good, and no other watch changes. A finish or a collection puts
+  its notices after the waiting ones, in the order that their watches were made, and `take_notice`
+  gives the first. Until a watch ends, `watched_link` gives the object or the task, and the offset,
+  that was watched. That the link is fresh, and that its memory hasn't been reused, are only tested.
+- **The calls on watches** change no object, loan or queue, and move, resize and wake no task.
+  Watching a record may fill in a cache in its stack, so that proof leaves out the stacks' words. That
+  watches change nothing that a later collection frees or reports is only tested.
+- **Refusals.** A refused call changes no task, stack, queue, loan, watch, object or link, with two
+  gaps that are only tested. It may have the next collection trace its task, which should change no
   answer. And a `write` that's refused as `:would_dangle` between two records of one stack may fill
   in a cache in that stack, so there the proof leaves out the stacks' words.
 
@@ -173,25 +233,28 @@ indexes and sums are checked at run time where they aren't proved.
 | Step | What's proved | What it supposes, or leaves to tests |
 |-|-|-|
 | Moving a stack, to resize or to compact it | Each link into it keeps its frame and offset, in the frames and in its task's places in the queues. Every other word of the stack is copied unchanged. No word outside the new block changes, and nor does another task's place. | The new block overlaps no other stack. A task only holds links to its own stack, and nothing else holds any. |
-| Tracing a stack (core/reachable.stet) | It kills each link in a dead slot or an unreachable record, and changes no other slot or field. Cycles of records count as unreachable. A safepoint's live slots are the ones that were declared. | The frames are well formed, and each link leads to a record in its own frame or an older one. The records that queues and loans point at were marked first, and no others. |
+| Tracing a stack (core/reachable.stet) | It kills each link in a dead slot or an unreachable record, and changes no other slot or field. It lists just the unreachable records as dead. Cycles of records count as unreachable. A safepoint's live slots are the ones that were declared. | The frames are well formed, and each link leads to a record in its own frame or an older one. The records that queues and loans point at were marked first, and no others. |
 | Listing the roots | A task's roots are just the links to the heap that are left in its stack and its queues. A trace of the whole heap gets those of every task. | Each link is listed as often as it's held. A task that hasn't been touched needn't be traced again. Lent objects are added. |
 | Collecting the heap (core/graph.stet) | It keeps just the reachable objects, so dead cycles go too. Their fields are unchanged, and their counts are exact. That holds for updating the counts, and for tracing the whole heap. An update that gives up has freed nothing reachable. | Objects don't overlap, and each link leads to one. The counts have been told of each link that has come or gone. Afterward, only the cells that weren't kept are reused. |
+| Ending watches in a return | It ends just those in the top frame, changes no other, and keeps the notices in order. | Each watch was noted in its record's frame, and so was the highest frame that its task watches. |
+| Ending watches in a collection | It ends just those on the records that it's told are dead, and on the objects that weren't kept. | It's told of each dead record that's watched. Each freed object that's watched is listed as new or as freed, unless the whole heap was traced. |
 
 So "a dead record keeps nothing alive" and "nothing reachable is freed" are proved for each of those
-steps, and not from one end of `collect` to the other.
+steps, and not from one end of `collect` to the other. So is "a watch ends exactly when its object or
+record dies".
 
 **Only tested** are the last column, the allocators, reading and writing, the order of a queue, the
 numbers in a `Report`, and when the other refusals happen.
 - Random programs run on both the package and a plain model with no addresses, with 3 busy tasks,
   with 70 that are mostly idle, with 120 that get compacted, and with frames of 1 to 8,194 words
-  (tests/against_model.tests). Every slot, record, reachable object and queue is compared after each
-  collection. Others run with and without refused calls among their own, and have to give the same
-  links and use the same memory.
+  (tests/against_model.tests). Every slot, record, reachable object, queue, watch and notice is
+  compared after each collection, and which watches have ended after each step. Others run with and
+  without refused calls, or watches, and have to give the same links and use the same memory.
 - tests/assumptions.tests checks that such programs keep their stacks well formed and apart, and
   their counts informed, by the definitions that the proofs use.
 - tests/memory_limit.tests checks the limit after random bursts, tests/bursts.tests does so for
   100,000 tasks, and test/process_size.sh checks the process's real size.
 - tests/costs.tests checks that a small job stays quick in a Runtime where everything is large, and
-  that a collection with nothing to give back does too.
+  that a collection with nothing to give back does too, even with many watches.
 - The heap's counts are compared with a full trace of random graphs, and examples with 150 tasks
   check roots, stale links and the memory that's given back.
