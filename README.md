@@ -164,7 +164,7 @@ x86-64 machine, whose speed varies by up to half.
 | A whole Runtime, with one task and one object | 7 us | 5 us |
 | A collection that ends one of 200,000 watches | 2 us | |
 | Making and watching 1,000,000 objects | 250 ms | |
-| The collection that ends those watches | 230 ms | |
+| The collection that ends those watches | 180 ms | |
 
 It's fastest when you make many calls for one task before you turn to another. To fill a long
 buffer a piece at a time, lend just that piece, since `lent_words` looks at every lent field.
@@ -216,10 +216,10 @@ indexes and sums are checked at run time where they aren't proved.
   a fresh link is accepted, and reaches the right word, is only tested.
 - **Watches.** Only a return, a finish or a collection ends a watch, and a finish ends just those on
   its task's records. A watch that has ended has one notice, with its number, until that's taken or
-  cancelled. It's then released for good, and no other watch changes. A finish or a collection puts
-  its notices after the waiting ones, in the order that their watches were made, and `take_notice`
-  gives the first. Until a watch ends, `watched_link` gives the object or the task, and the offset,
-  that was watched. That the link is fresh, and that its memory hasn't been reused, are only tested.
+  cancelled. It's then released for good, and no other watch changes. A call puts its notices after
+  the waiting ones, in the order that their watches were made, and `take_notice` gives the first.
+  Until a watch ends, `watched_link` gives the object or the task, and the offset, that was watched.
+  That the link is fresh, and that its memory hasn't been reused, are only tested.
 - **The calls on watches** change no object, loan or queue, and move, resize and wake no task.
   Watching a record may fill in a cache in its stack, so that proof leaves out the stacks' words. That
   watches change nothing that a later collection frees or reports is only tested.
@@ -236,7 +236,7 @@ indexes and sums are checked at run time where they aren't proved.
 | Tracing a stack (core/reachable.stet) | It kills each link in a dead slot or an unreachable record, and changes no other slot or field. It lists just the unreachable records as dead. Cycles of records count as unreachable. A safepoint's live slots are the ones that were declared. | The frames are well formed, and each link leads to a record in its own frame or an older one. The records that queues and loans point at were marked first, and no others. |
 | Listing the roots | A task's roots are just the links to the heap that are left in its stack and its queues. A trace of the whole heap gets those of every task. | Each link is listed as often as it's held. A task that hasn't been touched needn't be traced again. Lent objects are added. |
 | Collecting the heap (core/graph.stet) | It keeps just the reachable objects, so dead cycles go too. Their fields are unchanged, and their counts are exact. That holds for updating the counts, and for tracing the whole heap. An update that gives up has freed nothing reachable. | Objects don't overlap, and each link leads to one. The counts have been told of each link that has come or gone. Afterward, only the cells that weren't kept are reused. |
-| Ending watches in a return | It ends just those in the top frame, changes no other, and keeps the notices in order. | Each watch was noted in its record's frame, and so was the highest frame that its task watches. |
+| Ending watches in a return | It ends just those in the top frame. | Each watch was noted in its record's frame, and none is above the limit that's kept for its task. |
 | Ending watches in a collection | It ends just those on the records that it's told are dead, and on the objects that weren't kept. | It's told of each dead record that's watched. Each freed object that's watched is listed as new or as freed, unless the whole heap was traced. |
 
 So "a dead record keeps nothing alive" and "nothing reachable is freed" are proved for each of those

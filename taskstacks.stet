@@ -99,6 +99,10 @@ pub type Runtime {
   claim every pub method except [watch, unwatch, take_notice, leave, finish, collect, lent_words] {
     identical(@watches, old @watches)
   }
+  // A return, a finish or a collection may end a watch, but doesn't otherwise change one.
+  claim every pub method except [watch, unwatch, take_notice, lent_words] {
+    @watches.has_at_most_ended(old @watches) and @watches.has_queued_in_order(old @watches)
+  }
   // A watch that's released stays so, and gives no further notice.
   claim every pub method except [lent_words] {
     every key: Key {
@@ -152,7 +156,6 @@ pub fn Runtime.finish(edit self, task: Task) fails Refusal {
   claim if fails :lent_out { @loans.count_from(@tasks.key.index) > 0 }
   claim if succeeds {
     @watches.has_ended(old @watches, target => target.is_in_task((old self).index_of(task)))
-      and @watches.has_queued_in_order(old @watches)
   }
 
   @select(task)
@@ -206,7 +209,6 @@ pub inline fn Runtime.leave(edit self, task: Task, value: Value = :number(0)) ->
         old @watches,
         target => target.is_in_frame(@tasks.key.index, was.stack.frame - was.stack.block.start),
       )
-      and @watches.has_queued_in_order(old @watches)
   }
 
   @select(task)
@@ -610,15 +612,6 @@ pub fn Runtime.collect(edit self) -> ignorable Report {
       @tasks.state(index) is some(now) and now.is_collected_from(was)
     }
   }
-
-  // It may end a watch, but doesn't otherwise change one.
-  claim every key: Key {
-    @watches.get(key) == (old @watches).get(key)
-      or ((old @watches).get(key) is some(was)
-        and @watches.get(key) == Watched { ..was, target: none })
-  }
-
-  claim @watches.has_queued_in_order(old @watches)
 
   // The limit is README.md's, and is written out so that the code's constants can't change it.
   claim @tasks.blocks.reserved_words

@@ -94,6 +94,13 @@ pub spec fn Watches.has_ended(self, was: Watches, has_died: fn(Target) -> Bool) 
   }
 }
 
+pub spec fn Watches.has_at_most_ended(self, was: Watches) -> Bool {
+  every key: Key {
+    @get(key) == was.get(key)
+      or (was.get(key) is some(watched) and @get(key) == Watched { ..watched, target: none })
+  }
+}
+
 // Whether the new notices come after the old ones, in the order that their watches were made.
 pub spec fn Watches.has_queued_in_order(self, was: Watches) -> Bool {
   (every key: Key {
