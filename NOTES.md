@@ -52,14 +52,9 @@ None.
 - The process needn't get smaller after every burst. The promise is the limit on
   `reserved_stack_words`, and the allocator decides what the system gets back. The package uses no
   foreign code.
-- The tables of tasks, queues, loans and watches stay at their largest size, and reuse their entries.
-  They aren't counted in `reserved_words`.
-- An object dies in the collection that frees it. A record dies in the first collection after the
-  watch was made that finds it dead, or when its frame returns or its task finishes. A watch that has
-  ended stays so, but a dead record can be watched anew.
-- Notices come in the order that their watches ended, and those that ended in one call in the order
-  that they were made. A notice waits until it's taken or cancelled.
-- Taking its notice or cancelling it releases a watch, which is then refused as `no_such_watch`.
+- The tables of tasks, queues, loans and watches stay at their largest size, and reuse their
+  entries. They aren't counted in `reserved_words`.
+- A record that a collection has found dead can be watched anew.
 - A watch pins nothing, wakes no task, and changes no `Report`, size, order in a queue or refusal.
 - A collection with little to do stays quick however many watches there are. On average, a return or
   a finish only pays for the watches that it ends, and the calls on watches take constant time.

@@ -187,8 +187,8 @@ rare.
   for dead cycles where they led. If that's getting long, it traces the whole heap instead. Either
   way, it frees every object that can't be reached.
 - **Watches** (core/watches.stet). Each is listed under its object, or under its record, frame and
-  task. A collection looks up just the new objects, the freed ones and the dead records of the stacks
-  that it traced, unless it traced the whole heap.
+  task. A collection looks up just the new objects, the freed ones and the dead records of the
+  stacks that it traced, unless it traced the whole heap.
 
 ## What's proved, and what's tested
 Each proof is for all inputs, and for the calls that return or are refused. The package's own
@@ -221,8 +221,8 @@ indexes and sums are checked at run time where they aren't proved.
   Until a watch ends, `watched_link` gives the object or the task, and the offset, that was watched.
   That the link is fresh, and that its memory hasn't been reused, are only tested.
 - **The calls on watches** change no object, loan or queue, and move, resize and wake no task.
-  Watching a record may fill in a cache in its stack, so that proof leaves out the stacks' words. That
-  watches change nothing that a later collection frees or reports is only tested.
+  Watching a record may fill in a cache in its stack, so that proof leaves out the stacks' words.
+  That watches change nothing that a later collection frees or reports is only tested.
 - **Refusals.** A refused call changes no task, stack, queue, loan, watch, object or link, with two
   gaps that are only tested. It may have the next collection trace its task, which should change no
   answer. And a `write` that's refused as `:would_dangle` between two records of one stack may fill
@@ -240,8 +240,8 @@ indexes and sums are checked at run time where they aren't proved.
 | Ending watches in a collection | It ends just those on the records that it's told are dead, and on the objects that weren't kept. | It's told of each dead record that's watched. Each freed object that's watched is listed as new or as freed, unless the whole heap was traced. |
 
 So "a dead record keeps nothing alive" and "nothing reachable is freed" are proved for each of those
-steps, and not from one end of `collect` to the other. So is "a watch ends exactly when its object or
-record dies".
+steps, and not from one end of `collect` to the other. So is "a watch ends exactly when its object
+or record dies".
 
 **Only tested** are the last column, the allocators, reading and writing, the order of a queue, the
 numbers in a `Report`, and when the other refusals happen.
