@@ -1,7 +1,9 @@
 # Notes
 
 ## Open questions
-None.
+- The tail call's ticket doesn't say what happens if the old frame is still needed. Rules 5 and 6
+  decide it: an argument that links into that frame is refused as `would_dangle`, and a loan from it
+  as `lent_out`. A function that passes on its own record has to use `call`. Is that what's wanted?
 
 ## Rules that must always hold
 1. Nothing that a task can still reach is freed or changed by a collection.
@@ -22,13 +24,18 @@ None.
 9. A watch keeps nothing alive.
 10. A watch only ever leads to the field that was watched, and never to memory that was freed or
     reused.
+11. A task can make any number of tail calls without its stack getting deeper.
+12. A tail call changes nothing in the frames below the one that it replaces.
 
 ## Other rules
 - A record that nothing points at is dead, even if its frame could still name it. A function that
   will use a record again has to keep a link to it in a live slot.
 - SPEC.md's "well below its size" is less than a quarter.
-- A task with a loan may run, but a call that would have to move its stack is refused. It keeps its
-  size while it sleeps, and `lend` doesn't shrink it.
+- A task with a loan may run, but a call or a tail call that would have to move its stack is
+  refused. It keeps its size while it sleeps, and `lend` doesn't shrink it.
+- A tail call ends the watches on the old frame's records, as a return does, even if the new frame
+  is of the same function.
+- A sleeper with no frame has its tail call refused as `asleep`, as its return is.
 - A stack that isn't lent out may move outside a collection.
 - To give memory back, a collection may move any stack that isn't lent out, even a well-used one
   whose task stayed asleep. That changes no size, no order in a queue and no number in a `Report`.
@@ -56,5 +63,6 @@ None.
   entries. They aren't counted in `reserved_words`.
 - A record that a collection has found dead can be watched anew.
 - A watch pins nothing, wakes no task, and changes no `Report`, size, order in a queue or refusal.
-- A collection with little to do stays quick however many watches there are. On average, a return or
-  a finish only pays for the watches that it ends, and the calls on watches take constant time.
+- A collection with little to do stays quick however many watches there are. On average, a return, a
+  tail call or a finish only pays for the watches that it ends, and the calls on watches take
+  constant time.
