@@ -176,16 +176,12 @@ pub inline fn Runtime.call(edit self, task: Task, function: Function, arguments:
   @select(task)
   @check_awake()
   site = @layouts.sites[function.site]
-  is_too_long = Int(@tasks.current.stack.top) + site.words > @tasks.limit
-  if is_too_long and @tasks.current.stack.used() + site.words > max_words { fail Refusal.bad_size }
+  is_too_long = @needs_room(site.words)
   if arguments.size > site.slots { fail Refusal.no_such_slot }
   for argument in arguments { @check_usable(argument) }
   prove every argument in arguments { not (old self).holds_stale(argument) }
   if is_too_long { @tasks.grow(site.words) }
-
-  @tasks.push(site)
-  first_slot = Int(@tasks.current.stack.frame) + 1
-  for index, argument in arguments { @store(first_slot + index, argument) }
+  @push_frame(site, arguments)
 }
 
 // Pops the top frame. It hands the result back in a form that isn't stale, for the caller to store.
@@ -213,28 +209,56 @@ pub inline fn Runtime.leave(edit self, task: Task, value: Value = :number(0)) ->
 
   @select(task)
   @check_awake()
-  frames = @tasks.current.stack
-  if frames.site == no_site { fail Refusal.no_frame }
-  @check_usable(value)
-  if value is :link(link) and not @is_in_heap(link) and offset_in(frames, link) > frames.frame {
-    fail Refusal.would_dangle
-  }
-
-  if frames.loans > 0 {
-    if @loans.has_any_from(@tasks.key.index, frames.frame) { fail Refusal.lent_out }
-  }
-
-  frame = Int(frames.frame) - frames.block.start
-  if @watches.may_have_any_in(@tasks.key.index, frame) {
-    @watches.end_frame(@tasks.key.index, frame)
-  }
-
-  @tasks.pop(@layouts)
+  if @tasks.current.stack.site == no_site { fail Refusal.no_frame }
+  @check_outlives_frame(value)
+  @check_frame_not_lent()
+  @pop_frame()
   if value is :link(link) and not @is_in_heap(link) {
     return :link(Link { ..link, stamp: @tasks.current.stamp })
   }
 
   value
+}
+
+// Returns whether the current stack has to grow for this many more words, and fails if no stack
+// could hold them.
+inline fn Runtime.needs_room(self, words: Int) -> Bool {
+  is_too_long = Int(@tasks.current.stack.top) + words > @tasks.limit
+  if is_too_long and @tasks.current.stack.used() + words > max_words { fail Refusal.bad_size }
+  is_too_long
+}
+
+// Checks that the current task may keep a value once its top frame has gone.
+inline fn Runtime.check_outlives_frame(self, value: Value) {
+  @check_usable(value)
+  frames = @tasks.current.stack
+  if value is :link(link) and not @is_in_heap(link) and offset_in(frames, link) > frames.frame {
+    fail Refusal.would_dangle
+  }
+}
+
+inline fn Runtime.check_frame_not_lent(self) {
+  frames = @tasks.current.stack
+  if frames.loans > 0 {
+    if @loans.has_any_from(@tasks.key.index, frames.frame) { fail Refusal.lent_out }
+  }
+}
+
+// The frame has to fit, and the arguments have to be ones that it may keep.
+inline fn Runtime.push_frame(edit self, site: Site, arguments: [Value]) {
+  @tasks.push(site)
+  first_slot = Int(@tasks.current.stack.frame) + 1
+  for index, argument in arguments { @store(first_slot + index, argument) }
+}
+
+// The top frame's records die with it, so this ends their watches.
+inline fn Runtime.pop_frame(edit self) {
+  frame = Int(@tasks.current.stack.frame) - @tasks.current.stack.block.start
+  if @watches.may_have_any_in(@tasks.key.index, frame) {
+    @watches.end_frame(@tasks.key.index, frame)
+  }
+
+  @tasks.pop(@layouts)
 }
 
 // Says which of its function's safepoints the top frame is at, and so which slots are live.
