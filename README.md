@@ -39,7 +39,7 @@ or a link. Sizes are in words of 8 bytes.
 | To | Call |
 |-|-|
 | Describe a function's frame | `declare(layout)` |
-| Run tasks | `spawn()`, `call(task, function, arguments)`, `leave(task, value)`, `finish(task)` |
+| Run tasks | `spawn()`, `call(task, function, arguments)`, `tail_call(task, function, arguments)`, `leave(task, value)`, `finish(task)` |
 | Use the top frame | `slot(task, i)`, `set_slot(task, i, value)`, `record(task, i)` |
 | Say which slots are live | `reach(task, safepoint)` |
 | Use records and objects | `allocate(fields)`, `read(link, i)`, `write(link, i, value)`, `field(link, i)` |

@@ -96,10 +96,18 @@ pub type Runtime {
     }
   }
   // No other call makes, ends or releases a watch.
-  claim every pub method except [watch, unwatch, take_notice, leave, finish, collect, lent_words] {
-    identical(@watches, old @watches)
-  }
-  // A return, a finish or a collection may end a watch, but doesn't otherwise change one.
+  claim every pub method except [
+    watch,
+    unwatch,
+    take_notice,
+    leave,
+    tail_call,
+    finish,
+    collect,
+    lent_words,
+  ] { identical(@watches, old @watches) }
+  // A return, a tail call, a finish or a collection may end a watch, but doesn't otherwise change
+  // one.
   claim every pub method except [watch, unwatch, take_notice, lent_words] {
     @watches.has_at_most_ended(old @watches) and @watches.has_queued_in_order(old @watches)
   }
@@ -218,6 +226,26 @@ pub inline fn Runtime.leave(edit self, task: Task, value: Value = :number(0)) ->
   }
 
   value
+}
+
+// Puts a new frame in the place of the top one, with the arguments in its first slots. The old
+// frame goes as it does in a return, so it mustn't be lent out, and no argument may link into it.
+pub inline fn Runtime.tail_call(edit self, task: Task, function: Function, arguments: [Value] = [])
+    fails Refusal {
+  @select(task)
+  @check_awake()
+  if @tasks.current.stack.site == no_site { fail Refusal.no_frame }
+  site = @layouts.sites[function.site]
+  extra_words = Int(site.words) - @tasks.current.stack.frame_words()
+  is_too_long = @needs_room(extra_words)
+  if arguments.size > site.slots { fail Refusal.no_such_slot }
+  for argument in arguments { @check_outlives_frame(argument) }
+  @check_frame_not_lent()
+
+  // Growing may be refused too, so it comes while the old frame is still there.
+  if is_too_long { @tasks.grow(extra_words) }
+  @pop_frame()
+  @push_frame(site, arguments)
 }
 
 // Returns whether the current stack has to grow for this many more words, and fails if no stack
@@ -453,7 +481,7 @@ pub fn Runtime.wake(edit self, task: Task) fails Refusal {
 
 // Lends a record to something that the collector can't see, such as a pending read from a device.
 // Until the loan is given back, the record stays alive and at the same address. If it's in a stack,
-// that stack can't shrink or grow, and the record's frame can't return.
+// that stack can't shrink or grow, and the record's frame can't return or be replaced.
 //
 // `fields` is how many words `lent_words` gives, from the link's field on. By default that's the
 // rest of the record. Both calls look at each of them, so lend a long buffer a piece at a time.
@@ -526,7 +554,7 @@ fn Runtime.lent(self, loan: Loan) -> Lent { @loans.get(loan.key) else fail Refus
 
 // Watches the heap object or the stack record that a link points into, without keeping it alive.
 // The watch ends when a collection frees the object or finds the record dead, or when the record's
-// frame returns or its task finishes. It then gives one notice, which has this number.
+// frame returns or is replaced, or its task finishes. It then gives one notice, with this number.
 pub fn Runtime.watch(edit self, link: Link, number: u64) -> ignorable Watch fails Refusal {
   claim if (old self).is_stale(link) { fails :stale_link }
   claim if (old self).is_fresh(link) { succeeds }

@@ -46,6 +46,7 @@ pub fn Stack.empty_in(block: Block) -> Stack {
 
 pub fn Stack.location(self) -> Location { Location { span: @block.span, start: @block.start } }
 pub fn Stack.used(self) -> Int { Int(@top) - @block.start }
+pub fn Stack.frame_words(self) -> Int { Int(@top) - @frame }
 
 // A frame's first word is like a return address. It holds its caller's site and size, and no
 // offset, so only links have to be corrected after a move.

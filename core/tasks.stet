@@ -400,15 +400,15 @@ inline fn Tasks.update_limit(edit self) {
   @limit = min(Int(block.start) + @current.size, block.end)
 }
 
-// Makes room for a frame that would go past the limit.
-pub fn Tasks.grow(edit self, frame_words: Int) {
+// Makes room for more words, which would go past the limit.
+pub fn Tasks.grow(edit self, extra_words: Int) {
   claim if fails { identical(self, old self) }
   claim @key == old @key and @current.stamp == old @current.stamp
   claim @current.stack.used() == (old self).current.stack.used()
   claim @current.size == old @current.size
-    or @current.stack.used() + frame_words
+    or @current.stack.used() + extra_words
       <= @current.size
-      < 2 * (@current.stack.used() + frame_words)
+      < 2 * (@current.stack.used() + extra_words)
   claim every index: Int {
     if (old self).state(index) is some(was) {
       @state(index) is some(now)
@@ -418,7 +418,7 @@ pub fn Tasks.grow(edit self, frame_words: Int) {
   }
 
   if @current.stack.loans > 0 { fail Refusal.lent_out }
-  needed = @current.stack.used() + frame_words
+  needed = @current.stack.used() + extra_words
   size = sizing.grown(@current.size, needed)
   @stack_words += size - @current.size
   @current.size = u32(size)

@@ -185,7 +185,7 @@ pub spec fn Target.is_in_frame(self, task: Int, frame: Int) -> Bool {
   self is :record(record) and record.task == task and record.frame == frame
 }
 
-// Ends the watches in a task's top frame, as it returns.
+// Ends the watches in a task's top frame, as it returns or is replaced.
 pub fn Watches.end_frame(edit self, task: Int, frame: Int) {
   spec is_top = every index: Int {
     if (old self).target_at(index) is some(:record(record)) and record.task == task {
