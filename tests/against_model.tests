@@ -178,6 +178,28 @@ fn World.call(edit self, task: Int) {
   }
 }
 
+fn World.tail_call(edit self, task: Int) {
+  index = @rng.below(@layouts.size)
+  layout = @layouts[index]
+  arguments = List.filled_by(min(@rng.below(3), layout.slots), _ => @pick(task))
+  state = @plain.tasks[task]
+  top = state.frames.size - 1
+  words_below = state.frames.first_items(max(top, 0)).sum(frame => frame_words(frame.layout))
+  must_grow = words_below + frame_words(layout) > state.block_words
+  reasons: List<(Refusal, Bool)> = [
+    (:asleep, @plain.is_asleep(task)),
+    (:no_frame, top < 0),
+    (:lent_out, @plain.has_lent(task, top) or (must_grow and @plain.has_lent(task))),
+    (:would_dangle, arguments.any(both => @plain.would_dangle(both.held, task, top - 1))),
+  ]
+
+  values = arguments.map(both => both.value)
+  if succeeds_unless(reasons, () => @runtime.tail_call(@tasks[task], @functions[index], values)) {
+    @expect_stale(task)
+    @plain.tail_call(task, layout, arguments.map(both => both.held))
+  }
+}
+
 fn World.leave(edit self, task: Int, answer: Both) {
   top = @plain.tasks[task].frames.size - 1
   reasons: List<(Refusal, Bool)> = [
@@ -372,7 +394,7 @@ fn World.work(edit self) {
   for link in @stale.last_items(20) { expect @runtime.read(link, 0) fails :stale_link }
   if @rng.below(25) == 0 { @busy[@rng.below(@busy.size)] = @rng.below(@tasks.size) }
   task = @busy_task()
-  match @rng.below(100) {
+  match @rng.below(110) {
     0..=17 => @call(task)
     18..=26 => @leave(task, @pick(task))
     // Returning from several frames at once leaves a stack that has to shrink.
@@ -392,6 +414,7 @@ fn World.work(edit self) {
     87..=88 => @lend(@pick(task))
     89..=93 => if not @loans.is_empty() { @give_back(@rng.below(@loans.size)) }
     94 => @restart(task)
+    95..=104 => @tail_call(task)
     else => @collect()
   }
 }
@@ -623,6 +646,14 @@ fn World.misuse(edit self, mistakes: Mistakes, index: Int) {
   if has_frame {
     refused(:asleep, is_asleep, :bad_size, () => runtime.call(task, mistakes.huge))
     refused(:asleep, is_asleep, :stale_link, () => { runtime.leave(task, :link(stale)) })
+    refused(:asleep, is_asleep, :stale_link, () => runtime.tail_call(task, function, [
+      :link(stale),
+    ]))
+    refused(:asleep, is_asleep, :no_such_slot, () => {
+      runtime.tail_call(task, function, [:number(1), :number(2), :number(3)])
+    })
+  } else {
+    refused(:asleep, is_asleep, :no_frame, () => runtime.tail_call(task, function))
   }
 
   for both in @kept {

@@ -79,6 +79,11 @@ pub fn Model.leave(edit self, task: Int) {
   @end_watches(frame.records)
 }
 
+pub fn Model.tail_call(edit self, task: Int, layout: Layout, arguments: [Held]) {
+  @leave(task)
+  @call(task, layout, arguments)
+}
+
 pub fn Model.finish(edit self, task: Int) {
   @wake(task)
   records = @tasks[task].frames.flat_map(frame => frame.records)
