@@ -176,6 +176,34 @@ fn taking_turns() {
   })
 }
 
+// A server's loop, which passes on a link to its caller's record and a count of its requests.
+fn looping(depth: Int) {
+  turns = 10_000_000
+  var runtime = Runtime.new()
+  function = runtime.declare(Layout { slots: 2, records: [2], safepoints: [[0, 1]] })
+  task = runtime.spawn()
+  for _ in 1..depth { runtime.call(task, function) }
+  runtime.write(runtime.record(task, 0), 0, :number(7))
+  runtime.call(task, function, [:link(runtime.record(task, 0))])
+  before = runtime.stack_usage(task)
+  timed("{turns} returns and calls, {depth} frames deep", () => {
+    for turn in 0..turns {
+      state = runtime.leave(task, runtime.slot(task, 0))
+      runtime.call(task, function, [state, :number(u64(turn))])
+    }
+  })
+
+  timed("{turns} tail calls there", () => {
+    for turn in 0..turns {
+      runtime.tail_call(task, function, [runtime.slot(task, 0), :number(u64(turns + turn))])
+    }
+  })
+
+  check(runtime.stack_usage(task) == before, "a loop's stack has changed its size")
+  check(runtime.read(link_in(runtime.slot(task, 0)), 0) == :number(7), "a loop's link")
+  check(runtime.slot(task, 1) == :number(u64(2 * turns - 1)), "a loop's count")
+}
+
 fn old_objects() {
   count = 20_000_000
   var runtime = Runtime.new()
@@ -259,6 +287,8 @@ fn main() {
   scattered_heap()
   changing_ring()
   taking_turns()
+  looping(2)
+  looping(1_000_000)
   old_objects()
   tiny_programs()
   watching_tasks()

@@ -10,7 +10,7 @@ const buffer_fields = 1 << 21
 const many = 1 << 18
 const piece = 8
 
-type Job = use_fields | store_link | borrow_words | call | sleep | spawn | open_queue
+type Job = use_fields | store_link | borrow_words | call | tail_call | sleep | spawn | open_queue
 
 // The task is `many` frames deep, and its first frame has a long buffer. There's another in the
 // heap. The queue has `many` sleepers, and as many loans are out.
@@ -62,6 +62,10 @@ fn Large.work(edit self, job: Job, slot: Int, round: Int) {
       @runtime.set_slot(@task, 1, :link(@runtime.record(@task, 0)))
       expect @runtime.leave(@task, number) == number
     }
+    :tail_call => {
+      @runtime.tail_call(@task, @function, [:link(@buffer(0)), :link(@buffer(1))])
+      expect @runtime.stack_usage(@task).used_words == buffer_fields + 2 + 5 * (many + 1)
+    }
     :sleep => {
       @runtime.wait(@task, @queue, :link(field))
       waiter = @runtime.first_waiter(@queue) else panic("the queue has sleepers")
@@ -106,7 +110,7 @@ test "a collection with nothing to give back stays quick, even where loans hold 
   expect runtime.usage().reserved_stack_words == 200 * 8192
 }
 
-type WatchJob = watch | follow | cancel | take_notice | call | spawn | collect
+type WatchJob = watch | follow | cancel | take_notice | call | spawn | tail_call | collect
 
 // An old object and a record have `many` watches each, and as many notices are waiting.
 test "a small job stays quick, however many watches there are on one thing" {
@@ -137,6 +141,12 @@ test "a small job stays quick, however many watches there are on one thing" {
         runtime.call(caller, function)
         watch = runtime.watch(runtime.record(caller, 0), 0)
         if job is :call { runtime.leave(caller) } else { runtime.finish(caller) }
+        expect runtime.watched_link(watch) is none
+      }
+      :tail_call => {
+        if round == 0 { runtime.call(task, function) }
+        watch = runtime.watch(runtime.record(task, 0), 0)
+        runtime.tail_call(task, function)
         expect runtime.watched_link(watch) is none
       }
       // The task is traced each time.
