@@ -144,6 +144,24 @@ spec fn Runtime.has_retired_links_to(self, index: Int, was: Runtime) -> Bool {
   }
 }
 
+// Whether a loan is out from what was this task's top frame.
+spec fn Runtime.has_lent_top_frame(self, index: Int, was: Runtime) -> Bool {
+  any key: Key {
+    @loans.get(key) is some(lent)
+      and lent.owner == index
+      and was.tasks.state(index)?.stack.frame == lent.frame
+  }
+}
+
+// Whether just the watches in what was this task's top frame have ended.
+spec fn Runtime.has_ended_top_watches(self, index: Int, was: Runtime) -> Bool {
+  was.tasks.state(index) is some(state)
+    and @watches.has_ended(
+      was.watches,
+      target => target.is_in_frame(index, state.stack.words_below()),
+    )
+}
+
 pub fn Runtime.new() -> Runtime { Runtime {} }
 
 // The calls that a task makes all the time are inlined, and handle just the current task and small
@@ -189,7 +207,15 @@ pub inline fn Runtime.call(edit self, task: Task, function: Function, arguments:
   for argument in arguments { @check_usable(argument) }
   prove every argument in arguments { not (old self).holds_stale(argument) }
   if is_too_long { @tasks.grow(site.words) }
-  @push_frame(site, arguments)
+
+  @tasks.push(site)
+  prove every index: Int {
+    if (old @tasks).state(index) is some(was) and @tasks.state(index) is some(now) {
+      now.has_only_grown_to_fit(was)
+    }
+  }
+
+  @store_arguments(arguments)
 }
 
 // Pops the top frame. It hands the result back in a form that isn't stale, for the caller to store.
@@ -200,19 +226,11 @@ pub inline fn Runtime.leave(edit self, task: Task, value: Value = :number(0)) ->
   claim if fails :lent_out { @loans.count_from(@tasks.key.index) > 0 }
 
   // A frame doesn't return while a loan from it is out.
-  claim every key: Key {
-    if succeeds and @loans.get(key) is some(lent) and lent.owner == @tasks.key.index {
-      (old @tasks).state(lent.owner)?.stack.frame != lent.frame
-    }
-  }
+  claim if succeeds { not @has_lent_top_frame(@tasks.key.index, old self) }
 
   // It ends the watches in the top frame, and no others.
   claim if succeeds and (old @watches).has_true_limits() {
-    (old @tasks).state(@tasks.key.index) is some(was)
-      and @watches.has_ended(
-        old @watches,
-        target => target.is_in_frame(@tasks.key.index, was.stack.frame - was.stack.block.start),
-      )
+    @has_ended_top_watches(@tasks.key.index, old self)
   }
 
   @select(task)
@@ -220,7 +238,9 @@ pub inline fn Runtime.leave(edit self, task: Task, value: Value = :number(0)) ->
   if @tasks.current.stack.site == no_site { fail Refusal.no_frame }
   @check_outlives_frame(value)
   @check_frame_not_lent()
-  @pop_frame()
+
+  @end_frame_watches()
+  @tasks.pop(@layouts)
   if value is :link(link) and not @is_in_heap(link) {
     return :link(Link { ..link, stamp: @tasks.current.stamp })
   }
@@ -232,6 +252,35 @@ pub inline fn Runtime.leave(edit self, task: Task, value: Value = :number(0)) ->
 // frame goes as it does in a return, so it mustn't be lent out, and no argument may link into it.
 pub inline fn Runtime.tail_call(edit self, task: Task, function: Function, arguments: [Value] = [])
     fails Refusal {
+  spec index = (old self).index_of(task)
+
+  claim if succeeds { @has_retired_links_to(index, old self) }
+  claim if any argument in arguments { (old self).holds_stale(argument) } { fails }
+  claim if fails :lent_out { @loans.count_from(index) > 0 }
+  claim if succeeds { not @has_lent_top_frame(index, old self) }
+  claim if succeeds and (old @watches).has_true_limits() { @has_ended_top_watches(index, old self) }
+
+  // The new frame starts where the old one did, and the size only changes if it doesn't fit there.
+  claim if succeeds {
+    (old @tasks).state(index) is some(was)
+      and @tasks.state(index) is some(now)
+      and now.stack.words_below() == was.stack.words_below()
+      and now.stack.used() == was.stack.words_below() + @layouts.sites[function.site].words
+      and (now.size == was.size or now.stack.used() > was.size)
+  }
+
+  // Unless the stack had to move, each word below that frame is as it was, and so is its caller.
+  claim if succeeds and @tasks.block_of(index) == (old @tasks).block_of(index) {
+    @tasks.has_lower_frames_of(index, old @tasks)
+  }
+
+  // No argument links into the frame that has gone.
+  claim every argument in arguments {
+    if succeeds and argument is :link(link) and not (old self).is_in_heap(link) {
+      (old @tasks).state(index) is some(was) and offset_in(was.stack, link) <= was.stack.frame
+    }
+  }
+
   @select(task)
   @check_awake()
   if @tasks.current.stack.site == no_site { fail Refusal.no_frame }
@@ -240,12 +289,17 @@ pub inline fn Runtime.tail_call(edit self, task: Task, function: Function, argum
   is_too_long = @needs_room(extra_words)
   if arguments.size > site.slots { fail Refusal.no_such_slot }
   for argument in arguments { @check_outlives_frame(argument) }
+  prove every argument in arguments { not (old self).holds_stale(argument) }
   @check_frame_not_lent()
 
   // Growing may be refused too, so it comes while the old frame is still there.
   if is_too_long { @tasks.grow(extra_words) }
-  @pop_frame()
-  @push_frame(site, arguments)
+  prove (old @tasks).state(index)?.stack.words_below() == @tasks.current.stack.words_below()
+
+  @end_frame_watches()
+  @tasks.pop(@layouts)
+  @tasks.push(site)
+  @store_arguments(arguments)
 }
 
 // Returns whether the current stack has to grow for this many more words, and fails if no stack
@@ -272,21 +326,20 @@ inline fn Runtime.check_frame_not_lent(self) {
   }
 }
 
-// The frame has to fit, and the arguments have to be ones that it may keep.
-inline fn Runtime.push_frame(edit self, site: Site, arguments: [Value]) {
-  @tasks.push(site)
+// Fills a new frame's first slots. The values have to be ones that it may keep.
+inline fn Runtime.store_arguments(edit self, arguments: [Value]) {
+  claim @has_all_but_tasks_of(old self) and @tasks.has_only_changed_top_words(old @tasks)
+
   first_slot = Int(@tasks.current.stack.frame) + 1
   for index, argument in arguments { @store(first_slot + index, argument) }
 }
 
-// The top frame's records die with it, so this ends their watches.
-inline fn Runtime.pop_frame(edit self) {
+// The top frame is about to go, and its records die with it.
+inline fn Runtime.end_frame_watches(edit self) {
   frame = Int(@tasks.current.stack.frame) - @tasks.current.stack.block.start
   if @watches.may_have_any_in(@tasks.key.index, frame) {
     @watches.end_frame(@tasks.key.index, frame)
   }
-
-  @tasks.pop(@layouts)
 }
 
 // Says which of its function's safepoints the top frame is at, and so which slots are live.

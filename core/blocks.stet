@@ -22,6 +22,11 @@ pub inline fn Span.store(edit self, at: Int, word: Word) {
   @tags[at] = word.tag
 }
 
+pub spec fn Span.has_words_before(self, end: Int, was: Span) -> Bool {
+  @words.size == was.words.size
+    and every at in 0..min(end, @words.size) { @load(at) == was.load(at) }
+}
+
 // `start` and `end` are offsets in the span with that number. Span 0 has no words, so the default
 // block is an empty one.
 pub data Block { span: u32 = 0, start: u32 = 0, end: u32 = 0 }

@@ -47,6 +47,7 @@ pub fn Stack.empty_in(block: Block) -> Stack {
 pub fn Stack.location(self) -> Location { Location { span: @block.span, start: @block.start } }
 pub fn Stack.used(self) -> Int { Int(@top) - @block.start }
 pub fn Stack.frame_words(self) -> Int { Int(@top) - @frame }
+pub spec fn Stack.words_below(self) -> Int { @frame - @block.start }
 
 // A frame's first word is like a return address. It holds its caller's site and size, and no
 // offset, so only links have to be corrected after a move.
@@ -65,6 +66,8 @@ const usual_frame_words = 64
 
 // Adds a frame whose slots and fields are all 0.
 pub inline fn Stack.push(edit self, edit span: Span, site: Site) {
+  claim span.has_words_before(old @top, old span)
+
   start = Int(@top)
   if site.words <= usual_frame_words and start + usual_frame_words <= @block.end {
     edit cleared = span.tags[start..start + usual_frame_words]

@@ -245,6 +245,22 @@ pub spec fn Tasks.has_all_but_words_of(self, was: Tasks) -> Bool {
     and @last_stamp == was.last_stamp
 }
 
+// Whether each word below a task's top frame is as it was, and so is the header that leads there.
+pub spec fn Tasks.has_lower_frames_of(self, index: Int, was: Tasks) -> Bool {
+  frames = was.state(index)?.stack else return false
+  (after, before, span) = (@all_blocks(), was.all_blocks(), frames.block.span)
+  after.word_at(span, frames.frame)?.bits == before.word_at(span, frames.frame)?.bits
+    and every at in frames.block.start..frames.frame {
+      after.word_at(span, at) == before.word_at(span, at)
+    }
+}
+
+// Whether nothing has changed but words after the header of the current task's top frame.
+pub spec fn Tasks.has_only_changed_top_words(self, was: Tasks) -> Bool {
+  identical(self, Tasks { ..was, span: @span })
+    and @span.has_words_before(@current.stack.frame + 1, was.span)
+}
+
 pub inline fn Tasks.select(edit self, key: Key, layouts: Layouts, objects: Heap) {
   if key.serial != @key.serial { @select_other(key, layouts, objects) }
 }
@@ -405,6 +421,13 @@ pub fn Tasks.grow(edit self, extra_words: Int) {
   claim if fails { identical(self, old self) }
   claim @key == old @key and @current.stamp == old @current.stamp
   claim @current.stack.used() == (old self).current.stack.used()
+  claim @current.stack.words_below() == (old self).current.stack.words_below()
+  claim @current.size == old @current.size
+    or @current.stack.used() + extra_words > old @current.size
+  claim if @current.stack.block == old @current.stack.block {
+    @current.stack == old @current.stack and identical(@all_blocks(), (old self).all_blocks())
+  }
+
   claim @current.size == old @current.size
     or @current.stack.used() + extra_words
       <= @current.size
