@@ -12,7 +12,7 @@ import ./core/pool { Key }
 import ./core/refusal
 import ./core/stack { Stack }
 import ./core/tags { Word }
-import ./core/tasks { Tasks }
+import ./core/tasks { TaskState, Tasks }
 import ./core/watches { Record, Target, Watched, Watches }
 
 pub type Layout = layouts.Layout
@@ -209,12 +209,6 @@ pub inline fn Runtime.call(edit self, task: Task, function: Function, arguments:
   if is_too_long { @tasks.grow(site.words) }
 
   @tasks.push(site)
-  prove every index: Int {
-    if (old @tasks).state(index) is some(was) and @tasks.state(index) is some(now) {
-      now.has_only_grown_to_fit(was)
-    }
-  }
-
   @store_arguments(arguments)
 }
 
@@ -291,14 +285,15 @@ pub inline fn Runtime.tail_call(edit self, task: Task, function: Function, argum
   for argument in arguments { @check_outlives_frame(argument) }
   prove every argument in arguments { not (old self).holds_stale(argument) }
   @check_frame_not_lent()
+  spec selected = @tasks.current
+  prove @tasks.key.index == index
+    and (old @tasks).state(index) == TaskState { ..selected, stamp: 0 }
 
   // Growing may be refused too, so it comes while the old frame is still there.
   if is_too_long { @tasks.grow(extra_words) }
-  prove (old @tasks).state(index)?.stack.words_below() == @tasks.current.stack.words_below()
 
   @end_frame_watches()
-  @tasks.pop(@layouts)
-  @tasks.push(site)
+  @tasks.replace_frame(site)
   @store_arguments(arguments)
 }
 

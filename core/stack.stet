@@ -89,6 +89,15 @@ pub inline fn Stack.pop(edit self, span: Span) {
   @site = caller.site
 }
 
+// Puts a frame whose slots and fields are all 0 in the place of the top one.
+pub inline fn Stack.replace_frame(edit self, edit span: Span, site: Site) {
+  claim @frame == old @frame and @frame_words() == site.words
+  claim span.has_words_before(@frame, old span) and span.words[@frame] == (old span).words[@frame]
+
+  @pop(span)
+  @push(edit span, site)
+}
+
 // Returns a link to the first field of one of the top frame's records, as if the block began at 0.
 pub inline fn Stack.record(self, record: PlacedRecord) -> Pointer {
   Pointer.new(@frame - @block.start + record.start, record.fields)

@@ -336,6 +336,8 @@ inline fn Tasks.swap_span(edit self) {
 pub inline fn Tasks.push(edit self, site: Site) {
   proved require @key != nobody
   claim @has_retired((old self).current.stamp)
+  claim @current.stack.words_below() == (old self).current.stack.used()
+  claim @current.stack.used() == (old self).current.stack.used() + site.words
 
   @current.stack.push(edit @span, site)
   @top_site = site
@@ -348,6 +350,16 @@ pub inline fn Tasks.pop(edit self, layouts: Layouts) {
 
   @current.stack.pop(@span)
   @top_site = layouts.sites[@current.stack.site]
+  @current.stamp = @new_stamp()
+}
+
+pub inline fn Tasks.replace_frame(edit self, site: Site) {
+  proved require @key != nobody
+  claim @has_retired((old self).current.stamp)
+  claim @has_lower_frames_of(@key.index, old self)
+
+  @current.stack.replace_frame(edit @span, site)
+  @top_site = site
   @current.stamp = @new_stamp()
 }
 
