@@ -205,7 +205,6 @@ pub inline fn Runtime.call(edit self, task: Task, function: Function, arguments:
   is_too_long = @needs_room(site.words)
   if arguments.size > site.slots { fail Refusal.no_such_slot }
   for argument in arguments { @check_usable(argument) }
-  prove every argument in arguments { not (old self).holds_stale(argument) }
   if is_too_long { @tasks.grow(site.words) }
 
   @tasks.push(site)
@@ -283,7 +282,6 @@ pub inline fn Runtime.tail_call(edit self, task: Task, function: Function, argum
   is_too_long = @needs_room(extra_words)
   if arguments.size > site.slots { fail Refusal.no_such_slot }
   for argument in arguments { @check_outlives_frame(argument) }
-  prove every argument in arguments { not (old self).holds_stale(argument) }
   @check_frame_not_lent()
   spec selected = @tasks.current
   prove @tasks.key.index == index
