@@ -51,18 +51,24 @@ or a link. Sizes are in words of 8 bytes.
 
 A call that breaks one of these rules fails with a `Refusal`, and changes nothing.
 - **A `Link` that you hold goes stale** at the next collection. If it points into a stack, it also
-  goes stale when that task calls or returns. Keep it in a live slot or a field, and read it again.
-  To keep a global, lend a heap object and use `lent_link`.
+  goes stale when that task calls, tail calls or returns. Keep it in a live slot or a field, and
+  read it again. To keep a global, lend a heap object and use `lent_link`.
 - **A record is alive only while something reachable points at it,** even in the top frame. Reading
   a link from a slot or a record that a collection found dead fails with `:dead_link`.
 - **A link to a stack stays with its task:** in the frame that it points at, in a newer frame, or in
   a queue where that task waits. Anything that has to live longer goes in the heap.
-- **A sleeping task can't call or return.**
+- **A sleeping task can't call, tail call or return.**
 - **A stack that's lent out can't move,** so a call that would grow it is refused. The lent
-  record's frame can't return, and its task can't finish.
+  record's frame can't return or be replaced, and its task can't finish.
+- **A tail call replaces the top frame,** so there has to be one, and no argument may link into it.
+  To pass on one of that frame's records, use `call`.
 
 Use a handle or a link only with the Runtime that it came from. That isn't checked, so another
 Runtime's may change the wrong object or task without a refusal, or may panic.
+
+After a `tail_call`, the new frame has the old one's number and returns to the old one's caller, so
+a task can loop that way forever. It starts like any other frame, and the stack only grows if it
+doesn't fit in the old one's place.
 
 A stack's *size* starts at 64 words, and doubles as needed. A collection shrinks it if it's using
 less than a quarter of that, in one step, to a size that it fills at least a quarter of, or else to
@@ -107,8 +113,8 @@ fn main() {
 ```
 
 - **A watch on an object ends** in the collection that frees it. **One on a record ends** in the
-  first later collection that finds it dead, or when its frame returns or its task finishes. It then
-  stays ended, even if the frame uses the record again.
+  first later collection that finds it dead, or when its frame returns, a tail call replaces that
+  frame or its task finishes. It then stays ended, even if the frame uses the record again.
 - **It keeps nothing alive and pins nothing.** Until it ends, `watched_link` gives a fresh link to
   the field that was watched, which you can store like any other. After that, it gives none.
 - **Each watch that ends gives one notice,** which waits until you take it. Notices come in the order
@@ -160,6 +166,8 @@ x86-64 machine, whose speed varies by up to half.
 | Freeing that ring | 15 ms | 3 ms |
 | A call and a return, for a different task each time | 46 ns | 40 ns |
 | The same, with a wake and a sleep | 69 ns | 44 ns |
+| A tail call in one task, which is 2 or 1,000,000 frames deep | 13 ns | |
+| A return and a call there | 14 ns | |
 | A write and a read in an object of 2,048 fields or more | 19 ns | 12 ns |
 | A whole Runtime, with one task and one object | 7 us | 5 us |
 | A collection that ends one of 200,000 watches | 2 us | |
@@ -197,8 +205,13 @@ indexes and sums are checked at run time where they aren't proved.
 **Proved of the Runtime, whatever calls came before:**
 - **Loans.** While a loan from a stack is out, no call moves that stack or finishes its task. A call
   is only refused as `:lent_out` while its task has a loan out. The frame that a loan was noted in
-  can't return. Finding that frame, keeping the lent record alive, and not freeing or reusing the
-  stack's block are only tested.
+  can't return or be replaced. Finding that frame, keeping the lent record alive, and not freeing or
+  reusing the stack's block are only tested.
+- **Tail calls.** The new frame starts where the old one did, and the stack then uses just the words
+  below it and its own. The size only changes if that doesn't fit. No argument links into the old
+  frame. If the stack stays in its block, each word below the frame is unchanged, and so is the
+  caller that it returns to. If it has to move, only that step is proved (see the table). What the
+  new frame holds, and that a good tail call is accepted, are only tested.
 - **Sizes.** Only a collection shrinks a stack's size. It does so exactly if the stack is using less
   than a quarter of it, isn't lent out, and is over 64 words, and it leaves room for the frames to
   double. A size that grows holds the frames, and is less than twice what they use. Apart from
@@ -211,15 +224,15 @@ indexes and sums are checked at run time where they aren't proved.
   return over it. The proof is that the check is the limit above, with the true number of lent
   stacks. That compacting always gets under it, and that the totals in `usage` are right, are only
   tested.
-- **Stale links.** A collection makes every link stale, and a call, a return or a finish does that
-  to the links into its own task's stack. A stale link stays stale, and every call refuses it. That
-  a fresh link is accepted, and reaches the right word, is only tested.
-- **Watches.** Only a return, a finish or a collection ends a watch, and a finish ends just those on
-  its task's records. A watch that has ended has one notice, with its number, until that's taken or
-  cancelled. It's then released for good, and no other watch changes. A call puts its notices after
-  the waiting ones, in the order that their watches were made, and `take_notice` gives the first.
-  Until a watch ends, `watched_link` gives the object or the task, and the offset, that was watched.
-  That the link is fresh, and that its memory hasn't been reused, are only tested.
+- **Stale links.** A collection makes every link stale, and a call, a tail call, a return or a
+  finish does that to the links into its own task's stack. A stale link stays stale, and every call
+  refuses it. That a fresh link is accepted, and reaches the right word, is only tested.
+- **Watches.** Only a return, a tail call, a finish or a collection ends a watch, and a finish ends
+  just those on its task's records. A watch that has ended has one notice, with its number, until
+  that's taken or cancelled. It's then released for good, and no other watch changes. A call puts
+  its notices after the waiting ones, in the order that their watches were made, and `take_notice`
+  gives the first. Until a watch ends, `watched_link` gives the object or the task, and the offset,
+  that was watched. That the link is fresh, and that its memory hasn't been reused, are only tested.
 - **The calls on watches** change no object, loan or queue, and move, resize and wake no task.
   Watching a record may fill in a cache in its stack, so that proof leaves out the stacks' words.
   That watches change nothing that a later collection frees or reports is only tested.
@@ -236,7 +249,7 @@ indexes and sums are checked at run time where they aren't proved.
 | Tracing a stack (core/reachable.stet) | It kills each link in a dead slot or an unreachable record, and changes no other slot or field. It lists just the unreachable records as dead. Cycles of records count as unreachable. A safepoint's live slots are the ones that were declared. | The frames are well formed, and each link leads to a record in its own frame or an older one. The records that queues and loans point at were marked first, and no others. |
 | Listing the roots | A task's roots are just the links to the heap that are left in its stack and its queues. A trace of the whole heap gets those of every task. | Each link is listed as often as it's held. A task that hasn't been touched needn't be traced again. Lent objects are added. |
 | Collecting the heap (core/graph.stet) | It keeps just the reachable objects, so dead cycles go too. Their fields are unchanged, and their counts are exact. That holds for updating the counts, and for tracing the whole heap. An update that gives up has freed nothing reachable. | Objects don't overlap, and each link leads to one. The counts have been told of each link that has come or gone. Afterward, only the cells that weren't kept are reused. |
-| Ending watches in a return | It ends just those in the top frame. | Each watch was noted in its record's frame, and none is above the limit that's kept for its task. |
+| Ending watches in a return or a tail call | It ends just those in the top frame. | Each watch was noted in its record's frame, and none is above the limit that's kept for its task. |
 | Ending watches in a collection | It ends just those on the records that it's told are dead, and on the objects that weren't kept. | It's told of each dead record that's watched. Each freed object that's watched is listed as new or as freed, unless the whole heap was traced. |
 
 So "a dead record keeps nothing alive" and "nothing reachable is freed" are proved for each of those
