@@ -78,3 +78,74 @@ plainly leave them to tests, so the next commit has it say so.
 - `record` gives a link that doesn't go stale when its task calls or returns.
 - `stack_usage` reports twice the size.
 - `wake` is refused as `lent_out` with no loan out.
+
+## 2027-01-09, a second review, of 6332f15
+The code is the same as above, so that bug is still there. I found one more, also in speed, and no
+wrong answer. Times are from optimized builds, and vary by up to half.
+
+### Bug: a few scattered deaths in a large heap make `allocate` hundreds of times slower
+A sleeper holds a table of 10,000,000 small objects, and one in 4,000 of them is dropped, once.
+Then there are 10,000 rounds of making 2,500 short-lived objects and collecting.
+
+```stet
+var runtime = Runtime.new()
+function = runtime.declare(Layout { slots: 1, safepoints: [[0]] })
+(sleeper, entries) = (runtime.spawn(), runtime.allocate(10_000_000))
+runtime.call(sleeper, function, [:link(entries)])
+runtime.wait(sleeper, runtime.open_queue())
+for i in 0..10_000_000 { runtime.write(entries, i, :link(runtime.allocate(1))) }
+for i in 0..10_000_000 by 4000 { runtime.write(entries, i, :number(0)) }
+runtime.collect()
+for _ in 0..10_000 {
+  for _ in 0..2500 { _ = runtime.allocate(1) }
+  runtime.collect()
+}
+```
+
+**The rounds should take about a second at most,** as they do if nothing was dropped. They never
+use the table. tests/costs.tests gives the rule: on average, a call's time depends on the words that
+it's asked to use, and not on how large anything around them is. Neither README.md nor NOTES.md
+makes an exception for `allocate`, and a long-lived table that loses a few entries is ordinary.
+
+**The program took 79 s** on a quiet machine, and longer in the runs below, which shared it. The
+reports' total was right. Nearly all the time was in `allocate`, at 4 us a call in place of 11 ns,
+and that didn't wear off as the rounds went on.
+
+| Entries dropped | In `allocate` | In `collect` |
+|-|-|-|
+| None | 0.3 s | 0.2 s |
+| One in 100 | 3 s | 0.4 s |
+| One in 1,000 | **36 s** | 0.7 s |
+| One in 4,000 | **108 s** | 0.8 s |
+
+### For the owner to decide
+README.md or NOTES.md touches on each of these, but doesn't say what it can cost.
+1. **Looking for dead cycles can cost a whole trace, though nothing has died.** "How it works"
+   allows that, but a reader of "most of a collection's work is for what has changed" wouldn't
+   expect these two.
+   - A list of 1,000,000 objects is held by a slot. Putting one more at its front and collecting,
+     10,000 times, took **183 s**.
+   - A sleeper holds a one-field object, which links to a buffer of 30,000,000 numbers. Another task
+     takes a link to the small object and lets go of it, by turns. 10,000 collections took
+     **121 s**, and 0.05 s with a buffer of one field. "Speed" only warns of the object that lost
+     the link.
+2. **A collection with nothing to do can stay slower after a burst.** It took 2.4 ms after 1,000,000
+   loans had all been given back, and 1.3 ms after 29 in 30 of 1,000,000 sleepers had finished. With
+   all of them still asleep it took 14 us. 100,000 sleepers with 16 KiB buffers cost it 1 ms.
+3. **A stack that's lent out at every collection costs time too,** as it keeps its size. One that
+   was once 1,000,000 frames deep is now one. In each round it sleeps, a new task calls and
+   finishes, and it lends its record over a collection. 10,000 rounds took 18 s, and under 0.1 s if
+   it was never deep.
+
+### Tried, with nothing wrong
+- 329 million random steps and 26,000 collections against a new model of my own, built to reach
+  compacting, which the first review only read. Bursts of 4,000 or 12,000 tasks mostly finished or
+  unwound, among loans, raw writes, tail calls and sleepers in several queues. Objects had 1 to
+  135,000 fields, with links to inner ones, and every object and record was watched. Values,
+  positions, sizes, reports, queues, the order of notices and the limit on memory all agreed. A copy
+  that counted them showed 253 compactions and 820 whole traces in a third of those runs.
+- A few of those runs in a development build, and in a release of another project that adds this
+  one.
+- The largest heap object, of 2^31 - 1 fields, with a link, a watch and a loan at its last field.
+- A copy of a Runtime with a loan out, which shared nothing with the original.
+- One task waiting in 100,000 queues, and a `Task` as a map's key.
