@@ -1,10 +1,5 @@
 # Notes
 
-## Open questions
-- The tail call's ticket doesn't say what happens if the old frame is still needed. Rules 5 and 6
-  decide it: an argument that links into that frame is refused as `would_dangle`, and a loan from it
-  as `lent_out`. A function that passes on its own record has to use `call`. Is that what's wanted?
-
 ## Rules that must always hold
 1. Nothing that a task can still reach is freed or changed by a collection.
 2. A dead slot or a dead record in a stack keeps nothing alive, so a collection frees every heap
