@@ -179,3 +179,43 @@ test "a collection that ends one watch stays quick, however many things are watc
     expect runtime.take_notice()?.number == u64(number)
   }
 }
+
+// ---- Collections ----
+
+// How much of a burst is still there.
+type Left = everything | scattered | nothing
+
+fn Left.has(self, number: Int) -> Bool {
+  self is :everything or (self is :scattered and number % 30 == 0)
+}
+
+// There's a burst of everything that the Runtime keeps a table of: tasks, their blocks and spans,
+// queues, loans, watches, pages and large objects. A collection may look at each loan that's out,
+// so only a few of those are left.
+test "a collection with nothing to do stays quick, whatever there is or has been many of" {
+  left = each(Left.all)
+  var runtime = Runtime.new(), loans = List<taskstacks.Loan>()
+  shallow = runtime.declare(Layout { slots: 1, records: [1], safepoints: [[0]] })
+  deep = runtime.declare(Layout { slots: 1, records: [4000], safepoints: [[0]] })
+  tasks = List.filled_by(many, number => {
+    task = runtime.spawn()
+    object = runtime.allocate([2047, 2048].get(number % 32) else 1)
+    runtime.call(task, if number % 64 == 0 { deep } else { shallow }, [:link(object)])
+    for link in [object, runtime.record(task, 0)] {
+      runtime.watch(link, 0)
+      loans.push(runtime.lend(link, 1))
+    }
+
+    runtime.wait(task, runtime.open_queue())
+    task
+  })
+
+  runtime.collect()
+  for loan in loans[2..] { runtime.give_back(loan) }
+  for number, task in tasks {
+    if number > 0 and not left.has(number) { runtime.finish(task) }
+  }
+
+  runtime.collect()
+  for _ in 0..4 * many { expect runtime.collect().freed_objects == 0 }
+}
