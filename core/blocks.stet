@@ -3,6 +3,7 @@
 
 import ./classes { class_of, max_words, page_words }
 import ./index_set { IndexSet }
+import ./listed_set { ListedSet }
 import ./tags { Tag, Word }
 
 // A span's blocks are all one size.
@@ -42,7 +43,7 @@ pub type Blocks {
   released: List<Int> = [],  // The numbers of spans that have been given back.
   free: List<List<Location>> = List.filled(class_of(max_words) + 1, []),
   spare: Block = Block {},  // The largest whole span that's free. It still counts as in use.
-  closed: IndexSet = IndexSet.new(),  // The spans being emptied, whose blocks aren't handed out.
+  closed: ListedSet = ListedSet.new(),  // The spans being emptied, whose blocks aren't handed out.
   pub readonly reserved_words: Int = 0,
 }
 

@@ -36,53 +36,15 @@ inline fn with_bit(bits: u64, bit: Int) -> u64 {
   bits | (u64(1) << bit)
 }
 
-pub fn IndexSet.clear(edit self) {
-  claim every index: Int { not @has(index) }
+pub inline fn IndexSet.remove(edit self, index: Int) {
+  claim every other: Int { @has(other) == (other != index and (old self).has(other)) }
 
-  @groups.fill(0)
+  if edit @groups.get(index >> 6) is some(bits) { bits = without_bit(bits, index & 63) }
 }
 
-pub spec fn is_rising(indexes: [Int]) -> Bool {
-  every j in 0..indexes.size {
-    every i in 0..j { indexes[i] < indexes[j] }
-  }
-}
+inline fn without_bit(bits: u64, bit: Int) -> u64 {
+  require 0 <= bit < 64
+  claim every k in 0..64 { has_bit(result, k) == (k != bit and has_bit(bits, k)) }
 
-pub fn IndexSet.members(self) -> List<Int> {
-  claim is_rising(result) and every index: Int { result.has(index) == @has(index) }
-
-  var indexes = List<Int>()
-  for group, bits in @groups {
-    var left = bits
-    spec var done = 0
-    while left != 0 {
-      invariant 0 <= done <= 64 and is_rising(indexes)
-      invariant every k in 0..64 { has_bit(left, k) == (k >= done and has_bit(bits, k)) }
-      invariant every index: Int {
-        indexes.has(index) == (@has(index) and index < 64 * group + done)
-      }
-
-      decreases left
-
-      bit = take_lowest(edit left)
-      indexes.push(64 * group + bit)
-      spec done = bit + 1
-    }
-  }
-
-  indexes
-}
-
-inline fn take_lowest(edit bits: u64) -> Int {
-  require bits != 0
-  claim 0 <= result < 64 and has_bit(old bits, result) and bits < old bits
-  claim every k in 0..64 {
-    if k < result { not has_bit(old bits, k) }
-  }
-
-  claim every k in 0..64 { has_bit(bits, k) == (k > result and has_bit(old bits, k)) }
-
-  bit = bits.trailing_zeros()
-  bits &= bits - 1
-  bit
+  bits & ~(u64(1) << bit)
 }

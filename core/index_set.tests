@@ -1,7 +1,5 @@
-test "a set lists its members in order, until it's cleared" {
-  var set = IndexSet.new()
-  for index in [200, 63, 0, 64, 63] { set.add(index) }
-  expect set.members() == [0, 63, 64, 200] and set.has(64) and not set.has(65) and not set.has(999)
-  set.clear()
-  expect set.members().is_empty()
+test "a set has what was added, until it's removed" {
+  var set = IndexSet.of([200, 63, 0, 64, 63])
+  set.remove(63)
+  expect List.filled_by(1000, index => index).filter(index => set.has(index)) == [0, 64, 200]
 }

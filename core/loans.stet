@@ -1,5 +1,6 @@
 // The loans that are out.
 
+import ./listed_set { ListedSet }
 import ./pool { Key, Pool }
 
 // The owner of a link or a loan is the index of the task whose stack it points into, or else this.
@@ -12,7 +13,12 @@ pub data Lent { bits: u64, fields: Int, owner: Int, frame: Int = 0 }
 pub type Loans {
   pool: Pool<Lent> = Pool.new(),
   by_frame: Map<(Int, Int), Int> = Map(),  // How many there are from each frame that has any.
+  // The index of each loan that's out, and of those given back since they were last visited.
+  listed: ListedSet = ListedSet.new(),
 }
+  claim every index: Int {
+    if @pool.item(index) is not none { @listed.has(index) }
+  }
   claim every owner: Int {
     every frame: Int {
       spec count = @pool.count_where(lent => lent.owner == owner and lent.frame == frame)
@@ -43,7 +49,12 @@ pub fn Loans.has_any_from(self, owner: Int, frame: Int) -> Bool {
   @by_frame.has((owner, frame))
 }
 
-pub fn Loans.each(self, visit: fn(Lent)) { @pool.each(visit) }
+pub fn Loans.each(edit self, visit: fn(Lent)) {
+  claim identical(self, Loans { ..old self, listed: @listed })
+
+  @listed.retain(index => @pool.is_in_use(index))
+  for index in @listed.list { visit(@pool.at(index)) }
+}
 
 pub fn Loans.add(edit self, lent: Lent) -> Key {
   claim @get(result) == lent
@@ -56,7 +67,9 @@ pub fn Loans.add(edit self, lent: Lent) -> Key {
   }
 
   if lent.owner != in_heap { @by_frame.get_or_insert((lent.owner, lent.frame), 0) += 1 }
-  @pool.add(lent)
+  key = @pool.add(lent)
+  @listed.add(key.index)
+  key
 }
 
 pub fn Loans.remove(edit self, key: Key) {

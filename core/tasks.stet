@@ -13,6 +13,7 @@ import ./blocks { Block, Blocks, Span }
 import ./heap { Heap }
 import ./index_set { IndexSet }
 import ./layouts { Layouts, Site }
+import ./listed_set { ListedSet }
 import ./pool { Key, Pool }
 import ./queues { Queues }
 import ./refusal { Refusal }
@@ -81,7 +82,7 @@ pub type Tasks {
   pub readonly stack_words: Int = 0,  // The total of the sizes.
   lent_stacks: Int = 0,               // How many have a loan out.
   // Each index that has been current since the last collection.
-  touched: IndexSet = IndexSet.new(),
+  touched: ListedSet = ListedSet.new(),
   dropped: List<heap.Pointer> = [],  // The links to the heap that those tasks had then.
   dead_records: Int = 0,             // The total for the other tasks.
 }
@@ -750,7 +751,7 @@ const lookahead = 8
 
 // Returns the indexes of the touched tasks that haven't finished.
 fn Tasks.touched_tasks(self) -> List<Int> {
-  claim index_set.is_rising(result)
+  claim listed_set.is_rising(result)
   claim every index: Int {
     result.has(index) == (@touched.has(index) and @pool.item(index) is not none)
   }
