@@ -38,12 +38,18 @@ pub spec fn Block.has(self, span: Int, at: Int) -> Bool { span == @span and @sta
 
 pub data Location { span: u32 = 0, start: u32 = 0 }
 
+// The free blocks of one size. Taking a span's blocks out of the list means walking all of it, so
+// they stay for a while after it's given back. The span is *retired* until then, and its number
+// isn't reused.
+type Class { free: List<Location> = [], retired: List<Int> = [] }
+
 pub type Blocks {
   pub spans: List<Span> = [Span {}],
-  released: List<Int> = [],  // The numbers of spans that have been given back.
-  free: List<List<Location>> = List.filled(class_of(max_words) + 1, []),
+  released: List<Int> = [],  // The numbers of spans that have been given back, and aren't retired.
+  classes: List<Class> = List.filled(class_of(max_words) + 1, Class {}),
   spare: Block = Block {},  // The largest whole span that's free. It still counts as in use.
   closed: ListedSet = ListedSet.new(),  // The spans being emptied, whose blocks aren't handed out.
+  emptied: ListedSet = ListedSet.new(),  // Those that have been empty since any were given back.
   pub readonly reserved_words: Int = 0,
 }
 
@@ -71,9 +77,18 @@ pub fn Blocks.allocate(edit self, size: Int) -> Block {
 
   if size == 0 { return Block {} }
   if size == @spare.words() { return replace(edit @spare, Block {}) }
-  free = @free[class_of(size)].pop() else @add_span(size)
+  free = @take_free(size) else @add_span(size)
   @spans[free.span].blocks_in_use += 1
   Block { span: free.span, start: free.start, end: u32(free.start + size) }
+}
+
+inline fn Blocks.take_free(edit self, size: Int) -> Location? {
+  edit free = @classes[class_of(size)].free
+  while free.pop() is some(block) {
+    if not @spans[block.span].words.is_empty() { return block }
+  }
+
+  none
 }
 
 // Fetches the first few words at a location, which needn't exist.
@@ -103,7 +118,7 @@ fn Blocks.add_span(edit self, size: Int) -> Location {
   }
 
   @reserved_words += words
-  edit free = @free[class_of(size)]
+  edit free = @classes[class_of(size)].free
   for index in reverse 1..words / size {
     free.push(Location { span: u32(number), start: u32(index * size) })
   }
@@ -122,8 +137,9 @@ pub fn Blocks.release(edit self, block: Block) {
 fn Blocks.add_free(edit self, block: Block) {
   if block.words() == 0 { return }
   @spans[block.span].blocks_in_use -= 1
+  if @spans[block.span].blocks_in_use == 0 { @emptied.add(block.span) }
   if @closed.has(block.span) { return }
-  @free[class_of(block.words())].push(Location { span: block.span, start: block.start })
+  @classes[class_of(block.words())].free.push(Location { span: block.span, start: block.start })
 }
 
 // Of the spans for each size of block, this keeps the pinned ones, and then just enough of the
@@ -133,7 +149,7 @@ fn Blocks.add_free(edit self, block: Block) {
 // Keeping the fullest spans would move less. But the first ones tend to lie together, and the
 // process gets smaller when what's given back is in long runs.
 pub fn Blocks.close_surplus_spans(edit self, pinned: IndexSet) {
-  var room_needed = List.filled(@free.size, 0)
+  var room_needed = List.filled(@classes.size, 0)
   for number, span in @spans {
     room = if pinned.has(number) { span.capacity() } else { 0 }
     room_needed[class_of(span.block_words)] += span.blocks_in_use - room
@@ -145,7 +161,7 @@ pub fn Blocks.close_surplus_spans(edit self, pinned: IndexSet) {
     if needed > 0 { needed -= span.capacity() } else { @closed.add(number) }
   }
 
-  for edit free in @free { free.retain(block => not @closed.has(block.span)) }
+  for edit class in @classes { class.free.retain(block => not @closed.has(block.span)) }
 }
 
 pub fn Blocks.is_closed(self, span: Int) -> Bool { @closed.has(span) }
@@ -153,12 +169,21 @@ pub fn Blocks.is_closed(self, span: Int) -> Bool { @closed.has(span) }
 pub fn Blocks.release_empty_spans(edit self) {
   @closed.clear()
   @add_free(replace(edit @spare, Block {}))
-  for edit free in @free { free.retain(block => @spans[block.span].blocks_in_use > 0) }
-  for number, edit span in @spans {
-    if span.blocks_in_use == 0 and not span.words.is_empty() {
-      @reserved_words -= span.words.size
-      span = Span {}
-      @released.push(number)
-    }
+  for number in @emptied.members() {
+    if @spans[number].blocks_in_use == 0 { @retire(number) }
+  }
+
+  @emptied.clear()
+}
+
+// Gives back an empty span. Its list is only walked once retired spans could be half of it.
+fn Blocks.retire(edit self, number: Int) {
+  span = replace(edit @spans[number], Span {})
+  @reserved_words -= span.words.size
+  edit class = @classes[class_of(span.block_words)]
+  class.retired.push(number)
+  if 2 * class.retired.size * span.capacity() >= class.free.size {
+    class.free.retain(block => not @spans[block.span].words.is_empty())
+    @released.append(class.retired.take())
   }
 }

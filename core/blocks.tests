@@ -24,6 +24,29 @@ test "a block that's released is used again, and so is the number of a span that
   expect blocks.allocate(128).span == first.span
 }
 
+test "a span that's given back among many free blocks hands out no more of its own" {
+  var blocks = Blocks.new()
+  size = page_words / 4
+  quarters = List.filled_by(40, _ => blocks.allocate(size))
+  var held = List<Block>()
+  for index, block in quarters {
+    if index % 4 == 0 and index != 36 { held.push(block) } else { blocks.release(block) }
+  }
+
+  blocks.release_empty_spans()
+  expect blocks.reserved_words == 9 * page_words and blocks.classes[class_of(size)].retired == [10]
+
+  // A new span of another size mustn't take its number, and so its blocks.
+  held.push(blocks.allocate(page_words))
+  for _ in 0..27 {
+    block = blocks.allocate(size)
+    expect block.span < 10 and held.all(other => are_apart(block, other))
+    held.push(block)
+  }
+
+  expect blocks.reserved_words == 10 * page_words
+}
+
 test "pinned spans stay open, and so do just enough of the first others to hold every block" {
   (pinned, closed): (List<Int>, List<Int>) =
     each(([], [3, 4, 5]), ([5], [2, 3, 4]), ([2, 4, 5], [1, 3]))
