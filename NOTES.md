@@ -21,6 +21,8 @@
     reused.
 11. A task can make any number of tail calls without its stack getting deeper.
 12. A tail call changes nothing in the frames below the one that it replaces.
+13. A collection with nothing to do stays quick, however much the sleepers hold and whatever there
+    once was many of. It may look at each loan that's out.
 
 ## Other rules
 - A record that nothing points at is dead, even if its frame could still name it. A function that

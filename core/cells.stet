@@ -197,6 +197,7 @@ pub fn Heap.keep_nothing(edit self) {
   for index in 0..@large.size {
     invariant @has_cells_of(old self) and @has_cleared(first_large, first_large + index, old self)
 
+    if not @large[index].words.is_empty() { @unswept_large.add(index) }
     clear_flags(edit @large[index].tags)
   }
 
@@ -205,6 +206,7 @@ pub fn Heap.keep_nothing(edit self) {
     invariant @has_cells_of(old self) and @has_cleared(0, min(number, first_large), halfway)
 
     if edit @pages[number] is some(page) {
+      if page.kept_cells > 0 { @unswept_pages.add(number) }
       clear_flags(edit page.tags)
       page.kept_cells = 0
     }

@@ -2,10 +2,13 @@
 //
 // A collection flags the tags of the objects that survive it. Every other cell is then free, so
 // short-lived objects cost it nothing. Their tags are cleared just before their cells are reused.
+// A sweep only looks at the pages and the large objects where something was made or may have died.
 
 part cells
 
+import sorted { SortedSet }
 import ./classes { class_of, page_words }
+import ./listed_set { ListedSet }
 import ./tags { Tag, Word }
 
 // An object that needs a larger cell than this is *large*, and gets memory of its own.
@@ -35,7 +38,10 @@ data Page {
   words: [u64; page_words] = [0; page_words],
   cell_words: u32 = 0,
   kept_cells: Int = 0,
+  handed_out: Int = 0,  // How many of its cells are in the heap's total.
 }
+
+fn Page.capacity(self) -> Int { page_words / @cell_words }
 
 // Its words start as zeros, so even an unwritten one has its real bits.
 type Large { words: List<u64> = [], tags: List<Tag> = [] }
@@ -44,8 +50,10 @@ type Large { words: List<u64> = [], tags: List<Tag> = [] }
 // without its count of fields.
 type Batch { free: u64 = 0, first: u64 = 0, cell_words: u64 = 0 }
 
-// The pages for one size of cell. The cells before the cursor have been put in a batch.
-type Class { pages: List<Int> = [], cursor_page: Int = 0, cursor_at: Int = 0 }
+// The pages for one size of cell. The *open* ones have room, and are used lowest first, which lets
+// the others empty. In the page that's being used, the cells before the cursor have been in a
+// batch.
+type Class { open: SortedSet<Int> = SortedSet.new(), cursor_page: Int? = none, cursor_at: Int = 0 }
 
 pub data Total { objects: Int = 0, words: Int = 0 }
 
@@ -64,6 +72,8 @@ pub type Heap {
   pages_emptied: Int = 0,       // How many that sweep found empty.
   released_pages: List<Int> = [],
   released_large: List<Int> = [],
+  unswept_pages: ListedSet = ListedSet.new(),  // These two are what the next sweep has to look at.
+  unswept_large: ListedSet = ListedSet.new(),
   handed_out: Total = Total {},  // This includes the free cells in the batches.
   pub readonly reserved_words: Int = 0,
   pub readonly freed: List<Cell> = [],  // The objects that `free` was given since the last sweep.
@@ -105,6 +115,7 @@ fn Heap.allocate_large(edit self, fields: Int) -> Pointer {
   index = @released_large.pop() else @large.size
   @large.grow_to(index + 1, Large {})
   @large[index] = Large { words: List.filled(fields + 1, 0), tags: List.filled(fields + 1, 0) }
+  @unswept_large.add(index)
   @handed_out.add(1, fields + 1)
   @reserved_words += fields + 1
   Pointer((u64(first_large + index) << 32) | 1)
@@ -114,18 +125,13 @@ fn Heap.allocate_large(edit self, fields: Int) -> Pointer {
 fn Heap.refill(edit self, class: Int) {
   cell_words = classes.words_of(class)
   while @batches[class].free == 0 {
-    if @classes[class].cursor_page == @classes[class].pages.size {
-      @classes[class].pages.push(@take_page(cell_words))
-    }
-
+    number = @classes[class].cursor_page else @start_page(class)
     edit cursor = @classes[class]
-    number = cursor.pages[cursor.cursor_page]
     edit page = page_at(edit @pages, number)
     start = cursor.cursor_at
     count = min(64, (page_words - start) / cell_words)
-    if count == 0 or page.kept_cells == page_words / cell_words {
-      cursor.cursor_page += 1
-      cursor.cursor_at = 0
+    if count == 0 {
+      cursor.cursor_page = none
       continue
     }
 
@@ -137,8 +143,18 @@ fn Heap.refill(edit self, class: Int) {
     free = clear_free_cells(edit page.tags[start..cursor.cursor_at], count, cell_words)
     first = (u64(number) << 32) | u64(start + 1)
     @batches[class] = Batch { free, first, cell_words: u64(cell_words) }
+    page.handed_out += free.count_ones()
     @handed_out.add(free.count_ones(), cell_words)
   }
+}
+
+// Puts a class's cursor at the start of a page that has room.
+fn Heap.start_page(edit self, class: Int) -> Int {
+  number = @classes[class].open.pop_first() else @take_page(classes.words_of(class))
+  @classes[class].cursor_page = number
+  @classes[class].cursor_at = 0
+  @unswept_pages.add(number)
+  number
 }
 
 // Returns a bit for each cell that's free.
@@ -272,38 +288,49 @@ pub inline fn Heap.prefetch(self, link: Pointer) {
 
 // Frees each object that isn't kept, and gives back the memory that's left empty.
 pub fn Heap.sweep(edit self) {
-  @freed = []
-  @batches.fill(Batch {})
-  @handed_out = Total {}
-  for edit class in @classes {
-    class.pages.retain(number => {
-      page = page_at(@pages, number)
-      @handed_out.add(page.kept_cells, page.cell_words)
-      if page.kept_cells == 0 { @spare_pages.push(number) }
-      page.kept_cells > 0
-    })
-
-    class.cursor_page = 0
-    class.cursor_at = 0
-  }
-
-  @release_spare_pages()
-  for index, edit large in @large {
-    if large.words.is_empty() { continue }
-    if large.tags[0] >= tags.kept {
-      @handed_out.add(1, large.words.size)
+  for cell in @freed.take() {
+    if cell.page < first_large {
+      @unswept_pages.add(cell.page)
     } else {
-      @reserved_words -= large.words.size
-      large = Large {}
-      @released_large.push(index)
+      @unswept_large.add(cell.page - first_large)
     }
   }
+
+  @batches.fill(Batch {})
+  for edit class in @classes { class.cursor_page = none }
+  for number in @unswept_pages.members() { @sweep_page(number) }
+  for index in @unswept_large.members() { @sweep_large(index) }
+  @unswept_pages.clear()
+  @unswept_large.clear()
+  @release_spare_pages()
+}
+
+fn Heap.sweep_page(edit self, number: Int) {
+  edit page = page_at(edit @pages, number)
+  @handed_out.add(page.kept_cells - page.handed_out, page.cell_words)
+  page.handed_out = page.kept_cells
+  edit open = @classes[class_of(page.cell_words)].open
+  if page.kept_cells == 0 {
+    _ = open.remove(number)
+    @spare_pages.push(number)
+  } else if page.kept_cells < page.capacity() {
+    _ = open.add(number)
+  }
+}
+
+fn Heap.sweep_large(edit self, index: Int) {
+  edit large = @large[index]
+  if large.tags[0] >= tags.kept { return }
+  @handed_out.add(-1, large.words.size)
+  @reserved_words -= large.words.size
+  large = Large {}
+  @released_large.push(index)
 }
 
 // A new page has to be zeroed, so a program that fills pages as fast as they're emptied keeps them.
 // It only keeps as many as it has just reused, and never more than it has in use.
 fn Heap.release_spare_pages(edit self) {
-  pages_in_use = @classes.sum(class => class.pages.size)
+  pages_in_use = @pages.size - @released_pages.size - @spare_pages.size
   allowed = min(min(@pages_taken, @pages_emptied), pages_in_use)
   @pages_emptied = @spare_pages.size
   @pages_taken = 0
