@@ -1,7 +1,7 @@
 // Checks that small jobs stay quick beside large things that they never touch, and prints their
 // times. test/small_jobs.sh builds and runs it.
 
-import taskstacks { Function, Layout, Queue, Refusal, Runtime, Task, Value }
+import taskstacks { Function, Layout, Link, Queue, Refusal, Runtime, Task, Value }
 
 const round_count = 10_000
 
@@ -37,6 +37,18 @@ fn Host.collect(edit self, freed: Int) {
   check(@runtime.collect().freed_objects == freed, "how many objects were freed")
 }
 
+fn Host.held_by(self, task: Task) -> Link {
+  :link(link) = @runtime.slot(task, 0) else panic("wrong: a link became a number")
+  link
+}
+
+// Makes an object whose fields each have a one-field object of their own.
+fn Host.table(edit self, fields: Int) -> Value {
+  entries = @runtime.allocate(fields)
+  for index in 0..fields { @runtime.write(entries, index, :link(@runtime.allocate(1))) }
+  :link(entries)
+}
+
 fn timed_rounds(label: Str, limit: Duration, work: fn(Int) fails Refusal) {
   start = Clock.monotonic()
   for round in 0..round_count {
@@ -45,6 +57,40 @@ fn timed_rounds(label: Str, limit: Duration, work: fn(Int) fails Refusal) {
   }
 
   Console.print("{label}: {(Clock.monotonic() - start).ms()} ms")
+}
+
+fn after_scattered_deaths() {
+  var host = Host.new()
+  sleeper = host.sleeper(host.table(10_000_000))
+  host.collect(freed: 0)
+  for index in 0..10_000_000 by 4000 {
+    host.runtime.write(host.held_by(sleeper), index, :number(0))
+  }
+
+  host.collect(freed: 2500)
+  reserved = host.runtime.usage().reserved_words
+  timed_rounds("2500 short-lived objects, after scattered deaths", 3s, _ => {
+    for _ in 0..2500 { _ = host.runtime.allocate(1) }
+    host.collect(freed: 2500)
+    check(host.runtime.usage().heap_objects == 9_997_501, "how many objects are left")
+  })
+
+  check(100 * host.runtime.usage().reserved_words < 101 * reserved, "the heap has grown")
+}
+
+fn after_many_deaths() {
+  var host = Host.new()
+  task = host.start(host.table(1_000_000))
+  host.collect(freed: 0)
+  reserved = host.runtime.usage().reserved_words
+  for index in 0..1_000_000 by 2 { host.runtime.write(host.held_by(task), index, :number(0)) }
+  host.collect(freed: 500_000)
+  for index in 0..1_000_000 by 2 {
+    host.runtime.write(host.held_by(task), index, :link(host.runtime.allocate(1)))
+  }
+
+  host.collect(freed: 0)
+  check(100 * host.runtime.usage().reserved_words < 101 * reserved, "memory wasn't reused")
 }
 
 fn Host.idle(edit self, label: Str) {
@@ -79,6 +125,8 @@ fn beside_buffers() {
 }
 
 fn main() {
+  after_scattered_deaths()
+  after_many_deaths()
   after_loans()
   after_sleepers()
   beside_buffers()
