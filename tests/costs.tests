@@ -219,3 +219,54 @@ test "a collection with nothing to do stays quick, whatever there is or has been
   runtime.collect()
   for _ in 0..4 * many { expect runtime.collect().freed_objects == 0 }
 }
+
+// ---- Allocating ----
+
+// A table's entries are made in order, so its gaps are where the heap's free cells are.
+data Table { runtime: Runtime, loan: taskstacks.Loan, gaps: List<Int> }
+
+fn Table.new(count: Int, fields: Int, is_gap: fn(Int) -> Bool) -> Table {
+  var runtime = Runtime.new()
+  entries = runtime.allocate(count)
+  for index in 0..count {
+    runtime.write(entries, index, :link(runtime.allocate(fields)))
+  }
+
+  loan = runtime.lend(entries, 0)
+  runtime.collect()
+  Table { runtime, loan, gaps: List.filled_by(count, index => index).filter(is_gap) }
+}
+
+fn Table.drop_gaps(edit self) {
+  for index in @gaps { @runtime.write(@runtime.lent_link(@loan), index, :number(0)) }
+  expect @runtime.collect().freed_objects == @gaps.size
+}
+
+// One run of objects in every so many dies.
+test "making an object stays quick in a large heap, wherever others have died" {
+  fields = each(1, 6)
+  (run, spacing) = each((1, 3), (1, 100), (1, 1000), (1, 4000), (40, 4000))
+  var large = Table.new(4 * many, fields, index => index % spacing < run)
+  large.drop_gaps()
+  for _ in 0..32 * many / large.gaps.size {
+    for _ in large.gaps { _ = large.runtime.allocate(fields) }
+    expect large.runtime.collect().freed_objects == large.gaps.size
+  }
+}
+
+test "replacing the objects that have died takes under 1% more memory, wherever they were" {
+  fields = each(1, 6, 63, 700, 2048)
+  spacing = each(1, 2, 10, 50, 127, 129, 1000)
+  var large = Table.new(8 * many / (fields + 1), fields, index => index % spacing == 0)
+  reserved = large.runtime.usage().reserved_words
+  for _ in 0..3 {
+    large.drop_gaps()
+    for index in large.gaps {
+      entry = large.runtime.allocate(fields)
+      large.runtime.write(large.runtime.lent_link(large.loan), index, :link(entry))
+    }
+
+    expect large.runtime.collect().freed_objects == 0
+    expect 100 * large.runtime.usage().reserved_words < 101 * reserved
+  }
+}
