@@ -23,6 +23,7 @@
 12. A tail call changes nothing in the frames below the one that it replaces.
 13. A collection with nothing to do stays quick, however much the sleepers hold and whatever there
     once was many of. It may look at each loan that's out.
+14. On average, making an object takes no longer in a large heap than in a small one.
 
 ## Other rules
 - A record that nothing points at is dead, even if its frame could still name it. A function that
@@ -51,6 +52,7 @@
   is kept while anything in it is alive. Heap objects are never moved to empty one. If a program
   keeps refilling the heap's empty spans, a collection keeps as many as were just reused, and never
   more than the heap has in use.
+- A heap page's free cells are only reused while they're more than one in 128 of its cells.
 - `reserved_words` is the words really held for stacks and heap, free cells included, even when
   that's less than `stack_words`. `reserved_stack_words` is the stacks' part of it.
 - The process needn't get smaller after every burst. The promise is the limit on

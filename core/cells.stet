@@ -166,7 +166,7 @@ pub inline fn Heap.keep(edit self, cell: Cell) {
   claim @has_only_changed(cell, old self)
 
   add_flag(edit @tags_in(cell.page)[cell.start..cell.end])
-  if cell.page < first_large { page_at(edit @pages, cell.page).kept_cells += 1 }
+  if cell.page < first_large { page_at(edit @pages, cell.page).set_kept(cell.start, true) }
 }
 
 inline fn add_flag(edit all: [Tag]) {
@@ -183,7 +183,7 @@ pub inline fn Heap.free(edit self, cell: Cell) {
   claim not @contents(cell).is_kept and @has_only_changed(cell, old self)
 
   @tags_in(cell.page)[cell.start..cell.end].fill(tags.unwritten)
-  if cell.page < first_large { page_at(edit @pages, cell.page).kept_cells -= 1 }
+  if cell.page < first_large { page_at(edit @pages, cell.page).set_kept(cell.start, false) }
   @freed.push(cell)
 }
 
@@ -209,6 +209,7 @@ pub fn Heap.keep_nothing(edit self) {
       if page.kept_cells > 0 { @unswept_pages.add(number) }
       clear_flags(edit page.tags)
       page.kept_cells = 0
+      page.kept_bits.fill(0)
     }
   }
 }

@@ -15,6 +15,8 @@ import ./tags { Tag, Word }
 const max_cell_words = 2048
 const class_count = 45
 
+const max_batches = page_words / 2 / 64  // The smallest cell is two words.
+
 expect class_count == class_of(max_cell_words) + 1
 
 // What a link to the heap holds. Its high half is the number of a page. Its low half is 16 bits for
@@ -38,10 +40,23 @@ data Page {
   words: [u64; page_words] = [0; page_words],
   cell_words: u32 = 0,
   kept_cells: Int = 0,
+  kept_bits: [u64; max_batches] = [0; max_batches],  // A bit for each cell that's kept.
   handed_out: Int = 0,  // How many of its cells are in the heap's total.
 }
 
 fn Page.capacity(self) -> Int { page_words / @cell_words }
+
+// Cells that are further apart than this would each cost a cache miss or a visit to another page,
+// every time they're reused. Waiting for more to die leaves under 1% of the page unused.
+fn Page.is_worth_reusing(self) -> Bool { 128 * (@capacity() - @kept_cells) > @capacity() }
+
+inline fn Page.set_kept(edit self, start: Int, is_kept: Bool) {
+  cell = u32(start) / @cell_words
+  bit = u64(1) << (cell & 63)
+  edit bits = @kept_bits[cell >> 6]
+  bits = if is_kept { bits | bit } else { bits & ~bit }
+  @kept_cells += if is_kept { 1 } else { -1 }
+}
 
 // Its words start as zeros, so even an unwritten one has its real bits.
 type Large { words: List<u64> = [], tags: List<Tag> = [] }
@@ -53,7 +68,11 @@ type Batch { free: u64 = 0, first: u64 = 0, cell_words: u64 = 0 }
 // The pages for one size of cell. The *open* ones have room, and are used lowest first, which lets
 // the others empty. In the page that's being used, the cells before the cursor have been in a
 // batch.
-type Class { open: SortedSet<Int> = SortedSet.new(), cursor_page: Int? = none, cursor_at: Int = 0 }
+type Class {
+  open: SortedSet<Int> = SortedSet.new(),
+  cursor_page: Int? = none,
+  cursor_batch: Int = 0,
+}
 
 pub data Total { objects: Int = 0, words: Int = 0 }
 
@@ -128,19 +147,18 @@ fn Heap.refill(edit self, class: Int) {
     number = @classes[class].cursor_page else @start_page(class)
     edit cursor = @classes[class]
     edit page = page_at(edit @pages, number)
-    start = cursor.cursor_at
+    while page.kept_bits.get(cursor.cursor_batch) == ~u64(0) { cursor.cursor_batch += 1 }
+    start = 64 * cursor.cursor_batch * cell_words
     count = min(64, (page_words - start) / cell_words)
-    if count == 0 {
+    if count <= 0 {
       cursor.cursor_page = none
       continue
     }
 
-    cursor.cursor_at += count * cell_words
-    for at in cursor.cursor_at..cursor.cursor_at + count * cell_words by 64 {
-      page.tags.prefetch(at)
-    }
-
-    free = clear_free_cells(edit page.tags[start..cursor.cursor_at], count, cell_words)
+    free = ~page.kept_bits[cursor.cursor_batch] & (~u64(0) >> (64 - count))
+    cursor.cursor_batch += 1
+    end = start + count * cell_words
+    clear_cells(edit page.tags[start..end], free, cell_words)
     first = (u64(number) << 32) | u64(start + 1)
     @batches[class] = Batch { free, first, cell_words: u64(cell_words) }
     page.handed_out += free.count_ones()
@@ -152,23 +170,21 @@ fn Heap.refill(edit self, class: Int) {
 fn Heap.start_page(edit self, class: Int) -> Int {
   number = @classes[class].open.pop_first() else @take_page(classes.words_of(class))
   @classes[class].cursor_page = number
-  @classes[class].cursor_at = 0
+  @classes[class].cursor_batch = 0
   @unswept_pages.add(number)
   number
 }
 
-// Returns a bit for each cell that's free.
-fn clear_free_cells(edit cells: [Tag], count: Int, cell_words: Int) -> u64 {
-  for edit tag in cells {
-    tag = if tag >= tags.kept { tag } else { tags.unwritten }
+// Clears the tags of each run of cells that have a bit.
+fn clear_cells(edit cells: [Tag], bits: u64, cell_words: Int) {
+  var left = bits
+  while left != 0 {
+    carried = left +% (u64(1) << left.trailing_zeros())  // This has a bit just after the run.
+    cells[left.trailing_zeros() * cell_words..carried.trailing_zeros() * cell_words].fill(
+      tags.unwritten
+    )
+    left &= carried
   }
-
-  var free: u64 = 0
-  for cell in reverse 0..count {
-    free = (free << 1) | u64(cells[cell * cell_words] == tags.unwritten)
-  }
-
-  free
 }
 
 fn Heap.take_page(edit self, cell_words: Int) -> Int {
@@ -313,7 +329,7 @@ fn Heap.sweep_page(edit self, number: Int) {
   if page.kept_cells == 0 {
     _ = open.remove(number)
     @spare_pages.push(number)
-  } else if page.kept_cells < page.capacity() {
+  } else if page.is_worth_reusing() {
     _ = open.add(number)
   }
 }

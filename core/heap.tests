@@ -1,3 +1,5 @@
+import random
+
 fn Heap.keep_only(edit self, kept: [Pointer]) {
   @keep_nothing()
   for object in kept { @keep(@cell_of(object)) }
@@ -35,6 +37,28 @@ test "objects never overlap, and pages are given back once they're empty" {
   heap.keep_only([])
   expect heap.total() == Total {} and heap.reserved_words == 0
   expect heap.pages.all(page => page is none) and heap.large.all(large => large.words.is_empty())
+}
+
+test "free cells come back empty and in order, unless a page has too few to be worth it" (
+  seed: u32,
+) {
+  var heap = Heap.new(), rng = random.new(seed)
+  fields = [1, 2, 9, 200][rng.below(4)]
+  capacity = page_words / classes.words_of(class_of(fields + 1))
+  objects = List.filled_by(capacity, _ => heap.allocate(fields))
+  word = Word { bits: 7, tag: tags.number }
+  for object in objects { expect heap.try_store(object, fields - 1, word) }
+  odds = [2, 10, 128][rng.below(3)]
+  dead = Set.of(objects.filter(_ => rng.below(odds) == 0))
+  live = objects.filter(object => not dead.has(object))
+  heap.keep_only(live)
+
+  made = List.filled_by(dead.size + 1, _ => heap.allocate(fields))
+  reused = made.filter(object => object.page() == 0)
+  expect reused == if 128 * dead.size > capacity { dead.keys() } else { [] }
+  expect made.all(object => heap.tags_from(object).all(tag => tag == tags.unwritten))
+  expect live.all(object => heap.load(object.skip(fields - 1)) == word)
+  expect heap.total().objects == capacity + 1
 }
 
 test "the numbers of pages and of large objects are used again" {
