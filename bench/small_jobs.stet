@@ -42,6 +42,20 @@ fn Host.held_by(self, task: Task) -> Link {
   link
 }
 
+// Returns the first object of a list, or of a ring.
+fn Host.chain(edit self, length: Int, is_ring: Bool) -> Value {
+  last = @runtime.allocate(1)
+  var first = last
+  for _ in 1..length {
+    node = @runtime.allocate(1)
+    @runtime.write(node, 0, :link(first))
+    first = node
+  }
+
+  if is_ring { @runtime.write(last, 0, :link(first)) }
+  :link(first)
+}
+
 // Makes an object whose fields each have a one-field object of their own.
 fn Host.table(edit self, fields: Int) -> Value {
   entries = @runtime.allocate(fields)
@@ -57,6 +71,36 @@ fn timed_rounds(label: Str, limit: Duration, work: fn(Int) fails Refusal) {
   }
 
   Console.print("{label}: {(Clock.monotonic() - start).ms()} ms")
+}
+
+fn Host.replace_chains(edit self, length: Int, is_ring: Bool, left: Int, beside: Str) {
+  task = @start(@chain(length, is_ring))
+  @collect(freed: 0)
+  shape = if is_ring { "ring" } else { "list" }
+  timed_rounds("replacing a {shape} of {length}, beside {beside}", 1s, _ => {
+    @runtime.set_slot(task, 0, @chain(length, is_ring))
+    @collect(freed: length)
+    check(@runtime.usage().heap_objects == left, "how many objects are left")
+  })
+}
+
+fn beside_long_buffer(is_ring: Bool) {
+  var host = Host.new()
+  buffer = host.runtime.allocate(30_000_000)
+  if is_ring { host.runtime.write(buffer, 29_999_999, :link(buffer)) }
+  host.sleeper(:link(buffer))
+  host.replace_chains(4, is_ring, left: 5, beside: "a long buffer")
+}
+
+fn beside_deep_stacks(is_ring: Bool) {
+  var host = Host.new()
+  for _ in 0..1000 {
+    task = host.start()
+    for _ in 1..4000 { host.runtime.call(task, host.function) }
+    host.runtime.wait(task, host.queue)
+  }
+
+  host.replace_chains(100, is_ring, left: 100, beside: "deep stacks")
 }
 
 fn after_scattered_deaths() {
@@ -125,6 +169,11 @@ fn beside_buffers() {
 }
 
 fn main() {
+  for is_ring in [false, true] {
+    beside_long_buffer(is_ring)
+    beside_deep_stacks(is_ring)
+  }
+
   after_scattered_deaths()
   after_many_deaths()
   after_loans()
