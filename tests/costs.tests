@@ -220,6 +220,71 @@ test "a collection with nothing to do stays quick, whatever there is or has been
   for _ in 0..4 * many { expect runtime.collect().freed_objects == 0 }
 }
 
+// Each is something that a trace of the whole heap would have to go through.
+type Hoard = numbers | links | buffers | objects | frames | stack_links | tasks | finished_tasks
+
+// A task that takes turns with collections, among sleepers that hold a hoard.
+data Neighbor { runtime: Runtime, function: Function, task: Task }
+
+fn Neighbor.new(hoard: Hoard) -> Neighbor {
+  var runtime = Runtime.new()
+  function = runtime.declare(Layout { slots: 8, records: [54], safepoints: [[0, 1, 2, 3]] })
+  (task, sleeper, queue) = (runtime.spawn(), runtime.spawn(), runtime.open_queue())
+  (object, buffer) = (Value.link(runtime.allocate(1)), runtime.allocate(1))
+  runtime.call(task, function)
+  runtime.call(sleeper, function, [:link(buffer), object])
+  match hoard {
+    :numbers => runtime.write(buffer, 0, :link(runtime.allocate(8 * buffer_fields)))
+    :links => runtime.write(buffer, 0, runtime.filled(buffer_fields, _ => object))
+    :buffers | :objects => {
+      fields = if hoard is :buffers { 2047 } else { 1 }
+      entries = List.filled_by(4 * buffer_fields / (fields + 7), _ => runtime.allocate(fields))
+      runtime.write(buffer, 0, runtime.filled(entries.size, index => :link(entries[index])))
+    }
+    :frames => for _ in 0..many { runtime.call(sleeper, function) }
+    :stack_links => for _ in 0..many / 4 { runtime.call(sleeper, function, [object; 4]) }
+    :tasks => for _ in 0..many { runtime.wait(runtime.spawn(), queue) }
+    :finished_tasks => for other in List.filled_by(many, _ => runtime.spawn()) {
+      runtime.finish(other)
+    }
+  }
+
+  runtime.wait(sleeper, queue)
+  runtime.collect()
+  Neighbor { runtime, function, task }
+}
+
+fn Runtime.filled(edit self, fields: Int, value_for: fn(Int) -> Value) -> Value {
+  object = @allocate(fields)
+  for index in 0..fields { @write(object, index, value_for(index)) }
+  :link(object)
+}
+
+// Returns the first of some new objects that lead one to the next, and then to `rest`.
+fn Runtime.list(edit self, length: Int, rest: Value) -> Value {
+  var first = rest
+  for _ in 0..length { first = @filled(1, _ => first) }
+  first
+}
+
+fn Runtime.ring(edit self, length: Int) -> Value {
+  last = @allocate(1)
+  first = @list(length - 1, :link(last))
+  @write(last, 0, first)
+  first
+}
+
+test "freeing a list or a ring stays quick, whatever the sleepers hold" {
+  var Neighbor { runtime, task, .. } = Neighbor.new(each(Hoard.all))
+  for (length, rounds) in [(4, 50_000), (1000, 2000)] {
+    for round in 0..rounds {
+      chain = if round % 2 == 0 { runtime.list(length, :number(0)) } else { runtime.ring(length) }
+      runtime.set_slot(task, 0, chain)
+      expect runtime.collect().freed_objects == length or round == 0
+    }
+  }
+}
+
 // ---- Allocating ----
 
 // A table's entries are made in order, so its gaps are where the heap's free cells are.
