@@ -21,8 +21,8 @@
     reused.
 11. A task can make any number of tail calls without its stack getting deeper.
 12. A tail call changes nothing in the frames below the one that it replaces.
-13. A collection with nothing to do stays quick, however much the sleepers hold and whatever there
-    once was many of. It may look at each loan that's out.
+13. A collection that frees a few objects, or has nothing to do, stays quick however much the
+    sleepers hold, and whatever there once was many of. It may look at each loan that's out.
 14. On average, making an object takes no longer in a large heap than in a small one.
 
 ## Other rules

@@ -3,6 +3,7 @@
 
 pub module
 
+import ./core/budget { Budget }
 import ./core/classes { max_words }
 import ./core/counts { Counts }
 import ./core/heap { Heap }
@@ -715,19 +716,28 @@ pub fn Runtime.collect(edit self) -> ignorable Report {
   claim @tasks.blocks.reserved_words
     <= @tasks.stack_words * 3 / 2 + 8192 * @tasks.count_lent() + 524_288
 
-  objects_before = @heap.total().objects
   (traced, lent_objects) = @trace_tasks()
-  spec collected = @tasks
+  changed_links = 2 * traced.roots.size + @counts.dropped.size
+  budget = Budget.new(changed_links, @heap, @tasks.stack_words, @tasks.entry_count())
+  @collect_heap(traced, lent_objects, budget)
+}
 
-  // Following what was dropped is worth a few links for each root that was traced, and a small part
-  // of what tracing everything would cost.
-  budget = 2 * traced.roots.size + (objects_before + @tasks.count()) / 16
-  is_recounted = not @counts.update(edit @heap, traced.roots, budget)
+// Frees the heap objects that have died, and ends the watches on them and on the dead records.
+inline fn Runtime.collect_heap(
+  edit self,
+  traced: tasks.Traced,
+  lent_objects: [heap.Pointer],
+  take budget: Budget,
+) -> Report {
+  objects_before = @heap.total().objects
+  is_recounted = not @counts.update(edit @heap, traced.roots, objects => {
+    budget.spend(objects, () => @tasks.all_roots() + lent_objects)
+  })
+
   if is_recounted {
     counts.recount(edit @heap, @tasks.all_roots() + lent_objects)
   }
 
-  prove every index: Int { @tasks.state(index) == collected.state(index) }
   @watches.end_collected(traced.dead_ends, @heap, is_recounted)
   @heap.sweep()
 

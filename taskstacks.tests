@@ -204,7 +204,7 @@ test "losing most of the heap at once keeps what untouched tasks, queues and loa
   last = runtime.allocate(2)
   runtime.write(last, 0, runtime.slot(idle, 0))
   var head = last
-  for _ in 0..100 {
+  for _ in 0..1000 {
     node = runtime.allocate(1)
     runtime.write(node, 0, :link(head))
     head = node
@@ -214,7 +214,7 @@ test "losing most of the heap at once keeps what untouched tasks, queues and loa
   runtime.set_slot(task, 0, :link(head))
   expect runtime.collect().freed_objects == 0
   runtime.finish(task)
-  expect runtime.collect().freed_objects == 101
+  expect runtime.collect().freed_objects == 1001
 
   // The counts are right again, so each of the others goes when its last link does.
   runtime.wake(idle)
@@ -489,7 +489,7 @@ test "a trace of the whole heap keeps what each of many idle tasks holds" {
 
   // Losing this chain costs more than the counts are allowed to.
   var head = runtime.allocate(1)
-  for _ in 1..1000 {
+  for _ in 1..10_000 {
     node = runtime.allocate(1)
     runtime.write(node, 0, :link(head))
     head = node
@@ -498,7 +498,7 @@ test "a trace of the whole heap keeps what each of many idle tasks holds" {
   loan = runtime.lend(head)
   expect runtime.collect().freed_objects == 0
   runtime.give_back(loan)
-  expect runtime.collect().freed_objects == 1000
+  expect runtime.collect().freed_objects == 10_000
 
   for _ in 0..2 * crowd { _ = runtime.boxed(9999) }  // These would reuse any cell that was freed.
   for index, task in idle {
@@ -554,6 +554,12 @@ test "a collection gives back the memory of each of many stacks, however much th
 // For the tests in tests/.
 pub fn block_of(runtime: Runtime, task: Task) -> Block fails Refusal {
   runtime.stack_of(task).block
+}
+
+// Collects with no budget, so that any link that was dropped leads to a trace of the whole heap.
+pub fn collect_afresh(edit runtime: Runtime) -> Report {
+  (traced, lent_objects) = runtime.trace_tasks()
+  runtime.collect_heap(traced, lent_objects, Budget.new(0, Heap.new(), 0, 0))
 }
 
 pub data Insides { tasks: Tasks, layouts: Layouts, objects: Heap }

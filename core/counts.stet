@@ -16,7 +16,7 @@ import ./tags { Tag, Word }
 import ./worklist { Worklist, lookahead }
 
 pub type Counts {
-  dropped: List<Pointer> = [],  // Links that are counted, and may have gone.
+  pub readonly dropped: List<Pointer> = [],  // Links that are counted, and may have gone.
   changed: List<Pointer> = [],  // The fields of old objects that have lost or gained a link.
 }
 
@@ -47,12 +47,13 @@ pub inline fn Counts.store(edit self, edit objects: Heap, field: Pointer, word: 
 // Adds links from outside the heap, and then leaves the live objects kept, and no others.
 //
 // Dropping one link can lead to visiting the whole heap twice. So this gives up, and returns false,
-// once the dropped links have led to `budget` more. The counts are then wrong until a `recount`.
+// if `may_go_on` says no. That's asked before each link is taken away, and may read the objects
+// that are reachable. The counts are then wrong until a `recount`.
 pub fn Counts.update(
   edit self,
   edit objects: Heap,
   roots: [Pointer],
-  budget: Int,
+  may_go_on: fn(Heap) -> Bool,
   graph: ProofOnly<Graph> = any_graph(),
 ) -> Bool {
   spec is_sound = (old self).is_ready(old objects, graph) and roots == graph.roots
@@ -72,9 +73,8 @@ pub fn Counts.update(
   proof if is_sound { graphs.changes_no_node(graph, old objects, objects) }
   add_roots(edit objects, roots, gained, graph, proof_only(dropped))
   spec added = objects
-  var left = budget + @dropped.size
-  suspects = take_away(edit objects, @dropped.take(), edit left, graph) else return false
-  tried = put_on_trial(edit objects, suspects, left, graph, proof_only(graph.nodes(added)))
+  suspects = take_away(edit objects, @dropped.take(), may_go_on, graph) else return false
+  tried = put_on_trial(edit objects, suspects, may_go_on, graph, proof_only(graph.nodes(added)))
     else return false
   proof if is_sound { graphs.trial_has_all_garbage(graph, added, objects, dropped) }
   if acquit_wanted(edit objects, tried, graph) > 0 { free_unwanted(edit objects, tried, graph) }
@@ -261,11 +261,11 @@ inline fn unmark(edit objects: Heap, root: Pointer, graph: ProofOnly<Graph>) {
 // ---- Taking links away ----
 
 // Takes these links away, and frees what's left with none. Returns the objects that lost a link and
-// survived, since a cycle may be all that they have left, or none if the budget ran out.
+// survived, since a cycle may be all that they have left, or none if it gave up.
 fn take_away(
   edit objects: Heap,
   take links: List<Pointer>,
-  edit budget: Int,
+  may_go_on: fn(Heap) -> Bool,
   graph: ProofOnly<Graph>,
 ) -> List<Pointer>? {
   spec is_sound = graph.is_removing(old objects, old links)
@@ -288,8 +288,7 @@ fn take_away(
     }
 
     link = work.next(objects) else return suspects
-    budget -= 1
-    if budget < 0 { return none }
+    if not may_go_on(objects) { return none }
     spec (was, pending) = (objects, work.added)
     is_suspect = remove_link(edit objects, link, edit work.added, graph)
     proof if is_sound {

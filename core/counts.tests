@@ -28,7 +28,12 @@ fn Mirror.set(edit self, holder: Pointer, field: Int, target: Pointer?) {
 // Expects the objects that are kept to be those that a full trace reaches.
 fn Mirror.collect(edit self, budget: Int = 10_000) {
   were_kept = @links.keys().filter(object => @objects.is_kept(@objects.cell_of(object)))
-  is_done = @counts.update(edit @objects, @new_roots, budget)
+  var left = budget + @counts.dropped.size
+  is_done = @counts.update(edit @objects, @new_roots, _ => {
+    left -= 1
+    left >= 0
+  })
+
   @roots.append(@new_roots.take())
   expect is_done or budget < 10_000
   if not is_done { recount(edit @objects, @roots) }
@@ -103,6 +108,3 @@ test "a collection keeps just what a full trace would, however the graph changes
     if rng.below(4) == 0 { graph.collect(rng.below(10)) } else { graph.collect() }
   }
 }
-
-// For tests/assumptions.tests.
-pub fn dropped_links(counts: Counts) -> List<Pointer> { counts.dropped }

@@ -2,12 +2,12 @@
 
 part of counts
 
-// Takes away the links inside all that the suspects lead to. Returns those objects, or none if the
-// budget ran out.
+// Takes away the links inside all that the suspects lead to. Returns those objects, or none if it
+// gave up.
 fn put_on_trial(
   edit objects: Heap,
   suspects: [Pointer],
-  budget: Int,
+  may_go_on: fn(Heap) -> Bool,
   graph: ProofOnly<Graph>,
   first: ProofOnly<List<Node>>,
 ) -> List<Pointer>? {
@@ -44,7 +44,7 @@ fn put_on_trial(
     if is_new { tried.push(link) }
   }
 
-  var work = Worklist.of(pending), left = budget
+  var work = Worklist.of(pending)
   loop {
     invariant if is_sound {
       graph.is_trying(objects, [], work.items(), tried) and graph.undecided(objects) == tried.size
@@ -53,8 +53,7 @@ fn put_on_trial(
     invariant if is_sound { graph.suspects_all(first, graph.nodes(objects), []) }
 
     link = work.next(objects) else return tried
-    left -= 1
-    if left < 0 { return none }
+    if not may_go_on(objects) { return none }
     spec (was, pushed) = (objects, work.added)
     is_new = accuse(edit objects, link, 1, edit work.added, graph)
     proof if is_sound {

@@ -107,6 +107,9 @@ pub fn Heap.total(self) -> Total {
   total
 }
 
+// Counts the places for pages and for large objects, in use or not.
+pub fn Heap.entry_count(self) -> Int { @pages.size + @large.size }
+
 fn page_at(pages: [Box<Page>?], number: Int) -> edit Page {
   (pages[number] else panic("a page is kept while anything in it is alive")).value
 }

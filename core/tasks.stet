@@ -148,6 +148,7 @@ pub spec fn Tasks.state(self, index: Int) -> TaskState? {
 pub fn Tasks.new() -> Tasks { Tasks {} }
 
 pub fn Tasks.count(self) -> Int { @pool.count() }
+pub fn Tasks.entry_count(self) -> Int { @pool.index_count() }
 pub fn Tasks.key_at(self, index: Int) -> Key { @pool.key_at(index) }
 
 pub fn Tasks.add(edit self) -> Key {
@@ -719,11 +720,10 @@ inline fn TaskState.shrink(edit self, index: Int, edit blocks: Blocks, edit queu
 }
 
 // Returns every task's links to the heap. It's for just after `collect`, when they're all live.
-pub fn Tasks.all_roots(edit self) -> List<heap.Pointer> {
-  claim @key == nobody
+pub fn Tasks.all_roots(self) -> List<heap.Pointer> {
+  require @key == nobody
   claim every link: heap.Pointer { result.has(link) == @has_holder(@pool.index_count(), link) }
 
-  @suspend()
   var roots = List<heap.Pointer>()
   for index in 0..@pool.index_count() {
     invariant every link: heap.Pointer { roots.has(link) == @has_holder(index, link) }

@@ -4,7 +4,7 @@
 import random
 import taskstacks {
   Function, Layout, Link, Loan, Notice, Position, Queue, Refusal, Runtime, Task, Value, Watch,
-  block_of,
+  block_of, collect_afresh,
 }
 import ./model { Held, Model, Sleeper, frame_words }
 
@@ -106,7 +106,6 @@ fn World.allocate(edit self, fields: Int) -> Both {
   Both { value: :link(@runtime.allocate(fields)), held: :link(@plain.add_record(fields, none), 0) }
 }
 
-// Losing a long chain makes a collection give up on the counts, and trace the whole heap.
 fn World.chain(edit self) -> Both {
   var head = @allocate(1)
   for _ in 0..60 {
@@ -296,8 +295,9 @@ fn World.restart(edit self, task: Int) {
   }
 }
 
+// These programs seldom lose enough for a collection to trace the whole heap by itself.
 fn World.collect(edit self) {
-  report = @runtime.collect()
+  report = if @rng.below(3) == 0 { collect_afresh(edit @runtime) } else { @runtime.collect() }
   @expect_stale(none)
   expect report == @plain.collect()
   expect_same(self)

@@ -3,7 +3,6 @@
 // this checks it as random programs run.
 
 import ../core/blocks { Block, Span }
-import ../core/counts { dropped_links }
 import ../core/graph { Graph, Object }
 import ../core/heap { Cell }
 import ../core/layouts { Layouts }
@@ -72,7 +71,7 @@ fn expect_ready(found: Uncounted, cells: [Cell], indexes: Map<heap.Pointer, Int>
   spec described = graph_of(found, cells, indexes)
   spec added = found.counts.gained(found.objects) + found.roots
   tested claim described.has_roots_outside()
-  tested claim described.is_counting(found.objects, added, dropped_links(found.counts))
+  tested claim described.is_counting(found.objects, added, found.counts.dropped)
   tested claim every node in described.nodes(found.objects) { not node.is_on_trial }
 
   expect cells.size <= found.objects.total().objects
@@ -85,7 +84,7 @@ test "random programs tell the counts of every change" {
   for _ in 0..3 {
     for _ in 0..50 { world.step() }
     found = uncounted(world.runtime)
-    var pending = found.outside + dropped_links(found.counts)
+    var pending = found.outside + found.counts.dropped
     var cells = List<Cell>(), indexes = Map<heap.Pointer, Int>()
     while pending.pop() is some(link) {
       cell = found.objects.cell_of(link)

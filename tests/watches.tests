@@ -1,7 +1,9 @@
 // Examples of watches. The one function has two slots and a record of two fields, so a frame is six
 // words. Both slots are live at safepoint 0, and neither at safepoint 1.
 
-import taskstacks { Function, Layout, Link, Notice, Position, Report, Runtime, Task, Value, Watch }
+import taskstacks {
+  Function, Layout, Link, Notice, Position, Report, Runtime, Task, Value, Watch, collect_afresh,
+}
 
 fn setup() -> (Runtime, Function) {
   var runtime = Runtime.new()
@@ -215,7 +217,6 @@ test "each of 10,000 collections gives just its one notice, among 200,000 watche
   expect runtime.usage().watches == 190_000
 }
 
-// A short chain is freed by its counts, and a long one by tracing the whole heap again.
 test "watches that end in one collection come in order, however their objects are freed" {
   var (runtime, function) = setup()
   (length, fields, is_old) = (each(2, 500), each(1, 2048), each(true, false))
@@ -237,7 +238,8 @@ test "watches that end in one collection come in order, however their objects ar
   }
 
   runtime.reach(task, 1)
-  expect runtime.collect() == report(length, 1, 0)
+  found = if each(true, false) { runtime.collect() } else { collect_afresh(edit runtime) }
+  expect found == report(length, 1, 0)
   expect notices(edit runtime) == List.filled_by(2 * length, number => u64(number))
   expect runtime.watched_link(survivor) is not none
 }

@@ -1,0 +1,30 @@
+import ./tags { Word }
+
+// Counts the steps that a budget allows in a heap of 64 pages, where a ring of this length is
+// alive.
+fn steps_allowed(alive: Int) -> Int {
+  var objects = Heap.new(), steps = 0, searches = 0
+  nodes = List.filled_by(64 * 4096, _ => objects.allocate(1))
+  for index, node in nodes[..alive] {
+    word = Word { bits: u64(nodes[(index + 1) % alive]), tag: tags.heap_link }
+    expect objects.try_store(node, 0, word)
+  }
+
+  var budget = Budget.new(0, objects, 0, 0)
+  while budget.spend(objects, () => {
+    searches += 1
+    [nodes[0]]
+  }) {
+    steps += 1
+  }
+
+  expect searches == 1
+  steps
+}
+
+test "it gives up early only if little is alive, and never before a good part of a trace's work" {
+  alive = each(1, 1000, 10_000, 64 * 4096)
+  steps = steps_allowed(alive)
+  expect (steps < 10_000) == (alive <= 1000)
+  expect 5 * steps > alive and steps < 100_000
+}
