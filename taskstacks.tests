@@ -226,6 +226,31 @@ test "losing most of the heap at once keeps what untouched tasks, queues and loa
   expect runtime.collect().freed_objects == 1
 }
 
+test "a new object in a dead ring doesn't keep it alive" {
+  var runtime = Runtime.new()
+  (task, last) = (runtime.start(), runtime.allocate(1))
+  var first = last
+  for _ in 1..1000 {
+    node = runtime.allocate(1)
+    runtime.write(node, 0, :link(first))
+    first = node
+  }
+
+  runtime.write(last, 0, :link(first))
+  runtime.set_slot(task, 0, :link(first))
+  watch = runtime.watch(last, 0)
+
+  // With this beside it, the ring isn't worth a trace of the whole heap.
+  if each(true, false) { _ = runtime.lend(runtime.allocate(1_000_000)) }
+  expect runtime.collect().freed_objects == 0
+
+  added = runtime.allocate(1)
+  runtime.write(added, 0, runtime.slot(task, 0))
+  runtime.write(runtime.watched_link(watch) else panic("it's alive"), 0, :link(added))
+  runtime.set_slot(task, 0, :number(0))
+  expect runtime.collect().freed_objects == 1001
+}
+
 // Calls a function with a frame of this many words, and returns from it.
 fn Runtime.go_deep(edit self, task: Task, words: Int) {
   @call(task, @declare(Layout { slots: words - 1, safepoints: [[]] }))

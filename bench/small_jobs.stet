@@ -137,6 +137,21 @@ fn after_many_deaths() {
   check(100 * host.runtime.usage().reserved_words < 101 * reserved, "memory wasn't reused")
 }
 
+fn growing_list() {
+  var host = Host.new()
+  task = host.start(host.chain(1_000_000, is_ring: false))
+  host.collect(freed: 0)
+  timed_rounds("adding to the front of a long list", 1s, _ => {
+    node = host.runtime.allocate(1)
+    host.runtime.write(node, 0, host.runtime.slot(task, 0))
+    host.runtime.set_slot(task, 0, :link(node))
+    host.collect(freed: 0)
+  })
+
+  host.runtime.set_slot(task, 0, :number(0))
+  host.collect(freed: 1_010_000)
+}
+
 fn Host.idle(edit self, label: Str) {
   @collect(freed: 0)
   timed_rounds("nothing to do, {label}", 1s, _ => @collect(freed: 0))
@@ -176,6 +191,7 @@ fn main() {
 
   after_scattered_deaths()
   after_many_deaths()
+  growing_list()
   after_loans()
   after_sleepers()
   beside_buffers()
