@@ -220,8 +220,17 @@ test "a collection with nothing to do stays quick, whatever there is or has been
   for _ in 0..4 * many { expect runtime.collect().freed_objects == 0 }
 }
 
-// Each is something that a trace of the whole heap would have to go through.
-type Hoard = numbers | links | buffers | objects | frames | stack_links | tasks | finished_tasks
+// What a trace of the whole heap could have to go through.
+type Hoard =
+  | nothing
+  | numbers
+  | links
+  | buffers
+  | objects
+  | frames
+  | stack_links
+  | tasks
+  | finished_tasks
 
 // A task that takes turns with collections, among sleepers that hold a hoard.
 data Neighbor { runtime: Runtime, function: Function, task: Task }
@@ -234,6 +243,7 @@ fn Neighbor.new(hoard: Hoard) -> Neighbor {
   runtime.call(task, function)
   runtime.call(sleeper, function, [:link(buffer), object])
   match hoard {
+    :nothing => {}
     :numbers => runtime.write(buffer, 0, :link(runtime.allocate(8 * buffer_fields)))
     :links => runtime.write(buffer, 0, runtime.filled(buffer_fields, _ => object))
     :buffers | :objects => {
@@ -282,6 +292,62 @@ test "freeing a list or a ring stays quick, whatever the sleepers hold" {
       runtime.set_slot(task, 0, chain)
       expect runtime.collect().freed_objects == length or round == 0
     }
+  }
+}
+
+type Grip = slot | record | queue | loan | other_task
+
+// Holds a value over a collection in one of the ways that a task can, and then lets go of it.
+fn Neighbor.hold(edit self, grip: Grip, value: Value) -> Value {
+  holder = if grip is :other_task { @runtime.spawn() } else { @task }
+  @runtime.call(holder, @function)
+  queue = @runtime.open_queue()
+  var loan: taskstacks.Loan? = none
+  match grip {
+    :slot | :other_task => @runtime.set_slot(holder, 0, value)
+    :record => {
+      @runtime.write(@runtime.record(holder, 0), 0, value)
+      @runtime.set_slot(holder, 0, :link(@runtime.record(holder, 0)))
+    }
+    :queue => @runtime.wait(holder, queue, value)
+    :loan => loan = @runtime.lend(link_in(value))
+  }
+
+  expect @runtime.collect().freed_objects == 0
+  held = match grip {
+    :slot | :other_task => @runtime.slot(holder, 0)
+    :record => @runtime.read(@runtime.record(holder, 0), 0)
+    :queue => @runtime.first_waiter(queue)?.value else panic("it's waiting")
+    :loan => Value.link(@runtime.lent_link(loan else panic("it's lent")))
+  }
+
+  if loan is some(out) { @runtime.give_back(out) }
+  @runtime.wake(holder)
+  if holder == @task { @runtime.leave(holder) } else { @runtime.finish(holder) }
+  @runtime.close_queue(queue)
+  held
+}
+
+fn link_in(value: Value) -> Link {
+  :link(link) = value else panic("expected a link")
+  link
+}
+
+// In each round, what was held loses that link, and is held again through some new objects. It may
+// also link back to them, as in a doubly linked list.
+test "still holding an old object costs nothing for what's behind it, however it's held" {
+  (grip, new_objects) = (each(Grip.all), each(0, 1, 3))
+  var neighbor = Neighbor.new(:nothing)
+  behind = neighbor.runtime.ring(many)
+  var front = neighbor.runtime.filled(2, _ => behind)
+  for round in 0..30_000 {
+    for _ in 0..new_objects {
+      node = neighbor.runtime.filled(2, index => if index == 0 { front } else { :number(0) })
+      if round % 2 == 0 { neighbor.runtime.write(link_in(front), 1, node) }
+      front = node
+    }
+
+    front = neighbor.hold(grip, front)
   }
 }
 
