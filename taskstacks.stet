@@ -718,8 +718,8 @@ pub fn Runtime.collect(edit self) -> ignorable Report {
 
   (traced, lent_objects) = @trace_tasks()
   changed_links = 2 * traced.roots.size + @counts.dropped.size
-  budget = Budget.new(changed_links, @heap, @tasks.stack_words, @tasks.entry_count())
-  @collect_heap(traced, lent_objects, budget)
+  var budget = Budget.new(changed_links, @heap, @tasks.stack_words, @tasks.entry_count())
+  @collect_heap(traced, lent_objects, edit budget)
 }
 
 // Frees the heap objects that have died, and ends the watches on them and on the dead records.
@@ -727,7 +727,7 @@ inline fn Runtime.collect_heap(
   edit self,
   traced: tasks.Traced,
   lent_objects: [heap.Pointer],
-  take budget: Budget,
+  edit budget: Budget,
 ) -> Report {
   objects_before = @heap.total().objects
   is_recounted = not @counts.update(edit @heap, traced.roots, objects => {

@@ -584,7 +584,8 @@ pub fn block_of(runtime: Runtime, task: Task) -> Block fails Refusal {
 // Collects with no budget, so that any link that was dropped leads to a trace of the whole heap.
 pub fn collect_afresh(edit runtime: Runtime) -> Report {
   (traced, lent_objects) = runtime.trace_tasks()
-  runtime.collect_heap(traced, lent_objects, Budget.new(0, Heap.new(), 0, 0))
+  var budget = Budget.new(0, Heap.new(), 0, 0)
+  runtime.collect_heap(traced, lent_objects, edit budget)
 }
 
 pub data Insides { tasks: Tasks, layouts: Layouts, objects: Heap }

@@ -71,7 +71,11 @@ pub fn Counts.update(
   spec dropped = @dropped
   gained = links_gained(edit objects, @changed.take())
   proof if is_sound { graphs.changes_no_node(graph, old objects, objects) }
-  add_roots(edit objects, roots, gained, graph, proof_only(dropped))
+
+  // An old object that has gained a link may itself be dead, so only the roots show what's alive.
+  // They go first, while each new object that they lead to is still to be traced.
+  held = add_links(edit objects, roots, rooted, graph, proof_only(gained), proof_only(dropped))
+  _ = add_links(edit objects, gained, 0, graph, proof_only([]), proof_only(dropped))
   spec added = objects
   suspects = take_away(edit objects, @dropped.take(), may_go_on, graph) else return false
   tried = put_on_trial(edit objects, suspects, may_go_on, graph, proof_only(graph.nodes(added)))
@@ -79,7 +83,7 @@ pub fn Counts.update(
   proof if is_sound { graphs.trial_has_all_garbage(graph, added, objects, dropped) }
   if acquit_wanted(edit objects, tried, graph) > 0 { free_unwanted(edit objects, tried, graph) }
   prove if is_sound { graph.has_verdicts(objects, []) }
-  unmark_roots(edit objects, roots, graph)
+  unmark_all(edit objects, held, graph)
   proof if is_sound { graphs.reachable_is_kept(graph, graph.nodes(objects), []) }
   true
 }
@@ -87,7 +91,9 @@ pub fn Counts.update(
 // Whether all that has changed since the last collection has been noted. The counts then only lack
 // the graph's roots and the links in the changed fields, and still have the dropped links.
 pub spec fn Counts.is_ready(self, objects: Heap, graph: Graph) -> Bool {
-  graph.has_roots_outside() and graph.is_adding(objects, @gained(objects) + graph.roots, @dropped)
+  graph.has_roots_outside()
+    and graph.lists_rooted(objects, [])
+    and graph.is_adding(objects, @gained(objects) + graph.roots, @dropped)
 }
 
 pub spec fn Counts.gained(self, objects: Heap) -> [Pointer] {
@@ -116,7 +122,7 @@ pub fn recount(
     prove graph.is_adding(objects, roots, [])
   }
 
-  add_links(edit objects, roots, graph, proof_only([]))
+  _ = add_links(edit objects, roots, 0, graph, proof_only([]), proof_only([]))
   proof if is_sound { graphs.reachable_is_kept(graph, graph.nodes(objects), []) }
 }
 
@@ -139,112 +145,98 @@ fn links_gained(edit objects: Heap, changed: [Pointer]) -> List<Pointer> {
 
 // ---- Adding links ----
 
-fn add_roots(
-  edit objects: Heap,
-  roots: [Pointer],
-  take links: List<Pointer>,
-  graph: ProofOnly<Graph>,
-  dropped: ProofOnly<List<Pointer>>,
-) {
-  spec is_sound = graph.is_adding(old objects, old links + roots, dropped) and roots == graph.roots
-  claim if is_sound { graph.is_adding(objects, [], dropped) }
-
-  for index, root in roots {
-    invariant if is_sound { graph.is_adding(objects, links + roots[index..], dropped) }
-
-    prefetch_after(objects, roots, index)
-    spec (was, pending, later) = (objects, links, roots[index + 1..])
-    add_link(edit objects, root, rooted, edit links, graph)
-    proof if is_sound {
-      prove every at: Int {
-        graph.tally(pending + later + [root], at) == graph.tally(pending + roots[index..], at)
-      }
-
-      graphs.keeps_adding(graph, was, objects, root, true, pending, links, later, dropped)
-    }
-  }
-
-  add_links(edit objects, links, graph, dropped)
-}
-
+// Counts these links, and those in the new objects that they lead to. Each object that's met when
+// it's already kept gets the flag, and a link to each that didn't have it is returned. The counts
+// may also lack some `later` links.
 fn add_links(
   edit objects: Heap,
   take links: List<Pointer>,
+  flag: u64,
   graph: ProofOnly<Graph>,
+  later: ProofOnly<List<Pointer>>,
   dropped: ProofOnly<List<Pointer>>,
-) {
-  spec is_sound = graph.is_adding(old objects, old links, dropped)
+) -> List<Pointer> {
+  spec is_sound = graph.is_adding(old objects, later + old links, dropped)
+    and (flag == 0 or graph.reaches_all(old links))
   spec first = graph.nodes(old objects)
-  claim if is_sound { graph.is_adding(objects, [], dropped) }
-  claim if is_sound {
-    every index, node in graph.nodes(objects) { node.is_rooted == first[index].is_rooted }
-  }
+  proved require flag == 0 or flag == rooted
+  claim if is_sound { graph.is_adding(objects, later, dropped) }
+  claim if is_sound { graph.has_only_rooted(first, graph.nodes(objects), result) }
+  claim flag == rooted or result.is_empty()
 
-  var work = Worklist.of(links)
+  var work = Worklist.of(links), flagged = List<Pointer>()
   loop {
-    // The counts lack just the links that are still in the worklist.
-    invariant if is_sound { graph.is_adding(objects, work.items(), dropped) }
+    // The counts lack just the links that are still in the worklist, and the later ones.
+    invariant if is_sound { graph.is_adding(objects, later + work.items(), dropped) }
+    invariant if is_sound { flag == 0 or graph.reaches_all(work.items()) }
+    invariant if is_sound { graph.has_only_rooted(first, graph.nodes(objects), flagged) }
+    invariant flag == rooted or flagged.is_empty()
 
     spec was = objects
-    link = work.next(objects) else return
+    link = work.next(objects) else return flagged
     spec pending = work.added
-    add_link(edit objects, link, 0, edit work.added, graph)
+    is_flagged = add_link(edit objects, link, flag, edit work.added, graph)
     proof if is_sound {
       graphs.keeps_adding(
         graph,
         was,
         objects,
         link,
-        false,
+        flag == rooted,
+        is_flagged,
         pending,
         work.added,
         work.fetched(),
+        later,
         dropped,
       )
     }
+
+    if is_flagged { flagged.push(link) }
   }
 }
 
 // Counts a link to an object. If the object is new, it's kept, and its own links have to be added.
+// Otherwise it gets the flag, and this returns whether that changed it.
 inline fn add_link(
   edit objects: Heap,
   link: Pointer,
   flag: u64,
   edit pending: List<Pointer>,
   graph: ProofOnly<Graph>,
-) {
+) -> Bool {
   proved require flag == 0 or flag == rooted
-  claim graph.has_added(old objects, objects, link, flag == rooted, old pending, pending)
+  claim graph.has_added(old objects, objects, link, flag == rooted, result, old pending, pending)
+  claim flag == rooted or not result
 
   cell = objects.cell_of(link)
+  var is_flagged = false
   if objects.is_kept(cell) {
-    objects.set_header(cell, (objects.header(cell) + one_link) | flag)
+    header = objects.header(cell)
+    is_flagged = flag == rooted and (header & rooted) == 0
+    objects.set_header(cell, (header + one_link) | flag)
   } else {
     objects.push_links(cell, edit pending)
-    objects.set_header(cell, one_link | flag)
+    objects.set_header(cell, one_link)
     objects.keep(cell)
   }
 
   proof graphs.changes_one_object(graph, old objects, objects, link, cell)
+  is_flagged
 }
 
-fn unmark_roots(edit objects: Heap, roots: [Pointer], graph: ProofOnly<Graph>) {
-  spec is_sound =
-    graph.has_verdicts(old objects, []) and roots == graph.roots and graph.has_roots_outside()
+fn unmark_all(edit objects: Heap, held: [Pointer], graph: ProofOnly<Graph>) {
+  spec is_sound = graph.has_verdicts(old objects, []) and graph.lists_rooted(old objects, held)
   claim if is_sound {
-    graph.has_verdicts(objects, []) and every node in graph.nodes(objects) { not node.is_rooted }
+    graph.has_verdicts(objects, []) and graph.lists_rooted(objects, [])
   }
 
-  for index, root in roots {
+  for index, link in held {
     invariant if is_sound { graph.has_verdicts(objects, []) }
-    invariant if is_sound {
-      every at, node in graph.nodes(objects) {
-        graph.tally(roots[index..], at) > 0 or not node.is_rooted
-      }
-    }
+    invariant if is_sound { graph.lists_rooted(objects, held[index..]) }
 
-    prefetch_after(objects, roots, index)
-    unmark(edit objects, root, graph)
+    prefetch_after(objects, held, index)
+    unmark(edit objects, link, graph)
   }
 }
 

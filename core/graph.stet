@@ -84,6 +84,12 @@ pub spec fn Graph.has_roots(self, set: [Bool], more: [Pointer]) -> Bool {
 
 pub spec fn Graph.reaches(self, index: Int) -> Bool { @leads_to(index, []) }
 
+pub spec fn Graph.reaches_all(self, links: [Pointer]) -> Bool {
+  every index in 0..@objects.size {
+    if @tally(links, index) > 0 { @reaches(index) }
+  }
+}
+
 // Whether the outside links, or these others, lead to an object. They do if no closed set that has
 // their targets can do without it.
 pub spec fn Graph.leads_to(self, index: Int, more: [Pointer]) -> Bool {
@@ -97,7 +103,7 @@ pub spec fn Graph.leads_to(self, index: Int, more: [Pointer]) -> Bool {
 // ---- The counts ----
 
 // A header's count is above these flags, which are only set during a collection.
-pub const rooted: u64 = 1    // A stack, a queue or a loan is known to lead straight to it.
+pub const rooted: u64 = 1    // It's known to be reachable, so no trial goes past it.
 pub const on_trial: u64 = 2  // Its links have been taken away, to see whether it's still wanted.
 pub const one_link: u64 = 4
 
@@ -176,8 +182,21 @@ pub spec fn Graph.is_counting(self, objects: Heap, added: [Pointer], removed: [P
   @fits(objects)
     and @is_balanced(@nodes(objects), added, removed)
     and every index, node in @nodes(objects) {
-      (node.is_intact or not node.is_kept) and (@tally(@roots, index) > 0 or not node.is_rooted)
+      (node.is_intact or not node.is_kept) and (not node.is_rooted or @reaches(index))
     }
+}
+
+// Whether each object that's flagged as rooted is one of these.
+pub spec fn Graph.lists_rooted(self, objects: Heap, links: [Pointer]) -> Bool {
+  @tally(links, unknown) == 0
+    and every index, node in @nodes(objects) { not node.is_rooted or @tally(links, index) > 0 }
+}
+
+// Whether each object that has been flagged as rooted since is one of these.
+pub spec fn Graph.has_only_rooted(self, was: [Node], now: [Node], links: [Pointer]) -> Bool {
+  @tally(links, unknown) == 0 and now.size == was.size and every index, node in now {
+    not node.is_rooted or was[index].is_rooted or @tally(links, index) > 0
+  }
 }
 
 pub spec fn Graph.has_reachable_intact(self, nodes: [Node]) -> Bool {

@@ -157,7 +157,8 @@ pub spec fn Graph.has_added(
   was: Heap,
   now: Heap,
   link: Pointer,
-  is_root: Bool,
+  is_held: Bool,
+  is_flagged: Bool,
   pending: [Pointer],
   more: [Pointer],
 ) -> Bool {
@@ -166,11 +167,12 @@ pub spec fn Graph.has_added(
       ..node,
       is_kept: true,
       count: node.count + 1,
-      is_rooted: node.is_rooted or is_root,
+      is_rooted: node.is_rooted or is_flagged,
     }
 
     return @has_changed(was, now, @index(link), counted)
       and @has_pushed(link, not node.is_kept, pending, more)
+      and is_flagged == (is_held and node.is_kept and not node.is_rooted)
   }
 
   true
@@ -210,23 +212,29 @@ pub proof fn keeps_adding(
   was: Heap,
   now: Heap,
   link: Pointer,
-  is_root: Bool,
+  is_held: Bool,
+  is_flagged: Bool,
   pending: [Pointer],
   more: [Pointer],
   others: [Pointer],
+  later: [Pointer],
   dropped: [Pointer],
 ) {
-  require graph.is_adding(was, pending + others + [link], dropped)
-  require graph.has_added(was, now, link, is_root, pending, more)
-  require not is_root or graph.tally(graph.roots, graph.index(link)) > 0
-  claim graph.is_adding(now, more + others, dropped)
-  claim every index, node in graph.nodes(now) {
-    node.is_rooted
-      == (graph.nodes(was)[index].is_rooted or (is_root and index == graph.index(link)))
-  }
+  require graph.is_adding(was, later + (pending + others + [link]), dropped)
+  require graph.has_added(was, now, link, is_held, is_flagged, pending, more)
+  require not is_held or graph.reaches_all(pending + others + [link])
+  claim graph.is_adding(now, later + (more + others), dropped)
+  claim not is_held or graph.reaches_all(more + others)
+  claim graph.has_only_rooted(
+    graph.nodes(was),
+    graph.nodes(now),
+    if is_flagged { [link] } else { [] },
+  )
 
   at = graph.index(link)
+  prove graph.tally(pending + others + [link], at) > 0
   prove at != unknown and graph.leads_to(at, dropped)
+  reachable_is_closed(graph, [])
   tallies_follow(graph, link, not graph.nodes(was)[at].is_kept, pending, more, others)
 }
 
