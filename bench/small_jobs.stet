@@ -37,10 +37,12 @@ fn Host.collect(edit self, freed: Int) {
   check(@runtime.collect().freed_objects == freed, "how many objects were freed")
 }
 
-fn Host.held_by(self, task: Task) -> Link {
-  :link(link) = @runtime.slot(task, 0) else panic("wrong: a link became a number")
+fn link_in(value: Value) -> Link {
+  :link(link) = value else panic("wrong: a link became a number")
   link
 }
+
+fn Host.held_by(self, task: Task) -> Link { link_in(@runtime.slot(task, 0)) }
 
 // Returns the first object of a list, or of a ring.
 fn Host.chain(edit self, length: Int, is_ring: Bool) -> Value {
@@ -152,6 +154,31 @@ fn growing_list() {
   host.collect(freed: 1_010_000)
 }
 
+fn shared_buffer(is_direct: Bool) {
+  var host = Host.new()
+  (small, buffer) = (host.runtime.allocate(1), host.runtime.allocate(30_000_000))
+  host.runtime.write(small, 0, :link(buffer))
+  (sleeper, task) = (host.sleeper(:link(if is_direct { buffer } else { small })), host.start())
+  host.collect(freed: Int(is_direct))
+  timed_rounds(
+    "sharing a buffer {if is_direct { "itself" } else { "through an object" }}",
+    1s,
+    round => {
+      value = if round % 2 == 0 { host.runtime.slot(sleeper, 0) } else { Value.number(0) }
+      host.runtime.set_slot(task, 0, value)
+      host.collect(freed: 0)
+    },
+  )
+
+  // The buffer's first link closes a ring.
+  held = host.held_by(sleeper)
+  last = if is_direct { held } else { link_in(host.runtime.read(held, 0)) }
+  host.runtime.write(last, 29_999_999, :link(held))
+  host.collect(freed: 0)
+  host.runtime.finish(sleeper)
+  host.collect(freed: if is_direct { 1 } else { 2 })
+}
+
 fn Host.idle(edit self, label: Str) {
   @collect(freed: 0)
   timed_rounds("nothing to do, {label}", 1s, _ => @collect(freed: 0))
@@ -192,6 +219,7 @@ fn main() {
   after_scattered_deaths()
   after_many_deaths()
   growing_list()
+  for is_direct in [false, true] { shared_buffer(is_direct) }
   after_loans()
   after_sleepers()
   beside_buffers()
