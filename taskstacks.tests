@@ -251,6 +251,26 @@ test "a new object in a dead ring doesn't keep it alive" {
   expect runtime.collect().freed_objects == 1001
 }
 
+test "an old object that had only numbers keeps alive what it's given, and can close a dead ring" {
+  var runtime = Runtime.new()
+  (task, fields, is_afresh) = (runtime.start(), each(1, 2047, 2048), each(true, false))
+  runtime.set_slot(task, 0, :link(runtime.allocate(fields)))
+  for step, freed in [0, 0, 0, 0, 2] {
+    match step {
+      2 => {
+        node = runtime.allocate(1)
+        runtime.write(node, 0, runtime.slot(task, 0))
+        runtime.write(link_in(runtime.slot(task, 0)), fields - 1, :link(node))
+      }
+      4 => runtime.set_slot(task, 0, :number(0))
+      else => runtime.wake(task)
+    }
+
+    report = if is_afresh { collect_afresh(edit runtime) } else { runtime.collect() }
+    expect report.freed_objects == freed
+  }
+}
+
 // Calls a function with a frame of this many words, and returns from it.
 fn Runtime.go_deep(edit self, task: Task, words: Int) {
   @call(task, @declare(Layout { slots: words - 1, safepoints: [[]] }))

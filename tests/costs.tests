@@ -351,6 +351,48 @@ test "still holding an old object costs nothing for what's behind it, however it
   }
 }
 
+// The ways that a collection can come to look at a sleeper's old object.
+type Brush = let_go | give_back | overwrite | free_holder | free_ring | trace_everything
+
+// The sleeper has a table of buffers, and every round writes a number to one of them.
+test "an object that has never held a link costs nothing for its length" {
+  brush = each(Brush.all)
+  (count, fields, rounds) = each((1, 8 * buffer_fields, 20_000), (100, 2047, 100_000))
+  var Neighbor { runtime, function, task } = Neighbor.new(:nothing)
+  buffers = List.filled_by(count, _ => Value.link(runtime.allocate(fields)))
+  sleeper = runtime.spawn()
+  runtime.call(sleeper, function, [runtime.filled(count, index => buffers[index])])
+  runtime.wait(sleeper, runtime.open_queue())
+  runtime.set_slot(task, 1, :link(runtime.allocate(1)))
+  for round in 0..rounds {
+    shared = runtime.slot(sleeper, 0)
+    runtime.write(link_in(runtime.read(link_in(shared), 0)), round % fields, :number(7))
+    value = if round % 2 == 0 { shared } else { Value.number(0) }
+    match brush {
+      :let_go => runtime.set_slot(task, 0, value)
+      :give_back => {
+        loan = runtime.lend(link_in(shared), 0)
+        runtime.collect()
+        runtime.give_back(loan)
+      }
+      :overwrite => runtime.write(link_in(runtime.slot(task, 1)), 0, value)
+      :free_holder => runtime.set_slot(task, 0, runtime.list(2, shared))
+      :free_ring => {
+        node = runtime.allocate(2)
+        for index, held in [Value.link(node), shared] { runtime.write(node, index, held) }
+        runtime.set_slot(task, 0, :link(node))
+      }
+      // Such a trace still goes through the tags in the pages, so it's only free of large objects.
+      :trace_everything => if count == 1 {
+        runtime.set_slot(task, 0, value)
+        _ = taskstacks.collect_afresh(edit runtime)
+      }
+    }
+
+    runtime.collect()
+  }
+}
+
 // ---- Allocating ----
 
 // A table's entries are made in order, so its gaps are where the heap's free cells are.
