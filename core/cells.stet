@@ -10,13 +10,23 @@ pub spec fn Cell.is_apart_from(self, other: Cell) -> Bool {
 }
 
 // What a collection sees of an object. Its fields' tags have no flags.
-pub spec data Contents { header: u64, is_kept: Bool, fields: [Word] }
+pub spec data Contents { header: u64, is_kept: Bool, is_linkless: Bool, fields: [Word] }
+
+// The links that a collection finds in an object.
+pub spec fn Contents.links(self) -> [Pointer] {
+  if @is_linkless { [] } else { links_in(@fields) }
+}
 
 pub spec fn Heap.contents(self, cell: Cell) -> Contents {
   header = @word_at(cell.page, cell.start)
   fields =
     range_list(cell.start + 1, max(cell.end, cell.start + 1)).map(at => @field_at(cell.page, at))
-  Contents { header: header.bits, is_kept: header.tag >= tags.kept, fields }
+  Contents {
+    header: header.bits,
+    is_kept: header.tag >= tags.kept,
+    is_linkless: tags.is_one_of(header.tag, tags.linkless),
+    fields,
+  }
 }
 
 spec fn Heap.word_at(self, page: Int, at: Int) -> Word {
@@ -77,6 +87,7 @@ pub spec fn Heap.has_contents_of(self, was: Heap) -> Bool {
     every at: Int {
       @field_at(page, at) == was.field_at(page, at)
         and (@word_at(page, at).tag >= tags.kept) == (was.word_at(page, at).tag >= tags.kept)
+        and (@word_at(page, at).tag & tags.linkless) == (was.word_at(page, at).tag & tags.linkless)
     }
   }
 }
@@ -137,10 +148,23 @@ pub inline fn Heap.is_kept(self, cell: Cell) -> Bool {
   @tags_in(cell.page)[cell.start] >= tags.kept
 }
 
+pub inline fn Heap.is_linkless(self, cell: Cell) -> Bool {
+  claim result == @contents(cell).is_linkless
+
+  tags.is_one_of(@tags_in(cell.page)[cell.start], tags.linkless)
+}
+
+// This has to be called when an old object is given a link.
+pub fn Heap.note_link(edit self, field: Pointer) {
+  cell = @cell_of(field)
+  @tags_in(cell.page)[cell.start] &= ~tags.linkless
+}
+
 pub inline fn Heap.push_links(self, cell: Cell, edit links: List<Pointer>) {
   require cell.start < cell.end
-  claim links == old links + links_in(@contents(cell).fields)
+  claim links == old links + @contents(cell).links()
 
+  if @is_linkless(cell) { return }
   words = @words_in(cell.page)[cell.start + 1..cell.end]
   flags = @tags_in(cell.page)[cell.start + 1..cell.end]
   spec fields = @contents(cell).fields
@@ -160,19 +184,21 @@ pub inline fn Heap.set_header(edit self, cell: Cell, header: u64) {
 }
 
 // Flags a new object, so that it survives the sweep.
-pub inline fn Heap.keep(edit self, cell: Cell) {
+pub inline fn Heap.keep(edit self, cell: Cell, has_links: Bool) {
   require cell.start < cell.end
-  claim @contents(cell) == Contents { ..(old self).contents(cell), is_kept: true }
+  spec was = (old self).contents(cell)
+  claim @contents(cell)
+    == Contents { ..was, is_kept: true, is_linkless: was.is_linkless or not has_links }
   claim @has_only_changed(cell, old self)
 
-  add_flag(edit @tags_in(cell.page)[cell.start..cell.end])
+  edit all = @tags_in(cell.page)[cell.start..cell.end]
+  add_flag(edit all)
+  if not has_links { all[0] |= tags.linkless }
   if cell.page < first_large { page_at(edit @pages, cell.page).set_kept(cell.start, true) }
 }
 
 inline fn add_flag(edit all: [Tag]) {
-  claim every at, tag in all {
-    tag >= tags.kept and (tag & tags.kinds) == ((old all)[at] & tags.kinds)
-  }
+  claim every at, tag in all { tag == ((old all)[at] | tags.kept) }
 
   for edit tag in all { tag |= tags.kept }
 }
@@ -187,7 +213,7 @@ pub inline fn Heap.free(edit self, cell: Cell) {
   @freed.push(cell)
 }
 
-// Takes the flags off every object, so that the heap can be traced as if it were all new.
+// Leaves no object kept, so that the heap can be traced as if it were all new.
 pub fn Heap.keep_nothing(edit self) {
   claim @has_cells_of(old self)
   claim every cell: Cell {
@@ -218,13 +244,19 @@ spec fn Heap.has_cleared(self, from: Int, to: Int, was: Heap) -> Bool {
   every page: Int {
     every at: Int {
       @word_at(page, at)
-        == if from <= page < to { was.field_at(page, at) } else { was.word_at(page, at) }
+        == if from <= page < to {
+          without_flag(was.word_at(page, at))
+        } else {
+          was.word_at(page, at)
+        }
     }
   }
 }
 
-inline fn clear_flags(edit all: [Tag]) {
-  claim every at, tag in all { tag == ((old all)[at] & tags.kinds) }
+spec fn without_flag(word: Word) -> Word { Word { ..word, tag: word.tag & ~tags.kept } }
 
-  for edit tag in all { tag &= tags.kinds }
+inline fn clear_flags(edit all: [Tag]) {
+  claim every at, tag in all { tag == ((old all)[at] & ~tags.kept) }
+
+  for edit tag in all { tag &= ~tags.kept }
 }

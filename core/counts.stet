@@ -31,10 +31,11 @@ pub fn Counts.drop(edit self, link: Pointer) { @dropped.push(link) }
 
 // Writes a field. However often it changes, it's noted once for each collection.
 pub inline fn Counts.store(edit self, edit objects: Heap, field: Pointer, word: Word) {
+  var replaces_number = false
   objects.open_field(field, (edit bits, edit tag) => {
     is_counted = (tag & (tags.kept | tags.changed)) == tags.kept
     if is_counted and is_link(tag | word.tag) {
-      if is_link(tag) { @dropped.push(Pointer(bits)) }
+      if is_link(tag) { @dropped.push(Pointer(bits)) } else { replaces_number = true }
       @changed.push(field)
       tag |= tags.changed
     }
@@ -42,6 +43,8 @@ pub inline fn Counts.store(edit self, edit objects: Heap, field: Pointer, word: 
     bits = word.bits
     tag = (tag & ~tags.kinds) | word.tag
   })
+
+  if replaces_number { objects.note_link(field) }
 }
 
 // Adds links from outside the heap, and then leaves the live objects kept, and no others.
@@ -216,9 +219,10 @@ inline fn add_link(
     is_flagged = flag == rooted and (header & rooted) == 0
     objects.set_header(cell, (header + one_link) | flag)
   } else {
+    earlier = pending.size
     objects.push_links(cell, edit pending)
     objects.set_header(cell, one_link)
-    objects.keep(cell)
+    objects.keep(cell, has_links: pending.size > earlier)
   }
 
   proof graphs.changes_one_object(graph, old objects, objects, link, cell)

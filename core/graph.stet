@@ -107,7 +107,8 @@ pub const rooted: u64 = 1    // It's known to be reachable, so no trial goes pas
 pub const on_trial: u64 = 2  // Its links have been taken away, to see whether it's still wanted.
 pub const one_link: u64 = 4
 
-// The state of an object in a real heap. It's intact if its fields are what the graph says.
+// The state of an object in a real heap. It's intact if its fields are what the graph says, and it
+// isn't flagged as linkless while they have a link.
 pub spec data Node {
   is_intact: Bool,
   is_kept: Bool = false,
@@ -117,7 +118,7 @@ pub spec data Node {
 }
 
 pub spec fn Node.of(contents: heap.Contents, object: Object) -> Node {
-  is_intact = contents.fields == object.fields
+  is_intact = contents.fields == object.fields and contents.links() == links_in(object.fields)
   if not contents.is_kept { return Node { is_intact } }
   Node {
     is_intact,

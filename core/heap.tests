@@ -2,7 +2,7 @@ import random
 
 fn Heap.keep_only(edit self, kept: [Pointer]) {
   @keep_nothing()
-  for object in kept { @keep(@cell_of(object)) }
+  for object in kept { @keep(@cell_of(object), has_links: true) }
   @sweep()
 }
 

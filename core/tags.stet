@@ -26,6 +26,10 @@ pub const kept: Tag = 0x80
 // A flag on a kept field that has lost or gained a link since the last collection.
 pub const changed: Tag = 0x40
 
+// A flag on the header of an object that had no link when it was first kept, and has been given
+// none since. No collection has to look at its fields.
+pub const linkless: Tag = 0x20
+
 // The tag of a stack record's trailer, from when a trace reaches the record until its frame is
 // finished.
 pub const reached: Tag = number

@@ -75,7 +75,7 @@ proof fn finds_object(graph: Graph, objects: Heap, link: Pointer, cell: Cell) {
   claim graph.nodes(objects)[graph.index(link)]
     == Node.of(objects.contents(cell), graph.objects[graph.index(link)])
   claim if graph.nodes(objects)[graph.index(link)].is_intact {
-    links_in(objects.contents(cell).fields) == graph.links(graph.index(link))
+    objects.contents(cell).links() == graph.links(graph.index(link))
   }
 }
 
@@ -140,7 +140,7 @@ pub proof fn changes_one_object(graph: Graph, was: Heap, now: Heap, link: Pointe
   claim if graph.node_at(was, link) is some(node) {
     (at, before) = (graph.index(link), was.contents(cell))
     node == Node.of(before, graph.objects[at])
-      and (not node.is_intact or links_in(before.fields) == graph.links(at))
+      and (not node.is_intact or before.links() == graph.links(at))
       and graph.has_changed(was, now, at, Node.of(now.contents(cell), graph.objects[at]))
   }
 
