@@ -1,4 +1,5 @@
 import ./core/blocks { Block }
+import ./core/budget { spent_budget }
 
 // A function with two slots, which are both live, and two records of three fields. Its frame is 11
 // words.
@@ -604,7 +605,7 @@ pub fn block_of(runtime: Runtime, task: Task) -> Block fails Refusal {
 // Collects with no budget, so that any link that was dropped leads to a trace of the whole heap.
 pub fn collect_afresh(edit runtime: Runtime) -> Report {
   (traced, lent_objects) = runtime.trace_tasks()
-  var budget = Budget.new(0, Heap.new(), 0, 0)
+  var budget = spent_budget()
   runtime.collect_heap(traced, lent_objects, edit budget)
 }
 

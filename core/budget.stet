@@ -6,11 +6,12 @@
 
 import ./heap { Cell, Heap, Pointer }
 
-pub type Budget {
-  left: Int,
-  first: Int,   // After this many steps, it gives up if little is alive.
-  second: Int,  // After this many more, it gives up anyway.
-}
+// What the steps so far will have paid for, once they reach the limit. However little is alive, a
+// trace goes through the tables of tasks, pages and large objects, and the tags of the words. At
+// worst, each word is also a link for it to follow.
+type Stage = tables | tags | links
+
+pub type Budget { spent: Int = 0, limit: Int, stage: Stage = :tables, stack_words: Int }
 
 // `changed_links` is how many the collection adds or takes away in any case, and `task_entries`
 // includes the places of finished tasks.
@@ -20,21 +21,30 @@ pub fn Budget.new(
   stack_words: Int,
   task_entries: Int,
 ) -> Budget {
-  // However little is alive, a trace goes through every table, and the tag of every word.
-  entries = objects.entry_count() + task_entries
-  first = changed_links + entries + objects.reserved_words / 64 + stack_words / 16
-
-  // At worst, every word is a link for it to follow.
-  Budget { left: first, first, second: (objects.reserved_words + stack_words) / 10 }
+  Budget { limit: changed_links + objects.entry_count() + task_entries, stack_words }
 }
 
 // Takes a step, or returns false if it's time to give up. `roots` gives all the links from outside
 // the heap, and is called at most once.
 pub inline fn Budget.spend(edit self, objects: Heap, roots: fn() -> List<Pointer>) -> Bool {
-  @left -= 1
-  if @left >= 0 { return true }
-  if @second == 0 or is_traced_within(objects, roots(), @first / 4) { return false }
-  @left = replace(edit @second, 0)
+  @spent += 1
+  @spent <= @limit or @extend(objects, roots)
+}
+
+fn Budget.extend(edit self, objects: Heap, roots: fn() -> List<Pointer>) -> Bool {
+  match @stage {
+    :tables => {
+      @limit += objects.words_to_trace() / 64 + @stack_words / 16
+      @stage = :tags
+    }
+    :tags => {
+      if is_traced_within(objects, roots(), @spent / 4) { return false }
+      @limit += (objects.words_to_trace() + @stack_words) / 10
+      @stage = :links
+    }
+    :links => return false
+  }
+
   true
 }
 
@@ -45,9 +55,10 @@ fn is_traced_within(objects: Heap, take links: List<Pointer>, steps: Int) -> Boo
   while links.pop() is some(link) {
     cell = objects.cell_of(link)
     is_new = seen.add(cell)
-    left -= if is_new { 1 + (cell.end - cell.start) / 16 } else { 1 }
+    is_searched = is_new and not objects.is_linkless(cell)
+    left -= 1 + if is_searched { (cell.end - cell.start) / 16 } else { 0 }
     if left < links.size { return false }
-    if is_new { objects.push_links(cell, edit links) }
+    if is_searched { objects.push_links(cell, edit links) }
   }
 
   true

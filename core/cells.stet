@@ -192,9 +192,21 @@ pub inline fn Heap.keep(edit self, cell: Cell, has_links: Bool) {
   claim @has_only_changed(cell, old self)
 
   edit all = @tags_in(cell.page)[cell.start..cell.end]
-  add_flag(edit all)
+  add_flag(edit all[..if cell.page >= first_large { flags_to_renew(all) } else { all.size }])
   if not has_links { all[0] |= tags.linkless }
   if cell.page < first_large { page_at(edit @pages, cell.page).set_kept(cell.start, true) }
+}
+
+// How many of a large object's tags a trace of the whole heap has to clear and flag again. If it's
+// linkless, its fields are already flagged, and can stay so. They won't be reused if it's dead.
+fn flags_to_renew(all: [Tag]) -> Int {
+  if all.first() is some(header) and tags.is_one_of(header, tags.linkless) { 1 } else { all.size }
+}
+
+// Counts the words whose tags a trace of the whole heap goes through. It looks at each large
+// object.
+pub fn Heap.words_to_trace(self) -> Int {
+  @reserved_words - @large.sum(large => large.tags.size - flags_to_renew(large.tags))
 }
 
 inline fn add_flag(edit all: [Tag]) {
@@ -223,8 +235,10 @@ pub fn Heap.keep_nothing(edit self) {
   for index in 0..@large.size {
     invariant @has_cells_of(old self) and @has_cleared(first_large, first_large + index, old self)
 
-    if not @large[index].words.is_empty() { @unswept_large.add(index) }
-    clear_flags(edit @large[index].tags)
+    edit all = @large[index].tags
+    if all.is_empty() { continue }
+    clear_flags(edit all[..flags_to_renew(all)])
+    @unswept_large.add(index)
   }
 
   spec halfway = self

@@ -45,7 +45,10 @@ fn Mirror.collect(edit self, budget: Int = 10_000) {
   }
 
   for object, _ in @links {
-    expect (@objects.tags_from(object)[0] >= tags.kept) == reached.has(object)
+    expect @objects.is_kept(@objects.cell_of(object)) == reached.has(object)
+    if reached.has(object) {
+      expect @objects.tags_from(object).all(tag => tag >= tags.kept)
+    }
   }
 
   // An update lists each old object that it frees, and any new one that it kept for a moment.

@@ -391,6 +391,10 @@ test "an object that has never held a link costs nothing for its length" {
 
     runtime.collect()
   }
+
+  runtime.finish(task)
+  runtime.collect()
+  expect runtime.usage().heap_objects == count + 3
 }
 
 // ---- Allocating ----
