@@ -5,6 +5,11 @@ part of heap
 // Where an object is: from its header to the end of its fields, in a page or in a large object.
 pub data Cell { page: Int, start: Int, end: Int }
 
+// An object has a header, and a large one starts at 0.
+pub spec fn Cell.could_be_object(self) -> Bool {
+  @start < @end and (@page < first_large or @start == 0)
+}
+
 pub spec fn Cell.is_apart_from(self, other: Cell) -> Bool {
   @page != other.page or @end <= other.start or other.end <= @start
 }
@@ -229,7 +234,9 @@ pub inline fn Heap.free(edit self, cell: Cell) {
 pub fn Heap.keep_nothing(edit self) {
   claim @has_cells_of(old self)
   claim every cell: Cell {
-    @contents(cell) == Contents { ..(old self).contents(cell), is_kept: false }
+    if cell.could_be_object() {
+      @contents(cell) == Contents { ..(old self).contents(cell), is_kept: false }
+    }
   }
 
   for index in 0..@large.size {
@@ -257,17 +264,13 @@ pub fn Heap.keep_nothing(edit self) {
 spec fn Heap.has_cleared(self, from: Int, to: Int, was: Heap) -> Bool {
   every page: Int {
     every at: Int {
-      @word_at(page, at)
-        == if from <= page < to {
-          without_flag(was.word_at(page, at))
-        } else {
-          was.word_at(page, at)
-        }
+      (before, after) = (was.word_at(page, at), @word_at(page, at))
+      is_cleared = after == Word { ..before, tag: before.tag & ~tags.kept }
+      may_stay = page >= first_large and at != 0
+      if from <= page < to { is_cleared or (may_stay and after == before) } else { after == before }
     }
   }
 }
-
-spec fn without_flag(word: Word) -> Word { Word { ..word, tag: word.tag & ~tags.kept } }
 
 inline fn clear_flags(edit all: [Tag]) {
   claim every at, tag in all { tag == ((old all)[at] & ~tags.kept) }

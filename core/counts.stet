@@ -78,14 +78,20 @@ pub fn Counts.update(
   // An old object that has gained a link may itself be dead, so only the roots show what's alive.
   // They go first, while each new object that they lead to is still to be traced.
   held = add_links(edit objects, roots, rooted, graph, proof_only(gained), proof_only(dropped))
+  prove if is_sound { graph.lists_rooted(objects, held) }
   _ = add_links(edit objects, gained, 0, graph, proof_only([]), proof_only(dropped))
   spec added = objects
+  prove if is_sound { graph.lists_rooted(objects, held) }
   suspects = take_away(edit objects, @dropped.take(), may_go_on, graph) else return false
   tried = put_on_trial(edit objects, suspects, may_go_on, graph, proof_only(graph.nodes(added)))
     else return false
+  prove if is_sound { graph.lists_rooted(objects, held) }
   proof if is_sound { graphs.trial_has_all_garbage(graph, added, objects, dropped) }
   if acquit_wanted(edit objects, tried, graph) > 0 { free_unwanted(edit objects, tried, graph) }
-  prove if is_sound { graph.has_verdicts(objects, []) }
+  prove if is_sound {
+    graph.has_verdicts(objects, []) and graph.lists_rooted(objects, held)
+  }
+
   unmark_all(edit objects, held, graph)
   proof if is_sound { graphs.reachable_is_kept(graph, graph.nodes(objects), []) }
   true

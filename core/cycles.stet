@@ -114,6 +114,9 @@ fn acquit_wanted(edit objects: Heap, tried: [Pointer], graph: ProofOnly<Graph>) 
     graph.has_verdicts(objects, tried) and result == graph.undecided(objects)
   }
 
+  spec accused = graph.nodes(old objects)
+  claim if is_sound { graph.has_only_rooted(accused, graph.nodes(objects), []) }
+
   var work = Worklist.of([]), undecided = tried.size
   for index, suspect in tried {
     invariant work.items().is_empty()
@@ -123,6 +126,7 @@ fn acquit_wanted(edit objects: Heap, tried: [Pointer], graph: ProofOnly<Graph>) 
 
     // An object that has been looked at only stays on trial if nothing wants it.
     invariant if is_sound { graph.has_judged(objects, tried[..index]) }
+    invariant if is_sound { graph.has_only_rooted(accused, graph.nodes(objects), []) }
 
     if undecided == 0 { break }
     prefetch_after(objects, tried, index)
@@ -151,6 +155,7 @@ fn acquit_wanted(edit objects: Heap, tried: [Pointer], graph: ProofOnly<Graph>) 
       }
 
       invariant if is_sound { graph.has_judged(objects, tried[..index + 1]) }
+      invariant if is_sound { graph.has_only_rooted(accused, graph.nodes(objects), []) }
 
       link = work.next(objects) else break
       spec (was, pushed) = (objects, work.added)
@@ -207,10 +212,13 @@ inline fn acquit(
 
 fn free_unwanted(edit objects: Heap, tried: [Pointer], graph: ProofOnly<Graph>) {
   spec is_sound = graph.has_verdicts(old objects, tried)
+  spec first = graph.nodes(old objects)
   claim if is_sound { graph.has_verdicts(objects, []) }
+  claim if is_sound { graph.has_only_rooted(first, graph.nodes(objects), []) }
 
   for index, link in tried {
     invariant if is_sound { graph.has_verdicts(objects, tried[index..]) }
+    invariant if is_sound { graph.has_only_rooted(first, graph.nodes(objects), []) }
 
     prefetch_after(objects, tried, index)
     free_if_on_trial(edit objects, link, graph)

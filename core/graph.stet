@@ -43,7 +43,7 @@ pub spec fn Graph.links(self, index: Int) -> [Pointer] {
 // Whether the objects don't overlap, and every link leads to one of them.
 pub spec fn Graph.is_well_formed(self) -> Bool {
   @objects.size <= 1 << 48 and @tally(@outside, unknown) == 0 and every index, object in @objects {
-    object.cell.start < object.cell.end
+    object.cell.could_be_object()
       and @tally(@links(index), unknown) == 0
       and every other in 0..index { @objects[other].cell.is_apart_from(object.cell) }
   }

@@ -121,7 +121,9 @@ proof fn changes_one_node(graph: Graph, was: Heap, now: Heap, at: Int) {
 pub proof fn starts_afresh(graph: Graph, was: Heap, now: Heap) {
   require graph.fits(was), now.has_cells_of(was)
   require every cell: Cell {
-    now.contents(cell) == heap.Contents { ..was.contents(cell), is_kept: false }
+    if cell.could_be_object() {
+      now.contents(cell) == heap.Contents { ..was.contents(cell), is_kept: false }
+    }
   }
 
   claim graph.fits(now) and every index, node in graph.nodes(now) {
@@ -252,11 +254,12 @@ pub spec fn Graph.is_removing(self, objects: Heap, removed: [Pointer]) -> Bool {
   @is_counting(objects, [], removed) and every node in @nodes(objects) { not node.is_on_trial }
 }
 
-// Whether no object has been kept since, and each that has lost a link is a root, is a suspect, is
-// on trial or is freed.
+// Whether no object has been kept or rooted since, and each that has lost a link is rooted, is a
+// suspect, is on trial or is freed.
 pub spec fn Graph.suspects_all(self, was: [Node], now: [Node], suspects: [Pointer]) -> Bool {
   @tally(suspects, unknown) == 0 and now.size == was.size and every index, node in now {
     (was[index].is_kept or not node.is_kept)
+      and (was[index].is_rooted or not node.is_rooted)
       and (node.count == was[index].count
         or node.is_rooted
         or @tally(suspects, index) > 0
@@ -498,6 +501,7 @@ pub proof fn keeps_acquitting(
     graph.has_judged(was, judged)
   claim graph.is_acquitting(now, more + others, tried) and graph.has_judged(now, judged + [link])
   claim graph.undecided(now) == graph.undecided(was) - Int(is_cleared)
+  claim graph.has_only_rooted(graph.nodes(was), graph.nodes(now), [])
 
   at = graph.index(link)
   prove if gained == 1 {
