@@ -107,7 +107,10 @@ pub inline fn Heap.take_change(edit self, link: Pointer) -> Word {
 
   at = if link.is_large() { link.large_at() } else { link.at() }
   edit tag = @tags_in(link.page())[at]
+  spec was = tag
   tag &= ~tags.changed
+  prove (tag & tags.kinds) == (was & tags.kinds) and (tag & tags.linkless) == (was & tags.linkless)
+  prove (tag >= tags.kept) == (was >= tags.kept)
   kind = tag & tags.kinds
   Word { bits: @words_in(link.page())[at], tag: kind }
 }

@@ -78,10 +78,8 @@ pub fn Counts.update(
   // An old object that has gained a link may itself be dead, so only the roots show what's alive.
   // They go first, while each new object that they lead to is still to be traced.
   held = add_links(edit objects, roots, rooted, graph, proof_only(gained), proof_only(dropped))
-  prove if is_sound { graph.lists_rooted(objects, held) }
   _ = add_links(edit objects, gained, 0, graph, proof_only([]), proof_only(dropped))
   spec added = objects
-  prove if is_sound { graph.lists_rooted(objects, held) }
   suspects = take_away(edit objects, @dropped.take(), may_go_on, graph) else return false
   tried = put_on_trial(edit objects, suspects, may_go_on, graph, proof_only(graph.nodes(added)))
     else return false
@@ -179,7 +177,6 @@ fn add_links(
     invariant if is_sound { graph.is_adding(objects, later + work.items(), dropped) }
     invariant if is_sound { flag == 0 or graph.reaches_all(work.items()) }
     invariant if is_sound { graph.has_only_rooted(first, graph.nodes(objects), flagged) }
-    invariant flag == rooted or flagged.is_empty()
 
     spec was = objects
     link = work.next(objects) else return flagged

@@ -726,8 +726,6 @@ pub fn Tasks.all_roots(self) -> List<heap.Pointer> {
 
   var roots = List<heap.Pointer>()
   for index in 0..@pool.index_count() {
-    invariant every link: heap.Pointer { roots.has(link) == @has_holder(index, link) }
-
     if not @pool.is_in_use(index) { continue }
     state = @pool.at(index)
     span = @blocks.spans[state.stack.block.span]

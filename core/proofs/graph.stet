@@ -65,6 +65,7 @@ pub proof fn reachable_is_kept(graph: Graph, nodes: [Node], removed: [Pointer]) 
     }
   }
 
+  // The kept objects are closed and have the roots, and the reachable ones are the least such set.
   reachable_is_least(graph, kept, [])
 }
 
