@@ -52,7 +52,7 @@ pub fn Loans.has_any_from(self, owner: Int, frame: Int) -> Bool {
 pub fn Loans.each(edit self, visit: fn(Lent)) {
   claim identical(self, Loans { ..old self, listed: @listed })
 
-  @listed.retain(index => @pool.is_in_use(index))
+  if @listed.list.size > @pool.count() { @listed.retain(index => @pool.is_in_use(index)) }
   for index in @listed.list { visit(@pool.at(index)) }
 }
 
