@@ -202,7 +202,7 @@ pub inline fn Heap.keep(edit self, cell: Cell, has_links: Bool) {
   edit all = @tags_in(cell.page)[cell.start..cell.end]
   add_flag(edit all[..if cell.page >= first_large { flags_to_renew(all) } else { all.size }])
   if not has_links { all[0] |= tags.linkless }
-  if cell.page < first_large { page_at(edit @pages, cell.page).set_kept(cell.start, true) }
+  if cell.page < first_large { page_at(edit @pages, cell.page).kept_cells += 1 }
 }
 
 // How many of a large object's tags a trace of the whole heap has to clear and flag again. If it's
@@ -229,7 +229,7 @@ pub inline fn Heap.free(edit self, cell: Cell) {
   claim not @contents(cell).is_kept and @has_only_changed(cell, old self)
 
   @tags_in(cell.page)[cell.start..cell.end].fill(tags.unwritten)
-  if cell.page < first_large { page_at(edit @pages, cell.page).set_kept(cell.start, false) }
+  if cell.page < first_large { page_at(edit @pages, cell.page).forget(cell.start) }
   @freed.push(cell)
 }
 
@@ -259,7 +259,7 @@ pub fn Heap.keep_nothing(edit self) {
       if page.kept_cells > 0 { @unswept_pages.add(number) }
       clear_flags(edit page.tags)
       page.kept_cells = 0
-      page.kept_bits.fill(0)
+      page.seen_kept.fill(0)
     }
   }
 }

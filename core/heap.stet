@@ -14,7 +14,6 @@ import ./tags { Tag, Word }
 // An object that needs a larger cell than this is *large*, and gets memory of its own.
 const max_cell_words = 2048
 const class_count = 45
-
 const max_batches = page_words / 2 / 64  // The smallest cell is two words.
 
 expect class_count == class_of(max_cell_words) + 1
@@ -40,7 +39,9 @@ data Page {
   words: [u64; page_words] = [0; page_words],
   cell_words: u32 = 0,
   kept_cells: Int = 0,
-  kept_bits: [u64; max_batches] = [0; max_batches],  // A bit for each cell that's kept.
+  // A bit for each cell that allocating has found to be kept, so that it's only looked at once.
+  // Setting these as the objects are kept would slow a trace.
+  seen_kept: [u64; max_batches] = [0; max_batches],
   handed_out: Int = 0,  // How many of its cells are in the heap's total.
 }
 
@@ -50,12 +51,11 @@ fn Page.capacity(self) -> Int { page_words / @cell_words }
 // every time they're reused. Waiting for more to die leaves under 1% of the page unused.
 fn Page.is_worth_reusing(self) -> Bool { 128 * (@capacity() - @kept_cells) > @capacity() }
 
-inline fn Page.set_kept(edit self, start: Int, is_kept: Bool) {
+// Notes that the kept cell at this offset has been freed.
+inline fn Page.forget(edit self, start: Int) {
   cell = u32(start) / @cell_words
-  bit = u64(1) << (cell & 63)
-  edit bits = @kept_bits[cell >> 6]
-  bits = if is_kept { bits | bit } else { bits & ~bit }
-  @kept_cells += if is_kept { 1 } else { -1 }
+  @seen_kept[cell >> 6] &= ~(u64(1) << (cell & 63))
+  @kept_cells -= 1
 }
 
 // Its words start as zeros, so even an unwritten one has its real bits.
@@ -150,7 +150,7 @@ fn Heap.refill(edit self, class: Int) {
     number = @classes[class].cursor_page else @start_page(class)
     edit cursor = @classes[class]
     edit page = page_at(edit @pages, number)
-    while page.kept_bits.get(cursor.cursor_batch) == ~u64(0) { cursor.cursor_batch += 1 }
+    while page.seen_kept.get(cursor.cursor_batch) == ~u64(0) { cursor.cursor_batch += 1 }
     start = 64 * cursor.cursor_batch * cell_words
     count = min(64, (page_words - start) / cell_words)
     if count <= 0 {
@@ -158,10 +158,25 @@ fn Heap.refill(edit self, class: Int) {
       continue
     }
 
-    free = ~page.kept_bits[cursor.cursor_batch] & (~u64(0) >> (64 - count))
-    cursor.cursor_batch += 1
     end = start + count * cell_words
-    clear_cells(edit page.tags[start..end], free, cell_words)
+    edit cells = page.tags[start..end]
+    edit seen = page.seen_kept[cursor.cursor_batch]
+    in_batch = ~u64(0) >> (64 - count)
+    if page.kept_cells > 0 { seen |= kept_among(cells, in_batch & ~seen, cell_words) }
+    free = in_batch & ~seen
+    cursor.cursor_batch += 1
+
+    // Where free cells are close together, it's quickest to go straight through all the tags.
+    if 4 * free.count_ones() >= count {
+      for edit tag in cells {
+        tag = if tag >= tags.kept { tag } else { tags.unwritten }
+      }
+
+      for at in end..2 * end - start by 64 { page.tags.prefetch(at) }
+    } else {
+      each_bit(free, cell => cells[cell * cell_words..][..cell_words].fill(tags.unwritten))
+    }
+
     first = (u64(number) << 32) | u64(start + 1)
     @batches[class] = Batch { free, first, cell_words: u64(cell_words) }
     page.handed_out += free.count_ones()
@@ -178,15 +193,18 @@ fn Heap.start_page(edit self, class: Int) -> Int {
   number
 }
 
-// Clears the tags of each run of cells that have a bit.
-fn clear_cells(edit cells: [Tag], bits: u64, cell_words: Int) {
+// Returns those of the bits whose cells are kept.
+fn kept_among(cells: [Tag], bits: u64, cell_words: Int) -> u64 {
+  var kept: u64 = 0
+  each_bit(bits, cell => { kept |= u64(cells[cell * cell_words] >= tags.kept) << cell })
+  kept
+}
+
+inline fn each_bit(bits: u64, visit: fn(Int)) {
   var left = bits
   while left != 0 {
-    carried = left +% (u64(1) << left.trailing_zeros())  // This has a bit just after the run.
-    cells[left.trailing_zeros() * cell_words..carried.trailing_zeros() * cell_words].fill(
-      tags.unwritten
-    )
-    left &= carried
+    visit(left.trailing_zeros())
+    left &= left - 1
   }
 }
 
