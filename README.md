@@ -136,7 +136,7 @@ the stacks: it moves them together, and gives back the rest. It may move any sta
 out, even if its task stayed asleep. That changes no size, no order in a queue and no `Report`.
 
 In bench/process_size.stet, 100,000 tasks sleep 40 frames deep, and nine in ten then return to their
-first frame. One collection, of about 10 ms, takes **the process from 459 MiB to 138 MiB**, and the
+first frame. One collection, of about 10 ms, takes **the process from 459 MiB to 109 MiB**, and the
 reserved words to 45 MiB.
 
 **The process needn't get smaller.** What a collection gives back goes to Stet's allocator, which
@@ -162,28 +162,52 @@ x86-64 machine, whose speed varies by up to half.
 | Another, with nothing to free or move | Under 1 ms | 15 ms |
 | Collecting a stack of 1,000,000 linked frames | 15 ms | 35 ms |
 | Collecting a new tree of 4,000,000 scattered objects | 164 ms | 137 ms |
-| Collecting a ring of 2,000,000 objects that has lost a link | 404 ms | 454 ms |
-| Freeing that ring | 15 ms | 3 ms |
+| Collecting a ring of 2,000,000 objects that has lost a link | 500 ms | 454 ms |
+| Freeing that ring | 11 ms | 3 ms |
 | A call and a return, for a different task each time | 46 ns | 40 ns |
 | The same, with a wake and a sleep | 69 ns | 44 ns |
 | A tail call in one task, which is 2 or 1,000,000 frames deep | 13 ns | |
 | A return and a call there | 14 ns | |
 | A write and a read in an object of 2,048 fields or more | 19 ns | 12 ns |
 | A whole Runtime, with one task and one object | 7 us | 5 us |
-| A collection that ends one of 200,000 watches | 2 us | |
+| A collection that ends one of 200,000 watches | Under 1 us | |
 | Making and watching 1,000,000 objects | 250 ms | |
 | The collection that ends those watches | 180 ms | |
 
 It's fastest when you make many calls for one task before you turn to another. To fill a long
 buffer a piece at a time, lend just that piece, since `lent_words` looks at every lent field.
 
-A collection does look at some things that haven't changed: every loan, the whole stack of each task
-that has run or has just had a record watched, and often every field of an object that has lost one
-of its links, even if they're all numbers. That's about 3 ms for 100,000 lent objects, and 40 ms for
-an object of 30,000,000 fields.
-One that compacts visits every task, and may copy most of the stacks. That took 180 ms when a third
-of 1,000,000 tasks were left, 40 frames deep. It leaves the stacks well under their limit, so it's
-rare.
+**Small jobs stay quick beside large things.** bench/small_jobs.stet checks and times these, with a
+collection in each round.
+
+| A round | Beside | Time |
+|-|-|-|
+| Replacing a list or a ring of 4 objects | A sleeper's buffer of 30,000,000 fields | 1 us |
+| Replacing one of 100 | 1,000 sleepers that are 4,000 frames deep | 6 us |
+| Making 2,500 short-lived objects | 10,000,000 objects, of which one in 4,000 has died | 8 us |
+| Adding to the front of a list that a slot holds | The 1,000,000 objects behind it | Under 1 us |
+| Taking a link to a buffer of numbers, or letting go | Its 30,000,000 fields | Under 1 us |
+| Nothing | What's left of 1,000,000 loans or sleepers, or 100,000 buffers | Under 1 us |
+
+- Freeing objects costs about the same whatever other tasks hold, and less if little else is alive.
+- On average, `allocate` takes no longer in a large heap. Reusing free cells that are far apart does
+  miss the cache, which can take it from 5 ns to about 100 ns.
+- If a task has run since the last collection and still holds an old object, directly or through
+  new objects alone, that costs nothing for what lies behind the old one.
+- An object that has never held a link isn't searched for links after its first collection, however
+  long it is.
+
+**Two things can be slow though little has changed.**
+- **Looking for dead cycles.** Apart from the last two points above, when an old object loses a link
+  but has others, a collection may cost as much as tracing all that it leads to, a few times over.
+  Adding to the front of a long list does that if the list is held by an old object's field.
+- **Lending a stack again.** A stack that's lent out at every collection keeps its size, so lending
+  it again can be slow. That's 2 ms a round for one that was once 1,000,000 frames deep.
+
+A collection also looks at each loan that's out, which is about 3 ms for 100,000 lent objects, and at
+the whole stack of each task that has run or has just had a record watched. One that compacts visits
+every task, and may copy most of the stacks. That took 180 ms when a third of 1,000,000 tasks were
+left, 40 frames deep. It leaves the stacks well under their limit, so it's rare.
 
 ## How it works
 - **Stacks** (core/tasks.stet, core/tracer.stet). A collection only traces the tasks that have been
@@ -192,8 +216,9 @@ rare.
   and just enough others, and moves the stacks out of the rest.
 - **The heap** (core/heap.stet, core/counts.stet). Each object that survives a collection counts the
   links to it. The next one traces the new objects, takes away the links that have gone, and looks
-  for dead cycles where they led. If that's getting long, it traces the whole heap instead. Either
-  way, it frees every object that can't be reached.
+  for dead cycles where they led. Once that has cost a good part of what tracing the whole heap
+  would, it does that instead (core/budget.stet). Either way, it frees every object that can't be
+  reached. It then sweeps just the pages where something was made or may have died.
 - **Watches** (core/watches.stet). Each is listed under its object, or under its record, frame and
   task. A collection looks up just the new objects, the freed ones and the dead records of the
   stacks that it traced, unless it traced the whole heap.
@@ -247,7 +272,7 @@ indexes and sums are checked at run time where they aren't proved.
 | Moving a stack, to resize or to compact it | Each link into it keeps its frame and offset, in the frames and in its task's places in the queues. Every other word of the stack is copied unchanged. No word outside the new block changes, and nor does another task's place. | The new block overlaps no other stack. A task only holds links to its own stack, and nothing else holds any. |
 | Tracing a stack (core/reachable.stet) | It kills each link in a dead slot or an unreachable record, and changes no other slot or field. It lists just the unreachable records as dead. Cycles of records count as unreachable. A safepoint's live slots are the ones that were declared. | The frames are well formed, and each is at the safepoint that it last reached. Each link leads to a record in its own frame or an older one. The records that queues and loans point at were marked first, and no others. |
 | Listing the roots | A task's roots are just the links to the heap that are left in its stack and its queues. A trace of the whole heap gets those of every task. | Each link is listed as often as it's held. A task that hasn't been used since the last collection needn't be traced again. Lent objects are added. |
-| Collecting the heap (core/graph.stet) | It keeps just the reachable objects, so dead cycles go too. Their fields are unchanged, and their counts are exact. That holds for updating the counts, and for tracing the whole heap. An update that gives up has freed nothing reachable. | Objects don't overlap, and each link leads to one. The counts have been told of each link that has come or gone. Afterward, only the cells that weren't kept are reused. |
+| Collecting the heap (core/graph.stet) | It keeps just the reachable objects, so dead cycles go too. Their fields are unchanged, and their counts are exact. That holds for updating the counts, and for tracing the whole heap. An update that gives up has freed nothing reachable. | Objects don't overlap, and each link leads to one. The counts have been told of each link that has come or gone. An old object that was given a link is no longer flagged as having none. Afterward, only the cells that weren't kept are reused. |
 | Ending watches in a return or a tail call | It ends just those in the top frame. | Each watch was noted in its record's frame, and the task's note of how high its watches go is right. |
 | Ending watches in a collection | It ends just those on the records that it's told are dead, and on the objects that weren't kept. | It's told of each dead record that's watched. Each freed object that's watched is listed as new or as freed, unless the whole heap was traced. |
 
@@ -256,8 +281,8 @@ alive, nothing reachable is freed, and a watch ends exactly when its object or r
 `collect` takes each step for every task that needs it, and passes the results on, is only tested.
 
 **Also only tested** are the table's last column, the allocators, reading and writing, the order of
-a queue, the numbers that `collect`, `usage` and `stack_usage` report, and when the other refusals
-happen.
+a queue, the numbers that `collect`, `usage` and `stack_usage` report, when the other refusals
+happen, and all that's said of speed.
 - Random programs run on both the package and a plain model with no addresses, with 3 busy tasks,
   with 70 that are mostly idle, with 120 that get compacted, and with frames of 1 to 8,194 words
   (tests/against_model.tests). Every slot, record, reachable object, queue, watch and notice is
@@ -267,7 +292,8 @@ happen.
   their counts informed, by the definitions that the proofs use.
 - tests/memory_limit.tests checks the limit after random bursts, tests/bursts.tests does so for
   100,000 tasks, and test/process_size.sh checks the process's real size.
-- tests/costs.tests checks that a small job stays quick in a Runtime where everything is large, and
-  that a collection with nothing to give back does too, even with many watches.
+- tests/costs.tests checks that a small job stays quick in a Runtime where everything is large. So
+  do collections with little to do, whatever the sleepers hold, and allocating, wherever objects
+  have died. test/small_jobs.sh puts limits on the real times.
 - The heap's counts are compared with a full trace of random graphs, and examples with 150 tasks
   check roots, stale links and the memory that's given back.

@@ -1,5 +1,5 @@
 // On average, a call's time depends on the words that it's asked to use, and not on how large
-// anything around them is. Only `locate` is let off, and `collect` if it has work to do.
+// anything around them is. Only `locate` is let off, and the two costs that README.md gives.
 //
 // Each job is small, and is done many times in a Runtime where everything is large. If a call in it
 // walked a record, a stack, a queue or a table, the test would go past its limit of steps.
