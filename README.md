@@ -204,10 +204,10 @@ collection in each round.
 - **Lending a stack again.** A stack that's lent out at every collection keeps its size, so lending
   it again can be slow. That's 2 ms a round for one that was once 1,000,000 frames deep.
 
-A collection also looks at each loan that's out, which is about 3 ms for 100,000 lent objects, and at
-the whole stack of each task that has run or has just had a record watched. One that compacts visits
-every task, and may copy most of the stacks. That took 180 ms when a third of 1,000,000 tasks were
-left, 40 frames deep. It leaves the stacks well under their limit, so it's rare.
+A collection also looks at each loan that's out, which is about 3 ms for 100,000 lent objects, and
+at the whole stack of each task that has run or has just had a record watched. One that compacts
+visits every task, and may copy most of the stacks. That took 180 ms when a third of 1,000,000 tasks
+were left, 40 frames deep. It leaves the stacks well under their limit, so it's rare.
 
 ## How it works
 - **Stacks** (core/tasks.stet, core/tracer.stet). A collection only traces the tasks that have been
