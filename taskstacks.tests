@@ -1,5 +1,6 @@
 import ./core/blocks { Block }
 import ./core/budget { spent_budget }
+import ./tests/helpers { link_in, new_list }
 
 // A function with two slots, which are both live, and two records of three fields. Its frame is 11
 // words.
@@ -9,14 +10,8 @@ fn Runtime.declare_usual(edit self) -> Function {
 
 // Starts a task in that function.
 fn Runtime.start(edit self) -> Task {
-  task = @spawn()
-  @call(task, @declare_usual())
-  task
-}
-
-fn link_in(value: Value) -> Link {
-  :link(link) = value else panic("expected a link")
-  link
+  function = @declare_usual()
+  helpers.start(edit self, function)
 }
 
 test "a callee writes through its argument, even if the call moved the stack" {
@@ -204,15 +199,9 @@ test "losing most of the heap at once keeps what untouched tasks, queues and loa
   loan = runtime.lend(link_in(runtime.boxed(3)))
   last = runtime.allocate(2)
   runtime.write(last, 0, runtime.slot(idle, 0))
-  var head = last
-  for _ in 0..1000 {
-    node = runtime.allocate(1)
-    runtime.write(node, 0, :link(head))
-    head = node
-  }
-
-  if each(true, false) { runtime.write(last, 1, :link(head)) }
-  runtime.set_slot(task, 0, :link(head))
+  head = new_list(edit runtime, 1000, :link(last))
+  if each(true, false) { runtime.write(last, 1, head) }
+  runtime.set_slot(task, 0, head)
   expect runtime.collect().freed_objects == 0
   runtime.finish(task)
   expect runtime.collect().freed_objects == 1001
@@ -230,15 +219,9 @@ test "losing most of the heap at once keeps what untouched tasks, queues and loa
 test "a new object in a dead ring doesn't keep it alive" {
   var runtime = Runtime.new()
   (task, last) = (runtime.start(), runtime.allocate(1))
-  var first = last
-  for _ in 1..1000 {
-    node = runtime.allocate(1)
-    runtime.write(node, 0, :link(first))
-    first = node
-  }
-
-  runtime.write(last, 0, :link(first))
-  runtime.set_slot(task, 0, :link(first))
+  first = new_list(edit runtime, 999, :link(last))
+  runtime.write(last, 0, first)
+  runtime.set_slot(task, 0, first)
   watch = runtime.watch(last, 0)
 
   // With this beside it, the ring isn't worth a trace of the whole heap.
@@ -533,15 +516,8 @@ test "a trace of the whole heap keeps what each of many idle tasks holds" {
     runtime.wait(task, queue, runtime.boxed(u64(crowd + index)))
   }
 
-  // Losing this chain costs more than the counts are allowed to.
-  var head = runtime.allocate(1)
-  for _ in 1..10_000 {
-    node = runtime.allocate(1)
-    runtime.write(node, 0, :link(head))
-    head = node
-  }
-
-  loan = runtime.lend(head)
+  // Losing this list costs more than the counts are allowed to.
+  loan = runtime.lend(link_in(new_list(edit runtime, 10_000)))
   expect runtime.collect().freed_objects == 0
   runtime.give_back(loan)
   expect runtime.collect().freed_objects == 10_000

@@ -2,6 +2,7 @@
 // times. test/small_jobs.sh builds and runs it.
 
 import taskstacks { Function, Layout, Link, Queue, Refusal, Runtime, Task, Value }
+import ../tests/helpers { check, link_in, new_list, new_ring }
 
 const round_count = 10_000
 
@@ -14,17 +15,9 @@ fn Host.new() -> Host {
   Host { runtime, function, queue }
 }
 
-fn check(holds: Bool, what: Str) {
-  if holds { return }
-  Console.print("wrong: {what}")  // An optimized build's panic wouldn't show it.
-  panic("a check failed")
-}
-
 // Starts a task with a value in its first slot.
 fn Host.start(edit self, value: Value = :number(0)) -> Task {
-  task = @runtime.spawn()
-  @runtime.call(task, @function, [value])
-  task
+  helpers.start(edit @runtime, @function, [value])
 }
 
 fn Host.sleeper(edit self, value: Value = :number(0)) -> ignorable Task {
@@ -37,25 +30,10 @@ fn Host.collect(edit self, freed: Int) {
   check(@runtime.collect().freed_objects == freed, "how many objects were freed")
 }
 
-fn link_in(value: Value) -> Link {
-  :link(link) = value else panic("wrong: a link became a number")
-  link
-}
-
 fn Host.held_by(self, task: Task) -> Link { link_in(@runtime.slot(task, 0)) }
 
-// Returns the first object of a list, or of a ring.
 fn Host.chain(edit self, length: Int, is_ring: Bool) -> Value {
-  last = @runtime.allocate(1)
-  var first = last
-  for _ in 1..length {
-    node = @runtime.allocate(1)
-    @runtime.write(node, 0, :link(first))
-    first = node
-  }
-
-  if is_ring { @runtime.write(last, 0, :link(first)) }
-  :link(first)
+  if is_ring { new_ring(edit @runtime, length) } else { new_list(edit @runtime, length) }
 }
 
 // Makes an object whose fields each have a one-field object of their own.

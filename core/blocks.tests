@@ -69,7 +69,7 @@ test "pinned spans stay open, and so do just enough of the first others to hold 
     and blocks.closed.members().is_empty()
 }
 
-fn are_apart(a: Block, b: Block) -> Bool {
+pub fn are_apart(a: Block, b: Block) -> Bool {
   a.span != b.span or a.end <= b.start or b.end <= a.start
 }
 

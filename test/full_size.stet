@@ -1,7 +1,8 @@
 // Times the package at the size that it's meant for, and checks its answers there.
 
 import random
-import taskstacks { Layout, Link, Queue, Runtime, Value }
+import taskstacks { Layout, Link, Queue, Runtime }
+import ../tests/helpers { check, link_in }
 
 const sleepers = 100_000
 
@@ -15,15 +16,6 @@ fn print_memory(runtime: Runtime) {
   usage = runtime.usage()
   (stacks, heap) = (usage.stack_words >> 17, usage.heap_words >> 17)
   Console.print("  stacks {stacks} MiB, heap {heap} MiB, reserved {usage.reserved_words >> 17} MiB")
-}
-
-fn check(holds: Bool, what: Str) {
-  if not holds { panic("wrong: {what}") }
-}
-
-fn link_in(value: Value) -> Link {
-  :link(link) = value else panic("wrong: a link became a number")
-  link
 }
 
 // Each task goes 60 frames deep, comes back, and sleeps with one live object and one dead one.

@@ -5,6 +5,7 @@
 
 import random
 import taskstacks { Function, Layout, Link, Loan, Queue, Runtime, Task, Value }
+import ../tests/helpers { link_in }
 
 const task_count = 100_000
 const rounds = 50
@@ -42,11 +43,6 @@ fn Server.new() -> Server {
   }
 
   Server { runtime, serve, helpers, rng }
-}
-
-fn link_in(value: Value) -> Link {
-  :link(link) = value else panic("wrong: a link became a number")
-  link
 }
 
 fn number_in(value: Value) -> u64 {

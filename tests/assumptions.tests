@@ -2,7 +2,7 @@
 // for counts that have been told of every change. No proof says that the Runtime keeps them so, and
 // this checks it as random programs run.
 
-import ../core/blocks { Block, Span }
+import ../core/blocks { Span, are_apart }
 import ../core/graph { Graph, Object }
 import ../core/heap { Cell }
 import ../core/layouts { Layouts }
@@ -22,10 +22,6 @@ fn expect_well_formed(span: Span, known: Layouts, frames: Stack) {
       expect frames.block.start < link.at() < link.end() < frames.top
     }
   }
-}
-
-fn are_apart(a: Block, b: Block) -> Bool {
-  a.span != b.span or a.end <= b.start or b.end <= a.start
 }
 
 test "random programs keep each stack well formed, in a block of its own" (seed: u32) {

@@ -3,6 +3,7 @@
 import taskstacks {
   Function, Layout, Link, Position, Queue, Report, Runtime, StackUsage, Task, Value, block_of,
 }
+import ./helpers { link_in }
 
 const task_count = 100_000
 
@@ -56,11 +57,6 @@ fn Burst.finish_all_but_every(edit self, step: Int) {
 fn Burst.expect_memory(self, stack_words: Int, most_reserved: Int) {
   expect @runtime.usage().stack_words == stack_words
   expect @runtime.usage().reserved_stack_words <= most_reserved
-}
-
-fn link_in(value: Value) -> Link {
-  :link(link) = value else panic("expected a link")
-  link
 }
 
 // Wakes the task at the front of the queue, which has to be this one and be as it fell asleep.

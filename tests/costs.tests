@@ -5,6 +5,7 @@
 // walked a record, a stack, a queue or a table, the test would go past its limit of steps.
 
 import taskstacks { Function, Layout, Link, Queue, Runtime, Task, Value }
+import ./helpers { link_in, new_list, new_ring }
 
 const buffer_fields = 1 << 21
 const many = 1 << 18
@@ -36,10 +37,7 @@ fn Large.new() -> Large {
   Large { runtime, task, function, queue }
 }
 
-fn Large.buffer(self, slot: Int) -> Link {
-  :link(link) = @runtime.slot(@task, slot) else panic("each slot has a buffer")
-  link
-}
+fn Large.buffer(self, slot: Int) -> Link { link_in(@runtime.slot(@task, slot)) }
 
 fn Large.work(edit self, job: Job, slot: Int, round: Int) {
   field = @runtime.field(@buffer(slot), round * piece)
@@ -270,25 +268,16 @@ fn Runtime.filled(edit self, fields: Int, value_for: fn(Int) -> Value) -> Value 
   :link(object)
 }
 
-// Returns the first of some new objects that lead one to the next, and then to `rest`.
-fn Runtime.list(edit self, length: Int, rest: Value) -> Value {
-  var first = rest
-  for _ in 0..length { first = @filled(1, _ => first) }
-  first
-}
-
-fn Runtime.ring(edit self, length: Int) -> Value {
-  last = @allocate(1)
-  first = @list(length - 1, :link(last))
-  @write(last, 0, first)
-  first
-}
-
 test "freeing a list or a ring stays quick, whatever the sleepers hold" {
   var Neighbor { runtime, task, .. } = Neighbor.new(each(Hoard.all))
   for (length, rounds) in [(4, 50_000), (1000, 2000)] {
     for round in 0..rounds {
-      chain = if round % 2 == 0 { runtime.list(length, :number(0)) } else { runtime.ring(length) }
+      chain = if round % 2 == 0 {
+        new_list(edit runtime, length)
+      } else {
+        new_ring(edit runtime, length)
+      }
+
       runtime.set_slot(task, 0, chain)
       expect runtime.collect().freed_objects == length or round == 0
     }
@@ -328,17 +317,12 @@ fn Neighbor.hold(edit self, grip: Grip, value: Value) -> Value {
   held
 }
 
-fn link_in(value: Value) -> Link {
-  :link(link) = value else panic("expected a link")
-  link
-}
-
 // In each round, what was held loses that link, and is held again through some new objects. It may
 // also link back to them, as in a doubly linked list.
 test "still holding an old object costs nothing for what's behind it, however it's held" {
   (grip, new_objects) = (each(Grip.all), each(0, 1, 3))
   var neighbor = Neighbor.new(:nothing)
-  behind = neighbor.runtime.ring(many)
+  behind = new_ring(edit neighbor.runtime, many)
   var front = neighbor.runtime.filled(2, _ => behind)
   for round in 0..30_000 {
     for _ in 0..new_objects {
@@ -376,7 +360,7 @@ test "an object that has never held a link costs nothing for its length" {
         runtime.give_back(loan)
       }
       :overwrite => runtime.write(link_in(runtime.slot(task, 1)), 0, value)
-      :free_holder => runtime.set_slot(task, 0, runtime.list(2, shared))
+      :free_holder => runtime.set_slot(task, 0, new_list(edit runtime, 2, shared))
       :free_ring => {
         node = runtime.allocate(2)
         for index, held in [Value.link(node), shared] { runtime.write(node, index, held) }

@@ -2,6 +2,7 @@
 
 import random
 import taskstacks { Layout, Link, Loan, Position, Queue, Runtime, Task, Value, block_of }
+import ./helpers { link_in }
 
 // Its first frame's record holds `number`. A deep one has a second frame, with a link to that.
 data Member { task: Task, number: u64, is_deep: Bool = true, loan: Loan? = none }
@@ -58,8 +59,7 @@ fn Crowd.thin_out(edit self) {
 
 fn Crowd.record_of(self, member: Member) -> Link {
   if not member.is_deep { return @runtime.record(member.task, 0) }
-  :link(link) = @runtime.slot(member.task, 0) else panic("a link became a number")
-  link
+  link_in(@runtime.slot(member.task, 0))
 }
 
 fn Crowd.collect(edit self) {

@@ -1,32 +1,10 @@
-// Examples of tail calls. The three functions each have two slots and one record, and their frames
-// are 6, 58 and 59 words. Both slots are live at safepoint 0, and neither at safepoint 1.
+// Examples of tail calls. The frames of the functions f, g and h are 6, 58 and 59 words.
 
 import taskstacks { Function, Layout, Link, Position, Report, Runtime, StackUsage, Task, Value }
+import ./helpers { declare, link_in, report, setup, start }
 
-fn declare(edit runtime: Runtime, fields: Int) -> Function {
-  runtime.declare(Layout { slots: 2, records: [fields], safepoints: [[0, 1], []] })
-}
-
-fn setup() -> (Runtime, Function, Function, Function) {
-  var runtime = Runtime.new()
-  (f, g, h) = (declare(edit runtime, 2), declare(edit runtime, 54), declare(edit runtime, 55))
-  (runtime, f, g, h)
-}
-
-fn start(edit runtime: Runtime, function: Function, arguments: [Value] = []) -> Task {
-  task = runtime.spawn()
-  runtime.call(task, function, arguments)
-  task
-}
-
-fn link_in(value: Value) -> Link {
-  :link(link) = value else panic("expected a link")
-  link
-}
-
-fn report(freed_objects: Int, dead_records: Int, shrunk_stacks: Int) -> Report {
-  Report { freed_objects, dead_records, shrunk_stacks }
-}
+fn declare_g(edit runtime: Runtime) -> Function { declare(edit runtime, 54) }
+fn declare_h(edit runtime: Runtime) -> Function { declare(edit runtime, 55) }
 
 fn using(used_words: Int, block_words: Int) -> StackUsage { StackUsage { block_words, used_words } }
 
@@ -38,7 +16,7 @@ fn expect_linked(runtime: Runtime, task: Task, slot: Int, offset: Int, number: u
 }
 
 test "a million tail calls pass on two links, and the stack gets no deeper" {
-  var (runtime, f, _, _) = setup()
+  var (runtime, f) = setup()
   task = start(edit runtime, f)
   record = runtime.record(task, 0)
   runtime.write(record, 0, :number(10))
@@ -56,7 +34,7 @@ test "a million tail calls pass on two links, and the stack gets no deeper" {
 }
 
 test "a task's first frame can be replaced, and nothing is left of it" {
-  var (runtime, f, _, _) = setup()
+  var (runtime, f) = setup()
   (a, b) = (runtime.allocate(1), runtime.allocate(1))
   runtime.write(a, 0, :number(77))
   task = start(edit runtime, f, [:number(1), :link(a)])
@@ -78,7 +56,8 @@ test "a task's first frame can be replaced, and nothing is left of it" {
 }
 
 test "a size only doubles if the new frame doesn't fit, and only a collection shrinks it" {
-  var (runtime, f, g, h) = setup()
+  var (runtime, f) = setup()
+  (g, h) = (declare_g(edit runtime), declare_h(edit runtime))
   task = start(edit runtime, f)
   runtime.write(runtime.record(task, 0), 0, :number(55))
   runtime.call(task, f, [:link(runtime.record(task, 0))])
@@ -93,7 +72,8 @@ test "a size only doubles if the new frame doesn't fit, and only a collection sh
 }
 
 test "the new frame returns to the old one's caller, which is still at its safepoint" {
-  var (runtime, f, g, _) = setup()
+  var (runtime, f) = setup()
+  g = declare_g(edit runtime)
   object = runtime.allocate(1)
   task = start(edit runtime, f, [:link(object), :number(7)])
   runtime.reach(task, 1)
@@ -106,7 +86,7 @@ test "the new frame returns to the old one's caller, which is still at its safep
 }
 
 test "a tail call makes just the links into its task's stack stale" {
-  var (runtime, f, _, _) = setup()
+  var (runtime, f) = setup()
   (task, other) = (start(edit runtime, f), start(edit runtime, f))
   runtime.call(task, f, [:link(runtime.record(task, 0))])
   link = link_in(runtime.slot(task, 0))
@@ -118,7 +98,8 @@ test "a tail call makes just the links into its task's stack stale" {
 }
 
 test "a refused tail call leaves the old frame there" {
-  var (runtime, f, _, h) = setup()
+  var (runtime, f) = setup()
+  h = declare_h(edit runtime)
   (task, queue) = (start(edit runtime, f), runtime.open_queue())
   runtime.call(task, f, [:number(5)])
   link = runtime.record(task, 0)
@@ -137,7 +118,8 @@ test "a refused tail call leaves the old frame there" {
 // ---- Links, loans and watches that need the old frame ----
 
 test "an argument can't link into the frame that's replaced, or into another task" {
-  var (runtime, f, _, h) = setup()
+  var (runtime, f) = setup()
+  h = declare_h(edit runtime)
   (task, other) = (start(edit runtime, f), start(edit runtime, f))
   if each(true, false) { runtime.call(task, f) }
   (own, before) = (runtime.record(task, 0), runtime.stack_usage(task))
@@ -148,7 +130,7 @@ test "an argument can't link into the frame that's replaced, or into another tas
 }
 
 test "a frame can't be replaced while a loan from it is out" {
-  var (runtime, f, _, _) = setup()
+  var (runtime, f) = setup()
   task = start(edit runtime, f)
   if each(true, false) { runtime.call(task, f) }
   loan = runtime.lend(runtime.record(task, 0))
@@ -160,7 +142,8 @@ test "a frame can't be replaced while a loan from it is out" {
 }
 
 test "with a loan from a lower frame, a tail call is only refused if the stack would grow" {
-  var (runtime, f, g, h) = setup()
+  var (runtime, f) = setup()
+  (g, h) = (declare_g(edit runtime), declare_h(edit runtime))
   task = start(edit runtime, f)
   loan = runtime.lend(runtime.record(task, 0))
   runtime.lent_words(loan).copy_from([5, 6])
@@ -176,7 +159,7 @@ test "with a loan from a lower frame, a tail call is only refused if the stack w
 
 // The loan stops the stack from really growing.
 test "the old frame doesn't count toward the limit of 2^31 words" {
-  var (runtime, f, _, _) = setup()
+  var (runtime, f) = setup()
   task = start(edit runtime, f)
   _ = runtime.lend(runtime.record(task, 0))
   runtime.call(task, f)
@@ -187,7 +170,8 @@ test "the old frame doesn't count toward the limit of 2^31 words" {
 }
 
 test "a tail call ends the watches on the old frame's records, and no others" {
-  var (runtime, f, _, h) = setup()
+  var (runtime, f) = setup()
+  h = declare_h(edit runtime)
   task = start(edit runtime, f)
   below = runtime.watch(runtime.record(task, 0), 0)
   runtime.call(task, f, [:link(runtime.record(task, 0))])
@@ -206,7 +190,7 @@ test "a tail call ends the watches on the old frame's records, and no others" {
 
 test "100,000 servers each loop by a tail call, and drop just their last request" {
   count = 100_000
-  var (runtime, f, _, _) = setup()
+  var (runtime, f) = setup()
   queue = runtime.open_queue()
   tasks = List.filled_by(count, _ => start(edit runtime, f))
   for task in tasks {

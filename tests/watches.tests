@@ -1,29 +1,13 @@
-// Examples of watches. The one function has two slots and a record of two fields, so a frame is six
-// words. Both slots are live at safepoint 0, and neither at safepoint 1.
+// Examples of watches. Each frame is six words: a header, two slots and a record of two fields.
 
 import taskstacks {
   Function, Layout, Link, Notice, Position, Report, Runtime, Task, Value, Watch, collect_afresh,
 }
-
-fn setup() -> (Runtime, Function) {
-  var runtime = Runtime.new()
-  function = runtime.declare(Layout { slots: 2, records: [2], safepoints: [[0, 1], []] })
-  (runtime, function)
-}
-
-fn start(edit runtime: Runtime, function: Function) -> Task {
-  task = runtime.spawn()
-  runtime.call(task, function)
-  task
-}
+import ./helpers { link_in, report, setup, start }
 
 // Adds a frame with a link to its caller's record in slot 0.
 fn call_linked(edit runtime: Runtime, task: Task, function: Function) {
   runtime.call(task, function, [:link(runtime.record(task, 0))])
-}
-
-fn report(freed_objects: Int, dead_records: Int, shrunk_stacks: Int) -> Report {
-  Report { freed_objects, dead_records, shrunk_stacks }
 }
 
 fn link_of(runtime: Runtime, watch: Watch) -> Link {
@@ -251,7 +235,7 @@ test "a new object that only a dying one leads to gives one notice" {
   for _ in 0..100 { _ = runtime.lend(runtime.allocate(1)) }
   runtime.set_slot(task, 0, :link(runtime.allocate(1)))
   runtime.collect()
-  :link(holder) = runtime.slot(task, 0) else panic("the slot has a link")
+  holder = link_in(runtime.slot(task, 0))
   object = runtime.allocate(1)
   runtime.write(holder, 0, :link(object))
   runtime.watch(object, u64.max_value())
@@ -263,7 +247,7 @@ test "an older frame can be watched from a newer one, and a new task inherits no
   var (runtime, function) = setup()
   task = start(edit runtime, function)
   for _ in 0..2 { call_linked(edit runtime, task, function) }
-  :link(callers) = runtime.slot(task, 0) else panic("the slot has a link")
+  callers = link_in(runtime.slot(task, 0))
   runtime.watch(runtime.record(task, 0), 2)
   runtime.watch(callers, 1)
   for expected in [2, 1] {
