@@ -158,45 +158,31 @@ fn succeeds_unless(reasons: [(Refusal, Bool)], call: fn() fails Refusal) -> Bool
   true
 }
 
-fn World.call(edit self, task: Int) {
+fn World.call(edit self, task: Int, is_tail: Bool = false) {
   index = @rng.below(@layouts.size)
   layout = @layouts[index]
   arguments = List.filled_by(min(@rng.below(3), layout.slots), _ => @pick(task))
   state = @plain.tasks[task]
-  must_grow = state.used_words() + frame_words(layout) > state.block_words
-  reasons: List<(Refusal, Bool)> = [
-    (:asleep, @plain.is_asleep(task)),
-    (:lent_out, must_grow and @plain.has_lent(task)),
-    (:would_dangle, arguments.any(both => @plain.would_dangle(both.held, task, state.frames.size))),
-  ]
-
-  values = arguments.map(both => both.value)
-  if succeeds_unless(reasons, () => @runtime.call(@tasks[task], @functions[index], values)) {
-    @expect_stale(task)
-    @plain.call(task, layout, arguments.map(both => both.held))
-  }
-}
-
-fn World.tail_call(edit self, task: Int) {
-  index = @rng.below(@layouts.size)
-  layout = @layouts[index]
-  arguments = List.filled_by(min(@rng.below(3), layout.slots), _ => @pick(task))
-  state = @plain.tasks[task]
-  top = state.frames.size - 1
-  words_below = state.frames.first_items(max(top, 0)).sum(frame => frame_words(frame.layout))
+  frame = state.frames.size - Int(is_tail)  // The new frame's number.
+  words_below = state.frames.first_items(max(frame, 0)).sum(below => frame_words(below.layout))
   must_grow = words_below + frame_words(layout) > state.block_words
   reasons: List<(Refusal, Bool)> = [
     (:asleep, @plain.is_asleep(task)),
-    (:no_frame, top < 0),
-    (:lent_out, @plain.has_lent(task, top) or (must_grow and @plain.has_lent(task))),
-    (:would_dangle, arguments.any(both => @plain.would_dangle(both.held, task, top - 1))),
+    (:no_frame, frame < 0),
+    (:lent_out, @plain.has_lent(task, frame) or (must_grow and @plain.has_lent(task))),
+    (:would_dangle, arguments.any(both => @plain.would_dangle(both.held, task, frame - 1))),
   ]
 
-  values = arguments.map(both => both.value)
-  if succeeds_unless(reasons, () => @runtime.tail_call(@tasks[task], @functions[index], values)) {
-    @expect_stale(task)
-    @plain.tail_call(task, layout, arguments.map(both => both.held))
-  }
+  (values, held) = (arguments.map(both => both.value), arguments.map(both => both.held))
+  is_done = succeeds_unless(reasons, () => if is_tail {
+    @runtime.tail_call(@tasks[task], @functions[index], values)
+  } else {
+    @runtime.call(@tasks[task], @functions[index], values)
+  })
+
+  if not is_done { return }
+  @expect_stale(task)
+  if is_tail { @plain.tail_call(task, layout, held) } else { @plain.call(task, layout, held) }
 }
 
 fn World.leave(edit self, task: Int, answer: Both) {
@@ -414,7 +400,7 @@ fn World.work(edit self) {
     87..=88 => @lend(@pick(task))
     89..=93 => if not @loans.is_empty() { @give_back(@rng.below(@loans.size)) }
     94 => @restart(task)
-    95..=104 => @tail_call(task)
+    95..=104 => @call(task, is_tail: true)
     else => @collect()
   }
 }
