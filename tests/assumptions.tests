@@ -10,7 +10,7 @@ import ../core/reachable { Snapshot }
 import ../core/stack { Pointer, Stack }
 import ../core/tags
 import ../taskstacks { Uncounted, insides, uncounted }
-import ./against_model { World }
+import ./world { World }
 
 fn expect_well_formed(span: Span, known: Layouts, frames: Stack) {
   tested claim Snapshot.of(span, known, frames).is_well_formed(known, frames)
