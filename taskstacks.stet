@@ -13,7 +13,8 @@ import ./core/pool { Key }
 import ./core/refusal
 import ./core/stack { Stack }
 import ./core/tags { Word }
-import ./core/tasks { TaskState, Tasks }
+import ./core/task_state { TaskState }
+import ./core/tasks { Tasks }
 import ./core/watches { Record, Target, Watched, Watches }
 
 pub type Layout = layouts.Layout
