@@ -234,6 +234,21 @@ inline fn Tasks.swap_span(edit self) {
   swap(edit @span, edit @blocks.spans[@current.stack.block.span])
 }
 
+// Runs a step that may move stacks. A move finds both of its spans in the blocks' table, so the
+// current task's has to go back there first. Afterward its stack may be in another span, which is
+// taken out instead, and in another block, which changes the limit.
+inline fn Tasks.while_moving(edit self, step: fn(edit Tasks)) {
+  @swap_span()
+  step(edit self)
+  @swap_span()
+  @update_limit()
+}
+
+inline fn Tasks.update_limit(edit self) {
+  block = @current.stack.block
+  @limit = min(Int(block.start) + @current.size, block.end)
+}
+
 // ---- Changing the current task ----
 
 pub inline fn Tasks.push(edit self, site: Site) {

@@ -5,11 +5,6 @@
 
 part of tasks
 
-inline fn Tasks.update_limit(edit self) {
-  block = @current.stack.block
-  @limit = min(Int(block.start) + @current.size, block.end)
-}
-
 // Makes room for more words, which would go past the limit.
 pub fn Tasks.grow(edit self, extra_words: Int) {
   claim if fails { identical(self, old self) }
@@ -40,16 +35,19 @@ pub fn Tasks.grow(edit self, extra_words: Int) {
   @stack_words += size - @current.size
   @current.size = u32(size)
   if needed <= @current.stack.block.words() { return @update_limit() }
+  @while_moving((edit tasks) => tasks.borrow_roomy_block())
+}
 
-  @swap_span()
+// Moves the current stack to a roomy block, once the last borrower has given back its own.
+inline fn Tasks.borrow_roomy_block(edit self) {
+  proved require @current.stack.loans == 0
+
   if @borrower != @key and edit @pool.get(@borrower) is some(other) {
     other.rest(@borrower.index, edit @blocks, edit @queues)
   }
 
   @borrower = @key
   @current.resize(@key.index, edit @blocks, edit @queues, @blocks.roomy_size(@current.size))
-  @swap_span()
-  @update_limit()
 }
 
 // Lends out some fields from a link on, and returns the offset of their frame. The link's offset is
@@ -62,10 +60,15 @@ pub fn Tasks.lend(edit self, link: Pointer, fields: Int, layouts: Layouts) -> In
 
   // The stack can't move after this, so it needs all of its size now.
   if @current.stack.loans == 0 {
-    @swap_span()
-    @current.resize(@key.index, edit @blocks, edit @queues, @current.size)
-    @swap_span()
-    @update_limit()
+    @while_moving((edit tasks) => {
+      tasks.current.resize(
+        tasks.key.index,
+        edit tasks.blocks,
+        edit tasks.queues,
+        tasks.current.size,
+      )
+    })
+
     @lent_stacks += 1
   }
 

@@ -20,10 +20,10 @@ pub fn Tasks.wait(edit self, queue: Key, word: Word) {
   if not @queues.is_open(queue) { fail Refusal.no_such_queue }
   @queues.join(queue.index, @key.index, @current.is_asleep, word)
   @current.is_asleep = true
-  @swap_span()
-  @current.rest(@key.index, edit @blocks, edit @queues)
-  @swap_span()
-  @update_limit()
+  @while_moving((edit tasks) => {
+    tasks.current.rest(tasks.key.index, edit tasks.blocks, edit tasks.queues)
+  })
+
   @queues.note_stack(queue.index, @key.index, @current.stack.location())
 }
 
