@@ -55,34 +55,10 @@ pub fn Tasks.collect(edit self, layouts: Layouts, watches: Watches) -> Traced {
       }
     }
 
-    if indexes.get(position + 2 * lookahead) is some(later) { @prefetch(later) }
-    if indexes.get(position + lookahead) is some(later) {
-      @blocks.prefetch(@pool.at(later).stack.location())
-    }
-
-    edit state = @pool.at(index)
-    edit span = @blocks.spans[state.stack.block.span]
-    if state.is_asleep {
-      @queues.each_word(index, word => {
-        if word.tag == tags.stack_link { tracer.mark(edit span, Pointer(word.bits)) }
-      })
-    }
-
-    marker.trace(edit span, layouts, state.stack)
-    state.dead_records = u32(marker.dead.size)
-    @dead_records += state.dead_records
-    if watches.may_have_any_in(index, 0) {
-      for end in marker.dead {
-        traced.dead_ends.push((index, end - state.stack.block.start))
-      }
-    }
-
-    state.add_heap_links(index, span, @queues, edit traced.roots)
-
-    size = state.size
-    state.shrink(index, edit @blocks, edit @queues)
-    traced.shrunk_stacks += Int(state.size < size)
-    @stack_words -= size - state.size
+    @prefetch_after(indexes, position)
+    @trace_stack(index, layouts, edit marker, edit traced.roots)
+    if watches.may_have_any_in(index, 0) { @list_dead_ends(index, marker, edit traced.dead_ends) }
+    traced.shrunk_stacks += Int(@shrink_stack(index))
   }
 
   @touched.clear()
@@ -91,6 +67,68 @@ pub fn Tasks.collect(edit self, layouts: Layouts, watches: Watches) -> Traced {
   if @holds_too_much() { @compact() }
   traced.dead_records = @dead_records
   traced
+}
+
+// Returns the indexes of the touched tasks that haven't finished.
+fn Tasks.touched_tasks(self) -> List<Int> {
+  claim listed_set.is_rising(result)
+  claim every index: Int {
+    result.has(index) == (@touched.has(index) and @pool.item(index) is not none)
+  }
+
+  var indexes = @touched.members()
+  indexes.retain(index => @pool.is_in_use(index))
+  indexes
+}
+
+// Stacks are fetched this many ahead, so that their cache misses overlap.
+const lookahead = 8
+
+// A task's entry says where its stack is, so the entry is fetched earlier still.
+inline fn Tasks.prefetch_after(self, indexes: [Int], position: Int) {
+  if indexes.get(position + 2 * lookahead) is some(later) { @prefetch(later) }
+  if indexes.get(position + lookahead) is some(later) {
+    @blocks.prefetch(@pool.at(later).stack.location())
+  }
+}
+
+// Kills a task's dead links, counts its dead records, and adds its links to the heap to `roots`.
+inline fn Tasks.trace_stack(
+  edit self,
+  index: Int,
+  layouts: Layouts,
+  edit marker: Tracer,
+  edit roots: List<heap.Pointer>,
+) {
+  edit state = @pool.at(index)
+  edit span = @blocks.spans[state.stack.block.span]
+  if state.is_asleep {
+    @queues.each_word(index, word => {
+      if word.tag == tags.stack_link { tracer.mark(edit span, Pointer(word.bits)) }
+    })
+  }
+
+  marker.trace(edit span, layouts, state.stack)
+  state.dead_records = u32(marker.dead.size)
+  @dead_records += state.dead_records
+  state.add_heap_links(index, span, @queues, edit roots)
+}
+
+// Adds the records that a task's trace has just found dead, while its stack is still in that block.
+inline fn Tasks.list_dead_ends(self, index: Int, marker: Tracer, edit dead_ends: List<(Int, Int)>) {
+  start = @pool.at(index).stack.block.start
+  for end in marker.dead { dead_ends.push((index, end - start)) }
+}
+
+// Gives back the memory that a stack doesn't need, and returns whether its size has shrunk.
+inline fn Tasks.shrink_stack(edit self, index: Int) -> Bool {
+  proved require @key == nobody
+
+  edit state = @pool.at(index)
+  size = state.size
+  state.shrink(index, edit @blocks, edit @queues)
+  @stack_words -= size - state.size
+  state.size < size
 }
 
 // Returns every task's links to the heap. It's for just after `collect`, when they're all live.
@@ -116,19 +154,4 @@ spec fn Tasks.has_holder(self, end: Int, link: heap.Pointer) -> Bool {
       and @blocks.spans.get(state.stack.block.span) is some(span)
       and state.holds(index, span, @queues, link)
   }
-}
-
-// Stacks are fetched this many ahead, so that their cache misses overlap.
-const lookahead = 8
-
-// Returns the indexes of the touched tasks that haven't finished.
-fn Tasks.touched_tasks(self) -> List<Int> {
-  claim listed_set.is_rising(result)
-  claim every index: Int {
-    result.has(index) == (@touched.has(index) and @pool.item(index) is not none)
-  }
-
-  var indexes = @touched.members()
-  indexes.retain(index => @pool.is_in_use(index))
-  indexes
 }
