@@ -4,10 +4,11 @@
 // short-lived objects cost it nothing. Their tags are cleared just before their cells are reused.
 // A sweep only looks at the pages and the large objects where something was made or may have died.
 
-part cells
+part heap/cells, heap/contents
 
 import sorted { SortedSet }
 import ./classes { class_of, page_words }
+import ./heap/pointer { first_large }
 import ./listed_set { ListedSet }
 import ./tags { Tag, Word }
 
@@ -18,20 +19,7 @@ const max_batches = page_words / 2 / 64  // The smallest cell is two words.
 
 expect class_count == class_of(max_cell_words) + 1
 
-// What a link to the heap holds. Its high half is the number of a page. Its low half is 16 bits for
-// how many fields the object has from this one on, and 16 for the field's offset in the page.
-//
-// For a large object, the high half is `first_large` plus its index, and the low half is the
-// offset.
-pub type Pointer = distinct u64
-
-const first_large = 1 << 31
-
-fn Pointer.page(self) -> Int { Int(u64(self) >> 32) }
-fn Pointer.at(self) -> Int { Int(u64(self) & 0xffff) }
-fn Pointer.fields(self) -> Int { Int((u64(self) & 0xffff_ffff) >> 16) }
-fn Pointer.is_large(self) -> Bool { @page() >= first_large }
-fn Pointer.large_at(self) -> Int { Int(u64(self) & 0xffff_ffff) }
+pub type Pointer = pointer.Pointer
 
 // A page's cells are all one size. Its arrays are inline, so that one lookup leads to both.
 data Page {
@@ -128,7 +116,7 @@ pub inline fn Heap.allocate(edit self, fields: Int) -> Pointer {
   edit batch = @batches[class]
   cell = u64(batch.free.trailing_zeros())
   batch.free &= batch.free - 1
-  link = Pointer(batch.first + cell * batch.cell_words + (u64(fields) << 16))
+  link = Pointer(batch.first + cell * batch.cell_words).with_fields(fields)
   page_at(@pages, link.page()).words.prefetch(link.at() + 48)
   link
 }
@@ -140,7 +128,7 @@ fn Heap.allocate_large(edit self, fields: Int) -> Pointer {
   @unswept_large.add(index)
   @handed_out.add(1, fields + 1)
   @reserved_words += fields + 1
-  Pointer((u64(first_large + index) << 32) | 1)
+  Pointer.new(first_large + index, 1)
 }
 
 // Finds the next batch that has a free cell.
@@ -177,7 +165,7 @@ fn Heap.refill(edit self, class: Int) {
       each_bit(free, cell => cells[cell * cell_words..][..cell_words].fill(tags.unwritten))
     }
 
-    first = (u64(number) << 32) | u64(start + 1)
+    first = u64(Pointer.new(number, start + 1))
     @batches[class] = Batch { free, first, cell_words: u64(cell_words) }
     page.handed_out += free.count_ones()
     @handed_out.add(free.count_ones(), cell_words)
@@ -226,32 +214,36 @@ fn Heap.add_page(edit self) -> Int {
 
 // ---- Fields ----
 
+// These two give all of a page or of a large object, so most code needn't ask which it has.
+inline fn Heap.words_in(self, page: Int) -> edit [u64] {
+  if page >= first_large {
+    @large[page - first_large].words[..]
+  } else {
+    page_at(edit @pages, page).words[..]
+  }
+}
+
+inline fn Heap.tags_in(self, page: Int) -> edit [Tag] {
+  if page >= first_large {
+    @large[page - first_large].tags[..]
+  } else {
+    page_at(edit @pages, page).tags[..]
+  }
+}
+
 // Returns how many fields an object has from this one on.
 pub inline fn Heap.fields_from(self, link: Pointer) -> Int {
   if not link.is_large() { return link.fields() }
   @large[link.page() - first_large].words.size - link.large_at()
 }
 
-pub fn Pointer.skip(self, fields: Int) -> Pointer {
-  moved = u64(self) + u64(fields)
-  Pointer(if @is_large() { moved } else { moved - (u64(fields) << 16) })
-}
-
 // Returns the words from this field to the end of its object.
 pub fn Heap.words_from(self, link: Pointer) -> edit [u64] {
-  if link.is_large() {
-    return @large[link.page() - first_large].words[link.large_at()..]
-  }
-
-  page_at(edit @pages, link.page()).words[link.at()..link.at() + link.fields()]
+  @words_in(link.page())[link.offset()..link.offset() + @fields_from(link)]
 }
 
 pub fn Heap.tags_from(self, link: Pointer) -> edit [Tag] {
-  if link.is_large() {
-    return @large[link.page() - first_large].tags[link.large_at()..]
-  }
-
-  page_at(edit @pages, link.page()).tags[link.at()..link.at() + link.fields()]
+  @tags_in(link.page())[link.offset()..link.offset() + @fields_from(link)]
 }
 
 // Reads a field of a small object. For anything else it returns none, and `load` has to be used.
@@ -279,6 +271,7 @@ pub inline fn Heap.load(self, link: Pointer) -> Word {
     return @try_load(link, 0) else panic("a link leads to a field")
   }
 
+  // A loan may have changed a word that's still tagged as unwritten.
   large = @large[link.page() - first_large]
   tag = large.tags[link.large_at()] & tags.kinds
   Word { bits: large.words[link.large_at()], tag: max(tag, tags.number) }
