@@ -8,6 +8,7 @@ part heap/cells, heap/contents
 
 import sorted { SortedSet }
 import ./classes { class_of, page_words }
+import ./heap/page { Page, new_page }
 import ./heap/pointer { first_large }
 import ./listed_set { ListedSet }
 import ./tags { Tag, Word }
@@ -15,36 +16,10 @@ import ./tags { Tag, Word }
 // An object that needs a larger cell than this is *large*, and gets memory of its own.
 const max_cell_words = 2048
 const class_count = 45
-const max_batches = page_words / 2 / 64  // The smallest cell is two words.
 
 expect class_count == class_of(max_cell_words) + 1
 
 pub type Pointer = pointer.Pointer
-
-// A page's cells are all one size. Its arrays are inline, so that one lookup leads to both.
-data Page {
-  tags: [Tag; page_words] = [0; page_words],
-  words: [u64; page_words] = [0; page_words],
-  cell_words: u32 = 0,
-  kept_cells: Int = 0,
-  // A bit for each cell that allocating has found to be kept, so that it's only looked at once.
-  // Setting these as the objects are kept would slow a trace.
-  seen_kept: [u64; max_batches] = [0; max_batches],
-  handed_out: Int = 0,  // How many of its cells are in the heap's total.
-}
-
-fn Page.capacity(self) -> Int { page_words / @cell_words }
-
-// Cells that are further apart than this would each cost a cache miss or a visit to another page,
-// every time they're reused. Waiting for more to die leaves under 1% of the page unused.
-fn Page.is_worth_reusing(self) -> Bool { 128 * (@capacity() - @kept_cells) > @capacity() }
-
-// Notes that the kept cell at this offset has been freed.
-inline fn Page.forget(edit self, start: Int) {
-  cell = u32(start) / @cell_words
-  @seen_kept[cell >> 6] &= ~(u64(1) << (cell & 63))
-  @kept_cells -= 1
-}
 
 // Its words start as zeros, so even an unwritten one has its real bits.
 type Large { words: List<u64> = [], tags: List<Tag> = [] }
@@ -53,14 +28,9 @@ type Large { words: List<u64> = [], tags: List<Tag> = [] }
 // without its count of fields.
 type Batch { free: u64 = 0, first: u64 = 0, cell_words: u64 = 0 }
 
-// The pages for one size of cell. The *open* ones have room, and are used lowest first, which lets
-// the others empty. In the page that's being used, the cells before the cursor have been in a
-// batch.
-type Class {
-  open: SortedSet<Int> = SortedSet.new(),
-  cursor_page: Int? = none,
-  cursor_batch: Int = 0,
-}
+// The pages for one length of cell. The *open* ones have room, and are used lowest first, which
+// lets the others empty.
+type Class { open: SortedSet<Int> = SortedSet.new(), current: Int? = none }
 
 pub data Total { objects: Int = 0, words: Int = 0 }
 
@@ -131,69 +101,27 @@ fn Heap.allocate_large(edit self, fields: Int) -> Pointer {
   Pointer.new(first_large + index, 1)
 }
 
-// Finds the next batch that has a free cell.
+// Gives a class the next batch of its current page, or of the next page that has room.
 fn Heap.refill(edit self, class: Int) {
   cell_words = classes.words_of(class)
-  while @batches[class].free == 0 {
-    number = @classes[class].cursor_page else @start_page(class)
-    edit cursor = @classes[class]
-    edit page = page_at(edit @pages, number)
-    while page.seen_kept.get(cursor.cursor_batch) == ~u64(0) { cursor.cursor_batch += 1 }
-    start = 64 * cursor.cursor_batch * cell_words
-    count = min(64, (page_words - start) / cell_words)
-    if count <= 0 {
-      cursor.cursor_page = none
-      continue
+  loop {
+    number = @classes[class].current else @start_page(class)
+    if page_at(edit @pages, number).take_batch() is some(free) {
+      first = u64(Pointer.new(number, free.start + 1))
+      @batches[class] = Batch { free: free.bits, first, cell_words: u64(cell_words) }
+      return @handed_out.add(free.bits.count_ones(), cell_words)
     }
 
-    end = start + count * cell_words
-    edit cells = page.tags[start..end]
-    edit seen = page.seen_kept[cursor.cursor_batch]
-    in_batch = ~u64(0) >> (64 - count)
-    if page.kept_cells > 0 { seen |= kept_among(cells, in_batch & ~seen, cell_words) }
-    free = in_batch & ~seen
-    cursor.cursor_batch += 1
-
-    // Where free cells are close together, it's quickest to go straight through all the tags.
-    if 4 * free.count_ones() >= count {
-      for edit tag in cells {
-        tag = if tag >= tags.kept { tag } else { tags.unwritten }
-      }
-
-      for at in end..2 * end - start by 64 { page.tags.prefetch(at) }
-    } else {
-      each_bit(free, cell => cells[cell * cell_words..][..cell_words].fill(tags.unwritten))
-    }
-
-    first = u64(Pointer.new(number, start + 1))
-    @batches[class] = Batch { free, first, cell_words: u64(cell_words) }
-    page.handed_out += free.count_ones()
-    @handed_out.add(free.count_ones(), cell_words)
+    @classes[class].current = none
   }
 }
 
-// Puts a class's cursor at the start of a page that has room.
+// Makes a page that has room the current one of its class.
 fn Heap.start_page(edit self, class: Int) -> Int {
   number = @classes[class].open.pop_first() else @take_page(classes.words_of(class))
-  @classes[class].cursor_page = number
-  @classes[class].cursor_batch = 0
+  @classes[class].current = number
   @unswept_pages.add(number)
   number
-}
-
-// Returns those of the bits whose cells are kept.
-fn kept_among(cells: [Tag], bits: u64, cell_words: Int) -> u64 {
-  var kept: u64 = 0
-  each_bit(bits, cell => { kept |= u64(cells[cell * cell_words] >= tags.kept) << cell })
-  kept
-}
-
-inline fn each_bit(bits: u64, visit: fn(Int)) {
-  var left = bits
-  while left != 0 {
-    visit(left.trailing_zeros())
-    left &= left - 1
-  }
 }
 
 fn Heap.take_page(edit self, cell_words: Int) -> Int {
@@ -207,7 +135,7 @@ fn Heap.add_page(edit self) -> Int {
   number = @released_pages.pop() else @pages.size
   if number == first_large { panic("the pages would fill the address space") }
   @pages.grow_to(number + 1, none)
-  @pages[number] = Box.of(Page {})
+  @pages[number] = new_page()
   @reserved_words += page_words
   number
 }
@@ -327,7 +255,7 @@ pub fn Heap.sweep(edit self) {
   }
 
   @batches.fill(Batch {})
-  for edit class in @classes { class.cursor_page = none }
+  for edit class in @classes { class.current = none }
   for number in @unswept_pages.members() { @sweep_page(number) }
   for index in @unswept_large.members() { @sweep_large(index) }
   @unswept_pages.clear()
@@ -337,10 +265,10 @@ pub fn Heap.sweep(edit self) {
 
 fn Heap.sweep_page(edit self, number: Int) {
   edit page = page_at(edit @pages, number)
-  @handed_out.add(page.kept_cells - page.handed_out, page.cell_words)
-  page.handed_out = page.kept_cells
+  freed_cells = page.sweep()
+  @handed_out.add(-freed_cells, page.cell_words)
   edit open = @classes[class_of(page.cell_words)].open
-  if page.kept_cells == 0 {
+  if not page.has_kept() {
     _ = open.remove(number)
     @spare_pages.push(number)
   } else if page.is_worth_reusing() {

@@ -82,3 +82,15 @@ pub fn write_out(edit words: [u64], edit tags: [Tag]) {
 }
 
 pub fn has_link(tags: [Tag]) -> Bool { tags.any(tag => (tag & any_link) != 0) }
+
+pub inline fn set_kept(edit tags: [Tag]) {
+  claim every at, tag in tags { tag == ((old tags)[at] | kept) }
+
+  for edit tag in tags { tag |= kept }
+}
+
+pub inline fn clear_kept(edit tags: [Tag]) {
+  claim every at, tag in tags { tag == ((old tags)[at] & ~kept) }
+
+  for edit tag in tags { tag &= ~kept }
+}

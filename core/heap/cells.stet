@@ -87,10 +87,14 @@ pub inline fn Heap.keep(edit self, cell: Cell, has_links: Bool) {
     == Contents { ..was, is_kept: true, is_linkless: was.is_linkless or not has_links }
   claim @has_only_changed(cell, old self)
 
-  edit all = @tags_in(cell.page)[cell.start..cell.end]
-  add_flag(edit all[..if cell.page >= first_large { flags_to_renew(all) } else { all.size }])
-  if not has_links { all[0] |= tags.linkless }
-  if cell.page < first_large { page_at(edit @pages, cell.page).kept_cells += 1 }
+  if cell.page < first_large {
+    page_at(edit @pages, cell.page).keep(cell.start, cell.end)
+  } else {
+    edit all = @large[cell.page - first_large].tags[cell.start..cell.end]
+    tags.set_kept(edit all[..flags_to_renew(all)])
+  }
+
+  if not has_links { @tags_in(cell.page)[cell.start] |= tags.linkless }
 }
 
 // How many of a large object's tags a trace of the whole heap has to clear and flag again. If it's
@@ -105,19 +109,17 @@ pub fn Heap.words_to_trace(self) -> Int {
   @reserved_words - @large.sum(large => large.tags.size - flags_to_renew(large.tags))
 }
 
-inline fn add_flag(edit all: [Tag]) {
-  claim every at, tag in all { tag == ((old all)[at] | tags.kept) }
-
-  for edit tag in all { tag |= tags.kept }
-}
-
 // Frees an object that was kept.
 pub inline fn Heap.free(edit self, cell: Cell) {
   require cell.start < cell.end
   claim not @contents(cell).is_kept and @has_only_changed(cell, old self)
 
-  @tags_in(cell.page)[cell.start..cell.end].fill(tags.unwritten)
-  if cell.page < first_large { page_at(edit @pages, cell.page).forget(cell.start) }
+  if cell.page < first_large {
+    page_at(edit @pages, cell.page).free(cell.start, cell.end)
+  } else {
+    @large[cell.page - first_large].tags[cell.start..cell.end].fill(tags.unwritten)
+  }
+
   @freed.push(cell)
 }
 
@@ -135,7 +137,7 @@ pub fn Heap.keep_nothing(edit self) {
 
     edit all = @large[index].tags
     if all.is_empty() { continue }
-    clear_flags(edit all[..flags_to_renew(all)])
+    tags.clear_kept(edit all[..flags_to_renew(all)])
     @unswept_large.add(index)
   }
 
@@ -144,10 +146,8 @@ pub fn Heap.keep_nothing(edit self) {
     invariant @has_cells_of(old self) and @has_cleared(0, min(number, first_large), halfway)
 
     if edit @pages[number] is some(page) {
-      if page.kept_cells > 0 { @unswept_pages.add(number) }
-      clear_flags(edit page.tags)
-      page.kept_cells = 0
-      page.seen_kept.fill(0)
+      if page.has_kept() { @unswept_pages.add(number) }
+      page.keep_nothing()
     }
   }
 }
@@ -161,10 +161,4 @@ spec fn Heap.has_cleared(self, from: Int, to: Int, was: Heap) -> Bool {
       if from <= page < to { is_cleared or (may_stay and after == before) } else { after == before }
     }
   }
-}
-
-inline fn clear_flags(edit all: [Tag]) {
-  claim every at, tag in all { tag == ((old all)[at] & ~tags.kept) }
-
-  for edit tag in all { tag &= ~tags.kept }
 }
