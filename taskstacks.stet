@@ -786,7 +786,7 @@ pub fn Runtime.usage(self) -> Usage {
     stack_words: @tasks.stack_words,
     heap_objects: @heap.total().objects,
     heap_words: @heap.total().words,
-    reserved_words: @heap.reserved_words + @tasks.blocks.reserved_words,
+    reserved_words: @heap.reserved_words() + @tasks.blocks.reserved_words,
     reserved_stack_words: @tasks.blocks.reserved_words,
     watches: @watches.count(),
   }

@@ -8,6 +8,7 @@ part heap/cells, heap/contents
 
 import sorted { SortedSet }
 import ./classes { class_of, page_words }
+import ./heap/large { LargeObjects }
 import ./heap/page { Page, new_page }
 import ./heap/pointer { first_large }
 import ./listed_set { ListedSet }
@@ -20,9 +21,6 @@ const class_count = 45
 expect class_count == class_of(max_cell_words) + 1
 
 pub type Pointer = pointer.Pointer
-
-// Its words start as zeros, so even an unwritten one has its real bits.
-type Large { words: List<u64> = [], tags: List<Tag> = [] }
 
 // Up to 64 cells in a row, with a bit for each that's free. `first` is a link to the first of them,
 // without its count of fields.
@@ -43,16 +41,13 @@ pub type Heap {
   pages: List<Box<Page>?> = [],
   batches: [Batch; class_count] = [Batch {}; class_count],
   classes: List<Class> = List.filled(class_count, Class {}),
-  large: List<Large> = [],
+  large: LargeObjects = LargeObjects.new(),
   spare_pages: List<Int> = [],  // These are empty, and belong to no class.
   pages_taken: Int = 0,         // How many the classes have taken since the last sweep.
   pages_emptied: Int = 0,       // How many that sweep found empty.
   released_pages: List<Int> = [],
-  released_large: List<Int> = [],
-  unswept_pages: ListedSet = ListedSet.new(),  // These two are what the next sweep has to look at.
-  unswept_large: ListedSet = ListedSet.new(),
+  unswept_pages: ListedSet = ListedSet.new(),  // What the next sweep has to look at.
   handed_out: Total = Total {},  // This includes the free cells in the batches.
-  pub readonly reserved_words: Int = 0,
   pub readonly freed: List<Cell> = [],  // The objects that `free` was given since the last sweep.
 }
 
@@ -60,13 +55,21 @@ pub fn Heap.new() -> Heap { Heap {} }
 
 // Counts the objects, and the words in their cells.
 pub fn Heap.total(self) -> Total {
-  var total = @handed_out
+  var total = Total {
+    objects: @handed_out.objects + @large.count(),
+    words: @handed_out.words + @large.words,
+  }
+
   for batch in @batches { total.add(-batch.free.count_ones(), Int(batch.cell_words)) }
   total
 }
 
+fn Heap.page_count(self) -> Int { @pages.size - @released_pages.size }
+
+pub fn Heap.reserved_words(self) -> Int { @page_count() * page_words + @large.words }
+
 // Counts the places for pages and for large objects, in use or not.
-pub fn Heap.entry_count(self) -> Int { @pages.size + @large.size }
+pub fn Heap.entry_count(self) -> Int { @pages.size + @large.entries.size }
 
 fn page_at(pages: [Box<Page>?], number: Int) -> edit Page {
   (pages[number] else panic("a page is kept while anything in it is alive")).value
@@ -78,7 +81,7 @@ fn page_at(pages: [Box<Page>?], number: Int) -> edit Page {
 pub inline fn Heap.allocate(edit self, fields: Int) -> Pointer {
   require fields > 0
 
-  if fields >= max_cell_words { return @allocate_large(fields) }
+  if fields >= max_cell_words { return Pointer.new(first_large + @large.add(fields + 1), 1) }
 
   class = class_of(fields + 1)
   if @batches[class].free == 0 { @refill(class) }
@@ -89,16 +92,6 @@ pub inline fn Heap.allocate(edit self, fields: Int) -> Pointer {
   link = Pointer(batch.first + cell * batch.cell_words).with_fields(fields)
   page_at(@pages, link.page()).words.prefetch(link.at() + 48)
   link
-}
-
-fn Heap.allocate_large(edit self, fields: Int) -> Pointer {
-  index = @released_large.pop() else @large.size
-  @large.grow_to(index + 1, Large {})
-  @large[index] = Large { words: List.filled(fields + 1, 0), tags: List.filled(fields + 1, 0) }
-  @unswept_large.add(index)
-  @handed_out.add(1, fields + 1)
-  @reserved_words += fields + 1
-  Pointer.new(first_large + index, 1)
 }
 
 // Gives a class the next batch of its current page, or of the next page that has room.
@@ -136,7 +129,6 @@ fn Heap.add_page(edit self) -> Int {
   if number == first_large { panic("the pages would fill the address space") }
   @pages.grow_to(number + 1, none)
   @pages[number] = new_page()
-  @reserved_words += page_words
   number
 }
 
@@ -145,7 +137,7 @@ fn Heap.add_page(edit self) -> Int {
 // These two give all of a page or of a large object, so most code needn't ask which it has.
 inline fn Heap.words_in(self, page: Int) -> edit [u64] {
   if page >= first_large {
-    @large[page - first_large].words[..]
+    @large.entries[page - first_large].words[..]
   } else {
     page_at(edit @pages, page).words[..]
   }
@@ -153,7 +145,7 @@ inline fn Heap.words_in(self, page: Int) -> edit [u64] {
 
 inline fn Heap.tags_in(self, page: Int) -> edit [Tag] {
   if page >= first_large {
-    @large[page - first_large].tags[..]
+    @large.entries[page - first_large].tags[..]
   } else {
     page_at(edit @pages, page).tags[..]
   }
@@ -162,7 +154,7 @@ inline fn Heap.tags_in(self, page: Int) -> edit [Tag] {
 // Returns how many fields an object has from this one on.
 pub inline fn Heap.fields_from(self, link: Pointer) -> Int {
   if not link.is_large() { return link.fields() }
-  @large[link.page() - first_large].words.size - link.large_at()
+  @large.entries[link.page() - first_large].words.size - link.large_at()
 }
 
 // Returns the words from this field to the end of its object.
@@ -195,19 +187,16 @@ pub inline fn Heap.try_store(edit self, link: Pointer, index: Int, word: Word) -
 }
 
 pub inline fn Heap.load(self, link: Pointer) -> Word {
-  if not link.is_large() {
-    return @try_load(link, 0) else panic("a link leads to a field")
+  if link.is_large() {
+    return @large.entries[link.page() - first_large].load(link.large_at())
   }
 
-  // A loan may have changed a word that's still tagged as unwritten.
-  large = @large[link.page() - first_large]
-  tag = large.tags[link.large_at()] & tags.kinds
-  Word { bits: large.words[link.large_at()], tag: max(tag, tags.number) }
+  @try_load(link, 0) else panic("a link leads to a field")
 }
 
 pub inline fn Heap.open_field(edit self, link: Pointer, visit: fn(edit u64, edit Tag)) {
   if link.is_large() {
-    edit large = @large[link.page() - first_large]
+    edit large = @large.entries[link.page() - first_large]
     return visit(edit large.words[link.large_at()], edit large.tags[link.large_at()])
   }
 
@@ -246,21 +235,13 @@ pub inline fn Heap.prefetch(self, link: Pointer) {
 
 // Frees each object that isn't kept, and gives back the memory that's left empty.
 pub fn Heap.sweep(edit self) {
-  for cell in @freed.take() {
-    if cell.page < first_large {
-      @unswept_pages.add(cell.page)
-    } else {
-      @unswept_large.add(cell.page - first_large)
-    }
-  }
-
+  @freed = []
   @batches.fill(Batch {})
   for edit class in @classes { class.current = none }
   for number in @unswept_pages.members() { @sweep_page(number) }
-  for index in @unswept_large.members() { @sweep_large(index) }
   @unswept_pages.clear()
-  @unswept_large.clear()
   @release_spare_pages()
+  @large.sweep()
 }
 
 fn Heap.sweep_page(edit self, number: Int) {
@@ -276,25 +257,15 @@ fn Heap.sweep_page(edit self, number: Int) {
   }
 }
 
-fn Heap.sweep_large(edit self, index: Int) {
-  edit large = @large[index]
-  if large.tags[0] >= tags.kept { return }
-  @handed_out.add(-1, large.words.size)
-  @reserved_words -= large.words.size
-  large = Large {}
-  @released_large.push(index)
-}
-
 // A new page has to be zeroed, so a program that fills pages as fast as they're emptied keeps them.
 // It only keeps as many as it has just reused, and never more than it has in use.
 fn Heap.release_spare_pages(edit self) {
-  pages_in_use = @pages.size - @released_pages.size - @spare_pages.size
+  pages_in_use = @page_count() - @spare_pages.size
   allowed = min(min(@pages_taken, @pages_emptied), pages_in_use)
   @pages_emptied = @spare_pages.size
   @pages_taken = 0
   while @spare_pages.size > allowed and @spare_pages.pop() is some(number) {
     @pages[number] = none
     @released_pages.push(number)
-    @reserved_words -= page_words
   }
 }

@@ -35,8 +35,9 @@ test "objects never overlap, and pages are given back once they're empty" {
   expect objects.all(object => heap.words_from(object).size == fields)
 
   heap.keep_only([])
-  expect heap.total() == Total {} and heap.reserved_words == 0
-  expect heap.pages.all(page => page is none) and heap.large.all(large => large.words.is_empty())
+  expect heap.total() == Total {} and heap.reserved_words() == 0
+  expect heap.pages.all(page => page is none)
+    and heap.large.entries.all(large => large.words.is_empty())
 }
 
 test "free cells come back empty and in order, unless a page has too few to be worth it" (
@@ -68,7 +69,7 @@ test "the numbers of pages and of large objects are used again" {
     heap.keep_only([])
   }
 
-  expect heap.pages.size == 1 and heap.large.size == 1
+  expect heap.pages.size == 1 and heap.large.entries.size == 1
 }
 
 test "empty pages are only kept while they're being reused, and come back empty for any size" {
@@ -88,12 +89,12 @@ test "empty pages are only kept while they're being reused, and come back empty 
     }
 
     heap.keep_only(live)
-    expect heap.reserved_words == (3 + spare_pages) * page_words
+    expect heap.reserved_words() == (3 + spare_pages) * page_words
   }
 }
 
 // Measures the pages and the large objects themselves, for tests/assumptions.tests.
 pub fn words_in(objects: Heap) -> Int {
   objects.pages.sum(page => page?.value.words.size else 0)
-    + objects.large.sum(large => large.words.size)
+    + objects.large.entries.sum(large => large.words.size)
 }

@@ -25,7 +25,7 @@ pub inline fn Heap.cell_of(self, link: Pointer) -> Cell {
 
   page = link.page()
   if link.is_large() {
-    return Cell { page, start: 0, end: @large[page - first_large].words.size }
+    return Cell { page, start: 0, end: @large.entries[page - first_large].words.size }
   }
 
   start = link.at() - link.at() % page_at(@pages, page).cell_words
@@ -90,24 +90,15 @@ pub inline fn Heap.keep(edit self, cell: Cell, has_links: Bool) {
   if cell.page < first_large {
     page_at(edit @pages, cell.page).keep(cell.start, cell.end)
   } else {
-    edit all = @large[cell.page - first_large].tags[cell.start..cell.end]
-    tags.set_kept(edit all[..flags_to_renew(all)])
+    @large.keep(cell.page - first_large, cell.start, cell.end)
   }
 
   if not has_links { @tags_in(cell.page)[cell.start] |= tags.linkless }
 }
 
-// How many of a large object's tags a trace of the whole heap has to clear and flag again. If it's
-// linkless, its fields are already flagged, and can stay so. They won't be reused if it's dead.
-fn flags_to_renew(all: [Tag]) -> Int {
-  if all.first() is some(header) and tags.is_one_of(header, tags.linkless) { 1 } else { all.size }
-}
-
 // Counts the words whose tags a trace of the whole heap goes through. It looks at each large
 // object.
-pub fn Heap.words_to_trace(self) -> Int {
-  @reserved_words - @large.sum(large => large.tags.size - flags_to_renew(large.tags))
-}
+pub fn Heap.words_to_trace(self) -> Int { @page_count() * page_words + @large.words_to_trace() }
 
 // Frees an object that was kept.
 pub inline fn Heap.free(edit self, cell: Cell) {
@@ -116,8 +107,9 @@ pub inline fn Heap.free(edit self, cell: Cell) {
 
   if cell.page < first_large {
     page_at(edit @pages, cell.page).free(cell.start, cell.end)
+    @unswept_pages.add(cell.page)
   } else {
-    @large[cell.page - first_large].tags[cell.start..cell.end].fill(tags.unwritten)
+    @large.free(cell.page - first_large, cell.start, cell.end)
   }
 
   @freed.push(cell)
@@ -132,15 +124,7 @@ pub fn Heap.keep_nothing(edit self) {
     }
   }
 
-  for index in 0..@large.size {
-    invariant @has_cells_of(old self) and @has_cleared(first_large, first_large + index, old self)
-
-    edit all = @large[index].tags
-    if all.is_empty() { continue }
-    tags.clear_kept(edit all[..flags_to_renew(all)])
-    @unswept_large.add(index)
-  }
-
+  @large.keep_nothing()
   spec halfway = self
   for number in 0..@pages.size {
     invariant @has_cells_of(old self) and @has_cleared(0, min(number, first_large), halfway)

@@ -32,7 +32,7 @@ pub spec fn Heap.contents(self, cell: Cell) -> Contents {
 }
 
 spec fn Heap.word_at(self, page: Int, at: Int) -> Word {
-  if page >= first_large and @large.get(page - first_large) is some(large) {
+  if page >= first_large and @large.entries.get(page - first_large) is some(large) {
     return Word { bits: large.words.get(at) else 0, tag: large.tags.get(at) else 0 }
   }
 
@@ -53,7 +53,10 @@ pub spec fn links_in(fields: [Word]) -> [Pointer] {
 
 // The size of a page's cells, or of a large object.
 spec fn Heap.cell_words(self, page: Int) -> Int {
-  if page >= first_large { return @large.get(page - first_large)?.words.size else 0 }
+  if page >= first_large {
+    return @large.entries.get(page - first_large)?.words.size else 0
+  }
+
   if @pages.get(page) is some(some(small)) { small.cell_words } else { 0 }
 }
 
