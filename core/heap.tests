@@ -1,4 +1,5 @@
 import random
+import ./classes { class_of }
 
 fn Heap.keep_only(edit self, kept: [Pointer]) {
   @keep_nothing()
@@ -36,7 +37,7 @@ test "objects never overlap, and pages are given back once they're empty" {
 
   heap.keep_only([])
   expect heap.total() == Total {} and heap.reserved_words() == 0
-  expect heap.pages.all(page => page is none)
+  expect heap.pages.entries.all(page => page is none)
     and heap.large.entries.all(large => large.words.is_empty())
 }
 
@@ -69,7 +70,7 @@ test "the numbers of pages and of large objects are used again" {
     heap.keep_only([])
   }
 
-  expect heap.pages.size == 1 and heap.large.entries.size == 1
+  expect heap.pages.entries.size == 1 and heap.large.entries.size == 1
 }
 
 test "empty pages are only kept while they're being reused, and come back empty for any size" {
@@ -95,6 +96,6 @@ test "empty pages are only kept while they're being reused, and come back empty 
 
 // Measures the pages and the large objects themselves, for tests/assumptions.tests.
 pub fn words_in(objects: Heap) -> Int {
-  objects.pages.sum(page => page?.value.words.size else 0)
+  objects.pages.entries.sum(page => page?.value.words.size else 0)
     + objects.large.entries.sum(large => large.words.size)
 }

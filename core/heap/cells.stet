@@ -28,7 +28,7 @@ pub inline fn Heap.cell_of(self, link: Pointer) -> Cell {
     return Cell { page, start: 0, end: @large.entries[page - first_large].words.size }
   }
 
-  start = link.at() - link.at() % page_at(@pages, page).cell_words
+  start = link.at() - link.at() % @pages.at(page).cell_words
   Cell { page, start, end: link.at() + link.fields() }
 }
 
@@ -88,7 +88,7 @@ pub inline fn Heap.keep(edit self, cell: Cell, has_links: Bool) {
   claim @has_only_changed(cell, old self)
 
   if cell.page < first_large {
-    page_at(edit @pages, cell.page).keep(cell.start, cell.end)
+    @pages.at(cell.page).keep(cell.start, cell.end)
   } else {
     @large.keep(cell.page - first_large, cell.start, cell.end)
   }
@@ -98,7 +98,7 @@ pub inline fn Heap.keep(edit self, cell: Cell, has_links: Bool) {
 
 // Counts the words whose tags a trace of the whole heap goes through. It looks at each large
 // object.
-pub fn Heap.words_to_trace(self) -> Int { @page_count() * page_words + @large.words_to_trace() }
+pub fn Heap.words_to_trace(self) -> Int { @pages.count() * page_words + @large.words_to_trace() }
 
 // Frees an object that was kept.
 pub inline fn Heap.free(edit self, cell: Cell) {
@@ -106,8 +106,7 @@ pub inline fn Heap.free(edit self, cell: Cell) {
   claim not @contents(cell).is_kept and @has_only_changed(cell, old self)
 
   if cell.page < first_large {
-    page_at(edit @pages, cell.page).free(cell.start, cell.end)
-    @unswept_pages.add(cell.page)
+    @pages.free(cell.page, cell.start, cell.end)
   } else {
     @large.free(cell.page - first_large, cell.start, cell.end)
   }
@@ -125,24 +124,12 @@ pub fn Heap.keep_nothing(edit self) {
   }
 
   @large.keep_nothing()
-  spec halfway = self
-  for number in 0..@pages.size {
-    invariant @has_cells_of(old self) and @has_cleared(0, min(number, first_large), halfway)
-
-    if edit @pages[number] is some(page) {
-      if page.has_kept() { @unswept_pages.add(number) }
-      page.keep_nothing()
-    }
-  }
+  @pages.keep_nothing()
 }
 
-spec fn Heap.has_cleared(self, from: Int, to: Int, was: Heap) -> Bool {
-  every page: Int {
-    every at: Int {
-      (before, after) = (was.word_at(page, at), @word_at(page, at))
-      is_cleared = after == Word { ..before, tag: before.tag & ~tags.kept }
-      may_stay = page >= first_large and at != 0
-      if from <= page < to { is_cleared or (may_stay and after == before) } else { after == before }
-    }
-  }
+// Frees each object that isn't kept, and gives back the memory that's left empty.
+pub fn Heap.sweep(edit self) {
+  @freed = []
+  @pages.sweep()
+  @large.sweep()
 }

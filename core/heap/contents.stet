@@ -36,7 +36,7 @@ spec fn Heap.word_at(self, page: Int, at: Int) -> Word {
     return Word { bits: large.words.get(at) else 0, tag: large.tags.get(at) else 0 }
   }
 
-  if page < first_large and @pages.get(page) is some(some(small)) and 0 <= at < page_words {
+  if page < first_large and @pages.entries.get(page) is some(some(small)) and 0 <= at < page_words {
     return Word { bits: small.words[at], tag: small.tags[at] }
   }
 
@@ -57,7 +57,7 @@ spec fn Heap.cell_words(self, page: Int) -> Int {
     return @large.entries.get(page - first_large)?.words.size else 0
   }
 
-  if @pages.get(page) is some(some(small)) { small.cell_words } else { 0 }
+  if @pages.entries.get(page) is some(some(small)) { small.cell_words } else { 0 }
 }
 
 // Whether a link points into the object in this cell.
