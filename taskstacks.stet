@@ -792,7 +792,8 @@ pub fn Runtime.usage(self) -> Usage {
   }
 }
 
-// `block_words` is the stack's size. A sleeping stack may be packed into less memory than that.
+// Despite its name, `block_words` is the stack's size. The block that it's really in may be longer
+// or shorter than that.
 pub data StackUsage { block_words: Int, used_words: Int }
 
 pub fn Runtime.stack_usage(self, task: Task) -> StackUsage fails Refusal {

@@ -261,14 +261,14 @@ fn Runtime.go_deep(edit self, task: Task, words: Int) {
   @leave(task)
 }
 
-test "a stack shrinks once it's using less than a quarter of its block, and not before" {
+test "a stack shrinks once it's using less than a quarter of its size, and not before" {
   var runtime = Runtime.new()
   task = runtime.spawn()
-  (used, block_words) = each((256, 1024), (255, 512), (128, 512), (127, 256), (1, 64))
+  (used, size) = each((256, 1024), (255, 512), (128, 512), (127, 256), (1, 64))
   runtime.go_deep(task, 1000)
   runtime.call(task, runtime.declare(Layout { slots: used - 1, safepoints: [[]] }))
-  expect runtime.collect().shrunk_stacks == Int(block_words < 1024)
-  expect runtime.stack_usage(task) == StackUsage { block_words, used_words: used }
+  expect runtime.collect().shrunk_stacks == Int(size < 1024)
+  expect runtime.stack_usage(task) == StackUsage { block_words: size, used_words: used }
   expect runtime.collect().shrunk_stacks == 0
 }
 
@@ -346,10 +346,10 @@ test "tasks that go deep and then sleep take turns with one block, and are packe
 test "a task that keeps waking without going deep isn't packed until a collection" {
   var runtime = Runtime.new()
   (task, queue) = (runtime.start(), runtime.open_queue())
-  for words in [11, 64, 64] {
+  for block_words in [11, 64, 64] {
     runtime.go_deep(task, 10)
     runtime.wait(task, queue)
-    expect runtime.stack_of(task).block.words() == words
+    expect runtime.stack_of(task).block.words() == block_words
     runtime.wake(task)
   }
 
@@ -485,18 +485,18 @@ test "a loan of some fields gives just their words, and keeps the whole record a
 
 // This runs out of time if each loan looks at the whole rest of the buffer.
 test "a long buffer can be filled by many short reads" {
-  (size, piece) = (1 << 21, 64)
+  (fields, piece) = (1 << 21, 64)
   var runtime = Runtime.new()
   task = runtime.spawn()
-  runtime.call(task, runtime.declare(Layout { records: [size], safepoints: [[]] }))
-  buffer = if each(true, false) { runtime.record(task, 0) } else { runtime.allocate(size) }
-  for at in 0..size by piece {
+  runtime.call(task, runtime.declare(Layout { records: [fields], safepoints: [[]] }))
+  buffer = if each(true, false) { runtime.record(task, 0) } else { runtime.allocate(fields) }
+  for at in 0..fields by piece {
     loan = runtime.lend(runtime.field(buffer, at), piece)
     runtime.lent_words(loan).fill(u64(at))
     runtime.give_back(loan)
   }
 
-  for at in 0..size by piece {
+  for at in 0..fields by piece {
     expect runtime.read(buffer, at + piece - 1) == :number(u64(at))
   }
 }

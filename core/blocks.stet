@@ -6,7 +6,7 @@ import ./index_set { IndexSet }
 import ./listed_set { ListedSet }
 import ./tags { Tag, Word }
 
-// A span's blocks are all one size.
+// A span's blocks are all one length.
 pub data Span {
   words: List<u64> = [],
   tags: List<Tag> = [],
@@ -38,7 +38,7 @@ pub spec fn Block.has(self, span: Int, at: Int) -> Bool { span == @span and @sta
 
 pub data Location { span: u32 = 0, start: u32 = 0 }
 
-// The free blocks of one size. Taking a span's blocks out of the list means walking all of it, so
+// The free blocks of one length. Taking a span's blocks out of the list means walking all of it, so
 // they stay for a while after it's given back. The span is *retired* until then, and its number
 // isn't reused.
 type Class { free: List<Location> = [], retired: List<Int> = [] }
@@ -71,19 +71,19 @@ pub spec fn Blocks.has_words_of(self, was: Blocks) -> Bool {
   }
 }
 
-// The size has to be that of a class. The block may still hold its last owner's words and tags.
-pub fn Blocks.allocate(edit self, size: Int) -> Block {
-  claim result.words() == size and @has_words_of(old self)
+// The length has to be that of a class. The block may still hold its last owner's words and tags.
+pub fn Blocks.allocate(edit self, block_words: Int) -> Block {
+  claim result.words() == block_words and @has_words_of(old self)
 
-  if size == 0 { return Block {} }
-  if size == @spare.words() { return replace(edit @spare, Block {}) }
-  free = @take_free(size) else @add_span(size)
+  if block_words == 0 { return Block {} }
+  if block_words == @spare.words() { return replace(edit @spare, Block {}) }
+  free = @take_free(block_words) else @add_span(block_words)
   @spans[free.span].blocks_in_use += 1
-  Block { span: free.span, start: free.start, end: u32(free.start + size) }
+  Block { span: free.span, start: free.start, end: u32(free.start + block_words) }
 }
 
-inline fn Blocks.take_free(edit self, size: Int) -> Location? {
-  edit free = @classes[class_of(size)].free
+inline fn Blocks.take_free(edit self, block_words: Int) -> Location? {
+  edit free = @classes[class_of(block_words)].free
   while free.pop() is some(block) {
     if not @spans[block.span].words.is_empty() { return block }
   }
@@ -99,28 +99,30 @@ pub inline fn Blocks.prefetch(self, at: Location) {
   for line in 0..3 { span.words.prefetch(at.start + 8 * line) }
 }
 
-// Returns the size of the roomiest block that's to hand, for a stack that needs at least this.
-pub fn Blocks.roomy_size(self, size: Int) -> Int { max(max(size, page_words), @spare.words()) }
+// Returns the length of the roomiest block that's to hand, for a stack that needs at least this.
+pub fn Blocks.roomy_block_words(self, block_words: Int) -> Int {
+  max(max(block_words, page_words), @spare.words())
+}
 
-// Cuts a new span into blocks of this size, and returns the first. The rest are free.
-fn Blocks.add_span(edit self, size: Int) -> Location {
-  require size == classes.words_of(class_of(size))
+// Cuts a new span into blocks of this length, and returns the first. The rest are free.
+fn Blocks.add_span(edit self, block_words: Int) -> Location {
+  require block_words == classes.words_of(class_of(block_words))
   claim @has_words_of(old self)
 
-  words = max(size, page_words)
+  words = max(block_words, page_words)
   number = @released.pop() else @spans.size
   @spans.grow_to(number + 1, Span {})
   if not @spans[number].words.is_empty() { panic("a span is only reused once it's given back") }
   @spans[number] = Span {
     words: List.filled(words, 0),
     tags: List.filled(words, 0),
-    block_words: u32(size),
+    block_words: u32(block_words),
   }
 
   @reserved_words += words
-  edit free = @classes[class_of(size)].free
-  for index in reverse 1..words / size {
-    free.push(Location { span: u32(number), start: u32(index * size) })
+  edit free = @classes[class_of(block_words)].free
+  for index in reverse 1..words / block_words {
+    free.push(Location { span: u32(number), start: u32(index * block_words) })
   }
 
   Location { span: u32(number), start: 0 }
@@ -142,7 +144,7 @@ fn Blocks.add_free(edit self, block: Block) {
   @classes[class_of(block.words())].free.push(Location { span: block.span, start: block.start })
 }
 
-// Of the spans for each size of block, this keeps the pinned ones, and then just enough of the
+// Of the spans for each length of block, this keeps the pinned ones, and then just enough of the
 // first others to hold all the blocks in use. It closes the rest, and the caller has to move every
 // block out of those before the next `release_empty_spans`.
 //

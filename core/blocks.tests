@@ -2,15 +2,15 @@ type Step = allocate(u8) | release(u8) | release_empty_spans
 
 test "the roomiest block that's free is offered again, until the spans are given back" {
   var blocks = Blocks.new()
-  expect blocks.roomy_size(64) == page_words
+  expect blocks.roomy_block_words(64) == page_words
   (large, larger) = (blocks.allocate(2 * page_words), blocks.allocate(4 * page_words))
   for block in each([large, larger], [larger, large]) { blocks.release(block) }
-  expect blocks.roomy_size(8 * page_words) == 8 * page_words
-  expect blocks.allocate(blocks.roomy_size(64)) == larger
+  expect blocks.roomy_block_words(8 * page_words) == 8 * page_words
+  expect blocks.allocate(blocks.roomy_block_words(64)) == larger
 
   blocks.release(larger)
   blocks.release_empty_spans()
-  expect blocks.roomy_size(64) == page_words and blocks.reserved_words == 0
+  expect blocks.roomy_block_words(64) == page_words and blocks.reserved_words == 0
 }
 
 test "a block that's released is used again, and so is the number of a span that's given back" {
@@ -26,20 +26,21 @@ test "a block that's released is used again, and so is the number of a span that
 
 test "a span that's given back among many free blocks hands out no more of its own" {
   var blocks = Blocks.new()
-  size = page_words / 4
-  quarters = List.filled_by(40, _ => blocks.allocate(size))
+  block_words = page_words / 4
+  quarters = List.filled_by(40, _ => blocks.allocate(block_words))
   var held = List<Block>()
   for index, block in quarters {
     if index % 4 == 0 and index != 36 { held.push(block) } else { blocks.release(block) }
   }
 
   blocks.release_empty_spans()
-  expect blocks.reserved_words == 9 * page_words and blocks.classes[class_of(size)].retired == [10]
+  expect blocks.reserved_words == 9 * page_words
+    and blocks.classes[class_of(block_words)].retired == [10]
 
-  // A new span of another size mustn't take its number, and so its blocks.
+  // A new span of another length mustn't take its number, and so its blocks.
   held.push(blocks.allocate(page_words))
   for _ in 0..27 {
-    block = blocks.allocate(size)
+    block = blocks.allocate(block_words)
     expect block.span < 10 and held.all(other => are_apart(block, other))
     held.push(block)
   }
@@ -51,8 +52,8 @@ test "pinned spans stay open, and so do just enough of the first others to hold 
   (pinned, closed): (List<Int>, List<Int>) =
     each(([], [3, 4, 5]), ([5], [2, 3, 4]), ([2, 4, 5], [1, 3]))
   var blocks = Blocks.new()
-  size = page_words / 4
-  quarters = List.filled_by(20, _ => blocks.allocate(size))
+  block_words = page_words / 4
+  quarters = List.filled_by(20, _ => blocks.allocate(block_words))
   for index, block in quarters {
     if index % 4 != 0 { blocks.release(block) }
   }
@@ -61,7 +62,7 @@ test "pinned spans stay open, and so do just enough of the first others to hold 
   expect blocks.closed.members() == closed
   for number in closed {
     blocks.release(quarters[4 * (number - 1)])
-    expect not closed.has(blocks.allocate(size).span)
+    expect not closed.has(blocks.allocate(block_words).span)
   }
 
   blocks.release_empty_spans()
@@ -78,9 +79,9 @@ test "blocks never overlap, and all their memory is given back in the end" (step
   for step in steps {
     match step {
       :allocate(pick) => {
-        size = classes.words_of(Int(pick) % 60)
-        block = blocks.allocate(size)
-        expect block.words() == size and held.all(other => are_apart(block, other))
+        block_words = classes.words_of(Int(pick) % 60)
+        block = blocks.allocate(block_words)
+        expect block.words() == block_words and held.all(other => are_apart(block, other))
         held.push(block)
       }
       :release(pick) => if not held.is_empty() {

@@ -1,4 +1,4 @@
-test "each size gets the smallest class that fits, which wastes less than a quarter" {
+test "each length gets the smallest class that fits, which wastes less than a quarter" {
   for words in 2..=page_words {
     class = class_of(words)
     expect words_of(class - 1) < words <= words_of(class)

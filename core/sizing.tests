@@ -15,7 +15,7 @@ test shrunk {
   max_words, 0, false => 64
 }
 
-test at_rest {
+test resting_block_words {
   1024, 8192, 12, true  => 12
   1024, 8192, 17, true  => 20
   1024, 8192, 12, false => 1024

@@ -49,7 +49,7 @@ pub fn Stack.used(self) -> Int { Int(@top) - @block.start }
 pub fn Stack.frame_words(self) -> Int { Int(@top) - @frame }
 pub spec fn Stack.words_below(self) -> Int { @frame - @block.start }
 
-// A frame's first word is like a return address. It holds its caller's site and size, and no
+// A frame's first word is like a return address. It holds its caller's site and length, and no
 // offset, so only links have to be corrected after a move.
 pub data Frame { start: u32, site: u32 }
 
@@ -176,11 +176,11 @@ pub spec fn Stack.is_moved_from(self, blocks: Blocks, was: Stack, old_blocks: Bl
 
 // Moves the frames to a new block, and corrects the links in them. The caller has to correct any
 // links into the stack that are kept elsewhere.
-pub fn Stack.move(edit self, edit blocks: Blocks, size: Int) {
-  require size != @block.words() or blocks.is_closed(@block.span), size >= @used()
+pub fn Stack.move(edit self, edit blocks: Blocks, block_words: Int) {
+  require block_words != @block.words() or blocks.is_closed(@block.span), block_words >= @used()
   require @block.span < blocks.spans.size, @top <= blocks.spans[@block.span].words.size
   proved require @loans == 0
-  claim @block.words() == size and @loans == 0
+  claim @block.words() == block_words and @loans == 0
   claim @is_moved_from(blocks, old self, old blocks)
 
   // No word outside the new block is changed.
@@ -190,9 +190,9 @@ pub fn Stack.move(edit self, edit blocks: Blocks, size: Int) {
     }
   }
 
-  (from, to) = (@block, blocks.allocate(size))
+  (from, to) = (@block, blocks.allocate(block_words))
 
-  // Blocks of different sizes are never in the same span, and a closed span hands out none.
+  // Blocks of different lengths are never in the same span, and a closed span hands out none.
   blocks.spans.edit_two(from.span, to.span, (edit source, edit target) => {
     copy_frames(source, from.start, edit target, to.start, @used())
   })

@@ -3,12 +3,12 @@
 import ./blocks { Block, Blocks, Span }
 import ./heap
 import ./queues { Queues }
-import ./sizing { min_block_words }
+import ./sizing { min_size }
 import ./stack { Stack }
 
 pub data TaskState {
   stack: Stack = Stack.empty_in(Block {}),
-  size: u32 = min_block_words,
+  size: u32 = min_size,
   dead_records: u32 = 0,  // How many its last trace found.
   is_asleep: Bool = false,
   has_woken: Bool = false,  // Since the last collection.
@@ -23,10 +23,12 @@ pub spec fn TaskState.is_oversized(self) -> Bool {
 
 // Whether a stack is as small as a collection has to leave it, in its size and in its real block.
 pub spec fn TaskState.is_small(self) -> Bool {
-  (used, held) = (@stack.used(), @stack.block.words())
+  (used, block_words) = (@stack.used(), @stack.block.words())
   is_shallow_sleeper = @is_asleep and used <= 256
   @stack.loans > 0
-    or (not @is_oversized() and held <= @size and (not is_shallow_sleeper or held <= 4 * used))
+    or (not @is_oversized()
+      and block_words <= @size
+      and (not is_shallow_sleeper or block_words <= 4 * used))
 }
 
 // Whether a size that has grown holds the frames, and is less than twice what they use.
@@ -37,8 +39,8 @@ pub spec fn TaskState.has_only_grown_to_fit(self, was: TaskState) -> Bool {
 // Apart from giving back what's beyond its size, a stack only moves to a smaller block if it was
 // using less than a quarter of the old one.
 pub spec fn TaskState.has_kept_room_of(self, was: TaskState) -> Bool {
-  held = was.stack.block.words()
-  @stack.block.words() >= min(@size, held) or 4 * was.stack.used() < held
+  block_words = was.stack.block.words()
+  @stack.block.words() >= min(@size, block_words) or 4 * was.stack.used() < block_words
 }
 
 // What a collection does to a stack. It ends up small, and its size only changes if it was due to.
@@ -100,37 +102,37 @@ pub inline fn TaskState.rest(edit self, index: Int, edit blocks: Blocks, edit qu
   if @stack.loans > 0 { return }
 
   // A task that wakes without going deep may well do so again, and packing it would save little.
-  is_idle = @is_asleep and not (@has_woken and @size == min_block_words)
-  words = sizing.at_rest(@size, @stack.block.words(), @stack.used(), is_idle)
-  @resize(index, edit blocks, edit queues, words)
+  is_idle = @is_asleep and not (@has_woken and @size == min_size)
+  block_words = sizing.resting_block_words(@size, @stack.block.words(), @stack.used(), is_idle)
+  @fit_block(index, edit blocks, edit queues, block_words)
 }
 
-// Puts the stack in a block of this size, unless it's in one already.
-pub inline fn TaskState.resize(
+// Puts the stack in a block of this length, unless it's in one already.
+pub inline fn TaskState.fit_block(
   edit self,
   index: Int,
   edit blocks: Blocks,
   edit queues: Queues,
-  words: Int,
+  block_words: Int,
 ) {
   proved require @stack.loans == 0
-  claim if words == (old self).stack.block.words() {
+  claim if block_words == (old self).stack.block.words() {
     self == old self and identical(blocks, old blocks) and identical(queues, old queues)
   }
 
-  if words != @stack.block.words() { @move(index, edit blocks, edit queues, words) }
+  if block_words != @stack.block.words() { @move(index, edit blocks, edit queues, block_words) }
 }
 
-// Puts the stack in a new block of this size, and corrects all the links into it.
+// Puts the stack in a new block of this length, and corrects all the links into it.
 pub inline fn TaskState.move(
   edit self,
   index: Int,
   edit blocks: Blocks,
   edit queues: Queues,
-  words: Int,
+  block_words: Int,
 ) {
   proved require @stack.loans == 0
-  claim @stack.block.words() == words and @stack.used() == (old self).stack.used()
+  claim @stack.block.words() == block_words and @stack.used() == (old self).stack.used()
   claim self == TaskState { ..old self, stack: @stack } and @stack.loans == 0
 
   // Every link into the stack keeps its frame and offset, in the frames and in the queues.
@@ -148,7 +150,7 @@ pub inline fn TaskState.move(
   }
 
   from = @stack.block.start
-  @stack.move(edit blocks, words)
+  @stack.move(edit blocks, block_words)
   if @is_asleep {
     queues.correct(index, from, @stack.block.start, proof_only(@stack.used()))
   }

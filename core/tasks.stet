@@ -13,7 +13,7 @@ import ./listed_set { ListedSet }
 import ./pool { Key, Pool }
 import ./queues { Queues }
 import ./refusal { Refusal }
-import ./sizing { min_block_words }
+import ./sizing { min_size }
 import ./stack { Pointer, Stack }
 import ./tags { Word }
 import ./task_state { TaskState }
@@ -114,7 +114,7 @@ pub fn Tasks.entry_count(self) -> Int { @pool.index_count() }
 pub fn Tasks.key_at(self, index: Int) -> Key { @pool.key_at(index) }
 
 pub fn Tasks.add(edit self) -> Key {
-  @stack_words += min_block_words
+  @stack_words += min_size
   @pool.add(TaskState { stamp: @new_stamp() })
 }
 

@@ -10,7 +10,7 @@ pub data Home { task: Int, frame: Int, offset: Int }
 
 pub data Record { fields: List<Held>, home: Home? }
 pub data Frame { layout: Layout, safepoint: Int = 0, slots: List<Held>, records: List<Int> }
-pub data Task { frames: List<Frame> = [], block_words: Int = 64 }
+pub data Task { frames: List<Frame> = [], size: Int = 64 }
 pub data Sleeper { task: Int, held: Held }
 pub data Watched { held: Held, number: u64 }
 
@@ -70,7 +70,7 @@ pub fn Model.call(edit self, task: Int, layout: Layout, arguments: [Held]) {
 
   edit state = @tasks[task]
   state.frames.push(Frame { layout, slots, records })
-  while state.block_words < state.used_words() { state.block_words *= 2 }
+  while state.size < state.used_words() { state.size *= 2 }
 }
 
 pub fn Model.leave(edit self, task: Int) {
@@ -151,12 +151,10 @@ pub fn Model.collect(edit self) -> taskstacks.Report {
   for index in 0..@tasks.size {
     if @has_lent(index) { continue }
     edit task = @tasks[index]
-    before = task.block_words
-    while task.block_words > 64 and task.used_words() < task.block_words / 4 {
-      task.block_words /= 2
-    }
+    before = task.size
+    while task.size > 64 and task.used_words() < task.size / 4 { task.size /= 2 }
 
-    if task.block_words != before { shrunk_stacks += 1 }
+    if task.size != before { shrunk_stacks += 1 }
   }
 
   taskstacks.Report { freed_objects, dead_records, shrunk_stacks }

@@ -6,7 +6,7 @@ import ./helpers { declare, link_in, report, setup, start }
 fn declare_g(edit runtime: Runtime) -> Function { declare(edit runtime, 54) }
 fn declare_h(edit runtime: Runtime) -> Function { declare(edit runtime, 55) }
 
-fn using(used_words: Int, block_words: Int) -> StackUsage { StackUsage { block_words, used_words } }
+fn using(used_words: Int, size: Int) -> StackUsage { StackUsage { block_words: size, used_words } }
 
 // Expects a slot to link to this offset in the task's first frame, and to read this number there.
 fn expect_linked(runtime: Runtime, task: Task, slot: Int, offset: Int, number: u64) {

@@ -157,7 +157,7 @@ pub fn World.call(edit self, task: Int, is_tail: Bool = false) {
   state = @plain.tasks[task]
   frame = state.frames.size - Int(is_tail)  // The new frame's number.
   words_below = state.frames.first_items(max(frame, 0)).sum(below => frame_words(below.layout))
-  must_grow = words_below + frame_words(layout) > state.block_words
+  must_grow = words_below + frame_words(layout) > state.size
   reasons: List<(Refusal, Bool)> = [
     (:asleep, @plain.is_asleep(task)),
     (:no_frame, frame < 0),
@@ -439,7 +439,7 @@ pub fn expect_same(original: World) {
   var world = copy original, seen = Seen()
   usage = world.runtime.usage()
   expect usage.heap_objects == world.plain.heap_objects()
-  expect usage.stack_words == world.plain.tasks.sum(task => task.block_words)
+  expect usage.stack_words == world.plain.tasks.sum(task => task.size)
   for watch in 0..world.watches.size {
     if world.watched(watch) is some(both) {
       world.expect_same_value(both.held, edit seen, () => both.value)
@@ -471,7 +471,7 @@ pub fn expect_same(original: World) {
   for index, task in original.tasks {
     state = original.plain.tasks[index]
     expect world.runtime.stack_usage(task)
-      == taskstacks.StackUsage { block_words: state.block_words, used_words: state.used_words() }
+      == taskstacks.StackUsage { block_words: state.size, used_words: state.used_words() }
     for frame in reverse state.frames {
       for slot, held in frame.slots {
         world.expect_same_value(held, edit seen, () => world.runtime.slot(task, slot))

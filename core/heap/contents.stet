@@ -51,7 +51,7 @@ pub spec fn links_in(fields: [Word]) -> [Pointer] {
   fields.filter(word => tags.is_one_of(word.tag, tags.heap_link)).map(word => Pointer(word.bits))
 }
 
-// The size of a page's cells, or of a large object.
+// The length of a page's cells, or of a large object.
 spec fn Heap.cell_words(self, page: Int) -> Int {
   if page >= first_large {
     return @large.entries.get(page - first_large)?.words.size else 0

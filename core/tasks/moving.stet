@@ -47,7 +47,12 @@ inline fn Tasks.borrow_roomy_block(edit self) {
   }
 
   @borrower = @key
-  @current.resize(@key.index, edit @blocks, edit @queues, @blocks.roomy_size(@current.size))
+  @current.fit_block(
+    @key.index,
+    edit @blocks,
+    edit @queues,
+    @blocks.roomy_block_words(@current.size),
+  )
 }
 
 // Lends out some fields from a link on, and returns the offset of their frame. The link's offset is
@@ -58,10 +63,10 @@ pub fn Tasks.lend(edit self, link: Pointer, fields: Int, layouts: Layouts) -> In
     @loans_from(index) == (old self).loans_from(index) + Int(index == old @key.index)
   }
 
-  // The stack can't move after this, so it needs all of its size now.
+  // The stack can't move after this, so its block has to hold all of its size now.
   if @current.stack.loans == 0 {
     @while_moving((edit tasks) => {
-      tasks.current.resize(
+      tasks.current.fit_block(
         tasks.key.index,
         edit tasks.blocks,
         edit tasks.queues,
