@@ -10,7 +10,8 @@
 
 part cycles
 
-import ./graph as graphs { Graph, Node, on_trial, one_link, rooted }
+import ./graph as graphs { Graph, Node }
+import ./header { confirmed, on_trial, one_link }
 import ./heap { Heap, Pointer }
 import ./tags { Tag, Word }
 import ./worklist { Worklist, lookahead }
@@ -77,20 +78,21 @@ pub fn Counts.update(
 
   // An old object that has gained a link may itself be dead, so only the roots show what's alive.
   // They go first, while each new object that they lead to is still to be traced.
-  held = add_links(edit objects, roots, rooted, graph, proof_only(gained), proof_only(dropped))
-  _ = add_links(edit objects, gained, 0, graph, proof_only([]), proof_only(dropped))
+  confirmed_links =
+    add_links(edit objects, roots, confirms: true, graph, proof_only(gained), proof_only(dropped))
+  _ = add_links(edit objects, gained, confirms: false, graph, proof_only([]), proof_only(dropped))
   spec added = objects
   suspects = take_away(edit objects, @dropped.take(), may_go_on, graph) else return false
   tried = put_on_trial(edit objects, suspects, may_go_on, graph, proof_only(graph.nodes(added)))
     else return false
-  prove if is_sound { graph.lists_rooted(objects, held) }
+  prove if is_sound { graph.lists_confirmed(objects, confirmed_links) }
   proof if is_sound { graphs.trial_has_all_garbage(graph, added, objects, dropped) }
   if acquit_wanted(edit objects, tried, graph) > 0 { free_unwanted(edit objects, tried, graph) }
   prove if is_sound {
-    graph.has_verdicts(objects, []) and graph.lists_rooted(objects, held)
+    graph.has_verdicts(objects, []) and graph.lists_confirmed(objects, confirmed_links)
   }
 
-  unmark_all(edit objects, held, graph)
+  unconfirm_all(edit objects, confirmed_links, graph)
   proof if is_sound { graphs.reachable_is_kept(graph, graph.nodes(objects), []) }
   true
 }
@@ -99,7 +101,7 @@ pub fn Counts.update(
 // the graph's roots and the links in the changed fields, and still have the dropped links.
 pub spec fn Counts.is_ready(self, objects: Heap, graph: Graph) -> Bool {
   graph.has_roots_outside()
-    and graph.lists_rooted(objects, [])
+    and graph.lists_confirmed(objects, [])
     and graph.is_adding(objects, @gained(objects) + graph.roots, @dropped)
 }
 
@@ -129,7 +131,7 @@ pub fn recount(
     prove graph.is_adding(objects, roots, [])
   }
 
-  _ = add_links(edit objects, roots, 0, graph, proof_only([]), proof_only([]))
+  _ = add_links(edit objects, roots, confirms: false, graph, proof_only([]), proof_only([]))
   proof if is_sound { graphs.reachable_is_kept(graph, graph.nodes(objects), []) }
 }
 
@@ -152,44 +154,48 @@ fn links_gained(edit objects: Heap, changed: [Pointer]) -> List<Pointer> {
 
 // ---- Adding links ----
 
-// Counts these links, and those in the new objects that they lead to. Each object that's met when
-// it's already kept gets the flag, and a link to each that didn't have it is returned. The counts
-// may also lack some `later` links.
+// Counts these links, and those in the new objects that they lead to. If it `confirms`, the links
+// have to be reachable ones. It then confirms each object that it meets when that's already kept,
+// and returns a link to each. The counts may also lack some `later` links.
 fn add_links(
   edit objects: Heap,
   take links: List<Pointer>,
-  flag: u64,
+  confirms: Bool,
   graph: ProofOnly<Graph>,
   later: ProofOnly<List<Pointer>>,
   dropped: ProofOnly<List<Pointer>>,
 ) -> List<Pointer> {
   spec is_sound = graph.is_adding(old objects, later + old links, dropped)
-    and (flag == 0 or graph.reaches_all(old links))
+    and (not confirms or graph.reaches_all(old links))
   spec first = graph.nodes(old objects)
-  proved require flag == 0 or flag == rooted
   claim if is_sound { graph.is_adding(objects, later, dropped) }
-  claim if is_sound { graph.has_only_rooted(first, graph.nodes(objects), result) }
-  claim flag == rooted or result.is_empty()
+  claim if is_sound {
+    graph.has_only_confirmed(first, graph.nodes(objects), result)
+  }
 
-  var work = Worklist.of(links), flagged = List<Pointer>()
+  claim confirms or result.is_empty()
+
+  var work = Worklist.of(links), confirmed_links = List<Pointer>()
   loop {
     // The counts lack just the links that are still in the worklist, and the later ones.
     invariant if is_sound { graph.is_adding(objects, later + work.items(), dropped) }
-    invariant if is_sound { flag == 0 or graph.reaches_all(work.items()) }
-    invariant if is_sound { graph.has_only_rooted(first, graph.nodes(objects), flagged) }
+    invariant if is_sound { not confirms or graph.reaches_all(work.items()) }
+    invariant if is_sound {
+      graph.has_only_confirmed(first, graph.nodes(objects), confirmed_links)
+    }
 
     spec was = objects
-    link = work.next(objects) else return flagged
+    link = work.next(objects) else return confirmed_links
     spec pending = work.added
-    is_flagged = add_link(edit objects, link, flag, edit work.added, graph)
+    is_newly_confirmed = add_link(edit objects, link, confirms, edit work.added, graph)
     proof if is_sound {
       graphs.keeps_adding(
         graph,
         was,
         objects,
         link,
-        flag == rooted,
-        is_flagged,
+        confirms,
+        is_newly_confirmed,
         pending,
         work.added,
         work.fetched(),
@@ -198,29 +204,28 @@ fn add_links(
       )
     }
 
-    if is_flagged { flagged.push(link) }
+    if is_newly_confirmed { confirmed_links.push(link) }
   }
 }
 
 // Counts a link to an object. If the object is new, it's kept, and its own links have to be added.
-// Otherwise it gets the flag, and this returns whether that changed it.
+// Otherwise it may be confirmed, and this returns whether that has just happened.
 inline fn add_link(
   edit objects: Heap,
   link: Pointer,
-  flag: u64,
+  confirms: Bool,
   edit pending: List<Pointer>,
   graph: ProofOnly<Graph>,
 ) -> Bool {
-  proved require flag == 0 or flag == rooted
-  claim graph.has_added(old objects, objects, link, flag == rooted, result, old pending, pending)
-  claim flag == rooted or not result
+  claim graph.has_added(old objects, objects, link, confirms, result, old pending, pending)
+  claim confirms or not result
 
   cell = objects.cell_of(link)
-  var is_flagged = false
+  var is_newly_confirmed = false
   if objects.is_kept(cell) {
     header = objects.header(cell)
-    is_flagged = flag == rooted and (header & rooted) == 0
-    objects.set_header(cell, (header + one_link) | flag)
+    is_newly_confirmed = confirms and (header & confirmed) == 0
+    objects.set_header(cell, (header + one_link) | if confirms { confirmed } else { 0 })
   } else {
     earlier = pending.size
     objects.push_links(cell, edit pending)
@@ -229,32 +234,33 @@ inline fn add_link(
   }
 
   proof graphs.changes_one_object(graph, old objects, objects, link, cell)
-  is_flagged
+  is_newly_confirmed
 }
 
-fn unmark_all(edit objects: Heap, held: [Pointer], graph: ProofOnly<Graph>) {
-  spec is_sound = graph.has_verdicts(old objects, []) and graph.lists_rooted(old objects, held)
+fn unconfirm_all(edit objects: Heap, confirmed_links: [Pointer], graph: ProofOnly<Graph>) {
+  spec is_sound =
+    graph.has_verdicts(old objects, []) and graph.lists_confirmed(old objects, confirmed_links)
   claim if is_sound {
-    graph.has_verdicts(objects, []) and graph.lists_rooted(objects, [])
+    graph.has_verdicts(objects, []) and graph.lists_confirmed(objects, [])
   }
 
-  for index, link in held {
+  for index, link in confirmed_links {
     invariant if is_sound { graph.has_verdicts(objects, []) }
-    invariant if is_sound { graph.lists_rooted(objects, held[index..]) }
+    invariant if is_sound { graph.lists_confirmed(objects, confirmed_links[index..]) }
 
-    prefetch_after(objects, held, index)
-    unmark(edit objects, link, graph)
+    prefetch_after(objects, confirmed_links, index)
+    unconfirm(edit objects, link, graph)
   }
 }
 
-inline fn unmark(edit objects: Heap, root: Pointer, graph: ProofOnly<Graph>) {
-  claim if graph.node_at(old objects, root) is some(node) {
-    graph.has_changed(old objects, objects, graph.index(root), Node { ..node, is_rooted: false })
+inline fn unconfirm(edit objects: Heap, link: Pointer, graph: ProofOnly<Graph>) {
+  claim if graph.node_at(old objects, link) is some(node) {
+    graph.has_changed(old objects, objects, graph.index(link), Node { ..node, is_confirmed: false })
   }
 
-  cell = objects.cell_of(root)
-  objects.set_header(cell, objects.header(cell) & ~rooted)
-  proof graphs.changes_one_object(graph, old objects, objects, root, cell)
+  cell = objects.cell_of(link)
+  objects.set_header(cell, objects.header(cell) & ~confirmed)
+  proof graphs.changes_one_object(graph, old objects, objects, link, cell)
 }
 
 // ---- Taking links away ----
@@ -326,7 +332,7 @@ inline fn remove_link(
   }
 
   proof graphs.changes_one_object(graph, old objects, objects, link, cell)
-  header != 0 and (header & rooted) == 0
+  header != 0 and (header & confirmed) == 0
 }
 
 inline fn is_link(tag: Tag) -> Bool { tags.is_one_of(tag, tags.heap_link) }

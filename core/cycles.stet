@@ -91,7 +91,7 @@ inline fn accuse(
   var is_new = false
   if objects.is_kept(cell) {
     header = objects.header(cell) - lost * one_link
-    is_new = (header & (rooted | on_trial)) == 0
+    is_new = (header & (confirmed | on_trial)) == 0
     if is_new { objects.push_links(cell, edit pending) }
     objects.set_header(cell, if is_new { header | on_trial } else { header })
     proof {
@@ -115,7 +115,7 @@ fn acquit_wanted(edit objects: Heap, tried: [Pointer], graph: ProofOnly<Graph>) 
   }
 
   spec accused = graph.nodes(old objects)
-  claim if is_sound { graph.has_only_rooted(accused, graph.nodes(objects), []) }
+  claim if is_sound { graph.has_only_confirmed(accused, graph.nodes(objects), []) }
 
   var work = Worklist.of([]), undecided = tried.size
   for index, suspect in tried {
@@ -126,7 +126,7 @@ fn acquit_wanted(edit objects: Heap, tried: [Pointer], graph: ProofOnly<Graph>) 
 
     // An object that has been looked at only stays on trial if nothing wants it.
     invariant if is_sound { graph.has_judged(objects, tried[..index]) }
-    invariant if is_sound { graph.has_only_rooted(accused, graph.nodes(objects), []) }
+    invariant if is_sound { graph.has_only_confirmed(accused, graph.nodes(objects), []) }
 
     if undecided == 0 { break }
     prefetch_after(objects, tried, index)
@@ -155,7 +155,7 @@ fn acquit_wanted(edit objects: Heap, tried: [Pointer], graph: ProofOnly<Graph>) 
       }
 
       invariant if is_sound { graph.has_judged(objects, tried[..index + 1]) }
-      invariant if is_sound { graph.has_only_rooted(accused, graph.nodes(objects), []) }
+      invariant if is_sound { graph.has_only_confirmed(accused, graph.nodes(objects), []) }
 
       link = work.next(objects) else break
       spec (was, pushed) = (objects, work.added)
@@ -214,11 +214,11 @@ fn free_unwanted(edit objects: Heap, tried: [Pointer], graph: ProofOnly<Graph>) 
   spec is_sound = graph.has_verdicts(old objects, tried)
   spec first = graph.nodes(old objects)
   claim if is_sound { graph.has_verdicts(objects, []) }
-  claim if is_sound { graph.has_only_rooted(first, graph.nodes(objects), []) }
+  claim if is_sound { graph.has_only_confirmed(first, graph.nodes(objects), []) }
 
   for index, link in tried {
     invariant if is_sound { graph.has_verdicts(objects, tried[index..]) }
-    invariant if is_sound { graph.has_only_rooted(first, graph.nodes(objects), []) }
+    invariant if is_sound { graph.has_only_confirmed(first, graph.nodes(objects), []) }
 
     prefetch_after(objects, tried, index)
     free_if_on_trial(edit objects, link, graph)

@@ -3,6 +3,7 @@
 
 part proofs/graph
 
+import ./header { confirmed, on_trial, one_link }
 import ./heap { Cell, Heap, Pointer, links_in }
 import ./tags { Word }
 
@@ -102,18 +103,13 @@ pub spec fn Graph.leads_to(self, index: Int, more: [Pointer]) -> Bool {
 
 // ---- The counts ----
 
-// A header's count is above these flags, which are only set during a collection.
-pub const rooted: u64 = 1    // It's known to be reachable, so no trial goes past it.
-pub const on_trial: u64 = 2  // Its links have been taken away, to see whether it's still wanted.
-pub const one_link: u64 = 4
-
 // The state of an object in a real heap. It's intact if its fields are what the graph says, and it
 // isn't flagged as linkless while they have a link.
 pub spec data Node {
   is_intact: Bool,
   is_kept: Bool = false,
   count: Int = 0,
-  is_rooted: Bool = false,
+  is_confirmed: Bool = false,
   is_on_trial: Bool = false,
 }
 
@@ -124,7 +120,7 @@ pub spec fn Node.of(contents: heap.Contents, object: Object) -> Node {
     is_intact,
     is_kept: true,
     count: contents.header / one_link,
-    is_rooted: (contents.header & rooted) != 0,
+    is_confirmed: (contents.header & confirmed) != 0,
     is_on_trial: (contents.header & on_trial) != 0,
   }
 }
@@ -172,7 +168,7 @@ pub spec fn Graph.is_collected(self, nodes: [Node]) -> Bool {
   @is_balanced(nodes, [], []) and every index, node in nodes {
     node.is_kept == @reaches(index)
       and (node.is_intact or not node.is_kept)
-      and not node.is_rooted
+      and not node.is_confirmed
       and not node.is_on_trial
   }
 }
@@ -183,20 +179,20 @@ pub spec fn Graph.is_counting(self, objects: Heap, added: [Pointer], removed: [P
   @fits(objects)
     and @is_balanced(@nodes(objects), added, removed)
     and every index, node in @nodes(objects) {
-      (node.is_intact or not node.is_kept) and (not node.is_rooted or @reaches(index))
+      (node.is_intact or not node.is_kept) and (not node.is_confirmed or @reaches(index))
     }
 }
 
-// Whether each object that's flagged as rooted is one of these.
-pub spec fn Graph.lists_rooted(self, objects: Heap, links: [Pointer]) -> Bool {
+// Whether each object that's confirmed is one of these.
+pub spec fn Graph.lists_confirmed(self, objects: Heap, links: [Pointer]) -> Bool {
   @tally(links, unknown) == 0
-    and every index, node in @nodes(objects) { not node.is_rooted or @tally(links, index) > 0 }
+    and every index, node in @nodes(objects) { not node.is_confirmed or @tally(links, index) > 0 }
 }
 
-// Whether each object that has been flagged as rooted since is one of these.
-pub spec fn Graph.has_only_rooted(self, was: [Node], now: [Node], links: [Pointer]) -> Bool {
+// Whether each object that has been confirmed since is one of these.
+pub spec fn Graph.has_only_confirmed(self, was: [Node], now: [Node], links: [Pointer]) -> Bool {
   @tally(links, unknown) == 0 and now.size == was.size and every index, node in now {
-    not node.is_rooted or was[index].is_rooted or @tally(links, index) > 0
+    not node.is_confirmed or was[index].is_confirmed or @tally(links, index) > 0
   }
 }
 

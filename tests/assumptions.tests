@@ -69,7 +69,7 @@ fn expect_ready(found: Uncounted, cells: [Cell], indexes: Map<heap.Pointer, Int>
   tested claim described.has_roots_outside()
   tested claim described.is_counting(found.objects, added, found.counts.dropped)
   tested claim every node in described.nodes(found.objects) {
-    not node.is_on_trial and not node.is_rooted
+    not node.is_on_trial and not node.is_confirmed
   }
 
   expect cells.size <= found.objects.total().objects

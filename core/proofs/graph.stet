@@ -160,8 +160,8 @@ pub spec fn Graph.has_added(
   was: Heap,
   now: Heap,
   link: Pointer,
-  is_held: Bool,
-  is_flagged: Bool,
+  confirms: Bool,
+  is_newly_confirmed: Bool,
   pending: [Pointer],
   more: [Pointer],
 ) -> Bool {
@@ -170,12 +170,12 @@ pub spec fn Graph.has_added(
       ..node,
       is_kept: true,
       count: node.count + 1,
-      is_rooted: node.is_rooted or is_flagged,
+      is_confirmed: node.is_confirmed or is_newly_confirmed,
     }
 
     return @has_changed(was, now, @index(link), counted)
       and @has_pushed(link, not node.is_kept, pending, more)
-      and is_flagged == (is_held and node.is_kept and not node.is_rooted)
+      and is_newly_confirmed == (confirms and node.is_kept and not node.is_confirmed)
   }
 
   true
@@ -215,8 +215,8 @@ pub proof fn keeps_adding(
   was: Heap,
   now: Heap,
   link: Pointer,
-  is_held: Bool,
-  is_flagged: Bool,
+  confirms: Bool,
+  is_newly_confirmed: Bool,
   pending: [Pointer],
   more: [Pointer],
   others: [Pointer],
@@ -224,14 +224,14 @@ pub proof fn keeps_adding(
   dropped: [Pointer],
 ) {
   require graph.is_adding(was, later + (pending + others + [link]), dropped)
-  require graph.has_added(was, now, link, is_held, is_flagged, pending, more)
-  require not is_held or graph.reaches_all(pending + others + [link])
+  require graph.has_added(was, now, link, confirms, is_newly_confirmed, pending, more)
+  require not confirms or graph.reaches_all(pending + others + [link])
   claim graph.is_adding(now, later + (more + others), dropped)
-  claim not is_held or graph.reaches_all(more + others)
-  claim graph.has_only_rooted(
+  claim not confirms or graph.reaches_all(more + others)
+  claim graph.has_only_confirmed(
     graph.nodes(was),
     graph.nodes(now),
-    if is_flagged { [link] } else { [] },
+    if is_newly_confirmed { [link] } else { [] },
   )
 
   at = graph.index(link)
@@ -255,14 +255,14 @@ pub spec fn Graph.is_removing(self, objects: Heap, removed: [Pointer]) -> Bool {
   @is_counting(objects, [], removed) and every node in @nodes(objects) { not node.is_on_trial }
 }
 
-// Whether no object has been kept or rooted since, and each that has lost a link is rooted, is a
-// suspect, is on trial or is freed.
+// Whether no object has been kept or confirmed since, and each that has lost a link is confirmed,
+// is a suspect, is on trial or is freed.
 pub spec fn Graph.suspects_all(self, was: [Node], now: [Node], suspects: [Pointer]) -> Bool {
   @tally(suspects, unknown) == 0 and now.size == was.size and every index, node in now {
     (was[index].is_kept or not node.is_kept)
-      and (was[index].is_rooted or not node.is_rooted)
+      and (was[index].is_confirmed or not node.is_confirmed)
       and (node.count == was[index].count
-        or node.is_rooted
+        or node.is_confirmed
         or @tally(suspects, index) > 0
         or not node.is_counted())
   }
@@ -281,7 +281,7 @@ pub spec fn Graph.has_removed(
       and node.is_kept
       and node.is_intact
       and not node.is_on_trial {
-    is_freed = node.count == 1 and not node.is_rooted
+    is_freed = node.count == 1 and not node.is_confirmed
     freed = Node { is_intact: @nodes(now)[@index(link)].is_intact }
     return @has_changed(
       was,
@@ -290,7 +290,7 @@ pub spec fn Graph.has_removed(
       if is_freed { freed } else { Node { ..node, count: node.count - 1 } },
     )
       and @has_pushed(link, is_freed, pending, more)
-      and is_suspect == not (is_freed or node.is_rooted)
+      and is_suspect == not (is_freed or node.is_confirmed)
   }
 
   true
@@ -311,7 +311,7 @@ pub proof fn keeps_removing(
   claim graph.is_removing(now, more + others)
   claim graph.suspects_all(graph.nodes(was), graph.nodes(now), if is_suspect { [link] } else { [] })
   claim every index, node in graph.nodes(now) {
-    not node.is_kept or node.is_rooted == graph.nodes(was)[index].is_rooted
+    not node.is_kept or node.is_confirmed == graph.nodes(was)[index].is_confirmed
   }
 
   at = graph.index(link)
@@ -355,7 +355,7 @@ pub spec fn Graph.has_accused(
     accused = Node { ..node, count: node.count - lost, is_on_trial: node.is_on_trial or is_new }
     return @has_changed(was, now, @index(link), if node.is_kept { accused } else { node })
       and @has_pushed(link, is_new, pending, more)
-      and is_new == (node.is_counted() and not node.is_rooted)
+      and is_new == (node.is_counted() and not node.is_confirmed)
   }
 
   true
@@ -381,7 +381,8 @@ pub proof fn keeps_accusing(
   claim graph.undecided(now) == graph.undecided(was) + Int(is_new)
   claim every index, node in graph.nodes(now) {
     if index == graph.index(link) {
-      node.is_kept == graph.nodes(was)[index].is_kept and (node.is_rooted or not node.is_counted())
+      node.is_kept == graph.nodes(was)[index].is_kept
+        and (node.is_confirmed or not node.is_counted())
     } else {
       node == graph.nodes(was)[index]
     }
@@ -502,7 +503,7 @@ pub proof fn keeps_acquitting(
     graph.has_judged(was, judged)
   claim graph.is_acquitting(now, more + others, tried) and graph.has_judged(now, judged + [link])
   claim graph.undecided(now) == graph.undecided(was) - Int(is_cleared)
-  claim graph.has_only_rooted(graph.nodes(was), graph.nodes(now), [])
+  claim graph.has_only_confirmed(graph.nodes(was), graph.nodes(now), [])
 
   at = graph.index(link)
   prove if gained == 1 {
@@ -533,9 +534,9 @@ pub spec fn Graph.has_verdicts(self, objects: Heap, condemned: [Pointer]) -> Boo
 
 // A header's count and its flags don't affect each other.
 pub proof fn flags_are_apart(header: u64) {
-  claim header == one_link * (header / one_link) + (header & on_trial) + (header & rooted)
-  claim (header & on_trial) is 0 | 2 and (header & rooted) is 0 | 1
+  claim header == one_link * (header / one_link) + (header & on_trial) + (header & confirmed)
+  claim (header & on_trial) is 0 | 2 and (header & confirmed) is 0 | 1
   claim (header | on_trial) == header - (header & on_trial) + on_trial
   claim (header & ~on_trial) == header - (header & on_trial)
-  claim (header & (rooted | on_trial)) == (header & on_trial) + (header & rooted)
+  claim (header & (confirmed | on_trial)) == (header & on_trial) + (header & confirmed)
 }
