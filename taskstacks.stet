@@ -55,6 +55,7 @@ pub type Runtime {
   layouts: Layouts = Layouts.new(),
   counts: Counts = Counts.new(),
   loans: Loans = Loans.new(),
+  lent_objects: List<heap.Pointer> = [],  // The heap objects that were lent at the last collection.
   watches: Watches = Watches.new(),
 }
   // Each stack's count of loans is the number that are out.
@@ -717,54 +718,48 @@ pub fn Runtime.collect(edit self) -> ignorable Report {
   claim @tasks.blocks.reserved_words
     <= @tasks.stack_words * 3 / 2 + 8192 * @tasks.count_lent() + 524_288
 
-  (traced, lent_objects) = @trace_tasks()
-  changed_links = 2 * traced.roots.size + @counts.dropped.size
-  var budget = Budget.new(changed_links, @heap, @tasks.stack_words, @tasks.entry_count())
-  @collect_heap(traced, lent_objects, edit budget)
+  traced = @find_roots()
+  var budget = Budget.new(
+    traced.roots.size,
+    @counts.dropped.size,
+    @heap,
+    @tasks.stack_words,
+    @tasks.entry_count(),
+  )
+  @collect_heap(traced, edit budget)
 }
 
-// Frees the heap objects that have died, and ends the watches on them and on the dead records.
-inline fn Runtime.collect_heap(
-  edit self,
-  traced: tasks.Traced,
-  lent_objects: [heap.Pointer],
-  edit budget: Budget,
-) -> Report {
-  objects_before = @heap.total().objects
-  is_recounted = not @counts.update(edit @heap, traced.roots, objects => {
-    budget.spend(objects, () => @tasks.all_roots() + lent_objects)
-  })
-
-  if is_recounted {
-    counts.recount(edit @heap, @tasks.all_roots() + lent_objects)
-  }
-
-  @watches.end_collected(traced.dead_ends, @heap, is_recounted)
-  @heap.sweep()
-
-  // Loans are counted afresh each time, so a loan that's given back needs no note.
-  for link in lent_objects { @counts.drop(link) }
-  Report {
-    freed_objects: objects_before - @heap.total().objects,
-    dead_records: traced.dead_records,
-    shrunk_stacks: traced.shrunk_stacks,
-  }
-}
-
-// Traces the touched tasks, and tells the counts which links they've dropped. It also returns the
-// heap objects that are lent out.
-fn Runtime.trace_tasks(edit self) -> (tasks.Traced, List<heap.Pointer>) {
-  var lent_objects = List<heap.Pointer>()
+// Traces the touched tasks, and adds the lent objects to their roots. The counts are told to drop
+// the roots that these replace. That's all of the last collection's lent objects, so a loan that's
+// given back needs no note.
+fn Runtime.find_roots(edit self) -> tasks.Traced {
+  for link in @lent_objects.take() { @counts.drop(link) }
   @loans.each(lent => {
-    if lent.owner == in_heap { return lent_objects.push(heap.Pointer(lent.bits)) }
+    if lent.owner == in_heap { return @lent_objects.push(heap.Pointer(lent.bits)) }
     @tasks.mark_loan(lent.owner, stack.Pointer(lent.bits))
   })
 
   prove every index: Int { @tasks.state(index) == (old @tasks).state(index) }
   var traced = @tasks.collect(@layouts, @watches)
-  traced.roots.extend(lent_objects)
+  traced.roots.extend(@lent_objects)
   for link in traced.dropped { @counts.drop(link) }
-  (traced, lent_objects)
+  traced
+}
+
+// Frees the heap objects that have died, and ends the watches on them and on the dead records.
+inline fn Runtime.collect_heap(edit self, traced: tasks.Traced, edit budget: Budget) -> Report {
+  objects_before = @heap.total().objects
+  is_recounted = @counts.collect(edit @heap, traced.roots, edit budget, () => {
+    @tasks.all_roots() + @lent_objects
+  })
+
+  @watches.end_collected(traced.dead_ends, @heap, is_recounted)
+  @heap.sweep()
+  Report {
+    freed_objects: objects_before - @heap.total().objects,
+    dead_records: traced.dead_records,
+    shrunk_stacks: traced.shrunk_stacks,
+  }
 }
 
 // A word is 8 bytes.

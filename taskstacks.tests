@@ -580,9 +580,9 @@ pub fn block_of(runtime: Runtime, task: Task) -> Block fails Refusal {
 
 // Collects with no budget, so that any link that was dropped leads to a trace of the whole heap.
 pub fn collect_afresh(edit runtime: Runtime) -> Report {
-  (traced, lent_objects) = runtime.trace_tasks()
+  traced = runtime.find_roots()
   var budget = spent_budget()
-  runtime.collect_heap(traced, lent_objects, edit budget)
+  runtime.collect_heap(traced, edit budget)
 }
 
 pub data Insides { tasks: Tasks, layouts: Layouts, objects: Heap }
@@ -601,7 +601,7 @@ pub data Uncounted {
 
 pub fn uncounted(original: Runtime) -> Uncounted {
   var runtime = copy original
-  (traced, lent_objects) = runtime.trace_tasks()
-  outside = runtime.tasks.all_roots() + lent_objects
+  traced = runtime.find_roots()
+  outside = runtime.tasks.all_roots() + runtime.lent_objects
   Uncounted { objects: runtime.heap, counts: runtime.counts, roots: traced.roots, outside }
 }

@@ -12,7 +12,7 @@ fn steps_allowed(alive: Int, buffer_fields: Int) -> Int {
 
   buffer = objects.allocate(buffer_fields)
   objects.keep(objects.cell_of(buffer), has_links: false)
-  var budget = Budget.new(0, objects, 0, 0)
+  var budget = Budget.new(0, 0, objects, 0, 0)
   while budget.spend(objects, () => {
     searches += 1
     [nodes[0], buffer]

@@ -10,6 +10,7 @@
 
 part cycles
 
+import ./budget { Budget }
 import ./graph as graphs { Graph, Node }
 import ./header { confirmed, on_trial, one_link }
 import ./heap { Heap, Pointer }
@@ -48,12 +49,27 @@ pub inline fn Counts.store(edit self, edit objects: Heap, field: Pointer, word: 
   if replaces_number { objects.note_link(field) }
 }
 
+// Leaves the live objects kept, and no others. `roots` are the links from outside the heap that
+// aren't counted yet, and `all_roots` gives every one. Returns whether the budget ran out, so that
+// the whole heap was traced.
+pub inline fn Counts.collect(
+  edit self,
+  edit objects: Heap,
+  roots: [Pointer],
+  edit budget: Budget,
+  all_roots: fn() -> List<Pointer>,
+) -> Bool {
+  if @update(edit objects, roots, now => budget.spend(now, all_roots)) { return false }
+  recount(edit objects, all_roots())
+  true
+}
+
 // Adds links from outside the heap, and then leaves the live objects kept, and no others.
 //
 // Dropping one link can lead to visiting the whole heap twice. So this gives up, and returns false,
 // if `may_go_on` says no. That's asked before each link is taken away, and may read the objects
 // that are reachable. The counts are then wrong until a `recount`.
-pub fn Counts.update(
+fn Counts.update(
   edit self,
   edit objects: Heap,
   roots: [Pointer],
@@ -110,11 +126,7 @@ pub spec fn Counts.gained(self, objects: Heap) -> [Pointer] {
 }
 
 // Traces the whole heap from all the links outside it, and counts every link afresh.
-pub fn recount(
-  edit objects: Heap,
-  take roots: List<Pointer>,
-  graph: ProofOnly<Graph> = any_graph(),
-) {
+fn recount(edit objects: Heap, take roots: List<Pointer>, graph: ProofOnly<Graph> = any_graph()) {
   spec is_sound = graph.fits(old objects)
     and graph.has_reachable_intact(graph.nodes(old objects))
     and every index: Int {
