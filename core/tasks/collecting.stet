@@ -121,7 +121,7 @@ inline fn Tasks.list_dead_ends(self, index: Int, marker: Tracer, edit dead_ends:
 }
 
 // Gives back the memory that a stack doesn't need, and returns whether its size has shrunk.
-inline fn Tasks.shrink_stack(edit self, index: Int) -> Bool {
+fn Tasks.shrink_stack(edit self, index: Int) -> Bool {
   proved require @key == nobody
 
   edit state = @pool.at(index)
