@@ -224,8 +224,13 @@ test "a new object in a dead ring doesn't keep it alive" {
   runtime.set_slot(task, 0, first)
   watch = runtime.watch(last, 0)
 
-  // With this beside it, the ring isn't worth a trace of the whole heap.
-  if each(true, false) { _ = runtime.lend(runtime.allocate(1_000_000)) }
+  // Beside a long buffer that has a link in it, the ring isn't worth a trace of the whole heap.
+  if each(true, false) {
+    buffer = runtime.allocate(1_000_000)
+    if each(true, false) { runtime.write(buffer, 0, :link(buffer)) }
+    _ = runtime.lend(buffer)
+  }
+
   expect runtime.collect().freed_objects == 0
 
   added = runtime.allocate(1)
