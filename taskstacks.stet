@@ -7,7 +7,7 @@ import ./core/budget { Budget }
 import ./core/classes { max_words }
 import ./core/counts { Counts }
 import ./core/heap { Heap }
-import ./core/layouts { Layouts, Site, no_site }
+import ./core/layouts { Layouts, no_site }
 import ./core/loans { Lent, Loans, in_heap }
 import ./core/pool { Key }
 import ./core/refusal
@@ -30,9 +30,9 @@ pub type Watch { key: Key }
 // The address of a field, in a heap object or in a record in a stack.
 //
 // A Link that you hold is like a pointer in a register, which the collector can't see. It goes
-// stale at the next collection, and a link into a stack also goes stale when its task calls or
-// returns. That's so whether or not anything moved, so a mistake shows up in the first test. To
-// keep a link for longer, store it in a live slot or a field, and read it again.
+// stale at the next collection, and a link into a stack also goes stale when its task calls, tail
+// calls, returns or finishes. That's so whether or not anything moved, so a mistake shows up in the
+// first test. To keep a link for longer, store it in a live slot or a field, and read it again.
 pub type Link {
   bits: u64,  // A heap.Pointer, or a stack.Pointer whose offset is from the start of its block.
   stamp: Int,
@@ -179,7 +179,8 @@ pub fn Runtime.declare(edit self, layout: Layout) -> Function fails Refusal {
 // Makes a task with no frames, and a stack of the smallest size.
 pub fn Runtime.spawn(edit self) -> Task { Task { key: @tasks.add() } }
 
-// Ends a task, even if it still has frames or is waiting, and frees its stack.
+// Ends a task, even if it still has frames or is waiting, and frees its stack. That's refused while
+// any of it is lent out.
 pub fn Runtime.finish(edit self, task: Task) fails Refusal {
   claim if succeeds { @has_retired_links_to((old self).index_of(task), old self) }
   claim if fails :lent_out { @loans.count_from(@tasks.key.index) > 0 }
@@ -533,7 +534,8 @@ pub fn Runtime.wake(edit self, task: Task) fails Refusal {
 // that stack can't shrink or grow, and the record's frame can't return or be replaced.
 //
 // `fields` is how many words `lent_words` gives, from the link's field on. By default that's the
-// rest of the record. Both calls look at each of them, so lend a long buffer a piece at a time.
+// rest of the record. `lent_words` looks at each of them, and so may this, so lend a long buffer a
+// piece at a time.
 pub fn Runtime.lend(edit self, link: Link, fields: Int? = none) -> Loan fails Refusal {
   claim if (old self).is_stale(link) { fails :stale_link }
   claim if succeeds {
@@ -701,8 +703,9 @@ fn Runtime.watched(self, watch: Watch) -> Watched {
 pub data Report { freed_objects: Int, dead_records: Int, shrunk_stacks: Int }
 
 // Frees each heap object that can't be reached from a live slot, a queue or a loan, and shrinks
-// each stack that's using less than a quarter of its size, unless it's lent out. If the stacks then
-// hold too much memory, it moves them together and gives back the rest. Every Link goes stale.
+// each stack that's using less than a quarter of its size, unless it's lent out or is already the
+// smallest. If the stacks then hold too much memory, it moves them together and gives back the
+// rest. Every Link goes stale.
 pub fn Runtime.collect(edit self) -> ignorable Report {
   claim every link: Link {
     if (old self).is_fresh(link) { @is_stale(link) }
@@ -835,8 +838,8 @@ inline fn Runtime.select(edit self, task: Task) { @tasks.select(task.key, @layou
 
 inline fn Runtime.stack_of(self, task: Task) -> Stack { @tasks.stack_at(@tasks.index_of(task.key)) }
 
-// A sleeping task can't call or return. So its stack never grows, and the frames that its queues
-// point at are still there when it wakes.
+// A sleeping task can't call, tail call or return. So its stack never grows, and the frames that
+// its queues point at are still there when it wakes.
 inline fn Runtime.check_awake(self) {
   if @tasks.current.is_asleep { fail Refusal.asleep }
 }

@@ -2,8 +2,8 @@ import ./core/blocks { Block }
 import ./core/budget { spent_budget }
 import ./tests/helpers { link_in, new_list }
 
-// A function with two slots, which are both live, and two records of three fields. Its frame is 11
-// words.
+// A function with two slots and two records of three fields, so its frame is 11 words. Both slots
+// are live at safepoint 0, just the second at 1, and neither at 2.
 fn Runtime.declare_usual(edit self) -> Function {
   @declare(Layout { slots: 2, records: [3, 3], safepoints: [[0, 1], [1], []] })
 }

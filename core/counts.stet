@@ -3,8 +3,8 @@
 // The header of each object that has survived a collection counts the links that led to it then.
 // A collection adds the links that are new, which traces the new objects, and takes away those that
 // have gone. An object is dead if that leaves it with none, or with only links from dead cycles.
-// The result is exactly that of tracing everything again, which is done instead if it looks
-// quicker.
+// The result is exactly that of tracing everything again, which is done instead once this has cost
+// a good part of that (budget.stet).
 //
 // `stet doc core/counts.stet --code` prints this without its proofs.
 
@@ -115,7 +115,7 @@ fn Counts.update(
 
 // Whether all that has changed since the last collection has been noted. The counts then only lack
 // the graph's roots and the links in the changed fields, and still have the dropped links.
-pub spec fn Counts.is_ready(self, objects: Heap, graph: Graph) -> Bool {
+spec fn Counts.is_ready(self, objects: Heap, graph: Graph) -> Bool {
   graph.has_roots_outside()
     and graph.lists_confirmed(objects, [])
     and graph.is_adding(objects, @gained(objects) + graph.roots, @dropped)

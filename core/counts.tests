@@ -1,6 +1,6 @@
 import random
 
-// A heap whose objects have three fields, beside a plain graph of the same objects.
+// A heap whose objects each use three fields, beside a plain graph of the same objects.
 data Mirror {
   objects: Heap = Heap.new(),
   counts: Counts = Counts.new(),

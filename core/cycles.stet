@@ -2,8 +2,8 @@
 
 part of counts
 
-// Takes away the links inside all that the suspects lead to. Returns those objects, or none if it
-// gave up.
+// Takes away the links inside all that the suspects lead to, going no further than a confirmed
+// object. Returns the objects that it has put on trial, or none if it gave up.
 fn put_on_trial(
   edit objects: Heap,
   suspects: [Pointer],

@@ -12,8 +12,8 @@ pub data Layout {
   slots: Int = 0,
   // The number of fields in each variable whose address may be taken.
   records: List<Int> = [],
-  // For each place where the function can be paused, the slots that it may read afterward. A call
-  // starts at the first.
+  // For each place where the function can be paused, the slots that it may read afterward. A new
+  // frame starts at the first.
   safepoints: List<List<Int>>,
 }
 
@@ -24,7 +24,7 @@ pub data PlacedRecord { start: u32, fields: u32 }
 pub fn PlacedRecord.end(self) -> Int { Int(@start) + @fields }
 
 // A safepoint of some function. One number names both, so a frame's header fits in a word. Each
-// site repeats its function's sizes, so that a call or a return needs just one lookup.
+// site repeats its function's sizes, so that changing the top frame needs just one lookup.
 pub data Site {
   slots: u32 = 0,
   words: u32 = 0,

@@ -55,7 +55,7 @@ pub fn shrunk(size: StackSize, used: UsedWords, is_lent: Bool) -> StackSize {
 }
 
 // A packed stack is copied again when it next calls, so this bounds what a wake can cost.
-pub const max_packed_words = 256
+const max_packed_words = 256
 
 // Returns the length of the block that a stack should be in while it's neither running nor lent
 // out.

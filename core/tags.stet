@@ -3,7 +3,7 @@
 pub type Tag = u8
 
 // The word counts as the number 0, whatever its bits are. So only the tags of a new frame or object
-// have to be cleared.
+// have to be cleared. A large heap object is the exception, since its words start as zeros.
 pub const unwritten: Tag = 0
 pub const number: Tag = 1
 
@@ -16,7 +16,7 @@ pub const stack_link: Tag = 4
 pub const dead_link: Tag = 8
 
 pub const live_links: Tag = heap_link | stack_link
-pub const any_link: Tag = live_links | dead_link
+const any_link: Tag = live_links | dead_link
 pub const kinds: Tag = number | any_link
 
 // A flag on each word of a heap object that has survived a collection. It's the top bit, so one

@@ -29,8 +29,8 @@ pub type Watches {
   // The watched objects that haven't survived a collection. The heap doesn't list those as it frees
   // them.
   new_objects: Set<Cell> = Set(),
-  // For each task, an offset that all its watched frames start before. It spares most returns a
-  // lookup.
+  // For each task, an offset that all its watched frames start before. It spares most returns and
+  // tail calls a lookup.
   frame_limits: List<Int> = [],
 }
   // A watch that hasn't ended is in just its target's lists, and one that has is just a notice.

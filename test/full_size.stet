@@ -112,8 +112,6 @@ fn scattered_heap() {
   timed("collecting them", () => check(runtime.collect().freed_objects == 1, "freed objects"))
 }
 
-// The rest are the kinds of work that the package's fast paths don't suit.
-
 // Dropping a link into a ring puts all of it in doubt, so the whole heap is traced again.
 fn changing_ring() {
   count = 2_000_000

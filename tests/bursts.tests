@@ -1,8 +1,6 @@
 // A burst of tasks goes to sleep, and then most of them come back up or finish.
 
-import taskstacks {
-  Function, Layout, Link, Position, Queue, Report, Runtime, StackUsage, Task, Value, block_of,
-}
+import taskstacks { Function, Layout, Position, Queue, Report, Runtime, StackUsage, Task, block_of }
 import ./helpers { link_in }
 
 const task_count = 100_000

@@ -1,6 +1,6 @@
 // Examples of tail calls. The frames of the functions f, g and h are 6, 58 and 59 words.
 
-import taskstacks { Function, Layout, Link, Position, Report, Runtime, StackUsage, Task, Value }
+import taskstacks { Function, Position, Runtime, StackUsage, Task }
 import ./helpers { declare, link_in, report, setup, start }
 
 fn declare_g(edit runtime: Runtime) -> Function { declare(edit runtime, 54) }

@@ -1,8 +1,6 @@
 // Examples of watches. Each frame is six words: a header, two slots and a record of two fields.
 
-import taskstacks {
-  Function, Layout, Link, Notice, Position, Report, Runtime, Task, Value, Watch, collect_afresh,
-}
+import taskstacks { Function, Link, Notice, Position, Runtime, Task, Watch, collect_afresh }
 import ./helpers { link_in, report, setup, start }
 
 // Adds a frame with a link to its caller's record in slot 0.
