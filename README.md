@@ -31,6 +31,32 @@ fn main() {
 demo/main.stet goes on to a stack that shrinks while its task waits. Build and run it with
 `stet build demo/main.stet -o tmp/demo && tmp/demo`.
 
+## What's proved, and what's only tested
+The compiler proves some rules for every input, and the rest are tested. These are SPEC.md's rules.
+
+- **A dead record in a stack keeps nothing alive.** It's proved that tracing a stack kills just the
+  links in its dead slots and records. That a collection traces each stack that needs it, and finds
+  it well formed, is only tested.
+- **A collection frees the dead heap objects, and no others.** This is proved, if the heap is in
+  order and has been told of every link that has come or gone. That it always is and has been is
+  only tested.
+- **Every link into a moved stack keeps its frame and offset.** This is proved of each move, for the
+  links in the stack's frames and in its task's queues. That there are no others, and that the new
+  block overlaps no other stack, is only tested.
+- **A stack only shrinks when it's using less than a quarter of its size.** This is proved, whatever
+  calls came before.
+- **A stack never shrinks or moves while it's lent out.** This is proved too. That the lent record
+  stays alive, and that its memory isn't reused, is only tested.
+- **Idle tasks end up small.** It's proved that after a collection, each stack that isn't lent out
+  has a size of 64 words, or of at most four times what it uses.
+
+The limit on the stacks' memory, which is given below, is checked at every collection. The rules on
+stale links, tail calls, watches and refused calls are partly proved. The allocators, reading and
+writing, the order of a queue, the reported numbers and speed are only tested. The main tests run
+random programs on both the package and a plain model of it.
+
+[docs/PROOFS.md](docs/PROOFS.md) says just what each proof covers, and where it stops.
+
 ## Using it
 A frame has *slots*, which are one-word variables, and *records*, which are variables that links can
 point into. Each slot, and each field of a record or a heap object, holds a `Value`: a 64-bit number
@@ -222,78 +248,3 @@ were left, 40 frames deep. It leaves the stacks well under their limit, so it's 
 - **Watches** (core/watches.stet). Each is listed under its object, or under its record, frame and
   task. A collection looks up just the new objects, the freed ones and the dead records of the
   stacks that it traced, unless it traced the whole heap.
-
-## What's proved, and what's tested
-Each proof is for all inputs, and for the calls that return or are refused. The package's own
-indexes and sums are checked at run time where they aren't proved.
-
-**Proved of the Runtime, whatever calls came before:**
-- **Loans.** While a loan from a stack is out, no call moves that stack or finishes its task, and
-  the frame that the loan was noted in can't return or be replaced. `call`, `tail_call`, `leave` and
-  `finish` are only refused as `:lent_out` while their task has a loan out. Noting the right frame,
-  keeping the lent record alive, and not freeing or reusing the stack's block are only tested.
-- **Tail calls.** The new frame starts where the old one did, so tail calls don't pile up frames.
-  The size only changes if the new frame doesn't fit, and no argument links into the old one. If the
-  stack stays in its block, the frames below are unchanged, and so is the caller to return to. A
-  stack may also move, even with no change of size, and then only the move is proved (see the
-  table). What the new frame holds, and that a good tail call is accepted, are only tested.
-- **Sizes.** Only a collection shrinks a stack's size. It does so exactly if the stack is using less
-  than a quarter of it, isn't lent out, and is over 64 words, and it leaves room for the frames to
-  double. A size that grows holds the frames, and is less than twice what they use. A stack only
-  moves to a smaller block if it's using less than a quarter of the old one, or to give back room
-  that's beyond its size.
-- **Idle tasks end up small,** unless they're lent out. After a collection, each stack has a size of
-  64 words or at most four times its use, and is in a block no larger than its size. A sleeper that
-  uses up to 256 words is in a block of at most four times its use.
-- **The limit on the stacks' memory** is checked at every collection, which would panic rather than
-  return over it. The proof is that the check is the limit above, with the true number of lent
-  stacks. That compacting always gets under it is only tested.
-- **Stale links.** A collection makes every fresh link stale, and a call, a tail call, a return or a
-  finish does that to the links into its own task's stack. A stale link stays stale, and every call
-  refuses it. That each link you're given starts out fresh, is accepted until it should go stale,
-  and reaches the right word is only tested.
-- **Watches.** Only a return, a tail call, a finish or a collection ends a watch, and a finish ends
-  just those on its task's records. A watch that has ended has one notice, with its number, until
-  that's taken or cancelled. It's then released for good, and no other watch changes. A call puts
-  its notices after the waiting ones, in the order that their watches were made, and `take_notice`
-  gives the first. Until a watch ends, `watched_link` gives the object or the task, and the offset,
-  that was watched. That the memory there hasn't been reused is only tested.
-- **The calls on watches** change no object, loan or queue, and move, resize and wake no task. That
-  `watch` changes no slot or record, and that watches change nothing that a later collection frees
-  or reports, are only tested.
-- **Refusals.** A refused call changes no task, stack, queue, loan, watch, object or link. Two parts
-  of that are only tested: that it changes nothing that a later collection frees or reports, and
-  that a `write` that's refused as `:would_dangle` within one stack changes no slot or record.
-
-**Proved of one step, given that the rest of the package has kept its data in order:**
-
-| Step | What's proved | What it supposes, or leaves to tests |
-|-|-|-|
-| Moving a stack, to resize or to compact it | Each link into it keeps its frame and offset, in the frames and in its task's places in the queues. Every other word of the stack is copied unchanged. No word outside the new block changes, and nor does another task's place. | The new block overlaps no other stack. A task only holds links to its own stack, and nothing else holds any. |
-| Tracing a stack (core/reachable.stet) | It kills each link in a dead slot or an unreachable record, and changes no other slot or field. It lists just the unreachable records as dead. Cycles of records count as unreachable. A safepoint's live slots are the ones that were declared. | The frames are well formed, and each is at the safepoint that it last reached. Each link leads to a record in its own frame or an older one. The records that queues and loans point at were marked first, and no others. |
-| Listing the roots | A task's roots are just the links to the heap that are left in its stack and its queues. A trace of the whole heap gets those of every task. | Each link is listed as often as it's held. A task that hasn't been used since the last collection needn't be traced again. Lent objects are added. |
-| Collecting the heap (core/graph.stet) | It keeps just the reachable objects, so dead cycles go too. Their fields are unchanged, and their counts are exact. That holds for updating the counts, and for tracing the whole heap. An update that gives up has freed nothing reachable. | Objects don't overlap, and each link leads to one. The counts have been told of each link that has come or gone. An old object that was given a link is no longer flagged as having none. Afterward, only the cells that weren't kept are reused. |
-| Ending watches in a return or a tail call | It ends just those in the top frame. | Each watch was noted in its record's frame, and the task's note of how high its watches go is right. |
-| Ending watches in a collection | It ends just those on the records that it's told are dead, and on the objects that weren't kept. | It's told of each dead record that's watched. Each freed object that's watched is listed as new or as freed, unless the whole heap was traced. |
-
-So three rules are proved a step at a time, and not from end to end: a dead record keeps nothing
-alive, nothing reachable is freed, and a watch ends exactly when its object or record dies. That
-`collect` takes each step for every task that needs it, and passes the results on, is only tested.
-
-**Also only tested** are the table's last column, the allocators, reading and writing, the order of
-a queue, the numbers that `collect`, `usage` and `stack_usage` report, when the other refusals
-happen, and all that's said of speed.
-- Random programs run on both the package and a plain model with no addresses, with 3 busy tasks,
-  with 70 that are mostly idle, with 120 that get compacted, and with frames of 1 to 8,194 words
-  (tests/against_model.tests). Every slot, record, reachable object, queue, watch and notice is
-  compared after each collection, and which watches have ended after each step. Others run with and
-  without refused calls, or watches, and have to give the same links and use the same memory.
-- tests/assumptions.tests checks that such programs keep their stacks well formed and apart, and
-  their counts informed, by the definitions that the proofs use.
-- tests/memory_limit.tests checks the limit after random bursts, tests/bursts.tests does so for
-  100,000 tasks, and test/process_size.sh checks the process's real size.
-- tests/costs.tests checks that a small job stays quick in a Runtime where everything is large. So
-  do collections with little to do, whatever the sleepers hold, and allocating, wherever objects
-  have died. test/small_jobs.sh puts limits on the real times.
-- The heap's counts are compared with a full trace of random graphs, and examples with 150 tasks
-  check roots, stale links and the memory that's given back.

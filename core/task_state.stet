@@ -15,8 +15,9 @@ pub data TaskState {
   stamp: Int,               // A Link into the stack is good while it has the same stamp.
 }
 
-// Whether a stack's size is due to shrink. The limits here and in `is_small` are README.md's, and
-// are written out so that changing the code's constants doesn't change the claims.
+// Whether a stack's size is due to shrink. The limits here and in `is_small` are those in
+// docs/PROOFS.md, and are written out so that changing the code's constants doesn't change the
+// claims.
 pub spec fn TaskState.is_oversized(self) -> Bool {
   4 * @stack.used() < @size and @size > 64 and @stack.loans == 0
 }
