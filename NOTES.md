@@ -27,6 +27,7 @@
 12. On average, making an object takes no longer in a large heap than in a small one.
 
 ## Other rules
+README.md and its pages in docs/ give the rest.
 - A stack or a heap object can be up to 2^31 words, including headers. A record or an object has at
   least one field.
 - A link to any field keeps the whole record alive, but only reaches that field and the later ones.

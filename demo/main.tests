@@ -1,5 +1,8 @@
 import system { FakeLog, FakeStdout }
 
+const readme: Str = embed "../README.md"
+const source: Str = embed "main.stet"
+
 test "the sleeper loses its request and its large stack, and still gets its message" {
   var stdout = FakeStdout.new()
   code = with Console = edit stdout, Log = FakeLog.new() { main() }
@@ -9,4 +12,11 @@ test "the sleeper loses its request and its large stack, and still gets its mess
     "asleep: 1 object freed, and a stack of 64 words",
     "woken:  42",
   ]
+
+  expect readme.contains("```text\n{stdout.out.utf8_lossy()}```")
+}
+
+test "README.md's example is this program, but for the name that it imports" {
+  program = source.cut_text("import ").1 else panic("it imports the package")
+  expect readme.contains("```stet\nimport local/{program}```")
 }
