@@ -736,6 +736,10 @@ pub fn Runtime.collect(edit self) -> ignorable Report {
 // the roots that these replace. That's all of the last collection's lent objects, so a loan that's
 // given back needs no note.
 fn Runtime.find_roots(edit self) -> tasks.Traced {
+  claim every link: Link {
+    if (old self).is_fresh(link) { @is_stale(link) }
+  }
+
   for link in @lent_objects.take() { @counts.drop(link) }
   @loans.each(lent => {
     if lent.owner == in_heap { return @lent_objects.push(heap.Pointer(lent.bits)) }
@@ -751,6 +755,8 @@ fn Runtime.find_roots(edit self) -> tasks.Traced {
 
 // Frees the heap objects that have died, and ends the watches on them and on the dead records.
 inline fn Runtime.collect_heap(edit self, traced: tasks.Traced, edit budget: Budget) -> Report {
+  claim identical(@tasks, old @tasks)
+
   objects_before = @heap.total().objects
   is_recounted = @counts.collect(edit @heap, traced.roots, edit budget, () => {
     @tasks.all_roots() + @lent_objects
