@@ -97,7 +97,6 @@ inline fn accuse(
     proof {
       graphs.flags_are_apart((old objects).contents(cell).header)
       graphs.flags_are_apart(header)
-      graphs.flags_are_apart(header | on_trial)
     }
   }
 

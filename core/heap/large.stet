@@ -55,11 +55,9 @@ pub inline fn LargeObjects.free(edit self, index: Int, start: Int, end: Int) {
 }
 
 pub fn LargeObjects.keep_nothing(edit self) {
-  claim @has_cleared(@entries.size, old self)
+  claim @has_cleared(old self)
 
   for index in 0..@entries.size {
-    invariant @has_cleared(index, old self)
-
     edit all = @entries[index].tags
     if all.is_empty() { continue }
     tags.clear_kept(edit all[..flags_to_renew(all)])
@@ -67,15 +65,14 @@ pub fn LargeObjects.keep_nothing(edit self) {
   }
 }
 
-// Whether the objects before `end` are no longer kept. A field's flag may have stayed.
-pub spec fn LargeObjects.has_cleared(self, end: Int, was: LargeObjects) -> Bool {
+// Whether no object is kept any more. A field's flag may have stayed.
+spec fn LargeObjects.has_cleared(self, was: LargeObjects) -> Bool {
   @entries.size == was.entries.size and every index, large in @entries {
     before = was.entries[index]
     large.words == before.words
       and large.tags.size == before.tags.size
       and every at, tag in large.tags {
-        (index < end and tag == (before.tags[at] & ~tags.kept))
-          or ((index >= end or at != 0) and tag == before.tags[at])
+        tag == (before.tags[at] & ~tags.kept) or (at != 0 and tag == before.tags[at])
       }
   }
 }

@@ -119,11 +119,9 @@ pub inline fn Pages.free(edit self, number: Int, start: Int, end: Int) {
 }
 
 pub fn Pages.keep_nothing(edit self) {
-  claim @has_cleared(@entries.size, old self)
+  claim @has_cleared(old self)
 
   for number in 0..@entries.size {
-    invariant @has_cleared(number, old self)
-
     if edit @entries[number] is some(page) {
       if page.has_kept() { @unswept.add(number) }
       page.keep_nothing()
@@ -131,16 +129,14 @@ pub fn Pages.keep_nothing(edit self) {
   }
 }
 
-// Whether the pages before `end` have lost their flags, and no other word or tag has changed.
-pub spec fn Pages.has_cleared(self, end: Int, was: Pages) -> Bool {
+// Whether every tag has lost its `kept` flag, and nothing else in a page has changed.
+spec fn Pages.has_cleared(self, was: Pages) -> Bool {
   @entries.size == was.entries.size and every number, entry in @entries {
     if was.entries[number] is some(before) {
       entry is some(page)
         and page.cell_words == before.cell_words
         and page.words == before.words
-        and every at in 0..page_words {
-          page.tags[at] == if number < end { before.tags[at] & ~tags.kept } else { before.tags[at] }
-        }
+        and every at in 0..page_words { page.tags[at] == (before.tags[at] & ~tags.kept) }
     } else {
       entry is none
     }
