@@ -56,16 +56,19 @@ pub inline fn Page.take_batch(edit self) -> FreeCells? {
 // Returns a bit for each free cell of the next batch, and remembers which of them are kept.
 inline fn Page.find_free(edit self, start: Int, count: Int) -> u64 {
   in_batch = ~u64(0) >> (batch_cells - count)
-  var seen = @seen_kept[@next_batch]
-  if @has_kept() {
-    each_bit(in_batch & ~seen, cell => {
-      seen |= u64(@tags[start + cell * @cell_words] >= tags.kept) << cell
-    })
-
-    @seen_kept[@next_batch] = seen
+  edit seen = @seen_kept[@next_batch]
+  if @kept_cells > 0 {
+    seen |= kept_among(@tags[start..], in_batch & ~seen, @cell_words)
   }
 
   in_batch & ~seen
+}
+
+// Returns those of the bits whose cells are kept.
+fn kept_among(cells: [Tag], bits: u64, cell_words: Int) -> u64 {
+  var kept: u64 = 0
+  each_bit(bits, cell => { kept |= u64(cells[cell * cell_words] >= tags.kept) << cell })
+  kept
 }
 
 // Where free cells are close together, it's quickest to go straight through all the batch's tags.
